@@ -1,6 +1,5 @@
 // Products, and the plain statement of when one is better than another.
-
-pub type Cents = Int where it >= 0
+import ./money { Cents }
 
 // A product has one score for each respect in which it's compared. A higher score is always the
 // better one, and none stands for a missing specification.

@@ -1,0 +1,68 @@
+import ./sheet { Mistake }
+
+// Reads two products that differ only in one column, and says whether the first is the better.
+fn first_is_better(column: Str, first: Str, second: Str) -> Bool {
+  found = read("product,price,floor,{column}\na,1,0,{first}\nb,1,0,{second}\n")
+  found[0].is_better_than(found[1])
+}
+
+fn refusal(text: Str) -> Text {
+  _ = read(text) catch e { return "{e.line}: {e.message}" }
+  "accepted"
+}
+
+test "reads a sheet as a spreadsheet exports it" {
+  expect read("\u{feff}Floor, Product ,price,RAM+\r\n700,\"Air, 13\"\"\", 799.5 ,8\r\n,,,\r\n")
+    == [Product { name: "Air, 13\"", regular: 79_950, floor: 70_000, scores: [8_000_000] }]
+}
+
+test "a column's mark says which way is better" {
+  expect first_is_better("ram+", "16", "8") and not first_is_better("ram+", "8", "16")
+  expect first_is_better("kg-", "1.25", "1.3") and not first_is_better("kg-", "1.3", "1.25")
+  expect first_is_better("touch+", "Yes", "no")
+  expect not first_is_better("kg-", "1.30", "1.3")
+  expect first_is_better("cold-", "-9223372036854.775808", "9223372036854.775807")
+}
+
+test "products that differ in a column that must match aren't compared" {
+  expect first_is_better("ram+,os=", "16,Linux", "8,linux")
+  expect not first_is_better("ram+,os=", "16,Linux", "8,Mac")
+  expect not first_is_better("ram+,os=", "8,Linux", "16,Mac")
+  expect not first_is_better("ram+,os=", "8,Linux", "8,Linux")
+}
+
+test "a blank is missing, and not zero" {
+  column = each("ram+,disk+", "ram+,kg-", "ram+,os=")
+  expect not first_is_better(column, "16,", "8,1")
+  expect not first_is_better(column, "16,1", "8,")
+  expect not first_is_better(column, "16,", "8, ")
+}
+
+test "a mistake in the header is refused" {
+  expect refusal("product,price,ram+\n") == "1: there's no column called floor"
+  expect refusal("") == "1: there's no column called product"
+  expect refusal("product,price,floor,os=\n")
+    == "1: no column ends in + or -, so there's nothing to compare"
+  expect refusal("product,price,floor,ram+,kg\n")
+    == `1: the column "kg" has to end in + (more is better), - (less is) or = (must match)`
+  expect read("product,price,floor,ram+,RAM+\n") fails Mistake { line: 1, .. }
+}
+
+test "a mistake in a row is refused with its line" {
+  start = "product,price,floor,ram+\na,1,1,1\n"
+  expect refusal(start + "a,1,1,1") == `3: "a" is listed twice`
+  expect refusal(start + "b,9.999,1,1")
+    == `3: price is "9.999", but has to be an amount in whole cents, such as 799.50`
+  expect refusal(start + "b,1,1,8GB")
+    == `3: ram+ is "8GB", but has to be a number with at most 6 decimal places, yes, no or blank`
+  row = each(
+    "b,1,,1",
+    "b,1,-1,1",
+    ",1,1,1",
+    "\"b\nc\",1,1,1",
+    "b\u{1b},1,1,1",
+    "b,1,1",
+    "\"b,1,1,1",
+  )
+  expect read(start + row) fails Mistake { line: 3, .. }
+}
