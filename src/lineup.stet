@@ -1,0 +1,52 @@
+// A range of products in order, with a bit for each pair that says whether one is the better.
+import parallel
+import ./compare { Rank, Ranks }
+import ./products { Product }
+
+// Other modules name a product by its position in `products`, where a better product always comes
+// after a worse one. So only half of the matrix is stored: the row of product p starts at word
+// p / 64, and has a bit set for each product that's better than p.
+pub type Lineup { pub readonly products: List<Product>, rows: List<List<u64>> }
+
+pub fn Lineup.new(take products: List<Product>, top_rank: Rank = compare.max_rank) -> Lineup {
+  require products.all(product => product.scores.size == products[0].scores.size)
+
+  products.sort_by(
+    product => (product.scores.map(score => (score is not none, score else 0)), product.name)
+  )
+  width = products.first()?.scores.size else 0
+  respects = List.filled_by(width, k => products.map(product => product.scores[k]))
+  ranks = Ranks(respects, products.size, top_rank)
+  rows = parallel.filled_by(products.size, worse => row_of(worse, products, ranks))
+  Lineup { products, rows }
+}
+
+fn row_of(worse: Size, products: [Product], ranks: Ranks) -> List<u64> {
+  first_word = worse / 64
+  scores = products[worse].scores
+  if scores.is_empty() or not products[worse].is_fully_specified() {
+    return List.filled(products.size.ceil_div(64) - first_word, u64(0))
+  }
+
+  // Products with identical scores are side by side. Of those that are at least as good as this
+  // one, the better ones are the ones that come after all of its twins.
+  past_twins = worse + products[worse..].partition_point(other => other.scores == scores)
+  var row = ranks.at_least_as_good(worse, first_word)
+  row[..past_twins / 64 - first_word].fill(0)
+  if past_twins % 64 > 0 {
+    row[past_twins / 64 - first_word] &= u64.max_value() <<% (past_twins % 64)
+  }
+
+  row
+}
+
+pub fn Lineup.size(self) -> Size { @products.size }
+
+// Returns the products from 64 * word to 64 * word + 63 that are better than `worse`, as bits.
+pub inline fn Lineup.better_bits(self, worse: Size, word: Size) -> u64 {
+  if word < worse / 64 { 0 } else { @rows[worse][word - worse / 64] }
+}
+
+pub fn Lineup.is_better(self, better: Size, worse: Size) -> Bool {
+  (@better_bits(worse, better / 64) >> (better % 64)) & 1 == 1
+}

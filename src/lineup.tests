@@ -1,0 +1,40 @@
+import random
+import ./samples
+
+fn expect_plain_answers(lineup: Lineup) {
+  for a, better in lineup.products {
+    for b, worse in lineup.products {
+      expect lineup.is_better(a, b) == better.is_better_than(worse)
+    }
+  }
+}
+
+test "every pair matches the plain comparison" (seed: u64, count: u8, narrow_lanes: Bool) {
+  var rng = random.new(seed)
+  found = samples.any_products(edit rng, count % 140)
+  lineup = Lineup(found, if narrow_lanes { 2 } else { compare.max_rank })
+  expect lineup.products.sorted_by(product => product.name)
+    == found.sorted_by(product => product.name)
+  expect_plain_answers(lineup)
+}
+
+test "sizes at the edges of a word" {
+  var rng = random.new(each(1, 2, 3))
+  expect_plain_answers(Lineup(samples.any_products(edit rng, each(0, 1, 63, 64, 65, 128, 129))))
+}
+
+test "scores of any size" (rows: List<(Int?, Int?)>) {
+  expect_plain_answers(Lineup(rows.map(((a, b)) => Product {
+    name: "p",
+    regular: 0,
+    floor: 0,
+    scores: [a, b],
+  })))
+}
+
+test "twins that fill whole words aren't better than each other" {
+  count = each(128, 130)
+  expect_plain_answers(Lineup(List.filled_by(count, i => {
+    Product { name: "p", regular: 0, floor: 0, scores: [i / 129] }
+  })))
+}
