@@ -1,0 +1,53 @@
+const header = "promotion,product,from,to,deal,locked\n"
+
+fn read_rows(rows: Str) -> List<List<Offer>> {
+  read(header + rows, ["Air", "Pro"].map(name => {
+    Product { name, regular: 99_999, floor: 0, scores: [] }
+  }))
+}
+
+fn price_for(deal: Str) -> Int {
+  read_rows("Sale,Air,2027-12-01,2027-12-01,{deal},")[0][0].price
+}
+
+fn refusal(rows: Str) -> Text {
+  _ = read_rows(rows) catch e { return "{e.line}: {e.message}" }
+  "accepted"
+}
+
+test "an offer is filed under its product" {
+  first = Date.of(2027, 11, 26) else panic("that's a date")
+  last = Date.of(2027, 11, 29) else panic("that's a date")
+  expect read_rows("Doorbuster,Pro,2027-11-26,2027-11-29,799,Yes")
+    == [[], [Offer { promotion: "Doorbuster", first, last, price: 79_900, is_locked: true }]]
+}
+
+test "each kind of deal" {
+  expect price_for("15% off") == 84_999
+  expect price_for("12.5% OFF") == 87_499
+  expect price_for("100% off") == 0
+  expect price_for("50.50 off") == 94_949
+  expect price_for("999.99") == 99_999
+  expect price_after("0% off", Int.max_value()) == Int.max_value()
+}
+
+test "a deal that can't be read, or that isn't a discount, is refused" {
+  start = "Sale,Air,2027-12-01,2027-12-01"
+  unreadable = each("15%", "-5% off", "101% off", "-5 off", "0.001 off", "half", "")
+  expect refusal("{start},{unreadable},")
+    == "2: deal is \"{unreadable}\", but has to be like 15% off, 50.00 off or 799.00"
+  beyond = each("1000 off", "1000")
+  expect refusal("{start},{beyond},")
+    == "2: deal is \"{beyond}\", but has to be for a price from 0.00 to the regular 999.99"
+}
+
+test "other mistakes are refused with their line" {
+  expect refusal("Sale,Max,2027-12-01,2027-12-01,1,")
+    == `2: product is "Max", but has to be one of those in the products file`
+  expect refusal("Sale,Air,2027-02-29,2027-12-01,1,")
+    == `2: from is "2027-02-29", but has to be a date such as 2027-11-26`
+  expect refusal("Sale,Air,2027-12-02,2027-12-01,1,") == "2: the offer ends before it starts"
+  expect refusal("Sale,Air,2027-12-01,2027-12-01,1,true")
+    == `2: locked is "true", but has to be yes, no or blank`
+  expect refusal("") == "1: there are no offers, so there's no sale to check"
+}
