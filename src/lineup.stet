@@ -1,5 +1,6 @@
 // A range of products in order, with a bit for each pair that says whether one is the better.
 import parallel
+import ./bits { bit_of, each_in_word, first_overlap }
 import ./compare { Rank, Ranks }
 import ./products { Product }
 
@@ -49,4 +50,33 @@ pub inline fn Lineup.better_bits(self, worse: Size, word: Size) -> u64 {
 
 pub fn Lineup.is_better(self, better: Size, worse: Size) -> Bool {
   (@better_bits(worse, better / 64) >> (better % 64)) & 1 == 1
+}
+
+// Calls `visit(better, worse)` for each pair in which the better product costs less, in order of
+// the worse one's price. There can be far too many pairs to keep in a list.
+pub fn Lineup.each_upside_down<E>(self, prices: [Int], visit: fn(Size, Size) fails E) {
+  require prices.size == @size()
+
+  // The products that have been passed. A better one with the same price is never among them,
+  // since `in_price_order` puts it later.
+  var cheaper = List.filled(@size().ceil_div(64), u64(0))
+  for worse in in_price_order(prices) {
+    row = @rows[worse]
+    first_word = worse / 64
+    var from = 0
+    while first_overlap(row[from..], cheaper[first_word + from..]) is some(skipped) {
+      word = first_word + from + skipped
+      each_in_word(word, row[from + skipped] & cheaper[word], better => visit(better, worse))
+      from += skipped + 1
+    }
+
+    cheaper[first_word] |= bit_of(worse)
+  }
+}
+
+// Returns the products from the cheapest to the dearest. Of two with one price, the worse is first.
+pub fn in_price_order(prices: [Int]) -> List<Size> {
+  var order = List.filled_by(prices.size, product => Size(product))
+  order.sort_by_int(product => prices[product])
+  order
 }

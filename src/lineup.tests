@@ -38,3 +38,19 @@ test "twins that fill whole words aren't better than each other" {
     Product { name: "p", regular: 0, floor: 0, scores: [i / 129] }
   })))
 }
+
+test "the upside-down pairs match the plain comparison" (seed: u64, count: u8) {
+  var rng = random.new(seed)
+  lineup = Lineup(samples.any_products(edit rng, count % 140))
+  spread = 1 + rng.below(40)
+  var prices = List<Int>(), plain = List<(Int, Int)>(), fast = List<(Int, Int)>()
+  for _ in lineup.products { prices.push(rng.below(spread)) }
+  for a, better in lineup.products {
+    for b, worse in lineup.products {
+      if prices[a] < prices[b] and better.is_better_than(worse) { plain.push((a, b)) }
+    }
+  }
+
+  lineup.each_upside_down(prices, (better, worse) => fast.push((better, worse)))
+  expect fast.sorted() == plain
+}

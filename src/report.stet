@@ -1,0 +1,78 @@
+// Checks each stretch of the sale, and writes what it finds as it goes.
+import io
+import ./lineup { Lineup }
+import ./money
+import ./products { Product }
+import ./sale { Offer, Stretch }
+
+// From the best to the worst.
+pub table Verdict | exit_code: u8 {
+  in_order        | 0
+  upside_down     | 1
+}
+
+// A product as it's sold during one stretch. With no offer, it's at its regular price.
+type Listing { product: read Product, offer: read Offer? }
+
+fn Listing.price(self) -> Int { @offer?.price else @product.regular }
+
+fn Listing.describe(self) -> Text {
+  start = "{@product.name} at {money.show(@price())}"
+  offer = @offer else return "{start} (regular price)"
+  "{start} ({offer.promotion}{if offer.is_locked { ", locked" } else { "" }})"
+}
+
+fn listings_in(stretch: Stretch, products: [Product], offers: [List<Offer>]) -> List<Listing> {
+  var listings = List<Listing>()
+  for position, product in products {
+    own = offers[position]
+    if sale.winning_offer(own, stretch.first) is some(at) {
+      listings.push(Listing { product, offer: own[at] })
+    } else {
+      listings.push(Listing { product, offer: none })
+    }
+  }
+
+  listings
+}
+
+// `offers` has a list for each product of the lineup. Returns the worst verdict of any stretch.
+pub fn write(lineup: Lineup, offers: [List<Offer>], add: fn([u8]) fails io.Error) -> Verdict {
+  for product in lineup.products {
+    if not product.is_fully_specified() {
+      add("Not compared, since a specification is missing: {product.name}\n")
+    }
+  }
+
+  var worst = Verdict.in_order
+  for stretch in sale.stretches(offers) {
+    add("{stretch.first}{if stretch.last > stretch.first { " to {stretch.last}" } else { "" }}\n")
+    verdict = write_stretch(lineup, listings_in(stretch, lineup.products, offers), add)
+    if verdict.exit_code > worst.exit_code { worst = verdict }
+  }
+
+  worst
+}
+
+fn write_stretch(lineup: Lineup, listings: [Listing], add: fn([u8]) fails io.Error) -> Verdict {
+  if write_pairs(lineup, listings, add) { return :upside_down }
+  add("  Prices are in order.\n")
+  :in_order
+}
+
+// Returns true if there were any.
+fn write_pairs(lineup: Lineup, listings: [Listing], add: fn([u8]) fails io.Error) -> Bool {
+  // A product can be in thousands of pairs or in none, so it's described once, when it's needed.
+  var descriptions = List.filled(listings.size, Text()), line = ""
+  lineup.each_upside_down(listings.map(listing => listing.price()), (better, worse) => {
+    for product in [better, worse] {
+      if descriptions[product].is_empty() { descriptions[product] = listings[product].describe() }
+    }
+
+    line.clear()
+    line.add("  Upside down: {descriptions[better]} is better than {descriptions[worse]}\n")
+    add(line)
+  })
+
+  not line.is_empty()
+}
