@@ -37,6 +37,38 @@ test "a pair can be upside down for just the day when two promotions overlap" wi
   ]))
 }
 
+test "each kind of conflict is shown as a chain, and outranks a later stretch" with scenarios {
+  products = ["Pro,900,600,32,1", "Air,700,650,8,1", "Plus,800,0,16,1"]
+  offers = [
+    "Door,Pro,2027-12-01,2027-12-01,640,yes",
+    "Door,Pro,2027-12-02,2027-12-02,750,yes",
+    "Ad,Plus,2027-12-02,2027-12-04,760,yes",
+    "Door,Air,2027-12-03,2027-12-03,649.99,yes",
+  ]
+  with_sale(products, offers, () => expect_report(3, [
+    "2027-12-01",
+    "  Upside down: Pro at 640.00 (Door, locked) is better than Air at 700.00 (regular price)",
+    "  Upside down: Pro at 640.00 (Door, locked) is better than Plus at 800.00 (regular price)",
+    "  Conflict: Pro at 640.00 (Door, locked) can't cost less than 650.00, because",
+    "    Pro is better than Plus",
+    "    Plus is better than Air",
+    "    Air has a floor of 650.00",
+    "  No consistent prices exist, so no repair is proposed.",
+    "2027-12-02",
+    "  Upside down: Pro at 750.00 (Door, locked) is better than Plus at 760.00 (Ad, locked)",
+    "  Conflict: Pro at 750.00 (Door, locked) can't cost less than 760.00, because",
+    "    Pro is better than Plus",
+    "    Plus is locked at 760.00",
+    "  No consistent prices exist, so no repair is proposed.",
+    "2027-12-03",
+    "  Conflict: Air at 649.99 (Door, locked) can't cost less than 650.00, because",
+    "    Air has a floor of 650.00",
+    "  No consistent prices exist, so no repair is proposed.",
+    "2027-12-04",
+    "  Prices are in order.",
+  ]))
+}
+
 test "bad input exits with 2, and names the file" with scenarios {
   with_sale(["Air,800,0,8,1.3"], ["Sale,Air,2027-12-02,2027-12-01,1,"], () => {
     expect run_command("products offers") == CommandResult {

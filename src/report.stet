@@ -1,20 +1,27 @@
 // Checks each stretch of the sale, and writes what it finds as it goes.
 import io
+import ./conflicts { Chain }
 import ./lineup { Lineup }
 import ./money
 import ./products { Product }
 import ./sale { Offer, Stretch }
+import ./terms { Terms }
 
 // From the best to the worst.
 pub table Verdict | exit_code: u8 {
   in_order        | 0
   upside_down     | 1
+  conflict        | 3
 }
 
 // A product as it's sold during one stretch. With no offer, it's at its regular price.
 type Listing { product: read Product, offer: read Offer? }
 
 fn Listing.price(self) -> Int { @offer?.price else @product.regular }
+
+fn Listing.terms(self) -> Terms {
+  Terms { price: @price(), floor: @product.floor, is_locked: @offer?.is_locked else false }
+}
 
 fn Listing.describe(self) -> Text {
   start = "{@product.name} at {money.show(@price())}"
@@ -55,7 +62,16 @@ pub fn write(lineup: Lineup, offers: [List<Offer>], add: fn([u8]) fails io.Error
 }
 
 fn write_stretch(lineup: Lineup, listings: [Listing], add: fn([u8]) fails io.Error) -> Verdict {
-  if write_pairs(lineup, listings, add) { return :upside_down }
+  has_pairs = write_pairs(lineup, listings, add)
+  terms = listings.map(listing => listing.terms())
+  chains = conflicts.chains(lineup, terms, conflicts.supports(lineup, terms))
+  for chain in chains { write_conflict(chain, listings, add) }
+  if not chains.is_empty() {
+    add("  No consistent prices exist, so no repair is proposed.\n")
+    return :conflict
+  }
+
+  if has_pairs { return :upside_down }
   add("  Prices are in order.\n")
   :in_order
 }
@@ -75,4 +91,18 @@ fn write_pairs(lineup: Lineup, listings: [Listing], add: fn([u8]) fails io.Error
   })
 
   not line.is_empty()
+}
+
+fn write_conflict(chain: Chain, listings: [Listing], add: fn([u8]) fails io.Error) {
+  top = listings[chain[chain.size - 1]]
+  bottom = listings[chain[0]]
+  lowest = bottom.terms().lowest()
+  add("  Conflict: {top.describe()} can't cost less than {money.show(lowest)}, because\n")
+  for link in reverse 1..chain.size {
+    better = listings[chain[link]].product
+    add("    {better.name} is better than {listings[chain[link - 1]].product.name}\n")
+  }
+
+  limit = if lowest == bottom.product.floor { "has a floor of" } else { "is locked at" }
+  add("    {bottom.product.name} {limit} {money.show(lowest)}\n")
 }

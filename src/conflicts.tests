@@ -1,0 +1,58 @@
+import random
+import ./products { Product }
+import ./samples
+
+// Two products that can't be compared, with one below both and one above: 0 < 1, 2 < 3.
+fn diamond() -> Lineup {
+  Lineup([(0, 0), (0, 1), (1, 0), (1, 1)].map(((a, b)) => {
+    Product { name: "p", regular: 0, floor: 0, scores: [a, b] }
+  }))
+}
+
+fn free(floor: Size) -> Terms { Terms { price: 50, floor, is_locked: false } }
+fn locked(price: Size, floor: Size = 0) -> Terms { Terms { price, floor, is_locked: true } }
+
+fn chains_in_diamond(terms: [Terms]) -> List<Chain> {
+  chains(diamond(), terms, supports(diamond(), terms))
+}
+
+test "a floor or a lock further down conflicts with a lower lock" {
+  expect chains_in_diamond([each(free(71), locked(71)), free(0), free(0), locked(70)])
+    == [[0, 1, 3]]
+  expect chains_in_diamond([free(71), locked(70), locked(60), free(0)]) == [[0, 1], [0, 2]]
+  expect chains_in_diamond([free(0), locked(70, 71), free(0), free(0)]) == [[1]]
+}
+
+test "equal prices, and products that can't be compared, don't conflict" {
+  expect chains_in_diamond([free(70), locked(70, 70), free(70), locked(70)]).is_empty()
+  expect chains_in_diamond([free(0), free(90), locked(70), free(0)]).is_empty()
+}
+
+test "the check refuses a chain that proves nothing" {
+  terms = [free(70), free(90), locked(80), locked(80)]
+  expect is_conflict(diamond().products, terms, [1, 3])
+  for chain in List<Chain>() + [[], [1], [1, 2], [0, 3], [3, 1], [1, 4]] {
+    expect not is_conflict(diamond().products, terms, chain)
+  }
+}
+
+test "supports match the plain comparison" (seed: u64, count: u8) {
+  var rng = random.new(seed)
+  lineup = Lineup(samples.any_products(edit rng, count % 140))
+  var terms = List<Terms>()
+  for _ in lineup.products {
+    terms.push(Terms { price: rng.below(99), floor: rng.below(99), is_locked: rng.below(4) == 0 })
+  }
+
+  found = supports(lineup, terms)
+  for at, product in lineup.products {
+    expect found[at] == at or product.is_better_than(lineup.products[found[at]])
+    for other_at, other in lineup.products {
+      if other_at == at or product.is_better_than(other) {
+        expect terms[other_at].lowest() <= terms[found[at]].lowest()
+      }
+    }
+  }
+
+  _ = chains(lineup, terms, found)  // This checks each chain that it finds.
+}

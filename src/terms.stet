@@ -1,0 +1,66 @@
+// What the sales team asks of the prices during one stretch, stated plainly.
+import ./money { Cents }
+import ./products { Product }
+
+// One product's terms. `price` is its sale price before any repair.
+pub data Terms { price: Cents, floor: Cents, is_locked: Bool }
+
+pub fn Terms.allows(self, price: Int) -> Bool {
+  price >= @floor and (price == @price or not @is_locked)
+}
+
+// No price below this one is allowed.
+pub fn Terms.lowest(self) -> Cents {
+  if @is_locked { max(@price, @floor) } else { @floor }
+}
+
+pub spec fn is_consistent(products: [Product], terms: [Terms], prices: [Int]) -> Bool {
+  terms.size == products.size
+    and prices.size == products.size
+    and (every p in 0..products.size { terms[p].allows(prices[p]) })
+    and (every a in 0..products.size {
+      every b in 0..products.size {
+        if products[a].is_better_than(products[b]) { prices[a] >= prices[b] }
+      }
+    })
+}
+
+// Returns true if each product of the chain is better than the one before, and the last is locked
+// at less than the first may cost. A product that's locked under its own floor is a chain of one.
+pub fn is_conflict(products: [Product], terms: [Terms], chain: [Size]) -> Bool {
+  if chain.is_empty() or terms.size != products.size { return false }
+  if not chain.all(product => product < products.size) { return false }
+  for link in 1..chain.size {
+    if not products[chain[link]].is_better_than(products[chain[link - 1]]) { return false }
+  }
+
+  top = terms[chain[chain.size - 1]]
+  top.is_locked and top.price < terms[chain[0]].lowest()
+}
+
+pub proof fn a_conflict_rules_out_all_prices(
+  products: [Product],
+  terms: [Terms],
+  chain: [Size],
+  prices: [Int],
+) {
+  claim if is_conflict(products, terms, chain) { not is_consistent(products, terms, prices) }
+
+  if is_conflict(products, terms, chain) and is_consistent(products, terms, prices) {
+    prices_rise_along(products, terms, chain, prices, chain.size - 1)
+  }
+}
+
+proof fn prices_rise_along(
+  products: [Product],
+  terms: [Terms],
+  chain: [Size],
+  prices: [Int],
+  link: Int,
+) {
+  require is_conflict(products, terms, chain), is_consistent(products, terms, prices)
+  require 0 <= link < chain.size
+  claim prices[chain[0]] <= prices[chain[link]]
+
+  if link > 0 { prices_rise_along(products, terms, chain, prices, link - 1) }
+}
