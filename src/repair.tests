@@ -1,0 +1,69 @@
+import random
+import ./products { Product }
+import ./samples
+
+// Tries every price from 0 to `spread - 1` for every product, and returns the consistent prices
+// with the least change, and of those, the least sum.
+fn by_brute_force(products: [Product], terms: [Terms], spread: Int) -> List<Int>? {
+  var candidates: List<List<Int>> = [[]]
+  for next, own in terms {
+    var longer = List<List<Int>>()
+    for prices in candidates {
+      for price in 0..spread {
+        var fits = price >= own.floor and (price == own.price or not own.is_locked)
+        for other, other_price in prices {
+          if price < other_price and products[next].is_better_than(products[other]) { fits = false }
+          if price > other_price and products[other].is_better_than(products[next]) { fits = false }
+        }
+
+        if fits { longer.push(prices + [price]) }
+      }
+    }
+
+    candidates = longer
+  }
+
+  candidates.min_by(prices => {
+    (List.filled_by(terms.size, p => (prices[p] - terms[p].price).abs()).sum(), prices.sum())
+  })
+}
+
+test "the outcome is the one that trying all prices gives" (seed: u64, count: u8) {
+  var rng = random.new(seed)
+  lineup = Lineup(samples.any_products(edit rng, count % 7))
+  spread = 2 + rng.below(4)
+  var terms = List<Terms>()
+  for _ in lineup.products {
+    floor = if rng.below(3) == 0 { rng.below(spread) } else { 0 }
+    terms.push(Terms { price: rng.below(spread), floor, is_locked: rng.below(5) == 0 })
+  }
+
+  expected = by_brute_force(lineup.products, terms, spread)
+  match solve(lineup, terms) {
+    :repaired(prices) => expect expected == prices
+    :impossible(_) => expect expected is none
+  }
+}
+
+test "a large range that can be repaired is, and then needs no more" (seed: u64) {
+  var rng = random.new(seed)
+  lineup = Lineup(samples.any_products(edit rng, 150))
+  var terms = List<Terms>()
+  for product in lineup.products {
+    // These prices are in order, and every floor and lock allows them.
+    fair = 2000 + 100 * product.scores.sum(score => score else 0)
+    is_locked = rng.below(20) == 0
+    price = if is_locked { fair } else { fair - 500 + rng.below(1000) }
+    terms.push(Terms { price, floor: fair - rng.below(600), is_locked })
+  }
+
+  :repaired(prices) = solve(lineup, terms) else panic("the fair prices are consistent")
+  for a, better in lineup.products {
+    for b, worse in lineup.products {
+      expect prices[a] >= prices[b] or not better.is_better_than(worse)
+    }
+  }
+
+  applied = List.filled_by(terms.size, p => Terms { ..terms[p], price: prices[p] })
+  expect solve(lineup, applied) == :repaired(prices)
+}
