@@ -10,7 +10,9 @@ import ./offers
 import ./report
 import ./sheet { Mistake }
 
-// Finds sale prices where a plainly better product costs less than a worse one.
+// Finds sale prices where a plainly better product costs less than a worse one, and proposes
+// repairs. Exits with 0 if all is in order, 1 if repairs are proposed, and 3 if no consistent
+// prices exist.
 data Options {
   // a CSV file of product, price, floor, and specifications such as ram+, kg- or os=
   products: cli.File,

@@ -32,9 +32,45 @@ test "a pair can be upside down for just the day when two promotions overlap" wi
     "  Prices are in order.",
     "2027-12-02",
     "  Upside down: Pro at 799.99 (Flash) is better than Air at 800.00 (regular price)",
+    "  Repair: lower Air at 800.00 (regular price) to 799.99, to cost no more than Pro",
+    "  1 repair, moving prices by 0.01 in all.",
     "2027-12-03",
     "  Prices are in order.",
   ]))
+}
+
+test "a locked offer pushes prices down the range" with scenarios {
+  products = ["Air,700,0,8,1", "Plus,800,0,16,1", "Pro,900,0,32,1"]
+  with_sale(products, ["Door,Pro,2027-12-01,2027-12-01,650,yes"], () => expect_report(1, [
+    "2027-12-01",
+    "  Upside down: Pro at 650.00 (Door, locked) is better than Air at 700.00 (regular price)",
+    "  Upside down: Pro at 650.00 (Door, locked) is better than Plus at 800.00 (regular price)",
+    "  Repair: lower Plus at 800.00 (regular price) to 650.00, to cost no more than Pro",
+    "  Repair: lower Air at 700.00 (regular price) to 650.00, to cost no more than Plus",
+    "  2 repairs, moving prices by 200.00 in all.",
+  ]))
+}
+
+test "a floor pushes prices up the range, even if no pair was upside down" with scenarios {
+  products = ["Air,700,650,8,1", "Plus,640,0,16,1", "Odd,10,9,,1"]
+  offers = ["Half,Air,2027-12-01,2027-12-01,50% off,", "Half,Odd,2027-12-01,2027-12-01,50% off,"]
+  with_sale(products, offers, () => expect_report(1, [
+    "Not compared, since a specification is missing: Odd",
+    "2027-12-01",
+    "  Repair: raise Plus at 640.00 (regular price) to 650.00, to cost no less than Air"
+      + " (above its regular price)",
+    "  Repair: raise Air at 350.00 (Half) to 650.00, its floor",
+    "  Repair: raise Odd at 5.00 (Half) to 9.00, its floor",
+    "  3 repairs, moving prices by 314.00 in all.",
+  ]))
+}
+
+test "the total can be more than any one price" with scenarios {
+  most = "92233720368547758.07"
+  products = ["A,0,{most},1,1", "B,0,0,2,1"]
+  with_sale([products[0], products[1]], ["Free,A,2027-12-01,2027-12-01,0,"], () => {
+    expect run_command("products offers").stdout.ends_with("by 184467440737095516.14 in all.\n")
+  })
 }
 
 test "each kind of conflict is shown as a chain, and outranks a later stretch" with scenarios {

@@ -1,4 +1,5 @@
 import random
+import ./changes
 import ./products { Product }
 import ./samples
 
@@ -45,7 +46,7 @@ test "the outcome is the one that trying all prices gives" (seed: u64, count: u8
   }
 }
 
-test "a large range that can be repaired is, and then needs no more" (seed: u64) {
+test "a large range that can be repaired is, with causes, and then needs no more" (seed: u64) {
   var rng = random.new(seed)
   lineup = Lineup(samples.any_products(edit rng, 150))
   var terms = List<Terms>()
@@ -61,6 +62,15 @@ test "a large range that can be repaired is, and then needs no more" (seed: u64)
   for a, better in lineup.products {
     for b, worse in lineup.products {
       expect prices[a] >= prices[b] or not better.is_better_than(worse)
+    }
+  }
+
+  for change in changes.trace_causes(lineup, terms, prices) {
+    product = lineup.products[change.product]
+    expect match change.cause {
+      :own_floor => change.price == terms[change.product].floor
+      :capped_by(p) => prices[p] == change.price and lineup.products[p].is_better_than(product)
+      :held_up_by(p) => prices[p] == change.price and product.is_better_than(lineup.products[p])
     }
   }
 

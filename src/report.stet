@@ -1,16 +1,18 @@
 // Checks each stretch of the sale, and writes what it finds as it goes.
 import io
+import ./changes { Change }
 import ./conflicts { Chain }
 import ./lineup { Lineup }
 import ./money
 import ./products { Product }
+import ./repair
 import ./sale { Offer, Stretch }
 import ./terms { Terms }
 
 // From the best to the worst.
 pub table Verdict | exit_code: u8 {
   in_order        | 0
-  upside_down     | 1
+  repairable      | 1
   conflict        | 3
 }
 
@@ -62,22 +64,19 @@ pub fn write(lineup: Lineup, offers: [List<Offer>], add: fn([u8]) fails io.Error
 }
 
 fn write_stretch(lineup: Lineup, listings: [Listing], add: fn([u8]) fails io.Error) -> Verdict {
-  has_pairs = write_pairs(lineup, listings, add)
+  write_pairs(lineup, listings, add)
   terms = listings.map(listing => listing.terms())
-  chains = conflicts.chains(lineup, terms, conflicts.supports(lineup, terms))
-  for chain in chains { write_conflict(chain, listings, add) }
-  if not chains.is_empty() {
-    add("  No consistent prices exist, so no repair is proposed.\n")
-    return :conflict
+  match repair.solve(lineup, terms) {
+    :repaired(prices) => write_repair(changes.trace_causes(lineup, terms, prices), listings, add)
+    :impossible(chains) => {
+      for chain in chains { write_conflict(chain, listings, add) }
+      add("  No consistent prices exist, so no repair is proposed.\n")
+      :conflict
+    }
   }
-
-  if has_pairs { return :upside_down }
-  add("  Prices are in order.\n")
-  :in_order
 }
 
-// Returns true if there were any.
-fn write_pairs(lineup: Lineup, listings: [Listing], add: fn([u8]) fails io.Error) -> Bool {
+fn write_pairs(lineup: Lineup, listings: [Listing], add: fn([u8]) fails io.Error) {
   // A product can be in thousands of pairs or in none, so it's described once, when it's needed.
   var descriptions = List.filled(listings.size, Text()), line = ""
   lineup.each_upside_down(listings.map(listing => listing.price()), (better, worse) => {
@@ -89,8 +88,37 @@ fn write_pairs(lineup: Lineup, listings: [Listing], add: fn([u8]) fails io.Error
     line.add("  Upside down: {descriptions[better]} is better than {descriptions[worse]}\n")
     add(line)
   })
+}
 
-  not line.is_empty()
+fn write_repair(found: [Change], listings: [Listing], add: fn([u8]) fails io.Error) -> Verdict {
+  if found.is_empty() {
+    add("  Prices are in order.\n")
+    return :in_order
+  }
+
+  var total = i128(0)
+  for change in found {
+    add("  Repair: {describe_change(change, listings)}\n")
+    total += (change.price - listings[change.product].price()).abs()
+  }
+
+  add(
+    "  {found.size.with_noun("repair", "repairs")}, moving prices by {money.show(total)} in all.\n"
+  )
+  :repairable
+}
+
+fn describe_change(change: Change, listings: [Listing]) -> Text {
+  listing = listings[change.product]
+  verb = if change.price < listing.price() { "lower" } else { "raise" }
+  reason = match change.cause {
+    :own_floor => "its floor"
+    :capped_by(better) => "to cost no more than {listings[better].product.name}"
+    :held_up_by(worse) => "to cost no less than {listings[worse].product.name}"
+  }
+
+  warning = if change.price > listing.product.regular { " (above its regular price)" } else { "" }
+  "{verb} {listing.describe()} to {money.show(change.price)}, {reason}{warning}"
 }
 
 fn write_conflict(chain: Chain, listings: [Listing], add: fn([u8]) fails io.Error) {

@@ -29,6 +29,7 @@ Flash,Pro,2027-12-01,2027-12-01,750,
 END
 expect_exit 1 "$PROGRAM" products offers
 expect_text out 'Pro at 750.00 (Flash) is better than Air at 800.00 (regular price)'
+expect_text out 'lower Air at 800.00 (regular price) to 750.00'
 
 expect_exit 2 "$PROGRAM" missing offers
 expect_text err 'no such file or folder'
