@@ -1,0 +1,135 @@
+// Checks the printed report, a day at a time, against a model that shares no code with the program.
+import random
+import ./catalog
+import ./offers
+
+data Laptop { dollars: Int, floor: Int, ram: Int?, kg: Int? }
+data Deal { laptop: Int, first: Int, last: Int, dollars_off: Int, is_locked: Bool }
+data Shop { laptops: List<Laptop>, deals: List<Deal> }
+
+fn any_specification(edit rng: random.Rng) -> Int? {
+  if rng.below(12) == 0 { none } else { rng.below(3) }
+}
+
+// Days are from 10 to 19 December.
+fn any_shop(edit rng: random.Rng) -> Shop {
+  var shop = Shop { laptops: [], deals: [] }
+  for _ in 0..1 + rng.below(8) {
+    ram = any_specification(edit rng)
+    kg = any_specification(edit rng)
+    shop.laptops.push(Laptop { dollars: 10 + rng.below(6), floor: rng.below(11), ram, kg })
+  }
+
+  for _ in 0..1 + rng.below(8) {
+    first = 10 + rng.below(5)
+    shop.deals.push(Deal {
+      laptop: rng.below(shop.laptops.size),
+      first,
+      last: first + rng.below(6),
+      dollars_off: rng.below(8),
+      is_locked: rng.below(4) == 0,
+    })
+  }
+
+  shop
+}
+
+fn cell(number: Int?) -> Text {
+  if number is some(n) { "{n}" } else { "" }
+}
+
+fn Shop.report(self) -> Text {
+  var products = "product,price,floor,ram+,kg-\n", sale = "promotion,product,from,to,deal,locked\n"
+  for number, laptop in @laptops {
+    products.add("{number},{laptop.dollars},{laptop.floor},{cell(laptop.ram)},{cell(laptop.kg)}\n")
+  }
+
+  for deal in @deals {
+    sale.add("Sale,{deal.laptop},2027-12-{deal.first},2027-12-{deal.last},{deal.dollars_off} off,")
+    sale.add(if deal.is_locked { "yes\n" } else { "no\n" })
+  }
+
+  lineup = Lineup(catalog.read(products))
+  var printed = List<u8>()
+  _ = write(lineup, offers.read(sale, lineup.products), bytes => printed.extend(bytes))
+  printed.utf8_lossy()
+}
+
+fn Shop.is_better(self, a: Int, b: Int) -> Bool {
+  (some(ram_a), some(kg_a)) = (@laptops[a].ram, @laptops[a].kg) else return false
+  (some(ram_b), some(kg_b)) = (@laptops[b].ram, @laptops[b].kg) else return false
+  (ram_a > ram_b and kg_a <= kg_b) or (ram_a >= ram_b and kg_a < kg_b)
+}
+
+// Returns the price in dollars, and whether it's locked.
+fn Shop.price_on(self, laptop: Int, day: Int) -> (Int, Bool) {
+  running = @deals.filter(deal => deal.laptop == laptop and deal.first <= day <= deal.last)
+  is_locked = running.any(deal => deal.is_locked)
+  off = running.filter(deal => deal.is_locked == is_locked).map(deal => deal.dollars_off).max()
+  (@laptops[laptop].dollars - (off else 0), is_locked)
+}
+
+fn Shop.upside_down(self, prices: [Int]) -> List<(Int, Int)> {
+  var pairs = List<(Int, Int)>()
+  for a in 0..prices.size {
+    for b in 0..prices.size {
+      if @is_better(a, b) and prices[a] < prices[b] { pairs.push((a, b)) }
+    }
+  }
+
+  pairs
+}
+
+// Returns the whole numbers in each line that starts with `start`, under the headings for a day.
+fn numbers_printed(report: Str, day: Int, start: Str) -> List<List<Int>> {
+  var found = List<List<Int>>(), is_that_day = false
+  for line in report.lines() {
+    if line.starts_with("2027") {
+      is_that_day = line[..10] <= "2027-12-{day}" <= line.last_bytes(10)
+    } else if is_that_day and line.starts_with(start) {
+      found.push(line.replace(".00", " ").words().filter_map(word => word.to_int()))
+    }
+  }
+
+  found
+}
+
+test "each day's pairs are the model's, and its repairs work unless nothing could" (seed: u64) {
+  var rng = random.new(seed)
+  shop = any_shop(edit rng)
+  report = shop.report()
+  for day in 10..20 {
+    if shop.deals.all(deal => day < deal.first) or shop.deals.all(deal => day > deal.last) {
+      continue
+    }
+
+    today = List.filled_by(shop.laptops.size, laptop => shop.price_on(laptop, day))
+    var prices = today.map(((price, _)) => price)
+    expect numbers_printed(report, day, "  Upside down").map(n => (n[0], n[2])).sorted()
+      == shop.upside_down(prices)
+
+    // Raise the lowest allowed prices until they're in order, and see whether a lock had to give.
+    var lowest = List.filled_by(prices.size, p => {
+      max(shop.laptops[p].floor, if today[p].1 { prices[p] } else { 0 })
+    })
+
+    while shop.upside_down(lowest).first() is some((a, b)) { lowest[a] = lowest[b] }
+    stuck = List.filled_by(prices.size, p => p).filter(p => today[p].1 and lowest[p] > prices[p])
+    expect numbers_printed(report, day, "  Conflict").sorted()
+      == stuck.map(p => List<Int>() + [p, prices[p], lowest[p]])
+
+    repairs = numbers_printed(report, day, "  Repair")
+    if not stuck.is_empty() {
+      expect repairs.is_empty()
+      continue
+    }
+
+    for numbers in repairs {
+      expect numbers[1] == prices[numbers[0]] and not today[numbers[0]].1
+      prices[numbers[0]] = numbers[2]
+    }
+
+    expect shop.upside_down(prices).is_empty()
+    for p, laptop in shop.laptops { expect prices[p] >= laptop.floor }
+  }
+}
