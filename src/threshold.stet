@@ -3,6 +3,7 @@
 // Wherever a product above the price is worse than one below it, one of the two has to cross. By
 // König's theorem, the fewest that do are found from a largest matching of such pairs: a product
 // ends up above exactly if an alternating path reaches it from an unmatched product that's above.
+import bitset { BitSet }
 import masks
 import ./bits { bit_of }
 import ./lineup { Lineup }
@@ -44,8 +45,15 @@ fn Pool.take_better(edit self, lineup: Lineup, worse: Size, from: Size) -> Size?
 }
 
 // `free` and `unvisited` are products below the price, and `partners` has the product above it that
-// each of their seats is matched to.
-type Matching { free: Pool, unvisited: Pool, partners: List<Size?>, reached: List<Size> }
+// each of their seats is matched to. `free` only shrinks, so a product that has found nothing there
+// is `exhausted`, and needn't look again.
+type Matching {
+  free: Pool,
+  unvisited: Pool,
+  partners: List<Size?>,
+  exhausted: BitSet = BitSet(),
+  reached: List<Size> = [],
+}
 
 // A product above the price, on an alternating path that goes on through `seat`.
 data Step { product: Size, seat: Size }
@@ -56,13 +64,14 @@ fn Matching.augment(edit self, lineup: Lineup, root: Size) -> Bool {
   var path = List<Step>(), product = root
   loop {
     @reached.push(product)
-    var from: Size = @free.words.partition_point(word => word < product / 64)
-    if @free.take_better(lineup, product, from) is some(seat) {
+    from: Size = @free.words.partition_point(word => word < product / 64)
+    if not @exhausted.has(product) and @free.take_better(lineup, product, from) is some(seat) {
       @partners[seat] = product
       for step in path { @partners[step.seat] = step.product }
       return true
     }
 
+    @exhausted.add(product)
     var next = @unvisited.take_better(lineup, product, from)
     while next is none {
       step = path.pop() else return false
@@ -82,7 +91,7 @@ fn Matching.augment(edit self, lineup: Lineup, root: Size) -> Bool {
 pub fn ending_above(lineup: Lineup, above: [Size], below: [Size]) -> List<Size> {
   pool = Pool(below)
   partners = List<Size?>.filled(pool.bits.size * 64, none)
-  var matching = Matching { free: pool, unvisited: pool, partners, reached: [] }
+  var matching = Matching { free: pool, unvisited: pool, partners }
 
   // The best products have the fewest partners to choose from, so they go first.
   var unmatched = above.reversed()
