@@ -102,9 +102,8 @@ fn write_repair(found: [Change], listings: [Listing], add: fn([u8]) fails io.Err
     total += (change.price - listings[change.product].price()).abs()
   }
 
-  add(
-    "  {found.size.with_noun("repair", "repairs")}, moving prices by {money.show(total)} in all.\n"
-  )
+  noun = if found.size == 1 { "repair" } else { "repairs" }
+  add("  {found.size} {noun}, moving prices by {money.show(total)} in all.\n")
   :repairable
 }
 

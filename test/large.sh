@@ -1,0 +1,45 @@
+#!/bin/sh
+# Runs the built program on large ranges whose answers are known.
+set -eu
+
+expect_report() {
+  code=0
+  "$PROGRAM" products offers > out || code=$?
+  [ "$code" = "$1" ] || { echo "expected exit code $1, but got $code"; exit 1; }
+  cmp expected out
+}
+
+# Each of 50,000 products is better than the last, which takes more ranks than one lane holds. A
+# promotion puts every tenth one 50 cents under the one before it.
+awk 'BEGIN {
+  n = 50000
+  print "product,price,floor,speed+,weight-" > "products"
+  print "promotion,product,from,to,deal,locked" > "offers"
+  print "2027-12-01 to 2027-12-24" > "expected"
+  for (i = 1; i <= n; i++) {
+    print "p" i "," i ",0," i "," int((n - i) / 7) > "products"
+    if (i % 10) continue
+    print "Sale,p" i ",2027-12-01,2027-12-24,1.50 off," > "offers"
+    print "  Upside down: p" i " at " (i - 2) ".50 (Sale) is better than p" (i - 1) " at " \
+      (i - 1) ".00 (regular price)" > "expected"
+  }
+  for (i = n; i > 0; i -= 10) {
+    print "  Repair: lower p" (i - 1) " at " (i - 1) ".00 (regular price) to " (i - 2) \
+      ".50, to cost no more than p" i > "expected"
+  }
+  print "  5000 repairs, moving prices by 2500.00 in all." > "expected"
+}'
+expect_report 1
+
+# Every pair of 2,001 products is upside down, so they all meet at the middle price.
+awk 'BEGIN {
+  print "product,price,floor,speed+"
+  for (i = 0; i <= 2000; i++) print "p" i "," (2000 - i) ",0," i
+}' > products
+printf 'promotion,product,from,to,deal,locked\nSale,p0,2027-12-01,2027-12-01,0 off,\n' > offers
+"$PROGRAM" products offers | awk '
+  /Upside down/ { pairs++ }
+  / to 1000\.00, / { repairs++ }
+  { last = $0 }
+  END { print pairs, repairs, last }' > out
+echo "2001000 2000   2000 repairs, moving prices by 1001000.00 in all." | diff - out
