@@ -21,3 +21,20 @@
 5. No smaller change would have done.
 6. I'm told that no consistent prices exist only when that's true, and am shown the chain of
    products that makes it so.
+
+## Other rules
+- The sale runs from the first day of any offer to the last. Days within it that have no offer are
+  checked too, at regular prices. An offers file with no offers is refused.
+- A deal for less than nothing, or for more than the regular price, is refused, as is an offer for
+  an unknown product or one that ends before it starts.
+- A repair may change a product that has no offer. An unlocked price under its floor is raised even
+  if it's in no pair.
+- Each locked offer that conflicts gets one chain, which leads to the highest floor or lock at or
+  below it.
+- A products column with no +, - or = is refused, so that no specification is left out by mistake.
+  At least one has to be + or -. Extra columns in the offers file are ignored.
+- Product names must differ, are case-sensitive, and like promotion names can't be blank or hold
+  control characters. Column names, deals, yes, no and = cells ignore ASCII case.
+- Spaces around a cell, and rows of empty cells, are ignored. Only the first mistake is reported,
+  with its file and line.
+- Pairs are listed from the cheapest worse product up, and repairs from the dearest new price down.
