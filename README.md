@@ -64,7 +64,7 @@ repairs.
 - A percentage comes off to the cent, rounded in the customer's favor.
 - If a chain passes the check below, then no consistent prices exist at all.
 
-**Checked on every run,** which stops with a panic before it would print a wrong answer
+**Checked on every run,** which stops with a panic if one of these fails
 - A repair keeps to every floor and leaves every locked price alone.
 - A repair leaves no pair upside down, going by the vector comparison.
 - Each link of a conflict's chain holds by the plain comparison, and its ends do conflict.
