@@ -1,4 +1,5 @@
 import random
+import ./plain { find_partner }
 import ./products { Product }
 import ./samples
 
@@ -15,25 +16,6 @@ test "the fewest cents move, and a tie goes to the lower prices" {
   expect fit_chain([30, 40, 20]) == [30, 30, 30]
   expect fit_chain([10, 90, 20, 30, 95]) == [10, 20, 20, 30, 95]
   expect fit_chain([Int.max_value(), Int.max_value(), 0]) == List.filled(3, Int.max_value())
-}
-
-// The textbook search for a matching. `options[w]` has the products that w may be matched to.
-fn find_partner(
-  options: [List<Int>],
-  w: Int,
-  edit partners: Map<Int, Int>,
-  edit seen: Set<Int>,
-) -> Bool {
-  for b in options[w] {
-    if not seen.add(b) { continue }
-    rival = partners.get(b) else -1
-    if rival < 0 or find_partner(options, rival, edit partners, edit seen) {
-      partners[b] = w
-      return true
-    }
-  }
-
-  false
 }
 
 // For each cent, every one of a set of separate pairs that are upside down across it costs that
@@ -62,6 +44,7 @@ test "the prices are in order, and none could be nearer" (seed: u64, count: u8) 
   betters = lineup.products.map(worse => all.filter(b => lineup.products[b].is_better_than(worse)))
 
   prices = nearest_in_order(lineup, targets)
+  expect prices == plain.nearest_in_order(betters, targets)
   expect all.all(w => betters[w].all(b => prices[b] >= prices[w]))
   expect all.sum(p => (prices[p] - targets[p]).abs())
     == least_possible_change(betters, targets, spread)

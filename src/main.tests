@@ -1,5 +1,8 @@
 // These tests run the real main on a simulated machine.
+import random
 import server/scenarios { CommandResult, run_command, start_command }
+import ./plain
+import ./samples { Files }
 
 const products_header = "product,price,floor,ram+,kg-\n"
 const offers_header = "promotion,product,from,to,deal,locked\n"
@@ -149,6 +152,50 @@ test "damaged input is read or refused, and never panics" (
     sale = damaged(sale, position, new_byte)
   }
 
-  lineup = Lineup(catalog.read(products) catch _ { return })
-  _ = report.write(lineup, offers.read(sale, lineup.products) catch _ { return }, _ => {})
+  expect_plain_answer(Files { products, offers: sale })
+}
+
+fn fast_report(files: Files) -> Text {
+  lineup = Lineup(catalog.read(files.products))
+  sale = offers.read(files.offers, lineup.products)
+  var printed = List<u8>()
+  _ = report.write(lineup, sale, bytes => printed.extend(bytes)) catch _ {
+    panic("nothing is lost")
+  }
+
+  printed.utf8_lossy()
+}
+
+// The answer is the whole report, or else the first mistake.
+fn expect_plain_answer(files: Files) {
+  expected = plain.report(files.products, files.offers) catch e { "{e.line}: {e.message}" }
+  expect (fast_report(files) catch e { "{e.line}: {e.message}" }) == expected
+}
+
+const example_products: [u8] = embed "../example/products.csv"
+const example_offers: [u8] = embed "../example/offers.csv"
+
+test "the example gets the plain version's report" {
+  expect_plain_answer(Files {
+    products: example_products.utf8_lossy(),
+    offers: example_offers.utf8_lossy(),
+  })
+}
+
+test "a generated sale gets the plain version's report" (seed: u64, count: u8) {
+  var rng = random.new(seed)
+  files = samples.any_files(edit rng, 1 + count % 100)
+  expect fast_report(files) == plain.report(files.products, files.offers)
+}
+
+test "the first of several mistakes is the one that the plain version finds" (seed: u64) {
+  var rng = random.new(seed)
+  var files = samples.any_files(edit rng, 1 + rng.below(20))
+  edit text = if rng.below(2) == 0 { files.products } else { files.offers }
+  for _ in 0..1 + rng.below(3) {
+    byte = rng.choice("\",\n\r\t .-%01a\u{7f}".bytes)
+    text = damaged(text, u16(rng.below(text.size)), byte)
+  }
+
+  expect_plain_answer(files)
 }

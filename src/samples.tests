@@ -19,3 +19,100 @@ pub fn any_products(edit rng: random.Rng, count: Size) -> List<Product> {
 
   found
 }
+
+// The text of a products file and of an offers file.
+pub data Files { products: Text, offers: Text }
+
+fn one_of(edit rng: random.Rng, choices: [Str]) -> Text { choices[rng.below(choices.size)] }
+
+// Names are of many lengths, and some need quotes.
+fn any_name(edit rng: random.Rng, stem: Str, is_tidy: Bool) -> Text {
+  match rng.below(12) {
+    0 => "{stem} {"x".repeat(rng.below(150))}y"
+    1 => "é{stem}"
+    2 if not is_tidy => "\"{stem}, 13\"\"\""
+    else => stem
+  }
+}
+
+fn any_cell(edit rng: random.Rng, column: Str, levels: Int) -> Text {
+  if rng.below(40) == 0 { return one_of(edit rng, ["", " "]) }
+  if column.ends_with("=") {
+    return one_of(edit rng, ["a", "A", "b", "c", "d"][..levels.clamp(2, 5)])
+  }
+
+  if rng.below(10) == 0 {
+    return one_of(edit rng, ["yes", "No", "-1", " 1.5", "2e0", "1.000001"])
+  }
+
+  "{rng.below(levels)}"
+}
+
+fn any_deal(edit rng: random.Rng, dollars: Int) -> Text {
+  match rng.below(4) {
+    0 => "{rng.below(5) * 10}% off"
+    1 => "{rng.below(50)}.{rng.below(100)}% OFF"
+    2 => "{rng.below(dollars / 2 + 1)} off"
+    else => "{dollars - rng.below(dollars / 2 + 1)}.00"
+  }
+}
+
+// Returns rows whose cells are in the given order, with the oddities that spreadsheets produce.
+fn as_csv(edit rng: random.Rng, rows: [List<Text>], is_tidy: Bool) -> Text {
+  var order = List.filled_by(rows[0].size, k => k), text = one_of(edit rng, ["", "\u{feff}"])
+  rng.shuffle(edit order)
+  ending = one_of(edit rng, ["\n", "\r\n"])
+  for at, row in rows {
+    text.add(order.map(k => row[k]).join(","))
+    if at < rows.size - 1 or rng.below(2) == 0 { text.add(ending) } else { break }
+    if rng.below(20) == 0 { text.add(",".repeat(row.size - 1) + ending) }
+    if not is_tidy and rng.below(20) == 0 { text.add(ending) }
+  }
+
+  text
+}
+
+// Returns valid files for a sale of `count` products. Prices may be close, so that many are equal,
+// or as far apart as amounts can be.
+pub fn any_files(edit rng: random.Rng, count: Size) -> Files {
+  is_tidy = rng.below(2) == 0
+  var columns: List<Text> = ["ram+"]
+  for column in ["kg-", "disk+", "os=", "range="] {
+    if rng.below(2) == 0 { columns.push(column) }
+  }
+
+  levels = 2 + rng.below(6)
+  step = [1, 1, 37, 9_000_000_000_000_000][rng.below(4)]
+  var products: List<List<Text>> = [List<Text>() + ["product", "Price", "floor"] + columns]
+  var dollars = List<Int>()
+  floor_share = rng.below(8)
+  for p in 0..count {
+    dollars.push(step * (4 + rng.below(6)))
+    floor = rng.below(dollars[p] * floor_share / 10 + 1)
+    var row: List<Text> = [any_name(edit rng, "p{p}", is_tidy), "{dollars[p]}", "{floor}.0"]
+    for column in columns { row.push(any_cell(edit rng, column, levels)) }
+    products.push(row)
+  }
+
+  var offers: List<List<Text>> = [["promotion", "product", "from", "to", "deal", "locked", "note"]]
+  lock_odds = 2 + rng.below(60)
+  for number in 0..1 + rng.below(3) {
+    promotion = any_name(edit rng, "Sale {number}", is_tidy)
+    first = 10 + rng.below(4)
+    last = first + rng.below(3)
+    for _ in 0..1 + rng.below(count) {
+      p = rng.below(count)
+      offers.push([
+        promotion,
+        products[p + 1][0],
+        "2027-12-{first}",
+        "2027-12-{last + Int(rng.below(30) == 0)}",
+        any_deal(edit rng, dollars[p]),
+        if rng.below(lock_odds) == 0 { "Yes" } else { one_of(edit rng, ["no", ""]) },
+        if is_tidy { "" } else { one_of(edit rng, ["", "", "\"two\nlines\""]) },
+      ])
+    }
+  }
+
+  Files { products: as_csv(edit rng, products, is_tidy), offers: as_csv(edit rng, offers, is_tidy) }
+}

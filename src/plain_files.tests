@@ -1,0 +1,171 @@
+// The plain way to read the two files, a row at a time by the CSV library. The program's own
+// readers are compared with this, down to the words and the line of each mistake.
+import csv
+import time { Date }
+import ./products { Product }
+import ./sheet { Mistake }
+
+pub data Offer { promotion: Text, first: Date, last: Date, price: Int, is_locked: Bool }
+
+type Hundredths = Decimal(2)
+type Millionths = Decimal(6)
+
+type Rows { reader: csv.Reader }
+
+fn malformed(error: csv.ParseError) -> Mistake {
+  Mistake { line: error.line, message: "{error.kind.message()}" }
+}
+
+fn Rows.new(text: Str, required: [Str]) -> Rows {
+  var reader = csv.named_reader(text, ',') catch e { fail malformed(e) }
+  reader.rename_columns(name => name.trim().lower_ascii()) catch e { fail malformed(e) }
+  rows = Rows { reader }
+  for column in required {
+    if not rows.reader.names.has(column) { fail rows.mistake("there's no column called {column}") }
+  }
+
+  rows
+}
+
+fn Rows.next(edit self) -> Bool {
+  loop {
+    has_row = @reader.next() catch e { fail malformed(e) }
+    if not has_row { return false }
+    if @reader.row.any(cell => not cell.is_blank()) { return true }
+  }
+}
+
+fn Rows.mistake(self, message: Str) -> Mistake { Mistake { line: @reader.line, message } }
+
+fn Rows.cell(self, column: Str) -> Str { (@reader.get(column) else panic("it's a column")).trim() }
+
+fn Rows.bad_cell(self, column: Str, expected: Str) -> Mistake {
+  @mistake("{column} is \"{@cell(column)}\", but has to be {expected}")
+}
+
+fn hundredths_in(text: Str) -> Int? {
+  units = (try Hundredths.read(text)).units
+  if units < 0 { none } else { units }
+}
+
+pub fn dollars(cents: i128) -> Text { "{cents / 100}.{Int(cents % 100).zero_pad(2)}" }
+
+fn Rows.amount(self, column: Str) -> Int {
+  hundredths_in(@cell(column))
+    else fail @bad_cell(column, "an amount in whole cents, such as 799.50")
+}
+
+fn Rows.name(self, column: Str) -> Text {
+  name = @cell(column)
+  if name.is_empty() or name.chars.any(c => c.is_unsafe_to_print()) {
+    fail @bad_cell(column, "a name, without control characters")
+  }
+
+  name
+}
+
+fn Rows.measure(self, column: Str) -> Int? {
+  text = match @cell(column).lower_ascii() {
+    "" => return none
+    "yes" => "1"
+    "no" => "0"
+    else => @cell(column)
+  }
+
+  measure = Millionths.read(text)
+    else fail @bad_cell(column, "a number with at most 6 decimal places, yes, no or blank")
+  measure.units
+}
+
+fn Rows.date(self, column: Str) -> Date {
+  Date.parse(@cell(column)) else fail @bad_cell(column, "a date such as 2027-11-26")
+}
+
+pub fn read_products(text: Str) -> List<Product> {
+  var rows = Rows(text, ["product", "price", "floor"])
+  columns = rows.reader.names.filter(column => column[..] is not "product" | "price" | "floor")
+  for column in columns {
+    if column.bytes.last() is some('+' | '-' | '=') { continue }
+    fail rows.mistake(
+      "the column \"{column}\" has to end in + (more is better), - (less is) or = (must match)"
+    )
+  }
+
+  if columns.all(column => column.ends_with("=")) {
+    fail rows.mistake("no column ends in + or -, so there's nothing to compare")
+  }
+
+  var found = List<Product>(), labels = Map<Text, Int>()
+  while rows.next() {
+    name = rows.name("product")
+    if found.any(other => other.name == name) { fail rows.mistake("\"{name}\" is listed twice") }
+    var product = Product {
+      name,
+      regular: rows.amount("price"),
+      floor: rows.amount("floor"),
+      scores: [],
+    }
+
+    for column in columns {
+      label = rows.cell(column).lower_ascii()
+      score: Int? = if not column.ends_with("=") {
+        rows.measure(column)
+      } else if label.is_empty() {
+        none
+      } else {
+        labels.get_or_insert(label, labels.size)
+      }
+
+      if not column.ends_with("-") { product.scores.push(score) }
+      if not column.ends_with("+") { product.scores.push(score.map(n => ~n)) }
+    }
+
+    found.push(product)
+  }
+
+  found
+}
+
+fn price_after(deal: Str, regular: Int) -> Int? {
+  if deal.strip_suffix("% off") is some(number) {
+    off = try hundredths_in(number)
+    if off > 10_000 { return none }
+    return Int(i128(regular) * i128(10_000 - off) / 10_000)
+  }
+
+  if deal.strip_suffix(" off") is some(amount) { return regular - (try hundredths_in(amount)) }
+  hundredths_in(deal)
+}
+
+// Returns each product's offers, in the order of `products`.
+pub fn read_offers(text: Str, products: [Product]) -> List<List<Offer>> {
+  var rows = Rows(text, ["promotion", "product", "from", "to", "deal", "locked"])
+  var found = List.filled(products.size, List<Offer>())
+  while rows.next() {
+    at = products.find_where(product => product.name == rows.cell("product"))
+      else fail rows.bad_cell("product", "one of those in the products file")
+    (first, last) = (rows.date("from"), rows.date("to"))
+    if last < first { fail rows.mistake("the offer ends before it starts") }
+    is_locked = match rows.cell("locked").lower_ascii() {
+      "yes" => true
+      "no" | "" => false
+      else => fail rows.bad_cell("locked", "yes, no or blank")
+    }
+
+    promotion = rows.name("promotion")
+    regular = products[at].regular
+    price = price_after(rows.cell("deal").lower_ascii(), regular)
+      else fail rows.bad_cell("deal", "like 15% off, 50.00 off or 799.00")
+    if not (0 <= price <= regular) {
+      fail rows.bad_cell("deal", "for a price from 0.00 to the regular {dollars(regular)}")
+    }
+
+    found[at].push(Offer { promotion, first, last, price, is_locked })
+  }
+
+  if found.all(own => own.is_empty()) {
+    fail rows.mistake("there are no offers, so there's no sale to check")
+  }
+
+  found
+}

@@ -1,0 +1,9 @@
+#!/bin/sh
+# Runs the built program on a large retailer's sale, with 2.7 million pairs, 379,000 repairs and six
+# conflicts. The checksum is of the report that the program wrote before it was tuned.
+set -eu
+
+awk -f "$(dirname "$0")/holiday_sale.awk"
+{ "$PROGRAM" products offers || echo $? > code; } | cksum > out
+echo "2875702562 340814911" | diff - out
+echo 3 | diff - code
