@@ -12,9 +12,9 @@ pub const max_rank: Rank = 32_767
 // below every real rank, so such a lane never matches.
 const no_rank: i16 = -1
 
-// Products are stored in blocks of 64, to match the bits of a word. A block has `width` tiles in a
+// Products are stored in blocks of 32, to match the bits of a word. A block has `width` tiles in a
 // row, each of which holds one respect of all its products.
-pub type Ranks { tiles: List<[i16; 64]>, width: Size }
+pub type Ranks { tiles: List<[i16; 32]>, width: Size }
 
 // `respects[k][p]` is product p's score in respect k. Tests pass a small `top_rank`.
 pub fn Ranks.new(respects: [List<Int?>], count: Size, top_rank: Rank) -> Ranks {
@@ -22,9 +22,9 @@ pub fn Ranks.new(respects: [List<Int?>], count: Size, top_rank: Rank) -> Ranks {
 
   var columns = List<List<i16>>()
   for scores in respects { columns.append(rank_columns(scores, top_rank)) }
-  var tiles = List.filled(count.ceil_div(64) * columns.size, [no_rank; 64])
+  var tiles = List.filled(count.ceil_div(32) * columns.size, [no_rank; 32])
   for k, column in columns {
-    for product, rank in column { tiles[product / 64 * columns.size + k][product % 64] = rank }
+    for product, rank in column { tiles[product / 32 * columns.size + k][product % 32] = rank }
   }
 
   Ranks { tiles, width: columns.size }
@@ -45,27 +45,27 @@ fn rank_columns(scores: [Int?], top_rank: Rank) -> List<List<i16>> {
 
 // Returns a word for each block from `first_block` on, with a bit set for each product that's at
 // least as good as this one in all respects. The product has to be fully specified.
-pub fn Ranks.at_least_as_good(self, product: Size, first_block: Size) -> List<u64> {
+pub fn Ranks.at_least_as_good(self, product: Size, first_block: Size) -> List<u32> {
   require @width > 0
 
-  own_tiles = @tiles[product / 64 * @width..][..@width]
-  compare_blocks(own_tiles.map(tile => tile[product % 64]), @tiles[first_block * @width..])
+  own_tiles = @tiles[product / 32 * @width..][..@width]
+  compare_blocks(own_tiles.map(tile => tile[product % 32]), @tiles[first_block * @width..])
 }
 
-simd fn compare_blocks(own: [i16], tiles: [[i16; 64]]) -> List<u64> {
+simd fn compare_blocks(own: [i16], tiles: [[i16; 32]]) -> List<u32> {
   require own.size > 0
 
-  var words = List.filled(tiles.size / own.size, u64(0))
+  var words = List.filled(tiles.size / own.size, u32(0))
   for block, edit word in words {
     // A lane's sign bit is set once it has fallen short. No difference can overflow, since ranks
     // are from -1 to 32,767 and this product's aren't negative.
-    var shortfall = [i16(0); 64]
+    var shortfall = [i16(0); 32]
     for k, tile in tiles[block * own.size..][..own.size] {
       rank = own[k]
-      for lane in 0..64 { shortfall[lane] |= tile[lane] -% rank }
+      for lane in 0..32 { shortfall[lane] |= tile[lane] -% rank }
     }
 
-    word = masks.bitmask_x64(lane => shortfall[lane] >= 0)
+    word = masks.bitmask_x32(lane => shortfall[lane] >= 0)
   }
 
   words

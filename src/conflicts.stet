@@ -1,5 +1,5 @@
 // Follows floors and locked prices up the range, to find the locked offers that can't stand.
-import ./bits { bit_of, each_in_word }
+import ./bits { Word, bit_of, each_in }
 import ./lineup { Lineup, in_price_order }
 import ./terms { Terms, is_conflict }
 
@@ -12,14 +12,14 @@ pub fn supports(lineup: Lineup, terms: [Terms]) -> List<Size> {
   require terms.size == lineup.size()
 
   var found = List.filled_by(terms.size, product => Size(product))
-  var settled = List.filled(terms.size.ceil_div(64), u64(0))
+  var settled = List.filled(terms.size.ceil_div(32), u32(0))
   for support in reverse in_price_order(terms.map(own => Int(own.lowest()))) {
     // Whatever settled this product also settled all those that are better.
-    if settled[support / 64] & bit_of(support) != 0 { continue }
-    settled[support / 64] |= bit_of(support)
-    for word in support / 64..settled.size {
+    if settled[support / 32] & bit_of(support) != 0 { continue }
+    settled[support / 32] |= bit_of(support)
+    for word in support / 32..settled.size {
       held_up = lineup.better_bits(support, word) & ~settled[word]
-      each_in_word(word, held_up, product => { found[product] = support })
+      each_in([Word { index: u32(word), bits: held_up }], product => { found[product] = support })
       settled[word] |= held_up
     }
   }

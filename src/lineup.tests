@@ -1,4 +1,5 @@
 import random
+import ./bits { each_in }
 import ./samples
 
 fn expect_plain_answers(lineup: Lineup) {
@@ -51,6 +52,10 @@ test "the upside-down pairs match the plain comparison" (seed: u64, count: u8) {
     }
   }
 
-  lineup.each_upside_down(prices, (better, worse) => fast.push((better, worse)))
+  pairs = lineup.upside_down(prices)
+  for worse in 0..prices.size {
+    each_in(pairs.above(worse), better => fast.push((better, worse)))
+  }
+
   expect fast.sorted() == plain
 }

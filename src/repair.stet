@@ -1,13 +1,16 @@
 // Repairs one stretch's prices, or finds that it can't be done.
+import ./bits { each_in }
 import ./conflicts { Chain }
 import ./fit
 import ./lineup { Lineup }
+import ./pairs { Pairs }
 import ./terms { Terms, is_conflict }
 
 pub type Outcome = repaired(List<Int>) | impossible(List<Chain>)
 
 // Returns the consistent prices that change the fewest cents in total, and of those, the lowest.
-pub fn solve(lineup: Lineup, terms: [Terms]) -> Outcome {
+// `pairs` are those that are upside down before the repair.
+pub fn solve(lineup: Lineup, terms: [Terms], pairs: Pairs) -> Outcome {
   require terms.size == lineup.size()
 
   // A repair never goes under a floor, and never touches a locked offer.
@@ -24,7 +27,7 @@ pub fn solve(lineup: Lineup, terms: [Terms]) -> Outcome {
   supports = conflicts.supports(lineup, terms)
   chains = conflicts.chains(lineup, terms, supports)
   if not chains.is_empty() { return :impossible(chains) }
-  prices = fit.nearest_in_order(lineup, within_limits(lineup, terms, supports))
+  prices = fit.nearest_in_order(pairs, within_limits(terms, pairs, supports))
   check(lineup, terms, prices)
   :repaired(prices)
 }
@@ -32,12 +35,15 @@ pub fn solve(lineup: Lineup, terms: [Terms]) -> Outcome {
 // Makes the changes that any repair has to: up to the floors and locks below a product, and down to
 // the locks above it. These limits rise along the range, so the nearest prices in order to ones
 // that are within them are within them too, and the fit needn't know about them.
-fn within_limits(lineup: Lineup, terms: [Terms], supports: [Size]) -> List<Int> {
-  raised = List.filled_by(terms.size, p => Int(max(terms[p].price, terms[supports[p]].lowest())))
-  var targets = copy raised
-  lineup.each_upside_down(raised, (better, worse) => {
-    if terms[better].is_locked { targets[worse] = min(targets[worse], terms[better].price) }
-  })
+// Nor can they turn over a pair that was in order.
+fn within_limits(terms: [Terms], pairs: Pairs, supports: [Size]) -> List<Int> {
+  var targets =
+    List.filled_by(terms.size, p => Int(max(terms[p].price, terms[supports[p]].lowest())))
+  for worse, edit target in targets {
+    each_in(pairs.above(worse), better => {
+      if terms[better].is_locked { target = min(target, terms[better].price) }
+    })
+  }
 
   targets
 }
@@ -51,5 +57,7 @@ fn check(lineup: Lineup, terms: [Terms], prices: [Int]) {
     if not own.allows(prices[p]) { panic("a repair keeps to the floors and locks") }
   }
 
-  lineup.each_upside_down(prices, (_, _) => panic("a repair leaves no pair upside down"))
+  if not lineup.upside_down(prices).words.is_empty() {
+    panic("a repair leaves no pair upside down")
+  }
 }

@@ -3,6 +3,10 @@ import ./changes
 import ./products { Product }
 import ./samples
 
+fn outcome(lineup: Lineup, terms: [Terms]) -> Outcome {
+  solve(lineup, terms, lineup.upside_down(terms.map(own => Int(own.price))))
+}
+
 // Tries every price from 0 to `spread - 1` for every product, and returns the consistent prices
 // with the least change, and of those, the least sum.
 fn by_brute_force(products: [Product], terms: [Terms], spread: Int) -> List<Int>? {
@@ -40,7 +44,7 @@ test "the outcome is the one that trying all prices gives" (seed: u64, count: u8
   }
 
   expected = by_brute_force(lineup.products, terms, spread)
-  match solve(lineup, terms) {
+  match outcome(lineup, terms) {
     :repaired(prices) => expect expected == prices
     :impossible(_) => expect expected is none
   }
@@ -58,7 +62,7 @@ test "a large range that can be repaired is, with causes, and then needs no more
     terms.push(Terms { price, floor: fair - rng.below(600), is_locked })
   }
 
-  :repaired(prices) = solve(lineup, terms) else panic("the fair prices are consistent")
+  :repaired(prices) = outcome(lineup, terms) else panic("the fair prices are consistent")
   for a, better in lineup.products {
     for b, worse in lineup.products {
       expect prices[a] >= prices[b] or not better.is_better_than(worse)
@@ -75,5 +79,5 @@ test "a large range that can be repaired is, with causes, and then needs no more
   }
 
   applied = List.filled_by(terms.size, p => Terms { ..terms[p], price: prices[p] })
-  expect solve(lineup, applied) == :repaired(prices)
+  expect outcome(lineup, applied) == :repaired(prices)
 }

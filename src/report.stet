@@ -1,9 +1,11 @@
 // Checks each stretch of the sale, and writes what it finds as it goes.
 import io
+import ./bits { each_in }
 import ./changes { Change }
 import ./conflicts { Chain }
-import ./lineup { Lineup }
+import ./lineup { Lineup, in_price_order }
 import ./money
+import ./pairs { Pairs }
 import ./products { Product }
 import ./repair
 import ./sale { Offer, Stretch }
@@ -64,9 +66,10 @@ pub fn write(lineup: Lineup, offers: [List<Offer>], add: fn([u8]) fails io.Error
 }
 
 fn write_stretch(lineup: Lineup, listings: [Listing], add: fn([u8]) fails io.Error) -> Verdict {
-  write_pairs(lineup, listings, add)
+  pairs = lineup.upside_down(listings.map(listing => listing.price()))
+  write_pairs(pairs, listings, add)
   terms = listings.map(listing => listing.terms())
-  match repair.solve(lineup, terms) {
+  match repair.solve(lineup, terms, pairs) {
     :repaired(prices) => write_repair(changes.trace_causes(lineup, terms, prices), listings, add)
     :impossible(chains) => {
       for chain in chains { write_conflict(chain, listings, add) }
@@ -76,18 +79,20 @@ fn write_stretch(lineup: Lineup, listings: [Listing], add: fn([u8]) fails io.Err
   }
 }
 
-fn write_pairs(lineup: Lineup, listings: [Listing], add: fn([u8]) fails io.Error) {
+fn write_pairs(pairs: Pairs, listings: [Listing], add: fn([u8]) fails io.Error) {
   // A product can be in thousands of pairs or in none, so it's described once, when it's needed.
   var descriptions = List.filled(listings.size, Text()), line = ""
-  lineup.each_upside_down(listings.map(listing => listing.price()), (better, worse) => {
-    for product in [better, worse] {
-      if descriptions[product].is_empty() { descriptions[product] = listings[product].describe() }
-    }
+  for worse in in_price_order(listings.map(listing => listing.price())) {
+    each_in(pairs.above(worse), better => {
+      for product in [better, worse] {
+        if descriptions[product].is_empty() { descriptions[product] = listings[product].describe() }
+      }
 
-    line.clear()
-    line.add("  Upside down: {descriptions[better]} is better than {descriptions[worse]}\n")
-    add(line)
-  })
+      line.clear()
+      line.add("  Upside down: {descriptions[better]} is better than {descriptions[worse]}\n")
+      add(line)
+    })
+  }
 }
 
 fn write_repair(found: [Change], listings: [Listing], add: fn([u8]) fails io.Error) -> Verdict {
