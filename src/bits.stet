@@ -3,6 +3,11 @@
 // One word of a set, with its position.
 pub data Word { index: u32, bits: u32 }
 
+// Vector code keeps a set as a row of tiles, each of which has the bits of 512 products.
+pub type Tile = [u32; 16]
+
+pub const tile_size = 512
+
 pub inline fn bit_of(product: Size) -> u32 { u32(1) << (product % 32) }
 
 // Returns the first of some of the word's products.
@@ -19,13 +24,12 @@ pub inline fn each_in<E>(words: [Word], visit: fn(Size) fails E) {
   }
 }
 
-// Returns the first position at which the two lists' words have a bit in common.
-pub simd fn first_overlap(a: [u32], b: [u32]) -> Size? {
-  require a.size == b.size
+pub inline fn word_at(row: [Tile], index: Size) -> u32 { row[index / 16][index % 16] }
 
-  for at in 0..a.size {
-    if a[at] & b[at] != 0 { return at }
-  }
+pub inline fn include(edit row: [Tile], product: Size) {
+  row[product / tile_size][product / 32 % 16] |= bit_of(product)
+}
 
-  none
+pub inline fn exclude(edit row: [Tile], product: Size) {
+  row[product / tile_size][product / 32 % 16] &= ~bit_of(product)
 }

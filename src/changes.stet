@@ -1,5 +1,6 @@
 // Traces each repaired price to the neighbor in the range that forced it.
-import ./lineup { Lineup, in_price_order }
+import ./lineup { Lineup }
+import ./ordering { ascending }
 import ./terms { Terms }
 
 pub type Cause = own_floor | capped_by(Size) | held_up_by(Size)
@@ -10,7 +11,7 @@ pub data Change { product: Size, price: Int, cause: Cause }
 // price moves no further than it must: it stops at its floor, or level with another product's.
 pub fn trace_causes(lineup: Lineup, terms: [Terms], prices: [Int]) -> List<Change> {
   var found = List<Change>()
-  for level in in_price_order(prices).chunks_by(product => prices[product]) {
+  for level in ascending(prices).chunks_by(product => prices[product]) {
     for at, product in level {
       price = prices[product]
       if price == terms[product].price { continue }
@@ -26,7 +27,7 @@ pub fn trace_causes(lineup: Lineup, terms: [Terms], prices: [Int]) -> List<Chang
 
 // `level` has the products that end up at this price, worst first, and the changed one is at `at`.
 // The nearest of them is chosen, so that the causes lead along the range a step at a time.
-fn cause_of(lineup: Lineup, terms: Terms, price: Int, level: [Size], at: Size) -> Cause? {
+fn cause_of(lineup: Lineup, terms: Terms, price: Int, level: [u32], at: Size) -> Cause? {
   product = level[at]
   if price < terms.price {
     :capped_by(try level[at + 1..].first_where(other => lineup.is_better(other, product)))

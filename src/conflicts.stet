@@ -1,6 +1,7 @@
 // Follows floors and locked prices up the range, to find the locked offers that can't stand.
-import ./bits { Word, bit_of, each_in }
-import ./lineup { Lineup, in_price_order }
+import ./bits { bit_of, each_in, exclude, word_at }
+import ./lineup { Lineup }
+import ./ordering { ascending }
 import ./terms { Terms, is_conflict }
 
 // Positions in a lineup, from the worst product to the best.
@@ -8,19 +9,25 @@ pub type Chain = List<Size>
 
 // Returns the product that holds up each product's price: of itself and all those that it's better
 // than, the one whose lowest allowed price is the highest.
-pub fn supports(lineup: Lineup, terms: [Terms]) -> List<Size> {
+pub simd fn supports(lineup: Lineup, terms: [Terms]) -> List<Size> {
   require terms.size == lineup.size()
 
   var found = List.filled_by(terms.size, product => Size(product))
-  var settled = List.filled(terms.size.ceil_div(32), u32(0))
-  for support in reverse in_price_order(terms.map(own => Int(own.lowest()))) {
+  var unsettled = List.filled(lineup.comparer.row_size, [u32.max_value(); 16])
+  var held_up = List<Size>()
+  for support in reverse ascending(terms.map(own => Int(own.lowest()))) {
     // Whatever settled this product also settled all those that are better.
-    if settled[support / 32] & bit_of(support) != 0 { continue }
-    settled[support / 32] |= bit_of(support)
-    for word in support / 32..settled.size {
-      held_up = lineup.better_bits(support, word) & ~settled[word]
-      each_in([Word { index: u32(word), bits: held_up }], product => { found[product] = support })
-      settled[word] |= held_up
+    if word_at(unsettled, support / 32) & bit_of(support) == 0 { continue }
+    held_up.clear()
+    held_up.push(support)
+    lineup.comparer.each_better(
+      support,
+      unsettled,
+      word => each_in([word], product => held_up.push(product)),
+    )
+    for product in held_up {
+      found[product] = support
+      exclude(edit unsettled, product)
     }
   }
 

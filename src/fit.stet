@@ -8,7 +8,7 @@
 // matched, all that its search reached is settled at the current price, and is never searched
 // again.
 import ./bits { bit_of }
-import ./lineup { in_price_order }
+import ./ordering { ascending }
 import ./pairs { Pairs }
 
 // Every product that the sweep has passed is either settled, or matched to one that's `below`.
@@ -36,7 +36,7 @@ pub fn nearest_in_order(pairs: Pairs, targets: [Int]) -> List<Int> {
   }
 
   var prices = copy targets
-  for product in reverse in_price_order(targets) {
+  for product in reverse ascending(targets) {
     (index, bit) = (product / 32, bit_of(product))
     if matching.below[index] & bit == 0 { continue }
     was_matched = undercutting[index] & ~matching.free[index] & bit != 0
@@ -44,7 +44,7 @@ pub fn nearest_in_order(pairs: Pairs, targets: [Int]) -> List<Int> {
     matching.free[index] &= ~bit
     price = targets[product]
     if not pairs.above(product).is_empty() {
-      matching.match_or_settle(pairs, u32(product), price, edit prices)
+      matching.match_or_settle(pairs, product, price, edit prices)
     }
 
     if was_matched {

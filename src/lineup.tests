@@ -1,27 +1,35 @@
 import random
-import ./bits { each_in }
+import ./ordering { ascending }
 import ./samples
 
 fn expect_plain_answers(lineup: Lineup) {
-  for a, better in lineup.products {
-    for b, worse in lineup.products {
+  everything = List.filled(lineup.comparer.row_size, [u32.max_value(); 16])
+  for b, worse in lineup.products {
+    var plain = List<Size>(), fast = List<Size>()
+    for a, better in lineup.products {
       expect lineup.is_better(a, b) == better.is_better_than(worse)
+      if better.is_better_than(worse) { plain.push(a) }
     }
+
+    lineup.comparer.each_better(b, everything, word => each_in([word], a => fast.push(a)))
+    expect fast == plain
   }
 }
 
-test "every pair matches the plain comparison" (seed: u64, count: u8, narrow_lanes: Bool) {
+test "every pair matches the plain comparison" (seed: u64, count: u8, few_grades: Bool) {
   var rng = random.new(seed)
   found = samples.any_products(edit rng, count % 140)
-  lineup = Lineup(found, if narrow_lanes { 2 } else { compare.max_rank })
+  lineup = Lineup(found, if few_grades { 2 } else { compare.max_grades })
   expect lineup.products.sorted_by(product => product.name)
     == found.sorted_by(product => product.name)
   expect_plain_answers(lineup)
 }
 
-test "sizes at the edges of a word" {
+test "sizes at the edges of a word and of a tile" {
   var rng = random.new(each(1, 2, 3))
-  expect_plain_answers(Lineup(samples.any_products(edit rng, each(0, 1, 63, 64, 65, 128, 129))))
+  expect_plain_answers(
+    Lineup(samples.any_products(edit rng, each(0, 1, 63, 64, 65, 128, 129, 511, 512, 513, 1100)))
+  )
 }
 
 test "scores of any size" (rows: List<(Int?, Int?)>) {
@@ -42,7 +50,8 @@ test "twins that fill whole words aren't better than each other" {
 
 test "the upside-down pairs match the plain comparison" (seed: u64, count: u8) {
   var rng = random.new(seed)
-  lineup = Lineup(samples.any_products(edit rng, count % 140))
+  products = samples.any_products(edit rng, if count == 255 { 600 } else { count % 140 })
+  lineup = Lineup(products, if rng.below(2) == 0 { 3 } else { compare.max_grades })
   spread = 1 + rng.below(40)
   var prices = List<Int>(), plain = List<(Int, Int)>(), fast = List<(Int, Int)>()
   for _ in lineup.products { prices.push(rng.below(spread)) }
@@ -52,7 +61,7 @@ test "the upside-down pairs match the plain comparison" (seed: u64, count: u8) {
     }
   }
 
-  pairs = lineup.upside_down(prices)
+  pairs = lineup.upside_down(prices, ascending(prices))
   for worse in 0..prices.size {
     each_in(pairs.above(worse), better => fast.push((better, worse)))
   }

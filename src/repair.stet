@@ -3,6 +3,7 @@ import ./bits { each_in }
 import ./conflicts { Chain }
 import ./fit
 import ./lineup { Lineup }
+import ./ordering { ascending }
 import ./pairs { Pairs }
 import ./terms { Terms, is_conflict }
 
@@ -57,7 +58,7 @@ fn check(lineup: Lineup, terms: [Terms], prices: [Int]) {
     if not own.allows(prices[p]) { panic("a repair keeps to the floors and locks") }
   }
 
-  if not lineup.upside_down(prices).words.is_empty() {
+  if not lineup.upside_down(prices, ascending(prices)).words.is_empty() {
     panic("a repair leaves no pair upside down")
   }
 }

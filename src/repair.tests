@@ -4,7 +4,8 @@ import ./products { Product }
 import ./samples
 
 fn outcome(lineup: Lineup, terms: [Terms]) -> Outcome {
-  solve(lineup, terms, lineup.upside_down(terms.map(own => Int(own.price))))
+  prices = terms.map(own => Int(own.price))
+  solve(lineup, terms, lineup.upside_down(prices, ascending(prices)))
 }
 
 // Tries every price from 0 to `spread - 1` for every product, and returns the consistent prices
@@ -56,7 +57,7 @@ test "a large range that can be repaired is, with causes, and then needs no more
   var terms = List<Terms>()
   for product in lineup.products {
     // These prices are in order, and every floor and lock allows them.
-    fair = 2000 + 100 * product.scores.sum(score => score else 0)
+    fair = 8000 + 100 * product.scores.sum(score => score else 0)
     is_locked = rng.below(20) == 0
     price = if is_locked { fair } else { fair - 500 + rng.below(1000) }
     terms.push(Terms { price, floor: fair - rng.below(600), is_locked })

@@ -3,7 +3,8 @@ import io
 import ./bits { each_in }
 import ./changes { Change }
 import ./conflicts { Chain }
-import ./lineup { Lineup, in_price_order }
+import ./lineup { Lineup }
+import ./ordering { ascending }
 import ./money
 import ./pairs { Pairs }
 import ./products { Product }
@@ -66,11 +67,14 @@ pub fn write(lineup: Lineup, offers: [List<Offer>], add: fn([u8]) fails io.Error
 }
 
 fn write_stretch(lineup: Lineup, listings: [Listing], add: fn([u8]) fails io.Error) -> Verdict {
-  pairs = lineup.upside_down(listings.map(listing => listing.price()))
-  write_pairs(pairs, listings, add)
+  prices = listings.map(listing => listing.price())
+  by_price = ascending(prices)
+  pairs = lineup.upside_down(prices, by_price)
+  write_pairs(pairs, by_price, listings, add)
   terms = listings.map(listing => listing.terms())
   match repair.solve(lineup, terms, pairs) {
-    :repaired(prices) => write_repair(changes.trace_causes(lineup, terms, prices), listings, add)
+    :repaired(repaired) =>
+      write_repair(changes.trace_causes(lineup, terms, repaired), listings, add)
     :impossible(chains) => {
       for chain in chains { write_conflict(chain, listings, add) }
       add("  No consistent prices exist, so no repair is proposed.\n")
@@ -79,12 +83,12 @@ fn write_stretch(lineup: Lineup, listings: [Listing], add: fn([u8]) fails io.Err
   }
 }
 
-fn write_pairs(pairs: Pairs, listings: [Listing], add: fn([u8]) fails io.Error) {
+fn write_pairs(pairs: Pairs, by_price: [u32], listings: [Listing], add: fn([u8]) fails io.Error) {
   // A product can be in thousands of pairs or in none, so it's described once, when it's needed.
   var descriptions = List.filled(listings.size, Text()), line = ""
-  for worse in in_price_order(listings.map(listing => listing.price())) {
+  for worse in by_price {
     each_in(pairs.above(worse), better => {
-      for product in [better, worse] {
+      for product in [better, Size(worse)] {
         if descriptions[product].is_empty() { descriptions[product] = listings[product].describe() }
       }
 

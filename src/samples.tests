@@ -4,14 +4,17 @@ import ./products { Product }
 
 // Scores come from few values, so that ties, twins and long chains are all common.
 pub fn any_products(edit rng: random.Rng, count: Size) -> List<Product> {
-  width = 1 + rng.below(4)
+  width = 1 + rng.below(if rng.below(4) == 0 { 20 } else { 4 })
   levels = 2 + rng.below(9)
   missing_in_20 = rng.below(3)
   var found = List<Product>()
   for number in 0..count {
     var scores = List<Int?>()
+    quality = rng.below(levels)
     for _ in 0..width {
-      scores.push(if rng.below(20) < missing_in_20 { none } else { rng.below(levels) - 3 })
+      // With many respects, scores have to go together, or no product would be better than another.
+      score = if width > 4 { quality + rng.below(3) } else { rng.below(levels) }
+      scores.push(if rng.below(max(20, 5 * width)) < missing_in_20 { none } else { score - 3 })
     }
 
     found.push(Product { name: "p{number}", regular: 0, floor: 0, scores })
