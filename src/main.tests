@@ -155,9 +155,12 @@ test "damaged input is read or refused, and never panics" (
   expect_plain_answer(Files { products, offers: sale })
 }
 
+// The sizes that the work is cut into are small, and differ from one input to the next.
 fn fast_report(files: Files) -> Text {
-  lineup = Lineup(catalog.read(files.products))
-  sale = offers.read(files.offers, lineup.products)
+  var rng = random.new(u64(files.products.size + files.offers.size))
+  part_size = 1 + rng.below(1 << rng.below(12))
+  lineup = Lineup(catalog.read(files.products, part_size))
+  sale = offers.read(files.offers, lineup.products, part_size)
   var printed = List<u8>()
   _ = report.write(lineup, sale, bytes => printed.extend(bytes)) catch _ {
     panic("nothing is lost")

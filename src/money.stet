@@ -1,11 +1,12 @@
 // Amounts of money, which are whole cents everywhere but in the files and the report.
+import ./decimals
 
 pub type Cents = Int where it >= 0
 
 type Amount = Decimal(2)
 
 // Reads an amount such as 799 or 799.50. A fraction of a cent is refused, and never rounded.
-pub fn read(text: Str) -> Cents? { Cents.of((try Amount.read(text)).units) }
+pub inline fn read(text: [u8]) -> Cents? { Cents.of(try decimals.read_units<Amount>(text)) }
 
 // This takes an i128 because the total of many amounts needn't fit in an Int.
 pub fn show(cents: i128) -> Text {

@@ -55,14 +55,15 @@ fn any_deal(edit rng: random.Rng, dollars: Int) -> Text {
   match rng.below(4) {
     0 => "{rng.below(5) * 10}% off"
     1 => "{rng.below(50)}.{rng.below(100)}% OFF"
-    2 => "{rng.below(dollars / 2 + 1)} off"
+    2 => "{rng.below(dollars / 2 + 1)}{one_of(edit rng, ["", ".0", "E0"])} oFf"
     else => "{dollars - rng.below(dollars / 2 + 1)}.00"
   }
 }
 
 // Returns rows whose cells are in the given order, with the oddities that spreadsheets produce.
 fn as_csv(edit rng: random.Rng, rows: [List<Text>], is_tidy: Bool) -> Text {
-  var order = List.filled_by(rows[0].size, k => k), text = one_of(edit rng, ["", "\u{feff}"])
+  var order = List.filled_by(rows[0].size, k => k)
+  var text = one_of(edit rng, ["", "\u{feff}", "\u{feff}\r\n\n"])
   rng.shuffle(edit order)
   ending = one_of(edit rng, ["\n", "\r\n"])
   for at, row in rows {
