@@ -1,7 +1,10 @@
 // Reads the products file.
+import parallel
 import ./decimals
-import ./products { Product }
-import ./sheet { Refusal, Row, Sheet, usual_part_size }
+import ./money { Cents }
+import ./names { Dictionary, Names }
+import ./sheet { Mistake, Part, Refusal, Row, Sheet, usual_part_size }
+import ./stock { Respect, Stock, reversed }
 
 const fixed_columns: List<Text> = ["product", "price", "floor"]
 
@@ -39,63 +42,130 @@ fn specifications_in(sheet: Sheet) -> List<Specification> {
 }
 
 // Returns the cell's number in millionths, or none if it's blank.
-inline fn measure_in(row: Row, column: Size) -> Int? {
+fn measure_in(row: Row, column: Size) -> Int? {
   cell = row.cell(column)
   if cell.is_empty() { return none }
-  if cell[0].is_letter() {
-    if cell.equals_no_case_ascii("yes") { return 1_000_000 }
-    if cell.equals_no_case_ascii("no") { return 0 }
-  }
-
+  if cell.equals_no_case_ascii("yes") { return 1_000_000 }
+  if cell.equals_no_case_ascii("no") { return 0 }
   units = decimals.read_units<Measure>(cell)
     else fail row.bad_cell(column, "a number with at most 6 decimal places, yes, no or blank")
   units
 }
 
-// Flipping a number's bits reverses its order as negating it would, but can't overflow.
-fn reversed(score: Int?) -> Int? { score.map(n => ~n) }
-
 // `labels` numbers the different texts that have been seen in the columns that must match.
-fn scores_in(
-  row: Row,
-  specifications: [Specification],
-  edit labels: Map<List<u8>, Int>,
-) -> List<Int?> {
-  var scores = List<Int?>()
-  for specification in specifications {
-    match specification.direction {
-      :more_is_better => scores.push(measure_in(row, specification.column))
-      :less_is_better => scores.push(reversed(measure_in(row, specification.column)))
-      :must_match => {
-        // Only an equal label is at least as high in both directions.
-        label = row.cell(specification.column).lower_ascii()
-        score: Int? = if label.is_empty() { none } else { labels.get_or_insert(label, labels.size) }
-        scores.push(score)
-        scores.push(reversed(score))
-      }
+fn score_in(row: Row, specification: Specification, edit labels: Dictionary) -> Int? {
+  match specification.direction {
+    :more_is_better => measure_in(row, specification.column)
+    :less_is_better => reversed(measure_in(row, specification.column))
+    :must_match => {
+      label = row.cell(specification.column).lower_ascii()
+      if label.is_empty() { none } else { Int(labels.add(label)) }
     }
   }
-
-  scores
 }
 
-pub fn read(text: Str, part_size: Size = usual_part_size) -> List<Product> {
-  sheet = Sheet(text, fixed_columns.map(column => column[..]))
-  specifications = specifications_in(sheet)
+// One specification in one part of the file. Each different text is read only once, and a cell's
+// code is the position of its text and of its score.
+type Cells { texts: Dictionary = Dictionary(), scores: List<Int?> = [], codes: List<u32> = [] }
+
+// What one part of the file holds. After a mistake, `names` still has all those up to that point,
+// since a name that's listed twice would be an earlier mistake.
+type Batch {
+  names: Names = Names(),
+  regular: List<Cents> = [],
+  floors: List<Cents> = [],
+  cells: List<Cells>,
+  labels: Dictionary = Dictionary(),
+  mistake: Mistake? = none,
+}
+
+fn read_part(sheet: Sheet, part: Part, specifications: [Specification]) -> Batch {
   (product, price, floor) = (sheet.column("product"), sheet.column("price"), sheet.column("floor"))
-  var found = List<Product>(), names = Set<Text>(), labels = Map<List<u8>, Int>()
-  for part in sheet.parts(part_size) {
-    sheet.each_row(part, row => {
-      name = row.name(product).utf8_lossy()
-      if not names.add(name) { fail Refusal { message: "\"{name}\" is listed twice" } }
-      found.push(Product {
-        name,
-        regular: row.amount(price),
-        floor: row.amount(floor),
-        scores: scores_in(row, specifications, edit labels),
-      })
-    })
+  var batch = Batch { cells: specifications.map(_ => Cells {}) }
+  sheet.each_row(part, row => {
+    batch.names.push(row.name(product))
+    batch.regular.push(row.amount(price))
+    batch.floors.push(row.amount(floor))
+    for k, specification in specifications {
+      edit cells = batch.cells[k]
+      code = cells.texts.add(row.cell(specification.column))
+      if code == cells.scores.size {
+        cells.scores.push(score_in(row, specification, edit batch.labels))
+      }
+
+      cells.codes.push(code)
+    }
+  }) catch mistake {
+    batch.mistake = mistake
   }
 
-  found
+  batch
+}
+
+// Joins the parts' names, and fails with the first mistake in the file.
+fn all_names(sheet: Sheet, parts: [Part], batches: [Batch]) -> Dictionary {
+  var all = Dictionary(batches.sum(batch => Int(batch.names.size())))
+  for k, batch in batches {
+    earlier = all.names.size()
+    for row in 0..batch.names.size() {
+      name = batch.names.get(row)
+      if all.add(name) == earlier + row { continue }
+      fail sheet.mistake_in(parts[k], row, "\"{name.utf8_lossy()}\" is listed twice")
+    }
+
+    if batch.mistake is some(mistake) { fail mistake }
+  }
+
+  all
+}
+
+// Gives the labels the numbers that they'd have had if the file had been read in one part.
+fn renumber_labels(edit batches: [Batch], specifications: [Specification]) {
+  var all = Dictionary()
+  for edit batch in batches {
+    numbers = List.filled_by(batch.labels.names.size(), k => all.add(batch.labels.names.get(k)))
+    for k, specification in specifications {
+      if specification.direction is not :must_match { continue }
+      for edit score in batch.cells[k].scores { score = score.map(label => Int(numbers[label])) }
+    }
+  }
+}
+
+fn respect_of(batches: [Batch], k: Size, must_match: Bool) -> Respect {
+  var levels = batches.flat_map(batch => batch.cells[k].scores.filter_map(score => score))
+  levels.sort_by_int(level => level)
+  levels.dedup()
+  var ranks = List<u32>()
+  ranks.reserve(batches.sum(batch => Int(batch.names.size())))
+  for batch in batches {
+    rank_of = batch.cells[k].scores.map(score => {
+      u32(score.map(known => levels.partition_point(level => level <= known)) else 0)
+    })
+
+    for code in batch.cells[k].codes { ranks.push(rank_of[code]) }
+  }
+
+  Respect { levels, ranks, must_match }
+}
+
+// The products in the order of the file, and a way to find each by its name.
+pub data Catalog { stock: Stock, numbers: Dictionary }
+
+pub fn read(text: Str, part_size: Size = usual_part_size) -> Catalog {
+  sheet = Sheet(text, fixed_columns.map(column => column[..]))
+  specifications = specifications_in(sheet)
+  parts = sheet.parts(part_size)
+  var batches = parallel.map(parts, part => read_part(sheet, part, specifications))
+  numbers = all_names(sheet, parts, batches)
+  renumber_labels(edit batches, specifications)
+  stock = Stock {
+    names: numbers.names,
+    regular: batches.flat_map(batch => batch.regular),
+    floors: batches.flat_map(batch => batch.floors),
+    respects: parallel.filled_by(specifications.size, k => {
+      respect_of(batches, k, specifications[k].direction is :must_match)
+    }),
+  }
+
+  Catalog { stock, numbers }
 }

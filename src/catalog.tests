@@ -1,8 +1,16 @@
-import ./sheet { Mistake }
+import random
+import ./plain_files
+import ./products { Product }
+import ./samples
+
+fn products_in(text: Str, part_size: Size = usual_part_size) -> List<Product> {
+  stock = read(text, part_size).stock
+  List.filled_by(stock.size(), p => stock.product(p))
+}
 
 // Reads two products that differ only in one column, and says whether the first is the better.
 fn first_is_better(column: Str, first: Str, second: Str) -> Bool {
-  found = read("product,price,floor,{column}\na,1,0,{first}\nb,1,0,{second}\n")
+  found = products_in("product,price,floor,{column}\na,1,0,{first}\nb,1,0,{second}\n")
   found[0].is_better_than(found[1])
 }
 
@@ -12,8 +20,9 @@ fn refusal(text: Str) -> Text {
 }
 
 test "reads a sheet as a spreadsheet exports it" {
-  expect read("\u{feff}Floor, Product ,price,RAM+\r\n700,\"Air, 13\"\"\", 799.5 ,8\r\n,,,\r\n")
-    == [Product { name: "Air, 13\"", regular: 79_950, floor: 70_000, scores: [8_000_000] }]
+  expect products_in(
+    "\u{feff}Floor, Product ,price,RAM+\r\n700,\"Air, 13\"\"\", 799.5 ,8\r\n,,,\r\n"
+  ) == [Product { name: "Air, 13\"", regular: 79_950, floor: 70_000, scores: [8_000_000] }]
 }
 
 test "a column's mark says which way is better" {
@@ -65,4 +74,10 @@ test "a mistake in a row is refused with its line" {
     "\"b,1,1,1",
   )
   expect read(start + row) fails Mistake { line: 3, .. }
+}
+
+test "parts of any size give the products that the plain reader does" (seed: u64, part_size: u8) {
+  var rng = random.new(seed)
+  text = samples.any_files(edit rng, 1 + rng.below(60)).products
+  expect products_in(text, 1 + Int(part_size) * 4) == plain_files.read_products(text)
 }

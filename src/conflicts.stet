@@ -37,14 +37,18 @@ pub simd fn supports(lineup: Lineup, terms: [Terms]) -> List<Size> {
 // Returns a chain for each locked offer that's too low. If there are none, consistent prices exist,
 // since every product could cost what its support's lowest price is.
 pub fn chains(lineup: Lineup, terms: [Terms], supports: [Size]) -> List<Chain> {
-  claim every chain in result { is_conflict(lineup.products, terms, chain) }
+  claim every chain in result { is_conflict(lineup.products(), terms, chain) }
 
   var found = List<Chain>()
   for top, own in terms {
     if not own.is_locked or own.price >= terms[supports[top]].lowest() { continue }
-    chain = chain_between(lineup, supports[top], top)
-    if not is_conflict(lineup.products, terms, chain) { panic("a support leads to a conflict") }
-    found.push(chain)
+    found.push(chain_between(lineup, supports[top], top))
+  }
+
+  if found.is_empty() { return found }
+  products = lineup.products()
+  for chain in found {
+    if not is_conflict(products, terms, chain) { panic("a support leads to a conflict") }
   }
 
   found

@@ -1,10 +1,10 @@
 import random
 import ./products { Product }
-import ./samples
+import ./samples { lineup_of }
 
 // Two products that can't be compared, with one below both and one above: 0 < 1, 2 < 3.
 fn diamond() -> Lineup {
-  Lineup([(0, 0), (0, 1), (1, 0), (1, 1)].map(((a, b)) => {
+  lineup_of([(0, 0), (0, 1), (1, 0), (1, 1)].map(((a, b)) => {
     Product { name: "p", regular: 0, floor: 0, scores: [a, b] }
   }))
 }
@@ -30,24 +30,25 @@ test "equal prices, and products that can't be compared, don't conflict" {
 
 test "the check refuses a chain that proves nothing" {
   terms = [free(70), free(90), locked(80), locked(80)]
-  expect is_conflict(diamond().products, terms, [1, 3])
+  expect is_conflict(diamond().products(), terms, [1, 3])
   for chain in List<Chain>() + [[], [1], [1, 2], [0, 3], [3, 1], [1, 4]] {
-    expect not is_conflict(diamond().products, terms, chain)
+    expect not is_conflict(diamond().products(), terms, chain)
   }
 }
 
 test "supports match the plain comparison" (seed: u64, count: u8) {
   var rng = random.new(seed)
-  lineup = Lineup(samples.any_products(edit rng, count % 140))
+  lineup = lineup_of(samples.any_products(edit rng, count % 140))
+  products = lineup.products()
   var terms = List<Terms>()
-  for _ in lineup.products {
+  for _ in products {
     terms.push(Terms { price: rng.below(99), floor: rng.below(99), is_locked: rng.below(4) == 0 })
   }
 
   found = supports(lineup, terms)
-  for at, product in lineup.products {
-    expect found[at] == at or product.is_better_than(lineup.products[found[at]])
-    for other_at, other in lineup.products {
+  for at, product in products {
+    expect found[at] == at or product.is_better_than(products[found[at]])
+    for other_at, other in products {
       if other_at == at or product.is_better_than(other) {
         expect terms[other_at].lowest() <= terms[found[at]].lowest()
       }

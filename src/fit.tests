@@ -1,13 +1,12 @@
 import random
-import ./lineup { Lineup }
 import ./plain { find_partner }
 import ./products { Product }
-import ./samples
+import ./samples { lineup_of }
 
 fn fit_chain(targets: [Int]) -> List<Int> {
   chain =
     List.filled_by(targets.size, i => Product { name: "p", regular: 0, floor: 0, scores: [i] })
-  nearest_in_order(Lineup(chain).upside_down(targets, ascending(targets)), targets)
+  nearest_in_order(lineup_of(chain).upside_down(targets, ascending(targets)), targets)
 }
 
 test "the fewest cents move, and a tie goes to the lower prices" {
@@ -37,12 +36,13 @@ fn least_possible_change(betters: [List<Int>], targets: [Int], spread: Int) -> I
 
 test "the prices are in order, and none could be nearer" (seed: u64, count: u8) {
   var rng = random.new(seed)
-  lineup = Lineup(samples.any_products(edit rng, count % 160))
+  lineup = lineup_of(samples.any_products(edit rng, count % 160))
+  products = lineup.products()
   spread = 2 + rng.below(8)
   var targets = List<Int>()
-  for _ in lineup.products { targets.push(rng.below(spread)) }
+  for _ in products { targets.push(rng.below(spread)) }
   all = List.filled_by(targets.size, product => product)
-  betters = lineup.products.map(worse => all.filter(b => lineup.products[b].is_better_than(worse)))
+  betters = products.map(worse => all.filter(b => products[b].is_better_than(worse)))
 
   prices = nearest_in_order(lineup.upside_down(targets, ascending(targets)), targets)
   expect prices == plain.nearest_in_order(betters, targets)

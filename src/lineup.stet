@@ -3,35 +3,30 @@ import ./bits { Tile, Word, bit_of, each_in, include, word_at }
 import ./compare { Comparer, GradeLimit }
 import ./pairs { Pairs }
 import ./products { Product }
+import ./stock { Stock }
 
-// Other modules name a product by its position in `products`, where a better product always comes
+// Other modules name a product by its position in `stock`, where a better product always comes
 // after a worse one.
-pub type Lineup { pub readonly products: List<Product>, pub readonly comparer: Comparer }
+pub type Lineup { pub readonly stock: Stock, pub readonly comparer: Comparer }
 
-pub fn Lineup.new(
-  take products: List<Product>,
-  grade_limit: GradeLimit = compare.max_grades,
-) -> Lineup {
-  require products.all(product => product.scores.size == products[0].scores.size)
+// The products have to be as `Stock.in_order` puts them.
+pub fn Lineup.new(take stock: Stock, grade_limit: GradeLimit = compare.max_grades) -> Lineup {
+  var respects = List<List<u32>>()
+  for respect in stock.respects {
+    respects.push(respect.ranks)
+    if not respect.must_match { continue }
+    past_last = u32(respect.levels.size + 1)
+    respects.push(respect.ranks.map(rank => if rank == 0 { 0 } else { past_last - rank }))
+  }
 
-  products.sort_by(
-    product => (product.scores.map(score => (score is not none, score else 0)), product.name)
-  )
-  width = products.first()?.scores.size else 0
-  respects = List.filled_by(width, k => ranks_of(products.map(product => product.scores[k])))
-  comparer = Comparer(respects, products.size, grade_limit)
-  Lineup { products, comparer }
+  comparer = Comparer(respects, stock.size(), grade_limit)
+  Lineup { stock, comparer }
 }
 
-fn ranks_of(scores: [Int?]) -> List<u32> {
-  var levels = scores.filter_map(score => score).sorted()
-  levels.dedup()
-  scores.map(
-    score => u32(score.map(known => levels.partition_point(level => level <= known)) else 0)
-  )
-}
+pub fn Lineup.size(self) -> Size { @stock.size() }
 
-pub fn Lineup.size(self) -> Size { @products.size }
+// Returns the products in the form that the plain comparison takes, which is slow.
+pub fn Lineup.products(self) -> List<Product> { List.filled_by(@size(), p => @stock.product(p)) }
 
 pub fn Lineup.is_better(self, better: Size, worse: Size) -> Bool {
   @comparer.is_better(better, worse)

@@ -1,12 +1,13 @@
 import random
 import ./ordering { ascending }
-import ./samples
+import ./samples { lineup_of }
 
 fn expect_plain_answers(lineup: Lineup) {
+  products = lineup.products()
   everything = List.filled(lineup.comparer.row_size, [u32.max_value(); 16])
-  for b, worse in lineup.products {
+  for b, worse in products {
     var plain = List<Size>(), fast = List<Size>()
-    for a, better in lineup.products {
+    for a, better in products {
       expect lineup.is_better(a, b) == better.is_better_than(worse)
       if better.is_better_than(worse) { plain.push(a) }
     }
@@ -19,21 +20,23 @@ fn expect_plain_answers(lineup: Lineup) {
 test "every pair matches the plain comparison" (seed: u64, count: u8, few_grades: Bool) {
   var rng = random.new(seed)
   found = samples.any_products(edit rng, count % 140)
-  lineup = Lineup(found, if few_grades { 2 } else { compare.max_grades })
-  expect lineup.products.sorted_by(product => product.name)
-    == found.sorted_by(product => product.name)
+  lineup = lineup_of(found, if few_grades { 2 } else { compare.max_grades })
+  products = lineup.products()
+  expect products == found.sorted_by(
+    product => (product.scores.map(score => (score is not none, score else 0)), product.name)
+  )
   expect_plain_answers(lineup)
 }
 
 test "sizes at the edges of a word and of a tile" {
   var rng = random.new(each(1, 2, 3))
   expect_plain_answers(
-    Lineup(samples.any_products(edit rng, each(0, 1, 63, 64, 65, 128, 129, 511, 512, 513, 1100)))
+    lineup_of(samples.any_products(edit rng, each(0, 1, 63, 64, 65, 128, 129, 511, 512, 513, 1100)))
   )
 }
 
 test "scores of any size" (rows: List<(Int?, Int?)>) {
-  expect_plain_answers(Lineup(rows.map(((a, b)) => Product {
+  expect_plain_answers(lineup_of(rows.map(((a, b)) => Product {
     name: "p",
     regular: 0,
     floor: 0,
@@ -43,20 +46,21 @@ test "scores of any size" (rows: List<(Int?, Int?)>) {
 
 test "twins that fill whole words aren't better than each other" {
   count = each(128, 130)
-  expect_plain_answers(Lineup(List.filled_by(count, i => {
+  expect_plain_answers(lineup_of(List.filled_by(count, i => {
     Product { name: "p", regular: 0, floor: 0, scores: [i / 129] }
   })))
 }
 
 test "the upside-down pairs match the plain comparison" (seed: u64, count: u8) {
   var rng = random.new(seed)
-  products = samples.any_products(edit rng, if count == 255 { 600 } else { count % 140 })
-  lineup = Lineup(products, if rng.below(2) == 0 { 3 } else { compare.max_grades })
+  found = samples.any_products(edit rng, if count == 255 { 600 } else { count % 140 })
+  lineup = lineup_of(found, if rng.below(2) == 0 { 3 } else { compare.max_grades })
+  products = lineup.products()
   spread = 1 + rng.below(40)
   var prices = List<Int>(), plain = List<(Int, Int)>(), fast = List<(Int, Int)>()
-  for _ in lineup.products { prices.push(rng.below(spread)) }
-  for a, better in lineup.products {
-    for b, worse in lineup.products {
+  for _ in products { prices.push(rng.below(spread)) }
+  for a, better in products {
+    for b, worse in products {
       if prices[a] < prices[b] and better.is_better_than(worse) { plain.push((a, b)) }
     }
   }

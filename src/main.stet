@@ -32,8 +32,9 @@ fn read_sheet<T: Owned>(file: cli.File, parse: fn(Str) -> T fails Mistake) -> T 
 }
 
 fn run(options: Options) -> report.Verdict {
-  lineup = Lineup(read_sheet(options.products, text => catalog.read(text)))
-  sale = read_sheet(options.offers, text => offers.read(text, lineup.products))
+  stock = read_sheet(options.products, text => catalog.read(text)).stock
+  lineup = Lineup(stock.select(stock.in_order()))
+  sale = read_sheet(options.offers, text => offers.read(text, lineup.products()))
   var verdict = report.Verdict.in_order
   io.with_stdout(add => { verdict = report.write(lineup, sale, add) }) catch e {
     fail Failure.output_lost("the report is incomplete: {e.text()}")

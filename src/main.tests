@@ -159,8 +159,9 @@ test "damaged input is read or refused, and never panics" (
 fn fast_report(files: Files) -> Text {
   var rng = random.new(u64(files.products.size + files.offers.size))
   part_size = 1 + rng.below(1 << rng.below(12))
-  lineup = Lineup(catalog.read(files.products, part_size))
-  sale = offers.read(files.offers, lineup.products, part_size)
+  stock = catalog.read(files.products, part_size).stock
+  lineup = Lineup(stock.select(stock.in_order()))
+  sale = offers.read(files.offers, lineup.products(), part_size)
   var printed = List<u8>()
   _ = report.write(lineup, sale, bytes => printed.extend(bytes)) catch _ {
     panic("nothing is lost")

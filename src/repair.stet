@@ -22,7 +22,7 @@ pub fn solve(lineup: Lineup, terms: [Terms], pairs: Pairs) -> Outcome {
   }
 
   claim if result is :impossible(chains) {
-    chains.size > 0 and every chain in chains { is_conflict(lineup.products, terms, chain) }
+    chains.size > 0 and every chain in chains { is_conflict(lineup.products(), terms, chain) }
   }
 
   supports = conflicts.supports(lineup, terms)

@@ -1,7 +1,7 @@
 import random
 import ./changes
 import ./products { Product }
-import ./samples
+import ./samples { lineup_of }
 
 fn outcome(lineup: Lineup, terms: [Terms]) -> Outcome {
   prices = terms.map(own => Int(own.price))
@@ -36,15 +36,16 @@ fn by_brute_force(products: [Product], terms: [Terms], spread: Int) -> List<Int>
 
 test "the outcome is the one that trying all prices gives" (seed: u64, count: u8) {
   var rng = random.new(seed)
-  lineup = Lineup(samples.any_products(edit rng, count % 7))
+  lineup = lineup_of(samples.any_products(edit rng, count % 7))
+  products = lineup.products()
   spread = 2 + rng.below(4)
   var terms = List<Terms>()
-  for _ in lineup.products {
+  for _ in products {
     floor = if rng.below(3) == 0 { rng.below(spread) } else { 0 }
     terms.push(Terms { price: rng.below(spread), floor, is_locked: rng.below(5) == 0 })
   }
 
-  expected = by_brute_force(lineup.products, terms, spread)
+  expected = by_brute_force(products, terms, spread)
   match outcome(lineup, terms) {
     :repaired(prices) => expect expected == prices
     :impossible(_) => expect expected is none
@@ -53,9 +54,10 @@ test "the outcome is the one that trying all prices gives" (seed: u64, count: u8
 
 test "a large range that can be repaired is, with causes, and then needs no more" (seed: u64) {
   var rng = random.new(seed)
-  lineup = Lineup(samples.any_products(edit rng, 150))
+  lineup = lineup_of(samples.any_products(edit rng, 150))
+  products = lineup.products()
   var terms = List<Terms>()
-  for product in lineup.products {
+  for product in products {
     // These prices are in order, and every floor and lock allows them.
     fair = 8000 + 100 * product.scores.sum(score => score else 0)
     is_locked = rng.below(20) == 0
@@ -64,18 +66,18 @@ test "a large range that can be repaired is, with causes, and then needs no more
   }
 
   :repaired(prices) = outcome(lineup, terms) else panic("the fair prices are consistent")
-  for a, better in lineup.products {
-    for b, worse in lineup.products {
+  for a, better in products {
+    for b, worse in products {
       expect prices[a] >= prices[b] or not better.is_better_than(worse)
     }
   }
 
   for change in changes.trace_causes(lineup, terms, prices) {
-    product = lineup.products[change.product]
+    product = products[change.product]
     expect match change.cause {
       :own_floor => change.price == terms[change.product].floor
-      :capped_by(p) => prices[p] == change.price and lineup.products[p].is_better_than(product)
-      :held_up_by(p) => prices[p] == change.price and product.is_better_than(lineup.products[p])
+      :capped_by(p) => prices[p] == change.price and products[p].is_better_than(product)
+      :held_up_by(p) => prices[p] == change.price and product.is_better_than(products[p])
     }
   }
 

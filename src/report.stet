@@ -50,7 +50,8 @@ fn listings_in(stretch: Stretch, products: [Product], offers: [List<Offer>]) -> 
 
 // `offers` has a list for each product of the lineup. Returns the worst verdict of any stretch.
 pub fn write(lineup: Lineup, offers: [List<Offer>], add: fn([u8]) fails io.Error) -> Verdict {
-  for product in lineup.products {
+  products = lineup.products()
+  for product in products {
     if not product.is_fully_specified() {
       add("Not compared, since a specification is missing: {product.name}\n")
     }
@@ -59,7 +60,7 @@ pub fn write(lineup: Lineup, offers: [List<Offer>], add: fn([u8]) fails io.Error
   var worst = Verdict.in_order
   for stretch in sale.stretches(offers) {
     add("{stretch.first}{if stretch.last > stretch.first { " to {stretch.last}" } else { "" }}\n")
-    verdict = write_stretch(lineup, listings_in(stretch, lineup.products, offers), add)
+    verdict = write_stretch(lineup, listings_in(stretch, products, offers), add)
     if verdict.exit_code > worst.exit_code { worst = verdict }
   }
 

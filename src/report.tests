@@ -49,9 +49,10 @@ fn Shop.report(self) -> Text {
     sale.add(if deal.is_locked { "yes\n" } else { "no\n" })
   }
 
-  lineup = Lineup(catalog.read(products))
+  stock = catalog.read(products).stock
+  lineup = Lineup(stock.select(stock.in_order()))
   var printed = List<u8>()
-  _ = write(lineup, offers.read(sale, lineup.products), bytes => printed.extend(bytes))
+  _ = write(lineup, offers.read(sale, lineup.products()), bytes => printed.extend(bytes))
   printed.utf8_lossy()
 }
 

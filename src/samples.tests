@@ -1,6 +1,31 @@
 // Generated products for the tests of several modules.
 import random
+import ./compare { GradeLimit }
+import ./lineup { Lineup }
+import ./names { Names }
 import ./products { Product }
+import ./stock { Respect, Stock }
+
+pub fn lineup_of(products: [Product], grade_limit: GradeLimit = compare.max_grades) -> Lineup {
+  var names = Names()
+  for product in products { names.push(product.name) }
+  respects = List.filled_by(products.first()?.scores.size else 0, k => {
+    levels = Set.of(products.filter_map(product => product.scores[k])).keys().sorted()
+    ranks = products.map(
+      product => u32(levels.count(level => product.scores[k] is some(score) and level <= score))
+    )
+    Respect { levels, ranks, must_match: false }
+  })
+
+  stock = Stock {
+    names,
+    regular: products.map(product => product.regular),
+    floors: products.map(product => product.floor),
+    respects,
+  }
+
+  Lineup(stock.select(stock.in_order()), grade_limit)
+}
 
 // Scores come from few values, so that ties, twins and long chains are all common.
 pub fn any_products(edit rng: random.Rng, count: Size) -> List<Product> {

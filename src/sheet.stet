@@ -63,6 +63,19 @@ const line_endings = ascii_set("\r\n")
 // Returns a mistake in the header.
 pub fn Sheet.mistake(self, message: Str) -> Mistake { Mistake { line: @header_line, message } }
 
+// Returns a mistake in one of the rows that `each_row` visits, counting from 0.
+pub fn Sheet.mistake_in(self, part: Part, number: Size, message: Str) -> Mistake {
+  var passed = 0
+  @each_library_row(part, _ => {
+    if passed == number { fail Refusal { message } }
+    passed += 1
+  }) catch mistake {
+    return mistake
+  }
+
+  panic("the part has that row")
+}
+
 // Returns a mistake that only shows once all the rows have been read.
 pub fn Sheet.mistake_at_end(self, message: Str) -> Mistake {
   var reader = csv.named_reader(@text, ',') catch e { return malformed(e) }

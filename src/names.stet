@@ -1,0 +1,99 @@
+// Short texts that are stored end to end, and numbered in the order that they were added.
+
+pub type Names { bytes: List<u8> = [], starts: List<Size> = [0] }
+
+pub fn Names.new() -> Names { Names {} }
+
+pub inline fn Names.size(self) -> Size { @starts.size - 1 }
+
+pub inline fn Names.get(self, number: Size) -> [u8] { @bytes[@starts[number]..@starts[number + 1]] }
+
+pub inline fn Names.push(edit self, name: [u8]) {
+  @bytes.extend(name)
+  @starts.push(@bytes.size)
+}
+
+// Two words that hold the whole of a name of up to 15 bytes, with its size in the top byte. For a
+// longer name, the second word is a hash.
+data Digest { head: u64, tail: u64 }
+
+const max_whole_size = 15
+
+inline fn mix(a: u64, b: u64) -> u64 {
+  (x, y) = (a ^ 0x243f_6a88_85a3_08d3, b ^ 0x9e37_79b9_7f4a_7c15)
+  x.mul_high(y) ^ (x *% y)
+}
+
+inline fn digest_of(name: [u8]) -> Digest {
+  head = name.load_le64_padded()
+  if name.size <= 8 { return Digest { head, tail: u64(name.size) << 56 } }
+  var tail = name.load_le64(name.size - 8)
+  if name.size <= max_whole_size {
+    return Digest { head, tail: (tail >> (8 * (16 - name.size))) | (u64(name.size) << 56) }
+  }
+
+  for at in 8..name.size - 8 by 8 { tail = mix(name.load_le64(at), tail) }
+  Digest { head, tail: tail | (0xff << 56) }
+}
+
+// Names that all differ, with a hash table to find their numbers. A slot holds a number plus one,
+// or 0 if it's empty, and at least half of them are.
+pub type Dictionary { pub readonly names: Names, digests: List<Digest>, slots: List<u32> }
+
+pub fn Dictionary.new(expected_size: Size = 32) -> Dictionary {
+  var digests = List<Digest>()
+  digests.reserve(expected_size)
+  Dictionary { names: Names(), digests, slots: List.filled(2 << expected_size.bit_width(), 0) }
+}
+
+pub fn Dictionary.into_names(take self) -> Names { take @names }
+
+// Returns the name's slot, or the empty one where it would go.
+inline fn Dictionary.slot_of(self, name: [u8], digest: Digest) -> Size {
+  var slot = Int(mix(digest.head, digest.tail) & u64(@slots.size - 1))
+  loop {
+    if @slots[slot] == 0 { return slot }
+    number = @slots[slot] - 1
+    if @digests[number] == digest and (name.size <= max_whole_size or @names.get(number) == name) {
+      return slot
+    }
+
+    slot = (slot + 1) & (@slots.size - 1)
+  }
+}
+
+pub inline fn Dictionary.find(self, name: [u8]) -> u32? {
+  entry = @slots[@slot_of(name, digest_of(name))]
+  if entry == 0 { none } else { entry - 1 }
+}
+
+// Returns the name's number, which is the next one if the name is new.
+pub inline fn Dictionary.add(edit self, name: [u8]) -> u32 {
+  digest = digest_of(name)
+  slot = @slot_of(name, digest)
+  if @slots[slot] != 0 { return @slots[slot] - 1 }
+  @names.push(name)
+  @digests.push(digest)
+  @slots[slot] = u32(@digests.size)
+  if @digests.size * 2 > @slots.size { @grow() }
+  u32(@digests.size - 1)
+}
+
+fn Dictionary.grow(edit self) {
+  @slots = List.filled(@slots.size * 4, 0)
+  for number, digest in @digests {
+    @slots[@slot_of(@names.get(number), digest)] = u32(number + 1)
+  }
+}
+
+test "a dictionary numbers names as a Map would" (shapes: List<(u8, u8, u8)>) {
+  var dictionary = Dictionary(0), plain = Map<List<u8>, Int>()
+  for (size, at, byte) in shapes {
+    // These names are all zeros but for one byte, so they're easy to confuse.
+    name = List.filled_by(size % 40, k => if k == at % 40 { byte % 3 } else { 0 })
+    expect dictionary.find(name).map(number => Int(number)) == plain.get(name)
+    number = dictionary.add(name)
+    expect number == plain.get_or_insert(name, plain.size)
+    expect dictionary.names.get(number) == name
+  }
+}
