@@ -5,8 +5,8 @@ import cli
 import io
 import system
 import ./catalog
-import ./lineup { Lineup }
 import ./offers
+import ./ranges
 import ./report
 import ./sheet { Mistake }
 
@@ -32,11 +32,11 @@ fn read_sheet<T: Owned>(file: cli.File, parse: fn(Str) -> T fails Mistake) -> T 
 }
 
 fn run(options: Options) -> report.Verdict {
-  stock = read_sheet(options.products, text => catalog.read(text)).stock
-  lineup = Lineup(stock.select(stock.in_order()))
-  sale = read_sheet(options.offers, text => offers.read(text, lineup.products()))
+  products = read_sheet(options.products, text => catalog.read(text))
+  sale = read_sheet(options.offers, text => offers.read(text, products))
+  var shelf = ranges.shelve(products.stock, sale)
   var verdict = report.Verdict.in_order
-  io.with_stdout(add => { verdict = report.write(lineup, sale, add) }) catch e {
+  io.with_stdout(add => { verdict = report.write(edit shelf, sale.promotions, add) }) catch e {
     fail Failure.output_lost("the report is incomplete: {e.text()}")
   }
 

@@ -159,11 +159,11 @@ test "damaged input is read or refused, and never panics" (
 fn fast_report(files: Files) -> Text {
   var rng = random.new(u64(files.products.size + files.offers.size))
   part_size = 1 + rng.below(1 << rng.below(12))
-  stock = catalog.read(files.products, part_size).stock
-  lineup = Lineup(stock.select(stock.in_order()))
-  sale = offers.read(files.offers, lineup.products(), part_size)
+  products = catalog.read(files.products, part_size)
+  sale = offers.read(files.offers, products, part_size)
+  var shelf = ranges.shelve(products.stock, sale)
   var printed = List<u8>()
-  _ = report.write(lineup, sale, bytes => printed.extend(bytes)) catch _ {
+  _ = report.write(edit shelf, sale.promotions, bytes => printed.extend(bytes)) catch _ {
     panic("nothing is lost")
   }
 

@@ -1,10 +1,12 @@
 // Reads the offers file.
+import parallel
 import time { Date }
+import ./catalog { Catalog }
 import ./decimals
 import ./money { Cents }
-import ./products { Product }
-import ./sale { Offer }
-import ./sheet { Refusal, Row, Sheet, usual_part_size }
+import ./names { Dictionary }
+import ./sale { Offer, Promotion, Sale }
+import ./sheet { Part, Refusal, Row, Sheet, usual_part_size }
 
 type Percent = Decimal(2)
 
@@ -50,7 +52,7 @@ fn date_in(row: Row, column: Size) -> Date {
 
 data Columns { promotion: Size, product: Size, from: Size, to: Size, deal: Size, locked: Size }
 
-fn offer_in(row: Row, columns: Columns, regular: Cents) -> Offer {
+fn promotion_in(row: Row, columns: Columns) -> Promotion {
   first = date_in(row, columns.from)
   last = date_in(row, columns.to)
   if last < first { fail Refusal { message: "the offer ends before it starts" } }
@@ -60,23 +62,50 @@ fn offer_in(row: Row, columns: Columns, regular: Cents) -> Offer {
     else => fail row.bad_cell(columns.locked, "yes, no or blank")
   }
 
-  Offer {
-    promotion: row.name(columns.promotion).utf8_lossy(),
-    first,
-    last,
-    price: price_in(row, columns.deal, regular),
-    is_locked,
-  }
+  name = row.name(columns.promotion).utf8_lossy()
+  Promotion { name, first: first.day_number(), last: last.day_number(), is_locked }
 }
 
-// Returns each product's offers, in the order of `products`.
-pub fn read(
-  text: Str,
-  products: [Product],
-  part_size: Size = usual_part_size,
-) -> List<List<Offer>> {
-  var positions = Map<List<u8>, Size>()
-  for position, product in products { positions[copy product.name.bytes] = position }
+// The promotions in one part of the file. Each is read only once, and after that it's known by the
+// numbers of its four cells' texts.
+type Promotions {
+  found: List<Promotion> = [],
+  texts: Dictionary = Dictionary(),
+  numbers: Map<(u32, u32, u32, u32), u32> = Map(),
+  latest: ((u32, u32, u32, u32), u32)? = none,
+}
+
+inline fn Promotions.number_of(edit self, row: Row, columns: Columns) -> u32 {
+  key = (
+    @texts.add(row.cell(columns.promotion)),
+    @texts.add(row.cell(columns.from)),
+    @texts.add(row.cell(columns.to)),
+    @texts.add(row.cell(columns.locked)),
+  )
+  if @latest is some((latest_key, number)) and latest_key == key { return number }
+  number = @numbers.get_or_insert(key, u32(@found.size))
+  @latest = (key, number)
+  if number == @found.size { @found.push(promotion_in(row, columns)) }
+  number
+}
+
+data Batch { promotions: List<Promotion>, offers: List<Offer> }
+
+fn read_part(sheet: Sheet, part: Part, columns: Columns, catalog: Catalog) -> Batch {
+  var promotions = Promotions {}, offers = List<Offer>()
+  sheet.each_row(part, row => {
+    product = catalog.numbers.find(row.cell(columns.product))
+      else fail row.bad_cell(columns.product, "one of those in the products file")
+    promotion = promotions.number_of(row, columns)
+    price = price_in(row, columns.deal, catalog.stock.regular[product])
+    offers.push(Offer { price, product, promotion })
+  })
+
+  offers.shrink_to_fit()
+  Batch { promotions: promotions.found, offers }
+}
+
+pub fn read(text: Str, catalog: Catalog, part_size: Size = usual_part_size) -> Sale {
   sheet = Sheet(text, ["promotion", "product", "from", "to", "deal", "locked"])
   columns = Columns {
     promotion: sheet.column("promotion"),
@@ -87,18 +116,18 @@ pub fn read(
     locked: sheet.column("locked"),
   }
 
-  var found = List.filled(products.size, List<Offer>())
-  for part in sheet.parts(part_size) {
-    sheet.each_row(part, row => {
-      position = positions.get(row.cell(columns.product))
-        else fail row.bad_cell(columns.product, "one of those in the products file")
-      found[position].push(offer_in(row, columns, products[position].regular))
-    })
+  batches = parallel.map(sheet.parts(part_size), part => read_part(sheet, part, columns, catalog))
+  var all = Map<Promotion, u32>(), offers = List<List<Offer>>()
+  for batch in take batches {
+    numbers = batch.promotions.map(promotion => all.get_or_insert(promotion, u32(all.size)))
+    var own = take batch.offers
+    for edit offer in own { offer.promotion = numbers[offer.promotion] }
+    offers.push(own)
   }
 
-  if found.all(own => own.is_empty()) {
+  if all.size == 0 {
     fail sheet.mistake_at_end("there are no offers, so there's no sale to check")
   }
 
-  found
+  Sale { promotions: all.keys(), offers }
 }

@@ -1,13 +1,11 @@
 const header = "promotion,product,from,to,deal,locked\n"
 
-fn read_rows(rows: Str) -> List<List<Offer>> {
-  read(header + rows, ["Air", "Pro"].map(name => {
-    Product { name, regular: 99_999, floor: 0, scores: [] }
-  }))
+fn read_rows(rows: Str) -> Sale {
+  read(header + rows, catalog.read("product,price,floor,ram+\nAir,999.99,0,1\nPro,999.99,0,1"))
 }
 
 fn price_for(deal: Str) -> Int {
-  read_rows("Sale,Air,2027-12-01,2027-12-01,{deal},")[0][0].price
+  read_rows("Sale,Air,2027-12-01,2027-12-01,{deal},").offers[0][0].price
 }
 
 fn refusal(rows: Str) -> Text {
@@ -18,8 +16,17 @@ fn refusal(rows: Str) -> Text {
 test "an offer is filed under its product" {
   first = Date.of(2027, 11, 26) else panic("that's a date")
   last = Date.of(2027, 11, 29) else panic("that's a date")
-  expect read_rows("Doorbuster,Pro,2027-11-26,2027-11-29,799,Yes")
-    == [[], [Offer { promotion: "Doorbuster", first, last, price: 79_900, is_locked: true }]]
+  expect read_rows("Doorbuster,Pro,2027-11-26,2027-11-29,799,Yes") == Sale {
+    promotions: [
+      Promotion {
+        name: "Doorbuster",
+        first: first.day_number(),
+        last: last.day_number(),
+        is_locked: true,
+      },
+    ],
+    offers: [[Offer { price: 79_900, product: 1, promotion: 0 }]],
+  }
 }
 
 test "each kind of deal" {

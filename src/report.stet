@@ -9,7 +9,8 @@ import ./money
 import ./pairs { Pairs }
 import ./products { Product }
 import ./repair
-import ./sale { Offer, Stretch }
+import ./sale { Promotion }
+import ./shelf { Shelf }
 import ./terms { Terms }
 
 // From the best to the worst.
@@ -20,37 +21,19 @@ pub table Verdict | exit_code: u8 {
 }
 
 // A product as it's sold during one stretch. With no offer, it's at its regular price.
-type Listing { product: read Product, offer: read Offer? }
+type Listing { product: read Product, terms: Terms, promotion: Promotion? }
 
-fn Listing.price(self) -> Int { @offer?.price else @product.regular }
-
-fn Listing.terms(self) -> Terms {
-  Terms { price: @price(), floor: @product.floor, is_locked: @offer?.is_locked else false }
-}
+fn Listing.price(self) -> Int { @terms.price }
 
 fn Listing.describe(self) -> Text {
   start = "{@product.name} at {money.show(@price())}"
-  offer = @offer else return "{start} (regular price)"
-  "{start} ({offer.promotion}{if offer.is_locked { ", locked" } else { "" }})"
+  promotion = @promotion else return "{start} (regular price)"
+  "{start} ({promotion.name}{if promotion.is_locked { ", locked" } else { "" }})"
 }
 
-fn listings_in(stretch: Stretch, products: [Product], offers: [List<Offer>]) -> List<Listing> {
-  var listings = List<Listing>()
-  for position, product in products {
-    own = offers[position]
-    if sale.winning_offer(own, stretch.first) is some(at) {
-      listings.push(Listing { product, offer: own[at] })
-    } else {
-      listings.push(Listing { product, offer: none })
-    }
-  }
-
-  listings
-}
-
-// `offers` has a list for each product of the lineup. Returns the worst verdict of any stretch.
-pub fn write(lineup: Lineup, offers: [List<Offer>], add: fn([u8]) fails io.Error) -> Verdict {
-  products = lineup.products()
+// Returns the worst verdict of any stretch.
+pub fn write(edit shelf: Shelf, promotions: [Promotion], add: fn([u8]) fails io.Error) -> Verdict {
+  products = shelf.lineup.products()
   for product in products {
     if not product.is_fully_specified() {
       add("Not compared, since a specification is missing: {product.name}\n")
@@ -58,9 +41,19 @@ pub fn write(lineup: Lineup, offers: [List<Offer>], add: fn([u8]) fails io.Error
   }
 
   var worst = Verdict.in_order
-  for stretch in sale.stretches(offers) {
+  for stretch in sale.stretches(promotions) {
     add("{stretch.first}{if stretch.last > stretch.first { " to {stretch.last}" } else { "" }}\n")
-    verdict = write_stretch(lineup, listings_in(stretch, products, offers), add)
+    shelf.move_to(stretch.first.day_number(), promotions)
+    var listings = List<Listing>()
+    for p, product in products {
+      listings.push(Listing {
+        product,
+        terms: shelf.terms[p],
+        promotion: promotions.get(Int(shelf.sources[p]) - 1),
+      })
+    }
+
+    verdict = write_stretch(shelf.lineup, listings, add)
     if verdict.exit_code > worst.exit_code { worst = verdict }
   }
 
@@ -72,7 +65,7 @@ fn write_stretch(lineup: Lineup, listings: [Listing], add: fn([u8]) fails io.Err
   by_price = ascending(prices)
   pairs = lineup.upside_down(prices, by_price)
   write_pairs(pairs, by_price, listings, add)
-  terms = listings.map(listing => listing.terms())
+  terms = listings.map(listing => listing.terms)
   match repair.solve(lineup, terms, pairs) {
     :repaired(repaired) =>
       write_repair(changes.trace_causes(lineup, terms, repaired), listings, add)
@@ -133,7 +126,7 @@ fn describe_change(change: Change, listings: [Listing]) -> Text {
 fn write_conflict(chain: Chain, listings: [Listing], add: fn([u8]) fails io.Error) {
   top = listings[chain[chain.size - 1]]
   bottom = listings[chain[0]]
-  lowest = bottom.terms().lowest()
+  lowest = bottom.terms.lowest()
   add("  Conflict: {top.describe()} can't cost less than {money.show(lowest)}, because\n")
   for link in reverse 1..chain.size {
     better = listings[chain[link]].product

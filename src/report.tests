@@ -2,6 +2,7 @@
 import random
 import ./catalog
 import ./offers
+import ./ranges
 
 data Laptop { dollars: Int, floor: Int, ram: Int?, kg: Int? }
 data Deal { laptop: Int, first: Int, last: Int, dollars_off: Int, is_locked: Bool }
@@ -49,10 +50,10 @@ fn Shop.report(self) -> Text {
     sale.add(if deal.is_locked { "yes\n" } else { "no\n" })
   }
 
-  stock = catalog.read(products).stock
-  lineup = Lineup(stock.select(stock.in_order()))
-  var printed = List<u8>()
-  _ = write(lineup, offers.read(sale, lineup.products()), bytes => printed.extend(bytes))
+  listed = catalog.read(products)
+  offered = offers.read(sale, listed)
+  var shelf = ranges.shelve(listed.stock, offered), printed = List<u8>()
+  _ = write(edit shelf, offered.promotions, bytes => printed.extend(bytes))
   printed.utf8_lossy()
 }
 

@@ -1,7 +1,17 @@
 fn december(day: Int) -> Date { Date.of(2027, 12, day) else panic("that's a date") }
 
-fn offer(first: Int, last: Int, price: Cents = 0, is_locked: Bool = false) -> Offer {
-  Offer { promotion: "sale", first: december(first), last: december(last), price, is_locked }
+fn promotion(first: Int, last: Int, is_locked: Bool = false) -> Promotion {
+  Promotion {
+    name: "sale",
+    first: december(first).day_number(),
+    last: december(last).day_number(),
+    is_locked,
+  }
+}
+
+// Returns an offer for each promotion.
+fn offers_at(prices: [Cents]) -> List<Offer> {
+  List.filled_by(prices.size, k => Offer { price: prices[k], product: 0, promotion: u32(k) })
 }
 
 fn stretch(first: Int, last: Int) -> Stretch {
@@ -9,32 +19,48 @@ fn stretch(first: Int, last: Int) -> Stretch {
 }
 
 test "the lowest running offer wins, unless another is locked" {
-  offers = [offer(1, 9, 900), offer(3, 6, 800), offer(5, 5, 850, true), offer(4, 5, 870, true)]
-  expect [1, 3, 4, 5, 6, 9, 10].map(day => winning_offer(offers, december(day)))
-    == [0, 1, 3, 2, 1, 0, none]
+  promotions = [promotion(1, 9), promotion(3, 6), promotion(5, 5, true), promotion(4, 5, true)]
+  offers = offers_at([900, 800, 850, 870])
+  expect [1, 3, 4, 5, 6, 9, 10].map(
+    day => winning_offer(offers, promotions, december(day).day_number())
+  ) == [0, 1, 3, 2, 1, 0, none]
+}
+
+test "the first of two equal offers wins, even at the highest price" {
+  offers = offers_at(List.filled(2, each(0, Int.max_value())))
+  promotions = List.filled(2, promotion(1, 1, each(false, true)))
+  expect winning_offer(offers, promotions, december(1).day_number()) == 0
 }
 
 test "stretches cover overlaps, single days and gaps" {
-  expect stretches([[offer(9, 9), offer(1, 4)], [], [offer(4, 6)]])
+  expect stretches([promotion(9, 9), promotion(1, 4), promotion(4, 6)])
     == [stretch(1, 3), stretch(4, 4), stretch(5, 6), stretch(7, 8), stretch(9, 9)]
-  expect stretches([[]]).is_empty()
+  expect stretches([]).is_empty()
 }
 
 test "an offer can run for the whole calendar" {
   first = Date.parse("0001-01-01") else panic("that's a date")
   last = Date.parse("9999-12-31") else panic("that's a date")
-  expect stretches([[Offer { ..offer(1, 1), first, last }]]) == [Stretch { first, last }]
+  expect stretches([
+    Promotion { ..promotion(1, 1), first: first.day_number(), last: last.day_number() },
+  ]) == [Stretch { first, last }]
 }
 
 test "each day of the sale is in one stretch, and has the offers of its first day" (
   spans: List<(u8, u8)>,
 ) {
-  offers = spans.map(((start, days)) => offer(1 + start % 20, 1 + start % 20 + days % 8))
-  found = stretches([offers])
+  promotions = spans.map(((start, days)) => promotion(1 + start % 20, 1 + start % 20 + days % 8))
+  offers = offers_at(List.filled(spans.size, 0))
+  found = stretches(promotions)
   for day in december(1).through(december(31)) {
-    is_in_sale = offers.any(o => o.first <= day) and offers.any(o => day <= o.last)
+    number = day.day_number()
+    is_in_sale = promotions.any(p => p.first <= number) and promotions.any(p => number <= p.last)
     around = found.filter(s => s.first <= day <= s.last)
     expect around.size == Int(is_in_sale)
-    expect around.all(s => offers.all(o => o.runs_on(day) == o.runs_on(s.first)))
+    expect around.all(
+      s => offers.all(
+        o => o.runs_on(number, promotions) == o.runs_on(s.first.day_number(), promotions)
+      )
+    )
   }
 }
