@@ -1,39 +1,41 @@
 // Traces each repaired price to the neighbor in the range that forced it.
 import ./lineup { Lineup }
-import ./ordering { ascending }
+import ./repair { Repair }
 import ./terms { Terms }
 
 pub type Cause = own_floor | capped_by(Size) | held_up_by(Size)
 
 pub data Change { product: Size, price: Int, cause: Cause }
 
-// Lists the changes from the dearest product down. `prices` has to be a least repair, in which a
-// price moves no further than it must: it stops at its floor, or level with another product's.
-pub fn trace_causes(lineup: Lineup, terms: [Terms], prices: [Int]) -> List<Change> {
-  var found = List<Change>()
-  for level in ascending(prices).chunks_by(product => prices[product]) {
-    for at, product in level {
-      price = prices[product]
-      if price == terms[product].price { continue }
-      cause = cause_of(lineup, terms[product], price, level, at)
-        else panic("a least repair moves no price without a cause")
-      found.push(Change { product, price, cause })
-    }
+// Lists the changes from the cheapest product up. This has to be a least repair, in which a price
+// moves no further than it must: it stops at its floor, or level with another product's.
+pub fn trace_causes(lineup: Lineup, terms: [Terms], repair: Repair) -> List<Change> {
+  var changed = List.filled(terms.size, u32(0)), count: Size = 0
+  for at, product in repair.by_price {
+    changed[count] = u32(at)
+    count += Int(repair.prices[product] != terms[product].price)
   }
 
-  found.reverse()
-  found
+  changed[..count].map(at => {
+    product = repair.by_price[at]
+    cause = cause_of(lineup, terms[product], repair, at)
+      else panic("a least repair moves no price without a cause")
+    Change { product, price: repair.prices[product], cause }
+  })
 }
 
-// `level` has the products that end up at this price, worst first, and the changed one is at `at`.
-// The nearest of them is chosen, so that the causes lead along the range a step at a time.
-fn cause_of(lineup: Lineup, terms: Terms, price: Int, level: [u32], at: Size) -> Cause? {
-  product = level[at]
+// The changed product is at `at` in the order of price. Of those that end up level with it, the
+// nearest is chosen, so that the causes lead along the range a step at a time.
+inline fn cause_of(lineup: Lineup, terms: Terms, repair: Repair, at: Size) -> Cause? {
+  product = repair.by_price[at]
+  price = repair.prices[product]
   if price < terms.price {
-    :capped_by(try level[at + 1..].first_where(other => lineup.is_better(other, product)))
+    better = try repair.by_price[at + 1..].first_where(other => lineup.is_better(other, product))
+    if repair.prices[better] == price { :capped_by(better) } else { none }
   } else if price == terms.floor {
     :own_floor
   } else {
-    :held_up_by(try level[..at].last_where(other => lineup.is_better(product, other)))
+    worse = try repair.by_price[..at].last_where(other => lineup.is_better(product, other))
+    if repair.prices[worse] == price { :held_up_by(worse) } else { none }
   }
 }

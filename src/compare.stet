@@ -24,7 +24,7 @@ pub type Comparer {
   // Only the products from here on can be better than each one. That leaves out its twins, and
   // everything if it has a missing specification.
   first_rivals: List<u32>,
-  is_specified: List<Bool>,
+  pub readonly is_specified: List<Bool>,
   sieves: List<Sieve>,
   coarse: List<List<u32>>,  // the ranks in the respects whose rows let a few too many through
 }

@@ -9,10 +9,10 @@ pub type Chain = List<Size>
 
 // Returns the product that holds up each product's price: of itself and all those that it's better
 // than, the one whose lowest allowed price is the highest.
-pub simd fn supports(lineup: Lineup, terms: [Terms]) -> List<Size> {
+pub simd fn supports(lineup: Lineup, terms: [Terms]) -> List<u32> {
   require terms.size == lineup.size()
 
-  var found = List.filled_by(terms.size, product => Size(product))
+  var found = List.filled_by(terms.size, product => u32(product))
   var unsettled = List.filled(lineup.comparer.row_size, [u32.max_value(); 16])
   var held_up = List<Size>()
   for support in reverse ascending(terms.map(own => Int(own.lowest()))) {
@@ -36,13 +36,14 @@ pub simd fn supports(lineup: Lineup, terms: [Terms]) -> List<Size> {
 
 // Returns a chain for each locked offer that's too low. If there are none, consistent prices exist,
 // since every product could cost what its support's lowest price is.
-pub fn chains(lineup: Lineup, terms: [Terms], supports: [Size]) -> List<Chain> {
+pub fn chains(lineup: Lineup, terms: [Terms]) -> List<Chain> {
   claim every chain in result { is_conflict(lineup.products(), terms, chain) }
 
+  held_by = supports(lineup, terms)
   var found = List<Chain>()
   for top, own in terms {
-    if not own.is_locked or own.price >= terms[supports[top]].lowest() { continue }
-    found.push(chain_between(lineup, supports[top], top))
+    if not own.is_locked or own.price >= terms[held_by[top]].lowest() { continue }
+    found.push(chain_between(lineup, held_by[top], top))
   }
 
   if found.is_empty() { return found }

@@ -27,8 +27,7 @@ data Step { worse: u32, better: u32, parent: u32 }
 // upside down at the targets, and may have other pairs of a better and a worse product.
 pub fn nearest_in_order(pairs: Pairs, targets: [Int]) -> List<Int> {
   // "Better" is transitive, so a product that's in no upside-down pair never has to move.
-  var undercutting = List.filled(targets.size.ceil_div(32), u32(0))
-  for word in pairs.words { undercutting[word.index] |= word.bits }
+  undercutting = pairs.undercutting
   var matching = Matching {
     below: List.filled(undercutting.size, u32.max_value()),
     free: undercutting,

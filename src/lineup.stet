@@ -1,6 +1,7 @@
 // A range of products in order, which can say which of them are better than which.
 import ./bits { Tile, Word, bit_of, each_in, include, word_at }
 import ./compare { Comparer, GradeLimit }
+import ./ordering { ascending }
 import ./pairs { Pairs }
 import ./products { Product }
 import ./stock { Stock }
@@ -52,11 +53,12 @@ fn Bands.new(by_price: [u32], row_size: Size) -> Bands {
   Bands { of_product, rows }
 }
 
-// Returns the pairs in which the better product costs less. `by_price` is `ascending(prices)`.
-pub simd fn Lineup.upside_down(self, prices: [Int], by_price: [u32]) -> Pairs {
-  require prices.size == @size(), by_price.size == @size()
+// Returns the pairs in which the better product costs less.
+pub simd fn Lineup.upside_down(self, prices: [Int]) -> Pairs {
+  require prices.size == @size()
 
   row_size = @comparer.row_size
+  by_price = ascending(prices)
   bands = Bands(by_price, row_size)
   var starts = List<Size>.filled(prices.size + 1, 0), words = List<Word>()
   for worse, band in bands.of_product {
@@ -75,5 +77,7 @@ pub simd fn Lineup.upside_down(self, prices: [Int], by_price: [u32]) -> Pairs {
     starts[worse + 1] = words.size
   }
 
-  Pairs { starts, words }
+  var undercutting = List.filled(prices.size.ceil_div(32), u32(0))
+  for word in words { undercutting[word.index] |= word.bits }
+  Pairs { starts, words, undercutting, by_price }
 }

@@ -1,5 +1,4 @@
 import random
-import ./ordering { ascending }
 import ./samples { lineup_of }
 
 fn expect_plain_answers(lineup: Lineup) {
@@ -65,7 +64,7 @@ test "the upside-down pairs match the plain comparison" (seed: u64, count: u8) {
     }
   }
 
-  pairs = lineup.upside_down(prices, ascending(prices))
+  pairs = lineup.upside_down(prices)
   for worse in 0..prices.size {
     each_in(pairs.above(worse), better => fast.push((better, worse)))
   }

@@ -34,9 +34,9 @@ fn read_sheet<T: Owned>(file: cli.File, parse: fn(Str) -> T fails Mistake) -> T 
 fn run(options: Options) -> report.Verdict {
   products = read_sheet(options.products, text => catalog.read(text))
   sale = read_sheet(options.offers, text => offers.read(text, products))
-  var shelf = ranges.shelve(products.stock, sale)
+  var shelves = ranges.shelve(products.stock, sale)
   var verdict = report.Verdict.in_order
-  io.with_stdout(add => { verdict = report.write(edit shelf, sale.promotions, add) }) catch e {
+  io.with_stdout(add => { verdict = report.write(edit shelves, sale.promotions, add) }) catch e {
     fail Failure.output_lost("the report is incomplete: {e.text()}")
   }
 

@@ -161,9 +161,9 @@ fn fast_report(files: Files) -> Text {
   part_size = 1 + rng.below(1 << rng.below(12))
   products = catalog.read(files.products, part_size)
   sale = offers.read(files.offers, products, part_size)
-  var shelf = ranges.shelve(products.stock, sale)
+  var shelves = ranges.shelve(products.stock, sale, rng.below(40))
   var printed = List<u8>()
-  _ = report.write(edit shelf, sale.promotions, bytes => printed.extend(bytes)) catch _ {
+  _ = report.write(edit shelves, sale.promotions, bytes => printed.extend(bytes)) catch _ {
     panic("nothing is lost")
   }
 

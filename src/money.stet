@@ -15,9 +15,37 @@ pub fn show(cents: i128) -> Text {
   "{cents / 100}.{Int(cents % 100).zero_pad(2)}"
 }
 
+// Appends what `show` returns.
+pub inline fn add_to(cents: Cents, edit out: List<u8>) {
+  if cents >= 10_000_000 {
+    out.extend_number(cents / 100, 10)
+    return out.extend([u8('.'), u8('0' + cents / 10 % 10), u8('0' + cents % 10)])
+  }
+
+  // Up to 99999.99, the text fits in one word. Each step splits the fields of the one before.
+  halves = u64(cents / 10_000) | (u64(cents % 10_000) << 32)
+  hundreds = ((halves * 10_486) >> 20) & 0x7f_0000_007f
+  quarters = hundreds | ((halves - 100 * hundreds) << 16)
+  tens = ((quarters * 103) >> 10) & 0x000f_000f_000f_000f
+  digits = tens | ((quarters - 10 * tens) << 8)
+  dollars = (digits >> 8) & 0xff_ffff_ffff
+  leading_zeros = (dollars | (1 << 32)).trailing_zeros() / 8
+  size = out.size + 8 - leading_zeros
+  out.put_le64((dollars | (digits & (0xffff << 48)) | 0x3030_2e30_3030_3030) >> (8 * leading_zeros))
+  out.truncate(size)
+}
+
 expect read("799") == 79_900
 expect read("0.5") == 50
 expect read(each("1.005", "-1", "", "$5", "1,000", "92233720368547758.08")) is none
 expect show(5) == "0.05"
 
 test "an amount reads back as it's shown" (cents: Cents) { expect read(show(cents)) == cents }
+
+test "an amount is appended as it's shown" (bits: u64, shift: u8) {
+  for cents in [Int(bits >> (1 + shift % 63)), Int(bits % 10_000_000), 9_999_999, 10_000_000] {
+    var out = copy "at ".bytes
+    add_to(cents, edit out)
+    expect out == "at {show(cents)}".bytes
+  }
+}

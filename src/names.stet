@@ -13,6 +13,32 @@ pub inline fn Names.push(edit self, name: [u8]) {
   @starts.push(@bytes.size)
 }
 
+// Adds a name that `write` appends to a list, piece by piece.
+pub inline fn Names.push_with(edit self, write: fn(edit List<u8>)) {
+  write(edit @bytes)
+  @starts.push(@bytes.size)
+}
+
+// Lets `add_to` take its shortcut for the last names too. No more can be added after this.
+pub fn Names.pad(edit self) { @bytes.extend([u8(0); 128]) }
+
+// Appends a name to `out`. Most have up to `usual` bytes, and it's quicker to copy that many, in a
+// few vector moves, and then drop the extra ones.
+pub inline fn Names.add_to<usual>(self, number: Size, edit out: List<u8>) {
+  (start, end) = (@starts[number], @starts[number + 1])
+  if end - start > usual or start + usual > @bytes.size { return out.extend(@bytes[start..end]) }
+  size = out.size + end - start
+  out.extend(@bytes[start..start + usual])
+  out.truncate(size)
+}
+
+pub inline fn Names.prefetch_start(self, number: Size) { @starts.prefetch(number) }
+
+// Fetches what `add_to` will read.
+pub inline fn Names.prefetch<usual>(self, number: Size) {
+  for offset in 0..=usual by 64 { @bytes.prefetch(@starts[number] + offset) }
+}
+
 // Two words that hold the whole of a name of up to 15 bytes, with its size in the top byte. For a
 // longer name, the second word is a hash.
 data Digest { head: u64, tail: u64 }

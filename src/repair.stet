@@ -1,23 +1,27 @@
 // Repairs one stretch's prices, or finds that it can't be done.
-import ./bits { each_in }
+import ./bits { Word, bit_of, each_in }
 import ./conflicts { Chain }
 import ./fit
 import ./lineup { Lineup }
-import ./ordering { ascending }
 import ./pairs { Pairs }
 import ./terms { Terms, is_conflict }
 
-pub type Outcome = repaired(List<Int>) | impossible(List<Chain>)
+// `by_price` has the products from the cheapest up, and at one price, from the worst.
+pub data Repair { prices: List<Int>, by_price: List<u32> }
+
+pub type Outcome = repaired(Repair) | impossible(List<Chain>)
 
 // Returns the consistent prices that change the fewest cents in total, and of those, the lowest.
-// `pairs` are those that are upside down before the repair.
-pub fn solve(lineup: Lineup, terms: [Terms], pairs: Pairs) -> Outcome {
-  require terms.size == lineup.size()
+// `floor_supports` are the supports with nothing locked, and `pairs` are those that are upside down
+// before the repair.
+pub fn solve(lineup: Lineup, terms: [Terms], floor_supports: [u32], pairs: Pairs) -> Outcome {
+  require terms.size == lineup.size(), floor_supports.size == terms.size
 
   // A repair never goes under a floor, and never touches a locked offer.
-  claim if result is :repaired(prices) {
-    prices.size == terms.size and every p in 0..terms.size {
-      prices[p] >= terms[p].floor and (if terms[p].is_locked { prices[p] == terms[p].price })
+  claim if result is :repaired(repair) {
+    repair.prices.size == terms.size and every p in 0..terms.size {
+      repair.prices[p] >= terms[p].floor
+        and (if terms[p].is_locked { repair.prices[p] == terms[p].price })
     }
   }
 
@@ -25,32 +29,50 @@ pub fn solve(lineup: Lineup, terms: [Terms], pairs: Pairs) -> Outcome {
     chains.size > 0 and every chain in chains { is_conflict(lineup.products(), terms, chain) }
   }
 
-  supports = conflicts.supports(lineup, terms)
-  chains = conflicts.chains(lineup, terms, supports)
-  if not chains.is_empty() { return :impossible(chains) }
-  prices = fit.nearest_in_order(pairs, within_limits(terms, pairs, supports))
-  check(lineup, terms, prices)
-  :repaired(prices)
+  targets = within_limits(terms, floor_supports, pairs) else {
+    chains = conflicts.chains(lineup, terms)
+    if chains.is_empty() { panic("a lock that has to rise is at the top of a chain") }
+    return :impossible(chains)
+  }
+
+  prices = fit.nearest_in_order(pairs, targets)
+  by_price = check(lineup, terms, prices)
+  :repaired(Repair { prices, by_price })
 }
 
 // Makes the changes that any repair has to: up to the floors and locks below a product, and down to
 // the locks above it. These limits rise along the range, so the nearest prices in order to ones
-// that are within them are within them too, and the fit needn't know about them.
-// Nor can they turn over a pair that was in order.
-fn within_limits(terms: [Terms], pairs: Pairs, supports: [Size]) -> List<Int> {
+// that are within them are within them too, and the fit needn't know about them. Nor can they turn
+// over a pair that was in order. Returns none if a locked price would have to rise.
+fn within_limits(terms: [Terms], floor_supports: [u32], pairs: Pairs) -> List<Int>? {
   var targets =
-    List.filled_by(terms.size, p => Int(max(terms[p].price, terms[supports[p]].lowest())))
-  for worse, edit target in targets {
-    each_in(pairs.above(worse), better => {
-      if terms[better].is_locked { target = min(target, terms[better].price) }
+    List.filled_by(terms.size, p => Int(max(terms[p].price, terms[floor_supports[p]].floor)))
+  var locked = List.filled(terms.size.ceil_div(32), u32(0))
+  for p, own in terms {
+    if not own.is_locked { continue }
+
+    // All that can raise this product comes before it.
+    if targets[p] > own.price { return none }
+    locked[p / 32] |= bit_of(p)
+    each_in(pairs.above(p), better => { targets[better] = max(targets[better], own.price) })
+  }
+
+  var worse: Size = 0
+  for at, word in pairs.words {
+    bits = word.bits & locked[word.index]
+    if bits == 0 { continue }
+    while pairs.starts[worse + 1] <= at { worse += 1 }
+    each_in([Word { ..word, bits }], better => {
+      targets[worse] = min(targets[worse], terms[better].price)
     })
   }
 
   targets
 }
 
-// The search isn't proved, so its answer is checked before anybody sees it.
-fn check(lineup: Lineup, terms: [Terms], prices: [Int]) {
+// The search isn't proved, so its answer is checked before anybody sees it. Returns the products in
+// order of price, which the check has had to work out.
+fn check(lineup: Lineup, terms: [Terms], prices: [Int]) -> List<u32> {
   claim prices.size == terms.size and every p in 0..terms.size { terms[p].allows(prices[p]) }
 
   if prices.size != terms.size { panic("a repair has a price for each product") }
@@ -58,7 +80,7 @@ fn check(lineup: Lineup, terms: [Terms], prices: [Int]) {
     if not own.allows(prices[p]) { panic("a repair keeps to the floors and locks") }
   }
 
-  if not lineup.upside_down(prices, ascending(prices)).words.is_empty() {
-    panic("a repair leaves no pair upside down")
-  }
+  left = lineup.upside_down(prices)
+  if not left.words.is_empty() { panic("a repair leaves no pair upside down") }
+  left.by_price
 }

@@ -5,7 +5,8 @@ import ./samples { lineup_of }
 
 fn outcome(lineup: Lineup, terms: [Terms]) -> Outcome {
   prices = terms.map(own => Int(own.price))
-  solve(lineup, terms, lineup.upside_down(prices, ascending(prices)))
+  floor_supports = conflicts.supports(lineup, terms.map(own => Terms { ..own, is_locked: false }))
+  solve(lineup, terms, floor_supports, lineup.upside_down(prices))
 }
 
 // Tries every price from 0 to `spread - 1` for every product, and returns the consistent prices
@@ -47,7 +48,7 @@ test "the outcome is the one that trying all prices gives" (seed: u64, count: u8
 
   expected = by_brute_force(products, terms, spread)
   match outcome(lineup, terms) {
-    :repaired(prices) => expect expected == prices
+    :repaired(repair) => expect expected == repair.prices
     :impossible(_) => expect expected is none
   }
 }
@@ -65,14 +66,15 @@ test "a large range that can be repaired is, with causes, and then needs no more
     terms.push(Terms { price, floor: fair - rng.below(600), is_locked })
   }
 
-  :repaired(prices) = outcome(lineup, terms) else panic("the fair prices are consistent")
+  :repaired(repair) = outcome(lineup, terms) else panic("the fair prices are consistent")
+  prices = repair.prices
   for a, better in products {
     for b, worse in products {
       expect prices[a] >= prices[b] or not better.is_better_than(worse)
     }
   }
 
-  for change in changes.trace_causes(lineup, terms, prices) {
+  for change in changes.trace_causes(lineup, terms, repair) {
     product = products[change.product]
     expect match change.cause {
       :own_floor => change.price == terms[change.product].floor
@@ -82,5 +84,5 @@ test "a large range that can be repaired is, with causes, and then needs no more
   }
 
   applied = List.filled_by(terms.size, p => Terms { ..terms[p], price: prices[p] })
-  expect outcome(lineup, applied) == :repaired(prices)
+  expect outcome(lineup, applied) == :repaired(repair)
 }

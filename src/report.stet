@@ -1,17 +1,13 @@
 // Checks each stretch of the sale, and writes what it finds as it goes.
 import io
-import ./bits { each_in }
-import ./changes { Change }
-import ./conflicts { Chain }
-import ./lineup { Lineup }
-import ./ordering { ascending }
+import parallel
+import ./findings { Findings }
+import ./merging { Item, merge }
 import ./money
-import ./pairs { Pairs }
-import ./products { Product }
-import ./repair
-import ./sale { Promotion }
+import ./names { Names }
+import ./printer { Printer }
+import ./sale { Promotion, Stretch }
 import ./shelf { Shelf }
-import ./terms { Terms }
 
 // From the best to the worst.
 pub table Verdict | exit_code: u8 {
@@ -20,119 +16,88 @@ pub table Verdict | exit_code: u8 {
   conflict        | 3
 }
 
-// A product as it's sold during one stretch. With no offer, it's at its regular price.
-type Listing { product: read Product, terms: Terms, promotion: Promotion? }
+// What was found on each shelf in one stretch, and the order in which it's listed.
+type Chapter {
+  stretch: Stretch,
+  found: List<Findings>,
+  pairs: List<Item>,
+  repairs: List<Item>,
+  conflicts: List<Item>,
+}
 
-fn Listing.price(self) -> Int { @terms.price }
+fn check(
+  edit shelves: [Shelf],
+  stretch: Stretch,
+  promotions: [Promotion],
+  endings: Names,
+) -> Chapter {
+  one_each = List.filled_by(shelves.size + 1, k => k)
+  found = parallel.map_parts(edit shelves, one_each, (_, edit part) => {
+    part[0].move_to(stretch.first.day_number(), promotions)
+    Findings(part[0], endings)
+  })
 
-fn Listing.describe(self) -> Text {
-  start = "{@product.name} at {money.show(@price())}"
-  promotion = @promotion else return "{start} (regular price)"
-  "{start} ({promotion.name}{if promotion.is_locked { ", locked" } else { "" }})"
+  pairs = merge(found, own => own.products.entries)
+  repairs = merge(found, own => own.repairs.entries)
+  conflicts = merge(found, own => own.conflicts.entries)
+  Chapter { stretch, found, pairs, repairs, conflicts }
 }
 
 // Returns the worst verdict of any stretch.
-pub fn write(edit shelf: Shelf, promotions: [Promotion], add: fn([u8]) fails io.Error) -> Verdict {
-  products = shelf.lineup.products()
-  for product in products {
-    if not product.is_fully_specified() {
-      add("Not compared, since a specification is missing: {product.name}\n")
-    }
-  }
-
-  var worst = Verdict.in_order
+pub fn write(
+  edit shelves: [Shelf],
+  promotions: [Promotion],
+  add: fn([u8]) fails io.Error,
+) -> Verdict {
+  var printer = Printer(), worst = Verdict.in_order
+  print_uncompared(shelves, edit printer, add)
+  endings = findings.endings_for(promotions)
   for stretch in sale.stretches(promotions) {
-    add("{stretch.first}{if stretch.last > stretch.first { " to {stretch.last}" } else { "" }}\n")
-    shelf.move_to(stretch.first.day_number(), promotions)
-    var listings = List<Listing>()
-    for p, product in products {
-      listings.push(Listing {
-        product,
-        terms: shelf.terms[p],
-        promotion: promotions.get(Int(shelf.sources[p]) - 1),
-      })
-    }
-
-    verdict = write_stretch(shelf.lineup, listings, add)
+    verdict = check(edit shelves, stretch, promotions, endings).print(edit printer, add)
     if verdict.exit_code > worst.exit_code { worst = verdict }
   }
 
+  printer.finish(add)
   worst
 }
 
-fn write_stretch(lineup: Lineup, listings: [Listing], add: fn([u8]) fails io.Error) -> Verdict {
-  prices = listings.map(listing => listing.price())
-  by_price = ascending(prices)
-  pairs = lineup.upside_down(prices, by_price)
-  write_pairs(pairs, by_price, listings, add)
-  terms = listings.map(listing => listing.terms)
-  match repair.solve(lineup, terms, pairs) {
-    :repaired(repaired) =>
-      write_repair(changes.trace_causes(lineup, terms, repaired), listings, add)
-    :impossible(chains) => {
-      for chain in chains { write_conflict(chain, listings, add) }
-      add("  No consistent prices exist, so no repair is proposed.\n")
-      :conflict
+fn print_uncompared(shelves: [Shelf], edit printer: Printer, add: fn([u8]) fails io.Error) {
+  var found = List<(u32, [u8])>()
+  for shelf in shelves {
+    for p, is_specified in shelf.lineup.comparer.is_specified {
+      if not is_specified {
+        found.push((shelf.positions[p], shelf.lineup.stock.names.get(p)))
+      }
     }
   }
-}
 
-fn write_pairs(pairs: Pairs, by_price: [u32], listings: [Listing], add: fn([u8]) fails io.Error) {
-  // A product can be in thousands of pairs or in none, so it's described once, when it's needed.
-  var descriptions = List.filled(listings.size, Text()), line = ""
-  for worse in by_price {
-    each_in(pairs.above(worse), better => {
-      for product in [better, Size(worse)] {
-        if descriptions[product].is_empty() { descriptions[product] = listings[product].describe() }
-      }
-
-      line.clear()
-      line.add("  Upside down: {descriptions[better]} is better than {descriptions[worse]}\n")
-      add(line)
-    })
+  found.sort_by_int(((position, _)) => position)
+  for (_, name) in found {
+    printer.print(concat(["Not compared, since a specification is missing: ", name, "\n"]), add)
   }
 }
 
-fn write_repair(found: [Change], listings: [Listing], add: fn([u8]) fails io.Error) -> Verdict {
-  if found.is_empty() {
-    add("  Prices are in order.\n")
+fn Chapter.print(self, edit printer: Printer, add: fn([u8]) fails io.Error) -> Verdict {
+  Stretch { first, last } = @stretch
+  printer.print(if last > first { "{first} to {last}\n" } else { "{first}\n" }, add)
+  printer.print_pairs(@found, @pairs, add)
+  if not @conflicts.is_empty() {
+    for item in @conflicts {
+      printer.print(@found[item.shelf].conflicts.texts.get(item.number), add)
+    }
+
+    printer.print("  No consistent prices exist, so no repair is proposed.\n", add)
+    return :conflict
+  }
+
+  if @repairs.is_empty() {
+    printer.print("  Prices are in order.\n", add)
     return :in_order
   }
 
-  var total = i128(0)
-  for change in found {
-    add("  Repair: {describe_change(change, listings)}\n")
-    total += (change.price - listings[change.product].price()).abs()
-  }
-
-  noun = if found.size == 1 { "repair" } else { "repairs" }
-  add("  {found.size} {noun}, moving prices by {money.show(total)} in all.\n")
+  printer.print_repairs(@found, @repairs, add)
+  noun = if @repairs.size == 1 { "repair" } else { "repairs" }
+  total = money.show(@found.sum(own => own.cents_moved))
+  printer.print("  {@repairs.size} {noun}, moving prices by {total} in all.\n", add)
   :repairable
-}
-
-fn describe_change(change: Change, listings: [Listing]) -> Text {
-  listing = listings[change.product]
-  verb = if change.price < listing.price() { "lower" } else { "raise" }
-  reason = match change.cause {
-    :own_floor => "its floor"
-    :capped_by(better) => "to cost no more than {listings[better].product.name}"
-    :held_up_by(worse) => "to cost no less than {listings[worse].product.name}"
-  }
-
-  warning = if change.price > listing.product.regular { " (above its regular price)" } else { "" }
-  "{verb} {listing.describe()} to {money.show(change.price)}, {reason}{warning}"
-}
-
-fn write_conflict(chain: Chain, listings: [Listing], add: fn([u8]) fails io.Error) {
-  top = listings[chain[chain.size - 1]]
-  bottom = listings[chain[0]]
-  lowest = bottom.terms.lowest()
-  add("  Conflict: {top.describe()} can't cost less than {money.show(lowest)}, because\n")
-  for link in reverse 1..chain.size {
-    better = listings[chain[link]].product
-    add("    {better.name} is better than {listings[chain[link - 1]].product.name}\n")
-  }
-
-  limit = if lowest == bottom.product.floor { "has a floor of" } else { "is locked at" }
-  add("    {bottom.product.name} {limit} {money.show(lowest)}\n")
 }

@@ -52,8 +52,8 @@ fn Shop.report(self) -> Text {
 
   listed = catalog.read(products)
   offered = offers.read(sale, listed)
-  var shelf = ranges.shelve(listed.stock, offered), printed = List<u8>()
-  _ = write(edit shelf, offered.promotions, bytes => printed.extend(bytes))
+  var shelves = ranges.shelve(listed.stock, offered), printed = List<u8>()
+  _ = write(edit shelves, offered.promotions, bytes => printed.extend(bytes))
   printed.utf8_lossy()
 }
 

@@ -1,10 +1,13 @@
 // A range of products with their offers, and the terms that they're sold on as the days go by.
+import ./conflicts
 import ./lineup { Lineup }
 import ./sale { Offer, Promotion }
 import ./terms { Terms }
 
 pub type Shelf {
   pub readonly lineup: Lineup,
+  pub readonly positions: List<u32>,       // where each product is in the order of all the products
+  pub readonly floor_supports: List<u32>,  // the supports that they have if nothing is locked
   pub readonly terms: List<Terms>,
   // For each product, one more than the promotion that sets its price, or 0 at its regular price.
   pub readonly sources: List<u32>,
@@ -14,7 +17,7 @@ pub type Shelf {
 }
 
 // Each offer names its product by its position in the lineup.
-pub fn Shelf.new(take lineup: Lineup, unsorted: [Offer]) -> Shelf {
+pub fn Shelf.new(take lineup: Lineup, take positions: List<u32>, unsorted: [Offer]) -> Shelf {
   count = lineup.size()
   var offer_starts = List<Size>.filled(count + 1, 0)
   for offer in unsorted { offer_starts[offer.product] += 1 }
@@ -30,7 +33,17 @@ pub fn Shelf.new(take lineup: Lineup, unsorted: [Offer]) -> Shelf {
   })
 
   next_changes = List.filled(count, Int.min_value())
-  Shelf { lineup, terms, sources: List.filled(count, 0), offers, offer_starts, next_changes }
+  floor_supports = conflicts.supports(lineup, terms)
+  Shelf {
+    lineup,
+    positions,
+    floor_supports,
+    terms,
+    sources: List.filled(count, 0),
+    offers,
+    offer_starts,
+    next_changes,
+  }
 }
 
 // Brings the terms up to date. The days can only go forward.

@@ -1,0 +1,139 @@
+// Checks one shelf for one stretch, and words what it finds, ready to be merged with the others'.
+import ./bits { bit_of }
+import ./changes { Change }
+import ./conflicts { Chain }
+import ./money
+import ./names { Names }
+import ./pairs { Pairs }
+import ./repair
+import ./sale { Promotion }
+import ./shelf { Shelf }
+
+// Says where something goes in the report, which is by price, and then by the product's position
+// among all the products. `number` picks its text.
+pub data Entry { price: Int, position: u32, number: u32 }
+
+pub data Section { texts: Names = Names(), entries: List<Entry> = [] }
+
+pub data Findings {
+  pairs: Pairs,
+  // This has a text for each product, which is its description if it's in a pair, and an entry for
+  // each that's the worse of one.
+  products: Section,
+  repairs: Section = Section {},
+  cents_moved: i128 = 0,
+  conflicts: Section = Section {},
+}
+
+// Returns how a description ends, for each of a shelf's `sources`.
+pub fn endings_for(promotions: [Promotion]) -> Names {
+  var endings = Names()
+  endings.push(" (regular price)")
+  for own in promotions {
+    endings.push(" ({own.name}{if own.is_locked { ", locked" } else { "" }})")
+  }
+
+  endings.pad()
+  endings
+}
+
+pub fn Findings.new(shelf: Shelf, endings: Names) -> Findings {
+  pairs = shelf.lineup.upside_down(shelf.terms.map(own => Int(own.price)))
+  outcome = repair.solve(shelf.lineup, shelf.terms, shelf.floor_supports, pairs)
+  products = describe_pairs(shelf, endings, pairs)
+  var findings = Findings { pairs, products }
+  match outcome {
+    :repaired(repaired) => {
+      found = changes.trace_causes(shelf.lineup, shelf.terms, repaired)
+      findings.repairs = describe_changes(shelf, endings, found)
+      for change in found {
+        findings.cents_moved += (change.price - shelf.terms[change.product].price).abs()
+      }
+    }
+    :impossible(chains) => for chain in chains {
+      edit section = findings.conflicts
+      position = shelf.positions[chain[chain.size - 1]]
+      section.entries.push(Entry { price: 0, position, number: u32(section.entries.size) })
+      section.texts.push_with((edit out) => describe_conflict(shelf, endings, chain, edit out))
+    }
+  }
+
+  findings
+}
+
+inline fn describe(shelf: Shelf, endings: Names, product: Size, edit out: List<u8>) {
+  shelf.lineup.stock.names.add_to<32>(product, edit out)
+  out.extend(" at ")
+  money.add_to(shelf.terms[product].price, edit out)
+  endings.add_to<32>(shelf.sources[product], edit out)
+}
+
+simd fn describe_pairs(shelf: Shelf, endings: Names, pairs: Pairs) -> Section {
+  count = shelf.terms.size
+  var texts = Names(), entries = List.filled(count, Entry { price: 0, position: 0, number: 0 })
+  var entry_count: Size = 0
+  for p, own in shelf.terms {
+    is_worse = not pairs.above(p).is_empty()
+    entries[entry_count] = Entry { price: own.price, position: shelf.positions[p], number: u32(p) }
+    entry_count += Int(is_worse)
+    texts.push_with((edit out) => {
+      if is_worse | (pairs.undercutting[p / 32] & bit_of(p) != 0) {
+        describe(shelf, endings, p, edit out)
+      }
+    })
+  }
+
+  texts.pad()
+  entries.truncate(entry_count)
+  Section { texts, entries }
+}
+
+simd fn describe_changes(shelf: Shelf, endings: Names, found: [Change]) -> Section {
+  var section = Section {}
+  for number, change in found {
+    position = shelf.positions[change.product]
+    section.entries.push(Entry { price: change.price, position, number: u32(number) })
+    section.texts.push_with((edit out) => describe_change(shelf, endings, change, edit out))
+  }
+
+  section.texts.pad()
+  section
+}
+
+inline fn describe_change(shelf: Shelf, endings: Names, change: Change, edit out: List<u8>) {
+  stock = shelf.lineup.stock
+  is_lowered = change.price < shelf.terms[change.product].price
+  if is_lowered { out.extend("  Repair: lower ") } else { out.extend("  Repair: raise ") }
+  describe(shelf, endings, change.product, edit out)
+  out.extend(" to ")
+  money.add_to(change.price, edit out)
+  match change.cause {
+    :own_floor => out.extend(", its floor")
+    :capped_by(better) => {
+      out.extend(", to cost no more than ")
+      stock.names.add_to<32>(better, edit out)
+    }
+    :held_up_by(worse) => {
+      out.extend(", to cost no less than ")
+      stock.names.add_to<32>(worse, edit out)
+    }
+  }
+
+  if change.price > stock.regular[change.product] { out.extend(" (above its regular price)") }
+  out.push('\n')
+}
+
+fn describe_conflict(shelf: Shelf, endings: Names, chain: Chain, edit out: List<u8>) {
+  names = chain.map(product => shelf.lineup.stock.names.get(product).utf8_lossy())
+  bottom = shelf.terms[chain[0]]
+  lowest = money.show(bottom.lowest())
+  out.extend("  Conflict: ")
+  describe(shelf, endings, chain[chain.size - 1], edit out)
+  out.extend(" can't cost less than {lowest}, because\n")
+  for link in reverse 1..chain.size {
+    out.extend("    {names[link]} is better than {names[link - 1]}\n")
+  }
+
+  limit = if bottom.lowest() == bottom.floor { "has a floor of" } else { "is locked at" }
+  out.extend("    {names[0]} {limit} {lowest}\n")
+}
