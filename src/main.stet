@@ -35,12 +35,9 @@ fn run(options: Options) -> report.Verdict {
   products = read_sheet(options.products, text => catalog.read(text))
   sale = read_sheet(options.offers, text => offers.read(text, products))
   var shelves = ranges.shelve(products.stock, sale)
-  var verdict = report.Verdict.in_order
-  io.with_stdout(add => { verdict = report.write(edit shelves, sale.promotions, add) }) catch e {
+  report.write(edit shelves, sale.promotions, block => io.with_stdout(add => add(block))) catch e {
     fail Failure.output_lost("the report is incomplete: {e.text()}")
   }
-
-  verdict
 }
 
 fn report_error(exit_code: u8, message: Str) -> u8 {

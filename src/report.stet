@@ -52,11 +52,17 @@ pub fn write(
   var printer = Printer(), worst = Verdict.in_order
   print_uncompared(shelves, edit printer, add)
   endings = findings.endings_for(promotions)
+  var checked: Chapter? = none
   for stretch in sale.stretches(promotions) {
-    verdict = check(edit shelves, stretch, promotions, endings).print(edit printer, add)
-    if verdict.exit_code > worst.exit_code { worst = verdict }
+    // One core prints a stretch while the others check the next.
+    (_, next) = parallel.both_complete(
+      () => if checked is some(chapter) { chapter.print(edit printer, edit worst, add) },
+      () => check(edit shelves, stretch, promotions, endings),
+    )
+    checked = next
   }
 
+  if checked is some(chapter) { chapter.print(edit printer, edit worst, add) }
   printer.finish(add)
   worst
 }
@@ -77,7 +83,12 @@ fn print_uncompared(shelves: [Shelf], edit printer: Printer, add: fn([u8]) fails
   }
 }
 
-fn Chapter.print(self, edit printer: Printer, add: fn([u8]) fails io.Error) -> Verdict {
+fn Chapter.print(self, edit printer: Printer, edit worst: Verdict, add: fn([u8]) fails io.Error) {
+  verdict = @print_lines(edit printer, add)
+  if verdict.exit_code > worst.exit_code { worst = verdict }
+}
+
+fn Chapter.print_lines(self, edit printer: Printer, add: fn([u8]) fails io.Error) -> Verdict {
   Stretch { first, last } = @stretch
   printer.print(if last > first { "{first} to {last}\n" } else { "{first}\n" }, add)
   printer.print_pairs(@found, @pairs, add)
