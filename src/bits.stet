@@ -24,12 +24,13 @@ pub inline fn each_in<E>(words: [Word], visit: fn(Size) fails E) {
   }
 }
 
-pub inline fn word_at(row: [Tile], index: Size) -> u32 { row[index / 16][index % 16] }
-
-pub inline fn include(edit row: [Tile], product: Size) {
-  row[product / tile_size][product / 32 % 16] |= bit_of(product)
+// Each of these takes the tile that the product is in.
+pub inline fn has(tile: Tile, product: Size) -> Bool {
+  tile[product / 32 % 16] & bit_of(product) != 0
 }
 
-pub inline fn exclude(edit row: [Tile], product: Size) {
-  row[product / tile_size][product / 32 % 16] &= ~bit_of(product)
+pub inline fn include(edit tile: Tile, product: Size) { tile[product / 32 % 16] |= bit_of(product) }
+
+pub inline fn exclude(edit tile: Tile, product: Size) {
+  tile[product / 32 % 16] &= ~bit_of(product)
 }

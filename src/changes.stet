@@ -9,7 +9,7 @@ pub data Change { product: Size, price: Int, cause: Cause }
 
 // Lists the changes from the cheapest product up. This has to be a least repair, in which a price
 // moves no further than it must: it stops at its floor, or level with another product's.
-pub fn trace_causes(lineup: Lineup, terms: [Terms], repair: Repair) -> List<Change> {
+pub simd fn trace_causes(lineup: Lineup, terms: [Terms], repair: Repair) -> List<Change> {
   var changed = List.filled(terms.size, u32(0)), count: Size = 0
   for at, product in repair.by_price {
     changed[count] = u32(at)

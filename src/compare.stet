@@ -5,6 +5,7 @@
 // so one AVX2 instruction compares it with 256 others. That's so quick that no answer is stored.
 import masks
 import ./bits { Tile, Word, bit_of, each_in, include, tile_size }
+import ./pairs { Hit }
 import ./ordering { ascending }
 
 // A respect with more ranks than this is graded coarsely, which bounds the memory for its rows.
@@ -15,14 +16,17 @@ pub const max_grades: GradeLimit = 256
 
 const sieve_width = 8
 
-// The rows for up to eight respects, and which of them are each product's own. Row 0 has all the
-// fully specified products, and stands in for any respects that are left over.
-type Sieve { tiles: List<Tile>, rows: List<[u16; sieve_width]> }
+// The rows for up to eight respects, and which of them are each product's own. They're stored by
+// page, where a page has one tile of every row, and so compares any product with those 512.
+type Sieve { pages: List<List<Tile>>, rows: List<[u16; sieve_width]> }
+
+// Each sieve begins with these. The second stands in for any respects that are left over.
+const row_of_nothing: u16 = 0
+const row_of_specified: u16 = 1
 
 pub type Comparer {
-  pub readonly row_size: Size,  // in tiles
-  // Only the products from here on can be better than each one. That leaves out its twins, and
-  // everything if it has a missing specification.
+  pub readonly page_count: Size,
+  // Only the products from here on can be better than each one, which leaves out its twins.
   first_rivals: List<u32>,
   pub readonly is_specified: List<Bool>,
   sieves: List<Sieve>,
@@ -40,8 +44,8 @@ pub fn Comparer.new(respects: [List<u32>], count: Size, grade_limit: GradeLimit)
   }
 
   var comparer = Comparer {
-    row_size: count.ceil_div(tile_size),
-    first_rivals: first_rivals(respects, is_specified),
+    page_count: count.ceil_div(tile_size),
+    first_rivals: first_rivals(respects, count),
     is_specified,
     sieves: [],
     coarse: [],
@@ -49,16 +53,15 @@ pub fn Comparer.new(respects: [List<u32>], count: Size, grade_limit: GradeLimit)
 
   comparer.add_sieve()
 
-  // A respect in which all are equal rules nothing out. Nor does the first in which they differ,
-  // since no rival is behind in that one.
-  var varying = 0
+  var slot: Size = 0
   for ranks in respects {
     (low, high) = span_of(ranks, comparer.is_specified)
-    if low >= high { continue }
-    varying += 1
-    if varying == 1 { continue }
-    slot = (varying - 2) % sieve_width
-    if slot == 0 and varying > 2 { comparer.add_sieve() }
+    if low >= high { continue }  // A respect in which all are equal rules nothing out.
+    if slot == sieve_width {
+      comparer.add_sieve()
+      slot = 0
+    }
+
     if high - low < grade_limit {
       grades =
         List.filled_by(count, p => if comparer.is_specified[p] { u8(ranks[p] - low) } else { 0 })
@@ -67,13 +70,14 @@ pub fn Comparer.new(respects: [List<u32>], count: Size, grade_limit: GradeLimit)
       comparer.add_respect(slot, grade_limit, coarse_grades(ranks, grade_limit))
       comparer.coarse.push(ranks)
     }
+
+    slot += 1
   }
 
   comparer
 }
 
-fn first_rivals(respects: [List<u32>], is_specified: [Bool]) -> List<u32> {
-  count = is_specified.size
+fn first_rivals(respects: [List<u32>], count: Size) -> List<u32> {
   var differs_from_last = List.filled(count, false)
   for ranks in respects {
     for p in 1..count {
@@ -83,7 +87,7 @@ fn first_rivals(respects: [List<u32>], is_specified: [Bool]) -> List<u32> {
 
   var found = List.filled(count, u32(count)), past_twins = u32(count)
   for p in reverse 0..count {
-    if is_specified[p] { found[p] = past_twins }
+    found[p] = past_twins
     if differs_from_last[p] { past_twins = u32(p) }
   }
 
@@ -112,75 +116,74 @@ fn coarse_grades(ranks: [u32], grade_limit: GradeLimit) -> List<u8> {
 }
 
 fn Comparer.add_sieve(edit self) {
-  var tiles = List.filled(@row_size, [u32(0); 16])
+  var pages = List.filled(@page_count, List.filled(2, [u32(0); 16]))
   for p, is_specified in @is_specified {
-    if is_specified { include(edit tiles, p) }
+    if is_specified { include(edit pages[p / tile_size][row_of_specified], p) }
   }
 
-  @sieves.push(Sieve { tiles, rows: List.filled(@is_specified.size, [u16(0); sieve_width]) })
+  rows = @is_specified.map(is_specified => {
+    [if is_specified { row_of_specified } else { row_of_nothing }; sieve_width]
+  })
+
+  @sieves.push(Sieve { pages, rows })
 }
 
 // Only the grades of fully specified products are looked at.
 fn Comparer.add_respect(edit self, slot: Size, grade_count: Size, grades: [u8]) {
-  size = @row_size
   edit sieve = @sieves[@sieves.size - 1]
-  first_row = sieve.tiles.size / size
-  sieve.tiles.grow_by(grade_count * size, [0; 16])
-  for p, grade in grades {
-    if not @is_specified[p] { continue }
-    sieve.rows[p][slot] = u16(first_row + grade)
-    include(edit sieve.tiles[(first_row + grade) * size..], p)
-  }
+  for at, edit page in sieve.pages {
+    first_row = page.size
+    page.reserve_exact(grade_count)
+    page.grow_by(grade_count, [0; 16])
+    for p in at * tile_size..min((at + 1) * tile_size, grades.size) {
+      if not @is_specified[p] { continue }
+      sieve.rows[p][slot] = u16(first_row + grades[p])
+      include(edit page[first_row + grades[p]], p)
+    }
 
-  for at in reverse first_row * size..sieve.tiles.size - size {
-    above = sieve.tiles[at + size]
-    for lane in 0..16 { sieve.tiles[at][lane] |= above[lane] }
+    for row in reverse first_row..page.size - 1 {
+      above = page[row + 1]
+      for lane in 0..16 { page[row][lane] |= above[lane] }
+    }
   }
 }
 
-pub fn Comparer.is_better(self, better: Size, worse: Size) -> Bool {
-  if better < @first_rivals[worse] or not @is_specified[better] { return false }
+pub inline fn Comparer.is_better(self, better: Size, worse: Size) -> Bool {
+  var passes = (better >= @first_rivals[worse]) & @is_specified[worse]
   for sieve in @sieves {
     (theirs, own) = (sieve.rows[better], sieve.rows[worse])
-    var falls_short = false
-    for k in 0..sieve_width { falls_short = falls_short | (theirs[k] < own[k]) }
-    if falls_short { return false }
+    var shortfall = u16(0)
+    for k in 0..sieve_width { shortfall |= own[k].saturating_sub(theirs[k]) }
+    passes = passes & (shortfall == 0)
   }
 
-  @coarse.all(ranks => ranks[better] >= ranks[worse])
+  passes and @coarse.all(ranks => ranks[better] >= ranks[worse])
 }
 
-inline fn Sieve.sift(self, worse: Size, row_size: Size, at: Size, edit kept: Tile) {
-  rows = @rows[worse]
+inline fn sift(page: [Tile], rows: [u16; sieve_width], edit kept: Tile) {
   for k in 0..sieve_width {
-    tile = @tiles[Int(rows[k]) * row_size + at]
+    tile = page[rows[k]]
     for lane in 0..16 { kept[lane] &= tile[lane] }
   }
 }
 
-// Visits the products in the row `among` that are better than `worse`, in ascending order. A word
-// may have no bits. Call this from a `simd fn`.
-pub inline fn Comparer.each_better(self, worse: Size, among: [Tile], visit: fn(Word)) {
-  first = @first_rivals[worse]
-  if first == @first_rivals.size { return }
-  var rivals = [u32(0); 16]
-  for lane in 0..16 {
-    skipped = max(i32(first % tile_size) - i32(lane * 32), 0)
-    rivals[lane] = if skipped < 32 { u32.max_value() <<% Int(skipped & 31) } else { 0 }
-  }
-
-  for at in first / tile_size..@row_size {
-    var kept = among[at]
-    for lane in 0..16 { kept[lane] &= rivals[lane] }
-    rivals = [u32.max_value(); 16]
-    for sieve in @sieves { sieve.sift(worse, @row_size, at, edit kept) }
-    var lanes = masks.bitmask_x16(lane => kept[lane] != 0)
-    while lanes != 0 {
-      lane = lanes.trailing_zeros()
-      lanes &= lanes - 1
-      word = Word { index: u32(at * 16 + lane), bits: kept[lane] }
-      visit(if @coarse.is_empty() { word } else { @refined(worse, word) })
+// Visits the words of a tile that has passed every sieve, from the last to the first. It takes out
+// what a sieve can't: twins, and products that are only level at a coarse grade.
+inline fn Comparer.each_word(self, worse: Size, at: Size, kept: Tile, visit: fn(Word)) {
+  first_rival = @first_rivals[worse]
+  var lanes = masks.bitmask_x16(lane => kept[lane] != 0)
+  while lanes != 0 {
+    lane = lanes.bit_width() - 1
+    lanes ^= u16(1) << lane
+    index = at * 16 + lane
+    too_early = (first_rival - index * 32).clamp(0, 32)
+    var word = Word {
+      index: u32(index),
+      bits: kept[lane] & u32.wrap(u64.max_value() <<% too_early),
     }
+
+    if not @coarse.is_empty() { word = @refined(worse, word) }
+    if word.bits != 0 { visit(word) }
   }
 }
 
@@ -191,4 +194,63 @@ fn Comparer.refined(self, worse: Size, word: Word) -> Word {
   })
 
   kept
+}
+
+// Visits the products in the row `among` that are better than `worse`. Call this from a `simd fn`.
+pub inline fn Comparer.each_better(self, worse: Size, among: [Tile], visit: fn(Size)) {
+  for at in @first_rivals[worse] / tile_size..@page_count {
+    var kept = copy among[at]
+    for sieve in @sieves { sift(sieve.pages[at], sieve.rows[worse], edit kept) }
+    @each_word(worse, at, kept, word => each_in([word], visit))
+  }
+}
+
+// Finds each pair in which the better product comes before the worse one in `order`. Each product's
+// hits are in descending order.
+pub fn Comparer.better_before(self, order: [u32]) -> List<Hit> {
+  var hits = List<Hit>(), left = copy order
+  for at in reverse 0..@page_count {
+    // The products before this page's first have none of it before them.
+    start = u32(at * tile_size)
+    first = left.find_where(product => product >= start) else panic("no page is empty")
+    kept_count = @sweep_page(at, edit left[first..], edit hits)
+    left.truncate(first + kept_count)
+  }
+
+  hits
+}
+
+// Compares each of `order` with the products of the page that came before it. There's no guessing
+// which find anything, so the inner loop doesn't branch on that. It also moves the products of
+// earlier pages to the front, and returns their count, since no others can be worse than those.
+simd fn Comparer.sweep_page(self, at: Size, edit order: [u32], edit hits: List<Hit>) -> Size {
+  (page, rows) = (@sieves[0].pages[at][..], @sieves[0].rows[..])
+  start = u32(at * tile_size)
+  var passed = [u32(0); 16], kept_count: Size = 0
+  var tiles = [[u32(0); 16]; 64], products = [u32(0); 64]
+  for from in 0..order.size by 64 {
+    var caught: Size = 0
+    for next in from..min(from + 64, order.size) {
+      product = order[next]
+      order[kept_count] = product
+      kept_count += Int(product < start)
+      var kept = passed
+      sift(page, rows[product], edit kept)
+      (tiles[caught], products[caught]) = (kept, product)
+      caught += Int(masks.bitmask_x16(lane => kept[lane] != 0) != 0)
+      (own_lane, bit) = (product / 32 -% start / 32, bit_of(product))
+      for lane in 0..16 {
+        passed[lane] |= if u32(lane) == own_lane { bit } else { 0 }
+      }
+    }
+
+    for k in 0..caught {
+      worse = products[k]
+      edit kept = tiles[k]
+      for sieve in @sieves[1..] { sift(sieve.pages[at], sieve.rows[worse], edit kept) }
+      @each_word(worse, at, kept, word => hits.push(Hit { worse, word }))
+    }
+  }
+
+  kept_count
 }

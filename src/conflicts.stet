@@ -1,5 +1,5 @@
 // Follows floors and locked prices up the range, to find the locked offers that can't stand.
-import ./bits { bit_of, each_in, exclude, word_at }
+import ./bits { exclude, has, tile_size }
 import ./lineup { Lineup }
 import ./ordering { ascending }
 import ./terms { Terms, is_conflict }
@@ -13,21 +13,17 @@ pub simd fn supports(lineup: Lineup, terms: [Terms]) -> List<u32> {
   require terms.size == lineup.size()
 
   var found = List.filled_by(terms.size, product => u32(product))
-  var unsettled = List.filled(lineup.comparer.row_size, [u32.max_value(); 16])
+  var unsettled = List.filled(lineup.comparer.page_count, [u32.max_value(); 16])
   var held_up = List<Size>()
   for support in reverse ascending(terms.map(own => Int(own.lowest()))) {
     // Whatever settled this product also settled all those that are better.
-    if word_at(unsettled, support / 32) & bit_of(support) == 0 { continue }
+    if not has(unsettled[support / tile_size], support) { continue }
     held_up.clear()
     held_up.push(support)
-    lineup.comparer.each_better(
-      support,
-      unsettled,
-      word => each_in([word], product => held_up.push(product)),
-    )
+    lineup.comparer.each_better(support, unsettled, product => held_up.push(product))
     for product in held_up {
       found[product] = support
-      exclude(edit unsettled, product)
+      exclude(edit unsettled[product / tile_size], product)
     }
   }
 

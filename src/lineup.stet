@@ -1,5 +1,4 @@
 // A range of products in order, which can say which of them are better than which.
-import ./bits { Tile, Word, bit_of, each_in, include, word_at }
 import ./compare { Comparer, GradeLimit }
 import ./ordering { ascending }
 import ./pairs { Pairs }
@@ -29,55 +28,16 @@ pub fn Lineup.size(self) -> Size { @stock.size() }
 // Returns the products in the form that the plain comparison takes, which is slow.
 pub fn Lineup.products(self) -> List<Product> { List.filled_by(@size(), p => @stock.product(p)) }
 
-pub fn Lineup.is_better(self, better: Size, worse: Size) -> Bool {
+pub inline fn Lineup.is_better(self, better: Size, worse: Size) -> Bool {
   @comparer.is_better(better, worse)
 }
 
-// The products in order of price, cut into equal bands. Row k has the products of the bands before
-// band k.
-type Bands { of_product: List<u8>, rows: List<Tile> }
-
-fn Bands.new(by_price: [u32], row_size: Size) -> Bands {
-  band_size = max(by_price.size.ceil_div(256), 16)
-  var of_product = List.filled(by_price.size, u8(0))
-  var rows = List.filled((by_price.size.ceil_div(band_size) + 1) * row_size, [u32(0); 16])
-  for band in 0..by_price.size.ceil_div(band_size) {
-    rows.copy_items(band * row_size, (band + 1) * row_size, row_size)
-    edit row = rows.chunk(band + 1, row_size)
-    for product in by_price.chunk_up_to(band, band_size) {
-      of_product[product] = u8(band)
-      include(edit row, product)
-    }
-  }
-
-  Bands { of_product, rows }
-}
-
 // Returns the pairs in which the better product costs less.
-pub simd fn Lineup.upside_down(self, prices: [Int]) -> Pairs {
+pub fn Lineup.upside_down(self, prices: [Int]) -> Pairs {
   require prices.size == @size()
 
-  row_size = @comparer.row_size
+  // A better product that comes earlier costs less, since at the same price it would come later.
   by_price = ascending(prices)
-  bands = Bands(by_price, row_size)
-  var starts = List<Size>.filled(prices.size + 1, 0), words = List<Word>()
-  for worse, band in bands.of_product {
-    // A better product in an earlier band costs less, since at the same price it would come later.
-    // Only those in this product's own band need their prices looked at.
-    earlier = bands.rows.chunk(band, row_size)
-    @comparer.each_better(worse, bands.rows.chunk(Int(band) + 1, row_size), word => {
-      var kept = word
-      each_in([Word { ..word, bits: word.bits & ~word_at(earlier, word.index) }], better => {
-        if prices[better] >= prices[worse] { kept.bits &= ~bit_of(better) }
-      })
-
-      if kept.bits != 0 { words.push(kept) }
-    })
-
-    starts[worse + 1] = words.size
-  }
-
-  var undercutting = List.filled(prices.size.ceil_div(32), u32(0))
-  for word in words { undercutting[word.index] |= word.bits }
-  Pairs { starts, words, undercutting, by_price }
+  hits = @comparer.better_before(by_price)
+  Pairs(hits, by_price)
 }

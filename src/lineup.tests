@@ -1,9 +1,10 @@
 import random
+import ./bits { each_in }
 import ./samples { lineup_of }
 
 fn expect_plain_answers(lineup: Lineup) {
   products = lineup.products()
-  everything = List.filled(lineup.comparer.row_size, [u32.max_value(); 16])
+  everything = List.filled(lineup.comparer.page_count, [u32.max_value(); 16])
   for b, worse in products {
     var plain = List<Size>(), fast = List<Size>()
     for a, better in products {
@@ -11,8 +12,8 @@ fn expect_plain_answers(lineup: Lineup) {
       if better.is_better_than(worse) { plain.push(a) }
     }
 
-    lineup.comparer.each_better(b, everything, word => each_in([word], a => fast.push(a)))
-    expect fast == plain
+    lineup.comparer.each_better(b, everything, a => fast.push(a))
+    expect fast.sorted() == plain
   }
 }
 

@@ -10,6 +10,34 @@ pub data Pairs {
   by_price: List<u32>,  // all the products from the cheapest up, and at one price, from the worst
 }
 
+// Some of the better products that cost less than `worse`.
+pub data Hit { worse: u32, word: Word }
+
+// Each product's hits have to be in descending order.
+pub fn Pairs.new(hits: [Hit], take by_price: List<u32>) -> Pairs {
+  count = by_price.size
+  var starts = List<Size>.filled(count + 1, 0)
+  var undercutting = List.filled(count.ceil_div(32), u32(0))
+  for hit in hits {
+    starts[hit.worse] += 1
+    undercutting[hit.word.index] |= hit.word.bits
+  }
+
+  var total: Size = 0
+  for edit start in starts {
+    total += start
+    start = total
+  }
+
+  var words = List.filled(hits.size, Word { index: 0, bits: 0 })
+  for hit in hits {
+    starts[hit.worse] -= 1
+    words[starts[hit.worse]] = hit.word
+  }
+
+  Pairs { starts, words, undercutting, by_price }
+}
+
 // Returns the better products that cost less than `worse`, in ascending order.
 pub inline fn Pairs.above(self, worse: Size) -> [Word] {
   @words[@starts[worse]..@starts[worse + 1]]

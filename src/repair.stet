@@ -3,6 +3,7 @@ import ./bits { Word, bit_of, each_in }
 import ./conflicts { Chain }
 import ./fit
 import ./lineup { Lineup }
+import ./ordering { ascending }
 import ./pairs { Pairs }
 import ./terms { Terms, is_conflict }
 
@@ -80,7 +81,10 @@ fn check(lineup: Lineup, terms: [Terms], prices: [Int]) -> List<u32> {
     if not own.allows(prices[p]) { panic("a repair keeps to the floors and locks") }
   }
 
-  left = lineup.upside_down(prices)
-  if not left.words.is_empty() { panic("a repair leaves no pair upside down") }
-  left.by_price
+  by_price = ascending(prices)
+  if not lineup.comparer.better_before(by_price).is_empty() {
+    panic("a repair leaves no pair upside down")
+  }
+
+  by_price
 }
