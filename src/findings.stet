@@ -20,9 +20,9 @@ pub data Findings {
   // This has a text for each product, which is its description if it's in a pair, and an entry for
   // each that's the worse of one.
   products: Section,
-  repairs: Section = Section {},
+  remarks: Section = Section {},  // the repairs, or else the conflicts
+  has_conflicts: Bool = false,
   cents_moved: i128 = 0,
-  conflicts: Section = Section {},
 }
 
 // Returns how a description ends, for each of a shelf's `sources`.
@@ -45,13 +45,14 @@ pub fn Findings.new(shelf: Shelf, endings: Names) -> Findings {
   match outcome {
     :repaired(repaired) => {
       found = changes.trace_causes(shelf.lineup, shelf.terms, repaired)
-      findings.repairs = describe_changes(shelf, endings, found)
+      findings.remarks = describe_changes(shelf, endings, found)
       for change in found {
         findings.cents_moved += (change.price - shelf.terms[change.product].price).abs()
       }
     }
     :impossible(chains) => for chain in chains {
-      edit section = findings.conflicts
+      findings.has_conflicts = true
+      edit section = findings.remarks
       position = shelf.positions[chain[chain.size - 1]]
       section.entries.push(Entry { price: 0, position, number: u32(section.entries.size) })
       section.texts.push_with((edit out) => describe_conflict(shelf, endings, chain, edit out))

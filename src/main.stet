@@ -35,7 +35,11 @@ fn run(options: Options) -> report.Verdict {
   products = read_sheet(options.products, text => catalog.read(text))
   sale = read_sheet(options.offers, text => offers.read(text, products))
   var shelves = ranges.shelve(products.stock, sale)
-  report.write(edit shelves, sale.promotions, block => io.with_stdout(add => add(block))) catch e {
+  report.write(
+    edit shelves,
+    sale.promotions,
+    add: block => io.with_stdout(add => add(block)),
+  ) catch e {
     fail Failure.output_lost("the report is incomplete: {e.text()}")
   }
 }

@@ -163,7 +163,12 @@ fn fast_report(files: Files) -> Text {
   sale = offers.read(files.offers, products, part_size)
   var shelves = ranges.shelve(products.stock, sale, rng.below(40))
   var printed = List<u8>()
-  _ = report.write(edit shelves, sale.promotions, bytes => printed.extend(bytes)) catch _ {
+  _ = report.write(
+    edit shelves,
+    sale.promotions,
+    part_size,
+    bytes => printed.extend(bytes),
+  ) catch _ {
     panic("nothing is lost")
   }
 

@@ -53,7 +53,7 @@ fn Shop.report(self) -> Text {
   listed = catalog.read(products)
   offered = offers.read(sale, listed)
   var shelves = ranges.shelve(listed.stock, offered), printed = List<u8>()
-  _ = write(edit shelves, offered.promotions, bytes => printed.extend(bytes))
+  _ = write(edit shelves, offered.promotions, add: bytes => printed.extend(bytes))
   printed.utf8_lossy()
 }
 
