@@ -1,6 +1,7 @@
 // Follows floors and locked prices up the range, to find the locked offers that can't stand.
 import ./bits { exclude, has, tile_size }
 import ./lineup { Lineup }
+import ./money { Cents }
 import ./ordering { ascending }
 import ./terms { Terms, is_conflict }
 
@@ -9,13 +10,13 @@ pub type Chain = List<Size>
 
 // Returns the product that holds up each product's price: of itself and all those that it's better
 // than, the one whose lowest allowed price is the highest.
-pub simd fn supports(lineup: Lineup, terms: [Terms]) -> List<u32> {
-  require terms.size == lineup.size()
+pub simd fn supports(lineup: Lineup, lowest: [Cents]) -> List<u32> {
+  require lowest.size == lineup.size()
 
-  var found = List.filled_by(terms.size, product => u32(product))
+  var found = List.filled_by(lowest.size, product => u32(product))
   var unsettled = List.filled(lineup.comparer.page_count, [u32.max_value(); 16])
   var held_up = List<Size>()
-  for support in reverse ascending(terms.map(own => Int(own.lowest()))) {
+  for support in reverse ascending(lowest.map(price => Int(price))) {
     // Whatever settled this product also settled all those that are better.
     if not has(unsettled[support / tile_size], support) { continue }
     held_up.clear()
@@ -35,7 +36,7 @@ pub simd fn supports(lineup: Lineup, terms: [Terms]) -> List<u32> {
 pub fn chains(lineup: Lineup, terms: [Terms]) -> List<Chain> {
   claim every chain in result { is_conflict(lineup.products(), terms, chain) }
 
-  held_by = supports(lineup, terms)
+  held_by = supports(lineup, terms.map(own => own.lowest()))
   var found = List<Chain>()
   for top, own in terms {
     if not own.is_locked or own.price >= terms[held_by[top]].lowest() { continue }

@@ -43,7 +43,7 @@ test "supports match the plain comparison" (seed: u64, count: u8) {
     terms.push(Terms { price: rng.below(99), floor: rng.below(99), is_locked: rng.below(4) == 0 })
   }
 
-  found = supports(lineup, terms)
+  found = supports(lineup, terms.map(own => own.lowest()))
   for at, product in products {
     expect found[at] == at or product.is_better_than(products[found[at]])
     for other_at, other in products {

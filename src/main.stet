@@ -34,12 +34,8 @@ fn read_sheet<T: Owned>(file: cli.File, parse: fn(Str) -> T fails Mistake) -> T 
 fn run(options: Options) -> report.Verdict {
   products = read_sheet(options.products, text => catalog.read(text))
   sale = read_sheet(options.offers, text => offers.read(text, products))
-  var shelves = ranges.shelve(products.stock, sale)
-  report.write(
-    edit shelves,
-    sale.promotions,
-    add: block => io.with_stdout(add => add(block)),
-  ) catch e {
+  shelves = ranges.shelve(products.stock, sale)
+  report.write(shelves, sale.promotions, add: block => io.with_stdout(add => add(block))) catch e {
     fail Failure.output_lost("the report is incomplete: {e.text()}")
   }
 }

@@ -161,14 +161,9 @@ fn fast_report(files: Files) -> Text {
   part_size = 1 + rng.below(1 << rng.below(12))
   products = catalog.read(files.products, part_size)
   sale = offers.read(files.offers, products, part_size)
-  var shelves = ranges.shelve(products.stock, sale, rng.below(40))
+  shelves = ranges.shelve(products.stock, sale, rng.below(40))
   var printed = List<u8>()
-  _ = report.write(
-    edit shelves,
-    sale.promotions,
-    part_size,
-    bytes => printed.extend(bytes),
-  ) catch _ {
+  _ = report.write(shelves, sale.promotions, part_size, bytes => printed.extend(bytes)) catch _ {
     panic("nothing is lost")
   }
 

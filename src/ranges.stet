@@ -66,5 +66,8 @@ pub fn shelve(stock: Stock, sale: Sale, shared_size: Size = tile_size) -> List<S
     }
   }
 
-  parallel.map(deliveries, own => Shelf(Lineup(stock.select(own.rows)), own.positions, own.offers))
+  parallel.map(
+    deliveries,
+    own => Shelf(Lineup(stock.select(own.rows)), own.positions, own.offers, sale.promotions),
+  )
 }

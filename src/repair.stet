@@ -3,6 +3,7 @@ import ./bits { Word, bit_of, each_in }
 import ./conflicts { Chain }
 import ./fit
 import ./lineup { Lineup }
+import ./money { Cents }
 import ./ordering { ascending }
 import ./pairs { Pairs }
 import ./terms { Terms, is_conflict }
@@ -13,10 +14,10 @@ pub data Repair { prices: List<Int>, by_price: List<u32> }
 pub type Outcome = repaired(Repair) | impossible(List<Chain>)
 
 // Returns the consistent prices that change the fewest cents in total, and of those, the lowest.
-// `floor_supports` are the supports with nothing locked, and `pairs` are those that are upside down
-// before the repair.
-pub fn solve(lineup: Lineup, terms: [Terms], floor_supports: [u32], pairs: Pairs) -> Outcome {
-  require terms.size == lineup.size(), floor_supports.size == terms.size
+// `least_prices` has the highest floor at or below each product, and `pairs` are those that are
+// upside down before the repair.
+pub fn solve(lineup: Lineup, terms: [Terms], least_prices: [Cents], pairs: Pairs) -> Outcome {
+  require terms.size == lineup.size(), least_prices.size == terms.size
 
   // A repair never goes under a floor, and never touches a locked offer.
   claim if result is :repaired(repair) {
@@ -30,7 +31,7 @@ pub fn solve(lineup: Lineup, terms: [Terms], floor_supports: [u32], pairs: Pairs
     chains.size > 0 and every chain in chains { is_conflict(lineup.products(), terms, chain) }
   }
 
-  targets = within_limits(terms, floor_supports, pairs) else {
+  targets = within_limits(terms, least_prices, pairs) else {
     chains = conflicts.chains(lineup, terms)
     if chains.is_empty() { panic("a lock that has to rise is at the top of a chain") }
     return :impossible(chains)
@@ -45,9 +46,8 @@ pub fn solve(lineup: Lineup, terms: [Terms], floor_supports: [u32], pairs: Pairs
 // the locks above it. These limits rise along the range, so the nearest prices in order to ones
 // that are within them are within them too, and the fit needn't know about them. Nor can they turn
 // over a pair that was in order. Returns none if a locked price would have to rise.
-fn within_limits(terms: [Terms], floor_supports: [u32], pairs: Pairs) -> List<Int>? {
-  var targets =
-    List.filled_by(terms.size, p => Int(max(terms[p].price, terms[floor_supports[p]].floor)))
+fn within_limits(terms: [Terms], least_prices: [Cents], pairs: Pairs) -> List<Int>? {
+  var targets = List.filled_by(terms.size, p => Int(max(terms[p].price, least_prices[p])))
   var locked = List.filled(terms.size.ceil_div(32), u32(0))
   for p, own in terms {
     if not own.is_locked { continue }

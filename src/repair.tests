@@ -5,8 +5,8 @@ import ./samples { lineup_of }
 
 fn outcome(lineup: Lineup, terms: [Terms]) -> Outcome {
   prices = terms.map(own => Int(own.price))
-  floor_supports = conflicts.supports(lineup, terms.map(own => Terms { ..own, is_locked: false }))
-  solve(lineup, terms, floor_supports, lineup.upside_down(prices))
+  least_prices = conflicts.supports(lineup, terms.map(own => own.floor)).map(p => terms[p].floor)
+  solve(lineup, terms, least_prices, lineup.upside_down(prices))
 }
 
 // Tries every price from 0 to `spread - 1` for every product, and returns the consistent prices

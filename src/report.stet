@@ -4,7 +4,6 @@ import parallel
 import ./findings { Findings, Section }
 import ./merging { merge }
 import ./money
-import ./names { Names }
 import ./printer { Chapter, Printer, usual_block_size }
 import ./sale { Promotion, Stretch }
 import ./shelf { Shelf }
@@ -18,7 +17,7 @@ pub table Verdict | exit_code: u8 {
 
 // Returns the worst verdict of any stretch.
 pub fn write(
-  edit shelves: [Shelf],
+  shelves: [Shelf],
   promotions: [Promotion],
   block_size: Size = usual_block_size,
   add: fn([u8]) fails io.Error,
@@ -27,10 +26,15 @@ pub fn write(
   var printer = Printer(block_size), worst = Verdict.in_order
   var chapter = Chapter { heading: list_uncompared(shelves) }
   for stretch in sale.stretches(promotions) {
+    day = stretch.first.day_number()
+
     // Each stretch is checked while the one before is printed.
     (_, (next, verdict)) = parallel.both_complete(
       () => printer.print(chapter, add),
-      () => chapter_of(stretch, check(edit shelves, stretch, promotions, endings)),
+      () => chapter_of(
+        stretch,
+        parallel.map(shelves, shelf => Findings(shelf, day, promotions, endings)),
+      ),
     )
     chapter = next
     if verdict.exit_code > worst.exit_code { worst = verdict }
@@ -57,19 +61,6 @@ fn list_uncompared(shelves: [Shelf]) -> List<u8> {
     name,
     "\n",
   ]))
-}
-
-fn check(
-  edit shelves: [Shelf],
-  stretch: Stretch,
-  promotions: [Promotion],
-  endings: Names,
-) -> List<Findings> {
-  one_each = List.filled_by(shelves.size + 1, k => k)
-  parallel.map_parts(edit shelves, one_each, (_, edit part) => {
-    part[0].move_to(stretch.first.day_number(), promotions)
-    Findings(part[0], endings)
-  })
 }
 
 fn chapter_of(stretch: Stretch, take found: List<Findings>) -> (Chapter, Verdict) {

@@ -52,8 +52,9 @@ fn Shop.report(self) -> Text {
 
   listed = catalog.read(products)
   offered = offers.read(sale, listed)
-  var shelves = ranges.shelve(listed.stock, offered), printed = List<u8>()
-  _ = write(edit shelves, offered.promotions, add: bytes => printed.extend(bytes))
+  shelves = ranges.shelve(listed.stock, offered)
+  var printed = List<u8>()
+  _ = write(shelves, offered.promotions, add: bytes => printed.extend(bytes))
   printed.utf8_lossy()
 }
 

@@ -14,58 +14,110 @@ pub data Sale { promotions: List<Promotion>, offers: List<List<Offer>> }
 // Days in a row during which no offer starts or ends.
 pub data Stretch { first: Date, last: Date }
 
-pub inline fn Offer.runs_on(self, day: Int, promotions: [Promotion]) -> Bool {
-  promotions.get(@promotion) is some(own) and (own.first <= day) & (day <= own.last)
+pub inline fn Promotion.runs_on(self, day: Int) -> Bool { (@first <= day) & (day <= @last) }
+
+// Offers that were side by side in the file, and the first and last days that any of them runs. A
+// file usually lists a promotion's offers together, so most bundles can be passed over on most
+// days.
+pub data Bundle { offers: List<Offer>, first: Int, last: Int }
+
+spec fn Offer.runs_on(self, day: Int, promotions: [Promotion]) -> Bool {
+  @promotion < promotions.size
+    and promotions[@promotion].first <= day <= promotions[@promotion].last
 }
 
-pub inline fn Offer.is_locked(self, promotions: [Promotion]) -> Bool {
-  promotions.get(@promotion) is some(own) and own.is_locked
+spec fn Bundle.has_running(self, offer: Offer, day: Int, promotions: [Promotion]) -> Bool {
+  @first <= day <= @last and offer.runs_on(day, promotions)
 }
 
-// Returns the position of the offer that sets a product's price, or none if no offer is running.
-pub inline fn winning_offer(offers: [Offer], promotions: [Promotion], day: Int) -> Size? {
-  claim (result is none) == every offer in offers { not offer.runs_on(day, promotions) }
-  claim if result is some(at) { at < offers.size and offers[at].runs_on(day, promotions) }
+pub fn Bundle.new(take offers: List<Offer>, promotions: [Promotion]) -> Bundle {
+  tested claim result.offers == offers
 
-  // An unlocked offer never displaces a locked one. Among its own kind, the lowest price wins.
-  claim if result is some(at) {
-    every other in offers {
-      if other.runs_on(day, promotions) {
-        (offers[at].is_locked(promotions) or not other.is_locked(promotions))
-          and (offers[at].is_locked(promotions) != other.is_locked(promotions)
-            or offers[at].price <= other.price)
+  // The bundle's days hide none of its offers.
+  tested claim every offer in result.offers {
+    offer.promotion < promotions.size
+      and result.first <= promotions[offer.promotion].first
+      and promotions[offer.promotion].last <= result.last
+  }
+
+  var first = Int.max_value(), last = Int.min_value()
+  for offer in offers {
+    own = promotions[offer.promotion]
+    (first, last) = (min(first, own.first), max(last, own.last))
+  }
+
+  Bundle { offers, first, last }
+}
+
+// A product's price on one day. Its source is 0 for the regular price, and otherwise one more than
+// the promotion that sets it.
+pub data Tag { price: Cents, source: u32, is_locked: Bool }
+
+inline fn Offer.tag(self, promotions: [Promotion]) -> Tag {
+  Tag { price: @price, source: @promotion + 1, is_locked: promotions[@promotion].is_locked }
+}
+
+spec fn Tag.is_preferred_to(self, other: Tag) -> Bool {
+  (@is_locked or not other.is_locked) and (@is_locked != other.is_locked or @price <= other.price)
+}
+
+// Returns each product's tag for the day. No offer may be for more than the regular price.
+pub fn tags_on(
+  day: Int,
+  regular: [Cents],
+  bundles: [Bundle],
+  promotions: [Promotion],
+) -> List<Tag> {
+  tested claim result.size == regular.size
+
+  // A tag is either the regular one, or that of an offer that's running.
+  tested claim every p in 0..regular.size {
+    result[p] == Tag { price: regular[p], source: 0, is_locked: false } or any bundle in bundles {
+      any offer in bundle.offers {
+        bundle.has_running(offer, day, promotions)
+          and offer.product == p
+          and result[p] == offer.tag(promotions)
       }
     }
   }
 
-  // This goes backward so that the first of two equal offers wins, and it doesn't branch, since
-  // there's no guessing which offers are running.
-  var winner = offers.size, least = Int.max_value()
-  for at in reverse 0..offers.size {
-    standing = offers[at].standing(promotions)
-    wins = offers[at].runs_on(day, promotions) & (standing <= least)
-    winner = if wins { at } else { winner }
-    least = if wins { standing } else { least }
+  // An unlocked offer never displaces a locked one. Among its own kind, the lowest price wins.
+  tested claim every bundle in bundles {
+    every offer in bundle.offers {
+      if bundle.has_running(offer, day, promotions) {
+        offer.product < result.size
+          and result[offer.product].is_preferred_to(offer.tag(promotions))
+          and (if offer.price <= regular[offer.product] { result[offer.product].source != 0 })
+      }
+    }
   }
 
-  if winner < offers.size { winner } else { none }
-}
-
-// The lowest standing wins. Only a locked offer's is negative.
-inline fn Offer.standing(self, promotions: [Promotion]) -> Int {
-  @price + (if @is_locked(promotions) { Int.min_value() } else { 0 })
-}
-
-// Returns the first day after `day` on which one of the offers starts or has ended.
-pub inline fn next_change(offers: [Offer], promotions: [Promotion], day: Int) -> Int {
-  var next = Int.max_value()
-  for offer in offers {
-    own = promotions[offer.promotion]
-    change = if day < own.first { own.first } else { own.last + 1 }
-    next = min(next, if day < change { change } else { Int.max_value() })
+  // This goes backward so that the first of two equal offers wins.
+  var tags = regular.map(price => Tag { price, source: 0, is_locked: false })
+  for bundle in reverse bundles {
+    if day < bundle.first or day > bundle.last { continue }
+    for offer in reverse bundle.offers {
+      edit tag = tags[offer.product]
+      tag = choose(tag, offer.tag(promotions), promotions[offer.promotion].runs_on(day))
+    }
   }
 
-  next
+  tags
+}
+
+// There's no guessing which wins, so this doesn't branch.
+inline fn choose(held: Tag, offered: Tag, is_running: Bool) -> Tag {
+  wins = is_running & (offered.standing() <= held.standing())
+  Tag {
+    price: if wins { offered.price } else { held.price },
+    source: if wins { offered.source } else { held.source },
+    is_locked: held.is_locked | (wins & offered.is_locked),
+  }
+}
+
+// The lowest standing wins. Only a locked price's is negative.
+inline fn Tag.standing(self) -> Int {
+  @price + (if @is_locked { Int.min_value() } else { 0 })
 }
 
 // Cuts up the sale, from the first day of any promotion to the last.

@@ -9,9 +9,13 @@ fn promotion(first: Int, last: Int, is_locked: Bool = false) -> Promotion {
   }
 }
 
-// Returns an offer for each promotion.
-fn offers_at(prices: [Cents]) -> List<Offer> {
-  List.filled_by(prices.size, k => Offer { price: prices[k], product: 0, promotion: u32(k) })
+// Returns the promotion that sets the price of a product that has an offer in each.
+fn winner_on(day: Int, prices: [Cents], promotions: [Promotion]) -> Int? {
+  offers =
+    List.filled_by(prices.size, k => Offer { price: prices[k], product: 0, promotion: u32(k) })
+  bundles = offers.chunks(2).map(own => Bundle(copy own, promotions))
+  source = tags_on(december(day).day_number(), [Int.max_value()], bundles, promotions)[0].source
+  if source == 0 { none } else { Int(source) - 1 }
 }
 
 fn stretch(first: Int, last: Int) -> Stretch {
@@ -20,16 +24,14 @@ fn stretch(first: Int, last: Int) -> Stretch {
 
 test "the lowest running offer wins, unless another is locked" {
   promotions = [promotion(1, 9), promotion(3, 6), promotion(5, 5, true), promotion(4, 5, true)]
-  offers = offers_at([900, 800, 850, 870])
-  expect [1, 3, 4, 5, 6, 9, 10].map(
-    day => winning_offer(offers, promotions, december(day).day_number())
-  ) == [0, 1, 3, 2, 1, 0, none]
+  expect [1, 3, 4, 5, 6, 9, 10].map(day => winner_on(day, [900, 800, 850, 870], promotions))
+    == [0, 1, 3, 2, 1, 0, none]
 }
 
 test "the first of two equal offers wins, even at the highest price" {
-  offers = offers_at(List.filled(2, each(0, Int.max_value())))
+  price = each(0, Int.max_value())
   promotions = List.filled(2, promotion(1, 1, each(false, true)))
-  expect winning_offer(offers, promotions, december(1).day_number()) == 0
+  expect winner_on(1, [price, price], promotions) == 0
 }
 
 test "stretches cover overlaps, single days and gaps" {
@@ -50,7 +52,6 @@ test "each day of the sale is in one stretch, and has the offers of its first da
   spans: List<(u8, u8)>,
 ) {
   promotions = spans.map(((start, days)) => promotion(1 + start % 20, 1 + start % 20 + days % 8))
-  offers = offers_at(List.filled(spans.size, 0))
   found = stretches(promotions)
   for day in december(1).through(december(31)) {
     number = day.day_number()
@@ -58,9 +59,7 @@ test "each day of the sale is in one stretch, and has the offers of its first da
     around = found.filter(s => s.first <= day <= s.last)
     expect around.size == Int(is_in_sale)
     expect around.all(
-      s => offers.all(
-        o => o.runs_on(number, promotions) == o.runs_on(s.first.day_number(), promotions)
-      )
+      s => promotions.all(p => p.runs_on(number) == p.runs_on(s.first.day_number()))
     )
   }
 }
