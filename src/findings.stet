@@ -1,5 +1,5 @@
 // Checks one shelf for one stretch, and words what it finds, ready to be merged with the others'.
-import ./bits { bit_of }
+import ./ordering
 import ./changes { Change }
 import ./conflicts { Chain }
 import ./money
@@ -9,20 +9,25 @@ import ./repair
 import ./sale { Promotion, Tag }
 import ./shelf { Shelf }
 import ./terms { Terms }
+import ./writing { Snippets, put }
 
 // Says where something goes in the report, which is by price, and then by the product's position
-// among all the products. `number` picks its text.
-pub data Entry { price: Int, position: u32, number: u32 }
-
-pub data Section { texts: Names = Names(), entries: List<Entry> = [] }
+// among all the products. Each list of entries is in that order.
+pub data Entry { price: Int, position: u32, subject: u32 }
 
 pub data Findings {
   pairs: Pairs,
-  // This has a text for each product, which is its description if it's in a pair, and an entry for
-  // each that's the worse of one.
-  products: Section,
-  remarks: Section = Section {},  // the repairs, or else the conflicts
-  has_conflicts: Bool = false,
+  worse_products: List<Entry>,  // Each subject is a product.
+  descriptions: Snippets,
+  handles: List<u32>,  // the description of each product that's in a pair
+  remarks: Remarks,
+}
+
+// The repairs, or else the conflicts. Each entry's subject is the handle of its text.
+pub data Remarks {
+  entries: List<Entry> = [],
+  texts: Snippets = Snippets(0, 0),
+  are_conflicts: Bool = false,
   cents_moved: i128 = 0,
 }
 
@@ -38,125 +43,135 @@ pub fn endings_for(promotions: [Promotion]) -> Names {
   endings
 }
 
+// A shelf's products as they're sold during one stretch.
+type Listings { shelf: read Shelf, tags: [Tag], endings: read Names }
+
 pub fn Findings.new(shelf: Shelf, day: Int, promotions: [Promotion], endings: Names) -> Findings {
-  stock = shelf.lineup.stock
-  tags = sale.tags_on(day, stock.regular, shelf.bundles, promotions)
+  lineup = shelf.lineup
+  tags = sale.tags_on(day, lineup.stock.regular, shelf.bundles, promotions)
   terms = List.filled_by(tags.size, p => Terms {
     price: tags[p].price,
-    floor: stock.floors[p],
+    floor: lineup.stock.floors[p],
     is_locked: tags[p].is_locked,
   })
 
-  pairs = shelf.lineup.upside_down(tags.map(tag => Int(tag.price)))
-  outcome = repair.solve(shelf.lineup, terms, shelf.least_prices, pairs)
-  products = describe_pairs(shelf, tags, endings, pairs)
-  var findings = Findings { pairs, products }
-  match outcome {
-    :repaired(repaired) => {
-      found = changes.trace_causes(shelf.lineup, terms, repaired)
-      findings.remarks = describe_changes(shelf, tags, endings, found)
-      for change in found {
-        findings.cents_moved += (change.price - tags[change.product].price).abs()
-      }
-    }
-    :impossible(chains) => for chain in chains {
-      findings.has_conflicts = true
-      edit section = findings.remarks
-      position = shelf.positions[chain[chain.size - 1]]
-      section.entries.push(Entry { price: 0, position, number: u32(section.entries.size) })
-      section.texts.push_with(
-        (edit out) => describe_conflict(shelf, tags, endings, chain, edit out)
-      )
-    }
+  listings = Listings { shelf, tags, endings }
+  pairs = lineup.upside_down(tags.map(tag => Int(tag.price)))
+  remarks = match repair.solve(lineup, terms, shelf.least_prices, pairs) {
+    :repaired(repaired) => listings.describe_changes(changes.trace_causes(lineup, terms, repaired))
+    :impossible(chains) => listings.describe_conflicts(terms, chains)
   }
 
-  findings
+  (descriptions, handles) = listings.describe_all(pairs.involved)
+  worse_products = listings.entries_for(pairs)
+  Findings { pairs, worse_products, descriptions, handles, remarks }
 }
 
-inline fn describe(shelf: Shelf, tags: [Tag], endings: Names, product: Size, edit out: List<u8>) {
-  shelf.lineup.stock.names.add_to<32>(product, edit out)
-  out.extend(" at ")
-  money.add_to(tags[product].price, edit out)
-  endings.add_to<32>(tags[product].source, edit out)
+fn Listings.longest_description(self) -> Size {
+  @shelf.lineup.stock.names.longest + " at ".size + money.longest + @endings.longest
 }
 
-simd fn describe_pairs(shelf: Shelf, tags: [Tag], endings: Names, pairs: Pairs) -> Section {
-  count = tags.size
-  var texts = Names(), entries = List.filled(count, Entry { price: 0, position: 0, number: 0 })
-  var entry_count: Size = 0
-  for p, own in tags {
-    is_worse = not pairs.above(p).is_empty()
-    entries[entry_count] = Entry { price: own.price, position: shelf.positions[p], number: u32(p) }
-    entry_count += Int(is_worse)
-    texts.push_with((edit out) => {
-      if is_worse | (pairs.undercutting[p / 32] & bit_of(p) != 0) {
-        describe(shelf, tags, endings, p, edit out)
-      }
-    })
+fn Listings.usual_description(self) -> Size {
+  @shelf.lineup.stock.names.mean_size() + " at 999.99".size + @endings.mean_size()
+}
+
+inline fn Listings.put(self, product: Size, edit room: [u8], start: Size) -> Size {
+  var at = @shelf.lineup.stock.names.put(product, edit room, start)
+  at = put(" at ", edit room, at)
+  at = money.put(@tags[product].price, edit room, at)
+  @endings.put(@tags[product].source, edit room, at)
+}
+
+// The products come in order of price, which is about the order in which they're printed.
+simd fn Listings.describe_all(self, products: [u32]) -> (Snippets, List<u32>) {
+  var texts = Snippets(products.size, @usual_description())
+  var handles = List.filled(@tags.size, u32(0))
+  most = @longest_description()
+  for p in products {
+    handles[p] = texts.add(most, (edit room, at) => @put(p, edit room, at))
   }
 
-  texts.pad()
-  entries.truncate(entry_count)
-  Section { texts, entries }
+  (texts, handles)
 }
 
-simd fn describe_changes(shelf: Shelf, tags: [Tag], endings: Names, found: [Change]) -> Section {
-  var section = Section {}
-  for number, change in found {
-    position = shelf.positions[change.product]
-    section.entries.push(Entry { price: change.price, position, number: u32(number) })
-    section.texts.push_with((edit out) => describe_change(shelf, tags, endings, change, edit out))
+fn Listings.entries_for(self, pairs: Pairs) -> List<Entry> {
+  worse = ordering.kept_where(pairs.involved, p => not pairs.above(p).is_empty())
+  worse.map(p => Entry { price: @tags[p].price, position: @shelf.positions[p], subject: p })
+}
+
+// This is more than all of a repair's own words.
+const repair_words_size = 80
+
+simd fn Listings.describe_changes(self, found: [Change]) -> Remarks {
+  names = @shelf.lineup.stock.names
+  var texts = Snippets(found.size, @usual_description() + names.mean_size() + 52)
+  var cents_moved = i128(0)
+  most = @longest_description() + money.longest + names.longest + repair_words_size
+  entries = found.map(change => {
+    cents_moved += (change.price - @tags[change.product].price).abs()
+    subject = texts.add(most, (edit room, at) => @put_change(change, edit room, at))
+    Entry { price: change.price, position: @shelf.positions[change.product], subject }
+  })
+
+  Remarks { entries, texts, cents_moved }
+}
+
+inline fn Listings.put_change(self, change: Change, edit room: [u8], start: Size) -> Size {
+  stock = @shelf.lineup.stock
+  var at = if change.price < @tags[change.product].price {
+    put("  Repair: lower ", edit room, start)
+  } else {
+    put("  Repair: raise ", edit room, start)
   }
 
-  section.texts.pad()
-  section
-}
-
-inline fn describe_change(
-  shelf: Shelf,
-  tags: [Tag],
-  endings: Names,
-  change: Change,
-  edit out: List<u8>,
-) {
-  stock = shelf.lineup.stock
-  is_lowered = change.price < tags[change.product].price
-  if is_lowered { out.extend("  Repair: lower ") } else { out.extend("  Repair: raise ") }
-  describe(shelf, tags, endings, change.product, edit out)
-  out.extend(" to ")
-  money.add_to(change.price, edit out)
+  at = @put(change.product, edit room, at)
+  at = put(" to ", edit room, at)
+  at = money.put(change.price, edit room, at)
   match change.cause {
-    :own_floor => out.extend(", its floor")
+    :own_floor => at = put(", its floor", edit room, at)
     :capped_by(better) => {
-      out.extend(", to cost no more than ")
-      stock.names.add_to<32>(better, edit out)
+      at = put(", to cost no more than ", edit room, at)
+      at = stock.names.put(better, edit room, at)
     }
     :held_up_by(worse) => {
-      out.extend(", to cost no less than ")
-      stock.names.add_to<32>(worse, edit out)
+      at = put(", to cost no less than ", edit room, at)
+      at = stock.names.put(worse, edit room, at)
     }
   }
 
-  if change.price > stock.regular[change.product] { out.extend(" (above its regular price)") }
-  out.push('\n')
-}
-
-fn describe_conflict(shelf: Shelf, tags: [Tag], endings: Names, chain: Chain, edit out: List<u8>) {
-  names = chain.map(product => shelf.lineup.stock.names.get(product).utf8_lossy())
-  bottom = Terms {
-    price: tags[chain[0]].price,
-    floor: shelf.lineup.stock.floors[chain[0]],
-    is_locked: tags[chain[0]].is_locked,
+  if change.price > stock.regular[change.product] {
+    at = put(" (above its regular price)", edit room, at)
   }
 
+  put("\n", edit room, at)
+}
+
+fn Listings.describe_conflicts(self, terms: [Terms], chains: [Chain]) -> Remarks {
+  var remarks = Remarks { are_conflicts: true }
+  for chain in chains {
+    top = chain[chain.size - 1]
+    reasons = @reasons(terms[chain[0]], chain)
+    most = "  Conflict: ".size + @longest_description() + reasons.size
+    subject = remarks.texts.add(most, (edit room, start) => {
+      var at = put("  Conflict: ", edit room, start)
+      at = @put(top, edit room, at)
+      put(reasons, edit room, at)
+    })
+
+    remarks.entries.push(Entry { price: 0, position: @shelf.positions[top], subject })
+  }
+
+  remarks
+}
+
+fn Listings.reasons(self, bottom: Terms, chain: Chain) -> Text {
+  names = chain.map(product => @shelf.lineup.stock.names.get(product).utf8_lossy())
   lowest = money.show(bottom.lowest())
-  out.extend("  Conflict: ")
-  describe(shelf, tags, endings, chain[chain.size - 1], edit out)
-  out.extend(" can't cost less than {lowest}, because\n")
+  var text = " can't cost less than {lowest}, because\n"
   for link in reverse 1..chain.size {
-    out.extend("    {names[link]} is better than {names[link - 1]}\n")
+    text.add("    {names[link]} is better than {names[link - 1]}\n")
   }
 
   limit = if bottom.lowest() == bottom.floor { "has a floor of" } else { "is locked at" }
-  out.extend("    {names[0]} {limit} {lowest}\n")
+  text + "    {names[0]} {limit} {lowest}\n"
 }

@@ -162,8 +162,9 @@ fn fast_report(files: Files) -> Text {
   products = catalog.read(files.products, part_size)
   sale = offers.read(files.offers, products, part_size)
   shelves = ranges.shelve(products.stock, sale, rng.below(40))
+  sizes = report.Sizes { block: part_size, band: rng.below(40), passage: rng.below(200) }
   var printed = List<u8>()
-  _ = report.write(shelves, sale.promotions, part_size, bytes => printed.extend(bytes)) catch _ {
+  _ = report.write(shelves, sale.promotions, sizes, bytes => printed.extend(bytes)) catch _ {
     panic("nothing is lost")
   }
 

@@ -1,4 +1,5 @@
 // Amounts of money, which are whole cents everywhere but in the files and the report.
+import hint
 import ./decimals
 
 pub type Cents = Int where it >= 0
@@ -15,12 +16,12 @@ pub fn show(cents: i128) -> Text {
   "{cents / 100}.{Int(cents % 100).zero_pad(2)}"
 }
 
-// Appends what `show` returns.
-pub inline fn add_to(cents: Cents, edit out: List<u8>) {
-  if cents >= 10_000_000 {
-    out.extend_number(cents / 100, 10)
-    return out.extend([u8('.'), u8('0' + cents / 10 % 10), u8('0' + cents % 10)])
-  }
+// The size of the largest amount when it's shown.
+pub const longest = 20
+
+// Writes what `show` returns, as `writing.put` would.
+pub inline fn put(cents: Cents, edit room: [u8], at: Size) -> Size {
+  if cents >= 10_000_000 { return put_large(cents, edit room, at) }
 
   // Up to 99999.99, the text fits in one word. Each step splits the fields of the one before.
   halves = u64(cents / 10_000) | (u64(cents % 10_000) << 32)
@@ -30,9 +31,21 @@ pub inline fn add_to(cents: Cents, edit out: List<u8>) {
   digits = tens | ((quarters - 10 * tens) << 8)
   dollars = (digits >> 8) & 0xff_ffff_ffff
   leading_zeros = (dollars | (1 << 32)).trailing_zeros() / 8
-  size = out.size + 8 - leading_zeros
-  out.put_le64((dollars | (digits & (0xffff << 48)) | 0x3030_2e30_3030_3030) >> (8 * leading_zeros))
-  out.truncate(size)
+  text = dollars | (digits & (0xffff << 48)) | 0x3030_2e30_3030_3030
+  room.store_le64(at, text >> (8 * leading_zeros))
+  at + 8 - leading_zeros
+}
+
+fn put_large(cents: Cents, edit room: [u8], at: Size) -> Size {
+  hint.no_inline()
+  end = at + u64(cents).ilog10() + 2
+  var left = cents
+  for place in reverse at..end {
+    room[place] = if place == end - 3 { '.' } else { u8('0' + left % 10) }
+    if place != end - 3 { left /= 10 }
+  }
+
+  end
 }
 
 expect read("799") == 79_900
@@ -42,10 +55,10 @@ expect show(5) == "0.05"
 
 test "an amount reads back as it's shown" (cents: Cents) { expect read(show(cents)) == cents }
 
-test "an amount is appended as it's shown" (bits: u64, shift: u8) {
+test "an amount is written as it's shown" (bits: u64, shift: u8) {
   for cents in [Int(bits >> (1 + shift % 63)), Int(bits % 10_000_000), 9_999_999, 10_000_000] {
-    var out = copy "at ".bytes
-    add_to(cents, edit out)
-    expect out == "at {show(cents)}".bytes
+    var room = [u8(0); 1 + longest]
+    end = put(cents, edit room, 1)
+    expect room[1..end] == show(cents).bytes
   }
 }

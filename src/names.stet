@@ -1,6 +1,7 @@
 // Short texts that are stored end to end, and numbered in the order that they were added.
+import ./writing
 
-pub type Names { bytes: List<u8> = [], starts: List<Size> = [0] }
+pub type Names { bytes: List<u8> = [], starts: List<Size> = [0], pub readonly longest: Size = 0 }
 
 pub fn Names.new() -> Names { Names {} }
 
@@ -9,34 +10,22 @@ pub inline fn Names.size(self) -> Size { @starts.size - 1 }
 pub inline fn Names.get(self, number: Size) -> [u8] { @bytes[@starts[number]..@starts[number + 1]] }
 
 pub inline fn Names.push(edit self, name: [u8]) {
+  @longest = max(@longest, name.size)
   @bytes.extend(name)
   @starts.push(@bytes.size)
 }
 
-// Adds a name that `write` appends to a list, piece by piece.
-pub inline fn Names.push_with(edit self, write: fn(edit List<u8>)) {
-  write(edit @bytes)
-  @starts.push(@bytes.size)
-}
+pub fn Names.mean_size(self) -> Size { @starts[@size()] / max(@size(), 1) }
 
-// Lets `add_to` take its shortcut for the last names too. No more can be added after this.
-pub fn Names.pad(edit self) { @bytes.extend([u8(0); 128]) }
+const usual_size = 32
 
-// Appends a name to `out`. Most have up to `usual` bytes, and it's quicker to copy that many, in a
-// few vector moves, and then drop the extra ones.
-pub inline fn Names.add_to<usual>(self, number: Size, edit out: List<u8>) {
-  (start, end) = (@starts[number], @starts[number + 1])
-  if end - start > usual or start + usual > @bytes.size { return out.extend(@bytes[start..end]) }
-  size = out.size + end - start
-  out.extend(@bytes[start..start + usual])
-  out.truncate(size)
-}
+// Lets `put` take its shortcut for the last names too. No more can be added after this.
+pub fn Names.pad(edit self) { @bytes.extend([u8(0); usual_size]) }
 
-pub inline fn Names.prefetch_start(self, number: Size) { @starts.prefetch(number) }
-
-// Fetches what `add_to` will read.
-pub inline fn Names.prefetch<usual>(self, number: Size) {
-  for offset in 0..=usual by 64 { @bytes.prefetch(@starts[number] + offset) }
+// Writes a name as `writing.put` would.
+pub inline fn Names.put(self, number: Size, edit room: [u8], at: Size) -> Size {
+  start = @starts[number]
+  writing.put_first<usual_size>(@starts[number + 1] - start, @bytes[start..], edit room, at)
 }
 
 // Two words that hold the whole of a name of up to 15 bytes, with its size in the top byte. For a

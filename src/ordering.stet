@@ -19,6 +19,18 @@ pub fn ascending(keys: [Int]) -> List<u32> {
   words
 }
 
+// Filters without a branch, for a test that the processor can't guess.
+pub inline fn kept_where(positions: [u32], keep: fn(u32) -> Bool) -> List<u32> {
+  var kept = copy positions, count: Size = 0
+  for position in positions {
+    kept[count] = position
+    count += Int(keep(position))
+  }
+
+  kept.truncate(count)
+  kept
+}
+
 simd fn span_of(keys: [Int]) -> (Int, Int) {
   var low = keys.first() else 0, high = low
   for key in keys { (low, high) = (min(low, key), max(high, key)) }

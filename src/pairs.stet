@@ -1,5 +1,6 @@
 // The upside-down pairs of a lineup, listed under the worse product of each.
-import ./bits { Word }
+import ./bits { Word, bit_of }
+import ./ordering { kept_where }
 
 // There can be far too many pairs to list one by one, so they're kept as words of bits. The better
 // products that cost less than product p are in `words[starts[p]..starts[p + 1]]`.
@@ -7,14 +8,14 @@ pub data Pairs {
   starts: List<Size>,
   words: List<Word>,
   undercutting: List<u32>,  // a bit for each product that's the better one of a pair
-  by_price: List<u32>,  // all the products from the cheapest up, and at one price, from the worst
+  involved: List<u32>,  // those that are in any pair, from the cheapest up, and then from the worst
 }
 
 // Some of the better products that cost less than `worse`.
 pub data Hit { worse: u32, word: Word }
 
 // Each product's hits have to be in descending order.
-pub fn Pairs.new(hits: [Hit], take by_price: List<u32>) -> Pairs {
+pub fn Pairs.new(hits: [Hit], by_price: [u32]) -> Pairs {
   count = by_price.size
   var starts = List<Size>.filled(count + 1, 0)
   var undercutting = List.filled(count.ceil_div(32), u32(0))
@@ -35,7 +36,11 @@ pub fn Pairs.new(hits: [Hit], take by_price: List<u32>) -> Pairs {
     words[starts[hit.worse]] = hit.word
   }
 
-  Pairs { starts, words, undercutting, by_price }
+  involved = kept_where(
+    by_price,
+    p => (starts[p] < starts[Int(p) + 1]) | (undercutting[p / 32] & bit_of(p) != 0),
+  )
+  Pairs { starts, words, undercutting, involved }
 }
 
 // Returns the better products that cost less than `worse`, in ascending order.

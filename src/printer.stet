@@ -1,135 +1,136 @@
 // Puts the report's lines together from the shelves' texts, and passes them on in large blocks.
+// Only one core can write, so all that can be looked up beforehand is left to the others.
+import hint
 import io
 import ./bits { each_in }
 import ./findings { Findings }
 import ./merging { Item }
+import ./writing { Draft, put }
+
+// The handles of a pair's descriptions.
+data Line { shelf: u32, better: u32, worse: u32 }
+
+// A run of pairs. There can be too many to look up at once, so the worse products that weren't
+// reached are in `rest`.
+pub type Passage { lines: List<Line>, rest: List<Item> }
 
 // What's printed for one stretch, in this order.
 pub data Chapter {
   found: List<Findings> = [],
   heading: List<u8>,
-  pairs: List<Item> = [],  // the worse products, each of which has one or more lines
+  passages: List<Passage> = [],
   remarks: List<Item> = [],
   ending: Text = "",
 }
 
-// A block stays in a core's cache until it has been written. The kernel takes whole blocks of a
-// power of two the fastest. Tests pass a smaller size.
-pub const usual_block_size = 256 * 1024
-
-// The texts were written by other cores, so each is fetched this many lines before it's needed.
+// What another core has written is fetched this many steps before it's needed.
 const lookahead = 16
 
-// The pairs are looked up about this many at a time.
-const batch_size = 1024
-
-// `pending` is the start of the next block.
-pub type Printer { block_size: Size, blocks: List<List<u8>>, pending: List<u8> = [] }
-
-pub fn Printer.new(block_size: Size) -> Printer {
-  Printer { block_size, blocks: List.filled(4, []) }
+// Looks up the pairs of these worse products, until it has `line_limit` or more.
+pub fn Passage.new(found: [Findings], order: [Item], line_limit: Size) -> Passage {
+  var lines = List<Line>()
+  done = look_up(found, order, line_limit, edit lines)
+  Passage { lines, rest: copy order[done..] }
 }
 
-// Another core, if there's one free, fills the next blocks while this one passes on the last.
-pub fn Printer.print(edit self, chapter: Chapter, add: fn([u8]) fails io.Error) {
-  size = @block_size
-  var place = Place {}, pending = @pending.take()
-  pending.extend(chapter.heading)
-  _ = @blocks.pipeline(
-    Int.max_value(),
-    (_, edit block) => {
-      block.clear()
-      block.extend(pending)
-      place.fill(chapter, size, edit block)
-      whole = block.size / size * size
-      pending.clear()
-      pending.extend(block[whole..])
-      block.truncate(whole)
-      whole > 0
-    },
-    (_, edit block) => add(block),
-  )
-  pending.extend(chapter.ending)
-  @pending = pending
-}
-
-pub fn Printer.finish(take self, add: fn([u8]) fails io.Error) { add(@pending) }
-
-data Pair { shelf: u32, better: u32, worse: u32 }
-
-// How much of a chapter has been printed. The pairs in `batch` have been looked up.
-type Place { pairs: Size = 0, batch: List<Pair> = [], in_batch: Size = 0, remarks: Size = 0 }
-
-// Adds lines until the block has `size` bytes or more, or none are left.
-fn Place.fill(edit self, chapter: Chapter, size: Size, edit block: List<u8>) {
-  while block.size < size {
-    if @in_batch == @batch.size {
-      if @pairs == chapter.pairs.size { break }
-      @look_up_batch(chapter.found, chapter.pairs)
-    }
-
-    @in_batch += add_pairs(chapter.found, @batch[@in_batch..], size, edit block)
-  }
-
-  @remarks += add_remarks(chapter.found, chapter.remarks[@remarks..], size, edit block)
-}
-
-fn Place.look_up_batch(edit self, found: [Findings], order: [Item]) {
-  @batch.clear()
-  @in_batch = 0
-  while @batch.size < batch_size and order.get(@pairs) is some(item) {
-    if order.get(@pairs + 2 * lookahead) is some(far) {
-      found[far.shelf].pairs.starts.prefetch(far.number)
-    }
-
-    if order.get(@pairs + lookahead) is some(near) {
-      pairs = found[near.shelf].pairs
-      pairs.words.prefetch(pairs.starts[near.number])
-    }
-
-    found[item.shelf].products.texts.prefetch_start(item.number)
-    each_in(found[item.shelf].pairs.above(item.number), better => {
-      found[item.shelf].products.texts.prefetch_start(better)
-      @batch.push(Pair { shelf: item.shelf, better: u32(better), worse: item.number })
-    })
-
-    @pairs += 1
-  }
-}
-
-// Each of these stops once the block has `size` bytes, and returns how many it has added.
-simd fn add_pairs(found: [Findings], pairs: [Pair], size: Size, edit block: List<u8>) -> Size {
-  for at, pair in pairs {
-    if block.size >= size { return at }
-    if pairs.get(at + lookahead) is some(near) {
-      found[near.shelf].products.texts.prefetch<64>(near.better)
-      found[near.shelf].products.texts.prefetch<64>(near.worse)
-    }
-
-    texts = found[pair.shelf].products.texts
-    block.extend("  Upside down: ")
-    texts.add_to<64>(pair.better, edit block)
-    block.extend(" is better than ")
-    texts.add_to<64>(pair.worse, edit block)
-    block.push('\n')
-  }
-
-  pairs.size
-}
-
-simd fn add_remarks(found: [Findings], order: [Item], size: Size, edit block: List<u8>) -> Size {
+// Returns how many of the worse products it has done.
+fn look_up(found: [Findings], order: [Item], line_limit: Size, edit lines: List<Line>) -> Size {
   for at, item in order {
-    if block.size >= size { return at }
+    if lines.size >= line_limit { return at }
     if order.get(at + 2 * lookahead) is some(far) {
-      found[far.shelf].remarks.texts.prefetch_start(far.number)
+      found[far.shelf].pairs.starts.prefetch(far.subject)
+      found[far.shelf].handles.prefetch(far.subject)
     }
 
     if order.get(at + lookahead) is some(near) {
-      found[near.shelf].remarks.texts.prefetch<128>(near.number)
+      pairs = found[near.shelf].pairs
+      pairs.words.prefetch(pairs.starts[near.subject])
     }
 
-    found[item.shelf].remarks.texts.add_to<128>(item.number, edit block)
+    handles = found[item.shelf].handles
+    each_in(found[item.shelf].pairs.above(item.subject), better => {
+      lines.push(Line { shelf: item.shelf, better: handles[better], worse: handles[item.subject] })
+    })
   }
 
   order.size
+}
+
+pub type Printer { block_size: Size, pending: Draft = Draft(0) }
+
+pub fn Printer.new(block_size: Size) -> Printer { Printer { block_size } }
+
+pub fn Printer.print(edit self, chapter: Chapter, add: fn([u8]) fails io.Error) {
+  @pending.add_text(chapter.heading)
+  var lines = List<Line>()
+  for passage in chapter.passages {
+    @print_lines(chapter.found, passage.lines, add)
+    var done: Size = 0
+    while done < passage.rest.size {
+      lines.clear()
+      done += look_up(chapter.found, passage.rest[done..], @block_size.ceil_div(64), edit lines)
+      @print_lines(chapter.found, lines, add)
+    }
+  }
+
+  @print_remarks(chapter.found, chapter.remarks, add)
+  @pending.add_text(chapter.ending)
+  if @pending.size >= @block_size { @pass_on_blocks(add) }
+}
+
+pub fn Printer.finish(take self, add: fn([u8]) fails io.Error) { add(@pending.text()) }
+
+fn Printer.pass_on_blocks(edit self, add: fn([u8]) fails io.Error) {
+  hint.no_inline()
+  whole = @pending.size / @block_size * @block_size
+  add(@pending.text()[..whole])
+  @pending.drop_first(whole)
+}
+
+simd fn Printer.print_lines(
+  edit self,
+  found: [Findings],
+  lines: [Line],
+  add: fn([u8]) fails io.Error,
+) {
+  for number, line in lines {
+    if lines.get(number + lookahead) is some(near) {
+      found[near.shelf].descriptions.prefetch<64>(near.better)
+      found[near.shelf].descriptions.prefetch<64>(near.worse)
+    }
+
+    texts = found[line.shelf].descriptions
+    @pending.add(
+      texts.size_of(line.better) + texts.size_of(line.worse) + 32,
+      (edit room, start) => {
+        var at = put("  Upside down: ", edit room, start)
+        at = texts.put<64>(line.better, edit room, at)
+        at = put(" is better than ", edit room, at)
+        at = texts.put<64>(line.worse, edit room, at)
+        put("\n", edit room, at)
+      },
+    )
+
+    if @pending.size >= @block_size { @pass_on_blocks(add) }
+  }
+}
+
+simd fn Printer.print_remarks(
+  edit self,
+  found: [Findings],
+  order: [Item],
+  add: fn([u8]) fails io.Error,
+) {
+  for number, item in order {
+    if order.get(number + lookahead) is some(near) {
+      found[near.shelf].remarks.texts.prefetch<128>(near.subject)
+    }
+
+    texts = found[item.shelf].remarks.texts
+    @pending.add(
+      texts.size_of(item.subject),
+      (edit room, at) => texts.put<128>(item.subject, edit room, at),
+    )
+    if @pending.size >= @block_size { @pass_on_blocks(add) }
+  }
 }

@@ -32,10 +32,7 @@ pub fn Stock.product(self, p: Size) -> Product {
 // Returns the stock with just these products, in this order.
 pub fn Stock.select(self, chosen: [u32]) -> Stock {
   var names = Names()
-  for p in chosen {
-    names.push_with((edit out) => @names.add_to<32>(p, edit out))
-  }
-
+  for p in chosen { names.push(@names.get(p)) }
   names.pad()
   Stock {
     names,
