@@ -6,6 +6,7 @@
 import masks
 import ./bits { Tile, Word, bit_of, each_in, include, tile_size }
 import ./pairs { Hit }
+import ./cache
 import ./ordering { ascending }
 
 // A respect with more ranks than this is graded coarsely, which bounds the memory for its rows.
@@ -208,6 +209,7 @@ pub inline fn Comparer.each_better(self, worse: Size, among: [Tile], visit: fn(S
 // Finds each pair in which the better product comes before the worse one in `order`. Each product's
 // hits are in descending order.
 pub fn Comparer.better_before(self, order: [u32]) -> List<Hit> {
+  cache.warm(@sieves[0].rows, 16)
   var hits = List<Hit>(), left = copy order
   for at in reverse 0..@page_count {
     // The products before this page's first have none of it before them.
@@ -226,6 +228,7 @@ pub fn Comparer.better_before(self, order: [u32]) -> List<Hit> {
 simd fn Comparer.sweep_page(self, at: Size, edit order: [u32], edit hits: List<Hit>) -> Size {
   (page, rows) = (@sieves[0].pages[at][..], @sieves[0].rows[..])
   start = u32(at * tile_size)
+  cache.warm(page, 64)
   var passed = [u32(0); 16], kept_count: Size = 0
   var tiles = [[u32(0); 16]; 64], products = [u32(0); 64]
   for from in 0..order.size by 64 {

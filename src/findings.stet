@@ -1,38 +1,46 @@
 // Checks one shelf for one stretch, and words what it finds, ready to be merged with the others'.
-import ./ordering
+import ./bits { Word }
+import ./cache
 import ./changes { Change }
 import ./conflicts { Chain }
+import ./merging { Entry, Listing }
 import ./money
 import ./names { Names }
-import ./pairs { Pairs }
 import ./repair
 import ./sale { Promotion, Tag }
 import ./shelf { Shelf }
 import ./terms { Terms }
 import ./writing { Snippets, put }
 
-// Says where something goes in the report, which is by price, and then by the product's position
-// among all the products. Each list of entries is in that order.
-pub data Entry { price: Int, position: u32, subject: u32 }
-
 pub data Findings {
-  pairs: Pairs,
-  worse_products: List<Entry>,  // Each subject is a product.
+  // The lists of pairs, as `Pairs` has them. Each entry's subject is the number of its list.
+  heads: Listing,
+  starts: List<Size>,
+  words: List<Word>,
   descriptions: Snippets,
-  handles: List<u32>,  // the description of each product that's in a pair
+  handles: List<u32>,       // the description of each product that's in a pair
+  head_handles: List<u32>,  // the same for the head of each list
   remarks: Remarks,
 }
 
 // The repairs, or else the conflicts. Each entry's subject is the handle of its text.
 pub data Remarks {
-  entries: List<Entry> = [],
-  texts: Snippets = Snippets(0, 0),
+  entries: Listing,
+  texts: Snippets,
   are_conflicts: Bool = false,
   cents_moved: i128 = 0,
 }
 
-// Returns how a description ends, for each source of a tag.
-pub fn endings_for(promotions: [Promotion]) -> Names {
+// What all the shelves and stretches have in common.
+pub data Context {
+  promotions: [Promotion],
+  endings: Names,  // how a description ends, for each source of a tag
+  band_starts: List<Int>,
+}
+
+pub fn Context.new(shelves: [Shelf], promotions: [Promotion], band_size: Size) -> Context {
+  from promotions
+
   var endings = Names()
   endings.push(" (regular price)")
   for own in promotions {
@@ -40,42 +48,52 @@ pub fn endings_for(promotions: [Promotion]) -> Names {
   }
 
   endings.pad()
-  endings
+  band_starts = merging.band_starts(shelves.map(shelf => shelf.lineup.stock.regular[..]), band_size)
+  Context { promotions, endings, band_starts }
 }
 
 // A shelf's products as they're sold during one stretch.
-type Listings { shelf: read Shelf, tags: [Tag], endings: read Names }
+type Display { shelf: read Shelf, tags: [Tag], endings: read Names, band_starts: [Int] }
 
-pub fn Findings.new(shelf: Shelf, day: Int, promotions: [Promotion], endings: Names) -> Findings {
+pub fn Findings.new(shelf: Shelf, day: Int, context: Context) -> Findings {
   lineup = shelf.lineup
-  tags = sale.tags_on(day, lineup.stock.regular, shelf.bundles, promotions)
+  tags = sale.tags_on(day, lineup.stock.regular, shelf.bundles, context.promotions)
   terms = List.filled_by(tags.size, p => Terms {
     price: tags[p].price,
     floor: lineup.stock.floors[p],
     is_locked: tags[p].is_locked,
   })
 
-  listings = Listings { shelf, tags, endings }
-  pairs = lineup.upside_down(tags.map(tag => Int(tag.price)))
+  display = Display { shelf, tags, endings: context.endings, band_starts: context.band_starts }
+  var pairs = lineup.upside_down(tags.map(tag => Int(tag.price)))
+  lineup.stock.names.warm()
+  cache.warm(shelf.positions, 4)
   remarks = match repair.solve(lineup, terms, shelf.least_prices, pairs) {
-    :repaired(repaired) => listings.describe_changes(changes.trace_causes(lineup, terms, repaired))
-    :impossible(chains) => listings.describe_conflicts(terms, chains)
+    :repaired(repaired) => display.describe_changes(changes.trace_causes(lineup, terms, repaired))
+    :impossible(chains) => display.describe_conflicts(terms, chains)
   }
 
-  (descriptions, handles) = listings.describe_all(pairs.involved)
-  worse_products = listings.entries_for(pairs)
-  Findings { pairs, worse_products, descriptions, handles, remarks }
+  (descriptions, handles) = display.describe_all(pairs.involved)
+  Findings {
+    heads: Listing(display.entries_for(pairs.heads), context.band_starts),
+    head_handles: pairs.heads.map(head => handles[head]),
+    starts: take pairs.starts,
+    words: take pairs.words,
+    descriptions,
+    handles,
+    remarks,
+  }
 }
 
-fn Listings.longest_description(self) -> Size {
+fn Display.longest_description(self) -> Size {
   @shelf.lineup.stock.names.longest + " at ".size + money.longest + @endings.longest
 }
 
-fn Listings.usual_description(self) -> Size {
+fn Display.usual_description(self) -> Size {
   @shelf.lineup.stock.names.mean_size() + " at 999.99".size + @endings.mean_size()
 }
 
-inline fn Listings.put(self, product: Size, edit room: [u8], start: Size) -> Size {
+inline fn Display.put(self, product: Size, edit room: [u8], start: Size) -> Size {
   var at = @shelf.lineup.stock.names.put(product, edit room, start)
   at = put(" at ", edit room, at)
   at = money.put(@tags[product].price, edit room, at)
@@ -83,7 +101,7 @@ inline fn Listings.put(self, product: Size, edit room: [u8], start: Size) -> Siz
 }
 
 // The products come in order of price, which is about the order in which they're printed.
-simd fn Listings.describe_all(self, products: [u32]) -> (Snippets, List<u32>) {
+simd fn Display.describe_all(self, products: [u32]) -> (Snippets, List<u32>) {
   var texts = Snippets(products.size, @usual_description())
   var handles = List.filled(@tags.size, u32(0))
   most = @longest_description()
@@ -94,15 +112,20 @@ simd fn Listings.describe_all(self, products: [u32]) -> (Snippets, List<u32>) {
   (texts, handles)
 }
 
-fn Listings.entries_for(self, pairs: Pairs) -> List<Entry> {
-  worse = ordering.kept_where(pairs.involved, p => not pairs.above(p).is_empty())
-  worse.map(p => Entry { price: @tags[p].price, position: @shelf.positions[p], subject: p })
+fn Display.entries_for(self, heads: [u32]) -> List<Entry> {
+  List.filled_by(heads.size, list => {
+    Entry {
+      price: @tags[heads[list]].price,
+      position: @shelf.positions[heads[list]],
+      subject: u32(list),
+    }
+  })
 }
 
 // This is more than all of a repair's own words.
 const repair_words_size = 80
 
-simd fn Listings.describe_changes(self, found: [Change]) -> Remarks {
+simd fn Display.describe_changes(self, found: [Change]) -> Remarks {
   names = @shelf.lineup.stock.names
   var texts = Snippets(found.size, @usual_description() + names.mean_size() + 52)
   var cents_moved = i128(0)
@@ -113,10 +136,10 @@ simd fn Listings.describe_changes(self, found: [Change]) -> Remarks {
     Entry { price: change.price, position: @shelf.positions[change.product], subject }
   })
 
-  Remarks { entries, texts, cents_moved }
+  Remarks { entries: Listing(entries, @band_starts), texts, cents_moved }
 }
 
-inline fn Listings.put_change(self, change: Change, edit room: [u8], start: Size) -> Size {
+inline fn Display.put_change(self, change: Change, edit room: [u8], start: Size) -> Size {
   stock = @shelf.lineup.stock
   var at = if change.price < @tags[change.product].price {
     put("  Repair: lower ", edit room, start)
@@ -146,25 +169,25 @@ inline fn Listings.put_change(self, change: Change, edit room: [u8], start: Size
   put("\n", edit room, at)
 }
 
-fn Listings.describe_conflicts(self, terms: [Terms], chains: [Chain]) -> Remarks {
-  var remarks = Remarks { are_conflicts: true }
+fn Display.describe_conflicts(self, terms: [Terms], chains: [Chain]) -> Remarks {
+  var entries = List<Entry>(), texts = Snippets(0, 0)
   for chain in chains {
     top = chain[chain.size - 1]
     reasons = @reasons(terms[chain[0]], chain)
     most = "  Conflict: ".size + @longest_description() + reasons.size
-    subject = remarks.texts.add(most, (edit room, start) => {
+    subject = texts.add(most, (edit room, start) => {
       var at = put("  Conflict: ", edit room, start)
       at = @put(top, edit room, at)
       put(reasons, edit room, at)
     })
 
-    remarks.entries.push(Entry { price: 0, position: @shelf.positions[top], subject })
+    entries.push(Entry { price: 0, position: @shelf.positions[top], subject })
   }
 
-  remarks
+  Remarks { entries: Listing(entries, @band_starts), texts, are_conflicts: true }
 }
 
-fn Listings.reasons(self, bottom: Terms, chain: Chain) -> Text {
+fn Display.reasons(self, bottom: Terms, chain: Chain) -> Text {
   names = chain.map(product => @shelf.lineup.stock.names.get(product).utf8_lossy())
   lowest = money.show(bottom.lowest())
   var text = " can't cost less than {lowest}, because\n"

@@ -9,105 +9,122 @@
 // again.
 import ./bits { bit_of }
 import ./ordering { ascending }
-import ./pairs { Pairs }
+import ./pairs { Pairs, no_list }
 
-// Every product that the sweep has passed is either settled, or matched to one that's `below`.
+// A word of the products that the sweep has neither passed nor settled, and of those among them
+// that aren't matched.
+data Waiting { below: u32, free: u32 }
+
+// Every product that the sweep has passed is either settled, or matched to one that's below. It's
+// known here by the number of its list of pairs.
 type Matching {
-  below: List<u32>,     // the bits of the products that are neither passed nor settled
-  free: List<u32>,      // the bits of those that aren't matched either
-  partners: List<u32>,  // for each of the others, the passed product that it's matched to
+  waiting: List<Waiting>,
+  partners: List<u32>,  // the list that each product below is matched to, or `no_list`
   reached: List<Step> = [],
 }
 
-// A search got to `worse` by way of its partner `better`, from the step at position `parent`.
-data Step { worse: u32, better: u32, parent: u32 }
+// A search got to `list` by way of its partner `better`, from the step at position `parent`.
+data Step { list: u32, better: u32, parent: u32 }
 
 // Returns the prices whose total distance from the targets is least, and of those, the lowest.
 // Each is one of the targets, so whole cents stay whole. `pairs` has to include every pair that's
 // upside down at the targets, and may have other pairs of a better and a worse product.
-pub fn nearest_in_order(pairs: Pairs, targets: [Int]) -> List<Int> {
-  // "Better" is transitive, so a product that's in no upside-down pair never has to move.
-  undercutting = pairs.undercutting
+pub fn nearest_in_order(pairs: Pairs, take targets: List<Int>) -> List<Int> {
   var matching = Matching {
-    below: List.filled(undercutting.size, u32.max_value()),
-    free: undercutting,
-    partners: List.filled(targets.size, u32(0)),
+    waiting: pairs.undercutting.map(_ => Waiting { below: u32.max_value(), free: u32.max_value() }),
+    partners: List.filled(targets.size, no_list),
   }
 
-  var prices = copy targets
-  for product in reverse ascending(targets) {
-    (index, bit) = (product / 32, bit_of(product))
-    if matching.below[index] & bit == 0 { continue }
-    was_matched = undercutting[index] & ~matching.free[index] & bit != 0
-    matching.below[index] &= ~bit
-    matching.free[index] &= ~bit
-    price = targets[product]
-    if not pairs.above(product).is_empty() {
-      matching.match_or_settle(pairs, product, price, edit prices)
-    }
-
-    if was_matched {
-      matching.match_or_settle(pairs, matching.partners[product], price, edit prices)
+  // "Better" is transitive, so a product that's in no upside-down pair never has to move. Only
+  // products that have been passed or settled get new prices, so the rest still have their targets.
+  var prices = targets
+  for at in reverse ascending(pairs.involved.map(product => prices[product])) {
+    product = pairs.involved[at]
+    edit word = matching.waiting[product / 32]
+    if word.below & bit_of(product) == 0 { continue }
+    word.below &= ~bit_of(product)
+    word.free &= ~bit_of(product)
+    price = prices[product]
+    for list in [pairs.lists[product], matching.partners[product]] {
+      if list != no_list { matching.match_or_settle(pairs, list, price, edit prices) }
     }
   }
 
   prices
 }
 
-// Removes a free product that's better than `worse` and cheaper, and returns it.
-inline fn Matching.take_free(edit self, pairs: Pairs, worse: u32) -> u32? {
-  for word in pairs.above(worse) {
-    found = word.bits & @free[word.index]
-    if found == 0 { continue }
-    better = word.first_of(found)
-    @free[word.index] &= ~bit_of(better)
-    return better
+// What a list has to offer.
+type Prospect = free(u32) | only_matched | nothing
+
+// A free product that this returns is no longer free.
+inline fn Matching.take_free(edit self, pairs: Pairs, list: u32) -> Prospect {
+  var below = u32(0)
+  for word in pairs.list(list) {
+    edit waiting = @waiting[word.index]
+    below |= word.bits & waiting.below
+    if word.bits & waiting.free == 0 { continue }
+    better = word.first_of(word.bits & waiting.free)
+    waiting.free &= ~bit_of(better)
+    return :free(better)
   }
 
-  none
+  if below == 0 { :nothing } else { :only_matched }
 }
 
-// Searches breadth first for a path that matches `root` too. Products leave `below` as they're
-// reached, and come back unless they're settled.
-fn Matching.match_or_settle(edit self, pairs: Pairs, root: u32, price: Int, edit prices: [Int]) {
-  if @take_free(pairs, root) is some(better) {
-    @partners[better] = root
-    return
+inline fn Matching.match_or_settle(
+  edit self,
+  pairs: Pairs,
+  list: u32,
+  price: Int,
+  edit prices: [Int],
+) {
+  match @take_free(pairs, list) {
+    :free(better) => @partners[better] = list
+    :nothing => prices[pairs.heads[list]] = price
+    :only_matched => {
+      if @search(pairs, list) is some(free) { return @rematch(free) }
+      prices[pairs.heads[list]] = price
+      for step in @reached[1..] {
+        prices[pairs.heads[step.list]] = price
+        prices[step.better] = price
+      }
+    }
   }
+}
 
+// Searches breadth first for a path to a free product, which is in the last list that's reached.
+// Products stop being below as they're reached, which is how they stay if they're then settled.
+fn Matching.search(edit self, pairs: Pairs, root: u32) -> u32? {
   @reached.clear()
-  @reached.push(Step { worse: root, better: root, parent: 0 })
+  @reached.push(Step { list: root, better: 0, parent: 0 })
   var parent: Size = 0
   while parent < @reached.size {
-    for word in pairs.above(@reached[parent].worse) {
-      var left = word.bits & @below[word.index]
+    for word in pairs.list(@reached[parent].list) {
+      var left = word.bits & @waiting[word.index].below
       while left != 0 {
         better = word.first_of(left)
         left &= left - 1
-        @below[word.index] &= ~bit_of(better)
-        worse = @partners[better]
-        @reached.push(Step { worse, better, parent: u32(parent) })
-        if @take_free(pairs, worse) is some(free) { return @rematch(free) }
+        @waiting[word.index].below &= ~bit_of(better)
+        list = @partners[better]
+        @reached.push(Step { list, better, parent: u32(parent) })
+        if @take_free(pairs, list) is :free(free) { return free }
       }
     }
 
     parent += 1
   }
 
-  for step in @reached {
-    prices[step.worse] = price
-    prices[step.better] = price
-  }
+  none
 }
 
-// Matches the last product that was reached to `free`, and each one on the path to it to the
-// partner that the next has given up.
+// Matches the last list that was reached to `free`, and each one on the path to it to the partner
+// that the next has given up.
 fn Matching.rematch(edit self, free: u32) {
-  for step in @reached[1..] { @below[step.better / 32] |= bit_of(step.better) }
+  for step in @reached[1..] { @waiting[step.better / 32].below |= bit_of(step.better) }
   var at: Size = @reached.size - 1, better = free
   loop {
     step = @reached[at]
-    @partners[better] = step.worse
+    @partners[better] = step.list
     if at == 0 { return }
     (at, better) = (step.parent, step.better)
   }

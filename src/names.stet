@@ -1,4 +1,5 @@
 // Short texts that are stored end to end, and numbered in the order that they were added.
+import ./cache
 import ./writing
 
 pub type Names { bytes: List<u8> = [], starts: List<Size> = [0], pub readonly longest: Size = 0 }
@@ -16,6 +17,11 @@ pub inline fn Names.push(edit self, name: [u8]) {
 }
 
 pub fn Names.mean_size(self) -> Size { @starts[@size()] / max(@size(), 1) }
+
+pub fn Names.warm(self) {
+  cache.warm(@bytes, 1)
+  cache.warm(@starts, 8)
+}
 
 const usual_size = 32
 

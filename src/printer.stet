@@ -29,31 +29,39 @@ const lookahead = 16
 // Looks up the pairs of these worse products, until it has `line_limit` or more.
 pub fn Passage.new(found: [Findings], order: [Item], line_limit: Size) -> Passage {
   var lines = List<Line>()
+  lines.reserve(min(4 * order.size, line_limit))
   done = look_up(found, order, line_limit, edit lines)
   Passage { lines, rest: copy order[done..] }
 }
 
-// Returns how many of the worse products it has done.
+// Refills `lines`, and returns how many of the lists it has done.
 fn look_up(found: [Findings], order: [Item], line_limit: Size, edit lines: List<Line>) -> Size {
+  lines.clear()
+  var done: Size = 0
   for at, item in order {
-    if lines.size >= line_limit { return at }
+    if lines.size >= line_limit { break }
     if order.get(at + 2 * lookahead) is some(far) {
-      found[far.shelf].pairs.starts.prefetch(far.subject)
-      found[far.shelf].handles.prefetch(far.subject)
+      found[far.shelf].starts.prefetch(far.subject)
+      found[far.shelf].head_handles.prefetch(far.subject)
     }
 
     if order.get(at + lookahead) is some(near) {
-      pairs = found[near.shelf].pairs
-      pairs.words.prefetch(pairs.starts[near.subject])
+      found[near.shelf].words.prefetch(found[near.shelf].starts[near.subject])
     }
 
-    handles = found[item.shelf].handles
-    each_in(found[item.shelf].pairs.above(item.subject), better => {
-      lines.push(Line { shelf: item.shelf, better: handles[better], worse: handles[item.subject] })
+    own = found[item.shelf]
+    worse = own.head_handles[item.subject]
+    each_in(own.words[own.starts[item.subject]..own.starts[Int(item.subject) + 1]], better => {
+      own.handles.prefetch(better)
+      lines.push(Line { shelf: item.shelf, better: u32(better), worse })
     })
+
+    done += 1
   }
 
-  order.size
+  // Each better product's handle has had time to arrive.
+  for edit line in lines { line.better = found[line.shelf].handles[line.better] }
+  done
 }
 
 pub type Printer { block_size: Size, pending: Draft = Draft(0) }
@@ -67,7 +75,6 @@ pub fn Printer.print(edit self, chapter: Chapter, add: fn([u8]) fails io.Error) 
     @print_lines(chapter.found, passage.lines, add)
     var done: Size = 0
     while done < passage.rest.size {
-      lines.clear()
       done += look_up(chapter.found, passage.rest[done..], @block_size.ceil_div(64), edit lines)
       @print_lines(chapter.found, lines, add)
     }

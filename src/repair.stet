@@ -58,11 +58,12 @@ fn within_limits(terms: [Terms], least_prices: [Cents], pairs: Pairs) -> List<In
     each_in(pairs.above(p), better => { targets[better] = max(targets[better], own.price) })
   }
 
-  var worse: Size = 0
+  var list: Size = 0
   for at, word in pairs.words {
     bits = word.bits & locked[word.index]
     if bits == 0 { continue }
-    while pairs.starts[worse + 1] <= at { worse += 1 }
+    while pairs.starts[list + 1] <= at { list += 1 }
+    worse = pairs.heads[list]
     each_in([Word { ..word, bits }], better => {
       targets[worse] = min(targets[worse], terms[better].price)
     })

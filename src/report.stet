@@ -1,8 +1,8 @@
 // Checks each stretch of the sale, and writes what it finds as it goes.
 import io
 import parallel
-import ./findings { Findings, Remarks }
-import ./merging { Item, bands, merge }
+import ./findings { Context, Findings }
+import ./merging { Item, merge }
 import ./money
 import ./printer { Chapter, Passage, Printer }
 import ./sale { Promotion, Stretch }
@@ -20,7 +20,7 @@ pub data Sizes {
   // A block of the report stays in a core's cache until it's written, and the kernel is fastest
   // with whole blocks of a power of two.
   block: Size = 256 * 1024,
-  band: Size = 2048,          // the entries that one core merges at a time
+  band: Size = 3072,          // the products whose entries one core merges at a time
   passage: Size = 32 * 1024,  // the most pairs in a band that are looked up before they're printed
 }
 
@@ -31,20 +31,14 @@ pub fn write(
   sizes: Sizes = Sizes {},
   add: fn([u8]) fails io.Error,
 ) -> Verdict {
-  endings = findings.endings_for(promotions)
+  context = Context(shelves, promotions, sizes.band)
   var printer = Printer(sizes.block), worst = Verdict.in_order
   var chapter = Chapter { heading: list_uncompared(shelves) }
   for stretch in sale.stretches(promotions) {
-    day = stretch.first.day_number()
-
     // Each stretch is checked while the one before is printed.
     (_, (next, verdict)) = parallel.both_complete(
       () => printer.print(chapter, add),
-      () => chapter_of(
-        stretch,
-        parallel.map(shelves, shelf => Findings(shelf, day, promotions, endings)),
-        sizes,
-      ),
+      () => chapter_of(stretch, shelves, context, sizes),
     )
     chapter = next
     if verdict.exit_code > worst.exit_code { worst = verdict }
@@ -73,32 +67,33 @@ fn list_uncompared(shelves: [Shelf]) -> List<u8> {
   ]))
 }
 
-fn passages_in(found: [Findings], sizes: Sizes) -> List<Passage> {
-  shelves = found.map(own => own.worse_products[..])
-  parallel.map(
-    bands(shelves, sizes.band),
-    band => Passage(found, merge(shelves, band), sizes.passage),
-  )
-}
+fn chapter_of(
+  stretch: Stretch,
+  shelves: [Shelf],
+  context: Context,
+  sizes: Sizes,
+) -> (Chapter, Verdict) {
+  found = parallel.map(shelves, shelf => Findings(shelf, stretch.first.day_number(), context))
 
-fn remarks_in(found: [Findings], sizes: Sizes) -> List<Item> {
-  shelves = found.map(own => own.remarks.entries[..])
-  var order = parallel.map(bands(shelves, sizes.band), band => merge(shelves, band)).flatten()
-
-  // The dearest repair is first.
-  if not found.any(own => own.remarks.are_conflicts) { order.reverse() }
-  order
-}
-
-fn chapter_of(stretch: Stretch, take found: List<Findings>, sizes: Sizes) -> (Chapter, Verdict) {
   // A conflict on any shelf leaves the whole stretch without repairs.
   has_conflicts = found.any(own => own.remarks.are_conflicts)
-  for edit own in found {
-    if has_conflicts and not own.remarks.are_conflicts { own.remarks = Remarks {} }
+  bands = parallel.filled_by(context.band_starts.size + 1, band => {
+    passage = Passage(found, merge(found.map(own => own.heads.band(band))), sizes.passage)
+    remarks = merge(found.map(own => {
+      entries = own.remarks.entries.band(band)
+      if own.remarks.are_conflicts == has_conflicts { entries } else { entries[..0] }
+    }))
+
+    (passage, remarks)
+  })
+
+  var passages = List<Passage>(), remarks = List<Item>()
+  for (passage, items) in take bands {
+    passages.push(passage)
+    remarks.extend(items)
   }
 
-  (passages, remarks) =
-    parallel.both_complete(() => passages_in(found, sizes), () => remarks_in(found, sizes))
+  if not has_conflicts { remarks.reverse() }  // The dearest repair is first.
   verdict: Verdict = if has_conflicts {
     :conflict
   } else if remarks.is_empty() {

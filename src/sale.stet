@@ -1,6 +1,7 @@
 // The dated offers, and the price that they give a product on each day. Days are day numbers, since
 // the day after an offer may be past the end of the calendar.
 import time { Date }
+import ./cache
 import ./money { Cents }
 
 // What many offers have in common. It runs from `first` to `last`, both included.
@@ -96,6 +97,7 @@ pub fn tags_on(
   var tags = regular.map(price => Tag { price, source: 0, is_locked: false })
   for bundle in reverse bundles {
     if day < bundle.first or day > bundle.last { continue }
+    cache.warm(bundle.offers, 16)
     for offer in reverse bundle.offers {
       edit tag = tags[offer.product]
       tag = choose(tag, offer.tag(promotions), promotions[offer.promotion].runs_on(day))
