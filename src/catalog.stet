@@ -70,7 +70,8 @@ type Cells { texts: Dictionary = Dictionary(), scores: List<Int?> = [], codes: L
 
 // What one part of the file holds. After a mistake, `names` still has all those up to that point,
 // since a name that's listed twice would be an earlier mistake.
-type Batch {
+pub type Batch {
+  specifications: List<Specification>,
   names: Names = Names(),
   regular: List<Cents> = [],
   floors: List<Cents> = [],
@@ -81,7 +82,7 @@ type Batch {
 
 fn read_part(sheet: Sheet, part: Part, specifications: [Specification]) -> Batch {
   (product, price, floor) = (sheet.column("product"), sheet.column("price"), sheet.column("floor"))
-  var batch = Batch { cells: specifications.map(_ => Cells {}) }
+  var batch = Batch { specifications, cells: specifications.map(_ => Cells {}) }
   sheet.each_row(part, row => {
     batch.names.push(row.name(product))
     batch.regular.push(row.amount(price))
@@ -102,18 +103,29 @@ fn read_part(sheet: Sheet, part: Part, specifications: [Specification]) -> Batch
   batch
 }
 
-// Joins the parts' names, and fails with the first mistake in the file.
-fn all_names(sheet: Sheet, parts: [Part], batches: [Batch]) -> Dictionary {
-  var all = Dictionary(batches.sum(batch => Int(batch.names.size())))
-  for k, batch in batches {
-    earlier = all.names.size()
-    for row in 0..batch.names.size() {
-      name = batch.names.get(row)
-      if all.add(name) == earlier + row { continue }
-      fail sheet.mistake_in(parts[k], row, "\"{name.utf8_lossy()}\" is listed twice")
-    }
+fn sheet_of(text: Str) -> Sheet { Sheet(text, fixed_columns.map(column => column[..])) }
 
-    if batch.mistake is some(mistake) { fail mistake }
+// Reads a sheet that has some of the file's rows.
+pub fn read_slab(text: Str) -> Batch {
+  sheet = sheet_of(text)
+  batch = read_part(sheet, sheet.all_rows(), specifications_in(sheet))
+  if batch.mistake is some(mistake) { fail mistake }
+  batch
+}
+
+// A name that an earlier row has too.
+pub data Repeat { name: Text, batch: Size, row: Size }
+
+fn numbers_for(batches: [Names]) -> Dictionary {
+  var all = Dictionary(batches.sum(names => Int(names.size())))
+  for batch, names in batches {
+    earlier = all.names.size()
+    for row in 0..names.size() {
+      if row + 8 < names.size() { all.prefetch_slot(names.get(row + 8)) }
+      if all.add(names.get(row)) != earlier + row {
+        fail Repeat { name: names.get(row).utf8_lossy(), batch, row }
+      }
+    }
   }
 
   all
@@ -136,7 +148,7 @@ fn respect_of(batches: [Batch], k: Size, must_match: Bool) -> Respect {
   levels.sort_by_int(level => level)
   levels.dedup()
   var ranks = List<u32>()
-  ranks.reserve(batches.sum(batch => Int(batch.names.size())))
+  ranks.reserve(batches.sum(batch => Int(batch.regular.size)))
   for batch in batches {
     rank_of = batch.cells[k].scores.map(score => {
       u32(score.map(known => levels.partition_point(level => level <= known)) else 0)
@@ -148,24 +160,58 @@ fn respect_of(batches: [Batch], k: Size, must_match: Bool) -> Respect {
   Respect { levels, ranks, must_match }
 }
 
-// The products in the order of the file, and a way to find each by its name.
-pub data Catalog { stock: Stock, numbers: Dictionary }
-
-pub fn read(text: Str, part_size: Size = usual_part_size) -> Catalog {
-  sheet = Sheet(text, fixed_columns.map(column => column[..]))
-  specifications = specifications_in(sheet)
-  parts = sheet.parts(part_size)
-  var batches = parallel.map(parts, part => read_part(sheet, part, specifications))
-  numbers = all_names(sheet, parts, batches)
+fn stock_of(take batches: List<Batch>, names: [Names]) -> Stock {
+  specifications = copy batches[0].specifications
   renumber_labels(edit batches, specifications)
-  stock = Stock {
-    names: numbers.names,
-    regular: batches.flat_map(batch => batch.regular),
-    floors: batches.flat_map(batch => batch.floors),
-    respects: parallel.filled_by(specifications.size, k => {
-      respect_of(batches, k, specifications[k].direction is :must_match)
-    }),
+  var all_names = Names(), regular = List<Cents>(), floors = List<Cents>()
+  for k, batch in batches {
+    all_names.extend(names[k])
+    regular.extend(batch.regular)
+    floors.extend(batch.floors)
   }
 
-  Catalog { stock, numbers }
+  respects = parallel.filled_by(specifications.size, k => {
+    respect_of(batches, k, specifications[k].direction is :must_match)
+  })
+
+  Stock { names: all_names, regular, floors, respects }
+}
+
+// The products in the order of the file, a way to find each by its name, and `Stock.in_order`.
+pub data Catalog { stock: Stock, numbers: Dictionary, order: List<u32> }
+
+pub fn Catalog.without_numbers(take self) -> (Stock, List<u32>) { (@stock, @order) }
+
+// There has to be a batch, and none can have a mistake.
+pub fn join(take batches: List<Batch>) -> Catalog {
+  var names = List<Names>()
+  for edit batch in batches { names.push(replace(edit batch.names, Names())) }
+  (numbers, (stock, order)) = parallel.both_complete(
+    () => numbers_for(names),
+    () => {
+      joined = stock_of(batches.take(), names)
+      in_order = joined.in_order()
+      (joined, in_order)
+    },
+  )
+
+  Catalog { stock, numbers, order }
+}
+
+pub fn read(text: Str, part_size: Size = usual_part_size) -> Catalog {
+  sheet = sheet_of(text)
+  specifications = specifications_in(sheet)
+  parts = sheet.parts(part_size)
+  batches = parallel.map(parts, part => read_part(sheet, part, specifications))
+  {
+    for last, batch in batches {
+      mistake = batch.mistake else continue
+      _ = numbers_for(batches[..last + 1].map(earlier => earlier.names))
+      fail mistake
+    }
+
+    join(batches)
+  } catch Repeat(repeat) {
+    fail sheet.mistake_in(parts[repeat.batch], repeat.row, "\"{repeat.name}\" is listed twice")
+  }
 }

@@ -4,10 +4,10 @@
 import cli
 import io
 import system
-import ./catalog
-import ./offers
+import ./inputs
 import ./ranges
 import ./report
+import ./sale { Sale }
 import ./sheet { Mistake }
 
 // Finds sale prices where a plainly better product costs less than a worse one, and proposes
@@ -24,18 +24,22 @@ Options is cli.Cli { products as "PRODUCTS", offers as "OFFERS" }
 // The ways that a run can fail. Each one holds the message for the user.
 type Failure = bad_input(Text) | output_lost(Text)
 
-fn read_sheet<T: Owned>(file: cli.File, parse: fn(Str) -> T fails Mistake) -> T {
-  text = io.read_text(file.path()) catch e { fail Failure.bad_input("{e.unquoted()}") }
-  parse(text) catch e {
-    fail Failure.bad_input("{file.text()}, line {e.line}: {e.message}")
+fn read_sheet<T: Owned>(file: cli.File, read: fn(Path) -> T fails Mistake | io.Error) -> T {
+  read(file.path()) catch e {
+    fail Failure.bad_input(match e {
+      io.Error(error) => "{error.unquoted()}"
+      Mistake(mistake) => "{file.text()}, line {mistake.line}: {mistake.message}"
+    })
   }
 }
 
 fn run(options: Options) -> report.Verdict {
-  products = read_sheet(options.products, text => catalog.read(text))
-  sale = read_sheet(options.offers, text => offers.read(text, products))
-  shelves = ranges.shelve(products.stock, sale)
-  report.write(shelves, sale.promotions, add: block => io.with_stdout(add => add(block))) catch e {
+  products = read_sheet(options.products, path => inputs.read_products(path))
+  Sale { promotions, offers } =
+    read_sheet(options.offers, path => inputs.read_offers(path, products))
+  (stock, order) = products.without_numbers()
+  shelves = ranges.shelve(stock, order, offers, promotions)
+  report.write(shelves, promotions, add: block => io.with_stdout(add => add(block))) catch e {
     fail Failure.output_lost("the report is incomplete: {e.text()}")
   }
 }

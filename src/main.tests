@@ -1,8 +1,10 @@
 // These tests run the real main on a simulated machine.
 import random
 import server/scenarios { CommandResult, run_command, start_command }
+import ./catalog
+import ./offers
 import ./plain
-import ./samples { Files }
+import ./samples { Files, damaged }
 
 const products_header = "product,price,floor,ram+,kg-\n"
 const offers_header = "promotion,product,from,to,deal,locked\n"
@@ -130,14 +132,6 @@ test "a reader that goes away ends the tool with 141" with scenarios {
   })
 }
 
-// Changes one byte of a valid file, or cuts the file off there.
-fn damaged(text: Str, position: u16, new_byte: u8?) -> Text {
-  var bytes = copy text.bytes
-  at = Int(position) % bytes.size
-  if new_byte is some(byte) { bytes[at] = byte } else { bytes.truncate(at) }
-  bytes.utf8_lossy()
-}
-
 test "damaged input is read or refused, and never panics" (
   in_products: Bool,
   position: u16,
@@ -161,7 +155,8 @@ fn fast_report(files: Files) -> Text {
   part_size = 1 + rng.below(1 << rng.below(12))
   products = catalog.read(files.products, part_size)
   sale = offers.read(files.offers, products, part_size)
-  shelves = ranges.shelve(products.stock, sale, rng.below(40))
+  shelves =
+    ranges.shelve(products.stock, products.order, sale.offers, sale.promotions, rng.below(40))
   sizes = report.Sizes { block: part_size, band: rng.below(40), passage: rng.below(200) }
   var printed = List<u8>()
   _ = report.write(shelves, sale.promotions, sizes, bytes => printed.extend(bytes)) catch _ {

@@ -16,6 +16,13 @@ pub inline fn Names.push(edit self, name: [u8]) {
   @starts.push(@bytes.size)
 }
 
+pub fn Names.extend(edit self, more: Names) {
+  offset = @bytes.size
+  @longest = max(@longest, more.longest)
+  @bytes.extend(more.bytes)
+  for start in more.starts[1..] { @starts.push(offset + start) }
+}
+
 pub fn Names.mean_size(self) -> Size { @starts[@size()] / max(@size(), 1) }
 
 pub fn Names.warm(self) {
@@ -67,11 +74,13 @@ pub fn Dictionary.new(expected_size: Size = 32) -> Dictionary {
   Dictionary { names: Names(), digests, slots: List.filled(2 << expected_size.bit_width(), 0) }
 }
 
-pub fn Dictionary.into_names(take self) -> Names { take @names }
+inline fn Dictionary.first_slot(self, digest: Digest) -> Size {
+  Int(mix(digest.head, digest.tail) & u64(@slots.size - 1))
+}
 
 // Returns the name's slot, or the empty one where it would go.
 inline fn Dictionary.slot_of(self, name: [u8], digest: Digest) -> Size {
-  var slot = Int(mix(digest.head, digest.tail) & u64(@slots.size - 1))
+  var slot = @first_slot(digest)
   loop {
     if @slots[slot] == 0 { return slot }
     number = @slots[slot] - 1
@@ -86,6 +95,18 @@ inline fn Dictionary.slot_of(self, name: [u8], digest: Digest) -> Size {
 pub inline fn Dictionary.find(self, name: [u8]) -> u32? {
   entry = @slots[@slot_of(name, digest_of(name))]
   if entry == 0 { none } else { entry - 1 }
+}
+
+// A search in a large dictionary misses the cache twice. To hide that, call `prefetch_slot` well
+// before it, and `prefetch_entry` in between. That returns the name's likely number, or -1.
+pub inline fn Dictionary.prefetch_slot(self, name: [u8]) {
+  @slots.prefetch(@first_slot(digest_of(name)))
+}
+
+pub inline fn Dictionary.prefetch_entry(self, name: [u8]) -> Int {
+  number = Int(@slots[@first_slot(digest_of(name))]) - 1
+  @digests.prefetch(number)
+  number
 }
 
 // Returns the name's number, which is the next one if the name is new.

@@ -89,24 +89,14 @@ inline fn Promotions.number_of(edit self, row: Row, columns: Columns) -> u32 {
   number
 }
 
-data Batch { promotions: List<Promotion>, offers: List<Offer> }
+// What one part of the file holds. Its offers count the promotions from its own first.
+pub type Batch { promotions: List<Promotion>, offers: List<Offer> }
 
-fn read_part(sheet: Sheet, part: Part, columns: Columns, catalog: Catalog) -> Batch {
-  var promotions = Promotions {}, offers = List<Offer>()
-  sheet.each_row(part, row => {
-    product = catalog.numbers.find(row.cell(columns.product))
-      else fail row.bad_cell(columns.product, "one of those in the products file")
-    promotion = promotions.number_of(row, columns)
-    price = price_in(row, columns.deal, catalog.stock.regular[product])
-    offers.push(Offer { price, product, promotion })
-  })
-
-  offers.shrink_to_fit()
-  Batch { promotions: promotions.found, offers }
+fn sheet_of(text: Str) -> Sheet {
+  Sheet(text, ["promotion", "product", "from", "to", "deal", "locked"])
 }
 
-pub fn read(text: Str, catalog: Catalog, part_size: Size = usual_part_size) -> Sale {
-  sheet = Sheet(text, ["promotion", "product", "from", "to", "deal", "locked"])
+fn read_part(sheet: Sheet, part: Part, catalog: Catalog) -> Batch {
   columns = Columns {
     promotion: sheet.column("promotion"),
     product: sheet.column("product"),
@@ -116,7 +106,31 @@ pub fn read(text: Str, catalog: Catalog, part_size: Size = usual_part_size) -> S
     locked: sheet.column("locked"),
   }
 
-  batches = parallel.map(sheet.parts(part_size), part => read_part(sheet, part, columns, catalog))
+  var promotions = Promotions {}, offers = List<Offer>()
+  sheet.each_row(part, row => {
+    if row.peek(8, columns.product) is some(name) { catalog.numbers.prefetch_slot(name) }
+    if row.peek(4, columns.product) is some(name) {
+      catalog.stock.regular.prefetch(catalog.numbers.prefetch_entry(name))
+    }
+
+    product = catalog.numbers.find(row.cell(columns.product))
+      else fail row.bad_cell(columns.product, "one of those in the products file")
+    promotion = promotions.number_of(row, columns)
+    price = price_in(row, columns.deal, catalog.stock.regular[product])
+    offers.push(Offer { price, product, promotion })
+  })
+
+  Batch { promotions: promotions.found, offers: copy offers[..] }
+}
+
+// Reads a sheet that has some of the file's rows.
+pub fn read_slab(text: Str, catalog: Catalog) -> Batch {
+  sheet = sheet_of(text)
+  read_part(sheet, sheet.all_rows(), catalog)
+}
+
+// Returns none if there are no offers.
+pub fn join(take batches: List<Batch>) -> Sale? {
   var all = Map<Promotion, u32>(), offers = List<List<Offer>>()
   for batch in take batches {
     numbers = batch.promotions.map(promotion => all.get_or_insert(promotion, u32(all.size)))
@@ -125,9 +139,11 @@ pub fn read(text: Str, catalog: Catalog, part_size: Size = usual_part_size) -> S
     offers.push(own)
   }
 
-  if all.size == 0 {
-    fail sheet.mistake_at_end("there are no offers, so there's no sale to check")
-  }
+  if all.size == 0 { none } else { Sale { promotions: all.keys(), offers } }
+}
 
-  Sale { promotions: all.keys(), offers }
+pub fn read(text: Str, catalog: Catalog, part_size: Size = usual_part_size) -> Sale {
+  sheet = sheet_of(text)
+  join(parallel.map(sheet.parts(part_size), part => read_part(sheet, part, catalog)))
+    else fail sheet.mistake_at_end("there are no offers, so there's no sale to check")
 }

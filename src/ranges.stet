@@ -3,7 +3,7 @@
 import parallel
 import ./bits { tile_size }
 import ./lineup { Lineup }
-import ./sale { Offer, Sale }
+import ./sale { Bundle, Offer, Promotion }
 import ./shelf { Shelf }
 import ./stock { Stock }
 
@@ -41,33 +41,65 @@ fn shelves_for(stock: Stock, shared_size: Size) -> List<u32> {
   families.map(family => shelf_of[family])
 }
 
+const bundle_size = 64
+
 // Where a product is kept: its shelf, and its position in that shelf's lineup.
 data Home { shelf: u32, product: u32 }
 
 // What goes on one shelf. Its products are given by their rows in the file.
-data Delivery { rows: List<u32> = [], positions: List<u32> = [], offers: List<Offer> = [] }
+data Delivery { rows: List<u32>, positions: List<u32> }
 
-// Tests pass a small `shared_size`.
-pub fn shelve(stock: Stock, sale: Sale, shared_size: Size = tile_size) -> List<Shelf> {
+// Returns each shelf's offers, which name their products by their positions in its lineup.
+fn bundles_for(
+  deliveries: [Delivery],
+  take offers: List<List<Offer>>,
+  promotions: [Promotion],
+) -> List<List<Bundle>> {
+  var homes = List.filled(deliveries.sum(own => Int(own.rows.size)), Home { shelf: 0, product: 0 })
+  for shelf, delivery in deliveries {
+    for product, row in delivery.rows {
+      homes[row] = Home { shelf: u32(shelf), product: u32(product) }
+    }
+  }
+
+  var bundles = List.filled(deliveries.size, List<Bundle>())
+  var loose = List.filled(deliveries.size, List<Offer>())
+  for part in take offers {
+    for offer in part {
+      home = homes[offer.product]
+      edit own = loose[home.shelf]
+      own.push(Offer { ..offer, product: home.product })
+      if own.size < bundle_size { continue }
+      bundles[home.shelf].push(Bundle(copy own[..], promotions))
+      own.clear()
+    }
+  }
+
+  for shelf, own in loose { bundles[shelf].push(Bundle(own, promotions)) }
+  bundles
+}
+
+// `order` is `stock.in_order()`. Tests pass a small `shared_size`.
+pub fn shelve(
+  take stock: Stock,
+  take order: List<u32>,
+  take offers: List<List<Offer>>,
+  promotions: [Promotion],
+  shared_size: Size = tile_size,
+) -> List<Shelf> {
   shelf_of = shelves_for(stock, shared_size)
-  var deliveries = List.filled(Int(shelf_of.max() else 0) + 1, Delivery {})
-  var homes = List.filled(stock.size(), Home { shelf: 0, product: 0 })
-  for position, row in stock.in_order() {
+  var deliveries = List.filled(Int(shelf_of.max() else 0) + 1, Delivery { rows: [], positions: [] })
+  for position, row in order {
     edit delivery = deliveries[shelf_of[row]]
-    homes[row] = Home { shelf: shelf_of[row], product: u32(delivery.rows.size) }
     delivery.rows.push(row)
     delivery.positions.push(u32(position))
   }
 
-  for part in sale.offers {
-    for offer in part {
-      home = homes[offer.product]
-      deliveries[home.shelf].offers.push(Offer { ..offer, product: home.product })
-    }
-  }
-
-  parallel.map(
-    deliveries,
-    own => Shelf(Lineup(stock.select(own.rows)), own.positions, own.offers, sale.promotions),
+  (bundles, bare) = parallel.both_complete(
+    () => bundles_for(deliveries, offers.take(), promotions),
+    () => parallel.map(deliveries, own => Shelf(Lineup(stock.select(own.rows)), own.positions)),
   )
+  var shelves = bare
+  for k, own in take bundles { shelves[k].bundles = own }
+  shelves
 }

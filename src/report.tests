@@ -52,7 +52,7 @@ fn Shop.report(self) -> Text {
 
   listed = catalog.read(products)
   offered = offers.read(sale, listed)
-  shelves = ranges.shelve(listed.stock, offered)
+  shelves = ranges.shelve(listed.stock, listed.order, offered.offers, offered.promotions)
   var printed = List<u8>()
   _ = write(shelves, offered.promotions, add: bytes => printed.extend(bytes))
   printed.utf8_lossy()

@@ -145,3 +145,11 @@ pub fn any_files(edit rng: random.Rng, count: Size) -> Files {
 
   Files { products: as_csv(edit rng, products, is_tidy), offers: as_csv(edit rng, offers, is_tidy) }
 }
+
+// Changes one byte of a valid file, or cuts the file off there.
+pub fn damaged(text: Str, position: u16, new_byte: u8?) -> Text {
+  var bytes = copy text.bytes
+  at = Int(position) % bytes.size
+  if new_byte is some(byte) { bytes[at] = byte } else { bytes.truncate(at) }
+  bytes.utf8_lossy()
+}

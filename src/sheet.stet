@@ -46,11 +46,11 @@ fn malformed(error: csv.ParseError) -> Mistake {
   Mistake { line: error.line, message: "{error.kind.message()}" }
 }
 
-// Counts the bytes up to the end of the first row, which is known to be well formed.
-fn header_size(text: Str) -> Size {
-  start = text.size - text.trim_prefix("\u{feff}").size
+// Counts the bytes up to the end of the first row, if that's well formed.
+pub fn header_size(text: [u8]) -> Size {
+  start = if text.starts_with(byte_order_mark) { byte_order_mark.size } else { 0 }
   var is_quoted = false
-  for at in text.bytes.skip(start, line_endings)..text.size {
+  for at in text.skip(start, line_endings)..text.size {
     if text[at] == '"' { is_quoted = not is_quoted }
     if text[at] == '\n' and not is_quoted { return at + 1 }
   }
@@ -58,6 +58,7 @@ fn header_size(text: Str) -> Size {
   text.size
 }
 
+const byte_order_mark = "\u{feff}"
 const line_endings = ascii_set("\r\n")
 
 // Returns a mistake in the header.
@@ -87,6 +88,9 @@ pub fn Sheet.column(self, name: Str) -> Size {
   @columns.find(name) else panic("only the required columns are asked for")
 }
 
+pub fn Sheet.all_rows(self) -> Part { Part { start: @header_size, end: @text.size } }
+
+// The last part may be empty.
 pub fn Sheet.parts(self, part_size: Size) -> List<Part> {
   require part_size > 0
 
@@ -96,11 +100,12 @@ pub fn Sheet.parts(self, part_size: Size) -> List<Part> {
     start = @header_size + offset
   }
 
-  if start < @text.size { found.push(Part { start, end: @text.size }) }
+  found.push(Part { start, end: @text.size })
   found
 }
 
-// Cell k is in `text`, from `starts[k]` up to the separator before `starts[k + 1]`.
+// Cell k is in `text`, from `starts[k]` up to the separator before `starts[k + 1]`. The cells of
+// later rows may follow.
 pub type Row { text: [u8], starts: [Size], columns: [Text] }
 
 // Calls `visit` with each row of the part. Spreadsheets export rows of empty cells, which are
@@ -110,7 +115,7 @@ pub inline fn Sheet.each_row(self, part: Part, visit: fn(Row) fails Refusal) {
   width = @columns.size
   starts = cell_starts(text, width) else return @each_library_row(part, visit)
   for number in 0..starts.size / width {
-    row = Row { text, starts: starts[number * width..][..width + 1], columns: @columns }
+    row = Row { text, starts: starts[number * width..], columns: @columns }
     if row.is_blank() { continue }
     visit(row) catch e {
       fail Mistake { line: @lines_before(part.start) + number + 1, message: e.message }
@@ -208,6 +213,13 @@ inline fn Row.is_blank(self) -> Bool {
 pub inline fn Row.cell(self, column: Size) -> [u8] {
   cell = @text[@starts[column]..@starts[column + 1] - 1]
   if cell.is_empty() or (cell[0] > ' ') & (cell[cell.size - 1] > ' ') { cell } else { cell.trim() }
+}
+
+// Returns a cell of a later row as it stands, if that's at hand, so that what it needs can be
+// fetched.
+pub inline fn Row.peek(self, rows_ahead: Size, column: Size) -> [u8]? {
+  at = rows_ahead * @columns.size + column
+  if at + 1 < @starts.size { @text[@starts[at]..@starts[at + 1] - 1] } else { none }
 }
 
 pub fn Row.bad_cell(self, column: Size, expected: Str) -> Refusal {

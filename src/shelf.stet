@@ -2,26 +2,17 @@
 import ./conflicts
 import ./lineup { Lineup }
 import ./money { Cents }
-import ./sale { Bundle, Offer, Promotion }
+import ./sale { Bundle }
 
 pub data Shelf {
   lineup: Lineup,
-  positions: List<u32>,       // where each product is in the order of all the products
-  least_prices: List<Cents>,  // the highest floor at or below each product
-  bundles: List<Bundle>,
+  positions: List<u32>,        // where each product is in the order of all the products
+  least_prices: List<Cents>,   // the highest floor at or below each product
+  bundles: List<Bundle> = [],  // Each offer names its product by its position in the lineup.
 }
 
-const bundle_size = 64
-
-// Each offer names its product by its position in the lineup.
-pub fn Shelf.new(
-  take lineup: Lineup,
-  take positions: List<u32>,
-  offers: [Offer],
-  promotions: [Promotion],
-) -> Shelf {
+pub fn Shelf.new(take lineup: Lineup, take positions: List<u32>) -> Shelf {
   floors = lineup.stock.floors
   least_prices = conflicts.supports(lineup, floors).map(support => floors[support])
-  bundles = offers.chunks(bundle_size).map(own => Bundle(copy own, promotions))
-  Shelf { lineup, positions, least_prices, bundles }
+  Shelf { lineup, positions, least_prices }
 }
