@@ -117,7 +117,7 @@ pub fn read_slab(text: Str) -> Batch {
 pub data Repeat { name: Text, batch: Size, row: Size }
 
 fn numbers_for(batches: [Names]) -> Dictionary {
-  var all = Dictionary(batches.sum(names => Int(names.size())))
+  var all = Dictionary(batches)
   for batch, names in batches {
     earlier = all.names.size()
     for row in 0..names.size() {
@@ -163,7 +163,9 @@ fn respect_of(batches: [Batch], k: Size, must_match: Bool) -> Respect {
 fn stock_of(take batches: List<Batch>, names: [Names]) -> Stock {
   specifications = copy batches[0].specifications
   renumber_labels(edit batches, specifications)
-  var all_names = Names(), regular = List<Cents>(), floors = List<Cents>()
+  var all_names = Names.with_room_for(names), regular = List<Cents>(), floors = List<Cents>()
+  regular.reserve_exact(batches.sum(batch => Int(batch.regular.size)))
+  floors.reserve_exact(batches.sum(batch => Int(batch.floors.size)))
   for k, batch in batches {
     all_names.extend(names[k])
     regular.extend(batch.regular)

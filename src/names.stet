@@ -6,6 +6,14 @@ pub type Names { bytes: List<u8> = [], starts: List<Size> = [0], pub readonly lo
 
 pub fn Names.new() -> Names { Names {} }
 
+// Returns no names, with just the room to add these.
+pub fn Names.with_room_for(parts: [Names]) -> Names {
+  var names = Names {}
+  names.bytes.reserve_exact(parts.sum(part => Int(part.bytes.size)))
+  names.starts.reserve_exact(parts.sum(part => Int(part.size())))
+  names
+}
+
 pub inline fn Names.size(self) -> Size { @starts.size - 1 }
 
 pub inline fn Names.get(self, number: Size) -> [u8] { @bytes[@starts[number]..@starts[number + 1]] }
@@ -68,10 +76,15 @@ inline fn digest_of(name: [u8]) -> Digest {
 // or 0 if it's empty, and at least half of them are.
 pub type Dictionary { pub readonly names: Names, digests: List<Digest>, slots: List<u32> }
 
-pub fn Dictionary.new(expected_size: Size = 32) -> Dictionary {
+pub fn Dictionary.new(expected: [Names] = []) -> Dictionary {
+  count = max(expected.sum(part => Int(part.size())), 15)
   var digests = List<Digest>()
-  digests.reserve(expected_size)
-  Dictionary { names: Names(), digests, slots: List.filled(2 << expected_size.bit_width(), 0) }
+  digests.reserve_exact(count)
+  Dictionary {
+    names: Names.with_room_for(expected),
+    digests,
+    slots: List.filled(2 << count.bit_width(), 0),
+  }
 }
 
 inline fn Dictionary.first_slot(self, digest: Digest) -> Size {
@@ -129,7 +142,7 @@ fn Dictionary.grow(edit self) {
 }
 
 test "a dictionary numbers names as a Map would" (shapes: List<(u8, u8, u8)>) {
-  var dictionary = Dictionary(0), plain = Map<List<u8>, Int>()
+  var dictionary = Dictionary(), plain = Map<List<u8>, Int>()
   for (size, at, byte) in shapes {
     // These names are all zeros but for one byte, so they're easy to confuse.
     name = List.filled_by(size % 40, k => if k == at % 40 { byte % 3 } else { 0 })

@@ -5,7 +5,7 @@ import io
 import ./bits { each_in }
 import ./findings { Findings }
 import ./merging { Item }
-import ./writing { Draft, put }
+import ./writing { Draft, Windows, put, window_size }
 
 // The handles of a pair's descriptions.
 data Line { shelf: u32, better: u32, worse: u32 }
@@ -94,32 +94,72 @@ fn Printer.pass_on_blocks(edit self, add: fn([u8]) fails io.Error) {
   @pending.drop_first(whole)
 }
 
-simd fn Printer.print_lines(
-  edit self,
-  found: [Findings],
-  lines: [Line],
-  add: fn([u8]) fails io.Error,
-) {
-  for number, line in lines {
-    if lines.get(number + lookahead) is some(near) {
-      found[near.shelf].descriptions.prefetch<64>(near.better)
-      found[near.shelf].descriptions.prefetch<64>(near.worse)
-    }
+fn Printer.print_lines(edit self, found: [Findings], lines: [Line], add: fn([u8]) fails io.Error) {
+  texts = found.map(own => own.descriptions.windows())
+  var done: Size = 0
+  while done < lines.size {
+    wanted = max(@block_size - @pending.size, 0)
+    @pending.add(wanted + line_window, (edit room, start) => {
+      (count, end) =
+        put_short_lines(texts, lines[done..], edit room[..start + wanted + line_window], start)
+      done += count
+      end
+    })
 
-    texts = found[line.shelf].descriptions
-    @pending.add(
-      texts.size_of(line.better) + texts.size_of(line.worse) + 32,
-      (edit room, start) => {
-        var at = put("  Upside down: ", edit room, start)
-        at = texts.put<64>(line.better, edit room, at)
-        at = put(" is better than ", edit room, at)
-        at = texts.put<64>(line.worse, edit room, at)
+    while lines.get(done) is some(line) and @pending.size < @block_size {
+      own = found[line.shelf].descriptions
+      (better, worse) = (own.size_of(line.better), own.size_of(line.worse))
+      if better <= window_size and worse <= window_size { break }
+      @pending.add(better + worse + 32, (edit room, start) => {
+        var at = put(before_better, edit room, start)
+        at = own.put<128>(line.better, edit room, at)
+        at = put(before_worse, edit room, at)
+        at = own.put<128>(line.worse, edit room, at)
         put("\n", edit room, at)
-      },
-    )
+      })
+
+      done += 1
+    }
 
     if @pending.size >= @block_size { @pass_on_blocks(add) }
   }
+}
+
+const before_better = "  Upside down: "
+const before_worse = " is better than "
+const line_window = 2 * window_size + 32
+
+// Nearly all of a large report is written here, with no calls and few guards. It stops at a line
+// with a long description, or at the end of the room, and returns how many it wrote and where they
+// end.
+simd fn put_short_lines(
+  texts: [Windows],
+  lines: [Line],
+  edit room: [u8],
+  start: Size,
+) -> (Size, Size) {
+  var at = start
+  for number, line in lines {
+    if lines.get(number + lookahead) is some(near) {
+      texts[near.shelf].prefetch(near.better)
+      texts[near.shelf].prefetch(near.worse)
+    }
+
+    (better, better_size) = texts[line.shelf].get(line.better)
+    (worse, worse_size) = texts[line.shelf].get(line.worse)
+    if better_size > window_size or worse_size > window_size or at + line_window > room.size {
+      return (number, at)
+    }
+
+    edit window = room[at..at + line_window]
+    var end = put(before_better, edit window, 0)
+    window[end..end + window_size].copy_from(better)
+    end = put(before_worse, edit window, end + better_size)
+    window[end..end + window_size].copy_from(worse)
+    at += put("\n", edit window, end + worse_size)
+  }
+
+  (lines.size, at)
 }
 
 simd fn Printer.print_remarks(

@@ -63,19 +63,39 @@ fn bundles_for(
   }
 
   var bundles = List.filled(deliveries.size, List<Bundle>())
-  var loose = List.filled(deliveries.size, List<Offer>())
-  for part in take offers {
-    for offer in part {
-      home = homes[offer.product]
-      edit own = loose[home.shelf]
-      own.push(Offer { ..offer, product: home.product })
-      if own.size < bundle_size { continue }
-      bundles[home.shelf].push(Bundle(copy own[..], promotions))
-      own.clear()
-    }
+  for own in take parallel.map(offers, part => bundle(part, homes, deliveries.size, promotions)) {
+    for (shelf, one) in take own { bundles[shelf].push(one) }
   }
 
-  for shelf, own in loose { bundles[shelf].push(Bundle(own, promotions)) }
+  bundles
+}
+
+// Returns bundles of the offers, each with its shelf.
+fn bundle(
+  offers: [Offer],
+  homes: [Home],
+  shelf_count: Size,
+  promotions: [Promotion],
+) -> List<(Size, Bundle)> {
+  found = offers.map(offer => homes[offer.product])
+  var ends = List<Size>.filled(shelf_count + 1, 0)
+  for home in found { ends[Int(home.shelf) + 1] += 1 }
+  for shelf in 0..shelf_count { ends[shelf + 1] += ends[shelf] }
+  var by_shelf = copy offers
+  for at, home in found {
+    by_shelf[ends[home.shelf]] = Offer { ..offers[at], product: home.product }
+    ends[home.shelf] += 1
+  }
+
+  var bundles = List<(Size, Bundle)>(), start: Size = 0
+  for shelf, end in ends[..shelf_count] {
+    for own in by_shelf[start..end].chunks(bundle_size) {
+      bundles.push((shelf, Bundle(copy own, promotions)))
+    }
+
+    start = end
+  }
+
   bundles
 }
 

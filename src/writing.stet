@@ -83,3 +83,21 @@ pub inline fn Snippets.put<usual>(self, handle: u32, edit room: [u8], at: Size) 
 pub inline fn Snippets.prefetch<usual>(self, handle: u32) {
   for offset in 0..=usual by 64 { @draft.bytes.prefetch(Int(handle) * 8 + offset) }
 }
+
+// A view of snippets that shows the same number of bytes for each.
+pub type Windows { bytes: [u8] }
+
+pub const window_size = 64
+
+pub fn Snippets.windows(self) -> Windows { Windows { bytes: @draft.bytes } }
+
+// Returns the bytes that a text starts with, and its size.
+pub inline fn Windows.get(self, handle: u32) -> ([u8], Size) {
+  whole = @bytes[Int(handle) * 8..Int(handle) * 8 + header_size + window_size]
+  (whole[header_size..], whole.load_le32(0))
+}
+
+pub inline fn Windows.prefetch(self, handle: u32) {
+  @bytes.prefetch(Int(handle) * 8)
+  @bytes.prefetch(Int(handle) * 8 + 64)
+}
