@@ -4,7 +4,7 @@ import ./decimals
 import ./money { Cents }
 import ./names { Dictionary, Names }
 import ./sheet { Mistake, Part, Refusal, Row, Sheet, usual_part_size }
-import ./stock { Respect, Stock, reversed }
+import ./stock { Ranks, Respect, Stock, reversed }
 
 const fixed_columns: List<Text> = ["product", "price", "floor"]
 
@@ -65,8 +65,10 @@ fn score_in(row: Row, specification: Specification, edit labels: Dictionary) -> 
 }
 
 // One specification in one part of the file. Each different text is read only once, and a cell's
-// code is the position of its text and of its score.
-type Cells { texts: Dictionary = Dictionary(), scores: List<Int?> = [], codes: List<u32> = [] }
+// code is the position of its score.
+type Cells { scores: List<Int?>, codes: Ranks }
+
+type OpenCells { texts: Dictionary = Dictionary(), scores: List<Int?> = [], codes: List<u32> = [] }
 
 // What one part of the file holds. After a mistake, `names` still has all those up to that point,
 // since a name that's listed twice would be an earlier mistake.
@@ -82,13 +84,14 @@ pub type Batch {
 
 fn read_part(sheet: Sheet, part: Part, specifications: [Specification]) -> Batch {
   (product, price, floor) = (sheet.column("product"), sheet.column("price"), sheet.column("floor"))
-  var batch = Batch { specifications, cells: specifications.map(_ => Cells {}) }
+  var batch = Batch { specifications, cells: [] }
+  var open = specifications.map(_ => OpenCells {})
   sheet.each_row(part, row => {
     batch.names.push(row.name(product))
     batch.regular.push(row.amount(price))
     batch.floors.push(row.amount(floor))
     for k, specification in specifications {
-      edit cells = batch.cells[k]
+      edit cells = open[k]
       code = cells.texts.add(row.cell(specification.column))
       if code == cells.scores.size {
         cells.scores.push(score_in(row, specification, edit batch.labels))
@@ -100,6 +103,13 @@ fn read_part(sheet: Sheet, part: Part, specifications: [Specification]) -> Batch
     batch.mistake = mistake
   }
 
+  for own in take open {
+    batch.cells.push(Cells { scores: own.scores, codes: Ranks(own.codes) })
+  }
+
+  batch.names.shrink_to_fit()
+  batch.regular.shrink_to_fit()
+  batch.floors.shrink_to_fit()
   batch
 }
 
@@ -154,10 +164,10 @@ fn respect_of(batches: [Batch], k: Size, must_match: Bool) -> Respect {
       u32(score.map(known => levels.partition_point(level => level <= known)) else 0)
     })
 
-    for code in batch.cells[k].codes { ranks.push(rank_of[code]) }
+    for code in batch.cells[k].codes.list() { ranks.push(rank_of[code]) }
   }
 
-  Respect { levels, ranks, must_match }
+  Respect { levels: Frozen.of(levels), ranks: Ranks(ranks), must_match }
 }
 
 fn stock_of(take batches: List<Batch>, names: [Names]) -> Stock {

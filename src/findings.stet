@@ -85,6 +85,15 @@ pub fn Findings.new(shelf: Shelf, day: Int, context: Context) -> Findings {
   }
 }
 
+// Frees what's no longer needed once the entries have been merged, and perhaps the pairs looked up.
+pub fn Findings.trim(edit self, are_looked_up: Bool) {
+  @heads = Listing([], [])
+  @remarks.entries = Listing([], [])
+  if are_looked_up {
+    (@starts, @words, @handles, @head_handles) = ([], [], [], [])
+  }
+}
+
 fn Display.longest_description(self) -> Size {
   @shelf.lineup.stock.names.longest + " at ".size + money.longest + @endings.longest
 }

@@ -13,10 +13,10 @@ pub type Lineup { pub readonly stock: Stock, pub readonly comparer: Comparer }
 pub fn Lineup.new(take stock: Stock, grade_limit: GradeLimit = compare.max_grades) -> Lineup {
   var respects = List<List<u32>>()
   for respect in stock.respects {
-    respects.push(respect.ranks)
+    respects.push(respect.ranks.list())
     if not respect.must_match { continue }
-    past_last = u32(respect.levels.size + 1)
-    respects.push(respect.ranks.map(rank => if rank == 0 { 0 } else { past_last - rank }))
+    past_last = u32(respect.levels.value.size + 1)
+    respects.push(respect.ranks.list().map(rank => if rank == 0 { 0 } else { past_last - rank }))
   }
 
   comparer = Comparer(respects, stock.size(), grade_limit)

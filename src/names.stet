@@ -41,7 +41,15 @@ pub fn Names.warm(self) {
 const usual_size = 32
 
 // Lets `put` take its shortcut for the last names too. No more can be added after this.
-pub fn Names.pad(edit self) { @bytes.extend([u8(0); usual_size]) }
+pub fn Names.pad(edit self) {
+  @bytes.extend([u8(0); usual_size])
+  @shrink_to_fit()
+}
+
+pub fn Names.shrink_to_fit(edit self) {
+  @bytes.shrink_to_fit()
+  @starts.shrink_to_fit()
+}
 
 // Writes a name as `writing.put` would.
 pub inline fn Names.put(self, number: Size, edit room: [u8], at: Size) -> Size {

@@ -14,6 +14,8 @@ data Line { shelf: u32, better: u32, worse: u32 }
 // reached are in `rest`.
 pub type Passage { lines: List<Line>, rest: List<Item> }
 
+pub fn Passage.is_looked_up(self) -> Bool { @rest.is_empty() }
+
 // What's printed for one stretch, in this order.
 pub data Chapter {
   found: List<Findings> = [],
@@ -29,8 +31,9 @@ const lookahead = 16
 // Looks up the pairs of these worse products, until it has `line_limit` or more.
 pub fn Passage.new(found: [Findings], order: [Item], line_limit: Size) -> Passage {
   var lines = List<Line>()
-  lines.reserve(min(4 * order.size, line_limit))
+  lines.reserve(min(8 * order.size, line_limit))
   done = look_up(found, order, line_limit, edit lines)
+  lines.shrink_to_fit()
   Passage { lines, rest: copy order[done..] }
 }
 

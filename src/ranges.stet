@@ -16,10 +16,10 @@ fn families_in(stock: Stock) -> List<u32> {
     var numbers = Map<(u32, u32), u32>()
     families = if families is some(earlier) {
       List.filled_by(earlier.size, p => {
-        u32(numbers.get_or_insert((earlier[p], respect.ranks[p]), u32(numbers.size)))
+        u32(numbers.get_or_insert((earlier[p], respect.ranks.of(p)), u32(numbers.size)))
       })
     } else {
-      respect.ranks
+      respect.ranks.list()
     }
   }
 
@@ -62,8 +62,14 @@ fn bundles_for(
     }
   }
 
+  // Each part is freed as soon as it's bundled, so that the next one's bundles can take its place.
+  one_each = List.filled_by(offers.size + 1, k => k)
+  parts = parallel.map_parts(edit offers, one_each, (_, edit part) => {
+    bundle(part[0].take(), homes, deliveries.size, promotions)
+  })
+
   var bundles = List.filled(deliveries.size, List<Bundle>())
-  for own in take parallel.map(offers, part => bundle(part, homes, deliveries.size, promotions)) {
+  for own in take parts {
     for (shelf, one) in take own { bundles[shelf].push(one) }
   }
 

@@ -73,7 +73,7 @@ fn chapter_of(
   context: Context,
   sizes: Sizes,
 ) -> (Chapter, Verdict) {
-  found = parallel.map(shelves, shelf => Findings(shelf, stretch.first.day_number(), context))
+  var found = parallel.map(shelves, shelf => Findings(shelf, stretch.first.day_number(), context))
 
   // A conflict on any shelf leaves the whole stretch without repairs.
   has_conflicts = found.any(own => own.remarks.are_conflicts)
@@ -93,6 +93,8 @@ fn chapter_of(
     remarks.extend(items)
   }
 
+  are_looked_up = passages.all(passage => passage.is_looked_up())
+  for edit own in found { own.trim(are_looked_up) }
   if not has_conflicts { remarks.reverse() }  // The dearest repair is first.
   verdict: Verdict = if has_conflicts {
     :conflict

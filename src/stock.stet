@@ -4,9 +4,30 @@ import ./money { Cents }
 import ./names { Names }
 import ./products { Product }
 
+// A rank for each product. Most specifications have few levels, and then a byte each is enough.
+pub type Ranks = narrow(List<u8>) | wide(List<u32>)
+
+pub fn Ranks.new(take ranks: List<u32>) -> Ranks {
+  if (ranks.max() else 0) > 255 { :wide(ranks) } else { :narrow(ranks.map(rank => u8(rank))) }
+}
+
+pub inline fn Ranks.of(self, p: Size) -> u32 {
+  match self {
+    :narrow(ranks) => ranks[p]
+    :wide(ranks) => ranks[p]
+  }
+}
+
+pub fn Ranks.list(self) -> List<u32> {
+  match self {
+    :narrow(ranks) => ranks.map(rank => u32(rank))
+    :wide(ranks) => ranks
+  }
+}
+
 // One specification of all the products. `levels` has its different scores in ascending order. A
 // product's rank is 0 if its score is missing, and otherwise counts its level from 1.
-pub data Respect { levels: List<Int>, ranks: List<u32>, must_match: Bool }
+pub data Respect { levels: Frozen<List<Int>>, ranks: Ranks, must_match: Bool }
 
 pub data Stock { names: Names, regular: List<Cents>, floors: List<Cents>, respects: List<Respect> }
 
@@ -19,7 +40,7 @@ pub fn reversed(score: Int?) -> Int? { score.map(n => ~n) }
 pub fn Stock.product(self, p: Size) -> Product {
   var scores = List<Int?>()
   for respect in @respects {
-    score: Int? = respect.levels.get(Int(respect.ranks[p]) - 1)
+    score: Int? = respect.levels.value.get(Int(respect.ranks.of(p)) - 1)
     scores.push(score)
 
     // Only an equal label is at least as high in both directions.
@@ -40,7 +61,7 @@ pub fn Stock.select(self, chosen: [u32]) -> Stock {
     floors: chosen.map(p => @floors[p]),
     respects: @respects.map(respect => Respect {
       ..respect,
-      ranks: chosen.map(p => respect.ranks[p]),
+      ranks: Ranks(chosen.map(p => respect.ranks.of(p))),
     }),
   }
 }
@@ -59,10 +80,10 @@ fn Stock.sort_from(self, first: Size, edit order: [u32]) {
   if first == @respects.size { return order.sort_by(p => @names.get(p)) }
   number_bits = @size().bit_width()
   var keys = List.filled(order.size, u64(0)), next = first, room = 64 - number_bits
-  while @respects.get(next) is some(respect) and respect.levels.size.bit_width() <= room {
-    room -= respect.levels.size.bit_width()
+  while @respects.get(next) is some(respect) and respect.levels.value.size.bit_width() <= room {
+    room -= respect.levels.value.size.bit_width()
     shift = min(number_bits + room, 63)  // It's only more than that if every rank is 0.
-    for at, p in order { keys[at] |= u64(respect.ranks[p]) << shift }
+    for at, p in order { keys[at] |= u64(respect.ranks.of(p)) << shift }
     next += 1
   }
 
