@@ -197,13 +197,28 @@ fn Comparer.refined(self, worse: Size, word: Word) -> Word {
   kept
 }
 
+inline fn Comparer.each_word_in_page(self, worse: Size, at: Size, among: [Tile], visit: fn(Word)) {
+  var kept = copy among[at]
+  for sieve in @sieves { sift(sieve.pages[at], sieve.rows[worse], edit kept) }
+  @each_word(worse, at, kept, visit)
+}
+
 // Visits the products in the row `among` that are better than `worse`. Call this from a `simd fn`.
 pub inline fn Comparer.each_better(self, worse: Size, among: [Tile], visit: fn(Size)) {
   for at in @first_rivals[worse] / tile_size..@page_count {
-    var kept = copy among[at]
-    for sieve in @sieves { sift(sieve.pages[at], sieve.rows[worse], edit kept) }
-    @each_word(worse, at, kept, word => each_in([word], visit))
+    @each_word_in_page(worse, at, among, word => each_in([word], visit))
   }
+}
+
+// Returns the lowest of the products that `each_better` would visit.
+pub inline fn Comparer.first_better(self, worse: Size, among: [Tile]) -> u32? {
+  var first: u32? = none
+  for at in @first_rivals[worse] / tile_size..@page_count {
+    @each_word_in_page(worse, at, among, word => { first = word.first_of(word.bits) })
+    if first is not none { break }
+  }
+
+  first
 }
 
 // Finds each pair in which the better product comes before the worse one in `order`. Each product's

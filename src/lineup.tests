@@ -14,6 +14,7 @@ fn expect_plain_answers(lineup: Lineup) {
 
     lineup.comparer.each_better(b, everything, a => fast.push(a))
     expect fast.sorted() == plain
+    expect lineup.comparer.first_better(b, everything) == plain.first().map(a => u32(a))
   }
 }
 

@@ -74,7 +74,9 @@ test "a large range that can be repaired is, with causes, and then needs no more
     }
   }
 
-  for change in changes.trace_causes(lineup, terms, repair) {
+  found = changes.trace_causes(lineup, terms, repair)
+  expect changes.trace_causes(lineup, terms, repair, reach: rng.below(3)) == found
+  for change in found {
     product = products[change.product]
     expect match change.cause {
       :own_floor => change.price == terms[change.product].floor
