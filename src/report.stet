@@ -33,20 +33,32 @@ pub fn write(
 ) -> Verdict {
   context = Context(shelves, promotions, sizes.band)
   var printer = Printer(sizes.block), worst = Verdict.in_order
-  var chapter = Chapter { heading: list_uncompared(shelves) }
-  for stretch in sale.stretches(promotions) {
-    // Each stretch is checked while the one before is printed.
-    (_, (next, verdict)) = parallel.both_complete(
-      () => printer.print(chapter, add),
-      () => chapter_of(stretch, shelves, context, sizes),
+  var chapters: List<Chapter> = [Chapter { heading: list_uncompared(shelves) }]
+  for stretches in sale.stretches(promotions).chunks(stretches_at_once(shelves)) {
+    // One core prints while the others check what comes next.
+    (_, checked) = parallel.both_complete(
+      () => for chapter in chapters { printer.print(chapter, add) },
+      () => parallel.map(stretches, stretch => chapter_of(stretch, shelves, context, sizes)),
     )
-    chapter = next
-    if verdict.exit_code > worst.exit_code { worst = verdict }
+    chapters.clear()
+    for (chapter, verdict) in take checked {
+      chapters.push(chapter)
+      if verdict.exit_code > worst.exit_code { worst = verdict }
+    }
   }
 
-  printer.print(chapter, add)
+  for chapter in chapters { printer.print(chapter, add) }
   printer.finish(add)
   worst
+}
+
+// It takes about this many cores to check as fast as one can print.
+const checking_cores = 3
+
+// One stretch is enough to keep them busy, unless much of the work is on one shelf.
+fn stretches_at_once(shelves: [Shelf]) -> Size {
+  sizes = shelves.map(shelf => Int(shelf.lineup.size()))
+  (checking_cores * (sizes.max() else 0)).ceil_div(sizes.sum())
 }
 
 fn list_uncompared(shelves: [Shelf]) -> List<u8> {
