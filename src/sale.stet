@@ -32,10 +32,10 @@ spec fn Bundle.has_running(self, offer: Offer, day: Int, promotions: [Promotion]
 }
 
 pub fn Bundle.new(take offers: List<Offer>, promotions: [Promotion]) -> Bundle {
-  tested claim result.offers == offers
+  claim result.offers == offers
 
   // The bundle's days hide none of its offers.
-  tested claim every offer in result.offers {
+  claim every offer in result.offers {
     offer.promotion < promotions.size
       and result.first <= promotions[offer.promotion].first
       and promotions[offer.promotion].last <= result.last
@@ -69,10 +69,10 @@ pub fn tags_on(
   bundles: [Bundle],
   promotions: [Promotion],
 ) -> List<Tag> {
-  tested claim result.size == regular.size
+  claim result.size == regular.size
 
   // A tag is either the regular one, or that of an offer that's running.
-  tested claim every p in 0..regular.size {
+  claim every p in 0..regular.size {
     result[p] == Tag { price: regular[p], source: 0, is_locked: false } or any bundle in bundles {
       any offer in bundle.offers {
         bundle.has_running(offer, day, promotions)
@@ -83,7 +83,7 @@ pub fn tags_on(
   }
 
   // An unlocked offer never displaces a locked one. Among its own kind, the lowest price wins.
-  tested claim every bundle in bundles {
+  claim every bundle in bundles {
     every offer in bundle.offers {
       if bundle.has_running(offer, day, promotions) {
         offer.product < result.size
