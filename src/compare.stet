@@ -5,9 +5,9 @@
 // so one AVX2 instruction compares it with 256 others. That's so quick that no answer is stored.
 import masks
 import ./bits { Tile, Word, bit_of, each_in, include, tile_size }
-import ./pairs { Hit }
 import ./cache
 import ./ordering { ascending }
+import ./pairs { Hit }
 
 // A respect with more ranks than this is graded coarsely, which bounds the memory for its rows.
 // Tests pass a smaller number.
@@ -256,6 +256,8 @@ simd fn Comparer.sweep_page(self, at: Size, edit order: [u32], edit hits: List<H
       sift(page, rows[product], edit kept)
       (tiles[caught], products[caught]) = (kept, product)
       caught += Int(masks.bitmask_x16(lane => kept[lane] != 0) != 0)
+
+      // For a product of an earlier page this wraps around, and matches no lane.
       (own_lane, bit) = (product / 32 -% start / 32, bit_of(product))
       for lane in 0..16 {
         passed[lane] |= if u32(lane) == own_lane { bit } else { 0 }

@@ -52,16 +52,15 @@ test "twins that fill whole words aren't better than each other" {
   })))
 }
 
-test "the upside-down pairs match the plain comparison" (seed: u64, count: u8) {
-  var rng = random.new(seed)
-  found = samples.any_products(edit rng, if count == 255 { 600 } else { count % 140 })
+fn expect_plain_pairs(edit rng: random.Rng, count: Size) {
+  found = samples.any_products(edit rng, count)
   lineup = lineup_of(found, if rng.below(2) == 0 { 3 } else { compare.max_grades })
   products = lineup.products()
   spread = 1 + rng.below(40)
   var prices = List<Int>(), plain = List<(Int, Int)>(), fast = List<(Int, Int)>()
   for _ in products { prices.push(rng.below(spread)) }
-  for a, better in products {
-    for b, worse in products {
+  for b, worse in products {
+    for a, better in products {
       if prices[a] < prices[b] and better.is_better_than(worse) { plain.push((a, b)) }
     }
   }
@@ -71,5 +70,15 @@ test "the upside-down pairs match the plain comparison" (seed: u64, count: u8) {
     each_in(pairs.above(worse), better => fast.push((better, worse)))
   }
 
-  expect fast.sorted() == plain
+  expect fast == plain
+}
+
+test "the upside-down pairs match the plain comparison" (seed: u64, count: u8) {
+  var rng = random.new(seed)
+  expect_plain_pairs(edit rng, if count == 255 { 600 } else { count % 140 })
+}
+
+test "so do those of lineups with several pages" {
+  var rng = random.new(each(1, 2, 3, 4))
+  expect_plain_pairs(edit rng, each(512, 513, 1100))
 }

@@ -7,3 +7,6 @@ awk -f "$(dirname "$0")/holiday_sale.awk"
 { "$PROGRAM" products offers || echo $? > code; } | cksum > out
 echo "2875702562 340814911" | diff - out
 echo 3 | diff - code
+
+# A pipe can't be read by slabs, so this takes the way that reads a file whole.
+cat offers | { "$PROGRAM" products /dev/stdin || true; } | cksum | diff out -

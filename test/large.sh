@@ -9,8 +9,8 @@ expect_report() {
   cmp expected out
 }
 
-# Each of 50,000 products is better than the last, which takes more ranks than one lane holds. A
-# promotion puts every tenth one 50 cents under the one before it.
+# Each of 50,000 products is better than the last, which is far more ranks than there are grades.
+# A promotion puts every tenth one 50 cents under the one before it.
 awk 'BEGIN {
   n = 50000
   print "product,price,floor,speed+,weight-" > "products"
@@ -43,3 +43,12 @@ printf 'promotion,product,from,to,deal,locked\nSale,p0,2027-12-01,2027-12-01,0 o
   { last = $0 }
   END { print pairs, repairs, last }' > out
 echo "2001000 2000   2000 repairs, moving prices by 1001000.00 in all." | diff - out
+
+# One locked product caps 49,999 twins, whose cause is far from most of them.
+awk 'BEGIN {
+  print "product,price,floor,speed+"
+  for (i = 0; i < 50000; i++) print "p" i ",1000,0," (i == 0)
+}' > products
+printf 'promotion,product,from,to,deal,locked\nDoor,p0,2027-12-01,2027-12-01,10,yes\n' > offers
+"$PROGRAM" products offers | grep -c ' to 10.00, to cost no more than p0$' > out
+echo 49999 | diff - out
