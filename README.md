@@ -60,7 +60,8 @@ repairs.
 **Proved**
 - By the plain comparison, a product with a missing specification is never better or worse than
   another, no two products are each better than the other, and "better" carries along a chain.
-- Of a product's offers on a day, the one chosen is the lowest locked one, or else the lowest.
+- Of the offers that have been filed under a product, the one chosen for a day is the lowest locked
+  one that's running, or else the lowest. Filing them is only tested.
 - A percentage comes off to the cent, rounded in the customer's favor.
 - If a chain passes the check below, then no consistent prices exist at all.
 
@@ -73,18 +74,33 @@ repairs.
 - The vector comparison finds exactly the plain one's pairs.
 - A repair is the smallest, and is found whenever one exists. Small ranges are tested against trying
   all prices, and larger ones against a lower bound.
-- Reading the files, cutting the sale into stretches, and the printed report, which is compared with
-  a day-by-day model.
+- Reading the files, splitting the products into ranges, cutting the sale into stretches, and the
+  printed report. The report, or the first mistake in a file, is compared byte for byte with a plain
+  version of the whole program (src/plain.tests), and is also checked against a day-by-day model.
 
 ## Speed
-The comparison (src/compare.stet) runs once, on 16-bit ranks in vector lanes and on all cores, and
-keeps a bit for each pair: n²/16 bytes for n products. Each stretch then works on those bits, and is
-repaired by bipartite matching (src/fit.stet). These times are from a four-core Xeon, with eight
-specifications.
+These times are from a shared four-core Xeon with AVX-512, with the report written to a file.
+Without AVX-512 the first is about 7% longer.
 
-| Job | Time |
-|-|-|
-| Comparing 50,000 products | 0.3 s, against 33 s for the plain comparison on one core |
-| 2,000 products over 30 stretches | 0.04 s |
-| 50,000 products over 30 stretches | 18 s, in under 300 MB |
-| 50,000 products at random prices, in one stretch with 4.8 million pairs | 13 s |
+| Job | Report | Time | Memory |
+|-|-|-|-|
+| 50,000 products in 20 ranges, 200,000 offers, 33 stretches | 341 MB | 0.10 to 0.15 s | 34 MB |
+| The same on one core | 341 MB | 0.4 s | 26 MB |
+| 50,000 products in one range, with 20 million pairs in all | 2.2 GB | 0.9 s | 130 MB |
+| 50,000 products at random prices, in one stretch with 5.5 million pairs | 532 MB | 0.3 s | 81 MB |
+| The example | 1 KB | 1 ms | 3 MB |
+
+test/holiday_sale.awk writes the first of these. Just writing that many bytes takes 0.07 s, and only
+one core can do it, so the design is to have the others keep that one supplied.
+
+- **Reading.** Large files are read in slabs on all cores (src/slabs.stet). A pipe, a mistake, or a
+  quoted line break where two slabs meet, makes it read the file whole.
+- **Ranges.** Products that differ in a `=` column are never compared, so each range is checked by
+  itself, on any core (src/ranges.stet).
+- **Comparing.** Each grade of each specification has a bit for every product that reaches it, and
+  vector code ANDs those to compare one product with 512 at a time (src/compare.stet). That's done
+  afresh for each stretch, so the time grows with the square of a range's size.
+- **Repairing.** One matching is kept up as the price falls (src/fit.stet).
+- **Printing.** One core copies ready-made texts into lines while the others check the next stretch
+  (src/report.stet). Memory grows with the products, the offers and the pairs of the two to six
+  stretches that are under way. Their pairs are kept as words of up to 32 each.
