@@ -1,7 +1,5 @@
 // Reads decimal numbers, and takes a shortcut for the short and unsigned ones that fill most cells.
 
-import hint
-
 const each_byte: u64 = 0x0101_0101_0101_0101
 const powers_of_ten: [Int; 7] = [1, 10, 100, 1000, 10_000, 100_000, 1_000_000]
 
@@ -11,10 +9,7 @@ pub inline fn read_units<D: Decimal>(text: [u8]) -> Int? {
   read_any<D>(text)
 }
 
-fn read_any<D: Decimal>(text: [u8]) -> Int? {
-  hint.no_inline()
-  (try D.read(try text.utf8())).units
-}
+fn read_any<D: Decimal>(text: [u8]) -> Int? { (try D.read(try text.utf8())).units }
 
 // Sets some bit of each byte that's above 9, and perhaps of later ones too.
 inline fn above_nine(bytes: u64) -> u64 {

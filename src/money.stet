@@ -1,5 +1,4 @@
 // Amounts of money, which are whole cents everywhere but in the files and the report.
-import hint
 import ./decimals
 
 pub type Cents = Int where it >= 0
@@ -37,7 +36,6 @@ pub inline fn put(cents: Cents, edit room: [u8], at: Size) -> Size {
 }
 
 fn put_large(cents: Cents, edit room: [u8], at: Size) -> Size {
-  hint.no_inline()
   end = at + u64(cents).ilog10() + 2
   var left = cents
   for place in reverse at..end {

@@ -1,6 +1,5 @@
 // Puts the report's lines together from the shelves' texts, and passes them on in large blocks.
 // Only one core can write, so all that can be looked up beforehand is left to the others.
-import hint
 import io
 import ./bits { each_in }
 import ./findings { Findings }
@@ -91,7 +90,6 @@ pub fn Printer.print(edit self, chapter: Chapter, add: fn([u8]) fails io.Error) 
 pub fn Printer.finish(take self, add: fn([u8]) fails io.Error) { add(@pending.text()) }
 
 fn Printer.pass_on_blocks(edit self, add: fn([u8]) fails io.Error) {
-  hint.no_inline()
   whole = @pending.size / @block_size * @block_size
   add(@pending.text()[..whole])
   @pending.drop_first(whole)

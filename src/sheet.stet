@@ -4,7 +4,6 @@
 // The rows are cut into parts that can be read separately. Vector code finds the cells of a part
 // that has no quotes, and the CSV library reads any other part.
 import csv
-import hint
 import masks
 import csv/split
 import ./money { Cents }
@@ -223,7 +222,6 @@ pub inline fn Row.peek(self, rows_ahead: Size, column: Size) -> [u8]? {
 }
 
 pub fn Row.bad_cell(self, column: Size, expected: Str) -> Refusal {
-  hint.no_inline()
   Refusal {
     message: "{@columns[column]} is \"{@cell(column).utf8_lossy()}\", but has to be {expected}",
   }

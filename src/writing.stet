@@ -1,8 +1,6 @@
 // Writes text into room that has already been made for it. Each call takes the position to write at
 // and returns the next one, which keeps that in a register, as appending to a list wouldn't.
 
-import hint
-
 // A call may write over this many bytes past the position that it returns, so leave room for them.
 pub const overrun = 128
 
@@ -33,7 +31,6 @@ pub inline fn Draft.add(edit self, most: Size, write: fn(edit [u8], Size) -> Siz
 }
 
 fn Draft.make_room(edit self, most: Size) {
-  hint.no_inline()
   more = most + overrun + @bytes.size / 4
   @bytes.reserve_exact(more)
   @bytes.grow_by(more, 0)
