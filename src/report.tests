@@ -39,7 +39,7 @@ fn cell(number: Int?) -> Text {
   if number is some(n) { "{n}" } else { "" }
 }
 
-fn Shop.report(self) -> Text {
+fn Shop.write(self, sizes: Sizes, add: fn([u8]) fails io.Error) {
   var products = "product,price,floor,ram+,kg-\n", sale = "promotion,product,from,to,deal,locked\n"
   for number, laptop in @laptops {
     products.add("{number},{laptop.dollars},{laptop.floor},{cell(laptop.ram)},{cell(laptop.kg)}\n")
@@ -53,8 +53,12 @@ fn Shop.report(self) -> Text {
   listed = catalog.read(products)
   offered = offers.read(sale, listed)
   shelves = ranges.shelve(listed.stock, listed.order, offered.offers, offered.promotions)
+  _ = write(shelves, offered.promotions, sizes, add)
+}
+
+fn Shop.report(self) -> Text {
   var printed = List<u8>()
-  _ = write(shelves, offered.promotions, add: bytes => printed.extend(bytes))
+  @write(Sizes {}, bytes => printed.extend(bytes))
   printed.utf8_lossy()
 }
 
@@ -135,4 +139,23 @@ test "each day's pairs are the model's, and its repairs work unless nothing coul
     expect shop.upside_down(prices).is_empty()
     for p, laptop in shop.laptops { expect prices[p] >= laptop.floor }
   }
+}
+
+test "whichever block is lost, the report fails and goes no further" (seed: u64) {
+  var rng = random.new(seed)
+  shop = any_shop(edit rng)
+  report = shop.report()
+  room = rng.below(report.size)
+  var printed = List<u8>(), lost = 0
+  expect shop.write(Sizes { block: 1 + rng.below(200) }, bytes => {
+    if printed.size + bytes.size > room and lost == 0 {
+      lost += 1
+      fail io.error("report", :full)
+    }
+
+    expect lost == 0
+    printed.extend(bytes)
+  }) fails io.Error { reason: :full, .. }
+
+  expect report.bytes.starts_with(printed)
 }

@@ -36,3 +36,14 @@ expect_text err 'no such file or folder'
 
 expect_exit 0 "$PROGRAM" --help
 expect_text out usage
+
+# A report that can't be written outranks its own verdict, which would be 1.
+with_output_closed() { "$@" >&-; }
+expect_exit 4 with_output_closed "$PROGRAM" products offers
+expect_text err 'holiday-prices: the report is incomplete'
+
+if [ -c /dev/full ]; then
+  with_full_disk() { "$@" > /dev/full; }
+  expect_exit 4 with_full_disk "$PROGRAM" products offers
+  expect_text err 'the report is incomplete: "standard output": the disk is full'
+fi
