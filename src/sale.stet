@@ -5,7 +5,7 @@ import ./cache
 import ./money { Cents }
 
 // What many offers have in common. It runs from `first` to `last`, both included.
-pub data Promotion { name: Text, first: Int, last: Int, is_locked: Bool }
+pub data Promotion { name: Text, first: Int, last: Int, is_locked: Bool } where first <= last
 
 pub data Offer { price: Cents, product: u32, promotion: u32 }
 
@@ -14,6 +14,8 @@ pub data Sale { promotions: List<Promotion>, offers: List<List<Offer>> }
 
 // Days in a row during which no offer starts or ends.
 pub data Stretch { first: Date, last: Date }
+
+spec fn Stretch.has(self, day: Int) -> Bool { @first.day_number() <= day <= @last.day_number() }
 
 pub inline fn Promotion.runs_on(self, day: Int) -> Bool { (@first <= day) & (day <= @last) }
 
@@ -122,14 +124,80 @@ inline fn Tag.standing(self) -> Int {
   @price + (if @is_locked { Int.min_value() } else { 0 })
 }
 
-// Cuts up the sale, from the first day of any promotion to the last.
-pub fn stretches(promotions: [Promotion]) -> List<Stretch> {
+spec fn is_in_sale(day: Int, promotions: [Promotion]) -> Bool {
+  (any own in promotions { own.first <= day }) and (any own in promotions { day <= own.last })
+}
+
+spec fn is_cut(day: Int, promotions: [Promotion]) -> Bool {
+  any own in promotions { day == own.first or day == own.last + 1 }
+}
+
+// Returns the days on which some offer starts, or has just ended.
+fn cuts_of(promotions: [Promotion]) -> List<Int> {
+  claim every j in 0..result.size {
+    every i in 0..j { result[i] < result[j] }
+  }
+
+  claim every cut in result { is_cut(cut, promotions) }
+  claim every own in promotions { result.has(own.first) and result.has(own.last + 1) }
+
   var cuts = List<Int>()
-  for promotion in promotions { cuts.extend([promotion.first, promotion.last + 1]) }
+  for at, promotion in promotions {
+    invariant every cut in cuts { is_cut(cut, promotions) }
+    invariant every own in promotions[..at] { cuts.has(own.first) and cuts.has(own.last + 1) }
+
+    cuts.push(promotion.first)
+    cuts.push(promotion.last + 1)
+  }
+
   cuts.sort_by_int(cut => cut)
   cuts.dedup()
+  cuts
+}
+
+// Cuts up the sale, from the first day of any promotion to the last.
+pub fn stretches(promotions: [Promotion]) -> List<Stretch> {
+  // No stretch is empty, and each starts on the day after the one before it.
+  claim every stretch in result { stretch.first.day_number() <= stretch.last.day_number() }
+  claim every k in 1..result.size {
+    result[k].first.day_number() == result[k - 1].last.day_number() + 1
+  }
+
+  // Together they have every day of the sale, and no other.
+  claim every day: Int {
+    (any stretch in result { stretch.has(day) }) == is_in_sale(day, promotions)
+  }
+
+  // The offers of a stretch's first day, which is the one that's checked, are those of all its
+  // days.
+  claim every stretch in result {
+    every own in promotions {
+      every day: Int {
+        if stretch.has(day) { own.runs_on(day) == own.runs_on(stretch.first.day_number()) }
+      }
+    }
+  }
+
+  // The sale is only cut where an offer starts or ends.
+  claim every stretch in result { is_cut(stretch.first.day_number(), promotions) }
+
+  cuts = cuts_of(promotions)
+  if cuts.is_empty() { return [] }
   var found = List<Stretch>()
   for k in 1..cuts.size {
+    invariant found.size == k - 1
+    invariant every i, stretch in found {
+      stretch.first.day_number() == cuts[i] and stretch.last.day_number() == cuts[i + 1] - 1
+    }
+
+    invariant every day: Int {
+      if cuts[0] <= day < cuts[k - 1] {
+        any stretch in found { stretch.has(day) }
+      }
+    }
+
+    proof time.date_round_trip_from_day(cuts[k - 1])
+    proof time.date_round_trip_from_day(cuts[k] - 1)
     found.push(Stretch {
       first: Date.from_day_number(cuts[k - 1]),
       last: Date.from_day_number(cuts[k] - 1),
