@@ -56,6 +56,8 @@ pub fn Context.new(shelves: [Shelf], promotions: [Promotion], band_size: Size) -
 type Display { shelf: read Shelf, tags: [Tag], endings: read Names, band_starts: [Int] }
 
 pub fn Findings.new(shelf: Shelf, day: Int, context: Context) -> Findings {
+  proved require shelf.is_dated_by(context.promotions)
+
   lineup = shelf.lineup
   tags = sale.tags_on(day, lineup.stock.regular, shelf.bundles, context.promotions)
   terms = List.filled_by(tags.size, p => Terms {

@@ -55,6 +55,10 @@ fn bundles_for(
   take offers: List<List<Offer>>,
   promotions: [Promotion],
 ) -> List<List<Bundle>> {
+  claim every own in result {
+    every one in own { one.is_dated_by(promotions) }
+  }
+
   var homes = List.filled(deliveries.sum(own => Int(own.rows.size)), Home { shelf: 0, product: 0 })
   for shelf, delivery in deliveries {
     for product, row in delivery.rows {
@@ -83,6 +87,8 @@ fn bundle(
   shelf_count: Size,
   promotions: [Promotion],
 ) -> List<(Size, Bundle)> {
+  claim every pair in result { pair.1.is_dated_by(promotions) }
+
   found = offers.map(offer => homes[offer.product])
   var ends = List<Size>.filled(shelf_count + 1, 0)
   for home in found { ends[Int(home.shelf) + 1] += 1 }
@@ -113,6 +119,8 @@ pub fn shelve(
   promotions: [Promotion],
   shared_size: Size = tile_size,
 ) -> List<Shelf> {
+  claim every shelf in result { shelf.is_dated_by(promotions) }
+
   shelf_of = shelves_for(stock, shared_size)
   var deliveries = List.filled(Int(shelf_of.max() else 0) + 1, Delivery { rows: [], positions: [] })
   for position, row in order {
@@ -126,6 +134,6 @@ pub fn shelve(
     () => parallel.map(deliveries, own => Shelf(Lineup(stock.select(own.rows)), own.positions)),
   )
   var shelves = bare
-  for k, own in take bundles { shelves[k].bundles = own }
+  for k, own in take bundles { shelves[k].set_offers(own) }
   shelves
 }

@@ -31,6 +31,8 @@ pub fn write(
   sizes: Sizes = Sizes {},
   add: fn([u8]) fails io.Error,
 ) -> Verdict {
+  proved require every shelf in shelves { shelf.is_dated_by(promotions) }
+
   context = Context(shelves, promotions, sizes.band)
   var printer = Printer(sizes.block), worst = Verdict.in_order
   var chapters: List<Chapter> = [Chapter { heading: list_uncompared(shelves) }]
@@ -85,6 +87,8 @@ fn chapter_of(
   context: Context,
   sizes: Sizes,
 ) -> (Chapter, Verdict) {
+  proved require every shelf in shelves { shelf.is_dated_by(context.promotions) }
+
   var found = parallel.map(shelves, shelf => Findings(shelf, stretch.first.day_number(), context))
 
   // A conflict on any shelf leaves the whole stretch without repairs.

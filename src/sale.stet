@@ -22,26 +22,30 @@ pub inline fn Promotion.runs_on(self, day: Int) -> Bool { (@first <= day) & (day
 // Offers that were side by side in the file, and the first and last days that any of them runs. A
 // file usually lists a promotion's offers together, so most bundles can be passed over on most
 // days.
-pub data Bundle { offers: List<Offer>, first: Int, last: Int }
+pub type Bundle { pub readonly offers: List<Offer>, first: Int, last: Int }
 
 spec fn Offer.runs_on(self, day: Int, promotions: [Promotion]) -> Bool {
   @promotion < promotions.size
     and promotions[@promotion].first <= day <= promotions[@promotion].last
 }
 
-spec fn Bundle.has_running(self, offer: Offer, day: Int, promotions: [Promotion]) -> Bool {
-  @first <= day <= @last and offer.runs_on(day, promotions)
+// The bundle's days hide none of its offers.
+pub spec fn Bundle.is_dated_by(self, promotions: [Promotion]) -> Bool {
+  every offer in @offers {
+    offer.promotion < promotions.size
+      and @first <= promotions[offer.promotion].first
+      and promotions[offer.promotion].last <= @last
+  }
+}
+
+// No offer is for more than its product's regular price.
+pub fn Bundle.has_only_discounts(self, regular: [Cents]) -> Bool {
+  @offers.all(offer => offer.product < regular.size and offer.price <= regular[offer.product])
 }
 
 pub fn Bundle.new(take offers: List<Offer>, promotions: [Promotion]) -> Bundle {
   claim result.offers == offers
-
-  // The bundle's days hide none of its offers.
-  claim every offer in result.offers {
-    offer.promotion < promotions.size
-      and result.first <= promotions[offer.promotion].first
-      and promotions[offer.promotion].last <= result.last
-  }
+  claim result.is_dated_by(promotions)
 
   var first = Int.max_value(), last = Int.min_value()
   for offer in offers {
@@ -64,36 +68,42 @@ spec fn Tag.is_preferred_to(self, other: Tag) -> Bool {
   (@is_locked or not other.is_locked) and (@is_locked != other.is_locked or @price <= other.price)
 }
 
-// Returns each product's tag for the day. No offer may be for more than the regular price.
+// Returns each product's tag for the day.
 pub fn tags_on(
   day: Int,
   regular: [Cents],
   bundles: [Bundle],
   promotions: [Promotion],
 ) -> List<Tag> {
+  proved require every bundle in bundles {
+    bundle.is_dated_by(promotions) and bundle.has_only_discounts(regular)
+  }
+
   claim result.size == regular.size
 
   // A tag is either the regular one, or that of an offer that's running.
   claim every p in 0..regular.size {
     result[p] == Tag { price: regular[p], source: 0, is_locked: false } or any bundle in bundles {
       any offer in bundle.offers {
-        bundle.has_running(offer, day, promotions)
-          and offer.product == p
-          and result[p] == offer.tag(promotions)
+        offer.runs_on(day, promotions) and offer.product == p and result[p] == offer.tag(promotions)
       }
     }
   }
 
-  // An unlocked offer never displaces a locked one. Among its own kind, the lowest price wins.
+  // A product that has an offer running doesn't keep its regular tag. An unlocked offer never
+  // displaces a locked one, and among its own kind, the lowest price wins.
   claim every bundle in bundles {
     every offer in bundle.offers {
-      if bundle.has_running(offer, day, promotions) {
+      if offer.runs_on(day, promotions) {
         offer.product < result.size
           and result[offer.product].is_preferred_to(offer.tag(promotions))
-          and (if offer.price <= regular[offer.product] { result[offer.product].source != 0 })
+          and result[offer.product].source != 0
       }
     }
   }
+
+  // No customer pays more during the sale than before it.
+  claim every p in 0..regular.size { result[p].price <= regular[p] }
 
   // This goes backward so that the first of two equal offers wins.
   var tags = regular.map(price => Tag { price, source: 0, is_locked: false })

@@ -2,17 +2,30 @@
 import ./conflicts
 import ./lineup { Lineup }
 import ./money { Cents }
-import ./sale { Bundle }
+import ./sale { Bundle, Promotion }
 
-pub data Shelf {
-  lineup: Lineup,
-  positions: List<u32>,        // where each product is in the order of all the products
-  least_prices: List<Cents>,   // the highest floor at or below each product
-  bundles: List<Bundle> = [],  // Each offer names its product by its position in the lineup.
+pub type Shelf {
+  pub readonly lineup: Lineup,
+  pub readonly positions: List<u32>,       // where each product is in the order of all the products
+  pub readonly least_prices: List<Cents>,  // the highest floor at or below each product
+  // Each offer names its product by its position in the lineup.
+  pub readonly bundles: List<Bundle> = [],
+}
+  claim every bundle in @bundles { bundle.has_only_discounts(@lineup.stock.regular) }
+
+pub spec fn Shelf.is_dated_by(self, promotions: [Promotion]) -> Bool {
+  every bundle in @bundles { bundle.is_dated_by(promotions) }
 }
 
 pub fn Shelf.new(take lineup: Lineup, take positions: List<u32>) -> Shelf {
   floors = lineup.stock.floors
   least_prices = conflicts.supports(lineup, floors).map(support => floors[support])
   Shelf { lineup, positions, least_prices }
+}
+
+// The reader refuses an offer that's above the regular price, so one here has been misfiled.
+pub fn Shelf.set_offers(edit self, take bundles: List<Bundle>) {
+  require bundles.all(bundle => bundle.has_only_discounts(@lineup.stock.regular))
+
+  @bundles = bundles
 }
