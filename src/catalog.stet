@@ -3,8 +3,9 @@ import parallel
 import ./decimals
 import ./money { Cents }
 import ./names { Dictionary, Names }
+import ./ordering { is_rising, rising }
 import ./sheet { Mistake, Part, Refusal, Row, Sheet, usual_part_size }
-import ./stock { Ranks, Respect, Stock, reversed }
+import ./stock { Ranks, Respect, Stock, rank_among, reversed }
 
 const fixed_columns: List<Text> = ["product", "price", "floor"]
 
@@ -54,6 +55,16 @@ fn measure_in(row: Row, column: Size) -> Int? {
 
 // `labels` numbers the different texts that have been seen in the columns that must match.
 fn score_in(row: Row, specification: Specification, edit labels: Dictionary) -> Int? {
+  claim if succeeds {
+    // A blank is missing, and nothing else is.
+    (result is none) == row.cell(specification.column).is_empty()
+      and match specification.direction {
+        :more_is_better => result == measure_in(row, specification.column)
+        :less_is_better => result == reversed(measure_in(row, specification.column))
+        :must_match => true
+      }
+  }
+
   match specification.direction {
     :more_is_better => measure_in(row, specification.column)
     :less_is_better => reversed(measure_in(row, specification.column))
@@ -67,6 +78,9 @@ fn score_in(row: Row, specification: Specification, edit labels: Dictionary) -> 
 // One specification in one part of the file. Each different text is read only once, and a cell's
 // code is the position of its score.
 type Cells { scores: List<Int?>, codes: Ranks }
+
+// Returns each row's score.
+spec fn Cells.column(self) -> [Int?] { @codes.all().map(code => @scores.get(code) else none) }
 
 type OpenCells { texts: Dictionary = Dictionary(), scores: List<Int?> = [], codes: List<u32> = [] }
 
@@ -154,21 +168,50 @@ fn renumber_labels(edit batches: [Batch], specifications: [Specification]) {
 }
 
 fn respect_of(batches: [Batch], k: Size, must_match: Bool) -> Respect {
-  var levels = batches.flat_map(batch => batch.cells[k].scores.filter_map(score => score))
-  levels.sort_by_int(level => level)
-  levels.dedup()
+  claim result.must_match == must_match
+
+  // Each row's rank stands for just the score that was read for it.
+  claim scores_for(result.ranks.all(), result.levels.value) == column_of(batches, k)
+
+  levels = rising(batches.flat_map(batch => batch.cells[k].scores.filter_map(score => score)))
   var ranks = List<u32>()
   ranks.reserve(batches.sum(batch => Int(batch.regular.size)))
-  for batch in batches {
-    rank_of = batch.cells[k].scores.map(score => {
-      u32(score.map(known => levels.partition_point(level => level <= known)) else 0)
-    })
+  for at, batch in batches {
+    invariant scores_for(ranks, levels) == column_of(batches[..at], k)
+    invariant every rank in ranks { rank <= levels.size }
 
-    for code in batch.cells[k].codes.list() { ranks.push(rank_of[code]) }
+    batch.cells[k].add_ranks(levels, edit ranks)
   }
 
-  Respect { levels: Frozen.of(levels), ranks: Ranks(ranks), must_match }
+  Respect(levels, ranks, must_match)
 }
+
+fn Cells.add_ranks(self, levels: [Int], edit ranks: List<u32>) {
+  proved require is_rising(levels), every rank in ranks { rank <= levels.size }
+  proved require every score in @scores {
+    if score is some(known) { levels.has(known) }
+  }
+
+  claim every rank in ranks { rank <= levels.size }
+  claim scores_for(ranks, levels) == scores_for(old ranks, levels) + @column()
+
+  rank_of = @scores.map(score => rank_among(levels, score))
+  for at, code in @codes.list() {
+    invariant scores_for(ranks, levels) == scores_for(old ranks, levels) + @column()[..at]
+
+    ranks.push(rank_of[code])
+  }
+}
+
+spec fn scores_for(ranks: [u32], levels: [Int]) -> [Int?] {
+  ranks.map(rank => levels.get(rank - 1))
+}
+
+spec fn Batch.column(self, k: Int) -> [Int?] {
+  if 0 <= k < @cells.size { @cells[k].column() } else { [] }
+}
+
+spec fn column_of(batches: [Batch], k: Int) -> [Int?] { batches.flat_map(batch => batch.column(k)) }
 
 fn stock_of(take batches: List<Batch>, names: [Names]) -> Stock {
   specifications = copy batches[0].specifications

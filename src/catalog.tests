@@ -81,3 +81,10 @@ test "parts of any size give the products that the plain reader does" (seed: u64
   text = samples.any_files(edit rng, 1 + rng.below(60)).products
   expect products_in(text, 1 + Int(part_size) * 4) == plain_files.read_products(text)
 }
+
+test "a column keeps its scores on both sides of the most levels that fit in a byte" {
+  count = each(255, 256, 257)
+  rows = List.filled_by(count, n => "p{n},1,0,{n * 7 % count},{n},os{n}\n")
+  text = "product,price,floor,ram+,kg-,os=\nblank,1,0,,,\n" + rows.join("")
+  expect products_in(text, each(500, usual_part_size)) == plain_files.read_products(text)
+}

@@ -1,6 +1,24 @@
 // Sorts positions by a number that each one has, such as a price.
 import sorted/numbers
 
+pub spec fn is_rising(values: [Int]) -> Bool {
+  every j in 0..values.size {
+    every i in 0..j { values[i] < values[j] }
+  }
+}
+
+// Returns the different values in order.
+pub fn rising(take values: List<Int>) -> List<Int> {
+  claim is_rising(result)
+  claim every value in values { result.has(value) }
+  claim every value in result { values.has(value) }
+
+  var found = values
+  found.sort_by_int(value => value)
+  found.dedup()
+  found
+}
+
 // Returns the positions from the least key to the greatest. Of two with one key, the earlier is
 // first.
 pub fn ascending(keys: [Int]) -> List<u32> {

@@ -7,7 +7,7 @@ pub data Product { name: Text, regular: Cents, floor: Cents, scores: List<Int?> 
 
 pub fn Product.is_fully_specified(self) -> Bool { @scores.all(score => score is not none) }
 
-fn is_at_least(score: Int?, other: Int?) -> Bool {
+pub fn is_at_least(score: Int?, other: Int?) -> Bool {
   score is some(mine) and other is some(theirs) and mine >= theirs
 }
 

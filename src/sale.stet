@@ -3,6 +3,7 @@
 import time { Date }
 import ./cache
 import ./money { Cents }
+import ./ordering { is_rising, rising }
 
 // What many offers have in common. It runs from `first` to `last`, both included.
 pub data Promotion { name: Text, first: Int, last: Int, is_locked: Bool } where first <= last
@@ -144,10 +145,7 @@ spec fn is_cut(day: Int, promotions: [Promotion]) -> Bool {
 
 // Returns the days on which some offer starts, or has just ended.
 fn cuts_of(promotions: [Promotion]) -> List<Int> {
-  claim every j in 0..result.size {
-    every i in 0..j { result[i] < result[j] }
-  }
-
+  claim is_rising(result)
   claim every cut in result { is_cut(cut, promotions) }
   claim every own in promotions { result.has(own.first) and result.has(own.last + 1) }
 
@@ -160,9 +158,7 @@ fn cuts_of(promotions: [Promotion]) -> List<Int> {
     cuts.push(promotion.last + 1)
   }
 
-  cuts.sort_by_int(cut => cut)
-  cuts.dedup()
-  cuts
+  rising(cuts)
 }
 
 // Cuts up the sale, from the first day of any promotion to the last.

@@ -4,7 +4,7 @@ import ./compare { GradeLimit }
 import ./lineup { Lineup }
 import ./names { Names }
 import ./products { Product }
-import ./stock { Ranks, Respect, Stock }
+import ./stock { Respect, Stock }
 
 pub fn lineup_of(products: [Product], grade_limit: GradeLimit = compare.max_grades) -> Lineup {
   var names = Names()
@@ -14,7 +14,7 @@ pub fn lineup_of(products: [Product], grade_limit: GradeLimit = compare.max_grad
     ranks = products.map(
       product => u32(levels.count(level => product.scores[k] is some(score) and level <= score))
     )
-    Respect { levels: Frozen.of(levels), ranks: Ranks(ranks), must_match: false }
+    Respect(levels, ranks, must_match: false)
   })
 
   stock = Stock {

@@ -2,16 +2,28 @@
 import sorted/numbers
 import ./money { Cents }
 import ./names { Names }
-import ./products { Product }
+import ./ordering { is_rising }
+import ./products { Product, is_at_least }
 
 // A rank for each product. Most specifications have few levels, and then a byte each is enough.
 pub type Ranks = narrow(List<u8>) | wide(List<u32>)
 
+pub spec fn Ranks.all(self) -> [u32] {
+  match self {
+    :narrow(ranks) => ranks.map(rank => u32(rank))
+    :wide(ranks) => ranks
+  }
+}
+
 pub fn Ranks.new(take ranks: List<u32>) -> Ranks {
+  claim result.all() == ranks
+
   if (ranks.max() else 0) > 255 { :wide(ranks) } else { :narrow(ranks.map(rank => u8(rank))) }
 }
 
 pub inline fn Ranks.of(self, p: Size) -> u32 {
+  claim p < @all().size and result == @all()[p]
+
   match self {
     :narrow(ranks) => ranks[p]
     :wide(ranks) => ranks[p]
@@ -19,15 +31,54 @@ pub inline fn Ranks.of(self, p: Size) -> u32 {
 }
 
 pub fn Ranks.list(self) -> List<u32> {
+  claim result == @all()
+
   match self {
     :narrow(ranks) => ranks.map(rank => u32(rank))
     :wide(ranks) => ranks
   }
 }
 
-// One specification of all the products. `levels` has its different scores in ascending order. A
-// product's rank is 0 if its score is missing, and otherwise counts its level from 1.
-pub data Respect { levels: Frozen<List<Int>>, ranks: Ranks, must_match: Bool }
+// One specification of all the products. `levels` has its different scores. A product's rank is 0
+// if its score is missing, and otherwise counts its level from 1.
+pub type Respect {
+  pub readonly levels: Frozen<List<Int>>,
+  pub readonly ranks: Ranks,
+  pub readonly must_match: Bool,
+}
+  claim is_rising(@levels.value)
+  claim every rank in @ranks.all() { rank <= @levels.value.size }
+
+pub fn Respect.new(take levels: List<Int>, take ranks: List<u32>, must_match: Bool) -> Respect {
+  proved require is_rising(levels), every rank in ranks { rank <= levels.size }
+
+  Respect { levels: Frozen.of(levels), ranks: Ranks(ranks), must_match }
+}
+
+pub spec fn Respect.rank(self, p: Int) -> u32 { @ranks.all().get(p) else 0 }
+
+// Returns the score that a product's rank stands for.
+pub spec fn Respect.score(self, p: Int) -> Int? { @levels.value.get(@rank(p) - 1) }
+
+// Only a missing score has rank 0, and comparing two ranks is comparing their scores.
+pub proof fn ranks_follow_scores(respect: Respect, a: Int, b: Int) {
+  claim (respect.rank(a) == 0) == (respect.score(a) is none)
+  claim (respect.rank(a) == respect.rank(b)) == (respect.score(a) == respect.score(b))
+  claim (respect.rank(a) >= respect.rank(b) >= 1) == is_at_least(respect.score(a), respect.score(b))
+}
+
+pub fn rank_among(levels: [Int], score: Int?) -> u32 {
+  proved require is_rising(levels), if score is some(known) { levels.has(known) }
+  claim (result == 0) == (score is none)
+  claim result <= levels.size and levels.get(result - 1) == score
+
+  known = score else return 0
+  u32(levels.partition_point(level => level <= known))
+}
+
+fn Respect.select(self, chosen: [u32]) -> Respect {
+  Respect { ..self, ranks: Ranks(chosen.map(p => @ranks.of(p))) }
+}
 
 pub data Stock { names: Names, regular: List<Cents>, floors: List<Cents>, respects: List<Respect> }
 
@@ -35,6 +86,11 @@ pub fn Stock.size(self) -> Size { @regular.size }
 
 // Flipping a number's bits reverses its order as negating it would, but can't overflow.
 pub fn reversed(score: Int?) -> Int? { score.map(n => ~n) }
+
+pub proof fn reversing_turns_the_order_around(a: Int?, b: Int?) {
+  claim (reversed(a) is none) == (a is none)
+  claim is_at_least(reversed(a), reversed(b)) == is_at_least(b, a)
+}
 
 // Returns a product in the form that the plain comparison takes.
 pub fn Stock.product(self, p: Size) -> Product {
@@ -59,10 +115,7 @@ pub fn Stock.select(self, chosen: [u32]) -> Stock {
     names,
     regular: chosen.map(p => @regular[p]),
     floors: chosen.map(p => @floors[p]),
-    respects: @respects.map(respect => Respect {
-      ..respect,
-      ranks: Ranks(chosen.map(p => respect.ranks.of(p))),
-    }),
+    respects: @respects.map(respect => respect.select(chosen)),
   }
 }
 
