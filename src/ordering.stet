@@ -19,28 +19,107 @@ pub fn rising(take values: List<Int>) -> List<Int> {
   found
 }
 
-// Returns the positions from the least key to the greatest. Of two with one key, the earlier is
-// first.
+// Of two positions with one key, the earlier comes first.
+pub spec fn comes_before(keys: [Int], a: Int, b: Int) -> Bool {
+  0 <= a < keys.size
+    and 0 <= b < keys.size
+    and (keys[a] < keys[b] or (keys[a] == keys[b] and a < b))
+}
+
+pub spec fn is_in_order(keys: [Int], positions: [u32]) -> Bool {
+  (every position in positions { position < keys.size }) and every j in 0..positions.size {
+    every i in 0..j { comes_before(keys, positions[i], positions[j]) }
+  }
+}
+
+// `order` has each position of `keys` once, from the least key to the greatest.
+pub spec fn is_ascending(keys: [Int], order: [u32]) -> Bool {
+  order.size == keys.size and is_in_order(keys, order) and every p in 0..keys.size {
+    any position in order { position == p }
+  }
+}
+
 pub fn ascending(keys: [Int]) -> List<u32> {
+  claim is_ascending(keys, result)
+
   (low, high) = span_of(keys)
   position_bits = keys.size.bit_width()
   if position_bits > 31 or i128(high) - i128(low) >= i128(1 << (32 - position_bits)) {
-    var order = List.filled_by(keys.size, position => u32(position))
-    order.sort_by_int(position => keys[position])
-    return order
+    return ascending_by_key(keys)
   }
 
-  // A key and its position fit in one word, and those sort much faster.
-  var words = List.filled_by(keys.size, at => u32((keys[at] - low) << position_bits | at))
+  ascending_by_word(keys, low, position_bits)
+}
+
+fn ascending_by_key(keys: [Int]) -> List<u32> {
+  claim is_ascending(keys, result)
+
+  var order = List.filled_by(keys.size, position => u32(position))
+  order.sort_by_int(position => keys[position])
+  order
+}
+
+// A key and its position fit in one word, and those sort much faster.
+fn ascending_by_word(keys: [Int], low: Int, position_bits: Int) -> List<u32> {
+  require 0 <= position_bits <= 31, keys.size <= 1 << position_bits
+  proved require every key in keys { low <= key }
+  claim is_ascending(keys, result)
+
+  var words = List.filled_by(keys.size, at => packed(keys[at] - low, at, position_bits))
+  spec unsorted = words
+  prove every i, word in unsorted { position_in(word, position_bits) == i }
+  prove unsorted.all_distinct(word => word)
   numbers.sort_u32s(edit words)
-  for edit word in words { word &= (u32(1) << position_bits) - 1 }
+  spec sorted = words
+  proof permutation_has_same_items(sorted, unsorted)
+  proof permutation_distinct(sorted, unsorted, word => word)
+  prove every j in 0..sorted.size {
+    every i in 0..j { sorted[i] < sorted[j] }
+  }
+
+  prove every word in sorted {
+    position_in(word, position_bits) < keys.size
+      and word >> position_bits == keys[position_in(word, position_bits)] - low
+  }
+
+  for edit word in words { word = position_in(word, position_bits) }
+  prove words.size == sorted.size
+    and every i, word in sorted { words[i] == position_in(word, position_bits) }
+  prove every j in 0..words.size {
+    every i in 0..j { comes_before(keys, words[i], words[j]) }
+  } by {
+    words_sort_by_key(sorted[i], sorted[j], position_bits)
+  }
+
   words
+}
+
+inline fn packed(key: Int, position: Size, position_bits: Int) -> u32 {
+  proved require 0 <= position_bits <= 31, key >= 0, position < 1 << position_bits
+  claim result >> position_bits == key and position_in(result, position_bits) == position
+
+  u32(key << position_bits | position)
+}
+
+inline fn position_in(word: u32, position_bits: Int) -> u32 {
+  word & ((u32(1) << position_bits) - 1)
+}
+
+proof fn words_sort_by_key(a: u32, b: u32, bits: Int) {
+  require 0 <= bits <= 31, a < b
+  claim a >> bits < b >> bits
+    or (a >> bits == b >> bits and position_in(a, bits) < position_in(b, bits))
 }
 
 // Filters without a branch, for a test that the processor can't guess.
 pub inline fn kept_where(positions: [u32], keep: fn(u32) -> Bool) -> List<u32> {
+  claim result == positions.filter(position => keep(position))
+
   var kept = copy positions, count: Size = 0
-  for position in positions {
+  for at, position in positions {
+    invariant kept.size == positions.size and count <= at
+    invariant kept[..count] == positions[..at].filter(one => keep(one))
+
     kept[count] = position
     count += Int(keep(position))
   }
@@ -50,6 +129,8 @@ pub inline fn kept_where(positions: [u32], keep: fn(u32) -> Bool) -> List<u32> {
 }
 
 simd fn span_of(keys: [Int]) -> (Int, Int) {
+  claim every key in keys { result.0 <= key <= result.1 }
+
   var low = keys.first() else 0, high = low
   for key in keys { (low, high) = (min(low, key), max(high, key)) }
   (low, high)
