@@ -24,13 +24,45 @@ pub inline fn each_in<E>(words: [Word], visit: fn(Size) fails E) {
   }
 }
 
-// Each of these takes the tile that the product is in.
+// This and the next three take the tile that the product is in.
+pub spec fn holds(tile: Tile, product: Int) -> Bool {
+  product >= 0 and has_bit32(tile[product / 32 % 16], product % 32)
+}
+
 pub inline fn has(tile: Tile, product: Size) -> Bool {
+  claim result == holds(tile, product)
+
   tile[product / 32 % 16] & bit_of(product) != 0
 }
 
-pub inline fn include(edit tile: Tile, product: Size) { tile[product / 32 % 16] |= bit_of(product) }
+pub inline fn include(edit tile: Tile, product: Size) {
+  claim every p: Int {
+    if p >= 0 and p / tile_size == product / tile_size {
+      holds(tile, p) == (holds(old tile, p) or p == product)
+    }
+  }
+
+  tile[product / 32 % 16] |= bit_of(product)
+}
 
 pub inline fn exclude(edit tile: Tile, product: Size) {
   tile[product / 32 % 16] &= ~bit_of(product)
+}
+
+pub inline fn empty_tile() -> Tile {
+  claim every p: Int { not holds(result, p) }
+
+  [0; 16]
+}
+
+pub inline fn include_all(edit tile: Tile, other: Tile) {
+  claim every p: Int { holds(tile, p) == (holds(old tile, p) or holds(other, p)) }
+
+  for lane in 0..16 { tile[lane] |= other[lane] }
+}
+
+pub inline fn keep_only(edit tile: Tile, other: Tile) {
+  claim every p: Int { holds(tile, p) == (holds(old tile, p) and holds(other, p)) }
+
+  for lane in 0..16 { tile[lane] &= other[lane] }
 }

@@ -1,29 +1,19 @@
 // The vector comparison of one product with all the others.
 //
-// For each grade of each respect, there's a row with a bit for each product that reaches it. The
-// products that are at least as good as one are the bits that all of its own rows have in common,
-// so one AVX2 instruction compares it with 256 others. That's so quick that no answer is stored.
+// Sieves of bits say which products are at least as good as one, so that one AVX2 instruction
+// compares it with 256 others. That's so quick that no answer is stored.
 import masks
-import ./bits { Tile, Word, bit_of, each_in, include, tile_size }
+import ./bits { Tile, Word, bit_of, each_in, tile_size }
 import ./cache
 import ./ordering { ascending }
 import ./pairs { Hit }
+import ./sieves { Sieve, sift }
 
 // A respect with more ranks than this is graded coarsely, which bounds the memory for its rows.
 // Tests pass a smaller number.
 pub type GradeLimit = Int where 1 <= it <= 256
 
 pub const max_grades: GradeLimit = 256
-
-const sieve_width = 8
-
-// The rows for up to eight respects, and which of them are each product's own. They're stored by
-// page, where a page has one tile of every row, and so compares any product with those 512.
-type Sieve { pages: List<List<Tile>>, rows: List<[u16; sieve_width]> }
-
-// Each sieve begins with these. The second stands in for any respects that are left over.
-const row_of_nothing: u16 = 0
-const row_of_specified: u16 = 1
 
 pub type Comparer {
   pub readonly page_count: Size,
@@ -44,38 +34,37 @@ pub fn Comparer.new(respects: [List<u32>], count: Size, grade_limit: GradeLimit)
     for p, rank in ranks { is_specified[p] = is_specified[p] & (rank != 0) }
   }
 
-  var comparer = Comparer {
-    page_count: count.ceil_div(tile_size),
-    first_rivals: first_rivals(respects, count),
-    is_specified,
-    sieves: [],
-    coarse: [],
-  }
-
-  comparer.add_sieve()
-
-  var slot: Size = 0
+  var full = List<Sieve>(), sieve = Sieve(is_specified), slot: Size = 0
+  var coarse = List<List<u32>>()
   for ranks in respects {
-    (low, high) = span_of(ranks, comparer.is_specified)
+    invariant slot <= sieves.width and sieve.is_for(is_specified, slot)
+
+    (low, high) = span_of(ranks, is_specified)
     if low >= high { continue }  // A respect in which all are equal rules nothing out.
-    if slot == sieve_width {
-      comparer.add_sieve()
+    if slot == sieves.width {
+      full.push(replace(edit sieve, Sieve(is_specified)))
       slot = 0
     }
 
     if high - low < grade_limit {
-      grades =
-        List.filled_by(count, p => if comparer.is_specified[p] { u8(ranks[p] - low) } else { 0 })
-      comparer.add_respect(slot, high - low + 1, grades)
+      grades = List.filled_by(count, p => if is_specified[p] { u8(ranks[p] - low) } else { 0 })
+      sieve.add_respect(slot, high - low + 1, grades, is_specified)
     } else {
-      comparer.add_respect(slot, grade_limit, coarse_grades(ranks, grade_limit))
-      comparer.coarse.push(ranks)
+      sieve.add_respect(slot, grade_limit, coarse_grades(ranks, grade_limit), is_specified)
+      coarse.push(ranks)
     }
 
     slot += 1
   }
 
-  comparer
+  full.push(sieve)
+  Comparer {
+    page_count: count.ceil_div(tile_size),
+    first_rivals: first_rivals(respects, count),
+    is_specified,
+    sieves: full,
+    coarse,
+  }
 }
 
 fn first_rivals(respects: [List<u32>], count: Size) -> List<u32> {
@@ -97,6 +86,10 @@ fn first_rivals(respects: [List<u32>], count: Size) -> List<u32> {
 
 // Returns the lowest and the highest rank of any fully specified product.
 fn span_of(ranks: [u32], is_specified: [Bool]) -> (Int, Int) {
+  claim every p, rank in ranks {
+    p < is_specified.size and if is_specified[p] { result.0 <= rank <= result.1 }
+  }
+
   var low = u32.max_value(), high = u32(0)
   for p, rank in ranks {
     if is_specified[p] { (low, high) = (min(low, rank), max(high, rank)) }
@@ -108,6 +101,8 @@ fn span_of(ranks: [u32], is_specified: [Bool]) -> (Int, Int) {
 // Gives each grade an equal share of the products. Equal ranks may be split, but then the later
 // product gets the higher grade, so a better product's is still never the lower.
 fn coarse_grades(ranks: [u32], grade_limit: GradeLimit) -> List<u8> {
+  claim result.size == ranks.size and every grade in result { grade < grade_limit }
+
   var grades = List.filled(ranks.size, u8(0))
   for place, p in ascending(ranks.map(rank => Int(rank))) {
     grades[p] = u8(place * grade_limit / ranks.size)
@@ -116,56 +111,16 @@ fn coarse_grades(ranks: [u32], grade_limit: GradeLimit) -> List<u8> {
   grades
 }
 
-fn Comparer.add_sieve(edit self) {
-  var pages = List.filled(@page_count, List.filled(2, [u32(0); 16]))
-  for p, is_specified in @is_specified {
-    if is_specified { include(edit pages[p / tile_size][row_of_specified], p) }
-  }
-
-  rows = @is_specified.map(is_specified => {
-    [if is_specified { row_of_specified } else { row_of_nothing }; sieve_width]
-  })
-
-  @sieves.push(Sieve { pages, rows })
-}
-
-// Only the grades of fully specified products are looked at.
-fn Comparer.add_respect(edit self, slot: Size, grade_count: Size, grades: [u8]) {
-  edit sieve = @sieves[@sieves.size - 1]
-  for at, edit page in sieve.pages {
-    first_row = page.size
-    page.reserve_exact(grade_count)
-    page.grow_by(grade_count, [0; 16])
-    for p in at * tile_size..min((at + 1) * tile_size, grades.size) {
-      if not @is_specified[p] { continue }
-      sieve.rows[p][slot] = u16(first_row + grades[p])
-      include(edit page[first_row + grades[p]], p)
-    }
-
-    for row in reverse first_row..page.size - 1 {
-      above = page[row + 1]
-      for lane in 0..16 { page[row][lane] |= above[lane] }
-    }
-  }
-}
-
 pub inline fn Comparer.is_better(self, better: Size, worse: Size) -> Bool {
   var passes = (better >= @first_rivals[worse]) & @is_specified[worse]
   for sieve in @sieves {
     (theirs, own) = (sieve.rows[better], sieve.rows[worse])
     var shortfall = u16(0)
-    for k in 0..sieve_width { shortfall |= own[k].saturating_sub(theirs[k]) }
+    for k in 0..sieves.width { shortfall |= own[k].saturating_sub(theirs[k]) }
     passes = passes & (shortfall == 0)
   }
 
   passes and @coarse.all(ranks => ranks[better] >= ranks[worse])
-}
-
-inline fn sift(page: [Tile], rows: [u16; sieve_width], edit kept: Tile) {
-  for k in 0..sieve_width {
-    tile = page[rows[k]]
-    for lane in 0..16 { kept[lane] &= tile[lane] }
-  }
 }
 
 // Visits the words of a tile that has passed every sieve, from the last to the first. It takes out
