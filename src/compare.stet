@@ -7,6 +7,7 @@ import ./bits { Tile, Word, bit_of, each_in, tile_size }
 import ./cache
 import ./ordering { ascending }
 import ./pairs { Hit }
+import ./rivals { first_rivals }
 import ./sieves { Sieve, sift }
 
 // A respect with more ranks than this is graded coarsely, which bounds the memory for its rows.
@@ -65,23 +66,6 @@ pub fn Comparer.new(respects: [List<u32>], count: Size, grade_limit: GradeLimit)
     sieves: full,
     coarse,
   }
-}
-
-fn first_rivals(respects: [List<u32>], count: Size) -> List<u32> {
-  var differs_from_last = List.filled(count, false)
-  for ranks in respects {
-    for p in 1..count {
-      differs_from_last[p] = differs_from_last[p] | (ranks[p] != ranks[p - 1])
-    }
-  }
-
-  var found = List.filled(count, u32(count)), past_twins = u32(count)
-  for p in reverse 0..count {
-    found[p] = past_twins
-    if differs_from_last[p] { past_twins = u32(p) }
-  }
-
-  found
 }
 
 // Returns the lowest and the highest rank of any fully specified product.
