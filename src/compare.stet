@@ -5,9 +5,9 @@
 import masks
 import ./bits { Tile, Word, bit_of, each_in, tile_size }
 import ./cache
-import ./ordering { ascending }
+import ./ordering { ascending, comes_before }
 import ./pairs { Hit }
-import ./rivals { first_rivals }
+import ./rivals { are_twins, first_rivals, is_no_lower, rank_in }
 import ./sieves { Sieve, sift }
 
 // A respect with more ranks than this is graded coarsely, which bounds the memory for its rows.
@@ -24,21 +24,114 @@ pub type Comparer {
   sieves: List<Sieve>,
   coarse: List<List<u32>>,  // the ranks in the respects whose rows let a few too many through
 }
+  claim @page_count == @size().ceil_div(tile_size) and @first_rivals.size == @size()
+  claim every p, rival in @first_rivals { p < rival }
+  claim @sieves.size > 0 and every sieve in @sieves { sieve.is_for(@is_specified, sieves.width) }
+
+pub spec fn Comparer.size(self) -> Int { @is_specified.size }
+
+// What the vector code works out for two products.
+pub spec fn Comparer.puts_above(self, a: Int, b: Int) -> Bool {
+  @is_rival(a, b) and all_admit(@sieves, a, b)
+}
+
+// The part of that which a sieve can't see: twins, and products that are only level at a coarse
+// grade.
+spec fn Comparer.is_rival(self, a: Int, b: Int) -> Bool {
+  0 <= b < @first_rivals.size and a >= @first_rivals[b] and is_no_lower(@coarse, a, b)
+}
+
+spec fn all_admit(all: [Sieve], a: Int, b: Int) -> Bool {
+  every sieve in all { sieve.admits(a, b) }
+}
+
+pub spec fn has_every_rank(respects: [List<u32>], p: Int) -> Bool {
+  every ranks in respects { rank_in(ranks, p) != 0 }
+}
+
+pub spec fn outranks(respects: [List<u32>], a: Int, b: Int) -> Bool {
+  has_every_rank(respects, b) and is_no_lower(respects, a, b) and not are_twins(respects, a, b)
+}
 
 // `respects[k][p]` is product p's rank in respect k, or 0 if that's missing. The products have to
 // be sorted by their first rank, then by their second, and so on.
 pub fn Comparer.new(respects: [List<u32>], count: Size, grade_limit: GradeLimit) -> Comparer {
   require respects.all(ranks => ranks.size == count)
+  claim result.size() == count
+  claim every a in 0..count {
+    every b in 0..count { result.puts_above(a, b) == outranks(respects, a, b) }
+  }
+
+  is_specified = specified_in(respects, count)
+  (all, coarse) = sieves_for(respects, is_specified, grade_limit)
+  Comparer {
+    page_count: count.ceil_div(tile_size),
+    first_rivals: first_rivals(respects, count),
+    is_specified,
+    sieves: all,
+    coarse,
+  }
+}
+
+fn specified_in(respects: [List<u32>], count: Size) -> List<Bool> {
+  require respects.all(ranks => ranks.size == count)
+  claim result.size == count and every p in 0..count { result[p] == has_every_rank(respects, p) }
 
   var is_specified = List.filled(count, true)
-  for ranks in respects {
-    for p, rank in ranks { is_specified[p] = is_specified[p] & (rank != 0) }
+  for k, ranks in respects {
+    invariant is_specified.size == count
+    invariant every p in 0..count { is_specified[p] == has_every_rank(respects[..k], p) }
+
+    spec before = is_specified
+    for at, rank in ranks {
+      invariant is_specified.size == count
+      invariant every p in 0..count {
+        is_specified[p] == (before[p] and (p >= at or ranks[p] != 0))
+      }
+
+      is_specified[at] = is_specified[at] & (rank != 0)
+    }
   }
+
+  is_specified
+}
+
+// Of two products, the later gets through the sieves and the coarse ranks just when it's no lower.
+spec fn sifts_by(
+  respects: [List<u32>],
+  is_specified: [Bool],
+  all: [Sieve],
+  coarse: [List<u32>],
+) -> Bool {
+  every a in 0..is_specified.size {
+    every b in 0..a {
+      (all_admit(all, a, b) and is_no_lower(coarse, a, b))
+        == (is_specified[a] and is_specified[b] and is_no_lower(respects, a, b))
+    }
+  }
+}
+
+// Also returns the ranks of the respects that had to be graded coarsely.
+fn sieves_for(
+  respects: [List<u32>],
+  is_specified: [Bool],
+  grade_limit: GradeLimit,
+) -> (List<Sieve>, List<List<u32>>) {
+  require respects.all(ranks => ranks.size == is_specified.size)
+  claim result.0.size > 0 and every sieve in result.0 { sieve.is_for(is_specified, sieves.width) }
+  claim sifts_by(respects, is_specified, result.0, result.1)
 
   var full = List<Sieve>(), sieve = Sieve(is_specified), slot: Size = 0
   var coarse = List<List<u32>>()
-  for ranks in respects {
+  for k, ranks in respects {
     invariant slot <= sieves.width and sieve.is_for(is_specified, slot)
+    invariant every one in full { one.is_for(is_specified, sieves.width) }
+    invariant every a in 0..is_specified.size {
+      every b in 0..a {
+        (all_admit(full, a, b) and sieve.admits(a, b) and is_no_lower(coarse, a, b))
+          == (is_specified[a] and is_specified[b] and is_no_lower(respects[..k], a, b))
+      }
+    }
 
     (low, high) = span_of(ranks, is_specified)
     if low >= high { continue }  // A respect in which all are equal rules nothing out.
@@ -48,7 +141,7 @@ pub fn Comparer.new(respects: [List<u32>], count: Size, grade_limit: GradeLimit)
     }
 
     if high - low < grade_limit {
-      grades = List.filled_by(count, p => if is_specified[p] { u8(ranks[p] - low) } else { 0 })
+      grades = List.filled_by(ranks.size, p => if is_specified[p] { u8(ranks[p] - low) } else { 0 })
       sieve.add_respect(slot, high - low + 1, grades, is_specified)
     } else {
       sieve.add_respect(slot, grade_limit, coarse_grades(ranks, grade_limit), is_specified)
@@ -59,13 +152,7 @@ pub fn Comparer.new(respects: [List<u32>], count: Size, grade_limit: GradeLimit)
   }
 
   full.push(sieve)
-  Comparer {
-    page_count: count.ceil_div(tile_size),
-    first_rivals: first_rivals(respects, count),
-    is_specified,
-    sieves: full,
-    coarse,
-  }
+  (full, coarse)
 }
 
 // Returns the lowest and the highest rank of any fully specified product.
@@ -86,22 +173,40 @@ fn span_of(ranks: [u32], is_specified: [Bool]) -> (Int, Int) {
 // product gets the higher grade, so a better product's is still never the lower.
 fn coarse_grades(ranks: [u32], grade_limit: GradeLimit) -> List<u8> {
   claim result.size == ranks.size and every grade in result { grade < grade_limit }
+  claim every a in 0..ranks.size {
+    every b in 0..a {
+      if ranks[a] >= ranks[b] { result[a] >= result[b] }
+    }
+  }
 
+  keys = ranks.map(rank => Int(rank))
+  order = ascending(keys)
   var grades = List.filled(ranks.size, u8(0))
-  for place, p in ascending(ranks.map(rank => Int(rank))) {
+  for place, p in order {
+    invariant grades.size == ranks.size
+    invariant every i in 0..place { grades[order[i]] == i * grade_limit / ranks.size }
+
     grades[p] = u8(place * grade_limit / ranks.size)
+  }
+
+  prove every j in 0..order.size {
+    every i in 0..j { grades[order[i]] <= grades[order[j]] }
   }
 
   grades
 }
 
 pub inline fn Comparer.is_better(self, better: Size, worse: Size) -> Bool {
+  claim result == @puts_above(better, worse)
+
   var passes = (better >= @first_rivals[worse]) & @is_specified[worse]
-  for sieve in @sieves {
-    (theirs, own) = (sieve.rows[better], sieve.rows[worse])
-    var shortfall = u16(0)
-    for k in 0..sieves.width { shortfall |= own[k].saturating_sub(theirs[k]) }
-    passes = passes & (shortfall == 0)
+  for at, sieve in @sieves {
+    invariant passes
+      == (better >= @first_rivals[worse]
+        and @is_specified[worse]
+        and all_admit(@sieves[..at], better, worse))
+
+    passes = passes & sieves.is_no_lower(sieve.rows[better], sieve.rows[worse])
   }
 
   passes and @coarse.all(ranks => ranks[better] >= ranks[worse])

@@ -1,34 +1,97 @@
 // A range of products in order, which can say which of them are better than which.
-import ./compare { Comparer, GradeLimit }
+import ./compare { Comparer, GradeLimit, has_every_rank }
 import ./ordering { ascending }
 import ./pairs { Pairs }
 import ./products { Product }
-import ./stock { Stock }
+import ./rivals { are_twins, is_no_lower, rank_in }
+import ./stock { Respect, Stock, differs_in, is_no_worse_in, ranks_follow_scores }
 
 // Other modules name a product by its position in `stock`, where a better product always comes
 // after a worse one.
 pub type Lineup { pub readonly stock: Stock, pub readonly comparer: Comparer }
+  claim @comparer.size() == @stock.size()
+  // The vector code works out just what the plain comparison does.
+  claim every a in 0..@stock.size() {
+    every b in 0..@stock.size() { @comparer.puts_above(a, b) == @stock.is_better(a, b) }
+  }
 
 // The products have to be as `Stock.in_order` puts them.
 pub fn Lineup.new(take stock: Stock, grade_limit: GradeLimit = compare.max_grades) -> Lineup {
+  claim identical(result.stock, stock)
+
   var respects = List<List<u32>>()
-  for respect in stock.respects {
-    respects.push(respect.ranks.list())
-    if not respect.must_match { continue }
-    past_last = u32(respect.levels.value.size + 1)
-    respects.push(respect.ranks.list().map(rank => if rank == 0 { 0 } else { past_last - rank }))
+  for k, respect in stock.respects {
+    invariant every a: Int {
+      every b: Int { compare_alike(respects, stock.respects[..k], a, b) }
+    }
+
+    spec before = respects
+    added = ranks_for(respect)
+    spec more = added
+    respects.append(added)
+    prove every a: Int {
+      every b: Int { compare_alike(respects, stock.respects[..k + 1], a, b) }
+    } by {
+      prove stock.respects[..k + 1] == stock.respects[..k] + [respect]
+      joined_compare_alike(before, more, stock.respects[..k], [respect], a, b)
+    }
   }
 
   comparer = Comparer(respects, stock.size(), grade_limit)
   Lineup { stock, comparer }
 }
 
+spec fn compare_alike(ranks: [List<u32>], respects: [Respect], a: Int, b: Int) -> Bool {
+  (has_every_rank(ranks, b) and is_no_lower(ranks, a, b)) == is_no_worse_in(respects, a, b)
+    and are_twins(ranks, a, b) == not differs_in(respects, a, b)
+}
+
+proof fn joined_compare_alike(
+  ranks: [List<u32>],
+  more_ranks: [List<u32>],
+  respects: [Respect],
+  more_respects: [Respect],
+  a: Int,
+  b: Int,
+) {
+  require compare_alike(ranks, respects, a, b), compare_alike(more_ranks, more_respects, a, b)
+  claim compare_alike(ranks + more_ranks, respects + more_respects, a, b)
+}
+
+// A column that must match is ranked both ways, so that only an equal label is no lower.
+fn ranks_for(respect: Respect) -> List<List<u32>> {
+  claim every a: Int {
+    every b: Int { compare_alike(result, [respect], a, b) }
+  }
+
+  var found: List<List<u32>> = [respect.ranks.list()]
+  if respect.must_match {
+    past_last = u32(respect.levels.value.size + 1)
+    found.push(respect.ranks.list().map(rank => if rank == 0 { 0 } else { past_last - rank }))
+    prove every p: Int {
+      rank_in(found[1], p) == if respect.rank(p) == 0 { 0 } else { past_last - respect.rank(p) }
+    }
+  }
+
+  prove every p: Int { rank_in(found[0], p) == respect.rank(p) }
+  prove every a: Int {
+    every b: Int { compare_alike(found, [respect], a, b) }
+  } by {
+    ranks_follow_scores(respect, a, b)
+    ranks_follow_scores(respect, b, a)
+  }
+
+  found
+}
+
 pub fn Lineup.size(self) -> Size { @stock.size() }
 
 // Returns the products in the form that the plain comparison takes, which is slow.
-pub fn Lineup.products(self) -> List<Product> { List.filled_by(@size(), p => @stock.product(p)) }
+pub fn Lineup.products(self) -> List<Product> { @stock.products() }
 
 pub inline fn Lineup.is_better(self, better: Size, worse: Size) -> Bool {
+  claim result == @stock.is_better(better, worse)
+
   @comparer.is_better(better, worse)
 }
 

@@ -204,6 +204,15 @@ fn add_rows(
   }
 }
 
+// Compares two products' own rows.
+pub inline fn is_no_lower(rows: [u16; width], other: [u16; width]) -> Bool {
+  claim result == every k in 0..width { rows[k] >= other[k] }
+
+  var shortfall = u16(0)
+  for k in 0..width { shortfall |= other[k].saturating_sub(rows[k]) }
+  shortfall == 0
+}
+
 // Keeps the products of a page that are in all of these rows.
 pub inline fn sift(page: [Tile], rows: [u16; width], edit kept: Tile) {
   claim every k in 0..width { rows[k] < page.size }

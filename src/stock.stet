@@ -92,18 +92,92 @@ pub proof fn reversing_turns_the_order_around(a: Int?, b: Int?) {
   claim is_at_least(reversed(a), reversed(b)) == is_at_least(b, a)
 }
 
+// Products that differ in a column that must match are never level.
+spec fn Respect.is_no_worse(self, a: Int, b: Int) -> Bool {
+  is_at_least(@score(a), @score(b)) and (not @must_match or @score(a) == @score(b))
+}
+
+pub spec fn is_no_worse_in(respects: [Respect], a: Int, b: Int) -> Bool {
+  every respect in respects { respect.is_no_worse(a, b) }
+}
+
+pub spec fn differs_in(respects: [Respect], a: Int, b: Int) -> Bool {
+  any respect in respects { respect.score(a) != respect.score(b) }
+}
+
+// The plain comparison, in terms of the columns.
+pub spec fn Stock.is_better(self, a: Int, b: Int) -> Bool {
+  0 <= a < @size()
+    and 0 <= b < @size()
+    and is_no_worse_in(@respects, a, b)
+    and differs_in(@respects, a, b)
+}
+
+// A missing specification, on either side, never establishes superiority.
+pub proof fn blanks_decide_nothing(stock: Stock, a: Int, b: Int) {
+  claim if stock.is_better(a, b) {
+    every respect in stock.respects {
+      respect.score(a) is not none and respect.score(b) is not none
+    }
+  }
+}
+
+// Only an equal label is at least as high in both directions.
+spec fn scores_in(respects: [Respect], p: Int) -> [Int?] {
+  last = respects.last() else return []
+  before = scores_in(respects[..respects.size - 1], p)
+  if last.must_match {
+    before + [last.score(p), reversed(last.score(p))]
+  } else {
+    before + [last.score(p)]
+  }
+}
+
+proof fn scores_compare_as_columns(respects: [Respect], a: Int, b: Int) {
+  spec mine = scores_in(respects, a)
+  spec theirs = scores_in(respects, b)
+  claim mine.size == theirs.size
+  claim (every k in 0..mine.size { is_at_least(mine[k], theirs[k]) })
+    == is_no_worse_in(respects, a, b)
+  claim (any k in 0..mine.size { mine[k] != theirs[k] }) == differs_in(respects, a, b)
+
+  if respects.last() is some(last) {
+    scores_compare_as_columns(respects[..respects.size - 1], a, b)
+    reversing_turns_the_order_around(last.score(a), last.score(b))
+  }
+}
+
 // Returns a product in the form that the plain comparison takes.
 pub fn Stock.product(self, p: Size) -> Product {
+  claim result.scores == scores_in(@respects, p)
+
   var scores = List<Int?>()
-  for respect in @respects {
+  for k, respect in @respects {
+    invariant scores == scores_in(@respects[..k], p)
+
     score: Int? = respect.levels.value.get(Int(respect.ranks.of(p)) - 1)
     scores.push(score)
-
-    // Only an equal label is at least as high in both directions.
     if respect.must_match { scores.push(reversed(score)) }
   }
 
   Product { name: @names.get(p).utf8_lossy(), regular: @regular[p], floor: @floors[p], scores }
+}
+
+// This is slow.
+pub fn Stock.products(self) -> List<Product> {
+  claim result.size == @size()
+  claim every a in 0..@size() {
+    every b in 0..@size() { result[a].is_better_than(result[b]) == @is_better(a, b) }
+  }
+
+  found = List.filled_by(@size(), p => @product(p))
+  prove every a in 0..@size() {
+    every b in 0..@size() { found[a].is_better_than(found[b]) == @is_better(a, b) }
+  } by {
+    scores_compare_as_columns(@respects, a, b)
+  }
+
+  found
 }
 
 // Returns the stock with just these products, in this order.
