@@ -2,11 +2,12 @@
 //
 // Sieves of bits say which products are at least as good as one, so that one AVX2 instruction
 // compares it with 256 others. That's so quick that no answer is stored.
-import masks
-import ./bits { Tile, Word, bit_of, each_in, tile_size }
+part sweep
+
+import ./bits { Tile, Word, each_in, empty_tile, holds, lanes_of, take_last_lane, tile_size }
 import ./cache
-import ./ordering { ascending, comes_before }
-import ./pairs { Hit }
+import ./ordering { ascending }
+import ./pairs { Hit, times_hit }
 import ./rivals { are_twins, first_rivals, is_no_lower, rank_in }
 import ./sieves { Sieve, sift }
 
@@ -212,39 +213,62 @@ pub inline fn Comparer.is_better(self, better: Size, worse: Size) -> Bool {
   passes and @coarse.all(ranks => ranks[better] >= ranks[worse])
 }
 
-// Visits the words of a tile that has passed every sieve, from the last to the first. It takes out
-// what a sieve can't: twins, and products that are only level at a coarse grade.
-inline fn Comparer.each_word(self, worse: Size, at: Size, kept: Tile, visit: fn(Word)) {
-  first_rival = @first_rivals[worse]
-  var lanes = masks.bitmask_x16(lane => kept[lane] != 0)
-  while lanes != 0 {
-    lane = lanes.bit_width() - 1
-    lanes ^= u16(1) << lane
-    index = at * 16 + lane
-    too_early = (first_rival - index * 32).clamp(0, 32)
-    var word = Word {
-      index: u32(index),
-      bits: kept[lane] & u32.wrap(u64.max_value() <<% too_early),
-    }
-
-    if not @coarse.is_empty() { word = @refined(worse, word) }
-    if word.bits != 0 { visit(word) }
+// Returns one word of a tile that has passed every sieve, with just the rivals of `worse`.
+inline fn Comparer.rivals_in(self, worse: Size, at: Size, kept: Tile, lane: Size) -> Word {
+  require lane < 16
+  claim every a: Int {
+    result.has(a) == (a / 32 == at * 16 + lane and holds(kept, a) and @is_rival(a, worse))
   }
+
+  word = Word { index: u32(at * 16 + lane), bits: kept[lane] }.from(@first_rivals[worse])
+  if @coarse.is_empty() { word } else { @refined(worse, word) }
 }
 
 fn Comparer.refined(self, worse: Size, word: Word) -> Word {
-  var kept = word
-  each_in([word], better => {
-    if @coarse.any(ranks => ranks[better] < ranks[worse]) { kept.bits &= ~bit_of(better) }
-  })
+  claim every a: Int {
+    result.has(a) == (word.has(a) and is_no_lower(@coarse, a, worse))
+  }
+
+  var kept = Word { ..word, bits: 0 }, left = word
+  while left.bits != 0 {
+    invariant kept.index == word.index and left.index == word.index
+    invariant every a: Int {
+      (if left.has(a) { word.has(a) })
+        and kept.has(a) == (word.has(a) and not left.has(a) and is_no_lower(@coarse, a, worse))
+    }
+
+    better = left.take_first()
+    if @coarse.all(ranks => ranks[better] >= ranks[worse]) { kept.include(better) }
+  }
 
   kept
 }
 
+// Keeps the products of a page that the sieves from `first` on admit.
+inline fn Comparer.sift_from(self, first: Size, worse: Size, at: Size, edit kept: Tile) {
+  require first <= @sieves.size
+  claim every a in at * tile_size..(at + 1) * tile_size {
+    holds(kept, a) == (holds(old kept, a) and all_admit(@sieves[first..], a, worse))
+  }
+
+  for k, sieve in @sieves[first..] {
+    invariant every a in at * tile_size..(at + 1) * tile_size {
+      holds(kept, a) == (holds(old kept, a) and all_admit(@sieves[first..][..k], a, worse))
+    }
+
+    sift(sieve.pages[at], sieve.rows[worse], edit kept)
+  }
+}
+
+// Visits the words from the last to the first.
 inline fn Comparer.each_word_in_page(self, worse: Size, at: Size, among: [Tile], visit: fn(Word)) {
   var kept = copy among[at]
-  for sieve in @sieves { sift(sieve.pages[at], sieve.rows[worse], edit kept) }
-  @each_word(worse, at, kept, visit)
+  @sift_from(0, worse, at, edit kept)
+  var lanes = lanes_of(kept)
+  while lanes != 0 {
+    word = @rivals_in(worse, at, kept, take_last_lane(edit lanes))
+    if word.bits != 0 { visit(word) }
+  }
 }
 
 // Visits the products in the row `among` that are better than `worse`. Call this from a `simd fn`.
@@ -263,58 +287,4 @@ pub inline fn Comparer.first_better(self, worse: Size, among: [Tile]) -> u32? {
   }
 
   first
-}
-
-// Finds each pair in which the better product comes before the worse one in `order`. Each product's
-// hits are in descending order.
-pub fn Comparer.better_before(self, order: [u32]) -> List<Hit> {
-  cache.warm(@sieves[0].rows, 16)
-  var hits = List<Hit>(), left = copy order
-  for at in reverse 0..@page_count {
-    // The products before this page's first have none of it before them.
-    start = u32(at * tile_size)
-    first = left.find_where(product => product >= start) else panic("no page is empty")
-    kept_count = @sweep_page(at, edit left[first..], edit hits)
-    left.truncate(first + kept_count)
-  }
-
-  hits
-}
-
-// Compares each of `order` with the products of the page that came before it. There's no guessing
-// which find anything, so the inner loop doesn't branch on that. It also moves the products of
-// earlier pages to the front, and returns their count, since no others can be worse than those.
-simd fn Comparer.sweep_page(self, at: Size, edit order: [u32], edit hits: List<Hit>) -> Size {
-  (page, rows) = (@sieves[0].pages[at][..], @sieves[0].rows[..])
-  start = u32(at * tile_size)
-  cache.warm(page, 64)
-  var passed = [u32(0); 16], kept_count: Size = 0
-  var tiles = [[u32(0); 16]; 64], products = [u32(0); 64]
-  for from in 0..order.size by 64 {
-    var caught: Size = 0
-    for next in from..min(from + 64, order.size) {
-      product = order[next]
-      order[kept_count] = product
-      kept_count += Int(product < start)
-      var kept = passed
-      sift(page, rows[product], edit kept)
-      (tiles[caught], products[caught]) = (kept, product)
-      caught += Int(masks.bitmask_x16(lane => kept[lane] != 0) != 0)
-
-      // For a product of an earlier page this wraps around, and matches no lane.
-      (own_lane, bit) = (product / 32 -% start / 32, bit_of(product))
-      for lane in 0..16 {
-        passed[lane] |= if u32(lane) == own_lane { bit } else { 0 }
-      }
-    }
-
-    for k in 0..caught {
-      worse = products[k]
-      edit kept = tiles[k]
-      for sieve in @sieves[1..] { sift(sieve.pages[at], sieve.rows[worse], edit kept) }
-      @each_word(worse, at, kept, word => hits.push(Hit { worse, word }))
-    }
-  }
-
-  kept_count
 }

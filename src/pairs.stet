@@ -20,6 +20,10 @@ pub const no_list = u32.max_value()
 // Some of the better products that cost less than `worse`.
 pub data Hit { worse: u32, word: Word }
 
+pub spec fn times_hit(hits: [Hit], better: Int, worse: Int) -> Int {
+  hits.count(hit => hit.worse == worse and hit.word.has(better))
+}
+
 // Each product's hits have to be in descending order.
 pub fn Pairs.new(hits: [Hit], by_price: [u32]) -> Pairs {
   count = by_price.size
