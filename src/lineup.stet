@@ -1,7 +1,7 @@
 // A range of products in order, which can say which of them are better than which.
 import ./compare { Comparer, GradeLimit, has_every_rank }
-import ./ordering { ascending }
-import ./pairs { Pairs }
+import ./ordering { ascending, is_ascending }
+import ./pairs { Hit, Pairs, times_hit }
 import ./products { Product }
 import ./rivals { are_twins, is_no_lower, rank_in }
 import ./stock { Respect, Stock, differs_in, is_no_worse_in, ranks_follow_scores }
@@ -95,12 +95,43 @@ pub inline fn Lineup.is_better(self, better: Size, worse: Size) -> Bool {
   @comparer.is_better(better, worse)
 }
 
+pub spec fn Lineup.is_upside_down(self, prices: [Int], a: Int, b: Int) -> Bool {
+  prices.size == @stock.size() and @stock.is_better(a, b) and prices[a] < prices[b]
+}
+
 // Returns the pairs in which the better product costs less.
 pub fn Lineup.upside_down(self, prices: [Int]) -> Pairs {
   require prices.size == @size()
+  claim result.is_filed() and result.lists.size == prices.size
 
-  // A better product that comes earlier costs less, since at the same price it would come later.
+  // Each pair that the plain comparison would find is listed once, and no other is.
+  claim every a: Int {
+    every b: Int {
+      result.times_listed(a, b) == Int(@is_upside_down(prices, a, b))
+    }
+  }
+
+  (by_price, hits) = @sweep(prices)
+  Pairs(hits, by_price)
+}
+
+// Returns the products in order of price, and the pairs that are upside down.
+pub fn Lineup.sweep(self, prices: [Int]) -> (List<u32>, List<Hit>) {
+  require prices.size == @size()
+  claim is_ascending(prices, result.0)
+  claim every a: Int {
+    every b: Int {
+      times_hit(result.1, a, b) == Int(@is_upside_down(prices, a, b))
+    }
+  }
+
   by_price = ascending(prices)
   hits = @comparer.better_before(by_price)
-  Pairs(hits, by_price)
+  prove every a: Int {
+    every b: Int { times_hit(hits, a, b) == Int(@is_upside_down(prices, a, b)) }
+  } by {
+    if @comparer.puts_above(a, b) { compare.cheaper_comes_before(prices, by_price, a, b) }
+  }
+
+  (by_price, hits)
 }

@@ -32,11 +32,19 @@ pub spec fn is_in_order(keys: [Int], positions: [u32]) -> Bool {
   }
 }
 
-// `order` has each position of `keys` once, from the least key to the greatest.
+// `order` has each number below `count` once.
+pub spec fn is_permutation_of(count: Int, order: [u32]) -> Bool {
+  order.size == count
+    and order.all_distinct(position => position)
+    and (every position in order { position < count })
+    and every p in 0..count {
+      any position in order { position == p }
+    }
+}
+
+// `order` has each position of `keys`, from the least key to the greatest.
 pub spec fn is_ascending(keys: [Int], order: [u32]) -> Bool {
-  order.size == keys.size and is_in_order(keys, order) and every p in 0..keys.size {
-    any position in order { position == p }
-  }
+  is_permutation_of(keys.size, order) and is_in_order(keys, order)
 }
 
 pub fn ascending(keys: [Int]) -> List<u32> {

@@ -251,6 +251,23 @@ inline fn Comparer.add_words(self, worse: u32, at: Size, kept: Tile, edit hits: 
   }
 }
 
+// In order of price, a better product comes before a worse one just when it costs less, since at
+// the same price it would come later.
+pub proof fn cheaper_comes_before(prices: [Int], order: [u32], a: Int, b: Int) {
+  require is_ascending(prices, order), 0 <= b < a < prices.size
+  claim times_before(order, a, b) == Int(prices[a] < prices[b])
+
+  sorted_comes_before(prices, order, a, b)
+}
+
+proof fn sorted_comes_before(prices: [Int], order: [u32], a: Int, b: Int) {
+  require is_in_order(prices, order)
+  claim times_before(order, a, b)
+    == Int(is_in(order, a) and is_in(order, b) and comes_before(prices, a, b))
+
+  if order.size > 0 { sorted_comes_before(prices, order[..order.size - 1], a, b) }
+}
+
 proof fn later_pages_can_go(order: [u32], end: u32, a: Int, b: Int) {
   require a < end, b < end
   claim times_before(order.filter(p => p < end), a, b) == times_before(order, a, b)
