@@ -6,7 +6,7 @@ part sweep
 
 import ./bits { Tile, Word, each_in, empty_tile, holds, lanes_of, take_last_lane, tile_size }
 import ./cache
-import ./ordering { ascending, comes_before, is_ascending, is_in_order }
+import ./ordering { ascending, comes_before, is_ascending, is_in, is_in_order }
 import ./pairs { Hit, times_hit }
 import ./rivals { are_twins, first_rivals, is_no_lower, rank_in }
 import ./sieves { Sieve, sift }

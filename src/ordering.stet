@@ -32,14 +32,32 @@ pub spec fn is_in_order(keys: [Int], positions: [u32]) -> Bool {
   }
 }
 
+pub spec fn is_in(order: [u32], p: Int) -> Bool {
+  any position in order { position == p }
+}
+
 // `order` has each number below `count` once.
 pub spec fn is_permutation_of(count: Int, order: [u32]) -> Bool {
   order.size == count
     and order.all_distinct(position => position)
     and (every position in order { position < count })
-    and every p in 0..count {
-      any position in order { position == p }
-    }
+    and every p in 0..count { is_in(order, p) }
+}
+
+pub fn has_each_once(order: [u32]) -> Bool {
+  claim if result { is_permutation_of(order.size, order) }
+
+  var is_seen = List.filled(order.size, false)
+  for at, position in order {
+    invariant is_seen.size == order.size and order[..at].all_distinct(one => one)
+    invariant every one in order[..at] { one < order.size and is_seen[one] }
+
+    if position >= order.size or is_seen[position] { return false }
+    is_seen[position] = true
+  }
+
+  proof pigeonhole_in_range(order, position => position, 0, order.size)
+  true
 }
 
 // `order` has each position of `keys`, from the least key to the greatest.
@@ -147,4 +165,11 @@ simd fn span_of(keys: [Int]) -> (Int, Int) {
 test "the order is that of a stable sort" (keys: List<Int>, divisor: u64) {
   near = keys.map(key => key >> Int(divisor % 64))
   expect ascending(near) == List.filled_by(near.size, at => u32(at)).sorted_by(at => near[at])
+}
+
+test has_each_once {
+  []        => true
+  [2, 0, 1] => true
+  [1, 1, 0] => false
+  [0, 2]    => false
 }

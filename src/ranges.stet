@@ -3,31 +3,71 @@
 import parallel
 import ./bits { tile_size }
 import ./lineup { Lineup }
+import ./ordering { has_each_once, is_in }
 import ./sale { Bundle, Offer, Promotion }
 import ./shelf { Shelf }
-import ./stock { Stock }
+import ./stock { Respect, Stock, ranks_follow_scores }
 
 // Numbers the products from 0, with one number for those that agree in every column that must
 // match. Only they can be better than each other.
 fn families_in(stock: Stock) -> List<u32> {
+  claim keeps_together(stock, result)
+
   var families: List<u32>? = none
   for respect in stock.respects {
+    invariant if families is some(found) { keeps_together(stock, found) }
+
     if not respect.must_match { continue }
-    var numbers = Map<(u32, u32), u32>()
-    families = if families is some(earlier) {
-      List.filled_by(earlier.size, p => {
-        u32(numbers.get_or_insert((earlier[p], respect.ranks.of(p)), u32(numbers.size)))
-      })
-    } else {
-      respect.ranks.list()
+    labels = respect.ranks.list()
+    prove keeps_together(stock, labels) by {
+      prove every a in 0..labels.size {
+        every b in 0..labels.size {
+          if stock.is_better(a, b) { labels[a] == labels[b] }
+        }
+      } by {
+        ranks_follow_scores(respect, a, b)
+      }
     }
+
+    families = if families is some(earlier) { subdivided(earlier, labels) } else { labels }
   }
 
   families else List.filled(stock.size(), 0)
 }
 
+// Two products have one number if either is better than the other.
+spec fn keeps_together(stock: Stock, numbers: [u32]) -> Bool {
+  every a in 0..numbers.size {
+    every b in 0..numbers.size {
+      if stock.is_better(a, b) { numbers[a] == numbers[b] }
+    }
+  }
+}
+
+fn subdivided(families: [u32], labels: [u32]) -> List<u32> {
+  require families.size == labels.size
+  claim result.size == families.size and every a in 0..result.size {
+    every b in 0..result.size {
+      if families[a] == families[b] and labels[a] == labels[b] { result[a] == result[b] }
+    }
+  }
+
+  var numbers = Map<(u32, u32), u32>(), found = List<u32>()
+  found.reserve_exact(families.size)
+  for p, family in families {
+    invariant found.size == p
+      and every q in 0..p { numbers.get((families[q], labels[q])) == found[q] }
+
+    found.push(numbers.get_or_insert((family, labels[p]), u32(numbers.size)))
+  }
+
+  found
+}
+
 // Returns each product's shelf. Small families share one, as long as they fit in `shared_size`.
 fn shelves_for(stock: Stock, shared_size: Size) -> List<u32> {
+  claim keeps_together(stock, result)
+
   families = families_in(stock)
   var sizes = List.filled(Int(families.max() else 0) + 1, 0)
   for family in families { sizes[family] += 1 }
@@ -111,6 +151,45 @@ fn bundle(
   bundles
 }
 
+// Deals out the products in their order.
+fn deliveries_for(order: [u32], shelf_of: [u32]) -> List<Delivery> {
+  claim every shelf, delivery in result { delivery.is_for(shelf, order, shelf_of) }
+  claim every position, row in order {
+    row < shelf_of.size
+      and shelf_of[row] < result.size
+      and is_in(result[shelf_of[row]].positions, position)
+  }
+
+  var deliveries = List.filled(Int(shelf_of.max() else 0) + 1, Delivery { rows: [], positions: [] })
+  for at, next in order {
+    invariant every shelf, delivery in deliveries { delivery.is_for(shelf, order[..at], shelf_of) }
+    invariant every position, row in order[..at] {
+      row < shelf_of.size
+        and shelf_of[row] < deliveries.size
+        and is_in(deliveries[shelf_of[row]].positions, position)
+    }
+
+    edit own = deliveries[shelf_of[next]]
+    own.rows.push(next)
+    own.positions.push(u32(at))
+  }
+
+  deliveries
+}
+
+spec fn Delivery.is_for(self, shelf: Int, order: [u32], shelf_of: [u32]) -> Bool {
+  @rows.size == @positions.size
+    and @positions.all_distinct(position => position)
+    and every p, row in @rows {
+      order.get(@positions[p]) == row and shelf_of.get(row) == shelf
+    }
+}
+
+// Returns the rows of the file that a shelf's products came from.
+spec fn rows_on(shelf: Shelf, order: [u32]) -> [u32] {
+  shelf.positions.map(position => order.get(position) else 0)
+}
+
 // `order` is `stock.in_order()`. Tests pass a small `shared_size`.
 pub fn shelve(
   take stock: Stock,
@@ -119,21 +198,67 @@ pub fn shelve(
   promotions: [Promotion],
   shared_size: Size = tile_size,
 ) -> List<Shelf> {
+  require order.size == stock.size(), has_each_once(order)
   claim every shelf in result { shelf.is_dated_by(promotions) }
 
-  shelf_of = shelves_for(stock, shared_size)
-  var deliveries = List.filled(Int(shelf_of.max() else 0) + 1, Delivery { rows: [], positions: [] })
-  for position, row in order {
-    edit delivery = deliveries[shelf_of[row]]
-    delivery.rows.push(row)
-    delivery.positions.push(u32(position))
+  // A shelf's products have their own regular prices and floors, and compare as they did before.
+  claim every shelf in result {
+    shelf.lineup.stock.is_selection(stock, rows_on(shelf, order))
   }
 
+  // Each product is on just one shelf, once.
+  claim every row in 0..stock.size() {
+    any shelf in result { is_in(rows_on(shelf, order), row) }
+  }
+
+  claim every i, one in result {
+    every j, other in result {
+      every p, row in rows_on(one, order) {
+        every q, same in rows_on(other, order) {
+          if row == same { i == j and p == q }
+        }
+      }
+    }
+  }
+
+  // No pair is split between two shelves.
+  claim every shelf in result {
+    every a in 0..stock.size() {
+      every b in 0..stock.size() {
+        if stock.is_better(a, b) {
+          is_in(rows_on(shelf, order), a) == is_in(rows_on(shelf, order), b)
+        }
+      }
+    }
+  }
+
+  shelf_of = shelves_for(stock, shared_size)
+  deliveries = deliveries_for(order, shelf_of)
   (bundles, bare) = parallel.both_complete(
     () => bundles_for(deliveries, offers.take(), promotions),
     () => parallel.map(deliveries, own => Shelf(Lineup(stock.select(own.rows)), own.positions)),
   )
   var shelves = bare
-  for k, own in take bundles { shelves[k].set_offers(own) }
+  for k, own in take bundles {
+    invariant shelves.size == deliveries.size and every at, shelf in shelves {
+      shelf.positions == deliveries[at].positions
+        and shelf.lineup.stock.is_selection(stock, deliveries[at].rows)
+        and shelf.is_dated_by(promotions)
+    }
+
+    shelves[k].set_offers(own)
+  }
+
+  prove every at, shelf in shelves { rows_on(shelf, order) == deliveries[at].rows }
+  prove every row in 0..stock.size() {
+    row < shelf_of.size
+      and shelf_of[row] < shelves.size
+      and is_in(deliveries[shelf_of[row]].rows, row)
+  }
+
+  prove every at, shelf in shelves {
+    every row in 0..stock.size() { is_in(rows_on(shelf, order), row) == (shelf_of[row] == at) }
+  }
+
   shelves
 }

@@ -4,14 +4,26 @@ import ./conflicts { Chain }
 import ./fit
 import ./lineup { Lineup }
 import ./money { Cents }
-import ./ordering { ascending }
-import ./pairs { Pairs }
-import ./terms { Terms, is_conflict }
+import ./pairs { Pairs, times_hit }
+import ./stock { Stock }
+import ./terms { Terms, is_conflict, is_consistent }
 
 // `by_price` has the products from the cheapest up, and at one price, from the worst.
 pub data Repair { prices: List<Int>, by_price: List<u32> }
 
 pub type Outcome = repaired(Repair) | impossible(List<Chain>)
+
+// This is `is_consistent`, in terms of the columns.
+pub spec fn fits(stock: Stock, terms: [Terms], prices: [Int]) -> Bool {
+  terms.size == stock.size()
+    and prices.size == terms.size
+    and (every p in 0..terms.size { terms[p].allows(prices[p]) })
+    and every a in 0..terms.size {
+      every b in 0..terms.size {
+        if stock.is_better(a, b) { prices[a] >= prices[b] }
+      }
+    }
+}
 
 // Returns the consistent prices that change the fewest cents in total, and of those, the lowest.
 // `least_prices` has the highest floor at or below each product, and `pairs` are those that are
@@ -25,6 +37,12 @@ pub fn solve(lineup: Lineup, terms: [Terms], least_prices: [Cents], pairs: Pairs
       repair.prices[p] >= terms[p].floor
         and (if terms[p].is_locked { repair.prices[p] == terms[p].price })
     }
+  }
+
+  // Once it's applied, no better product costs less than a worse one, by the plain comparison.
+  claim if result is :repaired(repair) { fits(lineup.stock, terms, repair.prices) }
+  claim if result is :repaired(repair) and lineup.products() returns products {
+    is_consistent(products, terms, repair.prices)
   }
 
   claim if result is :impossible(chains) {
@@ -75,16 +93,18 @@ fn within_limits(terms: [Terms], least_prices: [Cents], pairs: Pairs) -> List<In
 // The search isn't proved, so its answer is checked before anybody sees it. Returns the products in
 // order of price, which the check has had to work out.
 fn check(lineup: Lineup, terms: [Terms], prices: [Int]) -> List<u32> {
-  claim prices.size == terms.size and every p in 0..terms.size { terms[p].allows(prices[p]) }
+  require terms.size == lineup.size()
+  claim fits(lineup.stock, terms, prices)
 
   if prices.size != terms.size { panic("a repair has a price for each product") }
   for p, own in terms {
     if not own.allows(prices[p]) { panic("a repair keeps to the floors and locks") }
   }
 
-  by_price = ascending(prices)
-  if not lineup.comparer.better_before(by_price).is_empty() {
-    panic("a repair leaves no pair upside down")
+  (by_price, hits) = lineup.sweep(prices)
+  if not hits.is_empty() { panic("a repair leaves no pair upside down") }
+  prove every a in 0..prices.size {
+    every b in 0..prices.size { times_hit(hits, a, b) == 0 }
   }
 
   by_price

@@ -18,6 +18,10 @@ pub spec fn Shelf.is_dated_by(self, promotions: [Promotion]) -> Bool {
 }
 
 pub fn Shelf.new(take lineup: Lineup, take positions: List<u32>) -> Shelf {
+  claim identical(result.lineup, lineup)
+    and result.positions == positions
+    and result.bundles.is_empty()
+
   floors = lineup.stock.floors
   least_prices = conflicts.supports(lineup, floors).map(support => floors[support])
   Shelf { lineup, positions, least_prices }

@@ -77,6 +77,9 @@ pub fn rank_among(levels: [Int], score: Int?) -> u32 {
 }
 
 fn Respect.select(self, chosen: [u32]) -> Respect {
+  claim result.must_match == @must_match
+  claim every at, p in chosen { result.score(at) == @score(p) }
+
   Respect { ..self, ranks: Ranks(chosen.map(p => @ranks.of(p))) }
 }
 
@@ -180,16 +183,44 @@ pub fn Stock.products(self) -> List<Product> {
   found
 }
 
+// The stock has just these products of `whole`, in this order.
+pub spec fn Stock.is_selection(self, whole: Stock, chosen: [u32]) -> Bool {
+  @size() == chosen.size
+    and @floors.size == chosen.size
+    and (every at, p in chosen {
+      whole.regular.get(p) == @regular[at] and whole.floors.get(p) == @floors[at]
+    })
+    and every i, a in chosen {
+      every j, b in chosen { @is_better(i, j) == whole.is_better(a, b) }
+    }
+}
+
 // Returns the stock with just these products, in this order.
 pub fn Stock.select(self, chosen: [u32]) -> Stock {
+  claim result.is_selection(self, chosen)
+
   var names = Names()
   for p in chosen { names.push(@names.get(p)) }
   names.pad()
+  respects = @respects.map(respect => respect.select(chosen))
+  prove every i, a in chosen {
+    every j, b in chosen {
+      is_no_worse_in(respects, i, j) == is_no_worse_in(@respects, a, b)
+        and differs_in(respects, i, j) == differs_in(@respects, a, b)
+    }
+  } by {
+    prove every k in 0..respects.size {
+      respects[k].score(i) == @respects[k].score(a)
+        and respects[k].score(j) == @respects[k].score(b)
+        and respects[k].must_match == @respects[k].must_match
+    }
+  }
+
   Stock {
     names,
     regular: chosen.map(p => @regular[p]),
     floors: chosen.map(p => @floors[p]),
-    respects: @respects.map(respect => respect.select(chosen)),
+    respects,
   }
 }
 

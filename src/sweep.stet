@@ -11,10 +11,6 @@ pub spec fn times_before(order: [u32], a: Int, b: Int) -> Int {
   times_before(earlier, a, b) + Int(last == b and is_in(earlier, a))
 }
 
-pub spec fn is_in(order: [u32], p: Int) -> Bool {
-  any product in order { product == p }
-}
-
 // Finds each pair in which the better product comes before the worse one in `order`. Each product's
 // hits are in descending order.
 pub fn Comparer.better_before(self, order: [u32]) -> List<Hit> {
