@@ -42,10 +42,13 @@ pub inline fn Word.include(edit self, product: u32) {
 // Calls `visit` with each product in the words.
 pub inline fn each_in<E>(words: [Word], visit: fn(Size) fails E) {
   for word in words {
-    var left = word.bits
-    while left != 0 {
-      visit(word.first_of(left))
-      left &= left - 1
+    var left = word
+    while left.bits != 0 {
+      invariant every p: Int {
+        if left.has(p) { word.has(p) }
+      }
+
+      visit(left.take_first())
     }
   }
 }

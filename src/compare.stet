@@ -33,6 +33,10 @@ pub spec fn Comparer.size(self) -> Int { @is_specified.size }
 
 // What the vector code works out for two products.
 pub spec fn Comparer.puts_above(self, a: Int, b: Int) -> Bool {
+  claim if result { 0 <= b < a < @size() }
+
+  prove if all_admit(@sieves, a, b) { @sieves[0].admits(a, b) }
+
   @is_rival(a, b) and all_admit(@sieves, a, b)
 }
 
@@ -267,6 +271,10 @@ inline fn Comparer.each_word_in_page(self, worse: Size, at: Size, among: [Tile],
   var lanes = lanes_of(kept)
   while lanes != 0 {
     word = @rivals_in(worse, at, kept, take_last_lane(edit lanes))
+    prove every a: Int {
+      if word.has(a) { @puts_above(a, worse) }
+    }
+
     if word.bits != 0 { visit(word) }
   }
 }

@@ -12,16 +12,29 @@ pub type Chain = List<Size>
 // than, the one whose lowest allowed price is the highest.
 pub simd fn supports(lineup: Lineup, lowest: [Cents]) -> List<u32> {
   require lowest.size == lineup.size()
+  claim result.size == lowest.size
+  claim every p, support in result { support == p or lineup.stock.is_better(p, support) }
 
   var found = List.filled_by(lowest.size, product => u32(product))
   var unsettled = List.filled(lineup.comparer.page_count, [u32.max_value(); 16])
   var held_up = List<Size>()
   for support in reverse ascending(lowest.map(price => Int(price))) {
+    invariant found.size == lowest.size
+    invariant every p, other in found { other == p or lineup.stock.is_better(p, other) }
+
     // Whatever settled this product also settled all those that are better.
     if not has(unsettled[support / tile_size], support) { continue }
     held_up.clear()
     held_up.push(support)
-    lineup.comparer.each_better(support, unsettled, product => held_up.push(product))
+    lineup.comparer.each_better(support, unsettled, product => {
+      invariant every p in held_up { p == support or lineup.stock.is_better(p, support) }
+
+      prove lineup.comparer.puts_above(product, support)
+      prove product < lineup.comparer.size()
+      prove lineup.stock.is_better(product, support)
+      held_up.push(product)
+    })
+
     for product in held_up {
       found[product] = support
       exclude(edit unsettled[product / tile_size], product)

@@ -205,7 +205,24 @@ fn file(hits: [Hit], heads: [u32], lists: [u32], counts: [u32]) -> (List<Size>, 
 // Returns the products of one list, in ascending order.
 pub inline fn Pairs.list(self, list: Size) -> [Word] { @words[@starts[list]..@starts[list + 1]] }
 
+pub proof fn Pairs.lists_its_words(self, list: Int, at: Int) {
+  require @is_filed(), 0 <= list < @heads.size, @starts[list] <= at < @starts[list + 1]
+  claim at < @words.size and every a: Int {
+    if @words[at].has(a) { @times_listed(a, @heads[list]) > 0 }
+  }
+
+  prove @words[@starts[list]..@starts[list + 1]][at - @starts[list]] == @words[at]
+}
+
 // Returns the better products that cost less than `worse`.
 pub fn Pairs.above(self, worse: Size) -> [Word] {
+  claim if @is_filed() {
+    every word in result {
+      every a: Int {
+        if word.has(a) { @times_listed(a, worse) > 0 }
+      }
+    }
+  }
+
   if @lists[worse] == no_list { @words[..0] } else { @list(@lists[worse]) }
 }

@@ -25,11 +25,42 @@ pub spec fn fits(stock: Stock, terms: [Terms], prices: [Int]) -> Bool {
     }
 }
 
+// Each of these prices is the floor of its product, or of a worse one.
+pub spec fn are_floors_below(stock: Stock, prices: [Cents]) -> Bool {
+  every p, price in prices {
+    any q in 0..stock.floors.size {
+      stock.floors[q] == price and (q == p or stock.is_better(p, q))
+    }
+  }
+}
+
+// All the prices that fit move each product at least as far as its target, and the same way.
+spec fn are_forced(stock: Stock, terms: [Terms], targets: [Int]) -> Bool {
+  targets.size == terms.size and every other: List<Int> {
+    if fits(stock, terms, other) {
+      every p, own in terms {
+        min(own.price, other[p]) <= targets[p] <= max(own.price, other[p])
+      }
+    }
+  }
+}
+
+// The pairs are all of a better and a worse product.
+pub spec fn are_pairs_of(stock: Stock, pairs: Pairs) -> Bool {
+  pairs.is_filed() and every a: Int {
+    every b: Int {
+      if pairs.times_listed(a, b) > 0 { stock.is_better(a, b) }
+    }
+  }
+}
+
 // Returns the consistent prices that change the fewest cents in total, and of those, the lowest.
 // `least_prices` has the highest floor at or below each product, and `pairs` are those that are
 // upside down before the repair.
 pub fn solve(lineup: Lineup, terms: [Terms], least_prices: [Cents], pairs: Pairs) -> Outcome {
   require terms.size == lineup.size(), least_prices.size == terms.size
+  proved require every p, own in terms { lineup.stock.floors.get(p) == own.floor }
+  proved require are_floors_below(lineup.stock, least_prices), are_pairs_of(lineup.stock, pairs)
 
   // A repair never goes under a floor, and never touches a locked offer.
   claim if result is :repaired(repair) {
@@ -49,7 +80,7 @@ pub fn solve(lineup: Lineup, terms: [Terms], least_prices: [Cents], pairs: Pairs
     chains.size > 0 and every chain in chains { is_conflict(lineup.products(), terms, chain) }
   }
 
-  targets = within_limits(terms, least_prices, pairs) else {
+  targets = within_limits(lineup.stock, terms, least_prices, pairs) else {
     chains = conflicts.chains(lineup, terms)
     if chains.is_empty() { panic("a lock that has to rise is at the top of a chain") }
     return :impossible(chains)
@@ -64,30 +95,57 @@ pub fn solve(lineup: Lineup, terms: [Terms], least_prices: [Cents], pairs: Pairs
 // the locks above it. These limits rise along the range, so the nearest prices in order to ones
 // that are within them are within them too, and the fit needn't know about them. Nor can they turn
 // over a pair that was in order. Returns none if a locked price would have to rise.
-fn within_limits(terms: [Terms], least_prices: [Cents], pairs: Pairs) -> List<Int>? {
+fn within_limits(stock: Stock, terms: [Terms], least_prices: [Cents], pairs: Pairs) -> List<Int>? {
+  require terms.size == stock.size()
+  proved require every p, own in terms { stock.floors.get(p) == own.floor }
+  proved require are_floors_below(stock, least_prices), are_pairs_of(stock, pairs)
+  claim if result is some(found) { are_forced(stock, terms, found) }
+
   var targets = List.filled_by(terms.size, p => Int(max(terms[p].price, least_prices[p])))
   var locked = List.filled(terms.size.ceil_div(32), u32(0))
   for p, own in terms {
+    invariant are_forced(stock, terms, targets)
+    invariant every index, bits in locked { are_locked(terms, index, bits) }
+
     if not own.is_locked { continue }
 
     // All that can raise this product comes before it.
     if targets[p] > own.price { return none }
     locked[p / 32] |= bit_of(p)
-    each_in(pairs.above(p), better => { targets[better] = max(targets[better], own.price) })
+    each_in(pairs.above(p), better => {
+      invariant are_forced(stock, terms, targets)
+
+      prove stock.is_better(better, p)
+      targets[better] = max(targets[better], own.price)
+    })
   }
 
   var list: Size = 0
   for at, word in pairs.words {
+    invariant are_forced(stock, terms, targets)
+    invariant list < pairs.starts.size and pairs.starts[list] <= at
+
     bits = word.bits & locked[word.index]
     if bits == 0 { continue }
     while pairs.starts[list + 1] <= at { list += 1 }
     worse = pairs.heads[list]
+    proof pairs.lists_its_words(list, at)
     each_in([Word { ..word, bits }], better => {
+      invariant are_forced(stock, terms, targets)
+
+      prove word.has(better) and has_bit32(locked[word.index], better % 32)
+      prove stock.is_better(better, worse) and terms[better].is_locked
       targets[worse] = min(targets[worse], terms[better].price)
     })
   }
 
   targets
+}
+
+spec fn are_locked(terms: [Terms], index: Int, bits: u32) -> Bool {
+  every k in 0..32 {
+    if has_bit32(bits, k) { terms.get(index * 32 + k) is some(own) and own.is_locked }
+  }
 }
 
 // The search isn't proved, so its answer is checked before anybody sees it. Returns the products in

@@ -2,6 +2,7 @@
 import ./conflicts
 import ./lineup { Lineup }
 import ./money { Cents }
+import ./repair { are_floors_below }
 import ./sale { Bundle, Promotion }
 
 pub type Shelf {
@@ -12,6 +13,7 @@ pub type Shelf {
   pub readonly bundles: List<Bundle> = [],
 }
   claim every bundle in @bundles { bundle.has_only_discounts(@lineup.stock.regular) }
+  claim are_floors_below(@lineup.stock, @least_prices)
 
 pub spec fn Shelf.is_dated_by(self, promotions: [Promotion]) -> Bool {
   every bundle in @bundles { bundle.is_dated_by(promotions) }

@@ -39,6 +39,8 @@ spec fn reaches(rows: [[u16; width]], a: Int, b: Int, slot: Int) -> Bool {
 
 // Both products are fully specified, and none of a's grades is below b's.
 pub spec fn Sieve.admits(self, a: Int, b: Int) -> Bool {
+  claim if result { 0 <= a < @rows.size and 0 <= b < @rows.size }
+
   every k in 0..width { reaches(@rows, a, b, k) }
 }
 
