@@ -8,6 +8,7 @@
 // matched, all that its search reached is settled at the current price, and is never searched
 // again.
 import ./bits { bit_of }
+import ./least { Couple }
 import ./ordering { ascending }
 import ./pairs { Pairs, no_list }
 
@@ -19,17 +20,22 @@ data Waiting { below: u32, free: u32 }
 // known here by the number of its list of pairs.
 type Matching {
   waiting: List<Waiting>,
-  partners: List<u32>,  // the list that each product below is matched to, or `no_list`
+  // The list that each product is matched to, or `no_list`. One that has been passed keeps its
+  // partner if that found no other.
+  partners: List<u32>,
   reached: List<Step> = [],
 }
 
 // A search got to `list` by way of its partner `better`, from the step at position `parent`.
 data Step { list: u32, better: u32, parent: u32 }
 
+// The couples are the evidence that no other prices are nearer.
+pub data Fit { prices: List<Int>, couples: List<Couple> }
+
 // Returns the prices whose total distance from the targets is least, and of those, the lowest.
 // Each is one of the targets, so whole cents stay whole. `pairs` has to include every pair that's
 // upside down at the targets, and may have other pairs of a better and a worse product.
-pub fn nearest_in_order(pairs: Pairs, take targets: List<Int>) -> List<Int> {
+pub fn nearest_in_order(pairs: Pairs, targets: [Int]) -> Fit {
   var matching = Matching {
     waiting: pairs.undercutting.map(_ => Waiting { below: u32.max_value(), free: u32.max_value() }),
     partners: List.filled(targets.size, no_list),
@@ -37,7 +43,7 @@ pub fn nearest_in_order(pairs: Pairs, take targets: List<Int>) -> List<Int> {
 
   // "Better" is transitive, so a product that's in no upside-down pair never has to move. Only
   // products that have been passed or settled get new prices, so the rest still have their targets.
-  var prices = targets
+  var prices = copy targets
   for at in reverse ascending(pairs.involved.map(product => prices[product])) {
     product = pairs.involved[at]
     edit word = matching.waiting[product / 32]
@@ -46,11 +52,15 @@ pub fn nearest_in_order(pairs: Pairs, take targets: List<Int>) -> List<Int> {
     word.free &= ~bit_of(product)
     price = prices[product]
     for list in [pairs.lists[product], matching.partners[product]] {
-      if list != no_list { matching.match_or_settle(pairs, list, price, edit prices) }
+      if list == no_list { continue }
+      is_matched = matching.match_or_settle(pairs, list, price, edit prices)
+      if is_matched and list == matching.partners[product] { matching.partners[product] = no_list }
     }
   }
 
-  prices
+  coupled = ordering.kept_where(pairs.involved, product => matching.partners[product] != no_list)
+  couples = coupled.map(better => Couple { better, worse: pairs.heads[matching.partners[better]] })
+  Fit { prices, couples }
 }
 
 // What a list has to offer.
@@ -71,25 +81,35 @@ inline fn Matching.take_free(edit self, pairs: Pairs, list: u32) -> Prospect {
   if below == 0 { :nothing } else { :only_matched }
 }
 
+// Returns true if the list was matched.
 inline fn Matching.match_or_settle(
   edit self,
   pairs: Pairs,
   list: u32,
   price: Int,
   edit prices: [Int],
-) {
+) -> Bool {
   match @take_free(pairs, list) {
-    :free(better) => @partners[better] = list
-    :nothing => prices[pairs.heads[list]] = price
+    :free(better) => {
+      @partners[better] = list
+      return true
+    }
+    :nothing => {}
     :only_matched => {
-      if @search(pairs, list) is some(free) { return @rematch(free) }
-      prices[pairs.heads[list]] = price
+      if @search(pairs, list) is some(free) {
+        @rematch(free)
+        return true
+      }
+
       for step in @reached[1..] {
         prices[pairs.heads[step.list]] = price
         prices[step.better] = price
       }
     }
   }
+
+  prices[pairs.heads[list]] = price
+  false
 }
 
 // Searches breadth first for a path to a free product, which is in the last list that's reached.

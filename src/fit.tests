@@ -6,7 +6,7 @@ import ./samples { lineup_of }
 fn fit_chain(targets: [Int]) -> List<Int> {
   chain =
     List.filled_by(targets.size, i => Product { name: "p", regular: 0, floor: 0, scores: [i] })
-  nearest_in_order(lineup_of(chain).upside_down(targets), targets)
+  nearest_in_order(lineup_of(chain).upside_down(targets), targets).prices
 }
 
 test "the fewest cents move, and a tie goes to the lower prices" {
@@ -44,7 +44,8 @@ test "the prices are in order, and none could be nearer" (seed: u64, count: u8) 
   all = List.filled_by(targets.size, product => product)
   betters = products.map(worse => all.filter(b => products[b].is_better_than(worse)))
 
-  prices = nearest_in_order(lineup.upside_down(targets), targets)
+  Fit { prices, couples } = nearest_in_order(lineup.upside_down(targets), targets)
+  expect least.is_nearest(lineup, targets, prices, couples)
   expect prices == plain.nearest_in_order(betters, targets)
   expect all.all(w => betters[w].all(b => prices[b] >= prices[w]))
   expect all.sum(p => (prices[p] - targets[p]).abs())

@@ -1,7 +1,8 @@
 // Repairs one stretch's prices, or finds that it can't be done.
 import ./bits { Word, bit_of, each_in }
 import ./conflicts { Chain }
-import ./fit
+import ./fit { Fit }
+import ./least { are_in_order, distance }
 import ./lineup { Lineup }
 import ./money { Cents }
 import ./pairs { Pairs, times_hit }
@@ -16,13 +17,12 @@ pub type Outcome = repaired(Repair) | impossible(List<Chain>)
 // This is `is_consistent`, in terms of the columns.
 pub spec fn fits(stock: Stock, terms: [Terms], prices: [Int]) -> Bool {
   terms.size == stock.size()
-    and prices.size == terms.size
-    and (every p in 0..terms.size { terms[p].allows(prices[p]) })
-    and every a in 0..terms.size {
-      every b in 0..terms.size {
-        if stock.is_better(a, b) { prices[a] >= prices[b] }
-      }
-    }
+    and are_in_order(stock, prices)
+    and every p in 0..terms.size { terms[p].allows(prices[p]) }
+}
+
+pub spec fn cents_moved(terms: [Terms], prices: [Int]) -> Int {
+  distance(terms.map(own => Int(own.price)), prices)
 }
 
 // Each of these prices is the floor of its product, or of a worse one.
@@ -76,6 +76,15 @@ pub fn solve(lineup: Lineup, terms: [Terms], least_prices: [Cents], pairs: Pairs
     is_consistent(products, terms, repair.prices)
   }
 
+  // No smaller change would have done.
+  claim if result is :repaired(repair) {
+    every others: List<Int> {
+      if fits(lineup.stock, terms, others) {
+        cents_moved(terms, repair.prices) <= cents_moved(terms, others)
+      }
+    }
+  }
+
   claim if result is :impossible(chains) {
     chains.size > 0 and every chain in chains { is_conflict(lineup.products(), terms, chain) }
   }
@@ -86,8 +95,17 @@ pub fn solve(lineup: Lineup, terms: [Terms], least_prices: [Cents], pairs: Pairs
     return :impossible(chains)
   }
 
-  prices = fit.nearest_in_order(pairs, targets)
+  Fit { prices, couples } = fit.nearest_in_order(pairs, targets)
   by_price = check(lineup, terms, prices)
+  if not least.is_nearest(lineup, targets, prices, couples) { panic("a repair is the smallest") }
+  prove every others: List<Int> {
+    if fits(lineup.stock, terms, others) {
+      cents_moved(terms, prices) <= cents_moved(terms, others)
+    }
+  } by {
+    least.nearest_to_forced_targets(terms.map(own => Int(own.price)), targets, prices, others)
+  }
+
   :repaired(Repair { prices, by_price })
 }
 
