@@ -3,7 +3,7 @@ import ./bits { exclude, has, tile_size }
 import ./lineup { Lineup }
 import ./money { Cents }
 import ./ordering { ascending }
-import ./terms { Terms, is_conflict }
+import ./terms { Terms, a_conflict_rules_out_all_prices, fits, is_conflict, is_hopeless }
 
 // Positions in a lineup, from the worst product to the best.
 pub type Chain = List<Size>
@@ -48,6 +48,7 @@ pub simd fn supports(lineup: Lineup, lowest: [Cents]) -> List<u32> {
 // since every product could cost what its support's lowest price is.
 pub fn chains(lineup: Lineup, terms: [Terms]) -> List<Chain> {
   claim every chain in result { is_conflict(lineup.products(), terms, chain) }
+  claim if not result.is_empty() { is_hopeless(lineup.stock, terms) }
 
   held_by = supports(lineup, terms.map(own => own.lowest()))
   var found = List<Chain>()
@@ -60,6 +61,10 @@ pub fn chains(lineup: Lineup, terms: [Terms]) -> List<Chain> {
   products = lineup.products()
   for chain in found {
     if not is_conflict(products, terms, chain) { panic("a support leads to a conflict") }
+  }
+
+  prove every prices: List<Int> { not fits(lineup.stock, terms, prices) } by {
+    a_conflict_rules_out_all_prices(products, terms, found[0], prices)
   }
 
   found

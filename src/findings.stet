@@ -6,9 +6,8 @@ import ./conflicts { Chain }
 import ./merging { Entry, Listing }
 import ./money
 import ./names { Names }
-import ./repair
 import ./sale { Promotion, Tag }
-import ./shelf { Shelf }
+import ./shelf { Review, Shelf }
 import ./terms { Terms }
 import ./writing { Snippets, put }
 
@@ -59,18 +58,11 @@ pub fn Findings.new(shelf: Shelf, day: Int, context: Context) -> Findings {
   proved require shelf.is_dated_by(context.promotions)
 
   lineup = shelf.lineup
-  tags = sale.tags_on(day, lineup.stock.regular, shelf.bundles, context.promotions)
-  terms = List.filled_by(tags.size, p => Terms {
-    price: tags[p].price,
-    floor: lineup.stock.floors[p],
-    is_locked: tags[p].is_locked,
-  })
-
+  Review { tags, terms, pairs, outcome } = shelf.review(day, context.promotions)
   display = Display { shelf, tags, endings: context.endings, band_starts: context.band_starts }
-  var pairs = lineup.upside_down(tags.map(tag => Int(tag.price)))
   lineup.stock.names.warm()
   cache.warm(shelf.positions, 4)
-  remarks = match repair.solve(lineup, terms, shelf.least_prices, pairs) {
+  remarks = match outcome {
     :repaired(repaired) => display.describe_changes(changes.trace_causes(lineup, terms, repaired))
     :impossible(chains) => display.describe_conflicts(terms, chains)
   }

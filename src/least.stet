@@ -4,17 +4,9 @@
 // product that came down is the worse one of a couple, and every one that went up is the better.
 // Moving either back toward its target would take its partner as far the other way.
 import ./lineup { Lineup }
-import ./stock { Stock }
+import ./terms { are_in_order }
 
 pub data Couple { better: u32, worse: u32 }
-
-pub spec fn are_in_order(stock: Stock, prices: [Int]) -> Bool {
-  prices.size == stock.size() and every a in 0..prices.size {
-    every b in 0..prices.size {
-      if stock.is_better(a, b) { prices[a] >= prices[b] }
-    }
-  }
-}
 
 spec fn at(values: [Int], p: Int) -> Int { values.get(p) else 0 }
 

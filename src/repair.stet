@@ -2,24 +2,17 @@
 import ./bits { Word, bit_of, each_in }
 import ./conflicts { Chain }
 import ./fit { Fit }
-import ./least { are_in_order, distance }
+import ./least { distance }
 import ./lineup { Lineup }
 import ./money { Cents }
 import ./pairs { Pairs, times_hit }
 import ./stock { Stock }
-import ./terms { Terms, is_conflict, is_consistent }
+import ./terms { Terms, fits, is_conflict, is_consistent, is_hopeless }
 
 // `by_price` has the products from the cheapest up, and at one price, from the worst.
 pub data Repair { prices: List<Int>, by_price: List<u32> }
 
 pub type Outcome = repaired(Repair) | impossible(List<Chain>)
-
-// This is `is_consistent`, in terms of the columns.
-pub spec fn fits(stock: Stock, terms: [Terms], prices: [Int]) -> Bool {
-  terms.size == stock.size()
-    and are_in_order(stock, prices)
-    and every p in 0..terms.size { terms[p].allows(prices[p]) }
-}
 
 pub spec fn cents_moved(terms: [Terms], prices: [Int]) -> Int {
   distance(terms.map(own => Int(own.price)), prices)
@@ -88,6 +81,9 @@ pub fn solve(lineup: Lineup, terms: [Terms], least_prices: [Cents], pairs: Pairs
   claim if result is :impossible(chains) {
     chains.size > 0 and every chain in chains { is_conflict(lineup.products(), terms, chain) }
   }
+
+  // It gives up only if no prices would do.
+  claim if result is :impossible(_) { is_hopeless(lineup.stock, terms) }
 
   targets = within_limits(lineup.stock, terms, least_prices, pairs) else {
     chains = conflicts.chains(lineup, terms)

@@ -2,8 +2,10 @@
 import ./conflicts
 import ./lineup { Lineup }
 import ./money { Cents }
-import ./repair { are_floors_below }
-import ./sale { Bundle, Promotion }
+import ./pairs { Pairs }
+import ./repair { Outcome, are_floors_below, cents_moved }
+import ./sale { Bundle, Promotion, Tag }
+import ./terms { Terms, fits, is_hopeless }
 
 pub type Shelf {
   pub readonly lineup: Lineup,
@@ -34,4 +36,50 @@ pub fn Shelf.set_offers(edit self, take bundles: List<Bundle>) {
   require bundles.all(bundle => bundle.has_only_discounts(@lineup.stock.regular))
 
   @bundles = bundles
+}
+
+// All that's decided about a shelf for one day. The rest of the program only puts it into words.
+pub data Review { tags: List<Tag>, terms: List<Terms>, pairs: Pairs, outcome: Outcome }
+
+pub fn Shelf.review(self, day: Int, promotions: [Promotion]) -> Review {
+  proved require @is_dated_by(promotions)
+  spec stock = @lineup.stock
+  spec tags = result.tags
+
+  // The terms are the day's prices and locks, and the products' own floors.
+  claim tags == sale.tags_on(day, stock.regular, @bundles, promotions)
+  claim result.terms.size == tags.size and every p, own in result.terms {
+    own.price == tags[p].price
+      and own.is_locked == tags[p].is_locked
+      and own.floor == stock.floors[p]
+  }
+
+  // A pair is listed once if the better product costs less that day, and otherwise not at all.
+  claim every a in 0..tags.size {
+    every b in 0..tags.size {
+      result.pairs.times_listed(a, b)
+        == Int(stock.is_better(a, b) and tags[a].price < tags[b].price)
+    }
+  }
+
+  // A repair is consistent and the smallest, and is only left out if none exists.
+  claim match result.outcome {
+    :repaired(found) => fits(stock, result.terms, found.prices) and every others: List<Int> {
+      if fits(stock, result.terms, others) {
+        cents_moved(result.terms, found.prices) <= cents_moved(result.terms, others)
+      }
+    }
+    :impossible(_) => is_hopeless(stock, result.terms)
+  }
+
+  today = sale.tags_on(day, @lineup.stock.regular, @bundles, promotions)
+  terms = List.filled_by(today.size, p => Terms {
+    price: today[p].price,
+    floor: @lineup.stock.floors[p],
+    is_locked: today[p].is_locked,
+  })
+
+  pairs = @lineup.upside_down(today.map(tag => Int(tag.price)))
+  outcome = repair.solve(@lineup, terms, @least_prices, pairs)
+  Review { tags: today, terms, pairs, outcome }
 }

@@ -1,6 +1,7 @@
 // What the sales team asks of the prices during one stretch, stated plainly.
 import ./money { Cents }
 import ./products { Product }
+import ./stock { Stock }
 
 // One product's terms. `price` is its sale price before any repair.
 pub data Terms { price: Cents, floor: Cents, is_locked: Bool }
@@ -23,6 +24,25 @@ pub spec fn is_consistent(products: [Product], terms: [Terms], prices: [Int]) ->
         if products[a].is_better_than(products[b]) { prices[a] >= prices[b] }
       }
     })
+}
+
+pub spec fn are_in_order(stock: Stock, prices: [Int]) -> Bool {
+  prices.size == stock.size() and every a in 0..prices.size {
+    every b in 0..prices.size {
+      if stock.is_better(a, b) { prices[a] >= prices[b] }
+    }
+  }
+}
+
+// This is `is_consistent`, in terms of the columns.
+pub spec fn fits(stock: Stock, terms: [Terms], prices: [Int]) -> Bool {
+  terms.size == stock.size()
+    and are_in_order(stock, prices)
+    and every p in 0..terms.size { terms[p].allows(prices[p]) }
+}
+
+pub spec fn is_hopeless(stock: Stock, terms: [Terms]) -> Bool {
+  every prices: List<Int> { not fits(stock, terms, prices) }
 }
 
 // Returns true if each product of the chain is better than the one before, and the last is locked
