@@ -188,6 +188,16 @@ test "a generated sale gets the plain version's report" (seed: u64, count: u8) {
   expect fast_report(files) == plain.report(files.products, files.offers)
 }
 
+test "so does a sale with many columns, levels and products" {
+  var rng = random.new(each(1, 2))
+  files = samples.wide_files(edit rng)
+  report = fast_report(files)
+  expect report == plain.report(files.products, files.offers)
+  expect ["Not compared", "Upside down", "Repair: lower", "Repair: raise"].all(
+    line => report.contains(line)
+  )
+}
+
 test "the first of several mistakes is the one that the plain version finds" (seed: u64) {
   var rng = random.new(seed)
   var files = samples.any_files(edit rng, 1 + rng.below(20))

@@ -153,3 +153,31 @@ pub fn damaged(text: Str, position: u16, new_byte: u8?) -> Text {
   if new_byte is some(byte) { bytes[at] = byte } else { bytes.truncate(at) }
   bytes.utf8_lossy()
 }
+
+// Returns a sale with more columns than a sieve holds, more levels than a byte does, and more
+// products than a page. Specifications and prices go together, so that there are long chains.
+pub fn wide_files(edit rng: random.Rng) -> Files {
+  var products = "product,price,floor,os=", offers = "promotion,product,from,to,deal,locked\n"
+  for k in 0..10 {
+    products.add(if k % 3 == 0 { ",c{k}-" } else { ",c{k}+" })
+  }
+
+  for p in 0..560 {
+    quality = rng.below(400)
+    fair = 10 + quality / 50
+    products.add("\np{p},{fair + rng.below(2)},{fair - 1 - rng.below(3)},{Int(rng.below(40) == 0)}")
+    for k in 0..10 {
+      score = quality + rng.below(60)
+      products.add(
+        if rng.below(500) == 0 { "," } else if k % 3 == 0 { ",-{score}" } else { ",{score}" }
+      )
+    }
+
+    if p % 8 == 0 {
+      deal = if p % 64 == 0 { "{fair},yes" } else { "{rng.below(4)} off," }
+      offers.add("Sale,p{p},2027-12-01,2027-12-01,{deal}\n")
+    }
+  }
+
+  Files { products, offers }
+}
