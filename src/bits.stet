@@ -39,6 +39,15 @@ pub inline fn Word.include(edit self, product: u32) {
   @bits |= bit_of(product)
 }
 
+// Leaves out the products before `first`.
+pub inline fn Word.from(self, first: u32) -> Word {
+  claim result.index == @index
+  claim every p: Int { result.has(p) == (@has(p) and p >= first) }
+
+  too_early = (Int(first) - Int(@index) * 32).clamp(0, 32)
+  Word { index: @index, bits: @bits & u32.wrap(u64.max_value() <<% too_early) }
+}
+
 // Calls `visit` with each product in the words.
 pub inline fn each_in<E>(words: [Word], visit: fn(Size) fails E) {
   for word in words {
@@ -129,13 +138,4 @@ pub inline fn include_if_in_page(edit tile: Tile, start: u32, product: u32) {
   for lane in 0..16 {
     tile[lane] |= if u32(lane) == own_lane { bit } else { 0 }
   }
-}
-
-// Leaves out the products before `first`.
-pub inline fn Word.from(self, first: u32) -> Word {
-  claim result.index == @index
-  claim every p: Int { result.has(p) == (@has(p) and p >= first) }
-
-  too_early = (Int(first) - Int(@index) * 32).clamp(0, 32)
-  Word { index: @index, bits: @bits & u32.wrap(u64.max_value() <<% too_early) }
 }

@@ -4,7 +4,7 @@ import ./decimals
 import ./money { Cents }
 import ./names { Dictionary, Names }
 import ./ordering { is_rising, rising }
-import ./sheet { Mistake, Part, Refusal, Row, Sheet, usual_part_size }
+import ./sheet { Mistake, Part, Row, Sheet, usual_part_size }
 import ./stock { Ranks, Respect, Stock, rank_among, reversed }
 
 const fixed_columns: List<Text> = ["product", "price", "floor"]

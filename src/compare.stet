@@ -6,7 +6,7 @@ part sweep
 
 import ./bits { Tile, Word, each_in, empty_tile, holds, lanes_of, take_last_lane, tile_size }
 import ./cache
-import ./ordering { ascending, comes_before, is_ascending, is_in, is_in_order }
+import ./ordering { ascending, is_ascending, is_in }
 import ./pairs { Hit, times_hit }
 import ./rivals { are_twins, first_rivals, is_no_lower, rank_in }
 import ./sieves { Sieve, sift }
@@ -83,19 +83,8 @@ fn specified_in(respects: [List<u32>], count: Size) -> List<Bool> {
   claim result.size == count and every p in 0..count { result[p] == has_every_rank(respects, p) }
 
   var is_specified = List.filled(count, true)
-  for k, ranks in respects {
-    invariant is_specified.size == count
-    invariant every p in 0..count { is_specified[p] == has_every_rank(respects[..k], p) }
-
-    spec before = is_specified
-    for at, rank in ranks {
-      invariant is_specified.size == count
-      invariant every p in 0..count {
-        is_specified[p] == (before[p] and (p >= at or ranks[p] != 0))
-      }
-
-      is_specified[at] = is_specified[at] & (rank != 0)
-    }
+  for ranks in respects {
+    for at, rank in ranks { is_specified[at] = is_specified[at] & (rank != 0) }
   }
 
   is_specified
@@ -129,8 +118,6 @@ fn sieves_for(
   var full = List<Sieve>(), sieve = Sieve(is_specified), slot: Size = 0
   var coarse = List<List<u32>>()
   for k, ranks in respects {
-    invariant slot <= sieves.width and sieve.is_for(is_specified, slot)
-    invariant every one in full { one.is_for(is_specified, sieves.width) }
     invariant every a in 0..is_specified.size {
       every b in 0..a {
         (all_admit(full, a, b) and sieve.admits(a, b) and is_no_lower(coarse, a, b))
@@ -187,12 +174,7 @@ fn coarse_grades(ranks: [u32], grade_limit: GradeLimit) -> List<u8> {
   keys = ranks.map(rank => Int(rank))
   order = ascending(keys)
   var grades = List.filled(ranks.size, u8(0))
-  for place, p in order {
-    invariant grades.size == ranks.size
-    invariant every i in 0..place { grades[order[i]] == i * grade_limit / ranks.size }
-
-    grades[p] = u8(place * grade_limit / ranks.size)
-  }
+  for place, p in order { grades[p] = u8(place * grade_limit / ranks.size) }
 
   prove every j in 0..order.size {
     every i in 0..j { grades[order[i]] <= grades[order[j]] }
@@ -235,7 +217,6 @@ fn Comparer.refined(self, worse: Size, word: Word) -> Word {
 
   var kept = Word { ..word, bits: 0 }, left = word
   while left.bits != 0 {
-    invariant kept.index == word.index and left.index == word.index
     invariant every a: Int {
       (if left.has(a) { word.has(a) })
         and kept.has(a) == (word.has(a) and not left.has(a) and is_no_lower(@coarse, a, worse))

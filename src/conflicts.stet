@@ -19,9 +19,6 @@ pub simd fn supports(lineup: Lineup, lowest: [Cents]) -> List<u32> {
   var unsettled = List.filled(lineup.comparer.page_count, [u32.max_value(); 16])
   var held_up = List<Size>()
   for support in reverse ascending(lowest.map(price => Int(price))) {
-    invariant found.size == lowest.size
-    invariant every p, other in found { other == p or lineup.stock.is_better(p, other) }
-
     // Whatever settled this product also settled all those that are better.
     if not has(unsettled[support / tile_size], support) { continue }
     held_up.clear()
@@ -29,9 +26,6 @@ pub simd fn supports(lineup: Lineup, lowest: [Cents]) -> List<u32> {
     lineup.comparer.each_better(support, unsettled, product => {
       invariant every p in held_up { p == support or lineup.stock.is_better(p, support) }
 
-      prove lineup.comparer.puts_above(product, support)
-      prove product < lineup.comparer.size()
-      prove lineup.stock.is_better(product, support)
       held_up.push(product)
     })
 
@@ -63,6 +57,7 @@ pub fn chains(lineup: Lineup, terms: [Terms]) -> List<Chain> {
     if not is_conflict(products, terms, chain) { panic("a support leads to a conflict") }
   }
 
+  // Any one of the chains is enough.
   prove every prices: List<Int> { not fits(lineup.stock, terms, prices) } by {
     a_conflict_rules_out_all_prices(products, terms, found[0], prices)
   }

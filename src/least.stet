@@ -130,8 +130,4 @@ pub proof fn nearest_to_forced_targets(start: [Int], targets: [Int], prices: [In
     p => gap(start, prices, p) + gap(targets, others, p),
     p => gap(start, others, p) + gap(targets, prices, p),
   )
-  prove all.sum(p => gap(start, prices, p) + gap(targets, others, p))
-    == distance(start, prices) + distance(targets, others)
-  prove all.sum(p => gap(start, others, p) + gap(targets, prices, p))
-    == distance(start, others) + distance(targets, prices)
 }

@@ -3,8 +3,8 @@ import ./compare { Comparer, GradeLimit, has_every_rank }
 import ./ordering { ascending, is_ascending }
 import ./pairs { Hit, Pairs, times_hit }
 import ./products { Product }
-import ./rivals { are_twins, is_no_lower, rank_in }
-import ./stock { Respect, Stock, differs_in, is_no_worse_in, ranks_follow_scores }
+import ./rivals { are_twins, is_no_lower }
+import ./stock { Respect, Stock, differs_in, is_no_worse_in }
 
 // Other modules name a product by its position in `stock`, where a better product always comes
 // after a worse one.
@@ -25,16 +25,7 @@ pub fn Lineup.new(take stock: Stock, grade_limit: GradeLimit = compare.max_grade
       every b: Int { compare_alike(respects, stock.respects[..k], a, b) }
     }
 
-    spec before = respects
-    added = ranks_for(respect)
-    spec more = added
-    respects.append(added)
-    prove every a: Int {
-      every b: Int { compare_alike(respects, stock.respects[..k + 1], a, b) }
-    } by {
-      prove stock.respects[..k + 1] == stock.respects[..k] + [respect]
-      joined_compare_alike(before, more, stock.respects[..k], [respect], a, b)
-    }
+    respects.append(ranks_for(respect))
   }
 
   comparer = Comparer(respects, stock.size(), grade_limit)
@@ -44,18 +35,6 @@ pub fn Lineup.new(take stock: Stock, grade_limit: GradeLimit = compare.max_grade
 spec fn compare_alike(ranks: [List<u32>], respects: [Respect], a: Int, b: Int) -> Bool {
   (has_every_rank(ranks, b) and is_no_lower(ranks, a, b)) == is_no_worse_in(respects, a, b)
     and are_twins(ranks, a, b) == not differs_in(respects, a, b)
-}
-
-proof fn joined_compare_alike(
-  ranks: [List<u32>],
-  more_ranks: [List<u32>],
-  respects: [Respect],
-  more_respects: [Respect],
-  a: Int,
-  b: Int,
-) {
-  require compare_alike(ranks, respects, a, b), compare_alike(more_ranks, more_respects, a, b)
-  claim compare_alike(ranks + more_ranks, respects + more_respects, a, b)
 }
 
 // A column that must match is ranked both ways, so that only an equal label is no lower.
@@ -68,17 +47,6 @@ fn ranks_for(respect: Respect) -> List<List<u32>> {
   if respect.must_match {
     past_last = u32(respect.levels.value.size + 1)
     found.push(respect.ranks.list().map(rank => if rank == 0 { 0 } else { past_last - rank }))
-    prove every p: Int {
-      rank_in(found[1], p) == if respect.rank(p) == 0 { 0 } else { past_last - respect.rank(p) }
-    }
-  }
-
-  prove every p: Int { rank_in(found[0], p) == respect.rank(p) }
-  prove every a: Int {
-    every b: Int { compare_alike(found, [respect], a, b) }
-  } by {
-    ranks_follow_scores(respect, a, b)
-    ranks_follow_scores(respect, b, a)
   }
 
   found

@@ -48,10 +48,7 @@ pub fn has_each_once(order: [u32]) -> Bool {
   claim if result { is_permutation_of(order.size, order) }
 
   var is_seen = List.filled(order.size, false)
-  for at, position in order {
-    invariant is_seen.size == order.size and order[..at].all_distinct(one => one)
-    invariant every one in order[..at] { one < order.size and is_seen[one] }
-
+  for position in order {
     if position >= order.size or is_seen[position] { return false }
     is_seen[position] = true
   }
@@ -94,7 +91,6 @@ fn ascending_by_word(keys: [Int], low: Int, position_bits: Int) -> List<u32> {
   var words = List.filled_by(keys.size, at => packed(keys[at] - low, at, position_bits))
   spec unsorted = words
   prove every i, word in unsorted { position_in(word, position_bits) == i }
-  prove unsorted.all_distinct(word => word)
   numbers.sort_u32s(edit words)
   spec sorted = words
   proof permutation_has_same_items(sorted, unsorted)
@@ -142,10 +138,7 @@ pub inline fn kept_where(positions: [u32], keep: fn(u32) -> Bool) -> List<u32> {
   claim result == positions.filter(position => keep(position))
 
   var kept = copy positions, count: Size = 0
-  for at, position in positions {
-    invariant kept.size == positions.size and count <= at
-    invariant kept[..count] == positions[..at].filter(one => keep(one))
-
+  for position in positions {
     kept[count] = position
     count += Int(keep(position))
   }

@@ -72,7 +72,6 @@ pub fn Pairs.new(hits: [Hit], by_price: [u32]) -> Pairs {
   var counts = List.filled(count, u32(0)), undercutting = List.filled(count.ceil_div(32), u32(0))
   for at, hit in hits {
     invariant counts.size == count and every earlier in hits[..at] { earlier.worse < count }
-    invariant every p in 0..count { counts[p] == hit_count(hits[..at], p) }
 
     counts[hit.worse] += 1
     undercutting[hit.word.index] |= hit.word.bits
@@ -82,18 +81,10 @@ pub fn Pairs.new(hits: [Hit], by_price: [u32]) -> Pairs {
     ordering.kept_where(by_price, p => (counts[p] > 0) | (undercutting[p / 32] & bit_of(p) != 0))
   heads = ordering.kept_where(involved, p => counts[p] > 0)
   prove every hit in hits { counts[hit.worse] > 0 }
-  prove every hit in hits { heads.has(hit.worse) } by {
-    prove by_price.has(hit.worse)
-    prove involved.has(hit.worse)
-  }
+  prove every hit in hits { heads.has(hit.worse) } by { prove by_price.has(hit.worse) }
 
   lists = index_of(heads, count)
   (starts, words) = file(hits, heads, lists, counts)
-  prove every a: Int {
-    every b: Int {
-      if (lists.get(b) else no_list) == no_list { times_hit(hits, a, b) == 0 }
-    }
-  }
 
   Pairs { involved, undercutting, heads, starts, words, lists }
 }
@@ -105,11 +96,7 @@ fn index_of(heads: [u32], count: Size) -> List<u32> {
   claim result.size == count and are_indexed(heads, result)
 
   var lists = List.filled(count, no_list)
-  for list, head in heads {
-    invariant lists.size == count and are_indexed(heads[..list], lists)
-
-    lists[head] = u32(list)
-  }
+  for list, head in heads { lists[head] = u32(list) }
 
   lists
 }
@@ -127,15 +114,6 @@ fn ends_of(heads: [u32], counts: [u32]) -> List<Size> {
 
   var ends = List<Size>.filled(heads.size + 1, 0), end: Size = 0
   for at, own in heads {
-    invariant ends.size == heads.size + 1 and end == end_before(ends, at)
-    invariant every list, head in heads[..at] {
-      head < counts.size and ends[list] == end_before(ends, list) + counts[head]
-    }
-
-    invariant every j in 0..at + 1 {
-      every i in 0..j { ends[i] <= end_before(ends, j) }
-    }
-
     end += counts[own]
     ends[at] = end
   }
@@ -210,8 +188,6 @@ pub proof fn Pairs.lists_its_words(self, list: Int, at: Int) {
   claim at < @words.size and every a: Int {
     if @words[at].has(a) { @times_listed(a, @heads[list]) > 0 }
   }
-
-  prove @words[@starts[list]..@starts[list + 1]][at - @starts[list]] == @words[at]
 }
 
 // Returns the better products that cost less than `worse`.

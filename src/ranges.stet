@@ -6,7 +6,7 @@ import ./lineup { Lineup }
 import ./ordering { has_each_once, is_in }
 import ./sale { Bundle, Offer, Promotion }
 import ./shelf { Shelf }
-import ./stock { Respect, Stock, ranks_follow_scores }
+import ./stock { Stock }
 
 // Numbers the products from 0, with one number for those that agree in every column that must
 // match. Only they can be better than each other.
@@ -15,20 +15,8 @@ fn families_in(stock: Stock) -> List<u32> {
 
   var families: List<u32>? = none
   for respect in stock.respects {
-    invariant if families is some(found) { keeps_together(stock, found) }
-
     if not respect.must_match { continue }
     labels = respect.ranks.list()
-    prove keeps_together(stock, labels) by {
-      prove every a in 0..labels.size {
-        every b in 0..labels.size {
-          if stock.is_better(a, b) { labels[a] == labels[b] }
-        }
-      } by {
-        ranks_follow_scores(respect, a, b)
-      }
-    }
-
     families = if families is some(earlier) { subdivided(earlier, labels) } else { labels }
   }
 
@@ -163,11 +151,6 @@ fn deliveries_for(order: [u32], shelf_of: [u32]) -> List<Delivery> {
   var deliveries = List.filled(Int(shelf_of.max() else 0) + 1, Delivery { rows: [], positions: [] })
   for at, next in order {
     invariant every shelf, delivery in deliveries { delivery.is_for(shelf, order[..at], shelf_of) }
-    invariant every position, row in order[..at] {
-      row < shelf_of.size
-        and shelf_of[row] < deliveries.size
-        and is_in(deliveries[shelf_of[row]].positions, position)
-    }
 
     edit own = deliveries[shelf_of[next]]
     own.rows.push(next)

@@ -5,7 +5,7 @@ import ./fit { Fit }
 import ./least { distance }
 import ./lineup { Lineup }
 import ./money { Cents }
-import ./pairs { Pairs, times_hit }
+import ./pairs { Pairs }
 import ./stock { Stock }
 import ./terms { Terms, fits, is_conflict, is_consistent, is_hopeless }
 
@@ -126,29 +126,18 @@ fn within_limits(stock: Stock, terms: [Terms], least_prices: [Cents], pairs: Pai
     // All that can raise this product comes before it.
     if targets[p] > own.price { return none }
     locked[p / 32] |= bit_of(p)
-    each_in(pairs.above(p), better => {
-      invariant are_forced(stock, terms, targets)
-
-      prove stock.is_better(better, p)
-      targets[better] = max(targets[better], own.price)
-    })
+    each_in(pairs.above(p), better => { targets[better] = max(targets[better], own.price) })
   }
 
   var list: Size = 0
   for at, word in pairs.words {
-    invariant are_forced(stock, terms, targets)
-    invariant list < pairs.starts.size and pairs.starts[list] <= at
-
     bits = word.bits & locked[word.index]
     if bits == 0 { continue }
     while pairs.starts[list + 1] <= at { list += 1 }
     worse = pairs.heads[list]
     proof pairs.lists_its_words(list, at)
     each_in([Word { ..word, bits }], better => {
-      invariant are_forced(stock, terms, targets)
-
       prove word.has(better) and has_bit32(locked[word.index], better % 32)
-      prove stock.is_better(better, worse) and terms[better].is_locked
       targets[worse] = min(targets[worse], terms[better].price)
     })
   }
@@ -175,9 +164,5 @@ fn check(lineup: Lineup, terms: [Terms], prices: [Int]) -> List<u32> {
 
   (by_price, hits) = lineup.sweep(prices)
   if not hits.is_empty() { panic("a repair leaves no pair upside down") }
-  prove every a in 0..prices.size {
-    every b in 0..prices.size { times_hit(hits, a, b) == 0 }
-  }
-
   by_price
 }

@@ -26,28 +26,15 @@ pub fn first_rivals(respects: [List<u32>], count: Size) -> List<u32> {
 
   var differs_from_last = List.filled(count, false)
   for k, ranks in respects {
+    // The runs are those of the respects so far, and each respect cuts them finer.
     invariant differs_from_last.size == count and marks_runs(respects[..k], differs_from_last)
 
     spec before = differs_from_last
     mark_differences(ranks, edit differs_from_last)
     proof marks_one_more(respects[..k], ranks, before, differs_from_last)
-    prove respects[..k + 1] == respects[..k] + [ranks]
   }
 
   found = ends_of_runs(differs_from_last)
-  prove every a in 0..count {
-    every b in 0..count {
-      if is_no_lower(respects, a, b) { (a >= found[b]) == not are_twins(respects, a, b) }
-    }
-  } by {
-    prove if a >= b {
-      is_one_run(differs_from_last, b, a) == are_twins(respects, b, a)
-    }
-
-    prove if a < b {
-      is_one_run(differs_from_last, a, b) and are_twins(respects, a, b)
-    }
-  }
 
   found
 }
@@ -99,8 +86,6 @@ fn ends_of_runs(differs_from_last: [Bool]) -> List<u32> {
   count = differs_from_last.size
   var found = List.filled(count, u32(count)), past_twins = u32(count)
   for p in reverse 0..count {
-    invariant found.size == count
-      and every q in p..count { is_end_of_run(differs_from_last, q, found[q]) }
     invariant if p > 0 { is_end_of_run(differs_from_last, p - 1, past_twins) }
 
     found[p] = past_twins

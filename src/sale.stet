@@ -150,10 +150,7 @@ fn cuts_of(promotions: [Promotion]) -> List<Int> {
   claim every own in promotions { result.has(own.first) and result.has(own.last + 1) }
 
   var cuts = List<Int>()
-  for at, promotion in promotions {
-    invariant every cut in cuts { is_cut(cut, promotions) }
-    invariant every own in promotions[..at] { cuts.has(own.first) and cuts.has(own.last + 1) }
-
+  for promotion in promotions {
     cuts.push(promotion.first)
     cuts.push(promotion.last + 1)
   }
@@ -202,8 +199,6 @@ pub fn stretches(promotions: [Promotion]) -> List<Stretch> {
       }
     }
 
-    proof time.date_round_trip_from_day(cuts[k - 1])
-    proof time.date_round_trip_from_day(cuts[k] - 1)
     found.push(Stretch {
       first: Date.from_day_number(cuts[k - 1]),
       last: Date.from_day_number(cuts[k] - 1),

@@ -62,7 +62,6 @@ pub fn Sieve.new(is_specified: [Bool]) -> Sieve {
 
   pages = List.filled_by(is_specified.size.ceil_div(tile_size), at => first_rows(at, is_specified))
   rows = is_specified.map(own => [if own { row_of_specified } else { row_of_nothing }; width])
-  prove every a in 0..is_specified.size { rows[a][0] == Int(is_specified[a]) }
   Sieve { pages, rows, row_count: 2 }
 }
 
@@ -74,10 +73,6 @@ fn first_rows(at: Size, is_specified: [Bool]) -> List<Tile> {
 
   var specified = empty_tile()
   for p in at * tile_size..min((at + 1) * tile_size, is_specified.size) {
-    invariant every a in at * tile_size..(at + 1) * tile_size {
-      holds(specified, a) == (a < p and a < is_specified.size and is_specified[a])
-    }
-
     if is_specified[p] { include(edit specified, p) }
   }
 
@@ -103,8 +98,6 @@ pub fn Sieve.add_respect(
   }
 
   for at, edit page in @pages {
-    invariant @pages.size == (old @pages).size
-    invariant every i in at..@pages.size { @pages[i] == (old @pages)[i] }
     invariant every i in 0..at {
       has_grades(@pages[i], (old @pages)[i], i, grade_count, grades, is_specified)
     }
@@ -113,30 +106,10 @@ pub fn Sieve.add_respect(
   }
 
   for p, grade in grades {
-    invariant @rows.size == grades.size
-    invariant every q in 0..grades.size {
-      every k in 0..width {
-        @rows[q][k]
-          == if q < p and k == slot and is_specified[q] {
-            @row_count + grades[q]
-          } else {
-            (old @rows)[q][k]
-          }
-      }
-    }
-
     if is_specified[p] { @rows[p][slot] = u16(@row_count + grade) }
   }
 
   @row_count += grade_count
-  prove every a in 0..grades.size {
-    every b in 0..grades.size {
-      every k in 0..width {
-        reaches(@rows, a, b, k)
-          == (reaches(old @rows, a, b, k) and (k != slot or grades[a] >= grades[b]))
-      }
-    }
-  }
 }
 
 // Page `at` has the rows that it had before, and then one for each grade.
@@ -178,8 +151,6 @@ fn add_rows(
   page.reserve_exact(grade_count)
   page.grow_by(grade_count, empty_tile())
   for p in at * tile_size..min((at + 1) * tile_size, grades.size) {
-    invariant page.size == first_row + grade_count
-    invariant every row in 0..first_row { page[row] == (old page)[row] }
     invariant every row in first_row..page.size {
       every a in at * tile_size..(at + 1) * tile_size {
         holds(page[row], a) == (a < p and grade_of(a, grades, is_specified) == row - first_row)
@@ -191,7 +162,6 @@ fn add_rows(
 
   // A product that reaches a grade reaches all those below it.
   for lower in reverse first_row..page.size - 1 {
-    invariant page.size == first_row + grade_count
     invariant every row in 0..first_row { page[row] == (old page)[row] }
     invariant every row in first_row..page.size {
       every a in at * tile_size..(at + 1) * tile_size {
@@ -222,12 +192,5 @@ pub inline fn sift(page: [Tile], rows: [u16; width], edit kept: Tile) {
     holds(kept, a) == (holds(old kept, a) and every k in 0..width { holds(page[rows[k]], a) })
   }
 
-  for slot in 0..width {
-    invariant every k in 0..slot { rows[k] < page.size }
-    invariant every a: Int {
-      holds(kept, a) == (holds(old kept, a) and every k in 0..slot { holds(page[rows[k]], a) })
-    }
-
-    bits.keep_only(edit kept, page[rows[slot]])
-  }
+  for slot in 0..width { bits.keep_only(edit kept, page[rows[slot]]) }
 }

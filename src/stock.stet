@@ -67,6 +67,7 @@ pub proof fn ranks_follow_scores(respect: Respect, a: Int, b: Int) {
   claim (respect.rank(a) >= respect.rank(b) >= 1) == is_at_least(respect.score(a), respect.score(b))
 }
 
+// A real score's rank is at least 1, which keeps it apart from a missing one's.
 pub fn rank_among(levels: [Int], score: Int?) -> u32 {
   proved require is_rising(levels), if score is some(known) { levels.has(known) }
   claim (result == 0) == (score is none)
@@ -155,9 +156,7 @@ pub fn Stock.product(self, p: Size) -> Product {
   claim result.scores == scores_in(@respects, p)
 
   var scores = List<Int?>()
-  for k, respect in @respects {
-    invariant scores == scores_in(@respects[..k], p)
-
+  for respect in @respects {
     score: Int? = respect.levels.value.get(Int(respect.ranks.of(p)) - 1)
     scores.push(score)
     if respect.must_match { scores.push(reversed(score)) }
@@ -207,12 +206,6 @@ pub fn Stock.select(self, chosen: [u32]) -> Stock {
     every j, b in chosen {
       is_no_worse_in(respects, i, j) == is_no_worse_in(@respects, a, b)
         and differs_in(respects, i, j) == differs_in(@respects, a, b)
-    }
-  } by {
-    prove every k in 0..respects.size {
-      respects[k].score(i) == @respects[k].score(a)
-        and respects[k].score(j) == @respects[k].score(b)
-        and respects[k].must_match == @respects[k].must_match
     }
   }
 

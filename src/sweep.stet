@@ -49,7 +49,6 @@ pub fn Comparer.better_before(self, order: [u32]) -> List<Hit> {
     kept_count = @sweep_page(at, edit left[first..], edit hits)
     left.truncate(first + kept_count)
     prove before[..first].filter(p => p < start) == before[..first]
-    prove left == before.filter(p => p < start)
     prove every a in 0..start {
       every b in 0..a { times_before(left, a, b) == times_before(order, a, b) }
     } by {
@@ -60,7 +59,7 @@ pub fn Comparer.better_before(self, order: [u32]) -> List<Hit> {
   hits
 }
 
-// A product, and those of a page that came before it and got through the first sieve.
+// Up to 64 products, each with a tile of those that came before it and got through the first sieve.
 data Catch { products: [u32; 64] = [0; 64], tiles: [Tile; 64] = [[0; 16]; 64] }
 
 spec fn Catch.times(self, count: Int, a: Int, b: Int) -> Int {
@@ -91,17 +90,6 @@ simd fn Comparer.sweep_page(self, at: Size, edit order: [u32], edit hits: List<H
   var passed = empty_tile(), kept_count: Size = 0, caught = Catch {}, from: Size = 0
   while from < order.size {
     invariant from <= order.size and is_swept(old order, order, start, from, kept_count, passed)
-    invariant every a: Int {
-      every b: Int {
-        times_hit(hits, a, b)
-          == times_hit(old hits, a, b)
-            + if a / tile_size == at and @puts_above(a, b) {
-              times_before((old order)[..from], a, b)
-            } else {
-              0
-            }
-      }
-    }
 
     var count: Size = 0
     end = min(from + 64, order.size)
@@ -123,13 +111,8 @@ simd fn Comparer.sweep_page(self, at: Size, edit order: [u32], edit hits: List<H
       kept_count += Int(product < start)
       var kept = copy passed
       sift(page, rows[product], edit kept)
-      prove every a in start..start + tile_size {
-        holds(kept, a) == (is_in((old order)[..next], a) and @sieves[0].admits(a, product))
-      }
-
       count = caught.add(count, product, kept)
       bits.include_if_in_page(edit passed, start, product)
-      prove (old order)[..next + 1][..next] == (old order)[..next]
     }
 
     @add_hits(at, caught, count, edit hits)
@@ -167,22 +150,7 @@ inline fn Catch.add(edit self, count: Size, product: u32, tile: Tile) -> Size {
   }
 
   (@tiles[count], @products[count]) = (tile, product)
-  prove every a: Int {
-    every b: Int { @times(count, a, b) == (old self).times(count, a, b) }
-  } by {
-    same_catch(self, old self, count, a, b)
-  }
-
   count + Int(lanes_of(tile) != 0)
-}
-
-proof fn same_catch(one: Catch, other: Catch, count: Int, a: Int, b: Int) {
-  require count <= 64
-  require every k in 0..count {
-    one.products[k] == other.products[k] and one.tiles[k] == other.tiles[k]
-  }
-
-  claim one.times(count, a, b) == other.times(count, a, b)
 }
 
 inline fn Comparer.add_hits(self, at: Size, caught: Catch, count: Size, edit hits: List<Hit>) {
@@ -200,18 +168,6 @@ inline fn Comparer.add_hits(self, at: Size, caught: Catch, count: Size, edit hit
   }
 
   for k in 0..count {
-    invariant every a: Int {
-      every b: Int {
-        times_hit(hits, a, b)
-          == times_hit(old hits, a, b)
-            + if a / tile_size == at and @is_rival(a, b) and all_admit(@sieves[1..], a, b) {
-              caught.times(k, a, b)
-            } else {
-              0
-            }
-      }
-    }
-
     var kept = copy caught.tiles[k]
     @sift_from(1, caught.products[k], at, edit kept)
     @add_words(caught.products[k], at, kept, edit hits)
@@ -252,16 +208,6 @@ inline fn Comparer.add_words(self, worse: u32, at: Size, kept: Tile, edit hits: 
 pub proof fn cheaper_comes_before(prices: [Int], order: [u32], a: Int, b: Int) {
   require is_ascending(prices, order), 0 <= b < a < prices.size
   claim times_before(order, a, b) == Int(prices[a] < prices[b])
-
-  sorted_comes_before(prices, order, a, b)
-}
-
-proof fn sorted_comes_before(prices: [Int], order: [u32], a: Int, b: Int) {
-  require is_in_order(prices, order)
-  claim times_before(order, a, b)
-    == Int(is_in(order, a) and is_in(order, b) and comes_before(prices, a, b))
-
-  if order.size > 0 { sorted_comes_before(prices, order[..order.size - 1], a, b) }
 }
 
 proof fn later_pages_can_go(order: [u32], end: u32, a: Int, b: Int) {
