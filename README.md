@@ -26,7 +26,8 @@ Not compared, since a specification is missing: Flex 14
 ```
 
 It exits with 0 if all prices are in order, 1 if it proposes repairs, 2 for bad input, 3 if some
-stretch has no consistent prices, and 4 if the report couldn't be written.
+stretch has no consistent prices, and 4 if the report couldn't be written. If its reader goes
+away, as with `| head`, it ends quietly with 141.
 
 ## The files
 Both are CSV with a header row, and the columns can be in any order. Amounts are in whole cents.
@@ -57,26 +58,42 @@ another lock further down the range, the chain between them is shown, and that s
 repairs.
 
 ## How far it can be trusted
-**Proved**
-- By the plain comparison, a product with a missing specification is never better or worse than
-  another, no two products are each better than the other, and "better" carries along a chain.
-- Of the offers that have been filed under a product, the one chosen for a day is the lowest locked
-  one that's running, or else the lowest. Filing them is only tested.
-- A percentage comes off to the cent, rounded in the customer's favor.
-- If a chain passes the check below, then no consistent prices exist at all.
+The proofs start from the numbers that were read from the files, and stop at each day's list of pairs
+and its repair or chains (`Shelf.review` in src/shelf.stet). They say nothing of a run that panics.
 
-**Checked on every run,** which stops with a panic if one of these fails
+**Proved**
+- The vector comparison lists exactly the pairs that a plain comparison of every two products finds
+  upside down at the day's prices, each one once.
+- A product with a missing specification is never better or worse than another. No two products are
+  each better than the other, and "better" carries along a chain.
+- A cell that's read as a score is missing just if it's blank, and a `-` column turns the order
+  around. Each product's rank in a column stands for just its score, and only a missing one is 0.
+- Splitting the products into ranges puts each in just one, with its own price and floor. It changes
+  no comparison, and never parts a better product from a worse one.
+- The stretches have each day of the sale once, and all the days of one have the same offers. No
+  offer ends before it starts.
+- Of the offers that have been filed under a product, the one chosen for a day is the lowest locked
+  one that's running, or else the lowest. If none is running, it has its regular price.
+- A percentage comes off to the cent, rounded in the customer's favor.
+
+**Checked on every run.** The searches and one sort aren't proved, so the command checks what they
+find, and stops with a panic if that's wrong. It's proved that whatever passes has these properties.
 - A repair keeps to every floor and leaves every locked price alone.
-- A repair leaves no pair upside down, going by the vector comparison.
-- Each link of a conflict's chain holds by the plain comparison, and its ends do conflict.
+- A repair leaves no pair upside down, by the plain comparison.
+- No consistent prices move fewer cents in all than a repair does (src/least.stet).
+- Each link of a conflict's chain holds by the plain comparison, and no consistent prices exist.
+- The products were sorted by their specifications, with none lost or repeated.
+- No offer that's been filed under a product is above its regular price.
 
 **Only tested**
-- The vector comparison finds exactly the plain one's pairs.
-- A repair is the smallest, and is found whenever one exists. Small ranges are tested against trying
-  all prices, and larger ones against a lower bound.
-- Reading the files, splitting the products into ranges, cutting the sale into stretches, and the
-  printed report. The report, or the first mistake in a file, is compared byte for byte with a plain
-  version of the whole program (src/plain.tests), and is also checked against a day-by-day model.
+- That those checks always pass, so that there is a repair or a chain for every stretch.
+- Of equally small repairs, the lowest is proposed. Small ranges are tested against trying all prices.
+- Every locked offer that conflicts gets a chain, and each repair names the right cause.
+- Reading the files: finding the cells, reading their numbers, dates and deals, matching names and
+  the labels in `=` columns, and filing each offer under its product.
+- Checking every stretch and range, and printing what was found, in order and with the exit code.
+  The report, or the first mistake in a file, is compared byte for byte with a plain version of the
+  whole program (src/plain.tests), and is also checked against a day-by-day model.
 
 ## Speed
 These times are from a shared four-core Xeon with AVX-512, with the report written to a file.
@@ -98,8 +115,9 @@ one core can do it, so the design is to have the others keep that one supplied.
 - **Ranges.** Products that differ in a `=` column are never compared, so each range is checked by
   itself, on any core (src/ranges.stet).
 - **Comparing.** Each grade of each specification has a bit for every product that reaches it, and
-  vector code ANDs those to compare one product with 512 at a time (src/compare.stet). That's done
-  afresh for each stretch, so the time grows with the square of a range's size.
+  vector code ANDs those to compare one product with 512 at a time (src/sieves.stet and
+  src/sweep.stet). That's done afresh for each stretch, so the time grows with the square of a
+  range's size.
 - **Repairing.** One matching is kept up as the price falls (src/fit.stet).
 - **Printing.** One core copies ready-made texts into lines while the others check the next stretch
   (src/report.stet). Memory grows with the products, the offers and the pairs of the two to six
