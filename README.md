@@ -58,8 +58,9 @@ another lock further down the range, the chain between them is shown, and that s
 repairs.
 
 ## How far it can be trusted
-The proofs start from the numbers that were read from the files, and stop at each day's list of pairs
-and its repair or chains (`Shelf.review` in src/shelf.stet). They say nothing of a run that panics.
+The proofs start from the numbers that were read from the files, and stop at each day's list of
+pairs and its repair or chains (`Shelf.review` in src/shelf.stet). They say nothing of a run that
+panics.
 
 **Proved**
 - The vector comparison lists exactly the pairs that a plain comparison of every two products finds
@@ -82,15 +83,17 @@ find, and stops with a panic if that's wrong. It's proved that whatever passes h
 - A repair leaves no pair upside down, by the plain comparison.
 - No consistent prices move fewer cents in all than a repair does (src/least.stet).
 - Each link of a conflict's chain holds by the plain comparison, and no consistent prices exist.
-- The products were sorted by their specifications, with none lost or repeated.
+- Each range is sorted by its specifications, and the sort has lost or repeated no product.
 - No offer that's been filed under a product is above its regular price.
 
 **Only tested**
 - That those checks always pass, so that there is a repair or a chain for every stretch.
-- Of equally small repairs, the lowest is proposed. Small ranges are tested against trying all prices.
+- Of equally small repairs, the lowest is proposed. Small ranges are tested against trying all
+  prices.
 - Every locked offer that conflicts gets a chain, and each repair names the right cause.
 - Reading the files: finding the cells, reading their numbers, dates and deals, matching names and
-  the labels in `=` columns, and filing each offer under its product.
+  the labels in `=` columns, gathering the scores into columns, and filing each offer under its
+  product.
 - Checking every stretch and range, and printing what was found, in order and with the exit code.
   The report, or the first mistake in a file, is compared byte for byte with a plain version of the
   whole program (src/plain.tests), and is also checked against a day-by-day model.
