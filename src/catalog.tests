@@ -47,6 +47,15 @@ test "a blank is missing, and not zero" {
   expect not first_is_better(column, "16,", "8, ")
 }
 
+test "a no-break space is a space like any other" {
+  expect not first_is_better("ram+,os=", "16,\u{a0}", "8,\u{a0}")
+  expect first_is_better("ram+,os=", "16,Linux\u{a0}", "8,Linux")
+  start = "product,price,floor,ram+\na,1,1,1\n"
+  expect refusal(start + "a\u{a0},1,1,1") == `3: "a" is listed twice`
+  expect refusal(start + "\u{a0},1,1,1")
+    == `3: product is "", but has to be a name, without control characters`
+}
+
 test "a mistake in the header is refused" {
   expect refusal("product,price,ram+\n") == "1: there's no column called floor"
   expect refusal("") == "1: there's no column called product"
