@@ -1,4 +1,5 @@
 // Generated products for the tests of several modules.
+import csv
 import random
 import ./compare { GradeLimit }
 import ./lineup { Lineup }
@@ -144,6 +145,16 @@ pub fn any_files(edit rng: random.Rng, count: Size) -> Files {
   }
 
   Files { products: as_csv(edit rng, products, is_tidy), offers: as_csv(edit rng, offers, is_tidy) }
+}
+
+// Writes a valid file again, with each of its cells as `retype` returns it.
+pub fn retyped(text: Str, retype: fn(Str) -> Text) -> Text {
+  var out = csv.Writer.for_programs(',')
+  for row in csv.rows(text, ',') catch _ { panic("the file is valid") } {
+    out.write_row(row.map(cell => retype(cell)))
+  }
+
+  out.take_text()
 }
 
 // Changes one byte of a valid file, or cuts the file off there.
