@@ -36,6 +36,7 @@
   At least one has to be + or -. Extra columns in the offers file are ignored.
 - Product names must differ, are case-sensitive, and like promotion names can't be blank or hold
   control characters. Column names, deals, yes, no and = cells ignore ASCII case.
-- Spaces around a cell, and rows of empty cells, are ignored. Only the first mistake is reported,
-  with its file and line.
+- Spaces around a cell are ignored, including no-break and zero-width ones, so a cell of only spaces
+  is blank. Rows of empty cells are ignored too.
+- Only the first mistake is reported, with its file and line.
 - Pairs are listed from the cheapest worse product up, and repairs from the dearest new price down.

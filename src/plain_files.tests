@@ -2,6 +2,7 @@
 // readers are compared with this, down to the words and the line of each mistake.
 import csv
 import time { Date }
+import unicode
 import ./products { Product }
 import ./sheet { Mistake }
 
@@ -16,9 +17,11 @@ fn malformed(error: csv.ParseError) -> Mistake {
   Mistake { line: error.line, message: "{error.kind.message()}" }
 }
 
+fn trimmed(text: Str) -> Str { unicode.trim_where(text, c => "{c}".is_blank()) }
+
 fn Rows.new(text: Str, required: [Str]) -> Rows {
   var reader = csv.named_reader(text, ',') catch e { fail malformed(e) }
-  reader.rename_columns(name => name.trim().lower_ascii()) catch e { fail malformed(e) }
+  reader.rename_columns(name => trimmed(name).lower_ascii()) catch e { fail malformed(e) }
   rows = Rows { reader }
   for column in required {
     if not rows.reader.names.has(column) { fail rows.mistake("there's no column called {column}") }
@@ -37,7 +40,7 @@ fn Rows.next(edit self) -> Bool {
 
 fn Rows.mistake(self, message: Str) -> Mistake { Mistake { line: @reader.line, message } }
 
-fn Rows.cell(self, column: Str) -> Str { (@reader.get(column) else panic("it's a column")).trim() }
+fn Rows.cell(self, column: Str) -> Str { trimmed(@reader.get(column) else panic("it's a column")) }
 
 fn Rows.bad_cell(self, column: Str, expected: Str) -> Mistake {
   @mistake("{column} is \"{@cell(column)}\", but has to be {expected}")

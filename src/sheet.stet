@@ -5,6 +5,7 @@
 // that has no quotes, and the CSV library reads any other part.
 import csv
 import masks
+import unicode
 import csv/split
 import ./money { Cents }
 
@@ -26,7 +27,7 @@ pub fn Sheet.new(text: Str, required: [Str]) -> Sheet {
   from text
 
   var reader = csv.named_reader(text, ',') catch e { fail malformed(e) }
-  reader.rename_columns(name => name.trim().lower_ascii()) catch e { fail malformed(e) }
+  reader.rename_columns(name => without_spaces(name).lower_ascii()) catch e { fail malformed(e) }
   sheet = Sheet {
     text,
     columns: reader.names,
@@ -198,11 +199,19 @@ simd fn cell_starts(text: [u8], width: Size) -> List<Size>? {
 
 inline fn is_visible_ascii(byte: u8) -> Bool { ' ' < byte < 0x7f }
 
+// Text that's pasted into a cell often brings a no-break space with it, or one that has no width.
+fn without_spaces(text: Str) -> Str {
+  unicode.trim_where(
+    text,
+    c => c.is_space() or c is '\u{200b}'..='\u{200d}' | '\u{2060}' | '\u{feff}',
+  )
+}
+
 inline fn Row.is_blank(self) -> Bool {
   first = @text[@starts[0]]
   if is_visible_ascii(first) and first != ',' { return false }
   for column in 0..@columns.size {
-    if not (@cell(column).utf8()?.is_blank() else false) { return false }
+    if not @cell(column).is_empty() { return false }
   }
 
   true
@@ -211,7 +220,11 @@ inline fn Row.is_blank(self) -> Bool {
 // Returns a cell without the spaces around it.
 pub inline fn Row.cell(self, column: Size) -> [u8] {
   cell = @text[@starts[column]..@starts[column + 1] - 1]
-  if cell.is_empty() or (cell[0] > ' ') & (cell[cell.size - 1] > ' ') { cell } else { cell.trim() }
+  if cell.is_empty() or is_visible_ascii(cell[0]) & is_visible_ascii(cell[cell.size - 1]) {
+    return cell
+  }
+
+  without_spaces(cell.utf8() else panic("a sheet is text, and is cut at ASCII separators")).bytes
 }
 
 // Returns a cell of a later row as it stands, if that's at hand, so that what it needs can be
