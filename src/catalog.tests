@@ -40,6 +40,17 @@ test "products that differ in a column that must match aren't compared" {
   expect not first_is_better("ram+,os=", "8,Linux", "8,Linux")
 }
 
+test "labels that read the same match" {
+  expect first_is_better("ram+,kind=", "16,TÉLÉVISEUR", "8,Téléviseur")
+  expect first_is_better("ram+,kind=", "16,Caf\u{e9}", "8,Cafe\u{301}")
+  expect first_is_better("ram+,os=", "16,Mac\u{a0}OS", "8,Mac OS")
+  expect first_is_better("ram+,os=", "16,\u{200e}Linux", "8,Linux")
+}
+
+test "a label that can't be seen is refused" {
+  expect read("product,price,floor,ram+,os=\na,1,0,8,\u{200e}\n") fails Mistake { line: 2, .. }
+}
+
 test "a blank is missing, and not zero" {
   column = each("ram+,disk+", "ram+,kg-", "ram+,os=")
   expect not first_is_better(column, "16,", "8,1")
