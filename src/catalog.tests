@@ -1,4 +1,5 @@
 import random
+import unicode
 import ./plain_files
 import ./products { Product }
 import ./samples
@@ -45,6 +46,45 @@ test "labels that read the same match" {
   expect first_is_better("ram+,kind=", "16,Caf\u{e9}", "8,Cafe\u{301}")
   expect first_is_better("ram+,os=", "16,Mac\u{a0}OS", "8,Mac OS")
   expect first_is_better("ram+,os=", "16,\u{200e}Linux", "8,Linux")
+}
+
+// A reader would tell any two of these apart.
+const labels: List<Text> = [
+  "Mac OS", "MacOS", "Café crème", "Cafe creme", "Ноутбук 15", "Ноутбук 1 5", "Οθόνες", "노트북",
+]
+
+// Types a label in one of the ways that leave it reading the same.
+fn respelled(edit rng: random.Rng, label: Str) -> Text {
+  var text = ""
+  for c in label.chars {
+    spellings = if c == ' ' {
+      List<Text>() + [" ", "  ", "\t", "\u{a0}", "\u{202f}", "\u{3000}"]
+    } else {
+      List<Text>() + [unicode.lower("{c}"), unicode.upper("{c}"), unicode.nfd("{c}")]
+    }
+
+    text.add(spellings[rng.below(spellings.size)])
+    if rng.below(8) == 0 {
+      text.add(["\u{ad}", "\u{200b}", "\u{200f}", "\u{0}"][rng.below(4)])
+    }
+  }
+
+  text
+}
+
+test "products are compared just if their labels read the same, however they're typed" (seed: u64) {
+  var rng = random.new(seed)
+  chosen = List.filled_by(16, _ => labels[rng.below(labels.size)])
+  var text = "product,price,floor,ram+,kind=\n"
+  for p, label in chosen { text.add("p{p},1,0,{p},{respelled(edit rng, label)}\n") }
+  found = products_in(text, 1 + rng.below(500))
+  for a in 0..found.size {
+    for b in 0..a {
+      expect found[a].is_better_than(found[b]) == (chosen[a] == chosen[b])
+    }
+  }
+
+  expect found == plain_files.read_products(text)
 }
 
 test "a label that can't be seen is refused" {
