@@ -35,7 +35,10 @@
 - A products column with no +, - or = is refused, so that no specification is left out by mistake.
   At least one has to be + or -. Extra columns in the offers file are ignored.
 - Product names must differ, are case-sensitive, and like promotion names can't be blank or hold
-  control characters. Column names, deals, yes, no and = cells ignore ASCII case.
+  control characters. Column names, deals, yes and no ignore ASCII case.
+- Labels in a = column match if they read the same: case in any alphabet, how an accent is stored,
+  the kind and number of spaces between words, and invisible characters don't count. Accents do. A
+  label of only invisible characters is refused.
 - Spaces around a cell are ignored, including no-break and zero-width ones, so a cell of only spaces
   is blank. Rows of empty cells are ignored too.
 - Only the first mistake is reported, with its file and line.

@@ -1,5 +1,6 @@
 // Reads the products file.
 import parallel
+import unicode
 import ./decimals
 import ./money { Cents }
 import ./names { Dictionary, Names }
@@ -53,7 +54,23 @@ fn measure_in(row: Row, column: Size) -> Int? {
   units
 }
 
-// `labels` numbers the different texts that have been seen in the columns that must match.
+// Returns one text for all the labels that read the same. A difference that nobody can see would
+// otherwise split a range in two, and hide its pairs.
+fn label_in(row: Row, column: Size) -> Text {
+  var seen = ""
+  for c in row.cell(column).utf8_lossy().chars {
+    is_invisible = unicode.is_default_ignorable(c) or c.is_unsafe_to_print()
+    if c.is_space() or not is_invisible { seen.push_char(c) }
+  }
+
+  if seen.is_blank() {
+    fail row.bad_cell(column, "a label that can be seen, or blank")
+  }
+
+  unicode.name_key(unicode.words(seen).join(" "))
+}
+
+// `labels` numbers the different labels that have been seen in the columns that must match.
 fn score_in(row: Row, specification: Specification, edit labels: Dictionary) -> Int? {
   claim if succeeds {
     // A blank is missing, and nothing else is.
@@ -69,8 +86,8 @@ fn score_in(row: Row, specification: Specification, edit labels: Dictionary) -> 
     :more_is_better => measure_in(row, specification.column)
     :less_is_better => reversed(measure_in(row, specification.column))
     :must_match => {
-      label = row.cell(specification.column).lower_ascii()
-      if label.is_empty() { none } else { Int(labels.add(label)) }
+      if row.cell(specification.column).is_empty() { return none }
+      Int(labels.add(label_in(row, specification.column)))
     }
   }
 }

@@ -80,6 +80,18 @@ fn Rows.measure(self, column: Str) -> Int? {
   measure.units
 }
 
+fn Rows.label(self, column: Str) -> Text {
+  words = unicode.words(@cell(column)).map(word => {
+    unicode
+      .split_where(word, c => unicode.is_default_ignorable(c) or c.is_unsafe_to_print())
+      .join("")
+  })
+
+  label = words.filter(word => not word.is_empty()).join(" ")
+  if label.is_empty() { fail @bad_cell(column, "a label that can be seen, or blank") }
+  unicode.name_key(label)
+}
+
 fn Rows.date(self, column: Str) -> Date {
   Date.parse(@cell(column)) else fail @bad_cell(column, "a date such as 2027-11-26")
 }
@@ -110,13 +122,12 @@ pub fn read_products(text: Str) -> List<Product> {
     }
 
     for column in columns {
-      label = rows.cell(column).lower_ascii()
       score: Int? = if not column.ends_with("=") {
         rows.measure(column)
-      } else if label.is_empty() {
+      } else if rows.cell(column).is_empty() {
         none
       } else {
-        labels.get_or_insert(label, labels.size)
+        labels.get_or_insert(rows.label(column), labels.size)
       }
 
       if not column.ends_with("-") { product.scores.push(score) }
