@@ -1,9 +1,10 @@
 #!/bin/sh
 # Runs the built program on 50,000 products whose locks all conflict with one mistyped floor, in
-# each of ten stretches. That takes about a second, and the limit is on processor time, so that a
-# busy machine doesn't reach it.
+# each of ten stretches. Whatever the shape of the range, that takes about a second. The limit is on
+# processor time, so that a busy machine doesn't reach it.
 set -eu
 ulimit -t 15
+failed=0
 
 awk 'BEGIN {
   print "promotion,product,from,to,deal,locked"
@@ -24,7 +25,13 @@ expect_conflicts() {
     }
   }' > products
   count=$("$PROGRAM" products offers | grep -c '^    base has a floor of 6000.00$' || true)
-  [ "$count" = 500000 ] || { echo "$1: expected 500000 chains in time, but got $count"; exit 1; }
+  [ "$count" = 500000 ] || { echo "$1: expected 500000 chains in time, but got $count"; failed=1; }
 }
 
 expect_conflicts twins 1 0
+expect_conflicts "layers of twins" 1 "i % 3"
+expect_conflicts "none better than another" 2 "(k ? i : 50000 - i)"
+expect_conflicts "a late step between" 2 "(k ? 25000 - int(i / 2) + i % 2 : int(i / 2))"
+expect_conflicts "more columns than a sieve" 16 "int(i / 2 ^ k) % 2"
+expect_conflicts "only the last columns tell" 10 "(k < 8 ? 0 : k == 8 ? i : 50000 - i)"
+exit $failed
