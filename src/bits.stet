@@ -105,6 +105,10 @@ pub inline fn keep_only(edit tile: Tile, other: Tile) {
   for lane in 0..16 { tile[lane] &= other[lane] }
 }
 
+pub inline fn exclude_all(edit tile: Tile, other: Tile) {
+  for lane in 0..16 { tile[lane] &= ~other[lane] }
+}
+
 // Returns a bit for each of the tile's words that has any products.
 pub inline fn lanes_of(tile: Tile) -> u16 {
   claim every p: Int {

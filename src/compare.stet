@@ -9,7 +9,7 @@ import ./cache
 import ./ordering { ascending, is_ascending, is_in }
 import ./pairs { Hit, times_hit }
 import ./rivals { are_twins, first_rivals, is_no_lower, rank_in }
-import ./sieves { Sieve, sift }
+import ./sieves { Sieve, sift, sift_out }
 
 // A respect with more ranks than this is graded coarsely, which bounds the memory for its rows.
 // Tests pass a smaller number.
@@ -276,4 +276,44 @@ pub inline fn Comparer.first_better(self, worse: Size, among: [Tile]) -> u32? {
   }
 
   first
+}
+
+// Returns the products from `bottom` up to `top`, which has to be the same one or a better one. It
+// climbs by the smallest steps, so that no product would fit between two of them.
+pub simd fn Comparer.climb(self, bottom: Size, top: Size) -> List<Size> {
+  above_top = @sieves.map(sieve => sieve.rows_above(top))
+  var steps: List<Size> = [bottom], reached = bottom
+  while reached != top {
+    reached = @first_between(reached, top, above_top) else top
+    steps.push(reached)
+  }
+
+  steps
+}
+
+// Returns the lowest product that's better than `bottom` and worse than `top`. The sieves leave
+// only a few that aren't, where a respect is graded coarsely.
+inline fn Comparer.first_between(
+  self,
+  bottom: Size,
+  top: Size,
+  above_top: [[u16; sieves.width]],
+) -> Size? {
+  first = @first_rivals[bottom]
+  for at in first / tile_size..=top / tile_size {
+    var kept = [u32.max_value(); 16]
+    for k, sieve in @sieves { sift_out(sieve.pages[at], above_top[k], edit kept) }
+    if lanes_of(kept) == 0 { continue }
+    @sift_from(0, bottom, at, edit kept)
+    for lane in 0..16 {
+      var left = Word { index: u32(at * 16 + lane), bits: kept[lane] }.from(first)
+      while left.bits != 0 {
+        product = left.take_first()
+        if @first_rivals[product] > top { return none }  // It's `top`, its twin or a later one.
+        if @is_better(top, product) and @is_better(product, bottom) { return product }
+      }
+    }
+  }
+
+  none
 }

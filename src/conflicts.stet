@@ -48,7 +48,7 @@ pub fn chains(lineup: Lineup, terms: [Terms]) -> List<Chain> {
   var found = List<Chain>()
   for top, own in terms {
     if not own.is_locked or own.price >= terms[held_by[top]].lowest() { continue }
-    found.push(chain_between(lineup, held_by[top], top))
+    found.push(lineup.comparer.climb(held_by[top], top))
   }
 
   if found.is_empty() { return found }
@@ -63,17 +63,4 @@ pub fn chains(lineup: Lineup, terms: [Terms]) -> List<Chain> {
   }
 
   found
-}
-
-// Climbs by the smallest steps, so that no product would fit between two of the chain.
-fn chain_between(lineup: Lineup, bottom: Size, top: Size) -> Chain {
-  var chain: Chain = [bottom], reached = bottom
-  for product in bottom + 1..=top {
-    if lineup.is_better(product, reached) and (product == top or lineup.is_better(top, product)) {
-      chain.push(product)
-      reached = product
-    }
-  }
-
-  chain
 }

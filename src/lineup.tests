@@ -52,6 +52,29 @@ test "twins that fill whole words aren't better than each other" {
   })))
 }
 
+test "each step of a climb is to the first product that the plain comparison puts between" (
+  seed: u64,
+) {
+  var rng = random.new(seed)
+  found = samples.any_products(edit rng, 1 + rng.below(if rng.below(4) == 0 { 1200 } else { 80 }))
+  lineup = lineup_of(found, if rng.below(2) == 0 { 3 } else { compare.max_grades })
+  products = lineup.products()
+  for _ in 0..40 {
+    top = rng.below(products.size)
+    bottom = rng.below(top + 1)
+    if bottom != top and not products[top].is_better_than(products[bottom]) { continue }
+    steps = lineup.comparer.climb(bottom, top)
+    expect steps.first() == bottom and steps.find(top) == steps.size - 1
+    for k in 1..steps.size {
+      between = products.find_where(product => {
+        product.is_better_than(products[steps[k - 1]]) and products[top].is_better_than(product)
+      })
+
+      expect steps[k] == (between else top)
+    }
+  }
+}
+
 fn expect_plain_pairs(edit rng: random.Rng, count: Size) {
   found = samples.any_products(edit rng, count)
   lineup = lineup_of(found, if rng.below(2) == 0 { 3 } else { compare.max_grades })

@@ -194,3 +194,22 @@ pub inline fn sift(page: [Tile], rows: [u16; width], edit kept: Tile) {
 
   for slot in 0..width { bits.keep_only(edit kept, page[rows[slot]]) }
 }
+
+// Returns the rows of the products that have a higher grade than this one, in each respect.
+pub fn Sieve.rows_above(self, product: Size) -> [u16; width] {
+  page = @pages[product / tile_size][..]
+  var above = [row_of_nothing; width]
+  for slot, row in @rows[product] {
+    // After a respect's highest grade comes the next one's lowest, which has the product itself.
+    if row + 1 < @row_count and not bits.has(page[row + 1], product) { above[slot] = row + 1 }
+  }
+
+  above
+}
+
+// Drops the products of a page that are in any of these rows.
+pub inline fn sift_out(page: [Tile], rows: [u16; width], edit kept: Tile) {
+  for row in rows {
+    if row != row_of_nothing { bits.exclude_all(edit kept, page[row]) }
+  }
+}

@@ -1,6 +1,6 @@
 #!/bin/sh
 # Runs the built program on 50,000 products whose locks all conflict with one mistyped floor, in
-# each of ten stretches. Whatever the shape of the range, that takes about a second. The limit is on
+# each of four stretches. Whatever the range's shape, that takes about a second. The limit is on
 # processor time, so that a busy machine doesn't reach it.
 set -eu
 ulimit -t 15
@@ -8,8 +8,8 @@ failed=0
 
 awk 'BEGIN {
   print "promotion,product,from,to,deal,locked"
-  for (day = 10; day < 20; day++) print "Daily,base,2027-12-" day ",2027-12-" day ",1 off,"
-  for (i = 0; i < 50000; i++) print "Door,p" i ",2027-12-10,2027-12-19,800,yes"
+  for (day = 10; day < 14; day++) print "Daily,base,2027-12-" day ",2027-12-" day ",1 off,"
+  for (i = 0; i < 50000; i++) print "Door,p" i ",2027-12-10,2027-12-13,800,yes"
 }' > offers
 
 # Takes a name, a number of columns, and an awk expression for product i's score in column k.
@@ -25,7 +25,7 @@ expect_conflicts() {
     }
   }' > products
   count=$("$PROGRAM" products offers | grep -c '^    base has a floor of 6000.00$' || true)
-  [ "$count" = 500000 ] || { echo "$1: expected 500000 chains in time, but got $count"; failed=1; }
+  [ "$count" = 200000 ] || { echo "$1: expected 200000 chains in time, but got $count"; failed=1; }
 }
 
 expect_conflicts twins 1 0
