@@ -5,7 +5,7 @@ import ./money { Cents }
 import ./pairs { Pairs }
 import ./repair { Outcome, are_floors_below, cents_moved }
 import ./sale { Bundle, Promotion, Tag }
-import ./terms { Terms, fits, is_hopeless }
+import ./terms { Terms, fits, is_conflict, is_hopeless }
 
 pub type Shelf {
   pub readonly lineup: Lineup,
@@ -54,6 +54,9 @@ pub fn Shelf.review(self, day: Int, promotions: [Promotion]) -> Review {
       and own.floor == stock.floors[p]
   }
 
+  // The report goes by the lists' heads, so each has to be the product whose list it is.
+  claim result.pairs.is_filed()
+
   // A pair is listed once if the better product costs less that day, and otherwise not at all.
   claim every a in 0..tags.size {
     every b in 0..tags.size {
@@ -70,6 +73,12 @@ pub fn Shelf.review(self, day: Int, promotions: [Promotion]) -> Review {
       }
     }
     :impossible(_) => is_hopeless(stock, result.terms)
+  }
+
+  // If none does, there's a chain to show for it, and every chain is a real conflict.
+  claim if result.outcome is :impossible(chains) {
+    chains.size > 0
+      and every chain in chains { is_conflict(@lineup.products(), result.terms, chain) }
   }
 
   today = sale.tags_on(day, @lineup.stock.regular, @bundles, promotions)
