@@ -67,12 +67,12 @@ panics.
   upside down at the day's prices, each one once.
 - A product with a missing specification is never better or worse than another. No two products are
   each better than the other, and "better" carries along a chain.
-- A cell that's read as a score is missing just if it's blank, and a `-` column turns the order
-  around. Each product's rank in a column stands for just its score, and only a missing one is 0.
+- A cell that's read as a score is missing just if it's empty once trimmed, and a column where less
+  is better turns the order around. Each product's rank in a column stands for just its score, and
+  only a missing one is 0.
 - Splitting the products into ranges puts each in just one, with its own price and floor. It changes
   no comparison, and never parts a better product from a worse one.
-- The stretches have each day of the sale once, and all the days of one have the same offers. No
-  offer ends before it starts.
+- The stretches have each day of the sale once, and all the days of one have the same offers.
 - Of the offers that have been filed under a product, the one chosen for a day is the lowest locked
   one that's running, or else the lowest. If none is running, it has its regular price.
 - A percentage comes off to the cent, rounded in the customer's favor.
@@ -84,16 +84,19 @@ find, and stops with a panic if that's wrong. It's proved that whatever passes h
 - No consistent prices move fewer cents in all than a repair does (src/least.stet).
 - Each link of a conflict's chain holds by the plain comparison, and no consistent prices exist.
 - Each range is sorted by its specifications, and the sort has lost or repeated no product.
-- No offer that's been filed under a product is above its regular price.
+- No offer that's been filed under a product is above its regular price, and none ends before it
+  starts.
 
 **Only tested**
 - That those checks always pass, so that there is a repair or a chain for every stretch.
 - Of equally small repairs, the lowest is proposed. Small ranges are tested against trying all
   prices.
-- Every locked offer that conflicts gets a chain, and each repair names the right cause.
-- Reading the files: finding the cells, reading their numbers, dates and deals, matching names and
-  the labels in `=` columns, gathering the scores into columns, and filing each offer under its
-  product.
+- Every locked offer that conflicts gets a chain, which skips no step, and each repair names the
+  right cause.
+- Reading the files: finding and trimming the cells, reading the columns' marks and the cells'
+  numbers, dates, deals and locks, matching names and the labels in `=` columns, and gathering the
+  scores into columns.
+- Filing every offer under its own product, and keeping each product's name with it.
 - Checking every stretch and range, and printing what was found, in order and with the exit code.
   The report, or the first mistake in a file, is compared byte for byte with a plain version of the
   whole program (src/plain.tests), and is also checked against a day-by-day model.
@@ -124,4 +127,6 @@ one core can do it, so the design is to have the others keep that one supplied.
 - **Repairing.** One matching is kept up as the price falls (src/fit.stet).
 - **Printing.** One core copies ready-made texts into lines while the others check the next stretch
   (src/report.stet). Memory grows with the products, the offers and the pairs of the two to six
-  stretches that are under way. Their pairs are kept as words of up to 32 each.
+  stretches that are under way. Their pairs are kept as words of up to 32 each, but their chains are
+  kept whole, as text. So a stretch with conflicts needs somewhat more memory than they take to
+  print.
