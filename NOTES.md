@@ -11,6 +11,17 @@
   its chain. A deliberate loss leader needs a lower floor.
 - **What is a "small" correction?** Taken as the least total change in cents, with every product
   counting the same. Of equally small repairs, the one with the lowest prices is proposed.
+- **Should a raise name every offer that it affects?** Taken as no: a repair gives the product's
+  price for the stretch, and names the offer that sets it now. If Flash at 700 is raised to 800, an
+  overlapping offer at 750 has to be raised too, or it takes over. The report could list those.
+- **Is anything but a blank a missing specification?** Taken as no. In a = column, `N/A`, `?` and
+  `-` are labels like any other, so two products that both have `N/A` are compared. In a + or -
+  column those are refused, but `no` is 0 even among numbers, and so is the lightest in `kg-`. They
+  could all be refused, or be taken as missing, given a list of the words that the team uses.
+- **Should chains that share their links be shown once?** Taken as no: each locked offer gets its
+  whole chain. At worst the report and the memory grow with the square of the range. One floor under
+  8,000 locked products, each better than the last, prints 1 GB and needs 1.3 GB. A chain could
+  instead stop at a product whose own has been shown.
 
 ## Rules that must always hold
 1. The pairs listed are exactly those that I'd find by comparing every two products by hand, on
@@ -33,13 +44,14 @@
 - Each locked offer that conflicts gets one chain, which leads to the highest floor or lock at or
   below it.
 - A products column with no +, - or = is refused, so that no specification is left out by mistake.
-  At least one has to be + or -. Extra columns in the offers file are ignored.
+  At least one has to be + or -. Extra columns in the offers file are ignored, though no two columns
+  can have one name.
 - Product names must differ, are case-sensitive, and like promotion names can't be blank or hold
   control characters. Column names, deals, yes and no ignore ASCII case.
 - Labels in a = column match if they read the same: case in any alphabet, how an accent is stored,
-  the kind and number of spaces between words, and invisible characters don't count. Accents do. A
-  label of only invisible characters is refused.
+  the kind and number of spaces between words, and invisible characters don't count. Accents do, and
+  13 isn't 13.0. A label of only invisible characters is refused.
 - Spaces around a cell are ignored, including no-break and zero-width ones, so a cell of only spaces
-  is blank. Rows of empty cells are ignored too.
+  is blank. Below the header, a row with a blank in every column is ignored too.
 - Only the first mistake is reported, with its file and line.
 - Pairs are listed from the cheapest worse product up, and repairs from the dearest new price down.
