@@ -1,16 +1,6 @@
 # Notes
 
 ## Open questions about the spec
-- **Must products with identical specifications cost the same?** Taken as no: "plainly better" needs
-  one respect that is strictly better. Nor must a better product cost more; the same price will do.
-- **Do overlapping promotions stack?** Taken as no: the lowest price wins. A locked offer shuts out
-  the unlocked ones, even deeper ones, and of two locked offers the lower holds.
-- **May a repair go above the regular price?** The spec gives floors but no ceilings, so it may. The
-  report marks each repair that does.
-- **May a locked offer be under its own floor?** Taken as no: that is a conflict with one product in
-  its chain. A deliberate loss leader needs a lower floor.
-- **What is a "small" correction?** Taken as the least total change in cents, with every product
-  counting the same. Of equally small repairs, the one with the lowest prices is proposed.
 - **Should a raise name every offer that it affects?** Taken as no: a repair gives the product's
   price for the stretch, and names the offer that sets it now. If Flash at 700 is raised to 800, an
   overlapping offer at 750 has to be raised too, or it takes over. The report could list those.
@@ -18,10 +8,6 @@
   `-` are labels like any other, so two products that both have `N/A` are compared. In a + or -
   column those are refused, but `no` is 0 even among numbers, and so is the lightest in `kg-`. They
   could all be refused, or be taken as missing, given a list of the words that the team uses.
-- **Should chains that share their links be shown once?** Taken as no: each locked offer gets its
-  whole chain. At worst the report and the memory grow with the square of the range. One floor under
-  8,000 locked products, each better than the last, prints 1 GB and needs 1.3 GB. A chain could
-  instead stop at a product whose own has been shown.
 
 ## Rules that must always hold
 1. The pairs listed are exactly those that I'd find by comparing every two products by hand, on
@@ -34,6 +20,13 @@
    products that makes it so.
 
 ## Other rules
+- Products with identical specifications aren't ordered, and a better product may cost the same as a
+  worse one.
+- Offers don't stack: the lowest price wins. A locked offer shuts out the unlocked ones, even deeper
+  ones, and of two locked offers the lower holds.
+- A repair may go above the regular price, and the report marks each one that does.
+- A lock under its own floor is a conflict, with one product in its chain.
+- A "small" correction has the least total change in cents, and then the lowest prices.
 - The sale runs from the first day of any offer to the last. Days within it that have no offer are
   checked too, at regular prices. An offers file with no offers is refused.
 - A deal for less than nothing, or for more than the regular price, is refused, as is an offer for
@@ -42,7 +35,7 @@
 - A repair may change a product that has no offer. An unlocked price under its floor is raised even
   if it's in no pair.
 - Each locked offer that conflicts gets one chain, which leads to the highest floor or lock at or
-  below it.
+  below it. The chain is shown whole, even where it shares links with another.
 - A products column with no +, - or = is refused, so that no specification is left out by mistake.
   At least one has to be + or -. Extra columns in the offers file are ignored, though no two columns
   can have one name.

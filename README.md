@@ -55,7 +55,9 @@ A stretch is a run of days in which no offer starts or ends. Each is repaired by
 least total change that puts every pair in order, and where there's a tie, with the lower prices.
 Each repair names the floor or the neighbor that forced it. If a locked price is under a floor or
 another lock further down the range, the chain between them is shown, and that stretch gets no
-repairs.
+repairs. Each conflicting lock gets its whole chain, so at worst, the report and memory grow with
+the square of a range's size. One floor under 8,000 locked products, each better than the last,
+prints 1 GB and needs 1.3 GB.
 
 ## How far it can be trusted
 The proofs start from the numbers that were read from the files, and stop at each day's list of

@@ -117,6 +117,11 @@ test "a mistake in the header is refused" {
   expect read("product,price,floor,ram+,RAM+\n") fails Mistake { line: 1, .. }
 }
 
+test "a file with only CR line endings, or with empty cells above its header, is refused" {
+  text = each("product,price,floor,ram+\ra,1,0,8\r", ",,,\nproduct,price,floor,ram+\na,1,0,8\n")
+  expect read(text) fails Mistake { line: 1, .. }
+}
+
 test "a mistake in a row is refused with its line" {
   start = "product,price,floor,ram+\na,1,1,1\n"
   expect refusal(start + "a,1,1,1") == `3: "a" is listed twice`
