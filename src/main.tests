@@ -70,6 +70,66 @@ test "a floor pushes prices up the range, even if no pair was upside down" with 
   ]))
 }
 
+test "a raise names the other offer that would take over" with scenarios {
+  offers = [
+    "Flash,Pro,2027-11-26,2027-11-26,700,no",
+    "Holiday,Pro,2027-11-26,2027-11-26,750,no",
+    "Doorbuster,Air,2027-11-26,2027-11-26,800,yes",
+  ]
+  with_sale(["Air,900,0,8,1", "Pro,1000,0,16,1"], offers, () => expect_report(1, [
+    "2027-11-26",
+    "  Upside down: Pro at 700.00 (Flash) is better than Air at 800.00 (Doorbuster, locked)",
+    "  Repair: raise Pro at 700.00 (Flash) to 800.00, to cost no less than Air",
+    "    Also raise Holiday from 750.00 to 800.00",
+    "  1 repair, moving prices by 100.00 in all.",
+  ]))
+}
+
+test "each other row under a floor is named, by price and then in file order" with scenarios {
+  offers = [
+    "Weekend,Pro,2027-11-26,2027-11-27,799.99,no",
+    "Student,Pro,2027-11-26,2027-11-26,25% off,no",
+    "Flash,Pro,2027-11-26,2027-11-26,700,no",
+    "Members,Pro,2027-11-26,2027-11-26,250 off,no",
+    "Holiday,Pro,2027-11-26,2027-11-27,20% off,no",
+    "Flash,Pro,2027-11-26,2027-11-26,700,no",
+  ]
+  with_sale(["Pro,1000,800,16,1"], offers, () => expect_report(1, [
+    "2027-11-26",
+    "  Repair: raise Pro at 700.00 (Flash) to 800.00, its floor",
+    "    Also raise Flash from 700.00 to 800.00",
+    "    Also raise Student from 750.00 to 800.00",
+    "    Also raise Members from 750.00 to 800.00",
+    "    Also raise Weekend from 799.99 to 800.00",
+    "  1 repair, moving prices by 100.00 in all.",
+    "2027-11-27",
+    "  Repair: raise Pro at 799.99 (Weekend) to 800.00, its floor",
+    "  1 repair, moving prices by 0.01 in all.",
+  ]))
+}
+
+test "a raise above the regular price names other offers, and a lowering doesn't" with scenarios {
+  offers = [
+    "Doorbuster,Air,2027-11-26,2027-11-26,880,yes",
+    "Flash,Pro,2027-11-26,2027-11-27,700,no",
+    "Holiday,Pro,2027-11-26,2027-11-27,10% off,no",
+    "Flash,Air,2027-11-26,2027-11-27,720,no",
+    "Holiday,Air,2027-11-26,2027-11-27,10% off,no",
+  ]
+  with_sale(["Air,900,0,8,1", "Pro,850,0,16,1"], offers, () => expect_report(1, [
+    "2027-11-26",
+    "  Upside down: Pro at 700.00 (Flash) is better than Air at 880.00 (Doorbuster, locked)",
+    "  Repair: raise Pro at 700.00 (Flash) to 880.00, to cost no less than Air"
+      + " (above its regular price)",
+    "    Also raise Holiday from 765.00 to 880.00",
+    "  1 repair, moving prices by 180.00 in all.",
+    "2027-11-27",
+    "  Upside down: Pro at 700.00 (Flash) is better than Air at 720.00 (Flash)",
+    "  Repair: lower Air at 720.00 (Flash) to 700.00, to cost no more than Pro",
+    "  1 repair, moving prices by 20.00 in all.",
+  ]))
+}
+
 test "the total can be more than any one price" with scenarios {
   most = "92233720368547758.07"
   products = ["A,0,{most},1,1", "B,0,0,2,1"]
