@@ -5,7 +5,15 @@ import ./plain_files { Offer, dollars }
 import ./products { Product }
 
 // A product as it's sold on one day.
-data Item { name: Text, regular: Int, floor: Int, price: Int, is_locked: Bool, description: Text }
+data Item {
+  name: Text,
+  regular: Int,
+  floor: Int,
+  price: Int,
+  is_locked: Bool,
+  description: Text,
+  other_offers: List<Offer>,  // those that are running, but don't set the price
+}
 
 // `betters[p]` has the products that are better than p, in ascending order.
 data Shop { items: List<Item>, betters: List<List<Int>> }
@@ -46,8 +54,9 @@ pub fn report(products_text: Str, offers_text: Str) -> Text {
 }
 
 fn item_on(day: Date, product: Product, offers: [Offer]) -> Item {
-  running = offers.filter(offer => offer.first <= day <= offer.last)
-  winner = running.min_by(offer => (not offer.is_locked, offer.price))
+  var running = offers.filter(offer => offer.first <= day <= offer.last)
+  best = running.find_min_by(offer => (not offer.is_locked, offer.price))
+  winner = best.map(at => running.remove(at))
   price = winner?.price else product.regular
   is_locked = winner?.is_locked else false
   source = if winner is some(offer) { offer.promotion[..] } else { "regular price" }
@@ -60,6 +69,7 @@ fn item_on(day: Date, product: Product, offers: [Offer]) -> Item {
     price,
     is_locked,
     description,
+    other_offers: running,
   }
 }
 
@@ -191,6 +201,13 @@ fn Shop.repairs(self) -> Text {
       "  Repair: {verb} {@items[p].description} to {dollars(prices[p])}, {@reason(prices, p)}"
     )
     out.add(if prices[p] > @items[p].regular { " (above its regular price)\n" } else { "\n" })
+    for offer in @items[p].other_offers.sorted_by(offer => offer.price) {
+      if verb == "lower" or offer.price >= prices[p] { continue }
+      out.add(
+        "    Also raise {offer.promotion} from {dollars(offer.price)} to {dollars(prices[p])}\n"
+      )
+    }
+
     total += (prices[p] - @items[p].price).abs()
   }
 

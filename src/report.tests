@@ -5,7 +5,7 @@ import ./offers
 import ./ranges
 
 data Laptop { dollars: Int, floor: Int, ram: Int?, kg: Int? }
-data Deal { laptop: Int, first: Int, last: Int, dollars_off: Int, is_locked: Bool }
+data Deal { name: Text, laptop: Int, first: Int, last: Int, dollars_off: Int, is_locked: Bool }
 data Shop { laptops: List<Laptop>, deals: List<Deal> }
 
 fn any_specification(edit rng: random.Rng) -> Int? {
@@ -13,7 +13,7 @@ fn any_specification(edit rng: random.Rng) -> Int? {
 }
 
 // Days are from 10 to 19 December.
-fn any_shop(edit rng: random.Rng) -> Shop {
+fn any_shop(edit rng: random.Rng, most_deals: Size = 8) -> Shop {
   var shop = Shop { laptops: [], deals: [] }
   for _ in 0..1 + rng.below(8) {
     ram = any_specification(edit rng)
@@ -21,9 +21,10 @@ fn any_shop(edit rng: random.Rng) -> Shop {
     shop.laptops.push(Laptop { dollars: 10 + rng.below(6), floor: rng.below(11), ram, kg })
   }
 
-  for _ in 0..1 + rng.below(8) {
+  for _ in 0..1 + rng.below(most_deals) {
     first = 10 + rng.below(5)
     shop.deals.push(Deal {
+      name: ["Sale", "Flash"][rng.below(2)],
       laptop: rng.below(shop.laptops.size),
       first,
       last: first + rng.below(6),
@@ -46,8 +47,8 @@ fn Shop.write(self, sizes: Sizes, add: fn([u8]) fails io.Error) {
   }
 
   for deal in @deals {
-    sale.add("Sale,{deal.laptop},2027-12-{deal.first},2027-12-{deal.last},{deal.dollars_off} off,")
-    sale.add(if deal.is_locked { "yes\n" } else { "no\n" })
+    sale.add("{deal.name},{deal.laptop},2027-12-{deal.first},2027-12-{deal.last},")
+    sale.add("{deal.dollars_off} off,{if deal.is_locked { "yes" } else { "no" }}\n")
   }
 
   listed = catalog.read(products)
@@ -87,18 +88,27 @@ fn Shop.upside_down(self, prices: [Int]) -> List<(Int, Int)> {
   pairs
 }
 
-// Returns the whole numbers in each line that starts with `start`, under the headings for a day.
-fn numbers_printed(report: Str, day: Int, start: Str) -> List<List<Int>> {
-  var found = List<List<Int>>(), is_that_day = false
+// Returns the lines under the headings for a day.
+fn lines_on(report: Str, day: Int) -> List<Text> {
+  var found = List<Text>(), is_that_day = false
   for line in report.lines() {
     if line.starts_with("2027") {
       is_that_day = line[..10] <= "2027-12-{day}" <= line.last_bytes(10)
-    } else if is_that_day and line.starts_with(start) {
-      found.push(line.replace(".00", " ").words().filter_map(word => word.to_int()))
+    } else if is_that_day {
+      found.push(line)
     }
   }
 
   found
+}
+
+fn whole_numbers_in(line: Str) -> List<Int> {
+  line.replace(".00", " ").words().filter_map(word => word.to_int())
+}
+
+// Returns the whole numbers in each of a day's lines that starts with `start`.
+fn numbers_printed(report: Str, day: Int, start: Str) -> List<List<Int>> {
+  lines_on(report, day).filter(line => line.starts_with(start)).map(line => whole_numbers_in(line))
 }
 
 test "each day's pairs are the model's, and its repairs work unless nothing could" (seed: u64) {
@@ -138,6 +148,51 @@ test "each day's pairs are the model's, and its repairs work unless nothing coul
 
     expect shop.upside_down(prices).is_empty()
     for p, laptop in shop.laptops { expect prices[p] >= laptop.floor }
+  }
+}
+
+// Gives a laptop its new price by changing just what a line names: one deal, or its regular price.
+fn Shop.follow(edit self, line: Str, day: Int, laptop: Int, price: Int) {
+  if line.contains("(regular price)") {
+    @laptops[laptop].dollars = price
+    return
+  }
+
+  regular = @laptops[laptop].dollars
+  named = @deals.find_where(deal => {
+    now = "{regular - deal.dollars_off}.00"
+    deal.laptop == laptop
+      and deal.first <= day <= deal.last
+      and not deal.is_locked
+      and (line.contains(" at {now} ({deal.name}) ")
+        or line == "    Also raise {deal.name} from {now} to {price}.00")
+  }) else panic("the line names an unlocked deal that's running")
+
+  expect regular - @deals[named].dollars_off != price
+  @deals[named].dollars_off = regular - price
+}
+
+test "changing just what the report names gives each repaired product its new price" (seed: u64) {
+  var rng = random.new(seed)
+  shop = any_shop(edit rng, most_deals: 24)
+  report = shop.report()
+  for day in 10..20 {
+    var changed = copy shop, repairs = List<(Int, Int)>()
+    for line in lines_on(report, day) {
+      numbers = whole_numbers_in(line)
+      if line.starts_with("  Repair") {
+        repairs.push((numbers[0], numbers[2]))
+      } else if line.starts_with("    Also raise") {
+        expect numbers[0] < numbers[1]
+      } else {
+        continue
+      }
+
+      (laptop, price) = repairs[repairs.size - 1]
+      changed.follow(line, day, laptop, price)
+    }
+
+    for (laptop, price) in repairs { expect changed.price_on(laptop, day) == (price, false) }
   }
 }
 
