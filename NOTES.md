@@ -1,9 +1,9 @@
 # Notes
 
 ## Open questions about the spec
-- **Should a raise name every offer that it affects?** Taken as no: a repair gives the product's
-  price for the stretch, and names the offer that sets it now. If Flash at 700 is raised to 800, an
-  overlapping offer at 750 has to be raised too, or it takes over. The report could list those.
+- **How should an offer be raised above the regular price?** A repair may ask for that, but an
+  offers file with such a deal is still refused. So to check the changed files again, the regular
+  price has to go up too, which also moves the product's "off" deals in other stretches.
 - **Is anything but a blank a missing specification?** Taken as no. In a = column, `N/A`, `?` and
   `-` are labels like any other, so two products that both have `N/A` are compared. In a + or -
   column those are refused, but `no` is 0 even among numbers, and so is the lightest in `kg-`. They
@@ -18,6 +18,8 @@
 5. No smaller change would have done.
 6. I'm told that no consistent prices exist only when that's true, and am shown the chain of
    products that makes it so.
+7. If I give each repaired product its new price, by changing just the offers that the report names
+   (or its regular price, if that's named), then no other offer undercuts it in that stretch.
 
 ## Other rules
 - Products with identical specifications aren't ordered, and a better product may cost the same as a

@@ -59,6 +59,15 @@ repairs. Each conflicting lock gets its whole chain, so at worst, the report and
 the square of a range's size. One floor under 8,000 locked products, each better than the last,
 prints 1 GB and needs 1.3 GB.
 
+Under each raise is a line for every other row of the offers file that runs in the stretch and has
+that product under its new price, since it would otherwise take over. The cheapest is first, and
+equal ones are in file order.
+
+```
+  Repair: raise Pro at 700.00 (Flash) to 800.00, to cost no less than Air
+    Also raise Holiday from 750.00 to 800.00
+```
+
 ## How far it can be trusted
 The proofs start from the numbers that were read from the files, and stop at each day's list of
 pairs and its repair or chains (`Shelf.review` in src/shelf.stet). They say nothing of a run that

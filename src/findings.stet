@@ -6,9 +6,10 @@ import ./conflicts { Chain }
 import ./merging { Entry, Listing }
 import ./money
 import ./names { Names }
-import ./sale { Promotion, Tag }
+import ./sale { Offer, Promotion, Tag }
 import ./shelf { Review, Shelf }
 import ./terms { Terms }
+import ./undercuts
 import ./writing { Snippets, put }
 
 pub data Findings {
@@ -52,18 +53,32 @@ pub fn Context.new(shelves: [Shelf], promotions: [Promotion], band_size: Size) -
 }
 
 // A shelf's products as they're sold during one stretch.
-type Display { shelf: read Shelf, tags: [Tag], endings: read Names, band_starts: [Int] }
+type Display {
+  shelf: read Shelf,
+  tags: [Tag],
+  promotions: [Promotion],
+  endings: read Names,
+  band_starts: [Int],
+}
 
 pub fn Findings.new(shelf: Shelf, day: Int, context: Context) -> Findings {
   proved require shelf.is_dated_by(context.promotions)
 
   lineup = shelf.lineup
-  Review { tags, terms, pairs, outcome } = shelf.review(day, context.promotions)
-  display = Display { shelf, tags, endings: context.endings, band_starts: context.band_starts }
+  Review { tags, terms, pairs, outcome, also_raised } = shelf.review(day, context.promotions)
+  display = Display {
+    shelf,
+    tags,
+    promotions: context.promotions,
+    endings: context.endings,
+    band_starts: context.band_starts,
+  }
+
   lineup.stock.names.warm()
   cache.warm(shelf.positions, 4)
   remarks = match outcome {
-    :repaired(repaired) => display.describe_changes(changes.trace_causes(lineup, terms, repaired))
+    :repaired(repaired) =>
+      display.describe_changes(changes.trace_causes(lineup, terms, repaired), also_raised)
     :impossible(chains) => display.describe_conflicts(terms, chains)
   }
 
@@ -128,14 +143,21 @@ fn Display.entries_for(self, heads: [u32]) -> List<Entry> {
 // This is more than all of a repair's own words.
 const repair_words_size = 80
 
-simd fn Display.describe_changes(self, found: [Change]) -> Remarks {
+simd fn Display.describe_changes(self, found: [Change], also_raised: [Offer]) -> Remarks {
   names = @shelf.lineup.stock.names
   var texts = Snippets(found.size, @usual_description() + names.mean_size() + 52)
   var cents_moved = i128(0)
   most = @longest_description() + money.longest + names.longest + repair_words_size
   entries = found.map(change => {
-    cents_moved += (change.price - @tags[change.product].price).abs()
-    subject = texts.add(most, (edit room, at) => @put_change(change, edit room, at))
+    rise = change.price - @tags[change.product].price
+    cents_moved += rise.abs()
+    others = if rise > 0 { undercuts.of(change.product, also_raised) } else { also_raised[..0] }
+    subject = texts.add(most + others.sum(offer => @longest_also(offer)), (edit room, start) => {
+      var at = @put_change(change, edit room, start)
+      for offer in others { at = @put_also(offer, change.price, edit room, at) }
+      at
+    })
+
     Entry { price: change.price, position: @shelf.positions[change.product], subject }
   })
 
@@ -169,6 +191,20 @@ inline fn Display.put_change(self, change: Change, edit room: [u8], start: Size)
     at = put(" (above its regular price)", edit room, at)
   }
 
+  put("\n", edit room, at)
+}
+
+inline fn Display.longest_also(self, offer: Offer) -> Int {
+  "    Also raise  from  to \n".size + @promotions[offer.promotion].name.size + 2 * money.longest
+}
+
+inline fn Display.put_also(self, offer: Offer, price: Int, edit room: [u8], start: Size) -> Size {
+  var at = put("    Also raise ", edit room, start)
+  at = put(@promotions[offer.promotion].name, edit room, at)
+  at = put(" from ", edit room, at)
+  at = money.put(offer.price, edit room, at)
+  at = put(" to ", edit room, at)
+  at = money.put(price, edit room, at)
   put("\n", edit room, at)
 }
 

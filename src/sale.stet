@@ -61,7 +61,7 @@ pub fn Bundle.new(take offers: List<Offer>, promotions: [Promotion]) -> Bundle {
 // the promotion that sets it.
 pub data Tag { price: Cents, source: u32, is_locked: Bool }
 
-inline fn Offer.tag(self, promotions: [Promotion]) -> Tag {
+pub inline fn Offer.tag(self, promotions: [Promotion]) -> Tag {
   Tag { price: @price, source: @promotion + 1, is_locked: promotions[@promotion].is_locked }
 }
 
@@ -133,6 +133,26 @@ inline fn choose(held: Tag, offered: Tag, is_running: Bool) -> Tag {
 // The lowest standing wins. Only a locked price's is negative.
 inline fn Tag.standing(self) -> Int {
   @price + (if @is_locked { Int.min_value() } else { 0 })
+}
+
+// Returns the offers that are running and are under their products' `prices`, in file order.
+pub fn offers_under(
+  prices: [Int],
+  day: Int,
+  bundles: [Bundle],
+  promotions: [Promotion],
+) -> List<Offer> {
+  var found = List<Offer>()
+  for bundle in bundles {
+    if day < bundle.first or day > bundle.last { continue }
+    for offer in bundle.offers {
+      if (offer.price < prices[offer.product]) & promotions[offer.promotion].runs_on(day) {
+        found.push(offer)
+      }
+    }
+  }
+
+  found
 }
 
 spec fn is_in_sale(day: Int, promotions: [Promotion]) -> Bool {

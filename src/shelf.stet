@@ -4,8 +4,9 @@ import ./lineup { Lineup }
 import ./money { Cents }
 import ./pairs { Pairs }
 import ./repair { Outcome, are_floors_below, cents_moved }
-import ./sale { Bundle, Promotion, Tag }
+import ./sale { Bundle, Offer, Promotion, Tag }
 import ./terms { Terms, fits, is_conflict, is_hopeless }
+import ./undercuts
 
 pub type Shelf {
   pub readonly lineup: Lineup,
@@ -39,7 +40,13 @@ pub fn Shelf.set_offers(edit self, take bundles: List<Bundle>) {
 }
 
 // All that's decided about a shelf for one day. The rest of the program only puts it into words.
-pub data Review { tags: List<Tag>, terms: List<Terms>, pairs: Pairs, outcome: Outcome }
+pub data Review {
+  tags: List<Tag>,
+  terms: List<Terms>,
+  pairs: Pairs,
+  outcome: Outcome,
+  also_raised: List<Offer>,  // the offers that a repair raises, besides those that set the tags
+}
 
 pub fn Shelf.review(self, day: Int, promotions: [Promotion]) -> Review {
   proved require @is_dated_by(promotions)
@@ -90,5 +97,10 @@ pub fn Shelf.review(self, day: Int, promotions: [Promotion]) -> Review {
 
   pairs = @lineup.upside_down(today.map(tag => Int(tag.price)))
   outcome = repair.solve(@lineup, terms, @least_prices, pairs)
-  Review { tags: today, terms, pairs, outcome }
+  also_raised: List<Offer> = match outcome {
+    :repaired(found) => undercuts.find(found.prices, today, day, @bundles, promotions)
+    :impossible(_) => []
+  }
+
+  Review { tags: today, terms, pairs, outcome, also_raised }
 }

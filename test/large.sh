@@ -52,3 +52,18 @@ awk 'BEGIN {
 printf 'promotion,product,from,to,deal,locked\nDoor,p0,2027-12-01,2027-12-01,10,yes\n' > offers
 "$PROGRAM" products offers | grep -c ' to 10.00, to cost no more than p0$' > out
 echo 49999 | diff - out
+
+# One product has 200,000 offers under its floor, two at each price, with the dearest first.
+printf 'product,price,floor,speed+\np,100000,100000,1\n' > products
+awk 'BEGIN {
+  n = 100000
+  print "promotion,product,from,to,deal,locked" > "offers"
+  print "2027-12-01\n  Repair: raise p at 0.00 (B) to " n ".00, its floor" > "expected"
+  for (i = 0; i < 2 * n; i++) {
+    print (i < n ? "B" : "A") ",p,2027-12-01,2027-12-01," (n - 1 - i % n) "," > "offers"
+    if (!i) continue
+    print "    Also raise " (i % 2 ? "A" : "B") " from " int(i / 2) ".00 to " n ".00" > "expected"
+  }
+  print "  1 repair, moving prices by " n ".00 in all." > "expected"
+}'
+expect_report 1
