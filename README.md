@@ -86,6 +86,9 @@ panics.
 - The stretches have each day of the sale once, and all the days of one have the same offers.
 - Of the offers that have been filed under a product, the one chosen for a day is the lowest locked
   one that's running, or else the lowest. If none is running, it has its regular price.
+- Of those offers, each that's running and is under its product's repaired price is either the one
+  that was chosen, or is listed to be raised too. Each such row is listed once, the cheapest first,
+  and no other is.
 - A percentage comes off to the cent, rounded in the customer's favor.
 
 **Checked on every run.** The searches and one sort aren't proved, so the command checks what they
@@ -103,7 +106,7 @@ find, and stops with a panic if that's wrong. It's proved that whatever passes h
 - Of equally small repairs, the lowest is proposed. Small ranges are tested against trying all
   prices.
 - Every locked offer that conflicts gets a chain, which skips no step, and each repair names the
-  right cause.
+  right cause. Equal offers under a raise are in file order.
 - Reading the files: finding and trimming the cells, reading the columns' marks and the cells'
   numbers, dates, deals and locks, matching names and the labels in `=` columns, and gathering the
   scores into columns.

@@ -144,6 +144,8 @@ fn Display.entries_for(self, heads: [u32]) -> List<Entry> {
 const repair_words_size = 80
 
 simd fn Display.describe_changes(self, found: [Change], also_raised: [Offer]) -> Remarks {
+  proved require undercuts.are_by_product_and_price(also_raised)
+
   names = @shelf.lineup.stock.names
   var texts = Snippets(found.size, @usual_description() + names.mean_size() + 52)
   var cents_moved = i128(0)

@@ -61,7 +61,7 @@ pub fn Bundle.new(take offers: List<Offer>, promotions: [Promotion]) -> Bundle {
 // the promotion that sets it.
 pub data Tag { price: Cents, source: u32, is_locked: Bool }
 
-pub inline fn Offer.tag(self, promotions: [Promotion]) -> Tag {
+inline fn Offer.tag(self, promotions: [Promotion]) -> Tag {
   Tag { price: @price, source: @promotion + 1, is_locked: promotions[@promotion].is_locked }
 }
 
@@ -135,6 +135,15 @@ inline fn Tag.standing(self) -> Int {
   @price + (if @is_locked { Int.min_value() } else { 0 })
 }
 
+// Counts the rows of the file that have just this offer.
+pub spec fn Offer.rows_in(self, bundles: [Bundle]) -> Int {
+  bundles.sum(bundle => bundle.offers.count(row => row == self))
+}
+
+pub spec fn Offer.is_under(self, prices: [Int], day: Int, promotions: [Promotion]) -> Bool {
+  @runs_on(day, promotions) and @product < prices.size and @price < prices[@product]
+}
+
 // Returns the offers that are running and are under their products' `prices`, in file order.
 pub fn offers_under(
   prices: [Int],
@@ -142,10 +151,32 @@ pub fn offers_under(
   bundles: [Bundle],
   promotions: [Promotion],
 ) -> List<Offer> {
+  proved require every bundle in bundles { bundle.is_dated_by(promotions) }
+  claim every one: Offer {
+    result.count(row => row == one)
+      == if one.is_under(prices, day, promotions) { one.rows_in(bundles) } else { 0 }
+  }
+
   var found = List<Offer>()
-  for bundle in bundles {
+  for done, bundle in bundles {
+    invariant every one: Offer {
+      found.count(row => row == one)
+        == if one.is_under(prices, day, promotions) { one.rows_in(bundles[..done]) } else { 0 }
+    }
+
     if day < bundle.first or day > bundle.last { continue }
-    for offer in bundle.offers {
+    spec earlier = found
+    for at, offer in bundle.offers {
+      invariant every one: Offer {
+        found.count(row => row == one)
+          == earlier.count(row => row == one)
+            + if one.is_under(prices, day, promotions) {
+              bundle.offers[..at].count(row => row == one)
+            } else {
+              0
+            }
+      }
+
       if (offer.price < prices[offer.product]) & promotions[offer.promotion].runs_on(day) {
         found.push(offer)
       }

@@ -88,6 +88,32 @@ pub fn Shelf.review(self, day: Int, promotions: [Promotion]) -> Review {
       and every chain in chains { is_conflict(@lineup.products(), result.terms, chain) }
   }
 
+  // No offer undercuts a repaired price, once the one on the tag and those listed have been raised.
+  claim if result.outcome is :repaired(found) {
+    every bundle in @bundles {
+      every offer in bundle.offers {
+        if promotions[offer.promotion].runs_on(day) {
+          offer.price >= found.prices[offer.product]
+            or undercuts.sets_tag(offer, tags)
+            or result.also_raised.has(offer)
+        }
+      }
+    }
+  }
+
+  // Each such row is listed once, even if it repeats another, and nothing else is.
+  claim undercuts.are_by_product_and_price(result.also_raised)
+  claim if result.outcome is :repaired(found) {
+    every one: Offer {
+      result.also_raised.count(row => row == one)
+        == if one.is_under(found.prices, day, promotions) {
+          max(one.rows_in(@bundles) - Int(undercuts.sets_tag(one, tags)), 0)
+        } else {
+          0
+        }
+    }
+  }
+
   today = sale.tags_on(day, @lineup.stock.regular, @bundles, promotions)
   terms = List.filled_by(today.size, p => Terms {
     price: today[p].price,
