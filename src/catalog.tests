@@ -98,6 +98,10 @@ test "a blank is missing, and not zero" {
   expect not first_is_better(column, "16,", "8, ")
 }
 
+test "two products that both have N/A aren't known to match" {
+  expect not first_is_better("ram+,os=", "16,N/A", "8,N/A")
+}
+
 test "a no-break space is a space like any other" {
   expect not first_is_better("ram+,os=", "16,\u{a0}", "8,\u{a0}")
   expect first_is_better("ram+,os=", "16,Linux\u{a0}", "8,Linux")

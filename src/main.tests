@@ -6,14 +6,17 @@ import ./offers
 import ./plain
 import ./samples { Files, damaged, retyped }
 
-const products_header = "product,price,floor,ram+,kg-\n"
 const offers_header = "promotion,product,from,to,deal,locked\n"
 
 // Runs a scene on a machine whose files `products` and `offers` have these rows.
-fn with_sale(product_rows: [Str], offer_rows: [Str], scene: fn()) {
-  products = products_header + product_rows.join("\n")
+fn with_columns(columns: Str, product_rows: [Str], offer_rows: [Str], scene: fn()) {
+  products = "product,price,floor,{columns}\n" + product_rows.join("\n")
   sale = offers_header + offer_rows.join("\n")
   scenarios.run(main, autostart: false, files: [("products", products), ("offers", sale)], scene)
+}
+
+fn with_sale(product_rows: [Str], offer_rows: [Str], scene: fn()) {
+  with_columns("ram+,kg-", product_rows, offer_rows, scene)
 }
 
 fn expect_report(exit_code: u8, lines: [Str]) {
@@ -27,6 +30,43 @@ test "equal prices are in order, and a product with a blank isn't compared" with
     "Not compared, since a specification is missing: Max",
     "2027-12-01 to 2027-12-03",
     "  Prices are in order.",
+  ]))
+}
+
+test "nor is a product with a placeholder" with scenarios {
+  products = [
+    "Air,900,0,8,1.3,N/A",
+    "Pro,1000,0,16,1.3, n/a ",
+    "Flex,500,0,#N/A,1.0,Linux",
+    "Slate,500,0,32,-,Linux",
+    "Edge,500,0,32,tbd,Linux",
+    "Mini,500,0,UNKNOWN,1.0,Linux",
+    "Max,500,0,64,1.0,?",
+    "Base,950,0,4,2.0,Linux",
+  ]
+  offers = ["Flash,Pro,2027-11-26,2027-11-26,700,no"]
+  with_columns("ram_gb+,kg-,os=", products, offers, () => expect_report(0, [
+    "Not compared, since a specification is missing: Flex",
+    "Not compared, since a specification is missing: Mini",
+    "Not compared, since a specification is missing: Air",
+    "Not compared, since a specification is missing: Pro",
+    "Not compared, since a specification is missing: Edge",
+    "Not compared, since a specification is missing: Slate",
+    "Not compared, since a specification is missing: Max",
+    "2027-11-26",
+    "  Prices are in order.",
+  ]))
+}
+
+test "NA, none, -1 and a promotion called TBD aren't placeholders" with scenarios {
+  products = ["Chill,300,0,-5,?,NA,none", "Cool,500,0,0,no,NA,none", "Frost,600,0,-1,yes,na,None"]
+  offers = ["TBD,Frost,2027-11-26,2027-11-26,450,no"]
+  with_columns("coldest_c-,ice+,region=,hub=", products, offers, () => expect_report(1, [
+    "Not compared, since a specification is missing: Chill",
+    "2027-11-26",
+    "  Upside down: Frost at 450.00 (TBD) is better than Cool at 500.00 (regular price)",
+    "  Repair: lower Cool at 500.00 (regular price) to 450.00, to cost no more than Frost",
+    "  1 repair, moving prices by 50.00 in all.",
   ]))
 }
 
