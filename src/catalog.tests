@@ -48,9 +48,10 @@ test "labels that read the same match" {
   expect first_is_better("ram+,os=", "16,\u{200e}Linux", "8,Linux")
 }
 
-// A reader would tell any two of these apart.
+// A reader would tell any two of these apart, and none is a placeholder.
 const labels: List<Text> = [
   "Mac OS", "MacOS", "Café crème", "Cafe creme", "Ноутбук 15", "Ноутбук 1 5", "Οθόνες", "노트북",
+  "NA", "none", "N / A", "N/A 2", "#NA", "unknöwn", "T B D", "??", "--", "-1",
 ]
 
 // Types a label in one of the ways that leave it reading the same.
@@ -100,6 +101,42 @@ test "a blank is missing, and not zero" {
 
 test "two products that both have N/A aren't known to match" {
   expect not first_is_better("ram+,os=", "16,N/A", "8,N/A")
+}
+
+fn in_any_case(edit rng: random.Rng, word: Str) -> Text {
+  word.upper_ascii().bytes
+    .map(c => if rng.below(2) == 0 { c } else { c.lower_ascii() })
+    .utf8_lossy()
+}
+
+test "a placeholder in any column reads as a blank does, however it's typed" (seed: u64) {
+  var rng = random.new(seed)
+  var blanks = "product,price,floor,ram+,kg-,os=", filled = copy blanks
+  for p in 0..12 {
+    blanks.add("\np{p},1,0")
+    filled.add("\np{p},1,0")
+    for is_label in [false, false, true] {
+      word = samples.placeholders[rng.below(samples.placeholders.size)]
+      typed = if is_label { respelled(edit rng, word) } else { in_any_case(edit rng, word) }
+      space = ["", " ", "\u{a0}", "\u{200b}"][rng.below(4)]
+      score = rng.below(4)
+      blanks.add(if score == 0 { "," } else { ",{score}" })
+      filled.add(if score == 0 { ",{space}{typed}{space}" } else { ",{score}" })
+    }
+  }
+
+  expect products_in(filled, 1 + rng.below(300)) == products_in(blanks)
+  expect plain_files.read_products(filled) == products_in(blanks)
+}
+
+test "a placeholder means nothing in a name, a price or a floor" {
+  start = "product,price,floor,ram+\n"
+  for word in samples.placeholders {
+    expect products_in("{start}{word},1,0,8")[0].name == word
+    expect refusal("{start}a,{word},0,8").starts_with("2: price is")
+    expect refusal("{start}a,1,{word},8").starts_with("2: floor is")
+    expect refusal("{start},,,{word}").starts_with("2: product is")
+  }
 }
 
 test "a no-break space is a space like any other" {

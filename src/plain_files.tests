@@ -67,7 +67,12 @@ fn Rows.name(self, column: Str) -> Text {
   name
 }
 
+fn is_placeholder(text: Str) -> Bool {
+  text.upper_ascii()[..] is "N/A" | "#N/A" | "UNKNOWN" | "TBD" | "?" | "-"
+}
+
 fn Rows.measure(self, column: Str) -> Int? {
+  if is_placeholder(@cell(column)) { return none }
   text = match @cell(column).lower_ascii() {
     "" => return none
     "yes" => "1"
@@ -124,7 +129,7 @@ pub fn read_products(text: Str) -> List<Product> {
     for column in columns {
       score: Int? = if not column.ends_with("=") {
         rows.measure(column)
-      } else if rows.cell(column).is_empty() {
+      } else if rows.cell(column).is_empty() or is_placeholder(rows.label(column)) {
         none
       } else {
         labels.get_or_insert(rows.label(column), labels.size)

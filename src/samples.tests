@@ -64,8 +64,11 @@ fn any_name(edit rng: random.Rng, stem: Str, is_tidy: Bool) -> Text {
   }
 }
 
+pub const placeholders: List<Text> = ["N/A", "#N/A", "unknown", "TBD", "?", "-"]
+
 fn any_cell(edit rng: random.Rng, column: Str, levels: Int) -> Text {
   if rng.below(40) == 0 { return one_of(edit rng, ["", " "]) }
+  if rng.below(40) == 0 { return placeholders[rng.below(placeholders.size)] }
   if column.ends_with("=") {
     return one_of(edit rng, ["a", "A", "b", "c", "d"][..levels.clamp(2, 5)])
   }
