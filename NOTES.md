@@ -4,15 +4,12 @@
 - **How should an offer be raised above the regular price?** A repair may ask for that, but an
   offers file with such a deal is still refused. So to check the changed files again, the regular
   price has to go up too, which also moves the product's "off" deals in other stretches.
-- **Is anything but a blank a missing specification?** Taken as no. In a = column, `N/A`, `?` and
-  `-` are labels like any other, so two products that both have `N/A` are compared. In a + or -
-  column those are refused, but `no` is 0 even among numbers, and so is the lightest in `kg-`. They
-  could all be refused, or be taken as missing, given a list of the words that the team uses.
 
 ## Rules that must always hold
 1. The pairs listed are exactly those that I'd find by comparing every two products by hand, on
    every day of the sale.
-2. A missing specification never makes one product better than another.
+2. A missing specification, whether blank or one of the six placeholders, never makes a product
+   better or worse than another.
 3. A repair is in whole cents, never goes under a floor and never touches a locked offer.
 4. Once I apply the repairs, no better product costs less than a worse one.
 5. No smaller change would have done.
@@ -47,6 +44,7 @@
   the kind and number of spaces between words, and invisible characters don't count. Accents do, and
   13 isn't 13.0. A label of only invisible characters is refused.
 - Spaces around a cell are ignored, including no-break and zero-width ones, so a cell of only spaces
-  is blank. Below the header, a row with a blank in every column is ignored too.
+  is blank. Below the header, a row with a blank in every column is ignored too. One that has a
+  placeholder but no name is refused.
 - Only the first mistake is reported, with its file and line.
 - Pairs are listed from the cheapest worse product up, and repairs from the dearest new price down.

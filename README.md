@@ -42,9 +42,12 @@ specification, whose last character says how it's compared.
 | `os=` | products are compared only if this matches | any text |
 
 One product is better than another if it's at least as good in every specification, and better in
-one. A blank is a missing specification, and a product with one is compared with nothing, though its
-floor still holds. So give ranges with different specifications, such as laptops and televisions,
-files of their own.
+one. A product with a missing specification is compared with nothing, though its floor still holds.
+So give ranges with different specifications, such as laptops and televisions, files of their own.
+
+A specification is missing if its cell is blank, or is just `N/A`, `#N/A`, `unknown`, `TBD`, `?` or
+`-`, in either case. In a `=` column, so is any label that reads the same as one of those. `NA` and
+`none` are labels, and -1 is a number.
 
 **Offers** has `promotion`, `product`, `from` and `to` (both days included), `deal` and `locked`
 (`yes`, `no` or blank). A deal is like `15% off`, `50.00 off` or `799.00`. Offers don't stack: the
@@ -78,9 +81,9 @@ panics.
   upside down at the day's prices, each one once.
 - A product with a missing specification is never better or worse than another. No two products are
   each better than the other, and "better" carries along a chain.
-- A cell that's read as a score is missing just if it's empty once trimmed, and a column where less
-  is better turns the order around. Each product's rank in a column stands for just its score, and
-  only a missing one is 0.
+- A cell that's read as a score is missing just if it's empty or a placeholder once trimmed, or if
+  the label that's made of it is a placeholder. A column where less is better turns the order
+  around. Each product's rank in a column stands for just its score, and only a missing one is 0.
 - Splitting the products into ranges puts each in just one, with its own price and floor. It changes
   no comparison, and never parts a better product from a worse one.
 - The stretches have each day of the sale once, and all the days of one have the same offers.
@@ -108,8 +111,8 @@ find, and stops with a panic if that's wrong. It's proved that whatever passes h
 - Every locked offer that conflicts gets a chain, which skips no step, and each repair names the
   right cause. Equal offers under a raise are in file order.
 - Reading the files: finding and trimming the cells, reading the columns' marks and the cells'
-  numbers, dates, deals and locks, matching names and the labels in `=` columns, and gathering the
-  scores into columns.
+  numbers, dates, deals and locks, telling which words are placeholders, matching names and the
+  labels in `=` columns, and gathering the scores into columns.
 - Filing every offer under its own product, and keeping each product's name with it.
 - Checking every stretch and range, and printing what was found, in order and with the exit code.
   The report, or the first mistake in a file, is compared byte for byte with a plain version of the

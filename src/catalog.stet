@@ -43,10 +43,17 @@ fn specifications_in(sheet: Sheet) -> List<Specification> {
   found
 }
 
-// Returns the cell's number in millionths, or none if it's blank.
+// What people write for a specification that they don't know.
+const placeholders: List<Text> = ["N/A", "#N/A", "unknown", "TBD", "?", "-"]
+
+fn is_missing(text: [u8]) -> Bool {
+  text.is_empty() or placeholders.any(word => text.equals_no_case_ascii(word))
+}
+
+// Returns the cell's number in millionths, or none if it's missing.
 fn measure_in(row: Row, column: Size) -> Int? {
   cell = row.cell(column)
-  if cell.is_empty() { return none }
+  if is_missing(cell) { return none }
   if cell.equals_no_case_ascii("yes") { return 1_000_000 }
   if cell.equals_no_case_ascii("no") { return 0 }
   units = decimals.read_units<Measure>(cell)
@@ -73,8 +80,11 @@ fn label_in(row: Row, column: Size) -> Text {
 // `labels` numbers the different labels that have been seen in the columns that must match.
 fn score_in(row: Row, specification: Specification, edit labels: Dictionary) -> Int? {
   claim if succeeds {
-    // A blank is missing, and nothing else is.
-    (result is none) == row.cell(specification.column).is_empty()
+    // A blank or a placeholder is missing, as is a label that reads like one, and nothing else is.
+    (result is none)
+        == (is_missing(row.cell(specification.column))
+          or (specification.direction is :must_match
+            and is_missing(label_in(row, specification.column))))
       and match specification.direction {
         :more_is_better => result == measure_in(row, specification.column)
         :less_is_better => result == reversed(measure_in(row, specification.column))
@@ -86,8 +96,9 @@ fn score_in(row: Row, specification: Specification, edit labels: Dictionary) -> 
     :more_is_better => measure_in(row, specification.column)
     :less_is_better => reversed(measure_in(row, specification.column))
     :must_match => {
-      if row.cell(specification.column).is_empty() { return none }
-      Int(labels.add(label_in(row, specification.column)))
+      if is_missing(row.cell(specification.column)) { return none }
+      label = label_in(row, specification.column)
+      if is_missing(label) { none } else { Int(labels.add(label)) }
     }
   }
 }
