@@ -24,6 +24,11 @@ fn expect_report(exit_code: u8, lines: [Str]) {
     == CommandResult { exit_code, stdout: lines.join("\n") + "\n" }
 }
 
+fn expect_refusal(message: Str) {
+  expect run_command("products offers")
+    == CommandResult { exit_code: 2, stderr: "holiday-prices: {message}\n" }
+}
+
 test "equal prices are in order, and a product with a blank isn't compared" with scenarios {
   products = ["Air,800,0,8,1.3", "Pro,900,0,16,1.3", "Max,100,0,32,"]
   with_sale(products, ["Sale,Pro,2027-12-01,2027-12-03,100 off,"], () => expect_report(0, [
@@ -222,6 +227,37 @@ test "bad input exits with 2, and names the file" with scenarios {
     expect run_command("products").exit_code == 2
     expect run_command("--help").stdout.contains("usage")
   })
+}
+
+test "a weight of no is refused" with scenarios {
+  offers = ["Flash,Pro,2027-11-26,2027-11-26,700,no"]
+  with_sale(
+    ["Air,900,0,8,1.3", "Pro,1000,0,8,no"],
+    offers,
+    () => expect_refusal(
+      `products, line 3: kg- is "no", but the column holds numbers, and the two kinds can't be mixed`
+    ),
+  )
+}
+
+test "a column's first known cell decides its kind, for all ranges" with scenarios {
+  products = [
+    "Mini,500,0,N/A,Linux",
+    "Air,900,0,no,Linux",
+    "Pro,1000,0,yes,Linux",
+    "Slate,950,0,1,Windows",
+    "Edge,800,0,0,Windows",
+  ]
+  offers = ["Flash,Pro,2027-11-26,2027-11-26,700,no"]
+  with_columns(
+    "touch+,os=",
+    products,
+    offers,
+    () => expect_refusal(
+      `products, line 5: touch+ is "1", but the column holds yes and no,`
+        + " and the two kinds can't be mixed"
+    ),
+  )
 }
 
 test "a reader that goes away ends the tool with 141" with scenarios {
