@@ -1,5 +1,6 @@
 import random
 import system { FakeDisk }
+import ./plain_files
 import ./products { Product }
 import ./sale { Offer, Promotion }
 import ./samples { damaged }
@@ -64,6 +65,27 @@ test "reading by slabs gives what reading whole does, and the same mistake" (see
   }
 
   expect by_slabs == whole
+}
+
+test "mixed kinds take their turn among other mistakes, by slabs or in parts" (seed: u64) {
+  var rng = random.new(seed), text = "product,price,floor,ram+,kg-"
+  var has_numbers = [rng.below(2) == 0, rng.below(2) == 0]
+  for p in 0..1 + rng.below(20) {
+    text.add("\np{if rng.below(30) == 0 { 0 } else { p }},1,0")
+    for edit is_number in has_numbers {
+      // A kind lasts for a run of rows, so that often no one part has both.
+      if rng.below(15) == 0 { is_number = not is_number }
+      cells = if is_number { ["0", "1", "?"] } else { ["yes", "no", ""] }
+      text.add(",{if rng.below(60) == 0 { "x" } else { cells[rng.below(3)] }}")
+    }
+  }
+
+  Fs.files["products"] = copy text.bytes
+  size = 1 + rng.below(1 << rng.below(8))
+  expected = "{plain_files.read_products(text)}" catch e { "{e}" }
+  expect ("{read_products("products", size).stock.products()}" catch Mistake(e) { "{e}" })
+    == expected
+  expect ("{catalog.read(text, size).stock.products()}" catch e { "{e}" }) == expected
 }
 
 test "a byte that isn't UTF-8 is reported before a mistake on an earlier line" {

@@ -273,7 +273,8 @@ test "damaged input is read or refused, and never panics" (
   position: u16,
   new_byte: u8?,
 ) {
-  var products = "product,price,floor,ram+,kg-,os=\n\"Air\",800,7.50,8,1.3,a\nPro,900,0,yes,,b\n"
+  var products =
+    "product,price,floor,ram+,pen+,kg-,os=\n\"Air\",800,7.50,8,no,1.3,a\nPro,900,0,1,yes,,b\n"
   var sale =
     offers_header + "A,Air,2027-12-01,2027-12-03,5% off,yes\nB,Pro,2027-12-02,2027-12-09,1 off,\n"
   if in_products {

@@ -71,7 +71,8 @@ fn is_placeholder(text: Str) -> Bool {
   text.upper_ascii()[..] is "N/A" | "#N/A" | "UNKNOWN" | "TBD" | "?" | "-"
 }
 
-fn Rows.measure(self, column: Str) -> Int? {
+// `kinds` says what each column has held so far.
+fn Rows.measure(self, column: Str, edit kinds: Map<Text, Text>) -> Int? {
   if is_placeholder(@cell(column)) { return none }
   text = match @cell(column).lower_ascii() {
     "" => return none
@@ -82,6 +83,15 @@ fn Rows.measure(self, column: Str) -> Int? {
 
   measure = Millionths.read(text)
     else fail @bad_cell(column, "a number with at most 6 decimal places, yes, no or blank")
+  kind: Text = if text == @cell(column) { "numbers" } else { "yes and no" }
+  held = kinds.get_or_insert(column, kind)
+  if kind != held {
+    fail @mistake(
+      "{column} is \"{@cell(column)}\", but the column holds {held},"
+        + " and the two kinds can't be mixed"
+    )
+  }
+
   measure.units
 }
 
@@ -115,7 +125,7 @@ pub fn read_products(text: Str) -> List<Product> {
     fail rows.mistake("no column ends in + or -, so there's nothing to compare")
   }
 
-  var found = List<Product>(), labels = Map<Text, Int>()
+  var found = List<Product>(), labels = Map<Text, Int>(), kinds = Map<Text, Text>()
   while rows.next() {
     name = rows.name("product")
     if found.any(other => other.name == name) { fail rows.mistake("\"{name}\" is listed twice") }
@@ -128,7 +138,7 @@ pub fn read_products(text: Str) -> List<Product> {
 
     for column in columns {
       score: Int? = if not column.ends_with("=") {
-        rows.measure(column)
+        rows.measure(column, edit kinds)
       } else if rows.cell(column).is_empty() or is_placeholder(rows.label(column)) {
         none
       } else {

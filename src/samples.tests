@@ -73,9 +73,8 @@ fn any_cell(edit rng: random.Rng, column: Str, levels: Int) -> Text {
     return one_of(edit rng, ["a", "A", "b", "c", "d"][..levels.clamp(2, 5)])
   }
 
-  if rng.below(10) == 0 {
-    return one_of(edit rng, ["yes", "No", "-1", " 1.5", "2e0", "1.000001"])
-  }
+  if column is "touch+" | "fan-" { return one_of(edit rng, ["yes", "YES", "no", "No"]) }
+  if rng.below(10) == 0 { return one_of(edit rng, ["-1", " 1.5", "2e0", "1.000001"]) }
 
   "{rng.below(levels)}"
 }
@@ -110,7 +109,7 @@ fn as_csv(edit rng: random.Rng, rows: [List<Text>], is_tidy: Bool) -> Text {
 pub fn any_files(edit rng: random.Rng, count: Size) -> Files {
   is_tidy = rng.below(2) == 0
   var columns: List<Text> = ["ram+"]
-  for column in ["kg-", "disk+", "os=", "range="] {
+  for column in ["kg-", "disk+", "touch+", "fan-", "os=", "range="] {
     if rng.below(2) == 0 { columns.push(column) }
   }
 
