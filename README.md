@@ -37,7 +37,7 @@ specification, whose last character says how it's compared.
 
 | Column | Means | Cells |
 |-|-|-|
-| `ram_gb+` | more is better | a number with up to 6 decimal places, `yes` or `no` |
+| `ram_gb+` | more is better | numbers with up to 6 decimal places, or else `yes` and `no` |
 | `kg-` | less is better | the same |
 | `os=` | products are compared only if this matches | any text |
 
@@ -48,6 +48,9 @@ So give ranges with different specifications, such as laptops and televisions, f
 A specification is missing if its cell is blank, or is just `N/A`, `#N/A`, `unknown`, `TBD`, `?` or
 `-`, in either case. In a `=` column, so is any label that reads the same as one of those. `NA` and
 `none` are labels, and -1 is a number.
+
+The first cell of a `+` or `-` column that isn't missing decides, for all ranges, whether it holds
+numbers or `yes` and `no`. A cell of the other kind is a mistake, even if it's 0 or 1.
 
 **Offers** has `promotion`, `product`, `from` and `to` (both days included), `deal` and `locked`
 (`yes`, `no` or blank). A deal is like `15% off`, `50.00 off` or `799.00`. Offers don't stack: the
@@ -111,8 +114,8 @@ find, and stops with a panic if that's wrong. It's proved that whatever passes h
 - Every locked offer that conflicts gets a chain, which skips no step, and each repair names the
   right cause. Equal offers under a raise are in file order.
 - Reading the files: finding and trimming the cells, reading the columns' marks and the cells'
-  numbers, dates, deals and locks, telling which words are placeholders, matching names and the
-  labels in `=` columns, and gathering the scores into columns.
+  numbers, dates, deals and locks, telling which words are placeholders, refusing a column of mixed
+  kinds, matching names and the labels in `=` columns, and gathering the scores into columns.
 - Filing every offer under its own product, and keeping each product's name with it.
 - Checking every stretch and range, and printing what was found, in order and with the exit code.
   The report, or the first mistake in a file, is compared byte for byte with a plain version of the

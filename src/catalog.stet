@@ -50,12 +50,25 @@ fn is_missing(text: [u8]) -> Bool {
   text.is_empty() or placeholders.any(word => text.equals_no_case_ascii(word))
 }
 
+// What a + or - column holds. Its first cell that isn't missing decides.
+table Kind   | words: Str {
+  numbers    | "numbers"
+  yes_and_no | "yes and no"
+}
+
+fn kind_of(cell: [u8]) -> Kind {
+  if cell.equals_no_case_ascii("yes") or cell.equals_no_case_ascii("no") {
+    :yes_and_no
+  } else {
+    :numbers
+  }
+}
+
 // Returns the cell's number in millionths, or none if it's missing.
 fn measure_in(row: Row, column: Size) -> Int? {
   cell = row.cell(column)
   if is_missing(cell) { return none }
-  if cell.equals_no_case_ascii("yes") { return 1_000_000 }
-  if cell.equals_no_case_ascii("no") { return 0 }
+  if kind_of(cell) is :yes_and_no { return 1_000_000 * Int(cell.equals_no_case_ascii("yes")) }
   units = decimals.read_units<Measure>(cell)
     else fail row.bad_cell(column, "a number with at most 6 decimal places, yes, no or blank")
   units
@@ -103,6 +116,20 @@ fn score_in(row: Row, specification: Specification, edit labels: Dictionary) -> 
   }
 }
 
+// `held` is the kind of the column's earlier cells, or none if they were all missing.
+fn check_kind(row: Row, specification: Specification, edit held: Kind?) {
+  cell = row.cell(specification.column)
+  if specification.direction is :must_match or is_missing(cell) { return }
+  if held is some(kind) and kind != kind_of(cell) {
+    fail row.refuse_cell(
+      specification.column,
+      "the column holds {kind.words}, and the two kinds can't be mixed",
+    )
+  }
+
+  held = kind_of(cell)
+}
+
 // One specification in one part of the file. Each different text is read only once, and a cell's
 // code is the position of its score.
 type Cells { scores: List<Int?>, codes: Ranks }
@@ -116,6 +143,7 @@ type OpenCells { texts: Dictionary = Dictionary(), scores: List<Int?> = [], code
 // since a name that's listed twice would be an earlier mistake.
 pub type Batch {
   specifications: List<Specification>,
+  kinds: List<Kind?>,  // one for each specification
   names: Names = Names(),
   regular: List<Cents> = [],
   floors: List<Cents> = [],
@@ -124,9 +152,16 @@ pub type Batch {
   mistake: Mistake? = none,
 }
 
-fn read_part(sheet: Sheet, part: Part, specifications: [Specification]) -> Batch {
+// `earlier` has the kinds that the rows before this part have decided, if those are known.
+fn read_part(
+  sheet: Sheet,
+  part: Part,
+  specifications: [Specification],
+  take earlier: List<Kind?>? = none,
+) -> Batch {
   (product, price, floor) = (sheet.column("product"), sheet.column("price"), sheet.column("floor"))
-  var batch = Batch { specifications, cells: [] }
+  kinds = earlier else List<Kind?>.filled(specifications.size, none)
+  var batch = Batch { specifications, kinds, cells: [] }
   var open = specifications.map(_ => OpenCells {})
   sheet.each_row(part, row => {
     batch.names.push(row.name(product))
@@ -137,6 +172,7 @@ fn read_part(sheet: Sheet, part: Part, specifications: [Specification]) -> Batch
       code = cells.texts.add(row.cell(specification.column))
       if code == cells.scores.size {
         cells.scores.push(score_in(row, specification, edit batch.labels))
+        check_kind(row, specification, edit batch.kinds[k])
       }
 
       cells.codes.push(code)
@@ -164,6 +200,22 @@ pub fn read_slab(text: Str) -> Batch {
   if batch.mistake is some(mistake) { fail mistake }
   batch
 }
+
+// Returns the first batch in which a column has another kind than before, and the kinds before it.
+fn first_clash(batches: [Batch]) -> (Size, List<Kind?>)? {
+  var earlier = copy (try batches.first()).kinds
+  for at, batch in batches {
+    for k, kind in batch.kinds {
+      if kind is some(own) and earlier[k] is some(held) and own != held { return (at, earlier) }
+    }
+
+    for k, kind in batch.kinds { earlier[k] = earlier[k] else kind }
+  }
+
+  none
+}
+
+pub fn agree_on_kinds(batches: [Batch]) -> Bool { first_clash(batches) is none }
 
 // A name that an earlier row has too.
 pub data Repeat { name: Text, batch: Size, row: Size }
@@ -267,6 +319,8 @@ pub fn Catalog.without_numbers(take self) -> (Stock, List<u32>) { (@stock, @orde
 
 // There has to be a batch, and none can have a mistake.
 pub fn join(take batches: List<Batch>) -> Catalog {
+  require agree_on_kinds(batches)
+
   var names = List<Names>()
   for edit batch in batches { names.push(replace(edit batch.names, Names())) }
   (numbers, (stock, order)) = parallel.both_complete(
@@ -285,7 +339,13 @@ pub fn read(text: Str, part_size: Size = usual_part_size) -> Catalog {
   sheet = sheet_of(text)
   specifications = specifications_in(sheet)
   parts = sheet.parts(part_size)
-  batches = parallel.map(parts, part => read_part(sheet, part, specifications))
+  var batches = parallel.map(parts, part => read_part(sheet, part, specifications))
+
+  // Each part went by its own first cells. One that was misled is read again, to find its mistake.
+  if first_clash(batches) is some((at, earlier)) {
+    batches[at] = read_part(sheet, parts[at], specifications, earlier)
+  }
+
   {
     for last, batch in batches {
       mistake = batch.mistake else continue

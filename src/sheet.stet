@@ -234,10 +234,12 @@ pub inline fn Row.peek(self, rows_ahead: Size, column: Size) -> [u8]? {
   if at + 1 < @starts.size { @text[@starts[at]..@starts[at + 1] - 1] } else { none }
 }
 
+pub fn Row.refuse_cell(self, column: Size, objection: Str) -> Refusal {
+  Refusal { message: "{@columns[column]} is \"{@cell(column).utf8_lossy()}\", but {objection}" }
+}
+
 pub fn Row.bad_cell(self, column: Size, expected: Str) -> Refusal {
-  Refusal {
-    message: "{@columns[column]} is \"{@cell(column).utf8_lossy()}\", but has to be {expected}",
-  }
+  @refuse_cell(column, "has to be {expected}")
 }
 
 pub inline fn Row.amount(self, column: Size) -> Cents {
