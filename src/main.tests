@@ -175,6 +175,19 @@ test "a raise above the regular price names other offers, and a lowering doesn't
   ]))
 }
 
+test "a pasted deal may have a no-break space" with scenarios {
+  offers = [
+    "Holiday,Pro,2027-11-26,2027-11-26,15%\u{a0}off,no",
+    "Holiday,Air,2027-11-26,2027-11-26,50 \u{a0}off,no",
+  ]
+  with_sale(["Air,920,0,8,1", "Pro,1000,0,16,1"], offers, () => expect_report(1, [
+    "2027-11-26",
+    "  Upside down: Pro at 850.00 (Holiday) is better than Air at 870.00 (Holiday)",
+    "  Repair: lower Air at 870.00 (Holiday) to 850.00, to cost no more than Pro",
+    "  1 repair, moving prices by 20.00 in all.",
+  ]))
+}
+
 test "the total can be more than any one price" with scenarios {
   most = "92233720368547758.07"
   products = ["A,0,{most},1,1", "B,0,0,2,1"]
