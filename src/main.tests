@@ -360,15 +360,11 @@ test "the first of several mistakes is the one that the plain version finds" (se
   expect_plain_answer(files)
 }
 
-// Every character that the library calls blank.
-const spaces: List<Text> =
-  List.filled_by(0x10000, code => "{Char.of(u32(code)) else 'x'}").filter(text => text.is_blank())
-
 test "no kind of space, around any cell, changes the report" (seed: u64) {
   var rng = random.new(seed)
   files = samples.any_files(edit rng, 1 + rng.below(8))
   expected = fast_report(files)
-  for space in spaces {
+  for space in samples.spaces {
     var padded = copy files
     edit text = if rng.below(2) == 0 { padded.products } else { padded.offers }
     text = retyped(text, cell => "{space.repeat(rng.below(3))}{cell}{space.repeat(rng.below(3))}")

@@ -1,3 +1,5 @@
+import ./samples { spaces }
+
 const header = "promotion,product,from,to,deal,locked\n"
 
 fn read_rows(rows: Str) -> Sale {
@@ -36,6 +38,24 @@ test "each kind of deal" {
   expect price_for("50.50 off") == 94_949
   expect price_for("999.99") == 99_999
   expect price_after("0% off", Int.max_value()) == Int.max_value()
+}
+
+test "any run of spaces before off counts as one" {
+  (discount, off) = (each("15%", "50.50"), each("off", "OFF"))
+  expected = price_for("{discount} off")
+  for first in spaces {
+    for rest in spaces + ["", spaces.join("")] {
+      expect price_for("\"{discount}{first}{rest}{off}\"") == expected
+    }
+  }
+}
+
+test "a deal needs a space before off, and can have none elsewhere" {
+  shape =
+    each("15%off", "50off", "15_% off", "1_5 off", "15% o_ff", "_off", "%_off", "15%\u{ad}off")
+  for space in spaces {
+    expect price_for("\"{shape.replace("_", space)}\"") fails sheet.Mistake { line: 2, .. }
+  }
 }
 
 test "a deal that can't be read, or that isn't a discount, is refused" {

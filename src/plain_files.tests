@@ -156,14 +156,16 @@ pub fn read_products(text: Str) -> List<Product> {
 }
 
 fn price_after(deal: Str, regular: Int) -> Int? {
-  if deal.strip_suffix("% off") is some(number) {
+  spaced = deal.strip_suffix("off") else return hundredths_in(deal)
+  discount = trimmed(spaced)
+  if discount == spaced { return none }
+  if discount.strip_suffix("%") is some(number) {
     off = try hundredths_in(number)
     if off > 10_000 { return none }
     return Int(i128(regular) * i128(10_000 - off) / 10_000)
   }
 
-  if deal.strip_suffix(" off") is some(amount) { return regular - (try hundredths_in(amount)) }
-  hundredths_in(deal)
+  regular - (try hundredths_in(discount))
 }
 
 // Returns each product's offers, in the order of `products`.

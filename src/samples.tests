@@ -79,10 +79,14 @@ fn any_cell(edit rng: random.Rng, column: Str, levels: Int) -> Text {
   "{rng.below(levels)}"
 }
 
+// Every character that the library calls blank.
+pub const spaces: List<Text> =
+  List.filled_by(0x10000, code => "{Char.of(u32(code)) else 'x'}").filter(text => text.is_blank())
+
 fn any_deal(edit rng: random.Rng, dollars: Int) -> Text {
   match rng.below(4) {
     0 => "{rng.below(5) * 10}% off"
-    1 => "{rng.below(50)}.{rng.below(100)}% OFF"
+    1 => "{rng.below(50)}.{rng.below(100)}%{one_of(edit rng, [" ", "\u{a0}", "\t "])}OFF"
     2 => "{rng.below(dollars / 2 + 1)}{one_of(edit rng, ["", ".0", "E0"])} oFf"
     else => "{dollars - rng.below(dollars / 2 + 1)}.00"
   }
