@@ -46,5 +46,7 @@
 - Spaces around a cell are ignored, including no-break and zero-width ones, so a cell of only spaces
   is blank. Below the header, a row with a blank in every column is ignored too. One that has a
   placeholder but no name is refused.
+- Before the "off" of a deal, any run of those spaces counts as one. There has to be at least one.
+- A file with only CR line endings, or with a row of empty cells above its header, is refused.
 - Only the first mistake is reported, with its file and line.
 - Pairs are listed from the cheapest worse product up, and repairs from the dearest new price down.

@@ -22,12 +22,21 @@ fn after_percent_off(regular: Cents, hundredths: Int) -> Int {
   regular / whole * (whole - hundredths) + regular % whole * (whole - hundredths) / whole
 }
 
+// Returns what comes before the spaces and "off", or none if the deal doesn't end in those.
+inline fn discount_in(deal: [u8]) -> [u8]? {
+  // Setting a letter's 0x20 bit makes it lower case.
+  ending = (try deal.be32(deal.size - 4)) & 0xff_ffff
+  if ending | 0x20_2020 != 0x6f_6666 { return none }
+  spaced = deal[..deal.size - 3]
+
+  // It's nearly always one plain space, and trimming is quickest when there's nothing to trim.
+  discount = sheet.trimmed(spaced.strip_suffix(" ") else spaced)
+  if discount.size < spaced.size { discount } else { none }
+}
+
 // Returns the price after a deal such as "15% off", "50 off" or "799". It may be negative.
 inline fn price_after(deal: [u8], regular: Cents) -> Int? {
-  // Setting a letter's 0x20 bit makes it lower case.
-  ends_in_off = deal.be32(deal.size - 4) is some(last) and last | 0x20_2020 == 0x206f_6666
-  if not ends_in_off { return try money.read(deal) }
-  discount = deal[..deal.size - 4]
+  discount = discount_in(deal) else return try money.read(deal)
   if discount.last() != '%' { return regular - (try money.read(discount)) }
   hundredths = try decimals.read_units<Percent>(discount[..discount.size - 1])
   if not (0 <= hundredths <= whole) { return none }

@@ -217,14 +217,17 @@ inline fn Row.is_blank(self) -> Bool {
   true
 }
 
-// Returns a cell without the spaces around it.
-pub inline fn Row.cell(self, column: Size) -> [u8] {
-  cell = @text[@starts[column]..@starts[column + 1] - 1]
-  if cell.is_empty() or is_visible_ascii(cell[0]) & is_visible_ascii(cell[cell.size - 1]) {
-    return cell
+// Returns a cell, or a piece of one, without the spaces around it.
+pub inline fn trimmed(text: [u8]) -> [u8] {
+  if text.is_empty() or is_visible_ascii(text[0]) & is_visible_ascii(text[text.size - 1]) {
+    return text
   }
 
-  without_spaces(cell.utf8() else panic("a sheet is text, and is cut at ASCII separators")).bytes
+  without_spaces(text.utf8() else panic("a sheet is text, and is cut at ASCII characters")).bytes
+}
+
+pub inline fn Row.cell(self, column: Size) -> [u8] {
+  trimmed(@text[@starts[column]..@starts[column + 1] - 1])
 }
 
 // Returns a cell of a later row as it stands, if that's at hand, so that what it needs can be
