@@ -1,4 +1,4 @@
-import ./samples { spaces }
+import ./samples { placeholders, spaces }
 
 const header = "promotion,product,from,to,deal,locked\n"
 
@@ -66,6 +66,13 @@ test "a deal that can't be read, or that isn't a discount, is refused" {
   beyond = each("1000 off", "1000")
   expect refusal("{start},{beyond},")
     == "2: deal is \"{beyond}\", but has to be for a price from 0.00 to the regular 999.99"
+}
+
+test "a placeholder isn't a deal or a lock" {
+  for word in placeholders {
+    expect refusal("Sale,Air,2027-12-01,2027-12-01,{word},").starts_with("2: deal is")
+    expect refusal("Sale,Air,2027-12-01,2027-12-01,1,{word}").starts_with("2: locked is")
+  }
 }
 
 test "other mistakes are refused with their line" {

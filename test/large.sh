@@ -67,3 +67,12 @@ awk 'BEGIN {
   print "  1 repair, moving prices by " n ".00 in all." > "expected"
 }'
 expect_report 1
+
+# A column of 200,000 cells has its one number first and its one "no" last, many slabs apart.
+awk 'BEGIN {
+  print "product,price,floor,kg-"
+  for (i = 1; i <= 200000; i++) print "p" i ",1,0," (i == 1 ? "1.3" : i < 200000 ? "N/A" : "no")
+}' > products
+: > expected
+expect_report 2 2> err
+grep -q 'products, line 200001: kg- is "no", .* be mixed$' err
