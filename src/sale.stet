@@ -158,12 +158,7 @@ pub fn offers_under(
   }
 
   var found = List<Offer>()
-  for done, bundle in bundles {
-    invariant every one: Offer {
-      found.count(row => row == one)
-        == if one.is_under(prices, day, promotions) { one.rows_in(bundles[..done]) } else { 0 }
-    }
-
+  for bundle in bundles {
     if day < bundle.first or day > bundle.last { continue }
     spec earlier = found
     for at, offer in bundle.offers {

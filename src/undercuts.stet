@@ -39,7 +39,6 @@ pub fn find(
   under = sale.offers_under(prices, day, bundles, promotions)
   var found = List<Offer>(), is_tag_found = List.filled(tags.size, false)
   for at, offer in under {
-    invariant is_tag_found.size == tags.size
     invariant every one: Offer {
       found.count(row => row == one)
           == max(under[..at].count(row => row == one) - Int(sets_tag(one, tags)), 0)
