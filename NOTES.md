@@ -30,7 +30,7 @@
   checked too, at regular prices. An offers file with no offers is refused.
 - A deal for less than nothing, or for more than the regular price, is refused, as is an offer for
   an unknown product or one that ends before it starts.
-- Of two equal offers for a product, the report names the one that comes first in the file.
+- Of two equal offers for a product, the one that comes first in the file sets its price.
 - A repair may change a product that has no offer. An unlocked price under its floor is raised even
   if it's in no pair.
 - Each locked offer that conflicts gets one chain, which leads to the highest floor or lock at or

@@ -123,7 +123,8 @@ find, and stops with a panic if that's wrong. It's proved that whatever passes h
 
 ## Speed
 These times are from a shared four-core Xeon with AVX-512, with the report written to a file.
-Without AVX-512 the first is about 7% longer.
+Without AVX-512 the first is about 7% longer. They leave out the "Also raise" lines, which add
+about 5% to its time, and 1 MB each to its report and its memory.
 
 | Job | Report | Time | Memory |
 |-|-|-|-|
@@ -144,7 +145,8 @@ one core can do it, so the design is to have the others keep that one supplied.
   vector code ANDs those to compare one product with 512 at a time (src/sieves.stet and
   src/sweep.stet). That's done afresh for each stretch, so the time grows with the square of a
   range's size.
-- **Repairing.** One matching is kept up as the price falls (src/fit.stet).
+- **Repairing.** One matching is kept up as the price falls (src/fit.stet). A second pass over the
+  stretch's offers finds those that a raise has to lift (src/undercuts.stet).
 - **Printing.** One core copies ready-made texts into lines while the others check the next stretch
   (src/report.stet). Memory grows with the products, the offers and the pairs of the two to six
   stretches that are under way. Their pairs are kept as words of up to 32 each, but their chains are
