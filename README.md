@@ -53,8 +53,9 @@ The first cell of a `+` or `-` column that isn't missing decides, for all ranges
 numbers or `yes` and `no`. A cell of the other kind is a mistake, even if it's 0 or 1.
 
 **Offers** has `promotion`, `product`, `from` and `to` (both days included), `deal` and `locked`
-(`yes`, `no` or blank). A deal is like `15% off`, `50.00 off` or `799.00`. Offers don't stack: the
-lowest locked one that's running sets the price, or else the lowest unlocked one.
+(`yes`, `no` or blank). A deal is like `15% off`, `50.00 off` or `799.00`, or for a price above the
+regular one, `raised to 850.00`. Offers don't stack: the lowest locked one that's running sets the
+price, or else the lowest unlocked one.
 
 ## The repairs
 A stretch is a run of days in which no offer starts or ends. Each is repaired by itself, with the
@@ -96,6 +97,7 @@ panics.
   that was chosen, or is listed to be raised too. Each such row is listed once, the cheapest first,
   and no other is.
 - A percentage comes off to the cent, rounded in the customer's favor.
+- No deal is accepted for more than the regular price, unless it's read as `raised to` that price.
 
 **Checked on every run.** The searches and one sort aren't proved, so the command checks what they
 find, and stops with a panic if that's wrong. It's proved that whatever passes has these properties.
@@ -104,8 +106,7 @@ find, and stops with a panic if that's wrong. It's proved that whatever passes h
 - No consistent prices move fewer cents in all than a repair does (src/least.stet).
 - Each link of a conflict's chain holds by the plain comparison, and no consistent prices exist.
 - Each range is sorted by its specifications, and the sort has lost or repeated no product.
-- No offer that's been filed under a product is above its regular price, and none ends before it
-  starts.
+- No offer ends before it starts.
 
 **Only tested**
 - That those checks always pass, so that there is a repair or a chain for every stretch.

@@ -175,6 +175,25 @@ test "a raise above the regular price names other offers, and a lowering doesn't
   ]))
 }
 
+test "a raised offer beats the regular price, but not a lower offer" with scenarios {
+  offers = [
+    "Vendor,Air,2027-12-01,2027-12-02,850,yes",
+    "Price repair,Pro,2027-12-01,2027-12-01,Raised  To 850,no",
+    "Price repair,Pro,2027-12-02,2027-12-02,raised to 820.00,no",
+    "Flash,Pro,2027-12-02,2027-12-02,10 off,no",
+  ]
+  with_sale(["Air,900,0,8,1", "Pro,800,0,16,1"], offers, () => expect_report(1, [
+    "2027-12-01",
+    "  Prices are in order.",
+    "2027-12-02",
+    "  Upside down: Pro at 790.00 (Flash) is better than Air at 850.00 (Vendor, locked)",
+    "  Repair: raise Pro at 790.00 (Flash) to 850.00, to cost no less than Air"
+      + " (above its regular price)",
+    "    Also raise Price repair from 820.00 to 850.00",
+    "  1 repair, moving prices by 60.00 in all.",
+  ]))
+}
+
 test "a pasted deal may have a no-break space" with scenarios {
   offers = [
     "Holiday,Pro,2027-11-26,2027-11-26,15%\u{a0}off,no",

@@ -43,11 +43,37 @@ inline fn price_after(deal: [u8], regular: Cents) -> Int? {
   after_percent_off(regular, hundredths)
 }
 
-inline fn price_in(row: Row, column: Size, regular: Cents) -> Cents {
-  claim if succeeds { result <= regular }
+// Returns what comes after the word and its spaces, or none if the text doesn't start with those.
+fn after_word(text: [u8], word: Str) -> [u8]? {
+  from text
 
-  price = price_after(row.cell(column), regular)
+  if not text.first_items(word.size).equals_no_case_ascii(word) { return none }
+  rest = sheet.trimmed(text[word.size..])
+  if rest.size < text.size - word.size { rest } else { none }
+}
+
+// Returns the price of a deal such as "raised to 850".
+fn raised_price(deal: [u8]) -> Cents? {
+  money.read(try after_word(try after_word(deal, "raised"), "to"))
+}
+
+fn raised_price_in(row: Row, column: Size, regular: Cents) -> Cents {
+  price = raised_price(row.cell(column))
     else fail row.bad_cell(column, "like 15% off, 50.00 off or 799.00")
+  if price <= regular {
+    fail row.bad_cell(column, "for a price above the regular {money.show(regular)}")
+  }
+
+  price
+}
+
+inline fn price_in(row: Row, column: Size, regular: Cents) -> Cents {
+  // No typo can put a price up. That takes a deal that says so.
+  claim if succeeds {
+    result <= regular or raised_price(row.cell(column)) == result
+  }
+
+  price = price_after(row.cell(column), regular) else return raised_price_in(row, column, regular)
   if not (0 <= price <= regular) {
     fail row.bad_cell(column, "for a price from 0.00 to the regular {money.show(regular)}")
   }

@@ -68,6 +68,31 @@ test "a deal that can't be read, or that isn't a discount, is refused" {
     == "2: deal is \"{beyond}\", but has to be for a price from 0.00 to the regular 999.99"
 }
 
+test "a raised deal has to be above the regular price" {
+  expect price_for("{each("raised to", "RAISED To")} 1000") == 100_000
+  expect price_for("raised to 92233720368547758.07") == Int.max_value()
+  deal = "raised to {each("999.99", "999.98", "0")}"
+  expect refusal("Sale,Air,2027-12-01,2027-12-01,{deal},")
+    == "2: deal is \"{deal}\", but has to be for a price above the regular 999.99"
+}
+
+test "any run of spaces in a raised deal counts as one" {
+  for first in spaces {
+    for rest in spaces + [""] {
+      expect price_for("\"raised{first}{rest}to{rest}{first}1000.01\"") == 100_001
+    }
+  }
+}
+
+test "a raised deal needs both its words, their spaces and just an amount" {
+  words = ["raisedto 1000", "raised to1000", "raised 1000", "to 1000", "raised", "raised to"]
+  amounts = ["1000 off", "5% off", "1000.001", "-1000", "1 000"]
+  for deal in words.map(text => "{text}") + amounts.map(amount => "raised to {amount}") {
+    expect refusal("Sale,Air,2027-12-01,2027-12-01,{deal},")
+      == "2: deal is \"{deal}\", but has to be like 15% off, 50.00 off or 799.00"
+  }
+}
+
 test "a placeholder isn't a deal or a lock" {
   for word in placeholders {
     expect refusal("Sale,Air,2027-12-01,2027-12-01,{word},").starts_with("2: deal is")

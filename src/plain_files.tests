@@ -168,6 +168,23 @@ fn price_after(deal: Str, regular: Int) -> Int? {
   regular - (try hundredths_in(discount))
 }
 
+fn Rows.price(self, regular: Int) -> Int {
+  deal = @cell("deal").lower_ascii()
+  words = unicode.split_where(deal, c => "{c}".is_blank()).filter(word => not word.is_empty())
+  if words is ["raised", "to", amount] and hundredths_in(amount) is some(raised) {
+    if raised > regular { return raised }
+    fail @bad_cell("deal", "for a price above the regular {dollars(regular)}")
+  }
+
+  price =
+    price_after(deal, regular) else fail @bad_cell("deal", "like 15% off, 50.00 off or 799.00")
+  if not (0 <= price <= regular) {
+    fail @bad_cell("deal", "for a price from 0.00 to the regular {dollars(regular)}")
+  }
+
+  price
+}
+
 // Returns each product's offers, in the order of `products`.
 pub fn read_offers(text: Str, products: [Product]) -> List<List<Offer>> {
   var rows = Rows(text, ["promotion", "product", "from", "to", "deal", "locked"])
@@ -184,13 +201,7 @@ pub fn read_offers(text: Str, products: [Product]) -> List<List<Offer>> {
     }
 
     promotion = rows.name("promotion")
-    regular = products[at].regular
-    price = price_after(rows.cell("deal").lower_ascii(), regular)
-      else fail rows.bad_cell("deal", "like 15% off, 50.00 off or 799.00")
-    if not (0 <= price <= regular) {
-      fail rows.bad_cell("deal", "for a price from 0.00 to the regular {dollars(regular)}")
-    }
-
+    price = rows.price(products[at].regular)
     found[at].push(Offer { promotion, first, last, price, is_locked })
   }
 

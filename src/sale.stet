@@ -39,11 +39,6 @@ pub spec fn Bundle.is_dated_by(self, promotions: [Promotion]) -> Bool {
   }
 }
 
-// No offer is for more than its product's regular price.
-pub fn Bundle.has_only_discounts(self, regular: [Cents]) -> Bool {
-  @offers.all(offer => offer.product < regular.size and offer.price <= regular[offer.product])
-}
-
 pub fn Bundle.new(take offers: List<Offer>, promotions: [Promotion]) -> Bundle {
   claim result.offers == offers
   claim result.is_dated_by(promotions)
@@ -76,10 +71,7 @@ pub fn tags_on(
   bundles: [Bundle],
   promotions: [Promotion],
 ) -> List<Tag> {
-  proved require every bundle in bundles {
-    bundle.is_dated_by(promotions) and bundle.has_only_discounts(regular)
-  }
-
+  proved require every bundle in bundles { bundle.is_dated_by(promotions) }
   claim result.size == regular.size
 
   // A tag is either the regular one, or that of an offer that's running.
@@ -103,8 +95,14 @@ pub fn tags_on(
     }
   }
 
-  // No customer pays more during the sale than before it.
-  claim every p in 0..regular.size { result[p].price <= regular[p] }
+  // No customer pays more during the sale than before it, unless an offer is raised to that price.
+  claim every p in 0..regular.size {
+    result[p].price <= regular[p] or any bundle in bundles {
+      any offer in bundle.offers {
+        offer.runs_on(day, promotions) and offer.product == p and offer.price == result[p].price
+      }
+    }
+  }
 
   // This goes backward so that the first of two equal offers wins.
   var tags = regular.map(price => Tag { price, source: 0, is_locked: false })
@@ -120,9 +118,10 @@ pub fn tags_on(
   tags
 }
 
-// There's no guessing which wins, so this doesn't branch.
+// Any offer displaces the regular tag, even one that's raised above it. There's no guessing which
+// wins, so this doesn't branch.
 inline fn choose(held: Tag, offered: Tag, is_running: Bool) -> Tag {
-  wins = is_running & (offered.standing() <= held.standing())
+  wins = is_running & ((held.source == 0) | (offered.standing() <= held.standing()))
   Tag {
     price: if wins { offered.price } else { held.price },
     source: if wins { offered.source } else { held.source },

@@ -84,6 +84,11 @@ pub const spaces: List<Text> =
   List.filled_by(0x10000, code => "{Char.of(u32(code)) else 'x'}").filter(text => text.is_blank())
 
 fn any_deal(edit rng: random.Rng, dollars: Int) -> Text {
+  if rng.below(10) == 0 {
+    words = one_of(edit rng, ["raised to ", "Raised \u{a0}TO\t"])
+    return "{words}{dollars + rng.below(dollars / 8 + 2)}.50"
+  }
+
   match rng.below(4) {
     0 => "{rng.below(5) * 10}% off"
     1 => "{rng.below(50)}.{rng.below(100)}%{one_of(edit rng, [" ", "\u{a0}", "\t "])}OFF"

@@ -15,7 +15,6 @@ pub type Shelf {
   // Each offer names its product by its position in the lineup.
   pub readonly bundles: List<Bundle> = [],
 }
-  claim every bundle in @bundles { bundle.has_only_discounts(@lineup.stock.regular) }
   claim are_floors_below(@lineup.stock, @least_prices)
 
 pub spec fn Shelf.is_dated_by(self, promotions: [Promotion]) -> Bool {
@@ -32,12 +31,7 @@ pub fn Shelf.new(take lineup: Lineup, take positions: List<u32>) -> Shelf {
   Shelf { lineup, positions, least_prices }
 }
 
-// The reader refuses an offer that's above the regular price, so one here has been misfiled.
-pub fn Shelf.set_offers(edit self, take bundles: List<Bundle>) {
-  require bundles.all(bundle => bundle.has_only_discounts(@lineup.stock.regular))
-
-  @bundles = bundles
-}
+pub fn Shelf.set_offers(edit self, take bundles: List<Bundle>) { @bundles = bundles }
 
 // All that's decided about a shelf for one day. The rest of the program only puts it into words.
 pub data Review {
