@@ -11,7 +11,8 @@ pub data Change { product: Size, price: Int, cause: Cause }
 // Lists the changes from the cheapest product up. This has to be a least repair, in which a price
 // moves no further than it must: it stops at its floor, or level with another product's. Of those
 // that end up level with it, the nearest is chosen, so that the causes lead along the range a step
-// at a time. That's nearly always within `reach` of it in the order of price.
+// at a time. That's nearly always within `reach` of it in the order of price. An excused lock caps
+// nothing.
 pub simd fn trace_causes(
   lineup: Lineup,
   terms: [Terms],
@@ -36,8 +37,9 @@ pub simd fn trace_causes(
     }
 
     var neighbor: u32? = if is_lowered {
-      repair.by_price[at + 1..].first_items(reach)
-        .first_where(other => lineup.is_better(other, product))
+      repair.by_price[at + 1..].first_items(reach).first_where(
+        other => lineup.is_better(other, product) and not repair.excused.includes(other)
+      )
     } else {
       repair.by_price[..at].last_items(reach).last_where(other => lineup.is_better(product, other))
     }
@@ -71,7 +73,10 @@ simd fn neighbors_at(lineup: Lineup, repair: Repair, price: Int) -> Map<u32, Nei
   start = repair.by_price.partition_point(product => repair.prices[product] < price)
   end = repair.by_price.partition_point(product => repair.prices[product] <= price)
   var level = List.filled(lineup.comparer.page_count, [u32(0); 16])
-  for product in repair.by_price[start..end] { include(edit level[product / tile_size], product) }
+  for product in repair.by_price[start..end] {
+    if not repair.excused.includes(product) { include(edit level[product / tile_size], product) }
+  }
+
   var found = Map<u32, Neighbors>(), unheld = copy level, held = List<Size>()
   for worse in reverse repair.by_price[start..end] {
     found[worse] = Neighbors { better: lineup.comparer.first_better(worse, level) }

@@ -1,4 +1,5 @@
 import random
+import ./excused { Excused }
 import ./plain { find_partner }
 import ./products { Product }
 import ./samples { lineup_of }
@@ -45,7 +46,7 @@ test "the prices are in order, and none could be nearer" (seed: u64, count: u8) 
   betters = products.map(worse => all.filter(b => products[b].is_better_than(worse)))
 
   Fit { prices, couples } = nearest_in_order(lineup.upside_down(targets), targets)
-  expect least.is_nearest(lineup, targets, prices, couples)
+  expect least.is_nearest(lineup, Excused.nothing(), targets, prices, couples)
   expect prices == plain.nearest_in_order(betters, targets)
   expect all.all(w => betters[w].all(b => prices[b] >= prices[w]))
   expect all.sum(p => (prices[p] - targets[p]).abs())

@@ -3,8 +3,9 @@
 // The evidence is a set of couples, each of a better and a worse product that end up level. Every
 // product that came down is the worse one of a couple, and every one that went up is the better.
 // Moving either back toward its target would take its partner as far the other way.
+import ./excused { Excused }
 import ./lineup { Lineup }
-import ./terms { are_in_order }
+import ./terms { are_in_order_around }
 
 pub data Couple { better: u32, worse: u32 }
 
@@ -27,10 +28,16 @@ spec fn total_pulled(pulls: [i32], prices: [Int], others: [Int]) -> Int {
   range_list(0, pulls.size).sum(p => pulled(pulls, prices, others, p))
 }
 
-pub fn is_nearest(lineup: Lineup, targets: [Int], prices: [Int], couples: [Couple]) -> Bool {
+pub fn is_nearest(
+  lineup: Lineup,
+  excused: Excused,
+  targets: [Int],
+  prices: [Int],
+  couples: [Couple],
+) -> Bool {
   require targets.size == lineup.size(), prices.size == targets.size
   claim every others: List<Int> {
-    if result and are_in_order(lineup.stock, others) {
+    if result and are_in_order_around(lineup.stock, excused, others) {
       distance(targets, prices) <= distance(targets, others)
     }
   }
@@ -38,17 +45,22 @@ pub fn is_nearest(lineup: Lineup, targets: [Int], prices: [Int], couples: [Coupl
   var pulls = List.filled(prices.size, i32(0))
   for couple in couples {
     invariant pulls.size == prices.size and every others: List<Int> {
-      if are_in_order(lineup.stock, others) { total_pulled(pulls, prices, others) >= 0 }
+      if are_in_order_around(lineup.stock, excused, others) {
+        total_pulled(pulls, prices, others) >= 0
+      }
     }
 
     Couple { better, worse } = couple
     if not lineup.is_better(better, worse) or prices[better] != prices[worse] { return false }
+    if excused.includes(better) { return false }
     spec before = pulls
     pulls[worse] += 1
     spec between = pulls
     pulls[better] -= 1
     prove every others: List<Int> {
-      if are_in_order(lineup.stock, others) { total_pulled(pulls, prices, others) >= 0 }
+      if are_in_order_around(lineup.stock, excused, others) {
+        total_pulled(pulls, prices, others) >= 0
+      }
     } by {
       one_pull_changes(before, between, worse, 1, prices, others)
       one_pull_changes(between, pulls, better, -1, prices, others)
@@ -63,7 +75,7 @@ pub fn is_nearest(lineup: Lineup, targets: [Int], prices: [Int], couples: [Coupl
   }
 
   prove every others: List<Int> {
-    if is_tight and are_in_order(lineup.stock, others) {
+    if is_tight and are_in_order_around(lineup.stock, excused, others) {
       distance(targets, prices) <= distance(targets, others)
     }
   } by {

@@ -2,10 +2,15 @@ import ./products { Product }
 import ./samples { lineup_of }
 
 // Each of the products is better than the one before.
-fn passes(targets: [Int], prices: [Int], couples: [(u32, u32)]) -> Bool {
+fn passes(
+  targets: [Int],
+  prices: [Int],
+  couples: [(u32, u32)],
+  excused: Excused = Excused.nothing(),
+) -> Bool {
   chain =
     List.filled_by(targets.size, i => Product { name: "p", regular: 0, floor: 0, scores: [i] })
-  is_nearest(lineup_of(chain), targets, prices, couples.map(((better, worse)) => Couple {
+  is_nearest(lineup_of(chain), excused, targets, prices, couples.map(((better, worse)) => Couple {
     better,
     worse,
   }))
@@ -24,4 +29,9 @@ test "prices that move too far don't pass, whatever the couples" {
   expect not passes([30, 40, 20], [20, 20, 20], couples)
   expect not passes([30, 20, 50], [19, 20, 50], couples)
   expect not passes([10, 20, 30], [15, 15, 30], couples)
+}
+
+test "an excused lock can hold a price up, but not down" {
+  expect passes([30, 20], [30, 30], [(1, 0)], Excused([[0]], 2))
+  expect not passes([30, 20], [20, 20], [(1, 0)], Excused([[1]], 2))
 }

@@ -1,16 +1,17 @@
 // Repairs one stretch's prices, or finds that it can't be done.
 import ./bits { Word, bit_of, each_in }
 import ./conflicts { Chain }
+import ./excused { Excused, tops_a_chain }
 import ./fit { Fit }
 import ./least { distance }
 import ./lineup { Lineup }
 import ./money { Cents }
 import ./pairs { Pairs }
 import ./stock { Stock }
-import ./terms { Terms, fits, is_conflict, is_consistent, is_hopeless }
+import ./terms { Terms, fits, fits_around, is_conflict, is_consistent, is_hopeless }
 
 // `by_price` has the products from the cheapest up, and at one price, from the worst.
-pub data Repair { prices: List<Int>, by_price: List<u32> }
+pub data Repair { prices: List<Int>, by_price: List<u32>, excused: Excused }
 
 pub type Outcome = repaired(Repair) | impossible(List<Chain>)
 
@@ -27,10 +28,20 @@ pub spec fn are_floors_below(stock: Stock, prices: [Cents]) -> Bool {
   }
 }
 
+// The same, but an excused lock has no floor, and is held to none.
+spec fn are_binding_floors(stock: Stock, excused: Excused, prices: [Cents]) -> Bool {
+  every p, price in prices {
+    price == 0
+      or (not excused.has(p) and any q in 0..stock.floors.size {
+        stock.floors[q] == price and not excused.has(q) and (q == p or stock.is_better(p, q))
+      })
+  }
+}
+
 // All the prices that fit move each product at least as far as its target, and the same way.
-spec fn are_forced(stock: Stock, terms: [Terms], targets: [Int]) -> Bool {
+spec fn are_forced(stock: Stock, terms: [Terms], excused: Excused, targets: [Int]) -> Bool {
   targets.size == terms.size and every other: List<Int> {
-    if fits(stock, terms, other) {
+    if fits_around(stock, terms, excused, other) {
       every p, own in terms {
         min(own.price, other[p]) <= targets[p] <= max(own.price, other[p])
       }
@@ -43,6 +54,14 @@ pub spec fn are_pairs_of(stock: Stock, pairs: Pairs) -> Bool {
   pairs.is_filed() and every a: Int {
     every b: Int {
       if pairs.times_listed(a, b) > 0 { stock.is_better(a, b) }
+    }
+  }
+}
+
+spec fn are_binding_pairs(excused: Excused, pairs: Pairs) -> Bool {
+  every a: Int {
+    every b: Int {
+      if pairs.times_listed(a, b) > 0 { not excused.has(a) }
     }
   }
 }
@@ -85,40 +104,107 @@ pub fn solve(lineup: Lineup, terms: [Terms], least_prices: [Cents], pairs: Pairs
   // It gives up only if no prices would do.
   claim if result is :impossible(_) { is_hopeless(lineup.stock, terms) }
 
-  targets = within_limits(lineup.stock, terms, least_prices, pairs) else {
-    chains = conflicts.chains(lineup, terms)
-    if chains.is_empty() { panic("a lock that has to rise is at the top of a chain") }
-    return :impossible(chains)
+  if nearest(lineup, terms, Excused.nothing(), least_prices, pairs) is some(repair) {
+    return :repaired(repair)
   }
 
+  chains = conflicts.chains(lineup, terms)
+  if chains.is_empty() { panic("a lock that has to rise is at the top of a chain") }
+  :impossible(chains)
+}
+
+// The repair fits around its excused locks, and no smaller change would have done.
+pub spec fn Repair.is_least(self, stock: Stock, terms: [Terms]) -> Bool {
+  fits_around(stock, terms, @excused, @prices) and every others: List<Int> {
+    if fits_around(stock, terms, @excused, others) {
+      cents_moved(terms, @prices) <= cents_moved(terms, others)
+    }
+  }
+}
+
+// Repairs what `solve` couldn't, by excusing the locks at the tops of the chains that it found.
+pub fn solve_around(lineup: Lineup, terms: [Terms], chains: [Chain]) -> Repair {
+  require terms.size == lineup.size()
+  proved require every p, own in terms { lineup.stock.floors.get(p) == own.floor }
+  claim every p: Int { result.excused.has(p) == tops_a_chain(p, chains) }
+  claim result.is_least(lineup.stock, terms)
+
+  excused = Excused(chains, terms.size)
+  (by_price, hits) = lineup.sweep(terms.map(own => Int(own.price)))
+  pairs = Pairs(excused.binding(hits), by_price)
+  least_prices = binding_floors(lineup, terms, excused)
+  nearest(lineup, terms, excused, least_prices, pairs)
+    else panic("every lock that has to rise is at the top of a chain")
+}
+
+// Returns the highest floor that each product is held to.
+fn binding_floors(lineup: Lineup, terms: [Terms], excused: Excused) -> List<Cents> {
+  proved require every p, own in terms { lineup.stock.floors.get(p) == own.floor }
+  claim are_binding_floors(lineup.stock, excused, result)
+
+  floors = List<Cents>.filled_by(terms.size, p => {
+    if excused.includes(p) { 0 } else { terms[p].floor }
+  })
+
+  held_by = conflicts.supports(lineup, floors)
+  List.filled_by(floors.size, p => if excused.includes(p) { 0 } else { floors[held_by[p]] })
+}
+
+// Returns none if a locked price would have to rise.
+fn nearest(
+  lineup: Lineup,
+  terms: [Terms],
+  take excused: Excused,
+  least_prices: [Cents],
+  pairs: Pairs,
+) -> Repair? {
+  require terms.size == lineup.size(), least_prices.size == terms.size
+  proved require every p, own in terms { lineup.stock.floors.get(p) == own.floor }
+  proved require are_binding_floors(lineup.stock, excused, least_prices)
+  proved require are_pairs_of(lineup.stock, pairs), are_binding_pairs(excused, pairs)
+  claim if result is some(repair) {
+    repair.excused == excused and repair.is_least(lineup.stock, terms)
+  }
+
+  targets = try within_limits(lineup.stock, terms, excused, least_prices, pairs)
   Fit { prices, couples } = fit.nearest_in_order(pairs, targets)
-  by_price = check(lineup, terms, prices)
-  if not least.is_nearest(lineup, targets, prices, couples) { panic("a repair is the smallest") }
+  by_price = check(lineup, terms, excused, prices)
+  if not least.is_nearest(lineup, excused, targets, prices, couples) {
+    panic("a repair is the smallest")
+  }
+
   prove every others: List<Int> {
-    if fits(lineup.stock, terms, others) {
+    if fits_around(lineup.stock, terms, excused, others) {
       cents_moved(terms, prices) <= cents_moved(terms, others)
     }
   } by {
     least.nearest_to_forced_targets(terms.map(own => Int(own.price)), targets, prices, others)
   }
 
-  :repaired(Repair { prices, by_price })
+  Repair { prices, by_price, excused }
 }
 
 // Makes the changes that any repair has to: up to the floors and locks below a product, and down to
 // the locks above it. These limits rise along the range, so the nearest prices in order to ones
 // that are within them are within them too, and the fit needn't know about them. Nor can they turn
 // over a pair that was in order. Returns none if a locked price would have to rise.
-fn within_limits(stock: Stock, terms: [Terms], least_prices: [Cents], pairs: Pairs) -> List<Int>? {
+fn within_limits(
+  stock: Stock,
+  terms: [Terms],
+  excused: Excused,
+  least_prices: [Cents],
+  pairs: Pairs,
+) -> List<Int>? {
   require terms.size == stock.size()
   proved require every p, own in terms { stock.floors.get(p) == own.floor }
-  proved require are_floors_below(stock, least_prices), are_pairs_of(stock, pairs)
-  claim if result is some(found) { are_forced(stock, terms, found) }
+  proved require are_binding_floors(stock, excused, least_prices)
+  proved require are_pairs_of(stock, pairs), are_binding_pairs(excused, pairs)
+  claim if result is some(found) { are_forced(stock, terms, excused, found) }
 
   var targets = List.filled_by(terms.size, p => Int(max(terms[p].price, least_prices[p])))
   var locked = List.filled(terms.size.ceil_div(32), u32(0))
   for p, own in terms {
-    invariant are_forced(stock, terms, targets)
+    invariant are_forced(stock, terms, excused, targets)
     invariant every index, bits in locked { are_locked(terms, index, bits) }
 
     if not own.is_locked { continue }
@@ -153,16 +239,17 @@ spec fn are_locked(terms: [Terms], index: Int, bits: u32) -> Bool {
 
 // The search isn't proved, so its answer is checked before anybody sees it. Returns the products in
 // order of price, which the check has had to work out.
-fn check(lineup: Lineup, terms: [Terms], prices: [Int]) -> List<u32> {
+fn check(lineup: Lineup, terms: [Terms], excused: Excused, prices: [Int]) -> List<u32> {
   require terms.size == lineup.size()
-  claim fits(lineup.stock, terms, prices)
+  claim fits_around(lineup.stock, terms, excused, prices)
 
   if prices.size != terms.size { panic("a repair has a price for each product") }
   for p, own in terms {
-    if not own.allows(prices[p]) { panic("a repair keeps to the floors and locks") }
+    is_allowed = if excused.includes(p) { prices[p] == own.price } else { own.allows(prices[p]) }
+    if not is_allowed { panic("a repair keeps to the floors and locks") }
   }
 
   (by_price, hits) = lineup.sweep(prices)
-  if not hits.is_empty() { panic("a repair leaves no pair upside down") }
+  if not excused.binding(hits).is_empty() { panic("a repair leaves no pair upside down") }
   by_price
 }

@@ -11,16 +11,23 @@ fn outcome(lineup: Lineup, terms: [Terms]) -> Outcome {
 
 // Tries every price from 0 to `spread - 1` for every product, and returns the consistent prices
 // with the least change, and of those, the least sum.
-fn by_brute_force(products: [Product], terms: [Terms], spread: Int) -> List<Int>? {
+fn by_brute_force(
+  products: [Product],
+  terms: [Terms],
+  spread: Int,
+  excused: [Size] = [],
+) -> List<Int>? {
   var candidates: List<List<Int>> = [[]]
   for next, own in terms {
     var longer = List<List<Int>>()
     for prices in candidates {
       for price in 0..spread {
-        var fits = price >= own.floor and (price == own.price or not own.is_locked)
+        var fits =
+          (price >= own.floor or excused.has(next)) and (price == own.price or not own.is_locked)
         for other, other_price in prices {
-          if price < other_price and products[next].is_better_than(products[other]) { fits = false }
-          if price > other_price and products[other].is_better_than(products[next]) { fits = false }
+          (cheap, dear) = if price < other_price { (next, other) } else { (other, next) }
+          if price == other_price or excused.has(cheap) { continue }
+          if products[cheap].is_better_than(products[dear]) { fits = false }
         }
 
         if fits { longer.push(prices + [price]) }
@@ -51,6 +58,27 @@ test "the outcome is the one that trying all prices gives" (seed: u64, count: u8
     :repaired(repair) => expect expected == repair.prices
     :impossible(_) => expect expected is none
   }
+}
+
+test "so is the repair around the locks that conflict, and none of those caps a price" (seed: u64) {
+  var rng = random.new(seed)
+  lineup = lineup_of(samples.any_products(edit rng, 3 + rng.below(5)))
+  products = lineup.products()
+  spread = 2 + rng.below(3)
+  var terms = List<Terms>()
+  for _ in products {
+    floor = if rng.below(3) == 0 { rng.below(spread) } else { 0 }
+    terms.push(Terms { price: rng.below(spread), floor, is_locked: rng.below(2) == 0 })
+  }
+
+  chains = conflicts.chains(lineup, terms)
+  tops = chains.map(chain => chain[chain.size - 1])
+  repair = solve_around(lineup, terms, chains)
+  expect by_brute_force(products, terms, spread, tops) == repair.prices
+
+  found = changes.trace_causes(lineup, terms, repair)
+  expect changes.trace_causes(lineup, terms, repair, reach: 0) == found
+  expect not found.any(change => change.cause is :capped_by(p) and tops.has(p))
 }
 
 test "a large range that can be repaired is, with causes, and then needs no more" (seed: u64) {

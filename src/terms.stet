@@ -1,4 +1,5 @@
 // What the sales team asks of the prices during one stretch, stated plainly.
+import ./excused { Excused }
 import ./money { Cents }
 import ./products { Product }
 import ./stock { Stock }
@@ -39,6 +40,24 @@ pub spec fn fits(stock: Stock, terms: [Terms], prices: [Int]) -> Bool {
   terms.size == stock.size()
     and are_in_order(stock, prices)
     and every p in 0..terms.size { terms[p].allows(prices[p]) }
+}
+
+pub spec fn are_in_order_around(stock: Stock, excused: Excused, prices: [Int]) -> Bool {
+  prices.size == stock.size() and every a in 0..prices.size {
+    every b in 0..prices.size {
+      if stock.is_better(a, b) and not excused.has(a) { prices[a] >= prices[b] }
+    }
+  }
+}
+
+// An excused lock keeps its price, which may be under its floor and under those of worse products.
+// All else has to fit as usual.
+pub spec fn fits_around(stock: Stock, terms: [Terms], excused: Excused, prices: [Int]) -> Bool {
+  terms.size == stock.size()
+    and are_in_order_around(stock, excused, prices)
+    and every p in 0..terms.size {
+      if excused.has(p) { prices[p] == terms[p].price } else { terms[p].allows(prices[p]) }
+    }
 }
 
 pub spec fn is_hopeless(stock: Stock, terms: [Terms]) -> Bool {
