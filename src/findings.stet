@@ -20,25 +20,27 @@ pub data Findings {
   descriptions: Snippets,
   handles: List<u32>,       // the description of each product that's in a pair
   head_handles: List<u32>,  // the same for the head of each list
-  remarks: Remarks,
+  conflicts: Remarks,
+  repairs: Remarks,
 }
 
-// The repairs, or else the conflicts. Each entry's subject is the handle of its text.
-pub data Remarks {
-  entries: Listing,
-  texts: Snippets,
-  are_conflicts: Bool = false,
-  cents_moved: i128 = 0,
-}
+// The conflicts or the repairs. Each entry's subject is the handle of its text.
+pub data Remarks { entries: Listing, texts: Snippets, cents_moved: i128 = 0 }
 
 // What all the shelves and stretches have in common.
 pub data Context {
   promotions: [Promotion],
   endings: Names,  // how a description ends, for each source of a tag
   band_starts: List<Int>,
+  excuses_conflicts: Bool,
 }
 
-pub fn Context.new(shelves: [Shelf], promotions: [Promotion], band_size: Size) -> Context {
+pub fn Context.new(
+  shelves: [Shelf],
+  promotions: [Promotion],
+  band_size: Size,
+  excuses_conflicts: Bool,
+) -> Context {
   from promotions
 
   var endings = Names()
@@ -49,7 +51,7 @@ pub fn Context.new(shelves: [Shelf], promotions: [Promotion], band_size: Size) -
 
   endings.pad()
   band_starts = merging.band_starts(shelves.map(shelf => shelf.lineup.stock.regular[..]), band_size)
-  Context { promotions, endings, band_starts }
+  Context { promotions, endings, band_starts, excuses_conflicts }
 }
 
 // A shelf's products as they're sold during one stretch.
@@ -65,7 +67,8 @@ pub fn Findings.new(shelf: Shelf, day: Int, context: Context) -> Findings {
   proved require shelf.is_dated_by(context.promotions)
 
   lineup = shelf.lineup
-  Review { tags, terms, pairs, outcome, also_raised } = shelf.review(day, context.promotions)
+  Review { tags, terms, pairs, chains, repair, also_raised } =
+    shelf.review(day, context.promotions, context.excuses_conflicts)
   display = Display {
     shelf,
     tags,
@@ -76,12 +79,12 @@ pub fn Findings.new(shelf: Shelf, day: Int, context: Context) -> Findings {
 
   lineup.stock.names.warm()
   cache.warm(shelf.positions, 4)
-  remarks = match outcome {
-    :repaired(repaired) =>
-      display.describe_changes(changes.trace_causes(lineup, terms, repaired), also_raised)
-    :impossible(chains) => display.describe_conflicts(terms, chains)
+  changed: List<Change> = match repair {
+    some(found) => changes.trace_causes(lineup, terms, found)
+    none => []
   }
 
+  repairs = display.describe_changes(changed, also_raised)
   (descriptions, handles) = display.describe_all(pairs.involved)
   Findings {
     heads: Listing(display.entries_for(pairs.heads), context.band_starts),
@@ -90,14 +93,20 @@ pub fn Findings.new(shelf: Shelf, day: Int, context: Context) -> Findings {
     words: take pairs.words,
     descriptions,
     handles,
-    remarks,
+    conflicts: display.describe_conflicts(terms, chains),
+    repairs,
   }
+}
+
+pub inline fn Findings.texts(self, of_conflicts: Bool) -> read Snippets {
+  if of_conflicts { @conflicts.texts } else { @repairs.texts }
 }
 
 // Frees what's no longer needed once the entries have been merged, and perhaps the pairs looked up.
 pub fn Findings.trim(edit self, are_looked_up: Bool) {
   @heads = Listing([], [])
-  @remarks.entries = Listing([], [])
+  @conflicts.entries = Listing([], [])
+  @repairs.entries = Listing([], [])
   if are_looked_up {
     (@starts, @words, @handles, @head_handles) = ([], [], [], [])
   }
@@ -225,7 +234,7 @@ fn Display.describe_conflicts(self, terms: [Terms], chains: [Chain]) -> Remarks 
     entries.push(Entry { price: 0, position: @shelf.positions[top], subject })
   }
 
-  Remarks { entries: Listing(entries, @band_starts), texts, are_conflicts: true }
+  Remarks { entries: Listing(entries, @band_starts), texts }
 }
 
 fn Display.reasons(self, bottom: Terms, chain: Chain) -> Text {

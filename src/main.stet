@@ -1,4 +1,4 @@
-// holiday-prices PRODUCTS OFFERS
+// holiday-prices [--excuse-conflicts] PRODUCTS OFFERS
 //
 // Reads both files, and writes the report to standard output.
 import cli
@@ -16,7 +16,8 @@ import ./sheet { Mistake }
 data Options {
   // a CSV file of product, price, floor, and specifications such as ram+, kg- or os=
   products: cli.File,
-  offers: cli.File,  // a CSV file of promotion, product, from, to, deal and locked
+  offers: cli.File,        // a CSV file of promotion, product, from, to, deal and locked
+  excuse_conflicts: Bool,  // repair around the locks that can't be reconciled
 }
 
 Options is cli.Cli { products as "PRODUCTS", offers as "OFFERS" }
@@ -39,7 +40,12 @@ fn run(options: Options) -> report.Verdict {
     read_sheet(options.offers, path => inputs.read_offers(path, products))
   (stock, order) = products.without_numbers()
   shelves = ranges.shelve(stock, order, offers, promotions)
-  report.write(shelves, promotions, add: block => io.with_stdout(add => add(block))) catch e {
+  report.write(
+    shelves,
+    promotions,
+    options.excuse_conflicts,
+    add: block => io.with_stdout(add => add(block)),
+  ) catch e {
     fail Failure.output_lost("the report is incomplete: {e.text()}")
   }
 }

@@ -19,10 +19,12 @@ fn with_sale(product_rows: [Str], offer_rows: [Str], scene: fn()) {
   with_columns("ram+,kg-", product_rows, offer_rows, scene)
 }
 
-fn expect_report(exit_code: u8, lines: [Str]) {
-  expect run_command("products offers")
+fn expect_output(options: Str, exit_code: u8, lines: [Str]) {
+  expect run_command("{options} products offers")
     == CommandResult { exit_code, stdout: lines.join("\n") + "\n" }
 }
+
+fn expect_report(exit_code: u8, lines: [Str]) { expect_output("", exit_code, lines) }
 
 fn expect_refusal(message: Str) {
   expect run_command("products offers")
@@ -247,6 +249,63 @@ test "each kind of conflict is shown as a chain, and outranks a later stretch" w
   ]))
 }
 
+fn with_doorbuster(scene: fn()) {
+  offers = [
+    "Holiday,Plus,2027-11-25,2027-11-28,20% off,no",
+    "Doorbuster,Pro,2027-11-26,2027-11-27,600,yes",
+    "Saturday,Air,2027-11-27,2027-11-27,100 off,no",
+  ]
+  with_sale(["Air,800,650,8,1", "Plus,900,0,16,1", "Pro,1100,0,32,1"], offers, scene)
+}
+
+test "the other prices are repaired around an excused lock, if they need it" with scenarios {
+  pair = "  Upside down: Plus at 720.00 (Holiday) is better than Air at 800.00 (regular price)"
+  repair = "  Repair: lower Air at 800.00 (regular price) to 720.00, to cost no more than Plus\n"
+    + "  1 repair, moving prices by 80.00 in all."
+  pro = "Pro at 600.00 (Doorbuster, locked)"
+  conflict = "  Conflict: {pro} can't cost less than 650.00, because\n"
+    + "    Pro is better than Plus\n    Plus is better than Air\n    Air has a floor of 650.00\n"
+    + "  No consistent prices exist, so these locks are excused."
+  with_doorbuster(() => expect_output("--excuse-conflicts", 3, [
+    "2027-11-25",
+    pair,
+    repair,
+    "2027-11-26",
+    "  Upside down: {pro} is better than Plus at 720.00 (Holiday)",
+    pair,
+    "  Upside down: {pro} is better than Air at 800.00 (regular price)",
+    conflict,
+    repair,
+    "2027-11-27",
+    "  Upside down: {pro} is better than Air at 700.00 (Saturday)",
+    "  Upside down: {pro} is better than Plus at 720.00 (Holiday)",
+    conflict,
+    "  Other prices are in order.",
+    "2027-11-28",
+    pair,
+    repair,
+  ]))
+}
+
+test "an excused lock's price holds up a better product, but its floor doesn't" with scenarios {
+  offers = [
+    "Doorbuster,Air,2027-11-26,2027-11-26,500,yes",
+    "Flash,Pro,2027-11-26,2027-11-26,450,no",
+    "Holiday,Pro,2027-11-26,2027-11-26,480,no",
+  ]
+  products = ["Air,800,600,8,1", "Pro,1000,0,16,1"]
+  with_sale(products, offers, () => expect_output("--excuse-conflicts", 3, [
+    "2027-11-26",
+    "  Upside down: Pro at 450.00 (Flash) is better than Air at 500.00 (Doorbuster, locked)",
+    "  Conflict: Air at 500.00 (Doorbuster, locked) can't cost less than 600.00, because",
+    "    Air has a floor of 600.00",
+    "  No consistent prices exist, so these locks are excused.",
+    "  Repair: raise Pro at 450.00 (Flash) to 500.00, to cost no less than Air",
+    "    Also raise Holiday from 480.00 to 500.00",
+    "  1 repair, moving prices by 50.00 in all.",
+  ]))
+}
+
 test "bad input exits with 2, and names the file" with scenarios {
   with_sale(["Air,800,0,8,1.3"], ["Sale,Air,2027-12-02,2027-12-01,1,"], () => {
     expect run_command("products offers") == CommandResult {
@@ -328,7 +387,13 @@ fn fast_report(files: Files) -> Text {
     ranges.shelve(products.stock, products.order, sale.offers, sale.promotions, rng.below(40))
   sizes = report.Sizes { block: part_size, band: rng.below(40), passage: rng.below(200) }
   var printed = List<u8>()
-  _ = report.write(shelves, sale.promotions, sizes, bytes => printed.extend(bytes)) catch _ {
+  _ = report.write(
+    shelves,
+    sale.promotions,
+    excuses_conflicts: false,
+    sizes,
+    bytes => printed.extend(bytes),
+  ) catch _ {
     panic("nothing is lost")
   }
 

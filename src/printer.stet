@@ -20,7 +20,9 @@ pub data Chapter {
   found: List<Findings> = [],
   heading: List<u8>,
   passages: List<Passage> = [],
-  remarks: List<Item> = [],
+  conflicts: List<Item> = [],
+  after_conflicts: Text = "",
+  repairs: List<Item> = [],
   ending: Text = "",
 }
 
@@ -82,7 +84,9 @@ pub fn Printer.print(edit self, chapter: Chapter, add: fn([u8]) fails io.Error) 
     }
   }
 
-  @print_remarks(chapter.found, chapter.remarks, add)
+  @print_remarks(chapter.found, chapter.conflicts, are_conflicts: true, add)
+  @pending.add_text(chapter.after_conflicts)
+  @print_remarks(chapter.found, chapter.repairs, are_conflicts: false, add)
   @pending.add_text(chapter.ending)
   if @pending.size >= @block_size { @pass_on_blocks(add) }
 }
@@ -167,14 +171,15 @@ simd fn Printer.print_remarks(
   edit self,
   found: [Findings],
   order: [Item],
+  are_conflicts: Bool,
   add: fn([u8]) fails io.Error,
 ) {
   for number, item in order {
     if order.get(number + lookahead) is some(near) {
-      found[near.shelf].remarks.texts.prefetch<128>(near.subject)
+      found[near.shelf].texts(are_conflicts).prefetch<128>(near.subject)
     }
 
-    texts = found[item.shelf].remarks.texts
+    texts = found[item.shelf].texts(are_conflicts)
     @pending.add(
       texts.size_of(item.subject),
       (edit room, at) => texts.put<128>(item.subject, edit room, at),

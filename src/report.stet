@@ -15,6 +15,10 @@ pub table Verdict | exit_code: u8 {
   conflict        | 3
 }
 
+pub fn Verdict.new(has_conflicts: Bool, has_repairs: Bool) -> Verdict {
+  if has_conflicts { :conflict } else if has_repairs { :repairable } else { :in_order }
+}
+
 // How the work is cut up. Tests make these small.
 pub data Sizes {
   // A block of the report stays in a core's cache until it's written, and the kernel is fastest
@@ -28,12 +32,13 @@ pub data Sizes {
 pub fn write(
   shelves: [Shelf],
   promotions: [Promotion],
+  excuses_conflicts: Bool,
   sizes: Sizes = Sizes {},
   add: fn([u8]) fails io.Error,
 ) -> Verdict {
   proved require every shelf in shelves { shelf.is_dated_by(promotions) }
 
-  context = Context(shelves, promotions, sizes.band)
+  context = Context(shelves, promotions, sizes.band, excuses_conflicts)
   var printer = Printer(sizes.block), worst = Verdict.in_order
   var chapters: List<Chapter> = [Chapter { heading: list_uncompared(shelves) }]
   for stretches in sale.stretches(promotions).chunks(stretches_at_once(shelves)) {
@@ -91,46 +96,53 @@ fn chapter_of(
 
   var found = parallel.map(shelves, shelf => Findings(shelf, stretch.first.day_number(), context))
 
-  // A conflict on any shelf leaves the whole stretch without repairs.
-  has_conflicts = found.any(own => own.remarks.are_conflicts)
+  // A conflict on any shelf leaves the whole stretch without repairs, unless it's excused.
+  has_conflicts = found.any(own => not own.conflicts.entries.is_empty())
+  is_repaired = not has_conflicts or context.excuses_conflicts
   bands = parallel.filled_by(context.band_starts.size + 1, band => {
     passage = Passage(found, merge(found.map(own => own.heads.band(band))), sizes.passage)
-    remarks = merge(found.map(own => {
-      entries = own.remarks.entries.band(band)
-      if own.remarks.are_conflicts == has_conflicts { entries } else { entries[..0] }
-    }))
+    var conflicts = List<Item>(), repairs = List<Item>()
+    if has_conflicts {
+      conflicts = merge(found.map(own => own.conflicts.entries.band(band)))
+    }
 
-    (passage, remarks)
+    if is_repaired {
+      repairs = merge(found.map(own => own.repairs.entries.band(band)))
+    }
+
+    (passage, conflicts, repairs)
   })
 
-  var passages = List<Passage>(), remarks = List<Item>()
-  for (passage, items) in take bands {
+  var passages = List<Passage>(), conflicts = List<Item>(), repairs = List<Item>()
+  for (passage, own_conflicts, own_repairs) in take bands {
     passages.push(passage)
-    remarks.extend(items)
+    conflicts.extend(own_conflicts)
+    repairs.extend(own_repairs)
   }
 
   are_looked_up = passages.all(passage => passage.is_looked_up())
   for edit own in found { own.trim(are_looked_up) }
-  if not has_conflicts { remarks.reverse() }  // The dearest repair is first.
-  verdict: Verdict = if has_conflicts {
-    :conflict
-  } else if remarks.is_empty() {
-    :in_order
+  repairs.reverse()  // The dearest is first.
+  verdict = Verdict(has_conflicts, has_repairs: not repairs.is_empty())
+  after_conflicts: Text = if not has_conflicts {
+    ""
+  } else if is_repaired {
+    "  No consistent prices exist, so these locks are excused.\n"
   } else {
-    :repairable
+    "  No consistent prices exist, so no repair is proposed.\n"
   }
 
-  ending: Text = match verdict {
-    :in_order => "  Prices are in order.\n"
-    :conflict => "  No consistent prices exist, so no repair is proposed.\n"
-    :repairable => {
-      noun = if remarks.size == 1 { "repair" } else { "repairs" }
-      total = money.show(found.sum(own => own.remarks.cents_moved))
-      "  {remarks.size} {noun}, moving prices by {total} in all.\n"
-    }
+  ending: Text = if not is_repaired {
+    ""
+  } else if repairs.is_empty() {
+    if has_conflicts { "  Other prices are in order.\n" } else { "  Prices are in order.\n" }
+  } else {
+    noun = if repairs.size == 1 { "repair" } else { "repairs" }
+    total = money.show(found.sum(own => own.repairs.cents_moved))
+    "  {repairs.size} {noun}, moving prices by {total} in all.\n"
   }
 
   Stretch { first, last } = stretch
-  heading = if last > first { "{first} to {last}\n" } else { "{first}\n" }
-  (Chapter { found, heading: heading.into_bytes(), passages, remarks, ending }, verdict)
+  heading = (if last > first { "{first} to {last}\n" } else { "{first}\n" }).into_bytes()
+  (Chapter { found, heading, passages, conflicts, after_conflicts, repairs, ending }, verdict)
 }

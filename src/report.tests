@@ -54,7 +54,7 @@ fn Shop.write(self, sizes: Sizes, add: fn([u8]) fails io.Error) {
   listed = catalog.read(products)
   offered = offers.read(sale, listed)
   shelves = ranges.shelve(listed.stock, listed.order, offered.offers, offered.promotions)
-  _ = write(shelves, offered.promotions, sizes, add)
+  _ = write(shelves, offered.promotions, excuses_conflicts: false, sizes, add)
 }
 
 fn Shop.report(self) -> Text {

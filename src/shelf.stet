@@ -1,9 +1,10 @@
 // A range of products, with all that stays the same for it from one stretch to the next.
-import ./conflicts
+import ./conflicts { Chain }
+import ./excused { tops_a_chain }
 import ./lineup { Lineup }
 import ./money { Cents }
 import ./pairs { Pairs }
-import ./repair { Outcome, are_floors_below, cents_moved }
+import ./repair { Repair, are_floors_below, cents_moved }
 import ./sale { Bundle, Offer, Promotion, Tag }
 import ./terms { Terms, fits, is_conflict, is_hopeless }
 import ./undercuts
@@ -38,11 +39,12 @@ pub data Review {
   tags: List<Tag>,
   terms: List<Terms>,
   pairs: Pairs,
-  outcome: Outcome,
+  chains: List<Chain>,
+  repair: Repair?,
   also_raised: List<Offer>,  // the offers that a repair raises, besides those that set the tags
 }
 
-pub fn Shelf.review(self, day: Int, promotions: [Promotion]) -> Review {
+pub fn Shelf.review(self, day: Int, promotions: [Promotion], excuses_conflicts: Bool) -> Review {
   proved require @is_dated_by(promotions)
   spec stock = @lineup.stock
   spec tags = result.tags
@@ -66,24 +68,32 @@ pub fn Shelf.review(self, day: Int, promotions: [Promotion]) -> Review {
     }
   }
 
-  // A repair is consistent and the smallest, and is only left out if none exists.
-  claim match result.outcome {
-    :repaired(found) => fits(stock, result.terms, found.prices) and every others: List<Int> {
-      if fits(stock, result.terms, others) {
-        cents_moved(result.terms, found.prices) <= cents_moved(result.terms, others)
+  // Without a conflict, there's a repair, which is consistent and the smallest.
+  claim if result.chains.is_empty() {
+    result.repair is some(found)
+      and fits(stock, result.terms, found.prices)
+      and every others: List<Int> {
+        if fits(stock, result.terms, others) {
+          cents_moved(result.terms, found.prices) <= cents_moved(result.terms, others)
+        }
       }
-    }
-    :impossible(_) => is_hopeless(stock, result.terms)
   }
 
-  // If none does, there's a chain to show for it, and every chain is a real conflict.
-  claim if result.outcome is :impossible(chains) {
-    chains.size > 0
-      and every chain in chains { is_conflict(@lineup.products(), result.terms, chain) }
+  // There are chains only if no consistent prices exist, and every chain is a real conflict.
+  claim if not result.chains.is_empty() {
+    is_hopeless(stock, result.terms)
+      and every chain in result.chains { is_conflict(@lineup.products(), result.terms, chain) }
+  }
+
+  // Then there's a repair only on request. It excuses just the locks that have chains.
+  claim (result.repair is not none) == (result.chains.is_empty() or excuses_conflicts)
+  claim if result.repair is some(found) {
+    found.is_least(stock, result.terms)
+      and every p: Int { found.excused.has(p) == tops_a_chain(p, result.chains) }
   }
 
   // No offer undercuts a repaired price, once the one on the tag and those listed have been raised.
-  claim if result.outcome is :repaired(found) {
+  claim if result.repair is some(found) {
     every bundle in @bundles {
       every offer in bundle.offers {
         if promotions[offer.promotion].runs_on(day) {
@@ -97,7 +107,7 @@ pub fn Shelf.review(self, day: Int, promotions: [Promotion]) -> Review {
 
   // Each such row is listed once, even if it repeats another, and nothing else is.
   claim undercuts.are_by_product_and_price(result.also_raised)
-  claim if result.outcome is :repaired(found) {
+  claim if result.repair is some(found) {
     every one: Offer {
       result.also_raised.count(row => row == one)
         == if one.is_under(found.prices, day, promotions) {
@@ -116,11 +126,19 @@ pub fn Shelf.review(self, day: Int, promotions: [Promotion]) -> Review {
   })
 
   pairs = @lineup.upside_down(today.map(tag => Int(tag.price)))
-  outcome = repair.solve(@lineup, terms, @least_prices, pairs)
-  also_raised: List<Offer> = match outcome {
-    :repaired(found) => undercuts.find(found.prices, today, day, @bundles, promotions)
-    :impossible(_) => []
+  var chains = List<Chain>(), proposed: Repair? = none
+  match repair.solve(@lineup, terms, @least_prices, pairs) {
+    :repaired(found) => proposed = found
+    :impossible(found) => {
+      chains = found
+      if excuses_conflicts { proposed = repair.solve_around(@lineup, terms, chains) }
+    }
   }
 
-  Review { tags: today, terms, pairs, outcome, also_raised }
+  also_raised: List<Offer> = match proposed {
+    some(found) => undercuts.find(found.prices, today, day, @bundles, promotions)
+    none => []
+  }
+
+  Review { tags: today, terms, pairs, chains, repair: proposed, also_raised }
 }
