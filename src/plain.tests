@@ -20,7 +20,7 @@ data Shop { items: List<Item>, betters: List<List<Int>> }
 
 fn up_to(count: Int) -> List<Int> { List.filled_by(count, n => n) }
 
-pub fn report(products_text: Str, offers_text: Str) -> Text {
+pub fn report(products_text: Str, offers_text: Str, excuses_conflicts: Bool = false) -> Text {
   products = plain_files.read_products(products_text).sorted_by(
     product => (product.scores.map(score => (score is not none, score else 0)), product.name)
   )
@@ -47,7 +47,15 @@ pub fn report(products_text: Str, offers_text: Str) -> Text {
     shop = Shop { items: all.map(p => item_on(first, products[p], offers[p])), betters }
     conflicts = shop.conflicts()
     out.add(shop.pairs())
-    out.add(if conflicts.is_empty() { shop.repairs() } else { conflicts })
+    out.add(conflicts)
+    if conflicts.is_empty() {
+      out.add(shop.repairs() else "  Prices are in order.\n")
+    } else if excuses_conflicts {
+      out.add("  No consistent prices exist, so these locks are excused.\n")
+      out.add(shop.excusing().repairs() else "  Other prices are in order.\n")
+    } else {
+      out.add("  No consistent prices exist, so no repair is proposed.\n")
+    }
   }
 
   out
@@ -121,11 +129,19 @@ fn Shop.conflicts(self) -> Text {
     out.add("{links}    {@items[bottom].name} {limit} {dollars(lowest)}\n")
   }
 
-  if not out.is_empty() {
-    out.add("  No consistent prices exist, so no repair is proposed.\n")
+  out
+}
+
+// Returns a shop where each lock that has a chain has no floor, and counts as better than nothing.
+fn Shop.excusing(self) -> Shop {
+  var eased = copy self
+  for top, bottom in @supports() {
+    if not @items[top].is_locked or @items[top].price >= @items[bottom].lowest() { continue }
+    eased.items[top].floor = 0
+    for edit betters in eased.betters { betters.retain(b => b != top) }
   }
 
-  out
+  eased
 }
 
 // The textbook search for a matching. `options[w]` has the products that w may be matched to.
@@ -190,10 +206,10 @@ fn Shop.reason(self, prices: [Int], p: Int) -> Text {
   "to cost no less than {@items[cause].name}"
 }
 
-fn Shop.repairs(self) -> Text {
+fn Shop.repairs(self) -> Text? {
   prices = @repaired_prices()
   changed = up_to(prices.size).filter(p => prices[p] != @items[p].price)
-  if changed.is_empty() { return "  Prices are in order.\n" }
+  if changed.is_empty() { return none }
   var out = "", total = i128(0)
   for p in reverse changed.sorted_by(p => prices[p]) {
     verb = if prices[p] < @items[p].price { "lower" } else { "raise" }

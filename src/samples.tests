@@ -168,6 +168,11 @@ pub fn retyped(text: Str, retype: fn(Str) -> Text) -> Text {
   out.take_text()
 }
 
+// Locks some of the offers that say they aren't, so that most sales have conflicts.
+pub fn with_more_locks(edit rng: random.Rng, offers: Str) -> Text {
+  retyped(offers, cell => if cell == "no" and rng.below(2) == 0 { "yes" } else { cell })
+}
+
 // Changes one byte of a valid file, or cuts the file off there.
 pub fn damaged(text: Str, position: u16, new_byte: u8?) -> Text {
   var bytes = copy text.bytes
