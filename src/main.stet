@@ -1,10 +1,13 @@
-// holiday-prices [--excuse-conflicts] PRODUCTS OFFERS
+// holiday-prices [--corrected] [--excuse-conflicts] PRODUCTS OFFERS
 //
-// Reads both files, and writes the report to standard output.
+// Reads both files, and writes the report or the corrected offers file to standard output.
 import cli
 import io
 import system
+import ./catalog { Catalog }
+import ./corrected
 import ./inputs
+import ./offers
 import ./ranges
 import ./report
 import ./sale { Sale }
@@ -17,6 +20,7 @@ data Options {
   // a CSV file of product, price, floor, and specifications such as ram+, kg- or os=
   products: cli.File,
   offers: cli.File,        // a CSV file of promotion, product, from, to, deal and locked
+  corrected: Bool,         // print the offers file with the repairs applied, in place of the report
   excuse_conflicts: Bool,  // repair around the locks that can't be reconciled
 }
 
@@ -36,6 +40,7 @@ fn read_sheet<T: Owned>(file: cli.File, read: fn(Path) -> T fails Mistake | io.E
 
 fn run(options: Options) -> report.Verdict {
   products = read_sheet(options.products, path => inputs.read_products(path))
+  if options.corrected { return correct(options, products) }
   Sale { promotions, offers } =
     read_sheet(options.offers, path => inputs.read_offers(path, products))
   (stock, order) = products.without_numbers()
@@ -44,11 +49,33 @@ fn run(options: Options) -> report.Verdict {
     shelves,
     promotions,
     options.excuse_conflicts,
-    add: block => io.with_stdout(add => add(block)),
+    add: block => print_block(block),
   ) catch e {
     fail Failure.output_lost("the report is incomplete: {e.text()}")
   }
 }
+
+fn correct(options: Options, products: Catalog) -> report.Verdict {
+  // The file is read whole and kept, since a pipe couldn't be read again.
+  (text, sale) = read_sheet(options.offers, path => {
+    whole = io.read_text(path)
+    found = offers.read(whole, products)
+    (whole, found)
+  })
+
+  corrected.write(
+    text,
+    sale,
+    products.stock,
+    products.order,
+    options.excuse_conflicts,
+    add: block => print_block(block),
+  ) catch e {
+    fail Failure.output_lost("the corrected file is incomplete: {e.text()}")
+  }
+}
+
+fn print_block(block: [u8]) { io.with_stdout(add => add(block)) }
 
 fn report_error(exit_code: u8, message: Str) -> u8 {
   io.report(exit_code, "holiday-prices: {system.unquoted_line(message)}")
@@ -61,6 +88,10 @@ fn main() -> u8 {
       :bad_input(message) => report_error(2, message)
       :output_lost(message) => report_error(4, message)
     }
+  }
+
+  if options.corrected and verdict is :conflict {
+    return report_error(verdict.exit_code, "conflicts remain. Run without --corrected to see them.")
   }
 
   verdict.exit_code

@@ -306,6 +306,85 @@ test "an excused lock's price holds up a better product, but its floor doesn't" 
   ]))
 }
 
+test "a corrected file splits rows where they stand, and tidies their cells" with scenarios {
+  products = "product,price,floor,ram+\nAir,900,0,8\nPro,1000,0,16\n"
+  mark = each("", "\u{feff}")
+  rows = [
+    "promotion,product,from,to,deal,locked,Note",
+    `Vendor,Air,2027-12-01,2027-12-09,800,YES,"by contract, ""firm"""`,
+    `Flash, Pro ,2027-12-03,2027-12-04,700,no,"web"`,
+    ",,,,,,",
+    "Holiday,Pro,2027-11-28,2027-12-06,25% off,,flyer",
+    "Early,Air,2027-11-28,2027-11-30,200 off,no,",
+  ]
+  sale = mark + rows.join("\r\n") + "\r\n"
+  scenarios.run(main, autostart: false, files: [("products", products), ("offers", sale)], () => {
+    expect_output("--corrected", 1, [
+      "{mark}promotion,product,from,to,deal,locked,Note",
+      `Vendor,Air,2027-12-01,2027-12-09,800,YES,"by contract, ""firm"""`,
+      "Flash,Pro,2027-12-03,2027-12-04,800.00,no,web",
+      "Holiday,Pro,2027-11-28,2027-11-30,25% off,,flyer",
+      "Holiday,Pro,2027-12-01,2027-12-06,800.00,,flyer",
+      "Early,Air,2027-11-28,2027-11-30,200 off,no,",
+    ])
+  })
+}
+
+test "repairs of regular prices come last, by product and then by date" with scenarios {
+  products = [
+    "Plus,900,0,16,Linux",
+    "Tab Max,480,0,8,Android",
+    "Air,800,0,8,Linux",
+    "Pro,1000,0,32,Linux",
+    "Tab,520,0,4,Android",
+  ]
+  offers = [
+    "Friday,Pro,2027-11-26,2027-11-28,750,yes",
+    "Monday,Pro,2027-11-29,2027-11-29,850,yes",
+    "Vendor,Tab,2027-11-26,2027-11-29,500,yes",
+    "Flash,Tab Max,2027-11-27,2027-11-27,10% off,no",
+  ]
+  with_columns("ram+,os=", products, offers, () => expect_output("--corrected", 1, [
+    offers_header + offers[..3].join("\n"),
+    "Flash,Tab Max,2027-11-27,2027-11-27,raised to 500.00,no",
+    "Price repair,Plus,2027-11-26,2027-11-28,750.00,no",
+    "Price repair,Plus,2027-11-29,2027-11-29,850.00,no",
+    "Price repair,Tab Max,2027-11-26,2027-11-26,raised to 500.00,no",
+    "Price repair,Tab Max,2027-11-28,2027-11-29,raised to 500.00,no",
+    "Price repair,Air,2027-11-26,2027-11-28,750.00,no",
+  ]))
+}
+
+test "a stretch with a conflict is corrected only if that's excused" with scenarios {
+  (option, last) = each(("", "2027-11-25"), ("--excuse-conflicts", "2027-11-26"))
+  with_doorbuster(() => {
+    expect run_command("--corrected {option} products offers") == CommandResult {
+      exit_code: 3,
+      stdout: offers_header
+        + "Holiday,Plus,2027-11-25,2027-11-28,20% off,no\n"
+        + "Doorbuster,Pro,2027-11-26,2027-11-27,600,yes\n"
+        + "Saturday,Air,2027-11-27,2027-11-27,100 off,no\n"
+        + "Price repair,Air,2027-11-25,{last},720.00,no\n"
+        + "Price repair,Air,2027-11-28,2027-11-28,720.00,no\n",
+      stderr: "holiday-prices: conflicts remain. Run without --corrected to see them.\n",
+    }
+  })
+}
+
+test "none of a corrected file is printed if its last row is bad" with scenarios {
+  offers = [
+    "Vendor,Air,2027-12-01,2027-12-02,850,yes",
+    "Price repair,Pro,2027-12-01,2027-12-02,raised to 800.00,no",
+  ]
+  with_sale(["Air,900,0,8,1", "Pro,800,0,16,1"], offers, () => {
+    expect run_command("--corrected products offers") == CommandResult {
+      exit_code: 2,
+      stderr: `holiday-prices: offers, line 3: deal is "raised to 800.00",`
+        + " but has to be for a price above the regular 800.00\n",
+    }
+  })
+}
+
 test "bad input exits with 2, and names the file" with scenarios {
   with_sale(["Air,800,0,8,1.3"], ["Sale,Air,2027-12-02,2027-12-01,1,"], () => {
     expect run_command("products offers") == CommandResult {

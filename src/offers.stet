@@ -81,11 +81,27 @@ inline fn price_in(row: Row, column: Size, regular: Cents) -> Cents {
   price
 }
 
+// Returns a deal that's read as just this price.
+pub fn deal_for(price: Cents, regular: Cents) -> Text {
+  if price > regular { "raised to {money.show(price)}" } else { money.show(price) }
+}
+
 fn date_in(row: Row, column: Size) -> Date {
   Date.parse(row.cell(column)) else fail row.bad_cell(column, "a date such as 2027-11-26")
 }
 
-data Columns { promotion: Size, product: Size, from: Size, to: Size, deal: Size, locked: Size }
+pub data Columns { promotion: Size, product: Size, from: Size, to: Size, deal: Size, locked: Size }
+
+pub fn Columns.new(sheet: Sheet) -> Columns {
+  Columns {
+    promotion: sheet.column("promotion"),
+    product: sheet.column("product"),
+    from: sheet.column("from"),
+    to: sheet.column("to"),
+    deal: sheet.column("deal"),
+    locked: sheet.column("locked"),
+  }
+}
 
 fn promotion_in(row: Row, columns: Columns) -> Promotion {
   first = date_in(row, columns.from)
@@ -127,20 +143,12 @@ inline fn Promotions.number_of(edit self, row: Row, columns: Columns) -> u32 {
 // What one part of the file holds. Its offers count the promotions from its own first.
 pub type Batch { promotions: List<Promotion>, offers: List<Offer> }
 
-fn sheet_of(text: Str) -> Sheet {
+pub fn sheet_of(text: Str) -> Sheet {
   Sheet(text, ["promotion", "product", "from", "to", "deal", "locked"])
 }
 
 fn read_part(sheet: Sheet, part: Part, catalog: Catalog) -> Batch {
-  columns = Columns {
-    promotion: sheet.column("promotion"),
-    product: sheet.column("product"),
-    from: sheet.column("from"),
-    to: sheet.column("to"),
-    deal: sheet.column("deal"),
-    locked: sheet.column("locked"),
-  }
-
+  columns = Columns(sheet)
   var promotions = Promotions {}, offers = List<Offer>()
   sheet.each_row(part, row => {
     if row.peek(8, columns.product) is some(name) { catalog.numbers.prefetch_slot(name) }

@@ -63,7 +63,7 @@ pub fn write(
 const checking_cores = 3
 
 // One stretch is enough to keep them busy, unless much of the work is on one shelf.
-fn stretches_at_once(shelves: [Shelf]) -> Size {
+pub fn stretches_at_once(shelves: [Shelf]) -> Size {
   sizes = shelves.map(shelf => Int(shelf.lineup.size()))
   (checking_cores * (sizes.max() else 0)).ceil_div(sizes.sum())
 }

@@ -20,17 +20,25 @@ pub data Part { start: Size, end: Size }
 // This many bytes and their cells fit in a core's cache. Tests pass a smaller number.
 pub const usual_part_size = 64 * 1024
 
-pub type Sheet { text: Str, pub readonly columns: List<Text>, header_size: Size, header_line: Size }
+pub type Sheet {
+  text: Str,
+  pub readonly columns: List<Text>,
+  pub readonly headings: List<Text>,  // the columns' names in their own case
+  header_size: Size,
+  header_line: Size,
+}
 
 // Reads the header, which has to have all the `required` columns.
 pub fn Sheet.new(text: Str, required: [Str]) -> Sheet {
   from text
 
   var reader = csv.named_reader(text, ',') catch e { fail malformed(e) }
+  headings = reader.names.map(name => copy without_spaces(name))
   reader.rename_columns(name => without_spaces(name).lower_ascii()) catch e { fail malformed(e) }
   sheet = Sheet {
     text,
     columns: reader.names,
+    headings,
     header_size: header_size(text),
     header_line: reader.line,
   }
@@ -58,7 +66,7 @@ pub fn header_size(text: [u8]) -> Size {
   text.size
 }
 
-const byte_order_mark = "\u{feff}"
+pub const byte_order_mark = "\u{feff}"
 const line_endings = ascii_set("\r\n")
 
 // Returns a mistake in the header.

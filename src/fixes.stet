@@ -1,0 +1,102 @@
+// Gathers the repairs that the report proposes by product, and finds the rows that each changes.
+import parallel
+import ./pieces { Piece }
+import ./report { Verdict }
+import ./sale { Offer, Promotion, Stretch, Tag }
+import ./shelf { Shelf }
+
+// Days in a row on which a product has one tag, and is repaired to one price.
+pub data Fix { first: Int, last: Int, was: Tag, price: Int, is_tag_found: Bool = false }
+
+// Returns each product's fixes in date order, with the products in the order of their file, and
+// the report's verdict. `order` is the one that the shelves were made from.
+pub fn gather(
+  shelves: [Shelf],
+  order: [u32],
+  promotions: [Promotion],
+  excuses_conflicts: Bool,
+) -> (List<List<Fix>>, Verdict) {
+  proved require every shelf in shelves { shelf.is_dated_by(promotions) }
+
+  var by_product = List.filled(order.size, List<Fix>()), has_conflicts = false
+  for stretches in sale.stretches(promotions).chunks(report.stretches_at_once(shelves)) {
+    checked = parallel.map(stretches, stretch => {
+      parallel.map(shelves, shelf => Proposal(shelf, stretch, promotions, excuses_conflicts))
+    })
+
+    for proposals in checked {
+      if proposals.any(own => own.has_conflicts) {
+        has_conflicts = true
+        if not excuses_conflicts { continue }
+      }
+
+      for own in proposals {
+        for (position, fix) in own.fixes { add(edit by_product[order[position]], fix) }
+      }
+    }
+  }
+
+  verdict = Verdict(has_conflicts, has_repairs: by_product.any(own => not own.is_empty()))
+  (by_product, verdict)
+}
+
+// One shelf's fixes for one stretch, each with its product's position among all the products.
+data Proposal { fixes: List<(u32, Fix)>, has_conflicts: Bool }
+
+fn Proposal.new(
+  shelf: Shelf,
+  stretch: Stretch,
+  promotions: [Promotion],
+  excuses_conflicts: Bool,
+) -> Proposal {
+  proved require shelf.is_dated_by(promotions)
+
+  (first, last) = (stretch.first.day_number(), stretch.last.day_number())
+  review = shelf.review(first, promotions, excuses_conflicts)
+  var fixes = List<(u32, Fix)>()
+  if review.repair is some(repair) {
+    for p, price in repair.prices {
+      was = review.tags[p]
+      if price != was.price {
+        fixes.push((shelf.positions[p], Fix { first, last, was, price }))
+      }
+    }
+  }
+
+  Proposal { fixes, has_conflicts: not review.chains.is_empty() }
+}
+
+fn add(edit fixes: List<Fix>, next: Fix) {
+  if fixes.last() is some(latest)
+      and latest.last + 1 == next.first
+      and (latest.was, latest.price) == (next.was, next.price) {
+    fixes[fixes.size - 1].last = next.last
+  } else {
+    fixes.push(next)
+  }
+}
+
+// Returns the days on which a product's fixes change one of its rows. That's where the row is under
+// the new price, or is the first to match the tag, so the rows have to come in the file's order.
+pub fn repaired_days(edit fixes: [Fix], offer: Offer, promotion: Promotion) -> List<Piece> {
+  claim if promotion.is_locked { result.is_empty() }
+
+  var found = List<Piece>()
+  start = fixes.partition_point(fix => fix.last < promotion.first)
+  for edit fix in fixes[start..] {
+    if fix.first > promotion.last { break }
+    if not fix.is_tag_found
+        and fix.was.price == offer.price
+        and fix.was.source == offer.promotion + 1 {
+      fix.is_tag_found = true
+    } else if offer.price >= fix.price {
+      continue
+    }
+
+    if promotion.is_locked { panic("a product isn't repaired while it has a lock") }
+    (first, last) = (max(fix.first, promotion.first), min(fix.last, promotion.last))
+    found.push(Piece { first, last, price: fix.price })
+  }
+
+  found
+}
