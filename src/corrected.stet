@@ -27,20 +27,20 @@ pub fn write(
   var (by_product, verdict) = fixes.gather(shelves, order, sale.promotions, excuses_conflicts)
   sheet = offers.sheet_of(text) catch _ { panic("the header has been read before") }
   columns = Columns(sheet)
-  var out = csv.Writer.for_programs(',', line_ending: :lf)
-  if text.starts_with(byte_order_mark) { add(byte_order_mark) }
-  out.write_row(sheet.headings)
+  var out: Text = if text.starts_with(byte_order_mark) { byte_order_mark } else { "" }
+  add_row(edit out, sheet.headings)
 
   rows = sale.offers.flatten()
   var cells = List<Text>.filled(sheet.columns.size, ""), done: Size = 0
   for part in sheet.parts(part_size) {
     sheet.each_row(part, row => {
-      for column, edit cell in cells { cell = row.cell(column).utf8_lossy() }
       offer = rows[done]
       own = sale.promotions[offer.promotion]
       repaired = fixes.repaired_days(edit by_product[offer.product], offer, own)
       for piece in pieces.split(own.first, own.last, repaired) {
-        write_piece(edit out, piece, cells, columns, stock.regular[offer.product])
+        for column, edit cell in cells { cell = row.cell(column).utf8_lossy() }
+        set_cells(edit cells, piece, columns, stock.regular[offer.product])
+        add_row(edit out, cells)
       }
 
       done += 1
@@ -48,7 +48,7 @@ pub fn write(
       panic("the rows have been read before")
     }
 
-    add(out.take_text())
+    add(replace(edit out, ""))
   }
 
   for edit cell in cells { cell.clear() }
@@ -59,35 +59,23 @@ pub fn write(
     for fix in own {
       if fix.was.source != 0 { continue }
       piece = Piece { first: fix.first, last: fix.last, price: fix.price }
-      write_piece(edit out, piece, cells, columns, stock.regular[product])
+      set_cells(edit cells, piece, columns, stock.regular[product])
+      add_row(edit out, cells)
     }
 
-    if out.pending_bytes() >= part_size { add(out.take_text()) }
+    if out.size >= part_size { add(replace(edit out, "")) }
   }
 
-  add(out.take_text())
+  add(out)
   verdict
 }
 
-// Writes a row that has the piece's own dates and any new price, and copies the other cells.
-fn write_piece(
-  edit out: csv.Writer,
-  piece: Piece,
-  cells: [Text],
-  columns: Columns,
-  regular: Cents,
-) {
-  for column, cell in cells {
-    if column == columns.from {
-      out.write_cell("{Date.from_day_number(piece.first)}")
-    } else if column == columns.to {
-      out.write_cell("{Date.from_day_number(piece.last)}")
-    } else if column == columns.deal and piece.price is some(price) {
-      out.write_cell(offers.deal_for(price, regular))
-    } else {
-      out.write_cell(cell)
-    }
-  }
-
-  out.end_row()
+// Gives a row the piece's own dates and any new price.
+fn set_cells(edit cells: [Text], piece: Piece, columns: Columns, regular: Cents) {
+  cells[columns.from] = "{Date.from_day_number(piece.first)}"
+  cells[columns.to] = "{Date.from_day_number(piece.last)}"
+  if piece.price is some(price) { cells[columns.deal] = offers.deal_for(price, regular) }
 }
+
+// A `csv.Writer` that's given one cell at a time would quote a few more of them.
+fn add_row(edit out: Text, cells: [Text]) { csv.add_exact_row(edit out, cells, ',', :lf) }

@@ -17,7 +17,7 @@ fn malformed(error: csv.ParseError) -> Mistake {
   Mistake { line: error.line, message: "{error.kind.message()}" }
 }
 
-fn trimmed(text: Str) -> Str { unicode.trim_where(text, c => "{c}".is_blank()) }
+pub fn trimmed(text: Str) -> Str { unicode.trim_where(text, c => "{c}".is_blank()) }
 
 fn Rows.new(text: Str, required: [Str]) -> Rows {
   var reader = csv.named_reader(text, ',') catch e { fail malformed(e) }

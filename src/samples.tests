@@ -115,7 +115,7 @@ fn as_csv(edit rng: random.Rng, rows: [List<Text>], is_tidy: Bool) -> Text {
 
 // Returns valid files for a sale of `count` products. Prices may be close, so that many are equal,
 // or as far apart as amounts can be.
-pub fn any_files(edit rng: random.Rng, count: Size) -> Files {
+pub fn any_files(edit rng: random.Rng, count: Size, most_promotions: Size = 3) -> Files {
   is_tidy = rng.below(2) == 0
   var columns: List<Text> = ["ram+"]
   for column in ["kg-", "disk+", "touch+", "fan-", "os=", "range="] {
@@ -137,7 +137,7 @@ pub fn any_files(edit rng: random.Rng, count: Size) -> Files {
 
   var offers: List<List<Text>> = [["promotion", "product", "from", "to", "deal", "locked", "note"]]
   lock_odds = 2 + rng.below(60)
-  for number in 0..1 + rng.below(3) {
+  for number in 0..1 + rng.below(most_promotions) {
     promotion = any_name(edit rng, "Sale {number}", is_tidy)
     first = 10 + rng.below(4)
     last = first + rng.below(3)
