@@ -39,8 +39,9 @@ pub simd fn supports(lineup: Lineup, lowest: [Cents]) -> List<u32> {
 }
 
 // Returns a chain for each locked offer that's too low. If there are none, consistent prices exist,
-// since every product could cost what its support's lowest price is.
-pub fn chains(lineup: Lineup, terms: [Terms]) -> List<Chain> {
+// since every product could cost what its support's lowest price is. Unless `are_whole`, each
+// has just its ends, since all the steps could take memory for the square of the lineup's size.
+pub fn chains(lineup: Lineup, terms: [Terms], are_whole: Bool = true) -> List<Chain> {
   claim every chain in result { is_conflict(lineup.products(), terms, chain) }
   claim if not result.is_empty() { is_hopeless(lineup.stock, terms) }
 
@@ -48,7 +49,10 @@ pub fn chains(lineup: Lineup, terms: [Terms]) -> List<Chain> {
   var found = List<Chain>()
   for top, own in terms {
     if not own.is_locked or own.price >= terms[held_by[top]].lowest() { continue }
-    found.push(lineup.comparer.climb(held_by[top], top))
+    bottom: Size = held_by[top]
+    found.push(
+      if are_whole or bottom == top { lineup.comparer.climb(bottom, top) } else { [bottom, top] }
+    )
   }
 
   if found.is_empty() { return found }

@@ -52,7 +52,7 @@ fn Proposal.new(
   proved require shelf.is_dated_by(promotions)
 
   (first, last) = (stretch.first.day_number(), stretch.last.day_number())
-  review = shelf.review(first, promotions, excuses_conflicts)
+  review = shelf.review(first, promotions, excuses_conflicts, are_chains_whole: false)
   var fixes = List<(u32, Fix)>()
   if review.repair is some(repair) {
     for p, price in repair.prices {

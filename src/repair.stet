@@ -69,7 +69,13 @@ spec fn are_binding_pairs(excused: Excused, pairs: Pairs) -> Bool {
 // Returns the consistent prices that change the fewest cents in total, and of those, the lowest.
 // `least_prices` has the highest floor at or below each product, and `pairs` are those that are
 // upside down before the repair.
-pub fn solve(lineup: Lineup, terms: [Terms], least_prices: [Cents], pairs: Pairs) -> Outcome {
+pub fn solve(
+  lineup: Lineup,
+  terms: [Terms],
+  least_prices: [Cents],
+  pairs: Pairs,
+  are_chains_whole: Bool = true,
+) -> Outcome {
   require terms.size == lineup.size(), least_prices.size == terms.size
   proved require every p, own in terms { lineup.stock.floors.get(p) == own.floor }
   proved require are_floors_below(lineup.stock, least_prices), are_pairs_of(lineup.stock, pairs)
@@ -108,7 +114,7 @@ pub fn solve(lineup: Lineup, terms: [Terms], least_prices: [Cents], pairs: Pairs
     return :repaired(repair)
   }
 
-  chains = conflicts.chains(lineup, terms)
+  chains = conflicts.chains(lineup, terms, are_chains_whole)
   if chains.is_empty() { panic("a lock that has to rise is at the top of a chain") }
   :impossible(chains)
 }

@@ -44,7 +44,13 @@ pub data Review {
   also_raised: List<Offer>,  // the offers that a repair raises, besides those that set the tags
 }
 
-pub fn Shelf.review(self, day: Int, promotions: [Promotion], excuses_conflicts: Bool) -> Review {
+pub fn Shelf.review(
+  self,
+  day: Int,
+  promotions: [Promotion],
+  excuses_conflicts: Bool,
+  are_chains_whole: Bool = true,
+) -> Review {
   proved require @is_dated_by(promotions)
   spec stock = @lineup.stock
   spec tags = result.tags
@@ -127,7 +133,7 @@ pub fn Shelf.review(self, day: Int, promotions: [Promotion], excuses_conflicts: 
 
   pairs = @lineup.upside_down(today.map(tag => Int(tag.price)))
   var chains = List<Chain>(), proposed: Repair? = none
-  match repair.solve(@lineup, terms, @least_prices, pairs) {
+  match repair.solve(@lineup, terms, @least_prices, pairs, are_chains_whole) {
     :repaired(found) => proposed = found
     :impossible(found) => {
       chains = found

@@ -47,3 +47,6 @@ if [ -c /dev/full ]; then
   expect_exit 4 with_full_disk "$PROGRAM" products offers
   expect_text err 'the report is incomplete: "standard output": the disk is full'
 fi
+
+expect_exit 4 with_output_closed "$PROGRAM" --corrected products offers
+expect_text err 'holiday-prices: the corrected file is incomplete'
