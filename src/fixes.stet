@@ -1,6 +1,6 @@
 // Gathers the repairs that the report proposes by product, and finds the rows that each changes.
 import parallel
-import ./pieces { Piece }
+import ./pieces { Piece, give }
 import ./report { Verdict }
 import ./sale { Offer, Promotion, Stretch, Tag }
 import ./shelf { Shelf }
@@ -76,10 +76,34 @@ fn add(edit fixes: List<Fix>, next: Fix) {
   }
 }
 
+spec fn are_in_date_order(fixes: [Fix]) -> Bool {
+  every j in 0..fixes.size {
+    every i in 0..j {
+      fixes[i].first <= fixes[j].first and fixes[i].last <= fixes[j].last
+    }
+  }
+}
+
 // Returns the days on which a product's fixes change one of its rows. That's where the row is under
 // the new price, or is the first to match the tag, so the rows have to come in the file's order.
 pub fn repaired_days(edit fixes: [Fix], offer: Offer, promotion: Promotion) -> List<Piece> {
   claim if promotion.is_locked { result.is_empty() }
+
+  // A row only changes on its own days, and to a price that's proposed for the day.
+  claim every piece in result {
+    promotion.first <= piece.first and piece.last <= promotion.last and any fix in old fixes {
+      fix.first <= piece.first and piece.last <= fix.last and piece.price == fix.price
+    }
+  }
+
+  // It's never left to undercut one.
+  claim if are_in_date_order(old fixes) {
+    every fix in old fixes {
+      every day in max(fix.first, promotion.first)..min(fix.last, promotion.last) + 1 {
+        offer.price >= fix.price or give(result, day, fix.price)
+      }
+    }
+  }
 
   var found = List<Piece>()
   start = fixes.partition_point(fix => fix.last < promotion.first)
