@@ -210,6 +210,7 @@ fn within_limits(
   var targets = List.filled_by(terms.size, p => Int(max(terms[p].price, least_prices[p])))
   var locked = List.filled(terms.size.ceil_div(32), u32(0))
   for p, own in terms {
+    // So far, each target has only moved as every repair would have to move it.
     invariant are_forced(stock, terms, excused, targets)
     invariant every index, bits in locked { are_locked(terms, index, bits) }
 
