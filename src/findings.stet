@@ -20,7 +20,7 @@ pub data Findings {
   descriptions: Snippets,
   handles: List<u32>,       // the description of each product that's in a pair
   head_handles: List<u32>,  // the same for the head of each list
-  conflicts: Remarks,
+  conflicts: Remarks?,
   repairs: Remarks,
 }
 
@@ -93,19 +93,25 @@ pub fn Findings.new(shelf: Shelf, day: Int, context: Context) -> Findings {
     words: take pairs.words,
     descriptions,
     handles,
-    conflicts: display.describe_conflicts(terms, chains),
+    conflicts: if chains.is_empty() { none } else { display.describe_conflicts(terms, chains) },
     repairs,
   }
 }
 
 pub inline fn Findings.texts(self, of_conflicts: Bool) -> read Snippets {
-  if of_conflicts { @conflicts.texts } else { @repairs.texts }
+  if not of_conflicts { return @repairs.texts }
+  some(conflicts) = @conflicts else panic("a conflict's text is on the shelf that listed it")
+  conflicts.texts
+}
+
+pub fn Findings.conflicts_in(self, band: Size) -> [Entry] {
+  if @conflicts is some(own) { own.entries.band(band) } else { [] }
 }
 
 // Frees what's no longer needed once the entries have been merged, and perhaps the pairs looked up.
 pub fn Findings.trim(edit self, are_looked_up: Bool) {
   @heads = Listing([], [])
-  @conflicts.entries = Listing([], [])
+  if edit @conflicts is some(own) { own.entries = Listing([], []) }
   @repairs.entries = Listing([], [])
   if are_looked_up {
     (@starts, @words, @handles, @head_handles) = ([], [], [], [])

@@ -36,8 +36,6 @@ pub fn Listing.new(take entries: List<Entry>, band_starts: [Int]) -> Listing {
   Listing { entries, cuts }
 }
 
-pub fn Listing.is_empty(self) -> Bool { @entries.is_empty() }
-
 pub fn Listing.band(self, band: Size) -> [Entry] { @entries[@cuts[band]..@cuts[band + 1]] }
 
 // Returns the shelves' items by price, and then by position, from the lowest.

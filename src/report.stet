@@ -97,14 +97,12 @@ fn chapter_of(
   var found = parallel.map(shelves, shelf => Findings(shelf, stretch.first.day_number(), context))
 
   // A conflict on any shelf leaves the whole stretch without repairs, unless it's excused.
-  has_conflicts = found.any(own => not own.conflicts.entries.is_empty())
+  has_conflicts = found.any(own => own.conflicts is not none)
   is_repaired = not has_conflicts or context.excuses_conflicts
   bands = parallel.filled_by(context.band_starts.size + 1, band => {
     passage = Passage(found, merge(found.map(own => own.heads.band(band))), sizes.passage)
     var conflicts = List<Item>(), repairs = List<Item>()
-    if has_conflicts {
-      conflicts = merge(found.map(own => own.conflicts.entries.band(band)))
-    }
+    if has_conflicts { conflicts = merge(found.map(own => own.conflicts_in(band))) }
 
     if is_repaired {
       repairs = merge(found.map(own => own.repairs.entries.band(band)))
