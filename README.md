@@ -1,7 +1,8 @@
 # holiday-prices
 
 Finds sale prices where a plainly better product costs less than a worse one, and proposes the
-smallest corrections, for each stretch of a sale. It only reads its two files and prints a report.
+smallest corrections, for each stretch of a sale. It only reads its two files, and prints a report
+or a corrected offers file.
 
     stet build -o tmp/holiday-prices
     tmp/holiday-prices example/products.csv example/offers.csv
@@ -27,7 +28,8 @@ Not compared, since a specification is missing: Flex 14
 
 It exits with 0 if all prices are in order, 1 if it proposes repairs, 2 for bad input, 3 if some
 stretch has no consistent prices, and 4 if the report couldn't be written. If its reader goes
-away, as with `| head`, it ends quietly with 141.
+away, as with `| head`, it ends quietly with 141. The options `--excuse-conflicts` and `--corrected`
+work alone or together, and don't change the exit code.
 
 ## The files
 Both are CSV with a header row, and the columns can be in any order. Amounts are in whole cents.
@@ -62,9 +64,9 @@ A stretch is a run of days in which no offer starts or ends. Each is repaired by
 least total change that puts every pair in order, and where there's a tie, with the lower prices.
 Each repair names the floor or the neighbor that forced it. If a locked price is under a floor or
 another lock further down the range, the chain between them is shown, and that stretch gets no
-repairs. Each conflicting lock gets its whole chain, so at worst, the report and memory grow with
-the square of a range's size. One floor under 8,000 locked products, each better than the last,
-prints 1 GB and needs 1.3 GB.
+repairs unless conflicts are excused. Each conflicting lock gets its whole chain, so at worst, the
+report and memory grow with the square of a range's size. One floor under 8,000 locked products,
+each better than the last, prints 1 GB and needs 1.3 GB.
 
 Under each raise is a line for every other row of the offers file that runs in the stretch and has
 that product under its new price, since it would otherwise take over. The cheapest is first, and
@@ -75,10 +77,38 @@ equal ones are in file order.
     Also raise Holiday from 750.00 to 800.00
 ```
 
+## Excusing conflicts
+`--excuse-conflicts` repairs a stretch around the locks that have chains. Each of those keeps its
+price, which may be under its floor and under worse products' prices. Its floor binds nothing, but
+a better product that isn't excused still has to cost at least as much as it does. The repairs come
+after the chains, so the example's report would end:
+
+```
+  No consistent prices exist, so these locks are excused.
+  Other prices are in order.
+```
+
+## A corrected offers file
+`--corrected` prints the offers file with the report's repairs applied, in place of the report. Send
+it to a new file, since the shell would empty the old one before it was read.
+
+    tmp/holiday-prices --corrected example/products.csv example/offers.csv > tmp/corrected.csv
+
+A row that sets a repaired price, or has an "Also raise" line, is split around the repaired days:
+
+```
+Holiday,Air 13,2027-11-22,2027-11-25,50 off,no
+Holiday,Air 13,2027-11-26,2027-11-28,729.00,no
+Holiday,Air 13,2027-11-29,2027-11-29,50 off,no
+```
+
+A repair of a regular price adds a `Price repair` row at the end. A stretch with no proposed repair
+stays as it was. If any has a conflict, excused or not, a line on standard error says so.
+
 ## How far it can be trusted
 The proofs start from the numbers that were read from the files, and stop at each day's list of
-pairs and its repair or chains (`Shelf.review` in src/shelf.stet). They say nothing of a run that
-panics.
+pairs, its repair and its chains (`Shelf.review` in src/shelf.stet). They also cover how one row is
+corrected. They say nothing of a run that panics.
 
 **Proved**
 - The vector comparison lists exactly the pairs that a plain comparison of every two products finds
@@ -98,12 +128,20 @@ panics.
   and no other is.
 - A percentage comes off to the cent, rounded in the customer's favor.
 - No deal is accepted for more than the regular price, unless it's read as `raised to` that price.
+- A range with a conflict is repaired just if conflicts are to be excused, and then the excused
+  locks are exactly those that have chains.
+- Given its product's repairs in date order, a corrected row has the new price on each day that it
+  would have undercut one, and never gets a price that wasn't proposed for that day.
+- A row's pieces have each of its days once, in order, and no two neighbors both keep the deal or
+  have the same new price.
 
 **Checked on every run.** The searches and one sort aren't proved, so the command checks what they
 find, and stops with a panic if that's wrong. It's proved that whatever passes has these properties.
-- A repair keeps to every floor and leaves every locked price alone.
-- A repair leaves no pair upside down, by the plain comparison.
-- No consistent prices move fewer cents in all than a repair does (src/least.stet).
+- A repair leaves every locked price alone, and keeps to every floor but an excused lock's.
+- A repair leaves no pair upside down, by the plain comparison, unless its better product is an
+  excused lock.
+- No prices that do both move fewer cents in all than a repair does (src/least.stet).
+- No repair is applied to a locked row of the offers file.
 - Each link of a conflict's chain holds by the plain comparison, and no consistent prices exist.
 - Each range is sorted by its specifications, and the sort has lost or repeated no product.
 - No offer ends before it starts.
@@ -121,6 +159,10 @@ find, and stops with a panic if that's wrong. It's proved that whatever passes h
 - Checking every stretch and range, and printing what was found, in order and with the exit code.
   The report, or the first mistake in a file, is compared byte for byte with a plain version of the
   whole program (src/plain.tests), and is also checked against a day-by-day model.
+- The corrected file as a whole: gathering each product's repairs, changing just the rows that the
+  report names, adding the `Price repair` rows and writing the cells. It's compared byte for byte
+  with a file that's made by following the plain version's report (src/corrected.tests). It's also
+  read back, to see that it has the proposed prices and the same locks, and needs no more changes.
 
 ## Speed
 These times are from a shared four-core Xeon with AVX-512, with the report written to a file.
@@ -131,6 +173,7 @@ about 5% to its time, and 1 MB each to its report and its memory.
 |-|-|-|-|
 | 50,000 products in 20 ranges, 200,000 offers, 33 stretches | 341 MB | 0.10 to 0.15 s | 34 MB |
 | The same on one core | 341 MB | 0.4 s | 26 MB |
+| The same on four, with both options | 28 MB | 0.4 s | 62 MB |
 | 50,000 products in one range, with 20 million pairs in all | 2.2 GB | 0.9 s | 130 MB |
 | 50,000 products at random prices, in one stretch with 5.5 million pairs | 532 MB | 0.3 s | 81 MB |
 | The example | 1 KB | 1 ms | 3 MB |
@@ -153,3 +196,6 @@ one core can do it, so the design is to have the others keep that one supplied.
   stretches that are under way. Their pairs are kept as words of up to 32 each, but their chains are
   kept whole, as text. So a stretch with conflicts needs somewhat more memory than they take to
   print.
+- **Correcting.** The offers file is read whole and kept, as are the repairs of all the stretches
+  (src/fixes.stet). Only the ends of each chain are worked out. One core then writes the rows
+  (src/corrected.stet).

@@ -1,6 +1,6 @@
 #!/bin/sh
-# Corrects large sales with the built program. The limit is on processor time, so that a busy machine
-# doesn't reach it.
+# Corrects large sales with the built program. The limit is on processor time, so that a busy
+# machine doesn't reach it.
 set -eu
 ulimit -t 20
 
