@@ -1,7 +1,10 @@
 # Notes
 
 ## Open questions about the spec
-None.
+- What should `--end-in-99` do where rounding would break rule 3 or 4? The ticket rounds every
+  repair, but a price that's lowered to 640.00 may have a floor of 640.00, and one that's raised to
+  800.00 may have a better product at 800.50. For now the rules win: such a price stays as it would
+  be without the option, and the report doesn't mark it.
 
 ## Rules that must always hold
 1. The pairs listed are exactly those that I'd find by comparing every two products by hand, on
@@ -11,7 +14,8 @@ None.
 3. A repair is in whole cents, never goes under a floor and never touches a locked offer.
 4. Once I apply the repairs, no better product costs less than a worse one, unless I asked to excuse
    conflicts and the better one is an excused lock.
-5. No smaller change would have done, with conflicts excused or not.
+5. No smaller change would have done, with conflicts excused or not, apart from what `--end-in-99`
+   adds by rounding.
 6. I'm told that no consistent prices exist only when that's true, and am shown the chain of
    products that makes it so.
 7. If I give each repaired product its new price, by changing just the offers that the report names
@@ -20,6 +24,8 @@ None.
    the price that it had. No locked row is changed or split.
 9. The corrected file is always accepted, and correcting it again with the same options changes
    nothing.
+10. `--end-in-99` moves a repaired price by 0.99 at most, and never changes a price that has no
+    repair.
 
 ## Other rules
 - Products with identical specifications aren't ordered, and a better product may cost the same as a
@@ -70,3 +76,12 @@ None.
   Its rows end in LF, and a line break inside a cell stays as it was.
 - `--corrected` exits as the report would. With 3, a line on standard error says that conflicts
   remain.
+- `--end-in-99` rounds the repairs once they're chosen: a lowered price goes down to the nearest
+  amount that ends in .99, and a raised one goes up. One with no such amount stays, as under 0.99 or
+  in the last dollar that an amount can have.
+- A price also stays unrounded if rounding would take it under its floor, under a worse product, or
+  over a better one that isn't an excused lock. That goes by the other product's final price, so
+  neighbors that can be rounded together are. Every other repair is rounded.
+- A rounded repair names the cause that it had, but `its floor` becomes `just above its floor` if
+  rounding lifted it. The "Also raise" lines, the mark for a price above the regular one, the total,
+  the order and the corrected file go by the rounded price.
