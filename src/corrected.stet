@@ -6,6 +6,7 @@ import ./fixes { Fix }
 import ./money { Cents }
 import ./offers { Columns }
 import ./pieces { Piece }
+import ./policy { Policy }
 import ./ranges
 import ./report { Verdict }
 import ./sale { Sale }
@@ -19,12 +20,12 @@ pub fn write(
   sale: Sale,
   stock: Stock,
   order: List<u32>,
-  excuses_conflicts: Bool,
+  policy: Policy,
   part_size: Size = usual_part_size,
   add: fn([u8]) fails io.Error,
 ) -> Verdict {
   shelves = ranges.shelve(stock, order, sale.offers, sale.promotions)
-  var (by_product, verdict) = fixes.gather(shelves, order, sale.promotions, excuses_conflicts)
+  var (by_product, verdict) = fixes.gather(shelves, order, sale.promotions, policy)
   sheet = offers.sheet_of(text) catch _ { panic("the header has been read before") }
   columns = Columns(sheet)
   var out: Text = if text.starts_with(byte_order_mark) { byte_order_mark } else { "" }

@@ -6,7 +6,7 @@ import ./plain
 import ./plain_files { Offer, dollars, trimmed }
 import ./samples { Files }
 
-fn correct(files: Files, excuses_conflicts: Bool) -> (Text, Verdict) {
+fn correct(files: Files, policy: Policy) -> (Text, Verdict) {
   part_size = 1 + files.offers.size % 300
   products = catalog.read(files.products)
   sale = offers.read(files.offers, products)
@@ -16,7 +16,7 @@ fn correct(files: Files, excuses_conflicts: Bool) -> (Text, Verdict) {
     sale,
     products.stock,
     products.order,
-    excuses_conflicts,
+    policy,
     part_size,
     bytes => printed.extend(bytes),
   )
@@ -153,11 +153,11 @@ fn corrected_by_hand(files: Files, report: Str) -> Text {
 
 test "the corrected file is what following the report gives, and has its verdict" (
   seed: u64,
-  excuses_conflicts: Bool,
+  policy: Policy,
 ) {
   files = any_sale(seed)
-  report = plain.report(files.products, files.offers, excuses_conflicts)
-  (text, verdict) = correct(files, excuses_conflicts)
+  report = plain.report(files.products, files.offers, policy)
+  (text, verdict) = correct(files, policy)
   expect text == corrected_by_hand(files, report)
   expect verdict.exit_code
     == if report.contains("  Conflict: ") {
@@ -176,12 +176,12 @@ fn price_on(day: Date, regular: Int, own: [Offer]) -> Int {
 
 test "it has the proposed prices and the same locks, and needs no more correcting" (
   seed: u64,
-  excuses_conflicts: Bool,
+  policy: Policy,
 ) {
   files = any_sale(seed)
-  named = named_by(plain.report(files.products, files.offers, excuses_conflicts), files)
+  named = named_by(plain.report(files.products, files.offers, policy), files)
   proposed = Map.of_pairs(named.map((spot, price) => ((spot.product, spot.day), price)))
-  (text, verdict) = correct(files, excuses_conflicts)
+  (text, verdict) = correct(files, policy)
   products = plain_files.read_products(files.products)
   before = plain_files.read_offers(files.offers, products)
   after = plain_files.read_offers(text, products)
@@ -193,7 +193,7 @@ test "it has the proposed prices and the same locks, and needs no more correctin
     }
   }
 
-  expect correct(Files { ..files, offers: text }, excuses_conflicts)
+  expect correct(Files { ..files, offers: text }, policy)
     == (text, if verdict is :conflict { verdict } else { :in_order })
 }
 
@@ -204,21 +204,23 @@ test "of two rows that are the same, a lowering changes the first, and a raise b
   lock = "Door,Pro,2027-12-01,2027-12-01,700,yes\nDoor,Air,2027-12-02,2027-12-02,900,yes\n"
   (air, pro) = ("Sale,Air,2027-12-01,2027-12-01", "Sale,Pro,2027-12-02,2027-12-02")
   sale = "{header}{lock}{air},800,\n{air},800,\n{pro},800,\n{pro},800,\n"
-  expect correct(Files { products: air_and_pro, offers: sale }, false).0
+  expect correct(Files { products: air_and_pro, offers: sale }, Policy {}).0
     == "{header}{lock}{air},700.00,\n{air},800,\n{pro},900.00,\n{pro},900.00,\n"
 }
 
 test "a deeper offer that a lock shuts out stays as it was" {
   sale = "{header}Door,Air,2027-12-01,2027-12-01,800,yes\nSale,Air,2027-12-01,2027-12-01,1,no\n"
-  expect correct(Files { products: air_and_pro, offers: sale }, each(false, true))
-    == (sale, :in_order)
+  expect correct(
+    Files { products: air_and_pro, offers: sale },
+    Policy { excuses_conflicts: each(false, true) },
+  ) == (sale, :in_order)
 }
 
 test "a row can be split at either end of the calendar" {
   locks = "A,Air,0001-01-01,0001-01-01,900,yes\nZ,Air,9999-12-31,9999-12-31,900,yes\n"
     + "Sale,Air,0001-01-01,9999-12-31,1,\n"
   sale = "{header}{locks}Sale,Pro,0001-01-01,9999-12-31,2,\n"
-  expect correct(Files { products: air_and_pro, offers: sale }, false).0
+  expect correct(Files { products: air_and_pro, offers: sale }, Policy {}).0
     == "{header}{locks}Sale,Pro,0001-01-01,0001-01-01,900.00,\n"
       + "Sale,Pro,0001-01-02,9999-12-30,2,\nSale,Pro,9999-12-31,9999-12-31,900.00,\n"
 }
@@ -231,7 +233,7 @@ test "any heading or note is trimmed, and quoted only if it has to be" (picks: L
   tidy = line_of([trimmed(note)]).trim_suffix("\n")
   expected = "{tidy},{header}{tidy},{row}"
   for sale in ["{cell},{header}{cell},{row}", expected] {
-    expect correct(Files { products: air_and_pro, offers: sale }, false).0 == expected
+    expect correct(Files { products: air_and_pro, offers: sale }, Policy {}).0 == expected
   }
 }
 
@@ -240,6 +242,6 @@ test "a conflict holds back the repairs of a range that's on another shelf, unle
   for p in 0..600 { products.add("p{p},10,5,1,b\n") }
   start = "{header}Door,Air,2027-12-01,2027-12-01,700,yes\nSale,p0,2027-12-01,2027-12-01"
   files = Files { products, offers: "{start},4,\n" }
-  expect correct(files, excuses_conflicts: false) == (files.offers, :conflict)
-  expect correct(files, excuses_conflicts: true) == ("{start},5.00,\n", :conflict)
+  expect correct(files, Policy {}) == (files.offers, :conflict)
+  expect correct(files, Policy { excuses_conflicts: true }) == ("{start},5.00,\n", :conflict)
 }

@@ -6,6 +6,7 @@ import ./conflicts { Chain }
 import ./merging { Entry, Listing }
 import ./money
 import ./names { Names }
+import ./policy { Policy }
 import ./sale { Offer, Promotion, Tag }
 import ./shelf { Review, Shelf }
 import ./terms { Terms }
@@ -32,14 +33,14 @@ pub data Context {
   promotions: [Promotion],
   endings: Names,  // how a description ends, for each source of a tag
   band_starts: List<Int>,
-  excuses_conflicts: Bool,
+  policy: Policy,
 }
 
 pub fn Context.new(
   shelves: [Shelf],
   promotions: [Promotion],
   band_size: Size,
-  excuses_conflicts: Bool,
+  policy: Policy,
 ) -> Context {
   from promotions
 
@@ -51,7 +52,7 @@ pub fn Context.new(
 
   endings.pad()
   band_starts = merging.band_starts(shelves.map(shelf => shelf.lineup.stock.regular[..]), band_size)
-  Context { promotions, endings, band_starts, excuses_conflicts }
+  Context { promotions, endings, band_starts, policy }
 }
 
 // A shelf's products as they're sold during one stretch.
@@ -68,7 +69,7 @@ pub fn Findings.new(shelf: Shelf, day: Int, context: Context) -> Findings {
 
   lineup = shelf.lineup
   Review { tags, terms, pairs, chains, repair, also_raised } =
-    shelf.review(day, context.promotions, context.excuses_conflicts)
+    shelf.review(day, context.promotions, context.policy)
   display = Display {
     shelf,
     tags,

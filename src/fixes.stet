@@ -1,6 +1,7 @@
 // Gathers the repairs that the report proposes by product, and finds the rows that each changes.
 import parallel
 import ./pieces { Piece, give }
+import ./policy { Policy }
 import ./report { Verdict }
 import ./sale { Offer, Promotion, Stretch, Tag }
 import ./shelf { Shelf }
@@ -14,20 +15,20 @@ pub fn gather(
   shelves: [Shelf],
   order: [u32],
   promotions: [Promotion],
-  excuses_conflicts: Bool,
+  policy: Policy,
 ) -> (List<List<Fix>>, Verdict) {
   proved require every shelf in shelves { shelf.is_dated_by(promotions) }
 
   var by_product = List.filled(order.size, List<Fix>()), has_conflicts = false
   for stretches in sale.stretches(promotions).chunks(report.stretches_at_once(shelves)) {
     checked = parallel.map(stretches, stretch => {
-      parallel.map(shelves, shelf => Proposal(shelf, stretch, promotions, excuses_conflicts))
+      parallel.map(shelves, shelf => Proposal(shelf, stretch, promotions, policy))
     })
 
     for proposals in checked {
       if proposals.any(own => own.has_conflicts) {
         has_conflicts = true
-        if not excuses_conflicts { continue }
+        if not policy.excuses_conflicts { continue }
       }
 
       for own in proposals {
@@ -47,12 +48,12 @@ fn Proposal.new(
   shelf: Shelf,
   stretch: Stretch,
   promotions: [Promotion],
-  excuses_conflicts: Bool,
+  policy: Policy,
 ) -> Proposal {
   proved require shelf.is_dated_by(promotions)
 
   (first, last) = (stretch.first.day_number(), stretch.last.day_number())
-  review = shelf.review(first, promotions, excuses_conflicts, are_chains_whole: false)
+  review = shelf.review(first, promotions, policy, are_chains_whole: false)
   var fixes = List<(u32, Fix)>()
   if review.repair is some(repair) {
     for p, price in repair.prices {

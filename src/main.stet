@@ -8,6 +8,7 @@ import ./catalog { Catalog }
 import ./corrected
 import ./inputs
 import ./offers
+import ./policy { Policy }
 import ./ranges
 import ./report
 import ./sale { Sale }
@@ -25,6 +26,8 @@ data Options {
 }
 
 Options is cli.Cli { products as "PRODUCTS", offers as "OFFERS" }
+
+fn Options.policy(self) -> Policy { Policy { excuses_conflicts: @excuse_conflicts } }
 
 // The ways that a run can fail. Each one holds the message for the user.
 type Failure = bad_input(Text) | output_lost(Text)
@@ -45,12 +48,7 @@ fn run(options: Options) -> report.Verdict {
     read_sheet(options.offers, path => inputs.read_offers(path, products))
   (stock, order) = products.without_numbers()
   shelves = ranges.shelve(stock, order, offers, promotions)
-  report.write(
-    shelves,
-    promotions,
-    options.excuse_conflicts,
-    add: block => print_block(block),
-  ) catch e {
+  report.write(shelves, promotions, options.policy(), add: block => print_block(block)) catch e {
     fail Failure.output_lost("the report is incomplete: {e.text()}")
   }
 }
@@ -68,7 +66,7 @@ fn correct(options: Options, products: Catalog) -> report.Verdict {
     sale,
     products.stock,
     products.order,
-    options.excuse_conflicts,
+    options.policy(),
     add: block => print_block(block),
   ) catch e {
     fail Failure.output_lost("the corrected file is incomplete: {e.text()}")

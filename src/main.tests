@@ -457,7 +457,7 @@ test "damaged input is read or refused, and never panics" (
 }
 
 // The sizes that the work is cut into are small, and differ from one input to the next.
-fn fast_report(files: Files, excuses_conflicts: Bool = false) -> Text {
+fn fast_report(files: Files, policy: Policy = Policy {}) -> Text {
   var rng = random.new(u64(files.products.size + files.offers.size))
   part_size = 1 + rng.below(1 << rng.below(12))
   products = catalog.read(files.products, part_size)
@@ -469,7 +469,7 @@ fn fast_report(files: Files, excuses_conflicts: Bool = false) -> Text {
   _ = report.write(
     shelves,
     sale.promotions,
-    excuses_conflicts,
+    policy,
     sizes,
     bytes => printed.extend(bytes),
   ) catch _ {
@@ -505,16 +505,17 @@ test "so does one whose conflicts are excused" (seed: u64, count: u8) {
   var rng = random.new(seed)
   var files = samples.any_files(edit rng, 1 + count % 100)
   files.offers = samples.with_more_locks(edit rng, files.offers)
-  expect fast_report(files, excuses_conflicts: true)
-    == plain.report(files.products, files.offers, excuses_conflicts: true)
+  policy = Policy { excuses_conflicts: true }
+  expect fast_report(files, policy) == plain.report(files.products, files.offers, policy)
 }
 
 test "so does a wide one whose conflicts are excused" {
   var rng = random.new(1)
   var files = samples.wide_files(edit rng)
   files.offers = files.offers.replace("3 off,", "3 off,yes")
-  report = fast_report(files, excuses_conflicts: true)
-  expect report == plain.report(files.products, files.offers, excuses_conflicts: true)
+  policy = Policy { excuses_conflicts: true }
+  report = fast_report(files, policy)
+  expect report == plain.report(files.products, files.offers, policy)
   expect ["are excused", "Repair: lower", "Repair: raise"].all(line => report.contains(line))
 }
 

@@ -2,6 +2,7 @@
 // the plain comparison with the fast one, and has to stay that way.
 import time { Date }
 import ./plain_files { Offer, dollars }
+import ./policy { Policy }
 import ./products { Product }
 
 // A product as it's sold on one day.
@@ -20,7 +21,7 @@ data Shop { items: List<Item>, betters: List<List<Int>> }
 
 fn up_to(count: Int) -> List<Int> { List.filled_by(count, n => n) }
 
-pub fn report(products_text: Str, offers_text: Str, excuses_conflicts: Bool = false) -> Text {
+pub fn report(products_text: Str, offers_text: Str, policy: Policy = Policy {}) -> Text {
   products = plain_files.read_products(products_text).sorted_by(
     product => (product.scores.map(score => (score is not none, score else 0)), product.name)
   )
@@ -50,7 +51,7 @@ pub fn report(products_text: Str, offers_text: Str, excuses_conflicts: Bool = fa
     out.add(conflicts)
     if conflicts.is_empty() {
       out.add(shop.repairs() else "  Prices are in order.\n")
-    } else if excuses_conflicts {
+    } else if policy.excuses_conflicts {
       out.add("  No consistent prices exist, so these locks are excused.\n")
       out.add(shop.excusing().repairs() else "  Other prices are in order.\n")
     } else {

@@ -4,6 +4,7 @@ import parallel
 import ./findings { Context, Findings }
 import ./merging { Item, merge }
 import ./money
+import ./policy { Policy }
 import ./printer { Chapter, Passage, Printer }
 import ./sale { Promotion, Stretch }
 import ./shelf { Shelf }
@@ -32,13 +33,13 @@ pub data Sizes {
 pub fn write(
   shelves: [Shelf],
   promotions: [Promotion],
-  excuses_conflicts: Bool,
+  policy: Policy,
   sizes: Sizes = Sizes {},
   add: fn([u8]) fails io.Error,
 ) -> Verdict {
   proved require every shelf in shelves { shelf.is_dated_by(promotions) }
 
-  context = Context(shelves, promotions, sizes.band, excuses_conflicts)
+  context = Context(shelves, promotions, sizes.band, policy)
   var printer = Printer(sizes.block), worst = Verdict.in_order
   var chapters: List<Chapter> = [Chapter { heading: list_uncompared(shelves) }]
   for stretches in sale.stretches(promotions).chunks(stretches_at_once(shelves)) {
@@ -98,7 +99,7 @@ fn chapter_of(
 
   // A conflict on any shelf leaves the whole stretch without repairs, unless it's excused.
   has_conflicts = found.any(own => own.conflicts is not none)
-  is_repaired = not has_conflicts or context.excuses_conflicts
+  is_repaired = not has_conflicts or context.policy.excuses_conflicts
   bands = parallel.filled_by(context.band_starts.size + 1, band => {
     passage = Passage(found, merge(found.map(own => own.heads.band(band))), sizes.passage)
     var conflicts = List<Item>(), repairs = List<Item>()

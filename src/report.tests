@@ -6,7 +6,7 @@ import ./ranges
 
 data Laptop { dollars: Int, floor: Int, ram: Int?, kg: Int? }
 data Deal { name: Text, laptop: Int, first: Int, last: Int, dollars_off: Int, is_locked: Bool }
-data Shop { laptops: List<Laptop>, deals: List<Deal>, excuses_conflicts: Bool = false }
+data Shop { laptops: List<Laptop>, deals: List<Deal>, policy: Policy = Policy {} }
 
 fn any_specification(edit rng: random.Rng) -> Int? {
   if rng.below(12) == 0 { none } else { rng.below(3) }
@@ -54,7 +54,7 @@ fn Shop.write(self, sizes: Sizes, add: fn([u8]) fails io.Error) {
   listed = catalog.read(products)
   offered = offers.read(sale, listed)
   shelves = ranges.shelve(listed.stock, listed.order, offered.offers, offered.promotions)
-  _ = write(shelves, offered.promotions, @excuses_conflicts, sizes, add)
+  _ = write(shelves, offered.promotions, @policy, sizes, add)
 }
 
 fn Shop.report(self) -> Text {
@@ -113,7 +113,7 @@ fn numbers_printed(report: Str, day: Int, start: Str) -> List<List<Int>> {
 
 test "each day's pairs are the model's, and its repairs work unless nothing could" (seed: u64) {
   var rng = random.new(seed)
-  shop = Shop { ..any_shop(edit rng), excuses_conflicts: each(false, true) }
+  shop = Shop { ..any_shop(edit rng), policy: Policy { excuses_conflicts: each(false, true) } }
   report = shop.report()
   for day in 10..20 {
     if shop.deals.all(deal => day < deal.first) or shop.deals.all(deal => day > deal.last) {
@@ -136,7 +136,7 @@ test "each day's pairs are the model's, and its repairs work unless nothing coul
       == stuck.map(p => List<Int>() + [p, prices[p], lowest[p]])
 
     repairs = numbers_printed(report, day, "  Repair")
-    if not stuck.is_empty() and not shop.excuses_conflicts {
+    if not stuck.is_empty() and not shop.policy.excuses_conflicts {
       expect repairs.is_empty()
       continue
     }
@@ -174,7 +174,11 @@ fn Shop.follow(edit self, line: Str, day: Int, laptop: Int, price: Int) {
 
 test "changing just what the report names gives each repaired product its new price" (seed: u64) {
   var rng = random.new(seed)
-  shop = Shop { ..any_shop(edit rng, most_deals: 24), excuses_conflicts: each(false, true) }
+  shop = Shop {
+    ..any_shop(edit rng, most_deals: 24),
+    policy: Policy { excuses_conflicts: each(false, true) },
+  }
+
   report = shop.report()
   for day in 10..20 {
     var changed = copy shop, repairs = List<(Int, Int)>()

@@ -4,6 +4,7 @@ import ./excused { tops_a_chain }
 import ./lineup { Lineup }
 import ./money { Cents }
 import ./pairs { Pairs }
+import ./policy { Policy }
 import ./repair { Repair, are_floors_below, cents_moved }
 import ./sale { Bundle, Offer, Promotion, Tag }
 import ./terms { Terms, fits, is_conflict, is_hopeless }
@@ -48,7 +49,7 @@ pub fn Shelf.review(
   self,
   day: Int,
   promotions: [Promotion],
-  excuses_conflicts: Bool,
+  policy: Policy,
   are_chains_whole: Bool = true,
 ) -> Review {
   proved require @is_dated_by(promotions)
@@ -92,7 +93,7 @@ pub fn Shelf.review(
   }
 
   // Then there's a repair only on request. It excuses just the locks that have chains.
-  claim (result.repair is not none) == (result.chains.is_empty() or excuses_conflicts)
+  claim (result.repair is not none) == (result.chains.is_empty() or policy.excuses_conflicts)
   claim if result.repair is some(found) {
     found.is_least(stock, result.terms)
       and every p: Int { found.excused.has(p) == tops_a_chain(p, result.chains) }
@@ -137,7 +138,7 @@ pub fn Shelf.review(
     :repaired(found) => proposed = found
     :impossible(found) => {
       chains = found
-      if excuses_conflicts { proposed = repair.solve_around(@lineup, terms, chains) }
+      if policy.excuses_conflicts { proposed = repair.solve_around(@lineup, terms, chains) }
     }
   }
 
