@@ -246,7 +246,7 @@ spec fn are_locked(terms: [Terms], index: Int, bits: u32) -> Bool {
 
 // The search isn't proved, so its answer is checked before anybody sees it. Returns the products in
 // order of price, which the check has had to work out.
-fn check(lineup: Lineup, terms: [Terms], excused: Excused, prices: [Int]) -> List<u32> {
+pub fn check(lineup: Lineup, terms: [Terms], excused: Excused, prices: [Int]) -> List<u32> {
   require terms.size == lineup.size()
   claim fits_around(lineup.stock, terms, excused, prices)
 
