@@ -4,7 +4,7 @@ import ./lineup { Lineup }
 import ./repair { Repair }
 import ./terms { Terms }
 
-pub type Cause = own_floor | capped_by(Size) | held_up_by(Size)
+pub type Cause = own_floor | above_own_floor | capped_by(Size) | held_up_by(Size)
 
 pub data Change { product: Size, price: Int, cause: Cause }
 
@@ -62,6 +62,18 @@ pub simd fn trace_causes(
     })
   }
 
+  found
+}
+
+// Gives the changes their rounded prices, and lists them from the cheapest up again.
+pub fn with_rounding(take found: List<Change>, prices: [Int]) -> List<Change> {
+  for edit change in found {
+    rounded = prices[change.product]
+    if change.cause is :own_floor and rounded > change.price { change.cause = :above_own_floor }
+    change.price = rounded
+  }
+
+  found.sort_by_int(change => change.price)
   found
 }
 

@@ -68,7 +68,7 @@ pub fn Findings.new(shelf: Shelf, day: Int, context: Context) -> Findings {
   proved require shelf.is_dated_by(context.promotions)
 
   lineup = shelf.lineup
-  Review { tags, terms, pairs, chains, repair, also_raised } =
+  Review { tags, terms, pairs, chains, repair, unrounded, also_raised } =
     shelf.review(day, context.promotions, context.policy)
   display = Display {
     shelf,
@@ -81,6 +81,8 @@ pub fn Findings.new(shelf: Shelf, day: Int, context: Context) -> Findings {
   lineup.stock.names.warm()
   cache.warm(shelf.positions, 4)
   changed: List<Change> = match repair {
+    some(found) if unrounded is some(least) =>
+      changes.with_rounding(changes.trace_causes(lineup, terms, least), found.prices)
     some(found) => changes.trace_causes(lineup, terms, found)
     none => []
   }
@@ -195,6 +197,7 @@ inline fn Display.put_change(self, change: Change, edit room: [u8], start: Size)
   at = money.put(change.price, edit room, at)
   match change.cause {
     :own_floor => at = put(", its floor", edit room, at)
+    :above_own_floor => at = put(", just above its floor", edit room, at)
     :capped_by(better) => {
       at = put(", to cost no more than ", edit room, at)
       at = stock.names.put(better, edit room, at)

@@ -1,4 +1,4 @@
-// holiday-prices [--corrected] [--excuse-conflicts] PRODUCTS OFFERS
+// holiday-prices [--corrected] [--excuse-conflicts] [--end-in-99] PRODUCTS OFFERS
 //
 // Reads both files, and writes the report or the corrected offers file to standard output.
 import cli
@@ -20,14 +20,17 @@ import ./sheet { Mistake }
 data Options {
   // a CSV file of product, price, floor, and specifications such as ram+, kg- or os=
   products: cli.File,
-  offers: cli.File,        // a CSV file of promotion, product, from, to, deal and locked
-  corrected: Bool,         // print the offers file with the repairs applied, in place of the report
+  offers: cli.File,  // a CSV file of promotion, product, from, to, deal and locked
+  corrected: Bool,  // print the offers file with the repairs applied, in place of the report
   excuse_conflicts: Bool,  // repair around the locks that can't be reconciled
+  end_in_99: Bool,  // round repaired prices to end in .99, where floors and other prices allow
 }
 
 Options is cli.Cli { products as "PRODUCTS", offers as "OFFERS" }
 
-fn Options.policy(self) -> Policy { Policy { excuses_conflicts: @excuse_conflicts } }
+fn Options.policy(self) -> Policy {
+  Policy { excuses_conflicts: @excuse_conflicts, ends_in_99: @end_in_99 }
+}
 
 // The ways that a run can fail. Each one holds the message for the user.
 type Failure = bad_input(Text) | output_lost(Text)

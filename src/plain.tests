@@ -50,10 +50,10 @@ pub fn report(products_text: Str, offers_text: Str, policy: Policy = Policy {}) 
     out.add(shop.pairs())
     out.add(conflicts)
     if conflicts.is_empty() {
-      out.add(shop.repairs() else "  Prices are in order.\n")
+      out.add(shop.repairs(policy) else "  Prices are in order.\n")
     } else if policy.excuses_conflicts {
       out.add("  No consistent prices exist, so these locks are excused.\n")
-      out.add(shop.excusing().repairs() else "  Other prices are in order.\n")
+      out.add(shop.excusing().repairs(policy) else "  Other prices are in order.\n")
     } else {
       out.add("  No consistent prices exist, so no repair is proposed.\n")
     }
@@ -195,28 +195,55 @@ fn Shop.repaired_prices(self) -> List<Int> {
   nearest_in_order(@betters, targets)
 }
 
-fn Shop.reason(self, prices: [Int], p: Int) -> Text {
+// Rounds every repair a cent at a time, and then takes back what breaks a rule until nothing does.
+fn Shop.rounded(self, least: [Int]) -> List<Int> {
+  var prices = copy least
+  for p, item in @items {
+    if least[p] == item.price { continue }
+    var price = i128(least[p])
+    while (price + 1) % 100 != 0 { price += (least[p] - item.price).sign() }
+    if item.floor <= price <= Int.max_value() { prices[p] = Int(price) }
+  }
+
+  loop {
+    before = copy prices
+    for w, betters in @betters {
+      for b in betters {
+        if prices[b] >= prices[w] { continue }
+        prices[b] = max(prices[b], least[b])
+        prices[w] = min(prices[w], least[w])
+      }
+    }
+
+    if prices == before { return prices }
+  }
+}
+
+fn Shop.reason(self, prices: [Int], p: Int, is_rounded: Bool) -> Text {
   level = up_to(prices.size).filter(other => prices[other] == prices[p])
   if prices[p] < @items[p].price {
     cause = level.first_where(other => @is_better(other, p)) else panic("something caps it")
     return "to cost no more than {@items[cause].name}"
   }
 
-  if prices[p] == @items[p].floor { return "its floor" }
+  if prices[p] == @items[p].floor {
+    return if is_rounded { "just above its floor" } else { "its floor" }
+  }
+
   cause = level.last_where(other => @is_better(p, other)) else panic("something holds it up")
   "to cost no less than {@items[cause].name}"
 }
 
-fn Shop.repairs(self) -> Text? {
-  prices = @repaired_prices()
+fn Shop.repairs(self, policy: Policy) -> Text? {
+  least = @repaired_prices()
+  prices = if policy.ends_in_99 { @rounded(least) } else { least }
   changed = up_to(prices.size).filter(p => prices[p] != @items[p].price)
   if changed.is_empty() { return none }
   var out = "", total = i128(0)
   for p in reverse changed.sorted_by(p => prices[p]) {
     verb = if prices[p] < @items[p].price { "lower" } else { "raise" }
-    out.add(
-      "  Repair: {verb} {@items[p].description} to {dollars(prices[p])}, {@reason(prices, p)}"
-    )
+    reason = @reason(least, p, is_rounded: prices[p] != least[p])
+    out.add("  Repair: {verb} {@items[p].description} to {dollars(prices[p])}, {reason}")
     out.add(if prices[p] > @items[p].regular { " (above its regular price)\n" } else { "\n" })
     for offer in @items[p].other_offers.sorted_by(offer => offer.price) {
       if verb == "lower" or offer.price >= prices[p] { continue }

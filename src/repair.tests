@@ -108,6 +108,7 @@ test "a large range that can be repaired is, with causes, and then needs no more
     product = products[change.product]
     expect match change.cause {
       :own_floor => change.price == terms[change.product].floor
+      :above_own_floor => false
       :capped_by(p) => prices[p] == change.price and products[p].is_better_than(product)
       :held_up_by(p) => prices[p] == change.price and product.is_better_than(products[p])
     }

@@ -6,8 +6,9 @@ import ./money { Cents }
 import ./pairs { Pairs }
 import ./policy { Policy }
 import ./repair { Repair, are_floors_below, cents_moved }
+import ./rounding
 import ./sale { Bundle, Offer, Promotion, Tag }
-import ./terms { Terms, fits, is_conflict, is_hopeless }
+import ./terms { Terms, fits, fits_around, is_conflict, is_hopeless }
 import ./undercuts
 
 pub type Shelf {
@@ -42,6 +43,7 @@ pub data Review {
   pairs: Pairs,
   chains: List<Chain>,
   repair: Repair?,
+  unrounded: Repair?,        // what the repair was at first, if it has been rounded
   also_raised: List<Offer>,  // the offers that a repair raises, besides those that set the tags
 }
 
@@ -55,6 +57,7 @@ pub fn Shelf.review(
   proved require @is_dated_by(promotions)
   spec stock = @lineup.stock
   spec tags = result.tags
+  spec least = result.unrounded else result.repair
 
   // The terms are the day's prices and locks, and the products' own floors.
   claim tags == sale.tags_on(day, stock.regular, @bundles, promotions)
@@ -75,15 +78,17 @@ pub fn Shelf.review(
     }
   }
 
-  // Without a conflict, there's a repair, which is consistent and the smallest.
+  // Without a conflict, there's a repair, which is consistent, and was the smallest until rounded.
   claim if result.chains.is_empty() {
-    result.repair is some(found)
-      and fits(stock, result.terms, found.prices)
-      and every others: List<Int> {
-        if fits(stock, result.terms, others) {
-          cents_moved(result.terms, found.prices) <= cents_moved(result.terms, others)
-        }
+    result.repair is some(found) and fits(stock, result.terms, found.prices)
+  }
+
+  claim if result.chains.is_empty() {
+    least is some(found) and fits(stock, result.terms, found.prices) and every others: List<Int> {
+      if fits(stock, result.terms, others) {
+        cents_moved(result.terms, found.prices) <= cents_moved(result.terms, others)
       }
+    }
   }
 
   // There are chains only if no consistent prices exist, and every chain is a real conflict.
@@ -95,9 +100,15 @@ pub fn Shelf.review(
   // Then there's a repair only on request. It excuses just the locks that have chains.
   claim (result.repair is not none) == (result.chains.is_empty() or policy.excuses_conflicts)
   claim if result.repair is some(found) {
-    found.is_least(stock, result.terms)
+    fits_around(stock, result.terms, found.excused, found.prices)
+      and least is some(exact)
+      and exact.excused == found.excused
+      and exact.is_least(stock, result.terms)
       and every p: Int { found.excused.has(p) == tops_a_chain(p, result.chains) }
   }
+
+  // It's rounded only on request.
+  claim (result.unrounded is not none) == (policy.ends_in_99 and result.repair is not none)
 
   // No offer undercuts a repaired price, once the one on the tag and those listed have been raised.
   claim if result.repair is some(found) {
@@ -142,10 +153,13 @@ pub fn Shelf.review(
     }
   }
 
+  unrounded = if policy.ends_in_99 { proposed.take() } else { none }
+  if unrounded is some(exact) { proposed = rounding.end_in_99(@lineup, terms, exact) }
+
   also_raised: List<Offer> = match proposed {
     some(found) => undercuts.find(found.prices, today, day, @bundles, promotions)
     none => []
   }
 
-  Review { tags: today, terms, pairs, chains, repair: proposed, also_raised }
+  Review { tags: today, terms, pairs, chains, repair: proposed, unrounded, also_raised }
 }
