@@ -197,6 +197,24 @@ test "it has the proposed prices and the same locks, and needs no more correctin
     == (text, if verdict is :conflict { verdict } else { :in_order })
 }
 
+test "ending in .99 moves only repaired prices, by 0.99 at most, and keeps the verdict" (
+  seed: u64,
+  excuses_conflicts: Bool,
+) {
+  files = any_sale(seed)
+  (exact, exact_verdict) = correct(files, Policy { excuses_conflicts })
+  (rounded, verdict) = correct(files, Policy { excuses_conflicts, ends_in_99: true })
+  expect verdict == exact_verdict
+  products = plain_files.read_products(files.products)
+  versions = [files.offers, exact, rounded].map(text => plain_files.read_offers(text, products))
+  for p, product in products {
+    for day in date_of("2027-12-08").through(date_of("2027-12-18")) {
+      prices = versions.map(offered => price_on(day, product.regular, offered[p]))
+      expect (prices[2] - prices[1]).abs() <= if prices[1] == prices[0] { 0 } else { 99 }
+    }
+  }
+}
+
 const header = "promotion,product,from,to,deal,locked\n"
 const air_and_pro = "product,price,floor,ram+\nAir,900,0,8\nPro,1000,0,16\n"
 

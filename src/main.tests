@@ -671,11 +671,18 @@ test "so does one whose conflicts are excused" (seed: u64, count: u8) {
   expect fast_report(files, policy) == plain.report(files.products, files.offers, policy)
 }
 
+test "so does one whose repairs end in .99" (seed: u64, count: u8, excuses_conflicts: Bool) {
+  var rng = random.new(seed)
+  files = samples.any_files(edit rng, 1 + count % 60)
+  policy = Policy { excuses_conflicts, ends_in_99: true }
+  expect fast_report(files, policy) == plain.report(files.products, files.offers, policy)
+}
+
 test "so does a wide one whose conflicts are excused" {
   var rng = random.new(1)
   var files = samples.wide_files(edit rng)
   files.offers = files.offers.replace("3 off,", "3 off,yes")
-  policy = Policy { excuses_conflicts: true }
+  policy = Policy { excuses_conflicts: true, ends_in_99: each(false, true) }
   report = fast_report(files, policy)
   expect report == plain.report(files.products, files.offers, policy)
   expect ["are excused", "Repair: lower", "Repair: raise"].all(line => report.contains(line))

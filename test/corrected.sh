@@ -15,22 +15,23 @@ correct() {
 }
 
 awk -f "$(dirname "$0")/holiday_sale.awk"
-for option in "" --excuse-conflicts; do
+for option in "" --end-in-99 --excuse-conflicts "--excuse-conflicts --end-in-99"; do
   correct once $option products offers
   grep -q '^Price repair,' once
 
   # Correcting it again changes nothing, and a pipe will do for the file.
   cat once | correct twice $option products /dev/stdin
   cmp once twice
-done
 
-# With conflicts excused, only the six locks that have chains are still under worse products.
-"$PROGRAM" products once | awk '
-  /^  Upside down: / { better[$4] }
-  /^  Conflict: / { chains++; delete better[$3] }
-  /^  (No consistent|Prices are|[0-9]+ repair)/ { for (name in better) others++ }
-  END { print chains, others + 0 }' > out
-echo "6 0" | diff - out
+  # With conflicts excused, only the six locks that have chains are still under worse products.
+  case $option in --excuse-conflicts*) ;; *) continue ;; esac
+  "$PROGRAM" products once | awk '
+    /^  Upside down: / { better[$4] }
+    /^  Conflict: / { chains++; delete better[$3] }
+    /^  (No consistent|Prices are|[0-9]+ repair)/ { for (name in better) others++ }
+    END { print chains, others + 0 }' > out
+  echo "6 0" | diff - out
+done
 
 # One floor is under 50,000 locked products, each better than the last. Their whole chains would
 # take 10 GB, and aren't needed. The floor still holds up the product above them all.

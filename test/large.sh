@@ -53,6 +53,18 @@ printf 'promotion,product,from,to,deal,locked\nDoor,p0,2027-12-01,2027-12-01,10,
 "$PROGRAM" products offers | grep -c ' to 10.00, to cost no more than p0$' > out
 echo 49999 | diff - out
 
+# One lock caps a chain of 49,999 products. A floor halfway up keeps all those above it from being
+# rounded down, and none of those below.
+awk 'BEGIN {
+  print "product,price,floor,speed-"
+  for (i = 0; i < 50000; i++) print "p" i ",1000," (i == 25000 ? 10 : 0) "," i
+}' > products
+"$PROGRAM" --end-in-99 products offers | awk '
+  / to 10\.00, / { held++ }
+  / to 9\.99, / { rounded++ }
+  END { print held, rounded }' > out
+echo "25000 24999" | diff - out
+
 # One product has 200,000 offers under its floor, two at each price, with the dearest first.
 printf 'product,price,floor,speed+\np,100000,100000,1\n' > products
 awk 'BEGIN {
