@@ -253,7 +253,9 @@ inline fn Comparer.each_word_in_page(self, worse: Size, at: Size, among: [Tile],
   while lanes != 0 {
     word = @rivals_in(worse, at, kept, take_last_lane(edit lanes))
     prove every a: Int {
-      if word.has(a) { @puts_above(a, worse) }
+      if word.has(a) {
+        @puts_above(a, worse) and a / tile_size == at and holds(among[at], a)
+      }
     }
 
     if word.bits != 0 { visit(word) }
@@ -269,6 +271,10 @@ pub inline fn Comparer.each_better(self, worse: Size, among: [Tile], visit: fn(S
 
 // Returns the lowest of the products that `each_better` would visit.
 pub inline fn Comparer.first_better(self, worse: Size, among: [Tile]) -> u32? {
+  claim if result is some(a) {
+    @puts_above(a, worse) and a / tile_size < among.size and holds(among[a / tile_size], a)
+  }
+
   var first: u32? = none
   for at in @first_rivals[worse] / tile_size..@page_count {
     @each_word_in_page(worse, at, among, word => { first = word.first_of(word.bits) })

@@ -109,6 +109,16 @@ pub fn Shelf.review(
 
   // It's rounded only on request.
   claim (result.unrounded is not none) == (policy.ends_in_99 and result.repair is not none)
+  claim if result.unrounded is some(exact) and result.repair is some(found) {
+    rounding.is_rounding(stock, result.terms, exact, found)
+  }
+
+  // That moves a repaired price by 0.99 at most, and never changes one that has no repair.
+  claim if least is some(exact) and result.repair is some(found) {
+    every p, tag in tags {
+      (found.prices[p] - exact.prices[p]).abs() <= if exact.prices[p] == tag.price { 0 } else { 99 }
+    }
+  }
 
   // No offer undercuts a repaired price, once the one on the tag and those listed have been raised.
   claim if result.repair is some(found) {
