@@ -98,6 +98,7 @@ pub fn Sieve.add_respect(
   }
 
   for at, edit page in @pages {
+    // Each page so far has gained the rows for this respect's grades.
     invariant every i in 0..at {
       has_grades(@pages[i], (old @pages)[i], i, grade_count, grades, is_specified)
     }
