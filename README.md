@@ -28,8 +28,8 @@ Not compared, since a specification is missing: Flex 14
 
 It exits with 0 if all prices are in order, 1 if it proposes repairs, 2 for bad input, 3 if some
 stretch has no consistent prices, and 4 if the report couldn't be written. If its reader goes
-away, as with `| head`, it ends quietly with 141. The options `--excuse-conflicts` and `--corrected`
-work alone or together, and don't change the exit code.
+away, as with `| head`, it ends quietly with 141. The options `--excuse-conflicts`, `--corrected`
+and `--end-in-99` work alone or together, and don't change the exit code.
 
 ## The files
 Both are CSV with a header row, and the columns can be in any order. Amounts are in whole cents.
@@ -105,6 +105,22 @@ Holiday,Air 13,2027-11-29,2027-11-29,50 off,no
 A repair of a regular price adds a `Price repair` row at the end. A stretch with no proposed repair
 stays as it was. If any has a conflict, excused or not, a line on standard error says so.
 
+## Prices that end in .99
+`--end-in-99` chooses the same repairs, and then rounds them. A lowered price goes on down to the
+nearest amount that ends in .99, and a raised one goes on up, so neither moves by more than 0.99.
+Each repair names the same cause. The rest of the report and the corrected file go by the rounded
+prices.
+
+```
+  Repair: raise Slate at 600.00 (Flash) to 640.99, just above its floor
+  Repair: lower Air at 700.00 (regular price) to 639.99, to cost no more than Pro
+```
+
+A price stays unrounded if it has no such amount to go to, as when it's lowered to 0.50. **It also
+stays if rounding would take it under its floor, or turn a pair upside down.** So one that's lowered
+to 640.50 stays there if its floor is 640.00, as does one that's raised to 800.00 under a better
+product at 800.50. A better product that's an excused lock doesn't stop it.
+
 ## How far it can be trusted
 The proofs start from the numbers that were read from the files, and stop at each day's list of
 pairs, its repair and its chains (`Shelf.review` in src/shelf.stet). They also cover how one row is
@@ -130,6 +146,9 @@ corrected. They say nothing of a run that panics.
 - No deal is accepted for more than the regular price, unless it's read as `raised to` that price.
 - A range with a conflict is repaired just if conflicts are to be excused, and then the excused
   locks are exactly those that have chains.
+- A repair is rounded just with `--end-in-99`. That moves a repaired price by 0.99 at most, and
+  changes no other. Each goes on to the next amount that ends in .99, and stays only if there's
+  none, or if its floor or the final price of a better or worse product rules that amount out.
 - Given its product's repairs in date order, a corrected row has the new price on each day that it
   would have undercut one, and never gets a price that wasn't proposed for that day.
 - A row's pieces have each of its days once, in order, and no two neighbors both keep the deal or
@@ -137,10 +156,12 @@ corrected. They say nothing of a run that panics.
 
 **Checked on every run.** The searches and one sort aren't proved, so the command checks what they
 find, and stops with a panic if that's wrong. It's proved that whatever passes has these properties.
-- A repair leaves every locked price alone, and keeps to every floor but an excused lock's.
-- A repair leaves no pair upside down, by the plain comparison, unless its better product is an
-  excused lock.
-- No prices that do both move fewer cents in all than a repair does (src/least.stet).
+- A repair, rounded or not, leaves every locked price alone, and keeps to every floor but an excused
+  lock's.
+- It leaves no pair upside down, by the plain comparison, unless the better product is an excused
+  lock.
+- No prices that do both move fewer cents in all than a repair does before it's rounded
+  (src/least.stet).
 - No repair is applied to a locked row of the offers file.
 - Each link of a conflict's chain holds by the plain comparison, and no consistent prices exist.
 - Each range is sorted by its specifications, and the sort has lost or repeated no product.
@@ -152,6 +173,7 @@ find, and stops with a panic if that's wrong. It's proved that whatever passes h
   prices.
 - Every locked offer that conflicts gets a chain, which skips no step, and each repair names the
   right cause. Equal offers under a raise are in file order.
+- A rounded repair's wording, its place in the report, and the total.
 - Reading the files: finding and trimming the cells, reading the columns' marks and the cells'
   numbers, dates, deals and locks, telling which words are placeholders, refusing a column of mixed
   kinds, matching names and the labels in `=` columns, and gathering the scores into columns.
@@ -173,7 +195,7 @@ about 5% to its time, and 1 MB each to its report and its memory.
 |-|-|-|-|
 | 50,000 products in 20 ranges, 200,000 offers, 33 stretches | 341 MB | 0.10 to 0.15 s | 34 MB |
 | The same on one core | 341 MB | 0.4 s | 26 MB |
-| The same on four, with both options | 28 MB | 0.4 s | 62 MB |
+| The same on four, with `--corrected --excuse-conflicts` | 28 MB | 0.4 s | 62 MB |
 | 50,000 products in one range, with 20 million pairs in all | 2.2 GB | 0.9 s | 130 MB |
 | 50,000 products at random prices, in one stretch with 5.5 million pairs | 532 MB | 0.3 s | 81 MB |
 | The example | 1 KB | 1 ms | 3 MB |
@@ -191,6 +213,9 @@ one core can do it, so the design is to have the others keep that one supplied.
   range's size.
 - **Repairing.** One matching is kept up as the price falls (src/fit.stet). A second pass over the
   stretch's offers finds those that a raise has to lift (src/undercuts.stet).
+- **Rounding.** `--end-in-99` takes three more passes over each range: two to find the prices that
+  have to stay, and one to check (src/rounding.stet). That can double the first job's time, but
+  needs about the same memory.
 - **Printing.** One core copies ready-made texts into lines while the others check the next stretch
   (src/report.stet). Memory grows with the products, the offers and the pairs of the two to six
   stretches that are under way. Their pairs are kept as words of up to 32 each, but their chains are
