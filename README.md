@@ -122,37 +122,38 @@ to 640.50 stays there if its floor is 640.00, as does one that's raised to 800.0
 product at 800.50. A better product that's an excused lock doesn't stop it.
 
 ## How far it can be trusted
-The proofs start from the numbers that were read from the files, and stop at each day's list of
-pairs, its repair and its chains (`Shelf.review` in src/shelf.stet). They also cover how one row is
-corrected. They say nothing of a run that panics.
+The proofs and checks start from the numbers that were read from the files. They stop at each
+range's pairs, repair and chains for a day (`Shelf.review` in src/shelf.stet), and at the new prices
+for one row of the offers file. A range is the products that match in every `=` column. **The report
+and the corrected file that are made from those are only tested,** as is most of the reading. The
+proofs say nothing of a run that panics.
 
 **Proved**
-- The vector comparison lists exactly the pairs that a plain comparison of every two products finds
-  upside down at the day's prices, each one once.
+- The pairs found are exactly those that a plain comparison of every two products finds upside down
+  at the day's prices, each one once.
 - A product with a missing specification is never better or worse than another. No two products are
   each better than the other, and "better" carries along a chain.
-- A cell that's read as a score is missing just if it's empty or a placeholder once trimmed, or if
-  the label that's made of it is a placeholder. A column where less is better turns the order
-  around. Each product's rank in a column stands for just its score, and only a missing one is 0.
+- A specification is missing just if its cell is blank or a placeholder, or is a label that reads
+  like one. The others are compared by the values that were read, in reverse where less is better.
 - Splitting the products into ranges puts each in just one, with its own price and floor. It changes
   no comparison, and never parts a better product from a worse one.
 - The stretches have each day of the sale once, and all the days of one have the same offers.
-- Of the offers that have been filed under a product, the one chosen for a day is the lowest locked
-  one that's running, or else the lowest. If none is running, it has its regular price.
-- Of those offers, each that's running and is under its product's repaired price is either the one
-  that was chosen, or is listed to be raised too. Each such row is listed once, the cheapest first,
-  and no other is.
+- A product's price for a day is that of its lowest locked offer that's running, or else its lowest
+  unlocked one, or else its regular price.
+- A raise finds every other running offer that would undercut the new price, each once and the
+  cheapest first, and no others.
 - A percentage comes off to the cent, rounded in the customer's favor.
 - No deal is accepted for more than the regular price, unless it's read as `raised to` that price.
-- A range with a conflict is repaired just if conflicts are to be excused, and then the excused
-  locks are exactly those that have chains.
-- A repair is rounded just with `--end-in-99`. That moves a repaired price by 0.99 at most, and
-  changes no other. Each goes on to the next amount that ends in .99, and stays only if there's
-  none, or if its floor or the final price of a better or worse product rules that amount out.
-- Given its product's repairs in date order, a corrected row has the new price on each day that it
-  would have undercut one, and never gets a price that wasn't proposed for that day.
-- A row's pieces have each of its days once, in order, and no two neighbors both keep the deal or
-  have the same new price.
+- A range with a conflict is repaired only with `--excuse-conflicts`, and then the excused locks are
+  exactly those that have chains.
+- Repairs are rounded only with `--end-in-99`. That moves a repaired price by 0.99 at most, and
+  changes no other price.
+- With it, each repair goes on to the next amount that ends in .99. It stays only if there's none,
+  or if its floor or the final price of a better or worse product rules that amount out.
+- A corrected row has the repaired price on each day that it would have undercut it, and never gets
+  a price that wasn't proposed for that day. That a row is lowered when it should be is only tested.
+- A row that's split still has each of its days once, in order, and no two of its pieces could be
+  joined.
 
 **Checked on every run.** The searches and one sort aren't proved, so the command checks what they
 find, and stops with a panic if that's wrong. It's proved that whatever passes has these properties.
@@ -160,12 +161,11 @@ find, and stops with a panic if that's wrong. It's proved that whatever passes h
   lock's.
 - It leaves no pair upside down, by the plain comparison, unless the better product is an excused
   lock.
-- No prices that do both move fewer cents in all than a repair does before it's rounded
+- Before it's rounded, it moves the fewest cents in all that could meet those two rules
   (src/least.stet).
 - No repair is applied to a locked row of the offers file.
 - Each link of a conflict's chain holds by the plain comparison, and no consistent prices exist.
 - Each range is sorted by its specifications, and the sort has lost or repeated no product.
-- No offer ends before it starts.
 
 **Only tested**
 - That those checks always pass, so that there is a repair or a chain for every stretch.
@@ -173,10 +173,12 @@ find, and stops with a panic if that's wrong. It's proved that whatever passes h
   prices.
 - Every locked offer that conflicts gets a chain, which skips no step, and each repair names the
   right cause. Equal offers under a raise are in file order.
-- A rounded repair's wording, its place in the report, and the total.
+- A conflict in one range leaves the whole stretch without repairs, unless conflicts are excused.
+- Reading the options, and printing each repair with its price, its wording and the total.
 - Reading the files: finding and trimming the cells, reading the columns' marks and the cells'
   numbers, dates, deals and locks, telling which words are placeholders, refusing a column of mixed
-  kinds, matching names and the labels in `=` columns, and gathering the scores into columns.
+  kinds or an offer that ends before it starts, matching names and the labels in `=` columns, and
+  gathering the cells into columns.
 - Filing every offer under its own product, and keeping each product's name with it.
 - Checking every stretch and range, and printing what was found, in order and with the exit code.
   The report, or the first mistake in a file, is compared byte for byte with a plain version of the
