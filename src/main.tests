@@ -4,6 +4,7 @@ import server/scenarios { CommandResult, run_command, start_command }
 import ./catalog
 import ./offers
 import ./plain
+import ./plain_files { amount_rule }
 import ./samples { Files, damaged, retyped }
 
 const offers_header = "promotion,product,from,to,deal,locked\n"
@@ -559,6 +560,48 @@ test "bad input exits with 2, and names the file" with scenarios {
     expect run_command("products").exit_code == 2
     expect run_command("--help").stdout.contains("usage")
   })
+}
+
+test "a price with a point for thousands is refused" with scenarios {
+  offers = ["Flash,Air,2027-11-26,2027-11-26,10% off,no"]
+  with_columns(
+    "ram_gb+",
+    ["Air,700,0,8", "Pro,1.200,0,16"],
+    offers,
+    () => expect_refusal(
+      `products, line 3: price is "1.200", but has to be an amount in whole cents, such as 799.50. `
+        + amount_rule
+    ),
+  )
+}
+
+test "so is a deal with one, or with a sign" with scenarios {
+  (option, deal) = (each("", "--corrected"), each("+50", "1.000 off", "raised to +2000"))
+  offers = [
+    "Flash,Air,2027-11-26,2027-11-26,10 off,no",
+    "Flash,Pro,2027-11-26,2027-11-26,{deal},no",
+  ]
+  with_columns("ram_gb+", ["Air,800,0,8", "Pro,1500,0,16"], offers, () => {
+    expect run_command("{option} products offers") == CommandResult {
+      exit_code: 2,
+      stderr: "holiday-prices: offers, line 3: deal is \"{deal}\","
+        + " but has to be like 15% off, 50.00 off or 799.00. {amount_rule}\n",
+    }
+  })
+}
+
+test "specifications and percentages may have a sign or three places" with scenarios {
+  products = ["Air,799.0000,5.,1.300,+5", "Pro,800,0.0000,1.200,-5"]
+  offers = [
+    "Flash,Air,2027-11-26,2027-11-26,.5 off,no",
+    "Flash,Pro,2027-11-26,2027-11-26,12.500% off,no",
+  ]
+  with_columns("kg-,coldest_c-", products, offers, () => expect_report(1, [
+    "2027-11-26",
+    "  Upside down: Pro at 700.00 (Flash) is better than Air at 798.50 (Flash)",
+    "  Repair: lower Air at 798.50 (Flash) to 700.00, to cost no more than Pro",
+    "  1 repair, moving prices by 98.50 in all.",
+  ]))
 }
 
 test "a weight of no is refused" with scenarios {

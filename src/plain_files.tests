@@ -53,6 +53,9 @@ fn hundredths_in(text: Str) -> Int? {
 
 pub fn dollars(cents: i128) -> Text { "{cents / 100}.{Int(cents % 100).zero_pad(2)}" }
 
+pub const amount_rule =
+  "An amount is just digits, with at most one point, and never exactly three digits after it"
+
 fn Rows.amount(self, column: Str) -> Int {
   hundredths_in(@cell(column))
     else fail @bad_cell(column, "an amount in whole cents, such as 799.50")
