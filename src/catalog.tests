@@ -167,7 +167,8 @@ test "a mistake in a row is refused with its line" {
   start = "product,price,floor,ram+\na,1,1,1\n"
   expect refusal(start + "a,1,1,1") == `3: "a" is listed twice`
   expect refusal(start + "b,9.999,1,1")
-    == `3: price is "9.999", but has to be an amount in whole cents, such as 799.50`
+    == `3: price is "9.999", but has to be an amount in whole cents, such as 799.50. `
+      + plain_files.amount_rule
   expect refusal(start + "b,1,1,8GB")
     == `3: ram+ is "8GB", but has to be a number with at most 6 decimal places, yes, no or blank`
   row = each(

@@ -6,7 +6,16 @@ pub type Cents = Int where it >= 0
 type Amount = Decimal(2)
 
 // Reads an amount such as 799 or 799.50. A fraction of a cent is refused, and never rounded.
-pub inline fn read(text: [u8]) -> Cents? { Cents.of(try decimals.read_units<Amount>(text)) }
+pub inline fn read(text: [u8]) -> Cents? {
+  // There's no sign or exponent, and no point that could stand for thousands.
+  claim if result is not none {
+    every at, byte in text {
+      byte.is_digit() or (byte == '.' and text[at + 1..].size != 3 and not text[..at].has('.'))
+    }
+  }
+
+  Cents.of(try decimals.read_units<Amount>(text))
+}
 
 // This takes an i128 because the total of many amounts needn't fit in an Int.
 pub fn show(cents: i128) -> Text {

@@ -1,3 +1,4 @@
+import ./plain_files { amount_rule }
 import ./samples { placeholders, spaces }
 
 const header = "promotion,product,from,to,deal,locked\n"
@@ -13,6 +14,10 @@ fn price_for(deal: Str) -> Int {
 fn refusal(rows: Str) -> Text {
   _ = read_rows(rows) catch e { return "{e.line}: {e.message}" }
   "accepted"
+}
+
+fn unreadable(deal: Str) -> Text {
+  "2: deal is \"{deal}\", but has to be like 15% off, 50.00 off or 799.00"
 }
 
 test "an offer is filed under its product" {
@@ -32,7 +37,7 @@ test "an offer is filed under its product" {
 }
 
 test "each kind of deal" {
-  expect price_for("15% off") == 84_999
+  expect price_for("{each("15", "+15", "15.000", "1.5e1")}% off") == 84_999
   expect price_for("12.5% OFF") == 87_499
   expect price_for("100% off") == 0
   expect price_for("50.50 off") == 94_949
@@ -60,9 +65,10 @@ test "a deal needs a space before off, and can have none elsewhere" {
 
 test "a deal that can't be read, or that isn't a discount, is refused" {
   start = "Sale,Air,2027-12-01,2027-12-01"
-  unreadable = each("15%", "-5% off", "101% off", "-5 off", "0.001 off", "half", "")
-  expect refusal("{start},{unreadable},")
-    == "2: deal is \"{unreadable}\", but has to be like 15% off, 50.00 off or 799.00"
+  percentage = each("15%", "-5% off", "101% off")
+  expect refusal("{start},{percentage},") == unreadable(percentage)
+  other = each("-5 off", "0.001 off", "half", "")
+  expect refusal("{start},{other},") == "{unreadable(other)}. {amount_rule}"
   beyond = each("1000 off", "1000")
   expect refusal("{start},{beyond},")
     == "2: deal is \"{beyond}\", but has to be for a price from 0.00 to the regular 999.99"
@@ -86,10 +92,63 @@ test "any run of spaces in a raised deal counts as one" {
 
 test "a raised deal needs both its words, their spaces and just an amount" {
   words = ["raisedto 1000", "raised to1000", "raised 1000", "to 1000", "raised", "raised to"]
-  amounts = ["1000 off", "5% off", "1000.001", "-1000", "1 000"]
+  amounts = ["1000 off", "1000.001", "-1000", "1 000"]
   for deal in words.map(text => "{text}") + amounts.map(amount => "raised to {amount}") {
-    expect refusal("Sale,Air,2027-12-01,2027-12-01,{deal},")
-      == "2: deal is \"{deal}\", but has to be like 15% off, 50.00 off or 799.00"
+    expect refusal("Sale,Air,2027-12-01,2027-12-01,{deal},") == "{unreadable(deal)}. {amount_rule}"
+  }
+
+  expect refusal("Sale,Air,2027-12-01,2027-12-01,raised to 5% off,")
+    == unreadable("raised to 5% off")
+}
+
+type Place = price | floor | deal | amount_off | raised_to
+
+// Returns the cents that a text is read as, in one of the places where an amount goes.
+fn cents_in(place: Place, text: Str) -> Int {
+  dearest = Int.max_value()
+  (cells, deal): (Text, Text) = match place {
+    :price => ("{text},0", "0 off")
+    :floor => ("0,{text}", "0")
+    :deal => ("{money.show(dearest)},0", "{text}")
+    :amount_off => ("{money.show(dearest)},0", "{text} off")
+    :raised_to => ("0,0", "raised to {text}")
+  }
+
+  products = catalog.read("product,price,floor,ram+\nAir,{cells},1")
+  price = read("{header}Sale,Air,2027-12-01,2027-12-01,{deal},", products).offers[0][0].price
+  match place {
+    :floor => products.stock.floors[0]
+    :amount_off => dearest - price
+    :price | :deal | :raised_to => price
+  }
+}
+
+test "wherever an amount goes, it's read as it's written or is refused with the rule" (
+  dollars: u32,
+  cents: u8,
+) {
+  place = each(Place.all)
+  for places in 0..=6 {
+    fraction = "{(cents % 100).zero_pad(2)}0000"[..places]
+    text = "{Int(dollars) + 1}.{fraction}"
+    var mistakes: List<Text> = [
+      "+{text}",
+      "-{text}",
+      "-0.{fraction}",
+      "{text}e0",
+      "{text}E1",
+      "1.{text}",
+    ]
+    if places == 3 {
+      mistakes.push(text)
+    } else {
+      expect cents_in(place, text) == "{Int(dollars) + 1}{"{fraction}00"[..2]}".to_int()
+    }
+
+    for mistake in mistakes {
+      answer = "{cents_in(place, mistake)}" catch e { e.message }
+      expect answer.contains(mistake) and answer.ends_with(amount_rule)
+    }
   }
 }
 

@@ -56,9 +56,16 @@ pub fn dollars(cents: i128) -> Text { "{cents / 100}.{Int(cents % 100).zero_pad(
 pub const amount_rule =
   "An amount is just digits, with at most one point, and never exactly three digits after it"
 
+fn cents_in(text: Str) -> Int? {
+  (whole, places) = text.cut('.')
+  digits = whole + (places else "")
+  if places?.size == 3 or not digits.chars.all(c => c is '0'..='9') { return none }
+  hundredths_in(text)
+}
+
 fn Rows.amount(self, column: Str) -> Int {
-  hundredths_in(@cell(column))
-    else fail @bad_cell(column, "an amount in whole cents, such as 799.50")
+  cents_in(@cell(column))
+    else fail @bad_cell(column, "an amount in whole cents, such as 799.50. {amount_rule}")
 }
 
 fn Rows.name(self, column: Str) -> Text {
@@ -159,7 +166,7 @@ pub fn read_products(text: Str) -> List<Product> {
 }
 
 fn price_after(deal: Str, regular: Int) -> Int? {
-  spaced = deal.strip_suffix("off") else return hundredths_in(deal)
+  spaced = deal.strip_suffix("off") else return cents_in(deal)
   discount = trimmed(spaced)
   if discount == spaced { return none }
   if discount.strip_suffix("%") is some(number) {
@@ -168,19 +175,20 @@ fn price_after(deal: Str, regular: Int) -> Int? {
     return Int(i128(regular) * i128(10_000 - off) / 10_000)
   }
 
-  regular - (try hundredths_in(discount))
+  regular - (try cents_in(discount))
 }
 
 fn Rows.price(self, regular: Int) -> Int {
   deal = @cell("deal").lower_ascii()
   words = unicode.split_where(deal, c => "{c}".is_blank()).filter(word => not word.is_empty())
-  if words is ["raised", "to", amount] and hundredths_in(amount) is some(raised) {
+  if words is ["raised", "to", amount] and cents_in(amount) is some(raised) {
     if raised > regular { return raised }
     fail @bad_cell("deal", "for a price above the regular {dollars(regular)}")
   }
 
-  price =
-    price_after(deal, regular) else fail @bad_cell("deal", "like 15% off, 50.00 off or 799.00")
+  rule: Text = if deal.contains("%") { "" } else { ". {amount_rule}" }
+  price = price_after(deal, regular)
+    else fail @bad_cell("deal", "like 15% off, 50.00 off or 799.00{rule}")
   if not (0 <= price <= regular) {
     fail @bad_cell("deal", "for a price from 0.00 to the regular {dollars(regular)}")
   }

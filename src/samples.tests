@@ -92,7 +92,7 @@ fn any_deal(edit rng: random.Rng, dollars: Int) -> Text {
   match rng.below(4) {
     0 => "{rng.below(5) * 10}% off"
     1 => "{rng.below(50)}.{rng.below(100)}%{one_of(edit rng, [" ", "\u{a0}", "\t "])}OFF"
-    2 => "{rng.below(dollars / 2 + 1)}{one_of(edit rng, ["", ".0", "E0"])} oFf"
+    2 => "{rng.below(dollars / 2 + 1)}{one_of(edit rng, ["", ".0", ".0000"])} oFf"
     else => "{dollars - rng.below(dollars / 2 + 1)}.00"
   }
 }
