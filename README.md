@@ -32,7 +32,12 @@ away, as with `| head`, it ends quietly with 141. The options `--excuse-conflict
 and `--end-in-99` work alone or together, and don't change the exit code.
 
 ## The files
-Both are CSV with a header row, and the columns can be in any order. Amounts are in whole cents.
+Both are CSV with a header row, and the columns can be in any order.
+
+An amount, whether it's a price, a floor or part of a deal, is in whole cents. It's just digits,
+with at most one point, and never exactly three digits after it. So `15`, `5.`, `.5` and `799.0000`
+are amounts, but `1.200`, `1,200`, `+50`, `-0` and `1e3` are mistakes. That rule isn't for
+percentages or specifications.
 
 **Products** has `product`, its regular `price`, its `floor` (0 for none), and a column for each
 specification, whose last character says how it's compared.
@@ -57,7 +62,7 @@ numbers or `yes` and `no`. A cell of the other kind is a mistake, even if it's 0
 **Offers** has `promotion`, `product`, `from` and `to` (both days included), `deal` and `locked`
 (`yes`, `no` or blank). A deal is like `15% off`, `50.00 off` or `799.00`, or for a price above the
 regular one, `raised to 850.00`. Offers don't stack: the lowest locked one that's running sets the
-price, or else the lowest unlocked one.
+price, or else the lowest unlocked one. **A deal of `15` is a price of 15.00,** and not 15% off.
 
 ## The repairs
 A stretch is a run of days in which no offer starts or ends. Each is repaired by itself, with the
@@ -142,6 +147,9 @@ proofs say nothing of a run that panics.
   unlocked one, or else its regular price.
 - A raise finds every other running offer that would undercut the new price, each once and the
   cheapest first, and no others.
+- Nothing is read as an amount unless it's just digits, with at most one point, and not exactly three
+  digits after it. That every price, floor and deal is read that way, and to the right number of
+  cents, is only tested.
 - A percentage comes off to the cent, rounded in the customer's favor.
 - No deal is accepted for more than the regular price, unless it's read as `raised to` that price.
 - A range with a conflict is repaired only with `--excuse-conflicts`, and then the excused locks are

@@ -5,12 +5,26 @@ pub type Cents = Int where it >= 0
 
 type Amount = Decimal(2)
 
+// For the message that refuses an amount.
+pub const rule =
+  "An amount is just digits, with at most one point, and never exactly three digits after it"
+
+const decimal_digits = ascii_set("0123456789")
+
 // Reads an amount such as 799 or 799.50. A fraction of a cent is refused, and never rounded.
 pub inline fn read(text: [u8]) -> Cents? {
   // There's no sign or exponent, and no point that could stand for thousands.
   claim if result is not none {
     every at, byte in text {
       byte.is_digit() or (byte == '.' and text[at + 1..].size != 3 and not text[..at].has('.'))
+    }
+  }
+
+  point = text.skip(0, decimal_digits)
+  if point < text.size {
+    places = text[point + 1..]
+    if text[point] != '.' or places.size == 3 or not places.all(byte => byte.is_digit()) {
+      return none
     }
   }
 

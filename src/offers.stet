@@ -57,9 +57,14 @@ fn raised_price(deal: [u8]) -> Cents? {
   money.read(try after_word(try after_word(deal, "raised"), "to"))
 }
 
+// The rule for amounts would mislead someone who has written a percentage.
+fn unreadable_deal(row: Row, column: Size) -> Refusal {
+  rule: Text = if row.cell(column).has('%') { "" } else { ". {money.rule}" }
+  row.bad_cell(column, "like 15% off, 50.00 off or 799.00{rule}")
+}
+
 fn raised_price_in(row: Row, column: Size, regular: Cents) -> Cents {
-  price = raised_price(row.cell(column))
-    else fail row.bad_cell(column, "like 15% off, 50.00 off or 799.00")
+  price = raised_price(row.cell(column)) else fail unreadable_deal(row, column)
   if price <= regular {
     fail row.bad_cell(column, "for a price above the regular {money.show(regular)}")
   }

@@ -254,7 +254,8 @@ pub fn Row.bad_cell(self, column: Size, expected: Str) -> Refusal {
 }
 
 pub inline fn Row.amount(self, column: Size) -> Cents {
-  money.read(@cell(column)) else fail @bad_cell(column, "an amount in whole cents, such as 799.50")
+  money.read(@cell(column))
+    else fail @bad_cell(column, "an amount in whole cents, such as 799.50. {money.rule}")
 }
 
 const printable_ascii = ascii_set_where(c => c is ' '..='~')
