@@ -8,6 +8,7 @@ import ./plain_files { amount_rule }
 import ./samples { Files, damaged, retyped }
 
 const offers_header = "promotion,product,from,to,deal,locked\n"
+const conflicts_line = "holiday-prices: conflicts remain. Run without --corrected to see them.\n"
 
 // Runs a scene on a machine whose files `products` and `offers` have these rows.
 fn with_columns(columns: Str, product_rows: [Str], offer_rows: [Str], scene: fn()) {
@@ -367,7 +368,38 @@ test "a stretch with a conflict is corrected only if that's excused" with scenar
         + "Saturday,Air,2027-11-27,2027-11-27,100 off,no\n"
         + "Price repair,Air,2027-11-25,{last},720.00,no\n"
         + "Price repair,Air,2027-11-28,2027-11-28,720.00,no\n",
-      stderr: "holiday-prices: conflicts remain. Run without --corrected to see them.\n",
+      stderr: conflicts_line,
+    }
+  })
+}
+
+fn uncompared_line(count: Str) -> Text {
+  "holiday-prices: {count} not compared. Run without --corrected to see which.\n"
+}
+
+test "a corrected file comes with a warning if a product wasn't compared" with scenarios {
+  offer = "Flash,Pro,2027-11-26,2027-11-26,750,no"
+  with_columns("ram_gb+", ["Air,800,0,8", "Pro,950,0,"], [offer], () => {
+    expect run_command("--corrected products offers") == CommandResult {
+      exit_code: 0,
+      stdout: "{offers_header}{offer}\n",
+      stderr: uncompared_line("1 product"),
+    }
+
+    expect run_command("--corrected products x")
+      == CommandResult { exit_code: 2, stderr: "holiday-prices: x: no such file or folder\n" }
+  })
+}
+
+test "that warning counts each product once, and comes before the one for conflicts"
+    with scenarios {
+  products = ["Air,800,0,8,1.3", "Pro,950,800,16,1.3", "Flex,500,0,?,", "Mini,400,0,4,TBD"]
+  offer = "Doorbuster,Pro,2027-11-26,2027-11-26,750,yes"
+  with_sale(products, [offer], () => {
+    expect run_command("--corrected products offers") == CommandResult {
+      exit_code: 3,
+      stdout: "{offers_header}{offer}\n",
+      stderr: uncompared_line("2 products") + conflicts_line,
     }
   })
 }

@@ -48,5 +48,8 @@ if [ -c /dev/full ]; then
   expect_text err 'the report is incomplete: "standard output": the disk is full'
 fi
 
+# A file that's lost comes with no count of the products that weren't compared.
+echo "Flex,500,0," >> products
 expect_exit 4 with_output_closed "$PROGRAM" --corrected products offers
+[ "$(wc -l < err)" -eq 1 ] || { echo "expected one line, but got: $(cat err)"; exit 1; }
 expect_text err 'holiday-prices: the corrected file is incomplete'
