@@ -26,6 +26,7 @@
    nothing.
 10. `--end-in-99` moves a repaired price by 0.99 at most, and never changes a price that has no
     repair.
+11. Whenever a product isn't compared for a missing specification, I'm told, whichever options I use.
 
 ## Other rules
 - Products with identical specifications aren't ordered, and a better product may cost the same as a

@@ -404,6 +404,29 @@ test "that warning counts each product once, and comes before the one for confli
   })
 }
 
+test "I'm told of every product that isn't compared, whichever options I use" (seed: u64)
+    with scenarios {
+  var rng = random.new(seed)
+  drawn = samples.any_files(edit rng, 1 + rng.below(20))
+  count = plain_files.read_products(drawn.products).count(product => product.scores.has(none))
+  files: [(Str, [u8])] = [("products", drawn.products), ("offers", drawn.offers)]
+  scenarios.run(main, autostart: false, files: files, () => {
+    for options in ["", "--excuse-conflicts", "--end-in-99", "--excuse-conflicts --end-in-99"] {
+      reported = run_command("{options} products offers")
+      expect reported.stdout.count("Not compared") == count and reported.stderr == ""
+
+      var warnings = ""
+      if count > 0 {
+        warnings.add(uncompared_line(count.with_noun("product", "products")))
+      }
+
+      if reported.exit_code == 3 { warnings.add(conflicts_line) }
+      answer = run_command("--corrected {options} products offers")
+      expect answer.stderr == warnings and answer.exit_code == reported.exit_code
+    }
+  })
+}
+
 test "none of a corrected file is printed if its last row is bad" with scenarios {
   offers = [
     "Vendor,Air,2027-12-01,2027-12-02,850,yes",
