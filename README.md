@@ -108,7 +108,13 @@ Holiday,Air 13,2027-11-29,2027-11-29,50 off,no
 ```
 
 A repair of a regular price adds a `Price repair` row at the end. A stretch with no proposed repair
-stays as it was. If any has a conflict, excused or not, a line on standard error says so.
+stays as it was. If any has a conflict, excused or not, a line on standard error says so. Before
+that, one line counts any products that the report would list as "Not compared". **It doesn't change
+the exit code,** which may still be 0.
+
+```
+holiday-prices: 2 products not compared. Run without --corrected to see which.
+```
 
 ## Prices that end in .99
 `--end-in-99` chooses the same repairs, and then rounds them. A lowered price goes on down to the
@@ -140,6 +146,8 @@ proofs say nothing of a run that panics.
   each better than the other, and "better" carries along a chain.
 - A specification is missing just if its cell is blank or a placeholder, or is a label that reads
   like one. The others are compared by the values that were read, in reverse where less is better.
+- The count of products that weren't compared is of just those with a missing specification. That
+  it's printed is only tested.
 - Splitting the products into ranges puts each in just one, with its own price and floor. It changes
   no comparison, and never parts a better product from a worse one.
 - The stretches have each day of the sale once, and all the days of one have the same offers.

@@ -64,7 +64,7 @@ fn correct(options: Options, products: Catalog) -> report.Verdict {
     (whole, found)
   })
 
-  corrected.write(
+  verdict = corrected.write(
     text,
     sale,
     products.stock,
@@ -74,6 +74,15 @@ fn correct(options: Options, products: Catalog) -> report.Verdict {
   ) catch e {
     fail Failure.output_lost("the corrected file is incomplete: {e.text()}")
   }
+
+  warn_of_uncompared(products.stock.uncompared_count())
+  verdict
+}
+
+fn warn_of_uncompared(count: Size) {
+  if count == 0 { return }
+  noun: LogLine = if count == 1 { "product" } else { "products" }
+  Log.line("holiday-prices: {count} {noun} not compared. Run without --corrected to see which.")
 }
 
 fn print_block(block: [u8]) { io.with_stdout(add => add(block)) }

@@ -126,6 +126,19 @@ pub proof fn blanks_decide_nothing(stock: Stock, a: Int, b: Int) {
   }
 }
 
+// Counts the products that are compared with nothing, since a specification is missing.
+pub fn Stock.uncompared_count(self) -> Size {
+  claim result
+    == range_list(0, @size()).count(p => @respects.any(respect => respect.score(p) is none))
+
+  var count: Size = 0
+  for p in 0..@size() {
+    if @respects.any(respect => respect.ranks.of(p) == 0) { count += 1 }
+  }
+
+  count
+}
+
 // Only an equal label is at least as high in both directions.
 spec fn scores_in(respects: [Respect], p: Int) -> [Int?] {
   last = respects.last() else return []

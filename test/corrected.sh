@@ -15,9 +15,11 @@ correct() {
 }
 
 awk -f "$(dirname "$0")/holiday_sale.awk"
+uncompared=$("$PROGRAM" products offers | grep -c '^Not compared')
 for option in "" --end-in-99 --excuse-conflicts "--excuse-conflicts --end-in-99"; do
   correct once $option products offers
   grep -q '^Price repair,' once
+  grep -q "^holiday-prices: $uncompared products not compared" err
 
   # Correcting it again changes nothing, and a pipe will do for the file.
   cat once | correct twice $option products /dev/stdin
