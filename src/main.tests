@@ -79,6 +79,33 @@ test "NA, none, -1 and a promotion called TBD aren't placeholders" with scenario
   ]))
 }
 
+test "curly quotes and a no-break hyphen don't hide a pair" with scenarios {
+  products = [
+    `Air,900,0,8,Men's,wi-fi,"13"""`,
+    "Pro,1000,0,16,Men\u{2019}s,Wi\u{2011}Fi,13\u{2033}",
+    "Max,600,0,32,Men\u{2019}s,wifi,13\u{201d}",
+  ]
+  offers = ["Flash,Pro,2027-11-26,2027-11-26,700,no"]
+  with_columns("ram_gb+,line=,radio=,screen=", products, offers, () => expect_report(1, [
+    "2027-11-26",
+    "  Upside down: Pro at 700.00 (Flash) is better than Air at 900.00 (regular price)",
+    "  Repair: lower Air at 900.00 (regular price) to 700.00, to cost no more than Pro",
+    "  1 repair, moving prices by 200.00 in all.",
+  ]))
+}
+
+test "a label that's just a dash is missing, and a name keeps its curly quote" with scenarios {
+  products = ["Air,900,0,8,\u{2014}", "Pro,1000,720,16,\u{2014}"]
+  start = "Members\u{2019} day,Pro,2027-11-26,2027-11-26"
+  with_columns("ram_gb+,os=", products, ["{start},700,no"], () => {
+    expect run_command("--corrected products offers") == CommandResult {
+      exit_code: 1,
+      stdout: "{offers_header}{start},720.00,no\n",
+      stderr: uncompared_line("2 products"),
+    }
+  })
+}
+
 test "a pair can be upside down for just the day when two promotions overlap" with scenarios {
   offers = ["Week,Pro,2027-12-01,2027-12-03,5% off,", "Flash,Pro,2027-12-02,2027-12-02,799.99,"]
   with_sale(["Air,800,0,8,1.3", "Pro,900,0,16,1.3"], offers, () => expect_report(1, [
