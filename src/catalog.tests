@@ -1,6 +1,6 @@
 import random
 import unicode
-import ./plain_files
+import ./plain_files { look_alikes }
 import ./products { Product }
 import ./samples
 
@@ -46,12 +46,38 @@ test "labels that read the same match" {
   expect first_is_better("ram+,kind=", "16,Caf\u{e9}", "8,Cafe\u{301}")
   expect first_is_better("ram+,os=", "16,Mac\u{a0}OS", "8,Mac OS")
   expect first_is_better("ram+,os=", "16,\u{200e}Linux", "8,Linux")
+  expect first_is_better("ram+,kind=", "16,\u{149} Tas", "8,\u{2bc}N TAS")
 }
 
 // A reader would tell any two of these apart, and none is a placeholder.
 const labels: List<Text> = [
-  "Mac OS", "MacOS", "Café crème", "Cafe creme", "Ноутбук 15", "Ноутбук 1 5", "Οθόνες", "노트북",
-  "NA", "none", "N / A", "N/A 2", "#NA", "unknöwn", "T B D", "??", "--", "-1",
+  "Mac OS",
+  "MacOS",
+  "Café crème",
+  "Cafe creme",
+  "Ноутбук 15",
+  "Ноутбук 1 5",
+  "Οθόνες",
+  "노트북",
+  "NA",
+  "none",
+  "N / A",
+  "N/A 2",
+  "#NA",
+  "unknöwn",
+  "T B D",
+  "??",
+  "--",
+  "-1",
+  "Men's",
+  "Mens",
+  "wi-fi",
+  "wifi",
+  "wi fi",
+  `13"`,
+  "13'",
+  "13''",
+  "13",
 ]
 
 // Types a label in one of the ways that leave it reading the same.
@@ -60,6 +86,8 @@ fn respelled(edit rng: random.Rng, label: Str) -> Text {
   for c in label.chars {
     spellings = if c == ' ' {
       List<Text>() + [" ", "  ", "\t", "\u{a0}", "\u{202f}", "\u{3000}"]
+    } else if look_alikes.first_where(marks => marks.contains("{c}")) is some(alike) {
+      alike.char_list().map(mark => "{mark}")
     } else {
       List<Text>() + [unicode.lower("{c}"), unicode.upper("{c}"), unicode.nfd("{c}")]
     }
@@ -73,11 +101,16 @@ fn respelled(edit rng: random.Rng, label: Str) -> Text {
   text
 }
 
+fn quoted(cell: Str) -> Text { `"` + cell.replace(`"`, `""`) + `"` }
+
 test "products are compared just if their labels read the same, however they're typed" (seed: u64) {
   var rng = random.new(seed)
   chosen = List.filled_by(16, _ => labels[rng.below(labels.size)])
   var text = "product,price,floor,ram+,kind=\n"
-  for p, label in chosen { text.add("p{p},1,0,{p},{respelled(edit rng, label)}\n") }
+  for p, label in chosen {
+    text.add("p{p},1,0,{p},{quoted(respelled(edit rng, label))}\n")
+  }
+
   found = products_in(text, 1 + rng.below(500))
   for a in 0..found.size {
     for b in 0..a {
@@ -86,6 +119,26 @@ test "products are compared just if their labels read the same, however they're 
   }
 
   expect found == plain_files.read_products(text)
+}
+
+test "two marks read the same just if they're listed together" {
+  marks = (look_alikes.join("") + "`´ʹʻ‚‛„\u{201f}‴\u{2035}⁃«»﹣－＇\u{ff02}_~").char_list()
+    .map(mark => "{mark}")
+  var text = "product,price,floor,ram+,kind=\n"
+  for p, mark in marks { text.add("p{p},1,0,{p},{quoted("a{mark}b")}\n") }
+  found = products_in(text)
+  for a in 0..found.size {
+    for b in 0..a {
+      expect found[a].is_better_than(found[b])
+        == look_alikes.any(alike => alike.contains(marks[a]) and alike.contains(marks[b]))
+    }
+  }
+}
+
+test "those marks still differ in names and in other columns" {
+  start = "product,price,floor,ram+\n"
+  expect products_in("{start}Men's,1,0,8\nMen\u{2019}s,1,0,8")[1].name == "Men\u{2019}s"
+  expect refusal("{start}a,1,0,{each("\u{2014}", "\u{2212}1")}").starts_with("2: ram+ is")
 }
 
 test "a label that can't be seen is refused" {

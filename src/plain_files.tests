@@ -105,6 +105,13 @@ fn Rows.measure(self, column: Str, edit kinds: Map<Text, Text>) -> Int? {
   measure.units
 }
 
+// The marks of each of these read the same in a label.
+pub const look_alikes: List<Text> = [
+  "'\u{2018}\u{2019}\u{2bc}\u{2032}",
+  "\"\u{201c}\u{201d}\u{2033}",
+  "-\u{2010}\u{2011}\u{2012}\u{2013}\u{2014}\u{2015}\u{2212}",
+]
+
 fn Rows.label(self, column: Str) -> Text {
   words = unicode.words(@cell(column)).map(word => {
     unicode
@@ -114,7 +121,12 @@ fn Rows.label(self, column: Str) -> Text {
 
   label = words.filter(word => not word.is_empty()).join(" ")
   if label.is_empty() { fail @bad_cell(column, "a label that can be seen, or blank") }
-  unicode.name_key(label)
+  var key = unicode.name_key(label)
+  for marks in look_alikes {
+    for mark in marks.chars { key = key.replace("{mark}", marks.first_bytes(1)) }
+  }
+
+  key
 }
 
 fn Rows.date(self, column: Str) -> Date {
