@@ -53,8 +53,9 @@
 - Product names must differ, are case-sensitive, and like promotion names can't be blank or hold
   control characters. Column names, deals, yes and no ignore ASCII case.
 - Labels in a = column match if they read the same: case in any alphabet, how an accent is stored,
-  the kind and number of spaces between words, and invisible characters don't count. Accents do, and
-  13 isn't 13.0. A label of only invisible characters is refused.
+  the kind and number of spaces between words, invisible characters, and the styles of quotes and
+  dashes that README.md lists don't count. Accents and punctuation do, and 13 isn't 13.0. A label of
+  only invisible characters is refused.
 - Spaces around a cell are ignored, including no-break and zero-width ones, so a cell of only spaces
   is blank. Below the header, a row with a blank in every column is ignored too. One that has a
   placeholder but no name is refused.

@@ -56,6 +56,14 @@ A specification is missing if its cell is blank, or is just `N/A`, `#N/A`, `unkn
 `-`, in either case. In a `=` column, so is any label that reads the same as one of those. `NA` and
 `none` are labels, and -1 is a number.
 
+In a label, the marks on each of these lines read the same:
+- `'` and U+2018, U+2019, U+02BC and U+2032
+- `"` and U+201C, U+201D and U+2033
+- `-` and U+2010 to U+2015, and U+2212
+
+So `Men's` matches `Men’s`, and a label that's just `—` is missing. **Other look-alikes differ,** as
+do `wi-fi` and `wifi`, and `NULL` or `#VALUE!` is a label like any other.
+
 The first cell of a `+` or `-` column that isn't missing decides, for all ranges, whether it holds
 numbers or `yes` and `no`. A cell of the other kind is a mistake, even if it's 0 or 1.
 

@@ -74,6 +74,15 @@ fn measure_in(row: Row, column: Size) -> Int? {
   units
 }
 
+fn plain_mark(c: Char) -> Char {
+  match c {
+    '\u{2018}' | '\u{2019}' | '\u{2bc}' | '\u{2032}' => '\''
+    '\u{201c}' | '\u{201d}' | '\u{2033}' => '"'
+    '\u{2010}'..='\u{2015}' | '\u{2212}' => '-'
+    else => c
+  }
+}
+
 // Returns one text for all the labels that read the same. A difference that nobody can see would
 // otherwise split a range in two, and hide its pairs.
 fn label_in(row: Row, column: Size) -> Text {
@@ -87,7 +96,10 @@ fn label_in(row: Row, column: Size) -> Text {
     fail row.bad_cell(column, "a label that can be seen, or blank")
   }
 
-  unicode.name_key(unicode.words(seen).join(" "))
+  // The marks come last, since folding the case of U+0149 makes one.
+  var label = ""
+  for c in unicode.name_key(unicode.words(seen).join(" ")).chars { label.push_char(plain_mark(c)) }
+  label
 }
 
 // `labels` numbers the different labels that have been seen in the columns that must match.
