@@ -644,6 +644,14 @@ test "bad input exits with 2, and names the file" with scenarios {
   })
 }
 
+test "a file that was saved as Windows-1252 is refused with the line" with scenarios {
+  with_sale([], ["Flash,Air,2027-11-26,2027-11-26,700,no"], () => {
+    start = "product,price,floor,ram+\nAir,800,0,8\nCaf"
+    scenarios.write_file("products", concat([start, [u8(0xe9)], ",900,0,16\n"]))
+    expect_refusal("products, line 3: it isn't UTF-8 text")
+  })
+}
+
 test "a price with a point for thousands is refused" with scenarios {
   offers = ["Flash,Air,2027-11-26,2027-11-26,10% off,no"]
   with_columns(
