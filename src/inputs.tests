@@ -91,5 +91,5 @@ test "mixed kinds take their turn among other mistakes, by slabs or in parts" (s
 test "a byte that isn't UTF-8 is reported before a mistake on an earlier line" {
   Fs.files["products"] =
     concat(["product,price,floor,ram+\na,x,0,1\nb,1,0,1\nc", [u8(0xff)], ",1,0,1\n"])
-  expect read_products("products", 8) fails io.Error { reason: :not_utf8, .. }
+  expect read_products("products", 8) fails Mistake { line: 4, message: "it isn't UTF-8 text" }
 }

@@ -652,6 +652,34 @@ test "a file that was saved as Windows-1252 is refused with the line" with scena
   })
 }
 
+// A stray byte, half a character, one that's written too long, and a surrogate.
+const bad_bytes: List<List<u8>> = [[0xff], [0x92], [0xe2, 0x80], [0xc0, 0x8a], [0xed, 0xa0, 0x80]]
+
+test "either file's first bad byte is given its line, ahead of other mistakes" (seed: u64)
+    with scenarios {
+  var rng = random.new(seed)
+  drawn = samples.any_files(edit rng, 1 + rng.below(10))
+  files: [(Str, [u8])] = [("products", drawn.products), ("offers", drawn.offers)]
+  (name, valid) = files[rng.below(2)]
+  text = damaged(valid.utf8_lossy(), u16(rng.below(valid.size)), rng.choice("\",\r1".bytes))
+  var lines = text.split('\n').map(line => copy line.bytes)
+  first = rng.below(lines.size)
+  for at in [first, first + rng.below(lines.size - first)] {
+    before = copy lines[at][..rng.below(lines[at].size + 1)].trim_partial_char()
+    lines[at] = concat([before, bad_bytes[rng.below(bad_bytes.size)], lines[at][before.size..]])
+  }
+
+  scenarios.run(main, autostart: false, files: files, () => {
+    scenarios.write_file(name, lines.join("\n"))
+    for option in ["", "--corrected"] {
+      expect run_command("{option} products offers") == CommandResult {
+        exit_code: 2,
+        stderr: "holiday-prices: {name}, line {first + 1}: it isn't UTF-8 text\n",
+      }
+    }
+  })
+}
+
 test "a price with a point for thousands is refused" with scenarios {
   offers = ["Flash,Air,2027-11-26,2027-11-26,10% off,no"]
   with_columns(

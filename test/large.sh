@@ -88,3 +88,8 @@ awk 'BEGIN {
 : > expected
 expect_report 2 2> err
 grep -q 'products, line 200001: kg- is "no", .* be mixed$' err
+
+# A bad byte after that mistake is reported in its place.
+printf 'Caf\351,1,0,1\n' >> products
+expect_report 2 2> err
+grep -q "products, line 200002: it isn't UTF-8 text$" err

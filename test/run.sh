@@ -34,6 +34,13 @@ expect_text out 'lower Air at 800.00 (regular price) to 750.00'
 expect_exit 2 "$PROGRAM" missing offers
 expect_text err 'no such file or folder'
 
+# A pipe can't be read again to look for the line.
+with_bad_byte() { printf 'a,"b\nc"\nCaf\351\n' | "$@"; }
+for arguments in "/dev/stdin offers" "products /dev/stdin" "--corrected products /dev/stdin"; do
+  expect_exit 2 with_bad_byte "$PROGRAM" $arguments
+  expect_text err "/dev/stdin, line 3: it isn't UTF-8 text"
+done
+
 expect_exit 0 "$PROGRAM" --help
 expect_text out usage
 
