@@ -62,7 +62,8 @@
 - Before the "off" of a deal, and after its "raised" and its "to", any run of those spaces counts as
   one. There has to be at least one.
 - A file with only CR line endings, or with a row of empty cells above its header, is refused.
-- Only the first mistake is reported, with its file and line.
+- Only the first mistake is reported, with its file and line. A byte that isn't UTF-8 comes ahead of
+  its file's other mistakes, and line breaks inside quoted cells count toward its line.
 - Pairs are listed from the cheapest worse product up, and repairs from the dearest new price down.
 - `--excuse-conflicts` excuses just the locks that get a chain, even one whose chain ends at the
   floor of another excused lock. Each keeps its price, and may cost less than worse products. Its

@@ -3,7 +3,20 @@ import io
 import ./catalog { Catalog }
 import ./offers
 import ./sale { Sale }
+import ./sheet { Mistake }
 import ./slabs
+
+pub fn read_whole(path: Path) -> Text {
+  bytes = io.read(path)
+  if bytes.find_invalid_utf8() is some(at) {
+    fail Mistake {
+      line: 1 + bytes[..at].count(byte => byte == '\n'),
+      message: "it isn't UTF-8 text",
+    }
+  }
+
+  bytes.into_text() else panic("no byte is invalid")
+}
 
 pub fn read_products(path: Path, slab_size: Size = slabs.usual_size) -> Catalog {
   if slabs.map(path, slab_size, text => catalog.read_slab(text)) is some(batches)
@@ -11,7 +24,7 @@ pub fn read_products(path: Path, slab_size: Size = slabs.usual_size) -> Catalog 
     if (catalog.join(batches) catch _ { none }) is some(found) { return found }
   }
 
-  catalog.read(io.read_text(path))
+  catalog.read(read_whole(path))
 }
 
 pub fn read_offers(path: Path, products: Catalog, slab_size: Size = slabs.usual_size) -> Sale {
@@ -19,5 +32,5 @@ pub fn read_offers(path: Path, products: Catalog, slab_size: Size = slabs.usual_
     if offers.join(batches) is some(found) { return found }
   }
 
-  offers.read(io.read_text(path), products)
+  offers.read(read_whole(path), products)
 }

@@ -59,7 +59,7 @@ fn run(options: Options) -> report.Verdict {
 fn correct(options: Options, products: Catalog) -> report.Verdict {
   // The file is read whole and kept, since a pipe couldn't be read again.
   (text, sale) = read_sheet(options.offers, path => {
-    whole = io.read_text(path)
+    whole = inputs.read_whole(path)
     found = offers.read(whole, products)
     (whole, found)
   })
