@@ -1,0 +1,35 @@
+#!/bin/sh
+# Corrects a day of 50,000 products in one range, whose prices don't follow their specifications.
+# That should take about as long as it does with prices in reverse order. The limit is on processor
+# time, so that a busy machine doesn't reach it.
+set -eu
+failed=0
+
+printf 'promotion,product,from,to,deal,locked\nDaily,p10,2027-12-10,2027-12-10,10%% off,\n' > offers
+
+# Takes the columns, and awk expressions for product i's price, and then for its cells.
+write_products() {
+  awk 'function r(n) { s = s * 48271 % 2147483647; return s % n }
+  BEGIN {
+    s = 1
+    OFS = ","
+    print "product,price,floor,'"$1"'"
+    for (i = 0; i < 50000; i++) { price = '"$2"'; print "p" i, price, 0, '"$3"' }
+  }' > products
+}
+
+write_products speed+ "50000 - i" i
+("$PROGRAM" --corrected products offers > out || [ $? = 1 ]; times > used)
+limit=$(awk -F '[ms ]+' 'NR == 2 { print int(2 + 3 * (60 * ($1 + $3) + $2 + $4)) }' used)
+
+# Takes a name, the checksum of the file that the program wrote when it was slow, and the rest
+# for write_products.
+expect_file() {
+  write_products "$3" "$4" "$5"
+  sum=$( (ulimit -t "$limit"; "$PROGRAM" --corrected products offers) | cksum)
+  [ "$sum" = "$2" ] || { echo "$1: expected $2 within $limit s, but got $sum"; failed=1; }
+}
+
+any_price="300 + r(1700)"
+expect_file "two specifications" "1859344348 2881879" a+,b+ "$any_price" "r(1000), r(1000)"
+exit $failed
