@@ -32,4 +32,15 @@ expect_file() {
 
 any_price="300 + r(1700)"
 expect_file "two specifications" "1859344348 2881879" a+,b+ "$any_price" "r(1000), r(1000)"
+expect_file "few grades" "432706040 2866941" a+,b+ "$any_price" "r(41), r(8)"
+expect_file "three specifications" "3813546945 2862326" a+,b+,c+ "$any_price" \
+  "r(100), r(100), r(100)"
+expect_file "many twins" "2694898261 2782035" a+,b- "$any_price" "r(12), r(4)"
+expect_file "hardly any ties" "4251548996 2983030" a+,b+ "300 + r(1700000)" \
+  "r(100000), r(100000)"
+expect_file "specifications that agree" "894842363 2884284" a+,b+ "$any_price" "i, i + r(5000)"
+expect_file "prices that rise a little" "2071623449 2873277" a+,b+ "$any_price" \
+  "price + r(30000), r(1000)"
+expect_file "prices that fall a little" "4167830162 2886386" a-,b+ "$any_price" \
+  "price + r(30000), r(1000)"
 exit $failed
