@@ -224,6 +224,8 @@ about 5% to its time, and 1 MB each to its report and its memory.
 | The same on four, with `--corrected --excuse-conflicts` | 28 MB | 0.4 s | 62 MB |
 | 50,000 products in one range, with 20 million pairs in all | 2.2 GB | 0.9 s | 130 MB |
 | 50,000 products at random prices, in one stretch with 5.5 million pairs | 532 MB | 0.3 s | 81 MB |
+| 50,000 with two specifications and unrelated prices, with `--corrected`, for one day | 3 MB | 1.7 s | 660 MB |
+| The same for twelve days, three at a time | 3 MB | 8 s | 1.9 GB |
 | The example | 1 KB | 1 ms | 3 MB |
 
 test/holiday_sale.awk writes the first of these. Just writing that many bytes takes 0.07 s, and only
@@ -237,8 +239,10 @@ one core can do it, so the design is to have the others keep that one supplied.
   vector code ANDs those to compare one product with 512 at a time (src/sieves.stet and
   src/sweep.stet). That's done afresh for each stretch, so the time grows with the square of a
   range's size.
-- **Repairing.** One matching is kept up as the price falls (src/fit.stet). A second pass over the
-  stretch's offers finds those that a raise has to lift (src/undercuts.stet).
+- **Repairing.** One matching is kept up as the price falls (src/fit.stet). Its searches go first
+  where they've failed least often. That has kept them short in every shape that was tried, but no
+  bound is proved. A second pass over the stretch's offers finds those that a raise has to lift
+  (src/undercuts.stet).
 - **Rounding.** `--end-in-99` takes three more passes over each range: two to find the prices that
   have to stay, and one to check (src/rounding.stet). That can double the first job's time, but
   needs about the same memory.

@@ -23,7 +23,12 @@ type Matching {
   // The list that each product is matched to, or `no_list`. One that has been passed keeps its
   // partner if that found no other.
   partners: List<u32>,
+  // How often each list has been gone through without finding a free product. None ever becomes
+  // free, so a list that has missed once needn't be asked again.
+  misses: List<u32>,
   reached: List<Step> = [],
+  // The steps that the search has yet to go on from, as their lists' misses and their positions.
+  leads: Heap<(u32, u32)> = Heap(),
 }
 
 // A search got to `list` by way of its partner `better`, from the step at position `parent`.
@@ -39,6 +44,7 @@ pub fn nearest_in_order(pairs: Pairs, targets: [Int]) -> Fit {
   var matching = Matching {
     waiting: pairs.undercutting.map(_ => Waiting { below: u32.max_value(), free: u32.max_value() }),
     partners: List.filled(targets.size, no_list),
+    misses: List.filled(pairs.heads.size, 0),
   }
 
   // "Better" is transitive, so a product that's in no upside-down pair never has to move. Only
@@ -64,10 +70,11 @@ pub fn nearest_in_order(pairs: Pairs, targets: [Int]) -> Fit {
 }
 
 // What a list has to offer.
-type Prospect = free(u32) | only_matched | nothing
+type Prospect = free(u32) | none_free | nothing
 
 // A free product that this returns is no longer free.
 inline fn Matching.take_free(edit self, pairs: Pairs, list: u32) -> Prospect {
+  if @misses[list] > 0 { return :none_free }
   var below = u32(0)
   for word in pairs.list(list) {
     edit waiting = @waiting[word.index]
@@ -78,7 +85,8 @@ inline fn Matching.take_free(edit self, pairs: Pairs, list: u32) -> Prospect {
     return :free(better)
   }
 
-  if below == 0 { :nothing } else { :only_matched }
+  @misses[list] += 1
+  if below == 0 { :nothing } else { :none_free }
 }
 
 // Returns true if the list was matched.
@@ -95,7 +103,7 @@ inline fn Matching.match_or_settle(
       return true
     }
     :nothing => {}
-    :only_matched => {
+    :none_free => {
       if @search(pairs, list) is some(free) {
         @rematch(free)
         return true
@@ -112,13 +120,18 @@ inline fn Matching.match_or_settle(
   false
 }
 
-// Searches breadth first for a path to a free product, which is in the last list that's reached.
-// Products stop being below as they're reached, which is how they stay if they're then settled.
+// Searches for a path to a free product, which is in the last list that's reached. Products stop
+// being below as they're reached, which is how they stay if they're then settled.
+//
+// Any path gives the same prices, so it goes on from the list with the fewest misses. Breadth
+// first, each of thousands of searches would go through the same thousands of lists.
 fn Matching.search(edit self, pairs: Pairs, root: u32) -> u32? {
   @reached.clear()
   @reached.push(Step { list: root, better: 0, parent: 0 })
-  var parent: Size = 0
-  while parent < @reached.size {
+  @leads.clear()
+  var parent = u32(0)
+  loop {
+    @misses[@reached[parent].list] += 1
     for word in pairs.list(@reached[parent].list) {
       var left = word.bits & @waiting[word.index].below
       while left != 0 {
@@ -126,15 +139,14 @@ fn Matching.search(edit self, pairs: Pairs, root: u32) -> u32? {
         left &= left - 1
         @waiting[word.index].below &= ~bit_of(better)
         list = @partners[better]
-        @reached.push(Step { list, better, parent: u32(parent) })
+        @reached.push(Step { list, better, parent })
         if @take_free(pairs, list) is :free(free) { return free }
+        @leads.push((@misses[list], u32(@reached.size - 1)), (a, b) => a < b)
       }
     }
 
-    parent += 1
+    parent = (try @leads.pop((a, b) => a < b)).1
   }
-
-  none
 }
 
 // Matches the last list that was reached to `free`, and each one on the path to it to the partner
