@@ -1,10 +1,7 @@
 # Notes
 
 ## Open questions about the spec
-- What should `--end-in-99` do where rounding would break rule 3 or 4? The ticket rounds every
-  repair, but a price that's lowered to 640.00 may have a floor of 640.00, and one that's raised to
-  800.00 may have a better product at 800.50. For now the rules win: such a price stays as it would
-  be without the option, and the report doesn't mark it.
+None.
 
 ## Rules that must always hold
 1. The pairs listed are exactly those that I'd find by comparing every two products by hand, on
@@ -26,7 +23,8 @@
    nothing.
 10. `--end-in-99` moves a repaired price by 0.99 at most, and never changes a price that has no
     repair.
-11. Whenever a product isn't compared for a missing specification, I'm told, whichever options I use.
+11. Whenever a product isn't compared for a missing specification, I'm told, whichever options I
+    use.
 
 ## Other rules
 - Products with identical specifications aren't ordered, and a better product may cost the same as a
@@ -78,13 +76,15 @@
   and drops blank rows. Its cells are trimmed, and quoted only for a comma, a quote, a CR or an LF.
   Its rows end in LF, and a line break inside a cell stays as it was.
 - `--corrected` exits as the report would. With 3, a line on standard error says that conflicts
-  remain.
+  remain. The count of products that weren't compared is printed once the whole file has been
+  written, and so never with 2 or 4.
 - `--end-in-99` rounds the repairs once they're chosen: a lowered price goes down to the nearest
   amount that ends in .99, and a raised one goes up. One with no such amount stays, as under 0.99 or
   in the last dollar that an amount can have.
 - A price also stays unrounded if rounding would take it under its floor, under a worse product, or
   over a better one that isn't an excused lock. That goes by the other product's final price, so
-  neighbors that can be rounded together are. Every other repair is rounded.
+  neighbors that can be rounded together are. Every other repair is rounded, and the report doesn't
+  mark those that aren't.
 - A rounded repair names the cause that it had, but `its floor` becomes `just above its floor` if
   rounding lifted it. The "Also raise" lines, the mark for a price above the regular one, the total,
   the order and the corrected file go by the rounded price.

@@ -110,3 +110,8 @@ These are besides the seven above.
 7. **A file that's overwritten in place during the run can give the answer of neither version,**
    with no warning. That happened in 4 of 400 runs. One that's replaced by renaming always gave the
    old answer or the new, and one that was emptied first gave one of those or was refused.
+
+## 2027-01-08, the owner's decisions
+The slow repair is fixed. So are `1.200`, `+50`, quotes and dashes in labels, the silence of
+`--corrected` about products that weren't compared, and the line of a byte that isn't UTF-8. All the
+other cases above stay as they are.
