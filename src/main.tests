@@ -664,9 +664,10 @@ test "either file's first bad byte is given its line, ahead of other mistakes" (
   text = damaged(valid.utf8_lossy(), u16(rng.below(valid.size)), rng.choice("\",\r1".bytes))
   var lines = text.split('\n').map(line => copy line.bytes)
   first = rng.below(lines.size)
+  bad = bad_bytes[rng.below(bad_bytes.size)]  // Two different ones could add up to a character.
   for at in [first, first + rng.below(lines.size - first)] {
     before = copy lines[at][..rng.below(lines[at].size + 1)].trim_partial_char()
-    lines[at] = concat([before, bad_bytes[rng.below(bad_bytes.size)], lines[at][before.size..]])
+    lines[at] = concat([before, bad, lines[at][before.size..]])
   }
 
   scenarios.run(main, autostart: false, files: files, () => {
