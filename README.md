@@ -154,8 +154,8 @@ proofs say nothing of a run that panics.
   each better than the other, and "better" carries along a chain.
 - A specification is missing just if its cell is blank or a placeholder, or is a label that reads
   like one. The others are compared by the values that were read, in reverse where less is better.
-- The count of products that weren't compared is of just those with a missing specification. That
-  it's printed is only tested.
+- `--corrected` counts just the products with a missing specification as not compared. That the
+  count is printed is only tested.
 - Splitting the products into ranges puts each in just one, with its own price and floor. It changes
   no comparison, and never parts a better product from a worse one.
 - The stretches have each day of the sale once, and all the days of one have the same offers.
@@ -163,9 +163,9 @@ proofs say nothing of a run that panics.
   unlocked one, or else its regular price.
 - A raise finds every other running offer that would undercut the new price, each once and the
   cheapest first, and no others.
-- Nothing is read as an amount unless it's just digits, with at most one point, and not exactly three
-  digits after it. That every price, floor and deal is read that way, and to the right number of
-  cents, is only tested.
+- Nothing is read as an amount unless it's just digits, with at most one point, and not exactly
+  three digits after it. That every price, floor and deal is read that way, and to the right number
+  of cents, is only tested.
 - A percentage comes off to the cent, rounded in the customer's favor.
 - No deal is accepted for more than the regular price, unless it's read as `raised to` that price.
 - A range with a conflict is repaired only with `--excuse-conflicts`, and then the excused locks are
@@ -201,8 +201,8 @@ find, and stops with a panic if that's wrong. It's proved that whatever passes h
 - Reading the options, and printing each repair with its price, its wording and the total.
 - Reading the files: finding and trimming the cells, reading the columns' marks and the cells'
   numbers, dates, deals and locks, telling which words are placeholders, refusing a column of mixed
-  kinds or an offer that ends before it starts, matching names and the labels in `=` columns, and
-  gathering the cells into columns.
+  kinds or an offer that ends before it starts, matching names and the labels in `=` columns,
+  gathering the cells into columns, and finding the line of a byte that isn't UTF-8.
 - Filing every offer under its own product, and keeping each product's name with it.
 - Checking every stretch and range, and printing what was found, in order and with the exit code.
   The report, or the first mistake in a file, is compared byte for byte with a plain version of the

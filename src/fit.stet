@@ -23,8 +23,8 @@ type Matching {
   // The list that each product is matched to, or `no_list`. One that has been passed keeps its
   // partner if that found no other.
   partners: List<u32>,
-  // How often each list has been gone through without finding a free product. None ever becomes
-  // free, so a list that has missed once needn't be asked again.
+  // How often each list has been gone through without finding a free product. No product becomes
+  // free again, so a list that has missed once needn't be asked again.
   misses: List<u32>,
   reached: List<Step> = [],
   // The steps that the search has yet to go on from, as their lists' misses and their positions.
