@@ -10,11 +10,14 @@ import ./samples { Files, damaged, retyped }
 const offers_header = "promotion,product,from,to,deal,locked\n"
 const conflicts_line = "holiday-prices: conflicts remain. Run without --corrected to see them.\n"
 
-// Runs a scene on a machine whose files `products` and `offers` have these rows.
+// Runs a scene on a machine whose files `products` and `offers` have these texts.
+fn with_files(products: Str, sale: Str, scene: fn()) {
+  scenarios.run(main, autostart: false, files: [("products", products), ("offers", sale)], scene)
+}
+
 fn with_columns(columns: Str, product_rows: [Str], offer_rows: [Str], scene: fn()) {
   products = "product,price,floor,{columns}\n" + product_rows.join("\n")
-  sale = offers_header + offer_rows.join("\n")
-  scenarios.run(main, autostart: false, files: [("products", products), ("offers", sale)], scene)
+  with_files(products, offers_header + offer_rows.join("\n"), scene)
 }
 
 fn with_sale(product_rows: [Str], offer_rows: [Str], scene: fn()) {
@@ -117,6 +120,35 @@ test "a pair can be upside down for just the day when two promotions overlap" wi
     "  1 repair, moving prices by 0.01 in all.",
     "2027-12-03",
     "  Prices are in order.",
+  ]))
+}
+
+test "days between offers are checked at regular prices, and twins aren't ordered" with scenarios {
+  products = ["Air,800,0,8", "Air Blue,700,0,8", "Pro,750,0,16"]
+  offers = [
+    "Friday,Air,2027-11-26,2027-11-26,750,no",
+    "Monday,Air,2027-11-29,2027-11-29,10% off,no",
+  ]
+  with_columns("ram_gb+", products, offers, () => expect_report(1, [
+    "2027-11-26",
+    "  Prices are in order.",
+    "2027-11-27 to 2027-11-28",
+    "  Upside down: Pro at 750.00 (regular price) is better than Air at 800.00 (regular price)",
+    "  Repair: lower Air at 800.00 (regular price) to 750.00, to cost no more than Pro",
+    "  1 repair, moving prices by 50.00 in all.",
+    "2027-11-29",
+    "  Prices are in order.",
+  ]))
+}
+
+test "one price is raised if that moves less than lowering two" with scenarios {
+  products = ["Air,860,0,8,1.0", "Slate,860,0,16,2.0", "Pro,999.95,0,16,1.0"]
+  with_sale(products, ["Holiday,Pro,2027-11-26,2027-11-26,15% off,no"], () => expect_report(1, [
+    "2027-11-26",
+    "  Upside down: Pro at 849.95 (Holiday) is better than Air at 860.00 (regular price)",
+    "  Upside down: Pro at 849.95 (Holiday) is better than Slate at 860.00 (regular price)",
+    "  Repair: raise Pro at 849.95 (Holiday) to 860.00, to cost no less than Slate",
+    "  1 repair, moving prices by 10.05 in all.",
   ]))
 }
 
@@ -278,6 +310,46 @@ test "each kind of conflict is shown as a chain, and outranks a later stretch" w
   ]))
 }
 
+test "the lower of two locks shuts out a deeper offer, and can end a chain" with scenarios {
+  products = ["Air,900,0,8", "Plus,950,0,16", "Pro,1000,0,32"]
+  offers = [
+    "Vendor,Air,2027-11-26,2027-11-26,850,yes",
+    "Partner,Air,2027-11-26,2027-11-26,820,yes",
+    "Flash,Air,2027-11-26,2027-11-26,500,no",
+    "Doorbuster,Pro,2027-11-26,2027-11-26,800,yes",
+  ]
+  pro = "Pro at 800.00 (Doorbuster, locked)"
+  with_columns("ram_gb+", products, offers, () => expect_report(3, [
+    "2027-11-26",
+    "  Upside down: {pro} is better than Air at 820.00 (Partner, locked)",
+    "  Upside down: {pro} is better than Plus at 950.00 (regular price)",
+    "  Conflict: {pro} can't cost less than 820.00, because",
+    "    Pro is better than Plus",
+    "    Plus is better than Air",
+    "    Air is locked at 820.00",
+    "  No consistent prices exist, so no repair is proposed.",
+  ]))
+}
+
+test "a conflict in one range withholds another's repairs, for just that stretch" with scenarios {
+  products = ["Air,800,0,8,Linux", "Pro,900,0,16,Linux", "Tab,300,250,4,Android"]
+  offers = [
+    "Flash,Pro,2027-11-26,2027-11-27,750,no", "Doorbuster,Tab,2027-11-26,2027-11-26,199,yes",
+  ]
+  pair = "  Upside down: Pro at 750.00 (Flash) is better than Air at 800.00 (regular price)"
+  with_columns("ram_gb+,os=", products, offers, () => expect_report(3, [
+    "2027-11-26",
+    pair,
+    "  Conflict: Tab at 199.00 (Doorbuster, locked) can't cost less than 250.00, because",
+    "    Tab has a floor of 250.00",
+    "  No consistent prices exist, so no repair is proposed.",
+    "2027-11-27",
+    pair,
+    "  Repair: lower Air at 800.00 (regular price) to 750.00, to cost no more than Pro",
+    "  1 repair, moving prices by 50.00 in all.",
+  ]))
+}
+
 fn with_doorbuster(scene: fn()) {
   offers = [
     "Holiday,Plus,2027-11-25,2027-11-28,20% off,no",
@@ -347,7 +419,7 @@ test "a corrected file splits rows where they stand, and tidies their cells" wit
     "Early,Air,2027-11-28,2027-11-30,200 off,no,",
   ]
   sale = mark + rows.join("\r\n") + "\r\n"
-  scenarios.run(main, autostart: false, files: [("products", products), ("offers", sale)], () => {
+  with_files(products, sale, () => {
     expect_output("--corrected", 1, [
       "{mark}promotion,product,from,to,deal,locked,Note",
       `Vendor,Air,2027-12-01,2027-12-09,800,YES,"by contract, ""firm"""`,
@@ -357,6 +429,16 @@ test "a corrected file splits rows where they stand, and tidies their cells" wit
       "Early,Air,2027-11-28,2027-11-30,200 off,no,",
     ])
   })
+}
+
+test "a Price repair row follows the file's own columns, and quotes a name" with scenarios {
+  products = "ram_gb+,floor,price,product\n8,0,800,\"Air, 13\"\n16,0,900,Pro\n"
+  sale = "\u{feff}Store,Deal,product,locked,to,from,promotion\n"
+    + "\"Leeds\nYork\",750,Pro,yes,2027-11-27,2027-11-26,Doorbuster"
+  with_files(products, sale, () => expect_output("--corrected", 1, [
+    sale,
+    `,750.00,"Air, 13",no,2027-11-27,2027-11-26,Price repair`,
+  ]))
 }
 
 test "repairs of regular prices come last, by product and then by date" with scenarios {
@@ -431,13 +513,31 @@ test "that warning counts each product once, and comes before the one for confli
   })
 }
 
+test "a corrected file can be rounded around an excused lock, with both warnings" with scenarios {
+  products = ["Air,700,640,8", "Pro,900,500,16", "Flex,500,450,"]
+  offers = [
+    "Doorbuster,Pro,2027-11-26,2027-11-26,599,yes",
+    "Flash,Air,2027-11-26,2027-11-27,10% off,no",
+    "Flash,Flex,2027-11-27,2027-11-27,20% off,no",
+  ]
+  with_columns("ram_gb+", products, offers, () => {
+    expect run_command("--corrected --excuse-conflicts --end-in-99 products offers")
+      == CommandResult {
+        exit_code: 3,
+        stdout: "{offers_header}{offers[0]}\n"
+          + "Flash,Air,2027-11-26,2027-11-27,640.99,no\n"
+          + "Flash,Flex,2027-11-27,2027-11-27,450.99,no\n",
+        stderr: uncompared_line("1 product") + conflicts_line,
+      }
+  })
+}
+
 test "I'm told of every product that isn't compared, whichever options I use" (seed: u64)
     with scenarios {
   var rng = random.new(seed)
   drawn = samples.any_files(edit rng, 1 + rng.below(20))
   count = plain_files.read_products(drawn.products).count(product => product.scores.has(none))
-  files: [(Str, [u8])] = [("products", drawn.products), ("offers", drawn.offers)]
-  scenarios.run(main, autostart: false, files: files, () => {
+  with_files(drawn.products, drawn.offers, () => {
     for options in ["", "--excuse-conflicts", "--end-in-99", "--excuse-conflicts --end-in-99"] {
       reported = run_command("{options} products offers")
       expect reported.stdout.count("Not compared") == count and reported.stderr == ""
@@ -596,6 +696,29 @@ test "neighbors are rounded together, and an excused lock doesn't stop them" wit
   })
 }
 
+test "repairs that can't be rounded are listed, unmarked, among those that are" with scenarios {
+  products = [
+    "Mini,660,0,4,Linux",
+    "Air,700,640,8,Linux",
+    "Pro,900,0,32,Linux",
+    "Tab,900,800,4,Android",
+    "Tab Max,800.50,0,8,Android",
+  ]
+  offers = [
+    "Doorbuster,Pro,2027-11-26,2027-11-26,640.50,yes", "Flash,Tab,2027-11-26,2027-11-26,700,no",
+  ]
+  pro = "Pro at 640.50 (Doorbuster, locked)"
+  with_columns("ram_gb+,os=", products, offers, () => expect_output("--end-in-99", 1, [
+    "2027-11-26",
+    "  Upside down: {pro} is better than Mini at 660.00 (regular price)",
+    "  Upside down: {pro} is better than Air at 700.00 (regular price)",
+    "  Repair: raise Tab at 700.00 (Flash) to 800.00, its floor",
+    "  Repair: lower Air at 700.00 (regular price) to 640.50, to cost no more than Pro",
+    "  Repair: lower Mini at 660.00 (regular price) to 639.99, to cost no more than Air",
+    "  3 repairs, moving prices by 179.51 in all.",
+  ]))
+}
+
 fn expect_rounded_repairs(lines: [Str]) {
   report = run_command("--end-in-99 products offers").stdout
   expect report.lines().filter_map(line => line.strip_prefix("  Repair: ")) == lines
@@ -670,7 +793,7 @@ test "either file's first bad byte is given its line, ahead of other mistakes" (
     lines[at] = concat([before, bad, lines[at][before.size..]])
   }
 
-  scenarios.run(main, autostart: false, files: files, () => {
+  with_files(drawn.products, drawn.offers, () => {
     scenarios.write_file(name, lines.join("\n"))
     for option in ["", "--corrected"] {
       expect run_command("{option} products offers") == CommandResult {
