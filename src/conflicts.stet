@@ -3,9 +3,25 @@ import ./bits { exclude, has, tile_size }
 import ./lineup { Lineup }
 import ./money { Cents }
 import ./ordering { ascending }
-import ./terms { Terms, a_conflict_rules_out_all_prices, fits, is_conflict, is_hopeless }
+import ./stock { Stock }
+import ./terms { Terms, is_conflict, is_hopeless }
 
-// Positions in a lineup, from the worst product to the best.
+// The product `top` is locked at less than `bottom` may cost. That's a worse product, or itself.
+pub data Conflict { bottom: Size, top: Size }
+
+pub spec fn Conflict.is_real(self, stock: Stock, terms: [Terms]) -> Bool {
+  (@top == @bottom or stock.is_better(@top, @bottom))
+    and terms.get(@top) is some(lock)
+    and terms.get(@bottom) is some(limit)
+    and lock.is_locked
+    and lock.price < limit.lowest()
+}
+
+pub spec fn tops_one(p: Int, conflicts: [Conflict]) -> Bool {
+  any conflict in conflicts { conflict.top == p }
+}
+
+// The products along a conflict, from its bottom to its top.
 pub type Chain = List<Size>
 
 // Returns the product that holds up each product's price: of itself and all those that it's better
@@ -38,32 +54,39 @@ pub simd fn supports(lineup: Lineup, lowest: [Cents]) -> List<u32> {
   found
 }
 
-// Returns a chain for each locked offer that's too low. If there are none, consistent prices exist,
-// since every product could cost what its support's lowest price is. Unless `are_whole`, each
-// has just its ends, since all the steps could take memory for the square of the lineup's size.
-pub fn chains(lineup: Lineup, terms: [Terms], are_whole: Bool = true) -> List<Chain> {
-  claim every chain in result { is_conflict(lineup.products(), terms, chain) }
+// Returns a conflict for each locked offer that's too low. If there are none, consistent prices
+// exist, since every product could cost what its support's lowest price is.
+pub fn find(lineup: Lineup, terms: [Terms]) -> List<Conflict> {
+  claim every conflict in result { conflict.is_real(lineup.stock, terms) }
   claim if not result.is_empty() { is_hopeless(lineup.stock, terms) }
 
   held_by = supports(lineup, terms.map(own => own.lowest()))
-  var found = List<Chain>()
+  var found = List<Conflict>()
   for top, own in terms {
-    if not own.is_locked or own.price >= terms[held_by[top]].lowest() { continue }
-    bottom: Size = held_by[top]
-    found.push(
-      if are_whole or bottom == top { lineup.comparer.climb(bottom, top) } else { [bottom, top] }
-    )
+    if own.is_locked and own.price < terms[held_by[top]].lowest() {
+      found.push(Conflict { bottom: held_by[top], top })
+    }
   }
 
-  if found.is_empty() { return found }
+  found
+}
+
+// Fills in the steps of each conflict. Only the report needs them, and they can take memory for the
+// square of the lineup's size. The climb isn't proved, so the plain comparison checks it.
+pub fn chains(lineup: Lineup, terms: [Terms], conflicts: [Conflict]) -> List<Chain> {
+  claim every chain in result { is_conflict(lineup.products(), terms, chain) }
+  claim result.size == conflicts.size
+    and every at, chain in result { chain.last() == conflicts[at].top }
+
+  if conflicts.is_empty() { return [] }
+  var found = List<Chain>()
+  for conflict in conflicts {
+    found.push(lineup.comparer.climb(conflict.bottom, conflict.top))
+  }
+
   products = lineup.products()
   for chain in found {
     if not is_conflict(products, terms, chain) { panic("a support leads to a conflict") }
-  }
-
-  // Any one of the chains is enough.
-  prove every prices: List<Int> { not fits(lineup.stock, terms, prices) } by {
-    a_conflict_rules_out_all_prices(products, terms, found[0], prices)
   }
 
   found

@@ -12,7 +12,9 @@ fn diamond() -> Lineup {
 fn free(floor: Size) -> Terms { Terms { price: 50, floor, is_locked: false } }
 fn locked(price: Size, floor: Size = 0) -> Terms { Terms { price, floor, is_locked: true } }
 
-fn chains_in_diamond(terms: [Terms]) -> List<Chain> { chains(diamond(), terms) }
+fn chains_in_diamond(terms: [Terms]) -> List<Chain> {
+  chains(diamond(), terms, find(diamond(), terms))
+}
 
 test "a floor or a lock further down conflicts with a lower lock" {
   expect chains_in_diamond([each(free(71), locked(71)), free(0), free(0), locked(70)])
@@ -53,5 +55,5 @@ test "supports match the plain comparison" (seed: u64, count: u8) {
     }
   }
 
-  _ = chains(lineup, terms)  // This checks each chain that it finds.
+  _ = chains(lineup, terms, find(lineup, terms))  // This checks each chain that it finds.
 }

@@ -1,5 +1,6 @@
 // The locks that a repair works around, since they can't be reconciled with the rest.
 import ./bits { Word, bit_of }
+import ./conflicts { Conflict, tops_one }
 import ./pairs { Hit, times_hit }
 
 // A bit for each product of a lineup, or no words at all if none is excused.
@@ -15,20 +16,12 @@ pub fn Excused.nothing() -> Excused {
   Excused { words: [] }
 }
 
-pub spec fn tops_a_chain(p: Int, chains: [List<Size>]) -> Bool {
-  any chain in chains { chain.size > 0 and chain[chain.size - 1] == p }
-}
-
-// Excuses the lock at the top of each chain, in a lineup of `count` products.
-pub fn Excused.new(chains: [List<Size>], count: Size) -> Excused {
-  claim every p: Int { result.has(p) == tops_a_chain(p, chains) }
+// Excuses the lock at the top of each conflict, in a lineup of `count` products.
+pub fn Excused.new(conflicts: [Conflict], count: Size) -> Excused {
+  claim every p: Int { result.has(p) == tops_one(p, conflicts) }
 
   var found = Excused { words: List.filled(count.ceil_div(32), 0) }
-  for chain in chains {
-    top = chain[chain.size - 1]
-    found.words[top / 32] |= bit_of(top)
-  }
-
+  for conflict in conflicts { found.words[conflict.top / 32] |= bit_of(conflict.top) }
   found
 }
 

@@ -2,7 +2,7 @@
 import ./bits { Word }
 import ./cache
 import ./changes { Change }
-import ./conflicts { Chain }
+import ./conflicts { Chain, Conflict }
 import ./merging { Entry, Listing }
 import ./money
 import ./names { Names }
@@ -68,7 +68,7 @@ pub fn Findings.new(shelf: Shelf, day: Int, context: Context) -> Findings {
   proved require shelf.is_dated_by(context.promotions)
 
   lineup = shelf.lineup
-  Review { tags, terms, pairs, chains, repair, unrounded, also_raised } =
+  Review { tags, terms, pairs, conflicts, repair, unrounded, also_raised } =
     shelf.review(day, context.promotions, context.policy)
   display = Display {
     shelf,
@@ -96,7 +96,11 @@ pub fn Findings.new(shelf: Shelf, day: Int, context: Context) -> Findings {
     words: take pairs.words,
     descriptions,
     handles,
-    conflicts: if chains.is_empty() { none } else { display.describe_conflicts(terms, chains) },
+    conflicts: if conflicts.is_empty() {
+      none
+    } else {
+      display.describe_conflicts(terms, conflicts)
+    },
     repairs,
   }
 }
@@ -229,9 +233,9 @@ inline fn Display.put_also(self, offer: Offer, price: Int, edit room: [u8], star
   put("\n", edit room, at)
 }
 
-fn Display.describe_conflicts(self, terms: [Terms], chains: [Chain]) -> Remarks {
+fn Display.describe_conflicts(self, terms: [Terms], found: [Conflict]) -> Remarks {
   var entries = List<Entry>(), texts = Snippets(0, 0)
-  for chain in chains {
+  for chain in conflicts.chains(@shelf.lineup, terms, found) {
     top = chain[chain.size - 1]
     reasons = @reasons(terms[chain[0]], chain)
     most = "  Conflict: ".size + @longest_description() + reasons.size

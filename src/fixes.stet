@@ -53,7 +53,7 @@ fn Proposal.new(
   proved require shelf.is_dated_by(promotions)
 
   (first, last) = (stretch.first.day_number(), stretch.last.day_number())
-  review = shelf.review(first, promotions, policy, are_chains_whole: false)
+  review = shelf.review(first, promotions, policy)
   var fixes = List<(u32, Fix)>()
   if review.repair is some(repair) {
     for p, price in repair.prices {
@@ -64,7 +64,7 @@ fn Proposal.new(
     }
   }
 
-  Proposal { fixes, has_conflicts: not review.chains.is_empty() }
+  Proposal { fixes, has_conflicts: not review.conflicts.is_empty() }
 }
 
 fn add(edit fixes: List<Fix>, next: Fix) {

@@ -1,3 +1,4 @@
+import ./conflicts { Conflict }
 import ./products { Product }
 import ./samples { lineup_of }
 
@@ -32,6 +33,6 @@ test "prices that move too far don't pass, whatever the couples" {
 }
 
 test "an excused lock can hold a price up, but not down" {
-  expect passes([30, 20], [30, 30], [(1, 0)], Excused([[0]], 2))
-  expect not passes([30, 20], [20, 20], [(1, 0)], Excused([[1]], 2))
+  expect passes([30, 20], [30, 30], [(1, 0)], Excused([Conflict { bottom: 0, top: 0 }], 2))
+  expect not passes([30, 20], [20, 20], [(1, 0)], Excused([Conflict { bottom: 1, top: 1 }], 2))
 }

@@ -1,19 +1,19 @@
 // Repairs one stretch's prices, or finds that it can't be done.
 import ./bits { Word, bit_of, each_in }
-import ./conflicts { Chain }
-import ./excused { Excused, tops_a_chain }
+import ./conflicts { Conflict, tops_one }
+import ./excused { Excused }
 import ./fit { Fit }
 import ./least { distance }
 import ./lineup { Lineup }
 import ./money { Cents }
 import ./pairs { Pairs }
 import ./stock { Stock }
-import ./terms { Terms, fits, fits_around, is_conflict, is_consistent, is_hopeless }
+import ./terms { Terms, fits, fits_around, is_consistent, is_hopeless }
 
 // `by_price` has the products from the cheapest up, and at one price, from the worst.
 pub data Repair { prices: List<Int>, by_price: List<u32>, excused: Excused }
 
-pub type Outcome = repaired(Repair) | impossible(List<Chain>)
+pub type Outcome = repaired(Repair) | impossible(List<Conflict>)
 
 pub spec fn cents_moved(terms: [Terms], prices: [Int]) -> Int {
   distance(terms.map(own => Int(own.price)), prices)
@@ -69,13 +69,7 @@ spec fn are_binding_pairs(excused: Excused, pairs: Pairs) -> Bool {
 // Returns the consistent prices that change the fewest cents in total, and of those, the lowest.
 // `least_prices` has the highest floor at or below each product, and `pairs` are those that are
 // upside down before the repair.
-pub fn solve(
-  lineup: Lineup,
-  terms: [Terms],
-  least_prices: [Cents],
-  pairs: Pairs,
-  are_chains_whole: Bool = true,
-) -> Outcome {
+pub fn solve(lineup: Lineup, terms: [Terms], least_prices: [Cents], pairs: Pairs) -> Outcome {
   require terms.size == lineup.size(), least_prices.size == terms.size
   proved require every p, own in terms { lineup.stock.floors.get(p) == own.floor }
   proved require are_floors_below(lineup.stock, least_prices), are_pairs_of(lineup.stock, pairs)
@@ -103,8 +97,8 @@ pub fn solve(
     }
   }
 
-  claim if result is :impossible(chains) {
-    chains.size > 0 and every chain in chains { is_conflict(lineup.products(), terms, chain) }
+  claim if result is :impossible(found) {
+    found.size > 0 and every conflict in found { conflict.is_real(lineup.stock, terms) }
   }
 
   // It gives up only if no prices would do.
@@ -114,9 +108,9 @@ pub fn solve(
     return :repaired(repair)
   }
 
-  chains = conflicts.chains(lineup, terms, are_chains_whole)
-  if chains.is_empty() { panic("a lock that has to rise is at the top of a chain") }
-  :impossible(chains)
+  found = conflicts.find(lineup, terms)
+  if found.is_empty() { panic("a lock that has to rise is at the top of a conflict") }
+  :impossible(found)
 }
 
 // The repair fits around its excused locks, and no smaller change would have done.
@@ -128,19 +122,19 @@ pub spec fn Repair.is_least(self, stock: Stock, terms: [Terms]) -> Bool {
   }
 }
 
-// Repairs what `solve` couldn't, by excusing the locks at the tops of the chains that it found.
-pub fn solve_around(lineup: Lineup, terms: [Terms], chains: [Chain]) -> Repair {
+// Repairs what `solve` couldn't, by excusing the locks at the tops of the conflicts that it found.
+pub fn solve_around(lineup: Lineup, terms: [Terms], found: [Conflict]) -> Repair {
   require terms.size == lineup.size()
   proved require every p, own in terms { lineup.stock.floors.get(p) == own.floor }
-  claim every p: Int { result.excused.has(p) == tops_a_chain(p, chains) }
+  claim every p: Int { result.excused.has(p) == tops_one(p, found) }
   claim result.is_least(lineup.stock, terms)
 
-  excused = Excused(chains, terms.size)
+  excused = Excused(found, terms.size)
   (by_price, hits) = lineup.sweep(terms.map(own => Int(own.price)))
   pairs = Pairs(excused.binding(hits), by_price)
   least_prices = binding_floors(lineup, terms, excused)
   nearest(lineup, terms, excused, least_prices, pairs)
-    else panic("every lock that has to rise is at the top of a chain")
+    else panic("every lock that has to rise is at the top of a conflict")
 }
 
 // Returns the highest floor that each product is held to.

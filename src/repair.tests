@@ -71,9 +71,9 @@ test "so is the repair around the locks that conflict, and none of those caps a 
     terms.push(Terms { price: rng.below(spread), floor, is_locked: rng.below(2) == 0 })
   }
 
-  chains = conflicts.chains(lineup, terms)
-  tops = chains.map(chain => chain[chain.size - 1])
-  repair = solve_around(lineup, terms, chains)
+  stuck = conflicts.find(lineup, terms)
+  tops = conflicts.chains(lineup, terms, stuck).map(chain => chain[chain.size - 1])
+  repair = solve_around(lineup, terms, stuck)
   expect by_brute_force(products, terms, spread, tops) == repair.prices
 
   found = changes.trace_causes(lineup, terms, repair)

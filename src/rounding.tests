@@ -46,7 +46,7 @@ test "a price is rounded if any choice of the others to round would allow it" (s
     terms.push(Terms { price: any_amount(edit rng), floor, is_locked: rng.below(4) == 0 })
   }
 
-  least = repair.solve_around(lineup, terms, conflicts.chains(lineup, terms))
+  least = repair.solve_around(lineup, terms, conflicts.find(lineup, terms))
   var expected = copy least.prices
   for chosen in 0..(1 << terms.size) {
     prices = List<Int>.filled_by(terms.size, p => {

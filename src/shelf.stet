@@ -1,6 +1,5 @@
 // A range of products, with all that stays the same for it from one stretch to the next.
-import ./conflicts { Chain }
-import ./excused { tops_a_chain }
+import ./conflicts { Conflict, tops_one }
 import ./lineup { Lineup }
 import ./money { Cents }
 import ./pairs { Pairs }
@@ -8,7 +7,7 @@ import ./policy { Policy }
 import ./repair { Repair, are_floors_below, cents_moved }
 import ./rounding
 import ./sale { Bundle, Offer, Promotion, Tag }
-import ./terms { Terms, fits, fits_around, is_conflict, is_hopeless }
+import ./terms { Terms, fits, fits_around, is_hopeless }
 import ./undercuts
 
 pub type Shelf {
@@ -41,19 +40,13 @@ pub data Review {
   tags: List<Tag>,
   terms: List<Terms>,
   pairs: Pairs,
-  chains: List<Chain>,
+  conflicts: List<Conflict>,
   repair: Repair?,
   unrounded: Repair?,        // what the repair was at first, if it has been rounded
   also_raised: List<Offer>,  // the offers that a repair raises, besides those that set the tags
 }
 
-pub fn Shelf.review(
-  self,
-  day: Int,
-  promotions: [Promotion],
-  policy: Policy,
-  are_chains_whole: Bool = true,
-) -> Review {
+pub fn Shelf.review(self, day: Int, promotions: [Promotion], policy: Policy) -> Review {
   proved require @is_dated_by(promotions)
   spec stock = @lineup.stock
   spec tags = result.tags
@@ -79,11 +72,11 @@ pub fn Shelf.review(
   }
 
   // Without a conflict, there's a repair, which is consistent, and was the smallest until rounded.
-  claim if result.chains.is_empty() {
+  claim if result.conflicts.is_empty() {
     result.repair is some(found) and fits(stock, result.terms, found.prices)
   }
 
-  claim if result.chains.is_empty() {
+  claim if result.conflicts.is_empty() {
     least is some(found) and fits(stock, result.terms, found.prices) and every others: List<Int> {
       if fits(stock, result.terms, others) {
         cents_moved(result.terms, found.prices) <= cents_moved(result.terms, others)
@@ -91,20 +84,20 @@ pub fn Shelf.review(
     }
   }
 
-  // There are chains only if no consistent prices exist, and every chain is a real conflict.
-  claim if not result.chains.is_empty() {
+  // There are conflicts only if no consistent prices exist, and every one is real.
+  claim if not result.conflicts.is_empty() {
     is_hopeless(stock, result.terms)
-      and every chain in result.chains { is_conflict(@lineup.products(), result.terms, chain) }
+      and every conflict in result.conflicts { conflict.is_real(stock, result.terms) }
   }
 
-  // Then there's a repair only on request. It excuses just the locks that have chains.
-  claim (result.repair is not none) == (result.chains.is_empty() or policy.excuses_conflicts)
+  // Then there's a repair only on request. It excuses just the locks that have conflicts.
+  claim (result.repair is not none) == (result.conflicts.is_empty() or policy.excuses_conflicts)
   claim if result.repair is some(found) {
     fits_around(stock, result.terms, found.excused, found.prices)
       and least is some(exact)
       and exact.excused == found.excused
       and exact.is_least(stock, result.terms)
-      and every p: Int { found.excused.has(p) == tops_a_chain(p, result.chains) }
+      and every p: Int { found.excused.has(p) == tops_one(p, result.conflicts) }
   }
 
   // It's rounded only on request.
@@ -154,12 +147,12 @@ pub fn Shelf.review(
   })
 
   pairs = @lineup.upside_down(today.map(tag => Int(tag.price)))
-  var chains = List<Chain>(), proposed: Repair? = none
-  match repair.solve(@lineup, terms, @least_prices, pairs, are_chains_whole) {
+  var conflicts = List<Conflict>(), proposed: Repair? = none
+  match repair.solve(@lineup, terms, @least_prices, pairs) {
     :repaired(found) => proposed = found
     :impossible(found) => {
-      chains = found
-      if policy.excuses_conflicts { proposed = repair.solve_around(@lineup, terms, chains) }
+      conflicts = found
+      if policy.excuses_conflicts { proposed = repair.solve_around(@lineup, terms, conflicts) }
     }
   }
 
@@ -171,5 +164,5 @@ pub fn Shelf.review(
     none => []
   }
 
-  Review { tags: today, terms, pairs, chains, repair: proposed, unrounded, also_raised }
+  Review { tags: today, terms, pairs, conflicts, repair: proposed, unrounded, also_raised }
 }
