@@ -1,12 +1,27 @@
 // Traces each repaired price to the neighbor in the range that forced it.
 import ./bits { exclude, include, tile_size }
 import ./lineup { Lineup }
+import ./proposal { Proposal }
 import ./repair { Repair }
 import ./terms { Terms }
 
 pub type Cause = own_floor | above_own_floor | capped_by(Size) | held_up_by(Size)
 
 pub data Change { product: Size, price: Int, cause: Cause }
+
+// Lists a proposal's changes at their final prices, from the cheapest up.
+pub fn proposed(lineup: Lineup, terms: [Terms], proposal: Proposal) -> List<Change> {
+  var found = trace_causes(lineup, terms, proposal.least), has_moved = false
+  for edit change in found {
+    price = proposal.prices[change.product]
+    if price == change.price { continue }
+    if change.cause is :own_floor { change.cause = :above_own_floor }
+    (change.price, has_moved) = (price, true)
+  }
+
+  if has_moved { found.sort_by_int(change => change.price) }
+  found
+}
 
 // Lists the changes from the cheapest product up. This has to be a least repair, in which a price
 // moves no further than it must: it stops at its floor, or level with another product's. Of those
@@ -62,18 +77,6 @@ pub simd fn trace_causes(
     })
   }
 
-  found
-}
-
-// Gives the changes their rounded prices, and lists them from the cheapest up again.
-pub fn with_rounding(take found: List<Change>, prices: [Int]) -> List<Change> {
-  for edit change in found {
-    rounded = prices[change.product]
-    if change.cause is :own_floor and rounded > change.price { change.cause = :above_own_floor }
-    change.price = rounded
-  }
-
-  found.sort_by_int(change => change.price)
   found
 }
 

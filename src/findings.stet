@@ -7,6 +7,7 @@ import ./merging { Entry, Listing }
 import ./money
 import ./names { Names }
 import ./policy { Policy }
+import ./proposal { Proposal }
 import ./sale { Offer, Promotion, Tag }
 import ./shelf { Review, Shelf }
 import ./terms { Terms }
@@ -68,7 +69,7 @@ pub fn Findings.new(shelf: Shelf, day: Int, context: Context) -> Findings {
   proved require shelf.is_dated_by(context.promotions)
 
   lineup = shelf.lineup
-  Review { tags, terms, pairs, conflicts, repair, unrounded, also_raised } =
+  Review { tags, terms, pairs, conflicts, proposal } =
     shelf.review(day, context.promotions, context.policy)
   display = Display {
     shelf,
@@ -80,14 +81,11 @@ pub fn Findings.new(shelf: Shelf, day: Int, context: Context) -> Findings {
 
   lineup.stock.names.warm()
   cache.warm(shelf.positions, 4)
-  changed: List<Change> = match repair {
-    some(found) if unrounded is some(least) =>
-      changes.with_rounding(changes.trace_causes(lineup, terms, least), found.prices)
-    some(found) => changes.trace_causes(lineup, terms, found)
-    none => []
+  repairs = match proposal {
+    some(own) => display.describe_changes(changes.proposed(lineup, terms, own), own.also_raised)
+    none => display.describe_changes([], [])
   }
 
-  repairs = display.describe_changes(changed, also_raised)
   (descriptions, handles) = display.describe_all(pairs.involved)
   Findings {
     heads: Listing(display.entries_for(pairs.heads), context.band_starts),

@@ -55,8 +55,8 @@ fn Proposal.new(
   (first, last) = (stretch.first.day_number(), stretch.last.day_number())
   review = shelf.review(first, promotions, policy)
   var fixes = List<(u32, Fix)>()
-  if review.repair is some(repair) {
-    for p, price in repair.prices {
+  if review.proposal is some(proposal) {
+    for p, price in proposal.prices {
       was = review.tags[p]
       if price != was.price {
         fixes.push((shelf.positions[p], Fix { first, last, was, price }))

@@ -8,14 +8,14 @@ import ./lineup { Lineup }
 import ./money { Cents }
 import ./pairs { Pairs }
 import ./stock { Stock }
-import ./terms { Terms, fits, fits_around, is_consistent, is_hopeless }
+import ./terms { Terms, fits, fits_around, is_hopeless }
 
 // `by_price` has the products from the cheapest up, and at one price, from the worst.
 pub data Repair { prices: List<Int>, by_price: List<u32>, excused: Excused }
 
 pub type Outcome = repaired(Repair) | impossible(List<Conflict>)
 
-pub spec fn cents_moved(terms: [Terms], prices: [Int]) -> Int {
+spec fn cents_moved(terms: [Terms], prices: [Int]) -> Int {
   distance(terms.map(own => Int(own.price)), prices)
 }
 
@@ -74,35 +74,19 @@ pub fn solve(lineup: Lineup, terms: [Terms], least_prices: [Cents], pairs: Pairs
   proved require every p, own in terms { lineup.stock.floors.get(p) == own.floor }
   proved require are_floors_below(lineup.stock, least_prices), are_pairs_of(lineup.stock, pairs)
 
-  // A repair never goes under a floor, and never touches a locked offer.
+  // A repair excuses nothing and fits, and no smaller change would have done.
   claim if result is :repaired(repair) {
-    repair.prices.size == terms.size and every p in 0..terms.size {
-      repair.prices[p] >= terms[p].floor
-        and (if terms[p].is_locked { repair.prices[p] == terms[p].price })
-    }
+    repair.excused == Excused.nothing()
+      and fits(lineup.stock, terms, repair.prices)
+      and repair.is_least(lineup.stock, terms)
   }
 
-  // Once it's applied, no better product costs less than a worse one, by the plain comparison.
-  claim if result is :repaired(repair) { fits(lineup.stock, terms, repair.prices) }
-  claim if result is :repaired(repair) and lineup.products() returns products {
-    is_consistent(products, terms, repair.prices)
-  }
-
-  // No smaller change would have done.
-  claim if result is :repaired(repair) {
-    every others: List<Int> {
-      if fits(lineup.stock, terms, others) {
-        cents_moved(terms, repair.prices) <= cents_moved(terms, others)
-      }
-    }
-  }
-
+  // It gives up only if no prices would do, and shows why.
   claim if result is :impossible(found) {
-    found.size > 0 and every conflict in found { conflict.is_real(lineup.stock, terms) }
+    is_hopeless(lineup.stock, terms)
+      and found.size > 0
+      and every conflict in found { conflict.is_real(lineup.stock, terms) }
   }
-
-  // It gives up only if no prices would do.
-  claim if result is :impossible(_) { is_hopeless(lineup.stock, terms) }
 
   if nearest(lineup, terms, Excused.nothing(), least_prices, pairs) is some(repair) {
     return :repaired(repair)

@@ -17,21 +17,27 @@ spec fn is_next_99(was: Int, price: Int, amount: Int) -> Bool {
 }
 
 // With the repair's other prices, this one would be under its floor or in an upside-down pair.
-spec fn is_barred(stock: Stock, terms: [Terms], found: Repair, p: Int, amount: Int) -> Bool {
-  (terms.get(p) is some(own) and amount < own.floor) or any other, price in found.prices {
+spec fn is_barred(
+  stock: Stock,
+  terms: [Terms],
+  excused: Excused,
+  prices: [Int],
+  p: Int,
+  amount: Int,
+) -> Bool {
+  (terms.get(p) is some(own) and amount < own.floor) or any other, price in prices {
     (stock.is_better(p, other) and amount < price)
-      or (stock.is_better(other, p) and not found.excused.has(other) and price < amount)
+      or (stock.is_better(other, p) and not excused.has(other) and price < amount)
   }
 }
 
 // Each price goes on to end in .99 unless that's barred, and otherwise stays.
-pub spec fn is_rounding(stock: Stock, terms: [Terms], least: Repair, rounded: Repair) -> Bool {
-  least.prices.size == terms.size and rounded.prices.size == terms.size and every p, own in terms {
-    (rounded.prices[p] == least.prices[p]
-        or is_next_99(own.price, least.prices[p], rounded.prices[p]))
+pub spec fn is_rounding(stock: Stock, terms: [Terms], least: Repair, rounded: [Int]) -> Bool {
+  least.prices.size == terms.size and rounded.size == terms.size and every p, own in terms {
+    (rounded[p] == least.prices[p] or is_next_99(own.price, least.prices[p], rounded[p]))
       and every amount: Int {
         if is_next_99(own.price, least.prices[p], amount) {
-          rounded.prices[p] == amount or is_barred(stock, terms, rounded, p, amount)
+          rounded[p] == amount or is_barred(stock, terms, least.excused, rounded, p, amount)
         }
       }
   }
@@ -47,10 +53,9 @@ fn onward(was: Cents, price: Cents) -> Cents {
 
 // Rounds each of a least repair's changes, unless that would take the price under its floor or turn
 // a pair upside down.
-pub fn end_in_99(lineup: Lineup, terms: [Terms], least: Repair) -> Repair {
+pub fn end_in_99(lineup: Lineup, terms: [Terms], least: Repair) -> List<Int> {
   require terms.size == lineup.size(), least.prices.size == terms.size
-  claim result.excused == least.excused
-  claim fits_around(lineup.stock, terms, result.excused, result.prices)
+  claim fits_around(lineup.stock, terms, least.excused, result)
   claim is_rounding(lineup.stock, terms, least, result)
 
   wanted = List<Cents>.filled_by(terms.size, p => {
@@ -72,8 +77,8 @@ pub fn end_in_99(lineup: Lineup, terms: [Terms], least: Repair) -> Repair {
     if is_held { least.prices[p] } else { wanted[p] }
   })
 
-  by_price = repair.check(lineup, terms, least.excused, prices)
-  Repair { prices, by_price, excused: least.excused }
+  _ = repair.check(lineup, terms, least.excused, prices)
+  prices
 }
 
 // Marks each product that costs more than a better one that isn't excused. A sweep would list all

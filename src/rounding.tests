@@ -59,6 +59,6 @@ test "a price is rounded if any choice of the others to round would allow it" (s
     }
   }
 
-  expect end_in_99(lineup, terms, least).prices == expected
+  expect end_in_99(lineup, terms, least) == expected
   expect keeps_the_rules(products, terms, least.excused, expected)
 }

@@ -4,10 +4,10 @@ import ./lineup { Lineup }
 import ./money { Cents }
 import ./pairs { Pairs }
 import ./policy { Policy }
-import ./repair { Repair, are_floors_below, cents_moved }
-import ./rounding
+import ./proposal { Proposal, are_final, final_prices }
+import ./repair { are_floors_below }
 import ./sale { Bundle, Offer, Promotion, Tag }
-import ./terms { Terms, fits, fits_around, is_hopeless }
+import ./terms { Terms, fits_around, is_hopeless }
 import ./undercuts
 
 pub type Shelf {
@@ -35,52 +35,37 @@ pub fn Shelf.new(take lineup: Lineup, take positions: List<u32>) -> Shelf {
 
 pub fn Shelf.set_offers(edit self, take bundles: List<Bundle>) { @bundles = bundles }
 
-// All that's decided about a shelf for one day. The rest of the program only puts it into words.
+// What's found on one shelf for one day. A conflict on another shelf may still withhold its
+// proposal.
 pub data Review {
   tags: List<Tag>,
   terms: List<Terms>,
   pairs: Pairs,
   conflicts: List<Conflict>,
-  repair: Repair?,
-  unrounded: Repair?,        // what the repair was at first, if it has been rounded
-  also_raised: List<Offer>,  // the offers that a repair raises, besides those that set the tags
+  proposal: Proposal?,
+}
+
+// The terms are the tags' prices and locks, and the products' own floors.
+spec fn are_terms_for(tags: [Tag], floors: [Cents], terms: [Terms]) -> Bool {
+  terms.size == tags.size and every p, own in terms {
+    own.price == tags[p].price and own.is_locked == tags[p].is_locked and floors.get(p) == own.floor
+  }
 }
 
 pub fn Shelf.review(self, day: Int, promotions: [Promotion], policy: Policy) -> Review {
   proved require @is_dated_by(promotions)
   spec stock = @lineup.stock
   spec tags = result.tags
-  spec least = result.unrounded else result.repair
 
-  // The terms are the day's prices and locks, and the products' own floors.
+  // It goes by the day's own prices and locks.
   claim tags == sale.tags_on(day, stock.regular, @bundles, promotions)
-  claim result.terms.size == tags.size and every p, own in result.terms {
-    own.price == tags[p].price
-      and own.is_locked == tags[p].is_locked
-      and own.floor == stock.floors[p]
-  }
-
-  // The report goes by the lists' heads, so each has to be the product whose list it is.
-  claim result.pairs.is_filed()
+    and are_terms_for(tags, stock.floors, result.terms)
 
   // A pair is listed once if the better product costs less that day, and otherwise not at all.
-  claim every a in 0..tags.size {
+  claim result.pairs.is_filed() and every a in 0..tags.size {
     every b in 0..tags.size {
       result.pairs.times_listed(a, b)
         == Int(stock.is_better(a, b) and tags[a].price < tags[b].price)
-    }
-  }
-
-  // Without a conflict, there's a repair, which is consistent, and was the smallest until rounded.
-  claim if result.conflicts.is_empty() {
-    result.repair is some(found) and fits(stock, result.terms, found.prices)
-  }
-
-  claim if result.conflicts.is_empty() {
-    least is some(found) and fits(stock, result.terms, found.prices) and every others: List<Int> {
-      if fits(stock, result.terms, others) {
-        cents_moved(result.terms, found.prices) <= cents_moved(result.terms, others)
-      }
     }
   }
 
@@ -90,53 +75,27 @@ pub fn Shelf.review(self, day: Int, promotions: [Promotion], policy: Policy) -> 
       and every conflict in result.conflicts { conflict.is_real(stock, result.terms) }
   }
 
-  // Then there's a repair only on request. It excuses just the locks that have conflicts.
-  claim (result.repair is not none) == (result.conflicts.is_empty() or policy.excuses_conflicts)
-  claim if result.repair is some(found) {
-    fits_around(stock, result.terms, found.excused, found.prices)
-      and least is some(exact)
-      and exact.excused == found.excused
-      and exact.is_least(stock, result.terms)
-      and every p: Int { found.excused.has(p) == tops_one(p, result.conflicts) }
+  // There's a proposal just if there's no conflict, or conflicts are excused.
+  claim (result.proposal is not none) == (result.conflicts.is_empty() or policy.excuses_conflicts)
+
+  // Its prices keep to the floors, the locks and the order, apart from just the locks that
+  // conflict.
+  claim if result.proposal is some(own) {
+    fits_around(stock, result.terms, own.least.excused, own.prices)
+      and every p: Int { own.least.excused.has(p) == tops_one(p, result.conflicts) }
   }
 
-  // It's rounded only on request.
-  claim (result.unrounded is not none) == (policy.ends_in_99 and result.repair is not none)
-  claim if result.unrounded is some(exact) and result.repair is some(found) {
-    rounding.is_rounding(stock, result.terms, exact, found)
+  // No smaller change would have done, apart from rounding that was asked for.
+  claim if result.proposal is some(own) {
+    own.least.is_least(stock, result.terms)
+      and are_final(stock, result.terms, own.least, policy, own.prices)
+      and own.is_near_least(result.terms)
   }
 
-  // That moves a repaired price by 0.99 at most, and never changes one that has no repair.
-  claim if least is some(exact) and result.repair is some(found) {
-    every p, tag in tags {
-      (found.prices[p] - exact.prices[p]).abs() <= if exact.prices[p] == tag.price { 0 } else { 99 }
-    }
-  }
-
-  // No offer undercuts a repaired price, once the one on the tag and those listed have been raised.
-  claim if result.repair is some(found) {
-    every bundle in @bundles {
-      every offer in bundle.offers {
-        if promotions[offer.promotion].runs_on(day) {
-          offer.price >= found.prices[offer.product]
-            or undercuts.sets_tag(offer, tags)
-            or result.also_raised.has(offer)
-        }
-      }
-    }
-  }
-
-  // Each such row is listed once, even if it repeats another, and nothing else is.
-  claim undercuts.are_by_product_and_price(result.also_raised)
-  claim if result.repair is some(found) {
-    every one: Offer {
-      result.also_raised.count(row => row == one)
-        == if one.is_under(found.prices, day, promotions) {
-          max(one.rows_in(@bundles) - Int(undercuts.sets_tag(one, tags)), 0)
-        } else {
-          0
-        }
-    }
+  // It lists just the other rows that have to be raised, so that no offer is left to undercut it.
+  claim if result.proposal is some(own) {
+    undercuts.are_just(own.also_raised, own.prices, tags, day, @bundles, promotions)
+      and undercuts.are_enough(own.also_raised, own.prices, tags, day, @bundles, promotions)
   }
 
   today = sale.tags_on(day, @lineup.stock.regular, @bundles, promotions)
@@ -147,22 +106,20 @@ pub fn Shelf.review(self, day: Int, promotions: [Promotion], policy: Policy) -> 
   })
 
   pairs = @lineup.upside_down(today.map(tag => Int(tag.price)))
-  var conflicts = List<Conflict>(), proposed: Repair? = none
-  match repair.solve(@lineup, terms, @least_prices, pairs) {
-    :repaired(found) => proposed = found
+  var conflicts = List<Conflict>()
+  least = match repair.solve(@lineup, terms, @least_prices, pairs) {
+    :repaired(found) => found
     :impossible(found) => {
       conflicts = found
-      if policy.excuses_conflicts { proposed = repair.solve_around(@lineup, terms, conflicts) }
+      if not policy.allows_repairs(has_conflicts: true) {
+        return Review { tags: today, terms, pairs, conflicts, proposal: none }
+      }
+
+      repair.solve_around(@lineup, terms, conflicts)
     }
   }
 
-  unrounded = if policy.ends_in_99 { proposed.take() } else { none }
-  if unrounded is some(exact) { proposed = rounding.end_in_99(@lineup, terms, exact) }
-
-  also_raised: List<Offer> = match proposed {
-    some(found) => undercuts.find(found.prices, today, day, @bundles, promotions)
-    none => []
-  }
-
-  Review { tags: today, terms, pairs, conflicts, repair: proposed, unrounded, also_raised }
+  prices = final_prices(@lineup, terms, least, policy)
+  also_raised = undercuts.find(prices, today, day, @bundles, promotions)
+  Review { tags: today, terms, pairs, conflicts, proposal: Proposal { least, prices, also_raised } }
 }

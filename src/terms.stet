@@ -35,11 +35,18 @@ pub spec fn are_in_order(stock: Stock, prices: [Int]) -> Bool {
   }
 }
 
-// This is `is_consistent`, in terms of the columns.
+// No price is under its floor or differs from its lock, and no pair is upside down.
 pub spec fn fits(stock: Stock, terms: [Terms], prices: [Int]) -> Bool {
   terms.size == stock.size()
     and are_in_order(stock, prices)
     and every p in 0..terms.size { terms[p].allows(prices[p]) }
+}
+
+// Prices fit the columns just if they're consistent by the plain comparison.
+pub proof fn to_fit_is_to_be_consistent(stock: Stock, terms: [Terms], prices: [Int]) {
+  claim if stock.products() returns products {
+    fits(stock, terms, prices) == is_consistent(products, terms, prices)
+  }
 }
 
 pub spec fn are_in_order_around(stock: Stock, excused: Excused, prices: [Int]) -> Bool {
@@ -58,6 +65,16 @@ pub spec fn fits_around(stock: Stock, terms: [Terms], excused: Excused, prices: 
     and every p in 0..terms.size {
       if excused.has(p) { prices[p] == terms[p].price } else { terms[p].allows(prices[p]) }
     }
+}
+
+pub proof fn excusing_nothing_changes_nothing(
+  stock: Stock,
+  terms: [Terms],
+  excused: Excused,
+  prices: [Int],
+) {
+  require every p: Int { not excused.has(p) }
+  claim fits_around(stock, terms, excused, prices) == fits(stock, terms, prices)
 }
 
 pub spec fn is_hopeless(stock: Stock, terms: [Terms]) -> Bool {

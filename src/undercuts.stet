@@ -16,6 +16,46 @@ pub spec fn are_by_product_and_price(offers: [Offer]) -> Bool {
   }
 }
 
+// `found` has each running row that's under its product's new price, even if it repeats another,
+// but for the one that sets each tag. It has nothing else, and is sorted.
+pub spec fn are_just(
+  found: [Offer],
+  prices: [Int],
+  tags: [Tag],
+  day: Int,
+  bundles: [Bundle],
+  promotions: [Promotion],
+) -> Bool {
+  are_by_product_and_price(found) and every one: Offer {
+    found.count(row => row == one)
+      == if one.is_under(prices, day, promotions) {
+        max(one.rows_in(bundles) - Int(sets_tag(one, tags)), 0)
+      } else {
+        0
+      }
+  }
+}
+
+// No running offer undercuts a new price, once those on the tags and those `found` are raised.
+pub spec fn are_enough(
+  found: [Offer],
+  prices: [Int],
+  tags: [Tag],
+  day: Int,
+  bundles: [Bundle],
+  promotions: [Promotion],
+) -> Bool {
+  every bundle in bundles {
+    every offer in bundle.offers {
+      promotions.get(offer.promotion) is some(own)
+        and if own.runs_on(day) {
+          prices.get(offer.product) is some(price)
+            and (offer.price >= price or sets_tag(offer, tags) or found.has(offer))
+        }
+    }
+  }
+}
+
 // Returns the offers that are running and are under their products' new `prices`, but for the one
 // row that sets each tag. They're in order of product, then of price, and then of the file.
 pub fn find(
@@ -26,15 +66,7 @@ pub fn find(
   promotions: [Promotion],
 ) -> List<Offer> {
   proved require every bundle in bundles { bundle.is_dated_by(promotions) }
-  claim are_by_product_and_price(result)
-  claim every one: Offer {
-    result.count(row => row == one)
-      == if one.is_under(prices, day, promotions) {
-        max(one.rows_in(bundles) - Int(sets_tag(one, tags)), 0)
-      } else {
-        0
-      }
-  }
+  claim are_just(result, prices, tags, day, bundles, promotions)
 
   under = sale.offers_under(prices, day, bundles, promotions)
   var found = List<Offer>(), is_tag_found = List.filled(tags.size, false)
