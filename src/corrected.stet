@@ -37,7 +37,7 @@ pub fn write(
     sheet.each_row(part, row => {
       offer = rows[done]
       own = sale.promotions[offer.promotion]
-      repaired = fixes.repaired_days(edit by_product[offer.product], offer, own)
+      repaired = fixes.advance_to_row(edit by_product[offer.product], offer, own)
       for piece in pieces.split(own.first, own.last, repaired) {
         for column, edit cell in cells { cell = row.cell(column).utf8_lossy() }
         set_cells(edit cells, piece, columns, stock.regular[offer.product])
@@ -58,7 +58,7 @@ pub fn write(
   for product, own in by_product {
     cells[columns.product] = stock.names.get(product).utf8_lossy()
     for fix in own {
-      if fix.was.source != 0 { continue }
+      if not fix.is_of_regular_price() { continue }
       piece = Piece { first: fix.first, last: fix.last, price: fix.price }
       set_cells(edit cells, piece, columns, stock.regular[product])
       add_row(edit out, cells)

@@ -45,11 +45,9 @@ pub fn Context.new(
 ) -> Context {
   from promotions
 
-  var endings = Names()
-  endings.push(" (regular price)")
-  for own in promotions {
-    endings.push(" ({own.name}{if own.is_locked { ", locked" } else { "" }})")
-  }
+  var endings = sale.by_source(" (regular price)", promotions, own => {
+    " ({own.name}{if own.is_locked { ", locked" } else { "" }})"
+  })
 
   endings.pad()
   band_starts = merging.band_starts(shelves.map(shelf => shelf.lineup.stock.regular[..]), band_size)

@@ -5,9 +5,13 @@ import ./policy { Policy }
 import ./report { Verdict }
 import ./sale { Offer, Promotion, Stretch, Tag }
 import ./shelf { Shelf }
+import ./tag_rows { RowSearch }
 
-// Days in a row on which a product has one tag, and is repaired to one price.
-pub data Fix { first: Int, last: Int, was: Tag, price: Int, is_tag_found: Bool = false }
+// Days in a row on which a product has one tag, and is repaired to one price. `tag_row` looks
+// for the row that set that tag.
+pub data Fix { first: Int, last: Int, was: Tag, price: Int, tag_row: RowSearch }
+
+pub fn Fix.is_of_regular_price(self) -> Bool { @was.promotion() is none }
 
 // Returns each product's fixes in date order, with the products in the order of their file, and
 // the report's verdict. `order` is the one that the shelves were made from.
@@ -59,7 +63,7 @@ fn Proposal.new(
     for p, price in proposal.prices {
       was = review.tags[p]
       if price != was.price {
-        fixes.push((shelf.positions[p], Fix { first, last, was, price }))
+        fixes.push((shelf.positions[p], Fix { first, last, was, price, tag_row: RowSearch() }))
       }
     }
   }
@@ -85,9 +89,9 @@ spec fn are_in_date_order(fixes: [Fix]) -> Bool {
   }
 }
 
-// Returns the days on which a product's fixes change one of its rows. That's where the row is under
-// the new price, or is the first to match the tag, so the rows have to come in the file's order.
-pub fn repaired_days(edit fixes: [Fix], offer: Offer, promotion: Promotion) -> List<Piece> {
+// Takes a product's fixes on to its next row, in the file's order, and returns the days on which
+// they change it. Those are where the row set the tag, or is under the new price.
+pub fn advance_to_row(edit fixes: [Fix], offer: Offer, promotion: Promotion) -> List<Piece> {
   claim if promotion.is_locked { result.is_empty() }
 
   // A row only changes on its own days, and to a price that's proposed for the day.
@@ -110,14 +114,8 @@ pub fn repaired_days(edit fixes: [Fix], offer: Offer, promotion: Promotion) -> L
   start = fixes.partition_point(fix => fix.last < promotion.first)
   for edit fix in fixes[start..] {
     if fix.first > promotion.last { break }
-    if not fix.is_tag_found
-        and fix.was.price == offer.price
-        and fix.was.source == offer.promotion + 1 {
-      fix.is_tag_found = true
-    } else if offer.price >= fix.price {
-      continue
-    }
-
+    has_set_tag = fix.tag_row.advance_to(offer, fix.was)
+    if not has_set_tag and offer.price >= fix.price { continue }
     if promotion.is_locked { panic("a product isn't repaired while it has a lock") }
     (first, last) = (max(fix.first, promotion.first), min(fix.last, promotion.last))
     found.push(Piece { first, last, price: fix.price })

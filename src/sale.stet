@@ -3,6 +3,7 @@
 import time { Date }
 import ./cache
 import ./money { Cents }
+import ./names { Names }
 import ./ordering { is_rising, rising }
 
 // What many offers have in common. It runs from `first` to `last`, both included.
@@ -53,8 +54,22 @@ pub fn Bundle.new(take offers: List<Offer>, promotions: [Promotion]) -> Bundle {
 }
 
 // A product's price on one day. Its source is 0 for the regular price, and otherwise one more than
-// the promotion that sets it.
+// the promotion that sets it, which is smaller than an optional and can be chosen with no branch.
 pub data Tag { price: Cents, source: u32, is_locked: Bool }
+
+// Returns the promotion that sets the price, or none if it's the regular one.
+pub inline fn Tag.promotion(self) -> u32? {
+  if @source == 0 { none } else { @source - 1 }
+}
+
+// Returns a list in which a tag's source finds the text for the regular price, or for its
+// promotion.
+pub fn by_source(regular: Str, promotions: [Promotion], text_for: fn(Promotion) -> Text) -> Names {
+  var texts = Names()
+  texts.push(regular)
+  for promotion in promotions { texts.push(text_for(promotion)) }
+  texts
+}
 
 inline fn Offer.tag(self, promotions: [Promotion]) -> Tag {
   Tag { price: @price, source: @promotion + 1, is_locked: promotions[@promotion].is_locked }

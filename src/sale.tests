@@ -10,12 +10,12 @@ fn promotion(first: Int, last: Int, is_locked: Bool = false) -> Promotion {
 }
 
 // Returns the promotion that sets the price of a product that has an offer in each.
-fn winner_on(day: Int, prices: [Cents], promotions: [Promotion]) -> Int? {
+fn winner_on(day: Int, prices: [Cents], promotions: [Promotion]) -> u32? {
   offers =
     List.filled_by(prices.size, k => Offer { price: prices[k], product: 0, promotion: u32(k) })
   bundles = offers.chunks(2).map(own => Bundle(copy own, promotions))
-  source = tags_on(december(day).day_number(), [Int.max_value()], bundles, promotions)[0].source
-  if source == 0 { none } else { Int(source) - 1 }
+  tags = tags_on(december(day).day_number(), [Int.max_value()], bundles, promotions)
+  tags[0].promotion()
 }
 
 fn stretch(first: Int, last: Int) -> Stretch {

@@ -1,10 +1,9 @@
 // Finds the offers that would take over from one that's raised, unless they were raised too.
 import ./sale { Bundle, Offer, Promotion, Tag }
+import ./tag_rows { RowSearch, matches }
 
 pub spec fn sets_tag(offer: Offer, tags: [Tag]) -> Bool {
-  tags.get(offer.product) is some(tag)
-    and tag.price == offer.price
-    and tag.source == offer.promotion + 1
+  tags.get(offer.product) is some(tag) and matches(offer, tag)
 }
 
 pub spec fn are_by_product_and_price(offers: [Offer]) -> Bool {
@@ -69,24 +68,17 @@ pub fn find(
   claim are_just(result, prices, tags, day, bundles, promotions)
 
   under = sale.offers_under(prices, day, bundles, promotions)
-  var found = List<Offer>(), is_tag_found = List.filled(tags.size, false)
+  var found = List<Offer>(), searches = List.filled(tags.size, RowSearch())
   for at, offer in under {
     invariant every one: Offer {
       found.count(row => row == one)
           == max(under[..at].count(row => row == one) - Int(sets_tag(one, tags)), 0)
         and if sets_tag(one, tags) {
-          is_tag_found[one.product] == (under[..at].count(row => row == one) > 0)
+          searches[one.product].is_over == (under[..at].count(row => row == one) > 0)
         }
     }
 
-    tag = tags[offer.product]
-    if not is_tag_found[offer.product]
-        and tag.price == offer.price
-        and tag.source == offer.promotion + 1 {
-      is_tag_found[offer.product] = true
-    } else {
-      found.push(offer)
-    }
+    if not searches[offer.product].advance_to(offer, tags[offer.product]) { found.push(offer) }
   }
 
   found.sort_by(offer => (offer.product, offer.price))
