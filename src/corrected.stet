@@ -6,26 +6,19 @@ import ./fixes { Fix }
 import ./money { Cents }
 import ./offers { Columns }
 import ./pieces { Piece }
-import ./policy { Policy }
-import ./ranges
-import ./report { Verdict }
 import ./sale { Sale }
-import ./sheet { byte_order_mark, usual_part_size }
+import ./sheet { byte_order_mark }
 import ./stock { Stock }
 
-// `sale` is what was read from `text`, and `order` is `stock.in_order()`. Returns the report's
-// verdict.
+// `sale` is what was read from `text`, and `by_product` is what `fixes.gather` found for it.
 pub fn write(
   text: Str,
   sale: Sale,
   stock: Stock,
-  order: List<u32>,
-  policy: Policy,
-  part_size: Size = usual_part_size,
+  take by_product: List<List<Fix>>,
+  part_size: Size,
   add: fn([u8]) fails io.Error,
-) -> Verdict {
-  shelves = ranges.shelve(stock, order, sale.offers, sale.promotions)
-  var (by_product, verdict) = fixes.gather(shelves, order, sale.promotions, policy)
+) {
   sheet = offers.sheet_of(text) catch _ { panic("the header has been read before") }
   columns = Columns(sheet)
   var out: Text = if text.starts_with(byte_order_mark) { byte_order_mark } else { "" }
@@ -68,7 +61,6 @@ pub fn write(
   }
 
   add(out)
-  verdict
 }
 
 // Gives a row the piece's own dates and any new price.

@@ -1,27 +1,11 @@
 // Checks the corrected file against one that's made by following the plain version's report, a day
 // at a time.
 import random
-import ./catalog
 import ./plain
 import ./plain_files { Offer, dollars, trimmed }
+import ./policy { Policy }
+import ./runs { correct }
 import ./samples { Files }
-
-fn correct(files: Files, policy: Policy) -> (Text, Verdict) {
-  part_size = 1 + files.offers.size % 300
-  products = catalog.read(files.products)
-  sale = offers.read(files.offers, products)
-  var printed = List<u8>()
-  verdict = write(
-    files.offers,
-    sale,
-    products.stock,
-    products.order,
-    policy,
-    part_size,
-    bytes => printed.extend(bytes),
-  )
-  (printed.utf8_lossy(), verdict)
-}
 
 // Most of these have few products and many promotions, so that rows overlap and repeat.
 fn any_sale(seed: u64) -> Files {

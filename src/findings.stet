@@ -1,4 +1,4 @@
-// Checks one shelf for one stretch, and words what it finds, ready to be merged with the others'.
+// Puts one shelf's review into words, ready to be merged with the others'.
 import ./bits { Word }
 import ./cache
 import ./changes { Change }
@@ -6,8 +6,6 @@ import ./conflicts { Chain, Conflict }
 import ./merging { Entry, Listing }
 import ./money
 import ./names { Names }
-import ./policy { Policy }
-import ./proposal { Proposal }
 import ./sale { Offer, Promotion, Tag }
 import ./shelf { Review, Shelf }
 import ./terms { Terms }
@@ -34,15 +32,9 @@ pub data Context {
   promotions: [Promotion],
   endings: Names,  // how a description ends, for each source of a tag
   band_starts: List<Int>,
-  policy: Policy,
 }
 
-pub fn Context.new(
-  shelves: [Shelf],
-  promotions: [Promotion],
-  band_size: Size,
-  policy: Policy,
-) -> Context {
+pub fn Context.new(shelves: [Shelf], promotions: [Promotion], band_size: Size) -> Context {
   from promotions
 
   var endings = sale.by_source(" (regular price)", promotions, own => {
@@ -51,7 +43,7 @@ pub fn Context.new(
 
   endings.pad()
   band_starts = merging.band_starts(shelves.map(shelf => shelf.lineup.stock.regular[..]), band_size)
-  Context { promotions, endings, band_starts, policy }
+  Context { promotions, endings, band_starts }
 }
 
 // A shelf's products as they're sold during one stretch.
@@ -63,12 +55,9 @@ type Display {
   band_starts: [Int],
 }
 
-pub fn Findings.new(shelf: Shelf, day: Int, context: Context) -> Findings {
-  proved require shelf.is_dated_by(context.promotions)
-
+pub fn Findings.new(shelf: Shelf, take review: Review, context: Context) -> Findings {
   lineup = shelf.lineup
-  Review { tags, terms, pairs, conflicts, proposal } =
-    shelf.review(day, context.promotions, context.policy)
+  Review { tags, terms, pairs, conflicts, proposal } = take review
   display = Display {
     shelf,
     tags,

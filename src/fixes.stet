@@ -1,10 +1,9 @@
 // Gathers the repairs that the report proposes by product, and finds the rows that each changes.
-import parallel
 import ./pieces { Piece, give }
 import ./policy { Policy }
-import ./report { Verdict }
-import ./sale { Offer, Promotion, Stretch, Tag }
-import ./shelf { Shelf }
+import ./sale { Offer, Promotion, Tag }
+import ./shelf { Review, Shelf }
+import ./survey { Verdict }
 import ./tag_rows { RowSearch }
 
 // Days in a row on which a product has one tag, and is repaired to one price. `tag_row` looks
@@ -23,52 +22,43 @@ pub fn gather(
 ) -> (List<List<Fix>>, Verdict) {
   proved require every shelf in shelves { shelf.is_dated_by(promotions) }
 
-  var by_product = List.filled(order.size, List<Fix>()), has_conflicts = false
-  for stretches in sale.stretches(promotions).chunks(report.stretches_at_once(shelves)) {
-    checked = parallel.map(stretches, stretch => {
-      parallel.map(shelves, shelf => Proposal(shelf, stretch, promotions, policy))
-    })
-
-    for proposals in checked {
-      if proposals.any(own => own.has_conflicts) {
-        has_conflicts = true
-        if not policy.excuses_conflicts { continue }
+  var by_product = List.filled(order.size, List<Fix>())
+  verdict = survey.walk(
+    shelves,
+    promotions,
+    policy,
+    digest: (shelf, take review) => new_prices(shelf, review),
+    combine: (stretch, decision, take found) => {
+      if not decision.has_repairs { found.clear() }
+      (stretch, found)
+    },
+    use: ((stretch, found)) => {
+      (first, last) = (stretch.first.day_number(), stretch.last.day_number())
+      for own in found {
+        for (position, was, price) in own {
+          add(edit by_product[order[position]], Fix {
+            first,
+            last,
+            was,
+            price,
+            tag_row: RowSearch(),
+          })
+        }
       }
-
-      for own in proposals {
-        for (position, fix) in own.fixes { add(edit by_product[order[position]], fix) }
-      }
-    }
-  }
-
-  verdict = Verdict(has_conflicts, has_repairs: by_product.any(own => not own.is_empty()))
+    },
+  )
   (by_product, verdict)
 }
 
-// One shelf's fixes for one stretch, each with its product's position among all the products.
-data Proposal { fixes: List<(u32, Fix)>, has_conflicts: Bool }
-
-fn Proposal.new(
-  shelf: Shelf,
-  stretch: Stretch,
-  promotions: [Promotion],
-  policy: Policy,
-) -> Proposal {
-  proved require shelf.is_dated_by(promotions)
-
-  (first, last) = (stretch.first.day_number(), stretch.last.day_number())
-  review = shelf.review(first, promotions, policy)
-  var fixes = List<(u32, Fix)>()
-  if review.proposal is some(proposal) {
-    for p, price in proposal.prices {
-      was = review.tags[p]
-      if price != was.price {
-        fixes.push((shelf.positions[p], Fix { first, last, was, price, tag_row: RowSearch() }))
-      }
-    }
+// Returns each repaired product's position among all the products, its tag and its new price.
+fn new_prices(shelf: Shelf, review: Review) -> List<(u32, Tag, Int)> {
+  some(proposal) = review.proposal else return []
+  var found = List<(u32, Tag, Int)>()
+  for p, price in proposal.prices {
+    if price != review.tags[p].price { found.push((shelf.positions[p], review.tags[p], price)) }
   }
 
-  Proposal { fixes, has_conflicts: not review.conflicts.is_empty() }
+  found
 }
 
 fn add(edit fixes: List<Fix>, next: Fix) {

@@ -5,12 +5,10 @@ import cli
 import io
 import system
 import ./catalog { Catalog }
-import ./corrected
 import ./inputs
 import ./offers
+import ./output { Form, Summary }
 import ./policy { Policy }
-import ./ranges
-import ./report
 import ./sale { Sale }
 import ./sheet { Mistake }
 
@@ -44,45 +42,35 @@ fn read_sheet<T: Owned>(file: cli.File, read: fn(Path) -> T fails Mistake | io.E
   }
 }
 
-fn run(options: Options) -> report.Verdict {
-  products = read_sheet(options.products, path => inputs.read_products(path))
-  if options.corrected { return correct(options, products) }
-  Sale { promotions, offers } =
-    read_sheet(options.offers, path => inputs.read_offers(path, products))
-  (stock, order) = products.without_numbers()
-  shelves = ranges.shelve(stock, order, offers, promotions)
-  report.write(shelves, promotions, options.policy(), add: block => print_block(block)) catch e {
-    fail Failure.output_lost("the report is incomplete: {e.text()}")
-  }
-}
+fn read_sale(path: Path, products: Catalog, options: Options) -> (Sale, Form) {
+  if not options.corrected { return (inputs.read_offers(path, products), :report) }
 
-fn correct(options: Options, products: Catalog) -> report.Verdict {
   // The file is read whole and kept, since a pipe couldn't be read again.
-  (text, sale) = read_sheet(options.offers, path => {
-    whole = inputs.read_whole(path)
-    found = offers.read(whole, products)
-    (whole, found)
-  })
-
-  verdict = corrected.write(
-    text,
-    sale,
-    products.stock,
-    products.order,
-    options.policy(),
-    add: block => print_block(block),
-  ) catch e {
-    fail Failure.output_lost("the corrected file is incomplete: {e.text()}")
-  }
-
-  warn_of_uncompared(products.stock.uncompared_count())
-  verdict
+  text = inputs.read_whole(path)
+  sale = offers.read(text, products)
+  (sale, :corrected(text))
 }
 
-fn warn_of_uncompared(count: Size) {
-  if count == 0 { return }
-  noun: LogLine = if count == 1 { "product" } else { "products" }
-  Log.line("holiday-prices: {count} {noun} not compared. Run without --corrected to see which.")
+fn run(options: Options) -> Summary {
+  products = read_sheet(options.products, path => inputs.read_products(path))
+  (sale, form) = read_sheet(options.offers, path => read_sale(path, products, options))
+  output.write(form, products, sale, options.policy(), add: block => print_block(block)) catch e {
+    name = if options.corrected { "corrected file" } else { "report" }
+    fail Failure.output_lost("the {name} is incomplete: {e.text()}")
+  }
+}
+
+// Tells the user what the report would have shown, and a corrected file can't.
+fn warn_of_omissions(summary: Summary) {
+  count = summary.uncompared_count
+  if count > 0 {
+    noun: LogLine = if count == 1 { "product" } else { "products" }
+    Log.line("holiday-prices: {count} {noun} not compared. Run without --corrected to see which.")
+  }
+
+  if summary.verdict is :conflict {
+    Log.line("holiday-prices: conflicts remain. Run without --corrected to see them.")
+  }
 }
 
 fn print_block(block: [u8]) { io.with_stdout(add => add(block)) }
@@ -93,16 +81,13 @@ fn report_error(exit_code: u8, message: Str) -> u8 {
 
 fn main() -> u8 {
   options = cli.read<Options>("holiday-prices") catch e { return cli.report(e) }
-  verdict = run(options) catch failure {
+  summary = run(options) catch failure {
     return match failure {
       :bad_input(message) => report_error(2, message)
       :output_lost(message) => report_error(4, message)
     }
   }
 
-  if options.corrected and verdict is :conflict {
-    return report_error(verdict.exit_code, "conflicts remain. Run without --corrected to see them.")
-  }
-
-  verdict.exit_code
+  if options.corrected { warn_of_omissions(summary) }
+  summary.verdict.exit_code
 }

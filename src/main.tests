@@ -1,10 +1,9 @@
 // These tests run the real main on a simulated machine.
 import random
 import server/scenarios { CommandResult, run_command, start_command }
-import ./catalog
-import ./offers
 import ./plain
 import ./plain_files { amount_rule }
+import ./runs { fast_report }
 import ./samples { Files, damaged, retyped }
 
 const offers_header = "promotion,product,from,to,deal,locked\n"
@@ -901,29 +900,6 @@ test "damaged input is read or refused, and never panics" (
   }
 
   expect_plain_answer(Files { products, offers: sale })
-}
-
-// The sizes that the work is cut into are small, and differ from one input to the next.
-fn fast_report(files: Files, policy: Policy = Policy {}) -> Text {
-  var rng = random.new(u64(files.products.size + files.offers.size))
-  part_size = 1 + rng.below(1 << rng.below(12))
-  products = catalog.read(files.products, part_size)
-  sale = offers.read(files.offers, products, part_size)
-  shelves =
-    ranges.shelve(products.stock, products.order, sale.offers, sale.promotions, rng.below(40))
-  sizes = report.Sizes { block: part_size, band: rng.below(40), passage: rng.below(200) }
-  var printed = List<u8>()
-  _ = report.write(
-    shelves,
-    sale.promotions,
-    policy,
-    sizes,
-    bytes => printed.extend(bytes),
-  ) catch _ {
-    panic("nothing is lost")
-  }
-
-  printed.utf8_lossy()
 }
 
 // The answer is the whole report, or else the first mistake.

@@ -6,11 +6,23 @@ import ./rounding { is_rounding }
 import ./sale { Offer }
 import ./stock { Stock }
 import ./terms { Terms, fits_around }
+import ./undercuts { are_by_product_and_price }
 
-pub data Proposal {
-  least: Repair,             // the smallest repair, in which each change has its cause
-  prices: List<Int>,         // each product's final price
-  also_raised: List<Offer>,  // the offers that have to be raised, besides those that set the tags
+pub type Proposal {
+  pub readonly least: Repair,             // the smallest repair, in which each change has its cause
+  pub readonly prices: List<Int>,         // each product's final price
+  pub readonly also_raised: List<Offer>,  // the offers to raise, besides those that set the tags
+}
+  claim are_by_product_and_price(@also_raised)
+
+pub fn Proposal.new(
+  take least: Repair,
+  take prices: List<Int>,
+  take also_raised: List<Offer>,
+) -> Proposal {
+  proved require are_by_product_and_price(also_raised)
+
+  Proposal { least, prices, also_raised }
 }
 
 // The final prices are the least repair's own, unless the policy asks for them to be rounded.

@@ -1,24 +1,15 @@
-// Checks each stretch of the sale, and writes what it finds as it goes.
+// Writes the report, a chapter for each stretch, as the sale is surveyed.
 import io
 import parallel
 import ./findings { Context, Findings }
 import ./merging { Item, merge }
 import ./money
+import ./names { Names }
 import ./policy { Policy }
 import ./printer { Chapter, Passage, Printer }
 import ./sale { Promotion, Stretch }
 import ./shelf { Shelf }
-
-// From the best to the worst.
-pub table Verdict | exit_code: u8 {
-  in_order        | 0
-  repairable      | 1
-  conflict        | 3
-}
-
-pub fn Verdict.new(has_conflicts: Bool, has_repairs: Bool) -> Verdict {
-  if has_conflicts { :conflict } else if has_repairs { :repairable } else { :in_order }
-}
+import ./survey { Decision, Verdict }
 
 // How the work is cut up. Tests make these small.
 pub data Sizes {
@@ -29,119 +20,116 @@ pub data Sizes {
   passage: Size = 32 * 1024,  // the most pairs in a band that are looked up before they're printed
 }
 
-// Returns the worst verdict of any stretch.
-pub fn write(
-  shelves: [Shelf],
-  promotions: [Promotion],
-  policy: Policy,
-  sizes: Sizes = Sizes {},
-  add: fn([u8]) fails io.Error,
-) -> Verdict {
-  proved require every shelf in shelves { shelf.is_dated_by(promotions) }
-
-  context = Context(shelves, promotions, sizes.band, policy)
-  var printer = Printer(sizes.block), worst = Verdict.in_order
-  var chapters: List<Chapter> = [Chapter { heading: list_uncompared(shelves) }]
-  for stretches in sale.stretches(promotions).chunks(stretches_at_once(shelves)) {
-    // One core prints while the others check what comes next.
-    (_, checked) = parallel.both_complete(
-      () => for chapter in chapters { printer.print(chapter, add) },
-      () => parallel.map(stretches, stretch => chapter_of(stretch, shelves, context, sizes)),
-    )
-    chapters.clear()
-    for (chapter, verdict) in take checked {
-      chapters.push(chapter)
-      if verdict.exit_code > worst.exit_code { worst = verdict }
-    }
-  }
-
-  for chapter in chapters { printer.print(chapter, add) }
-  printer.finish(add)
-  worst
-}
-
-// It takes about this many cores to check as fast as one can print.
-const checking_cores = 3
-
-// One stretch is enough to keep them busy, unless much of the work is on one shelf.
-pub fn stretches_at_once(shelves: [Shelf]) -> Size {
-  sizes = shelves.map(shelf => Int(shelf.lineup.size()))
-  (checking_cores * (sizes.max() else 0)).ceil_div(sizes.sum())
-}
-
-fn list_uncompared(shelves: [Shelf]) -> List<u8> {
-  var found = List<(u32, [u8])>()
-  for shelf in shelves {
-    for p, is_specified in shelf.lineup.comparer.is_specified {
-      if not is_specified {
-        found.push((shelf.positions[p], shelf.lineup.stock.names.get(p)))
-      }
-    }
-  }
-
-  found.sort_by_int(((position, _)) => position)
-  found.flat_map(((_, name)) => concat([
+// Returns what comes before the first chapter.
+pub fn preface(uncompared: [u32], names: Names) -> List<u8> {
+  uncompared.flat_map(p => concat([
     "Not compared, since a specification is missing: ",
-    name,
+    names.get(p),
     "\n",
   ]))
 }
 
+// `opening` is the preface. Returns the worst verdict of any stretch.
+pub fn write(
+  take opening: List<u8>,
+  shelves: [Shelf],
+  promotions: [Promotion],
+  policy: Policy,
+  sizes: Sizes,
+  add: fn([u8]) fails io.Error,
+) -> Verdict {
+  proved require every shelf in shelves { shelf.is_dated_by(promotions) }
+
+  context = Context(shelves, promotions, sizes.band)
+  var printer = Printer(sizes.block)
+  printer.print(Chapter { heading: opening }, add)
+  verdict = survey.walk(
+    shelves,
+    promotions,
+    policy,
+    digest: (shelf, take review) => Findings(shelf, review, context),
+    combine: (stretch, decision, take found) => chapter_of(
+      stretch, decision, found, context, sizes,
+    ),
+    use: chapter => printer.print(chapter, add),
+  )
+  printer.finish(add)
+  verdict
+}
+
 fn chapter_of(
   stretch: Stretch,
-  shelves: [Shelf],
+  decision: Decision,
+  take found: List<Findings>,
   context: Context,
   sizes: Sizes,
-) -> (Chapter, Verdict) {
-  proved require every shelf in shelves { shelf.is_dated_by(context.promotions) }
+) -> Chapter {
+  Sections { passages, conflicts, repairs } =
+    merge_shelves(found, decision, context.band_starts.size + 1, sizes.passage)
+  are_looked_up = passages.all(passage => passage.is_looked_up())
+  for edit own in found { own.trim(are_looked_up) }
+  ending = ending_for(decision, repairs.size, found.sum(own => own.repairs.cents_moved))
+  Chapter {
+    found,
+    heading: heading_for(stretch).into_bytes(),
+    passages,
+    conflicts,
+    after_conflicts: after_conflicts(decision),
+    repairs,
+    ending,
+  }
+}
 
-  var found = parallel.map(shelves, shelf => Findings(shelf, stretch.first.day_number(), context))
+// The pairs, conflicts and repairs of all the shelves, in the order that they're printed.
+data Sections { passages: List<Passage> = [], conflicts: List<Item> = [], repairs: List<Item> = [] }
 
-  // A conflict on any shelf leaves the whole stretch without repairs, unless it's excused.
-  has_conflicts = found.any(own => own.conflicts is not none)
-  is_repaired = not has_conflicts or context.policy.excuses_conflicts
-  bands = parallel.filled_by(context.band_starts.size + 1, band => {
-    passage = Passage(found, merge(found.map(own => own.heads.band(band))), sizes.passage)
+fn merge_shelves(
+  found: [Findings],
+  decision: Decision,
+  band_count: Size,
+  passage_size: Size,
+) -> Sections {
+  bands = parallel.filled_by(band_count, band => {
+    passage = Passage(found, merge(found.map(own => own.heads.band(band))), passage_size)
     var conflicts = List<Item>(), repairs = List<Item>()
-    if has_conflicts { conflicts = merge(found.map(own => own.conflicts_in(band))) }
-
-    if is_repaired {
+    if decision.verdict is :conflict { conflicts = merge(found.map(own => own.conflicts_in(band))) }
+    if decision.has_repairs {
       repairs = merge(found.map(own => own.repairs.entries.band(band)))
     }
 
     (passage, conflicts, repairs)
   })
 
-  var passages = List<Passage>(), conflicts = List<Item>(), repairs = List<Item>()
-  for (passage, own_conflicts, own_repairs) in take bands {
-    passages.push(passage)
-    conflicts.extend(own_conflicts)
-    repairs.extend(own_repairs)
+  var all = Sections {}
+  for (passage, conflicts, repairs) in take bands {
+    all.passages.push(passage)
+    all.conflicts.extend(conflicts)
+    all.repairs.extend(repairs)
   }
 
-  are_looked_up = passages.all(passage => passage.is_looked_up())
-  for edit own in found { own.trim(are_looked_up) }
-  repairs.reverse()  // The dearest is first.
-  verdict = Verdict(has_conflicts, has_repairs: not repairs.is_empty())
-  after_conflicts: Text = if not has_conflicts {
-    ""
-  } else if is_repaired {
-    "  No consistent prices exist, so these locks are excused.\n"
-  } else {
-    "  No consistent prices exist, so no repair is proposed.\n"
-  }
+  all.repairs.reverse()  // The dearest is first.
+  all
+}
 
-  ending: Text = if not is_repaired {
-    ""
-  } else if repairs.is_empty() {
-    if has_conflicts { "  Other prices are in order.\n" } else { "  Prices are in order.\n" }
-  } else {
-    noun = if repairs.size == 1 { "repair" } else { "repairs" }
-    total = money.show(found.sum(own => own.repairs.cents_moved))
-    "  {repairs.size} {noun}, moving prices by {total} in all.\n"
-  }
-
+fn heading_for(stretch: Stretch) -> Text {
   Stretch { first, last } = stretch
-  heading = (if last > first { "{first} to {last}\n" } else { "{first}\n" }).into_bytes()
-  (Chapter { found, heading, passages, conflicts, after_conflicts, repairs, ending }, verdict)
+  if last > first { "{first} to {last}\n" } else { "{first}\n" }
+}
+
+table after_conflicts(decision: Decision) -> Str {
+  :in_order or :repaired            => ""
+  :withheld                         => "  No consistent prices exist, so no repair is proposed.\n"
+  :excused or :excused_and_repaired => "  No consistent prices exist, so these locks are excused.\n"
+}
+
+fn ending_for(decision: Decision, repair_count: Size, cents_moved: i128) -> Text {
+  match decision {
+    :in_order => "  Prices are in order.\n"
+    :excused => "  Other prices are in order.\n"
+    :withheld => ""
+    :repaired | :excused_and_repaired => {
+      noun = if repair_count == 1 { "repair" } else { "repairs" }
+      "  {repair_count} {noun}, moving prices by {money.show(cents_moved)} in all.\n"
+    }
+  }
 }

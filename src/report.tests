@@ -1,8 +1,8 @@
 // Checks the printed report, a day at a time, against a model that shares no code with the program.
 import random
-import ./catalog
-import ./offers
-import ./ranges
+import ./output
+import ./runs { Cuts, fast_report }
+import ./samples { Files }
 
 data Laptop { dollars: Int, floor: Int, ram: Int?, kg: Int? }
 data Deal { name: Text, laptop: Int, first: Int, last: Int, dollars_off: Int, is_locked: Bool }
@@ -40,7 +40,7 @@ fn cell(number: Int?) -> Text {
   if number is some(n) { "{n}" } else { "" }
 }
 
-fn Shop.write(self, sizes: Sizes, add: fn([u8]) fails io.Error) {
+fn Shop.files(self) -> Files {
   var products = "product,price,floor,ram+,kg-\n", sale = "promotion,product,from,to,deal,locked\n"
   for number, laptop in @laptops {
     products.add("{number},{laptop.dollars},{laptop.floor},{cell(laptop.ram)},{cell(laptop.kg)}\n")
@@ -51,17 +51,10 @@ fn Shop.write(self, sizes: Sizes, add: fn([u8]) fails io.Error) {
     sale.add("{deal.dollars_off} off,{if deal.is_locked { "yes" } else { "no" }}\n")
   }
 
-  listed = catalog.read(products)
-  offered = offers.read(sale, listed)
-  shelves = ranges.shelve(listed.stock, listed.order, offered.offers, offered.promotions)
-  _ = write(shelves, offered.promotions, @policy, sizes, add)
+  Files { products, offers: sale }
 }
 
-fn Shop.report(self) -> Text {
-  var printed = List<u8>()
-  @write(Sizes {}, bytes => printed.extend(bytes))
-  printed.utf8_lossy()
-}
+fn Shop.report(self) -> Text { fast_report(@files(), @policy, Cuts {}) }
 
 fn Shop.is_better(self, a: Int, b: Int) -> Bool {
   (some(ram_a), some(kg_a)) = (@laptops[a].ram, @laptops[a].kg) else return false
@@ -206,7 +199,8 @@ test "whichever block is lost, the report fails and goes no further" (seed: u64)
   report = shop.report()
   room = rng.below(report.size)
   var printed = List<u8>(), lost = 0
-  expect shop.write(Sizes { block: 1 + rng.below(200) }, bytes => {
+  cuts = Cuts { sizes: output.Sizes { report: Sizes { block: 1 + rng.below(200) } } }
+  expect runs.write(:report, shop.files(), shop.policy, cuts, bytes => {
     if printed.size + bytes.size > room and lost == 0 {
       lost += 1
       fail io.error("report", :full)

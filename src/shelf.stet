@@ -45,6 +45,15 @@ pub data Review {
   proposal: Proposal?,
 }
 
+pub fn Review.has_changes(self) -> Bool {
+  some(proposal) = @proposal else return false
+  for p, tag in @tags {
+    if proposal.prices[p] != tag.price { return true }
+  }
+
+  false
+}
+
 // The terms are the tags' prices and locks, and the products' own floors.
 spec fn are_terms_for(tags: [Tag], floors: [Cents], terms: [Terms]) -> Bool {
   terms.size == tags.size and every p, own in terms {
@@ -121,5 +130,5 @@ pub fn Shelf.review(self, day: Int, promotions: [Promotion], policy: Policy) -> 
 
   prices = final_prices(@lineup, terms, least, policy)
   also_raised = undercuts.find(prices, today, day, @bundles, promotions)
-  Review { tags: today, terms, pairs, conflicts, proposal: Proposal { least, prices, also_raised } }
+  Review { tags: today, terms, pairs, conflicts, proposal: Proposal(least, prices, also_raised) }
 }

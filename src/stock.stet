@@ -2,7 +2,7 @@
 import sorted/numbers
 import ./money { Cents }
 import ./names { Names }
-import ./ordering { is_rising }
+import ./ordering { is_in, is_permutation_of, is_rising }
 import ./products { Product, is_at_least }
 
 // A rank for each product. Most specifications have few levels, and then a byte each is enough.
@@ -37,6 +37,12 @@ pub fn Ranks.list(self) -> List<u32> {
     :narrow(ranks) => ranks.map(rank => u32(rank))
     :wide(ranks) => ranks
   }
+}
+
+fn Ranks.mark_missing(self, edit is_missing: [Bool]) {
+  claim every p, own in is_missing { own == ((old is_missing)[p] or (@all().get(p) else 0) == 0) }
+
+  for p, edit own in is_missing { own = own | (@of(p) == 0) }
 }
 
 // One specification of all the products. `levels` has its different scores. A product's rank is 0
@@ -126,17 +132,54 @@ pub proof fn blanks_decide_nothing(stock: Stock, a: Int, b: Int) {
   }
 }
 
-// Counts the products that are compared with nothing, since a specification is missing.
-pub fn Stock.uncompared_count(self) -> Size {
-  claim result
-    == range_list(0, @size()).count(p => @respects.any(respect => respect.score(p) is none))
+spec fn Stock.lacks_a_score(self, p: Int) -> Bool {
+  @respects.any(respect => respect.score(p) is none)
+}
 
-  var count: Size = 0
-  for p in 0..@size() {
-    if @respects.any(respect => respect.ranks.of(p) == 0) { count += 1 }
+// Returns the products that are compared with nothing, since a specification is missing. `order`
+// has all the products, in the order to list them.
+pub fn Stock.uncompared(self, order: [u32]) -> List<u32> {
+  claim result == order.filter(p => @lacks_a_score(p))
+  claim if is_permutation_of(@size(), order) {
+    result.size == range_list(0, @size()).count(p => @lacks_a_score(p))
   }
 
-  count
+  var is_missing = List.filled(@size(), false)
+  for k, respect in @respects {
+    invariant is_missing.size == @size() and every p, own in is_missing {
+      own == @respects[..k].any(earlier => earlier.score(p) is none)
+    }
+
+    respect.ranks.mark_missing(edit is_missing)
+  }
+
+  proof any_order_counts_alike(self, order, @size())
+  order.filter(p => is_missing[p])
+}
+
+spec fn Stock.lacking_below(self, end: Int, order: [u32]) -> Int {
+  order.count(p => p < end and @lacks_a_score(p))
+}
+
+proof fn any_order_counts_alike(stock: Stock, order: [u32], end: Int) {
+  require 0 <= end <= stock.size()
+  claim if is_permutation_of(stock.size(), order) {
+    stock.lacking_below(end, order) == range_list(0, end).count(p => stock.lacks_a_score(p))
+  }
+
+  if end > 0 {
+    any_order_counts_alike(stock, order, end - 1)
+    one_product_counts_once(stock, order, end - 1)
+  }
+}
+
+proof fn one_product_counts_once(stock: Stock, order: [u32], p: Int) {
+  claim if order.all_distinct(own => own) {
+    stock.lacking_below(p + 1, order)
+      == stock.lacking_below(p, order) + Int(is_in(order, p) and stock.lacks_a_score(p))
+  }
+
+  if order.size > 0 { one_product_counts_once(stock, order[..order.size - 1], p) }
 }
 
 // Only an equal label is at least as high in both directions.
