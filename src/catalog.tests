@@ -3,6 +3,7 @@ import unicode
 import ./plain_files { look_alikes }
 import ./products { Product }
 import ./samples
+import ./sheet { Mistake }
 
 fn products_in(text: Str, part_size: Size = usual_part_size) -> List<Product> {
   stock = read(text, part_size).stock
