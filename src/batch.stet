@@ -1,8 +1,9 @@
 // Reads one part of the products file, without knowing what's in the others.
+import ./kinds { Kinds }
 import ./money { Cents }
 import ./names { Dictionary, Names }
 import ./sheet { Mistake, Part, Sheet }
-import ./specification { Kind, Specification, check_kind, score_in }
+import ./specification { Specification, score_in }
 import ./stock { Ranks }
 
 // One specification in one part of the file. Each different text is read only once, and a cell's
@@ -18,7 +19,7 @@ type OpenCells { texts: Dictionary = Dictionary(), scores: List<Int?> = [], code
 // since a name that's listed twice would be an earlier mistake.
 pub data Batch {
   specifications: List<Specification>,
-  kinds: List<Kind?>,  // one for each specification
+  kinds: Kinds,
   names: Names = Names(),
   regular: List<Cents> = [],
   floors: List<Cents> = [],
@@ -31,16 +32,9 @@ pub spec fn Batch.column(self, k: Int) -> [Int?] {
   if 0 <= k < @cells.size { @cells[k].column() } else { [] }
 }
 
-// `earlier` has the kinds that the rows before this part have decided, if those are known.
-pub fn read_part(
-  sheet: Sheet,
-  part: Part,
-  specifications: [Specification],
-  take earlier: List<Kind?>? = none,
-) -> Batch {
+pub fn read_part(sheet: Sheet, part: Part, specifications: [Specification]) -> Batch {
   (product, price, floor) = (sheet.column("product"), sheet.column("price"), sheet.column("floor"))
-  kinds = earlier else List<Kind?>.filled(specifications.size, none)
-  var batch = Batch { specifications, kinds, cells: [] }
+  var batch = Batch { specifications, kinds: Kinds(specifications.size), cells: [] }
   var open = specifications.map(_ => OpenCells {})
   sheet.each_row(part, row => {
     batch.names.push(row.name(product))
@@ -51,7 +45,7 @@ pub fn read_part(
       code = cells.texts.add(row.cell(specification.column))
       if code == cells.scores.size {
         cells.scores.push(score_in(row, specification, edit batch.labels))
-        check_kind(row, specification, edit batch.kinds[k])
+        batch.kinds.add_cell(k, specification, row, number: cells.codes.size)
       }
 
       cells.codes.push(code)

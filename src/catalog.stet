@@ -1,11 +1,12 @@
 // Reads the products file in batches, and joins them.
 import parallel
 import ./batch { Batch, read_part }
+import ./kinds { Kinds }
 import ./money { Cents }
 import ./names { Dictionary, Names }
 import ./ranking { respect_of }
 import ./sheet { Sheet, usual_part_size }
-import ./specification { Kind, Specification, fixed_columns, specifications_in }
+import ./specification { Specification, fixed_columns, specifications_in }
 import ./stock { Stock }
 
 fn sheet_of(text: Str) -> Sheet { Sheet(text, fixed_columns.map(column => column[..])) }
@@ -18,24 +19,8 @@ pub fn read_slab(text: Str) -> Batch {
   batch
 }
 
-// Returns the first batch in which a column has another kind than before, and the kinds before it.
-fn first_clash(batches: [Batch]) -> (Size, List<Kind?>)? {
-  var earlier = copy (try batches.first()).kinds
-  for at, batch in batches {
-    for k, kind in batch.kinds {
-      if kind is some(own) and earlier[k] is some(held) and own != held { return (at, earlier) }
-    }
-
-    for k, kind in batch.kinds { earlier[k] = earlier[k] else kind }
-  }
-
-  none
-}
-
-pub fn agree_on_kinds(batches: [Batch]) -> Bool { first_clash(batches) is none }
-
-// A name that an earlier row has too.
-pub data Repeat { name: Text, batch: Size, row: Size }
+// A row that's only wrong because of an earlier one, which has its name or the other kind of cell.
+pub data Clash { batch: Size, row: Size, message: Text }
 
 fn numbers_for(batches: [Names]) -> Dictionary {
   var all = Dictionary(batches)
@@ -44,12 +29,37 @@ fn numbers_for(batches: [Names]) -> Dictionary {
     for row in 0..names.size() {
       if row + 8 < names.size() { all.prefetch_slot(names.get(row + 8)) }
       if all.add(names.get(row)) != earlier + row {
-        fail Repeat { name: names.get(row).utf8_lossy(), batch, row }
+        fail Clash { batch, row, message: "\"{names.get(row).utf8_lossy()}\" is listed twice" }
       }
     }
   }
 
   all
+}
+
+// If a batch has a mistake or a column of mixed kinds, this fails with the first thing that's
+// wrong. Otherwise, a repeated name is left to be found as the batches are joined.
+fn check(batches: [Batch]) {
+  var kinds = Kinds(batches[0].specifications.size)
+  for at, batch in batches {
+    // A batch ends at its own mistake, so any of its cells comes before that.
+    if kinds.add_part(batch.kinds) is some(cell) {
+      check_names(batches[..at + 1], last_row: cell.row)
+      fail Clash { batch: at, row: cell.row, message: cell.refusal.message }
+    }
+
+    if batch.mistake is some(mistake) {
+      check_names(batches[..at + 1], last_row: batch.names.size() - 1)
+      fail mistake
+    }
+  }
+}
+
+// Fails if a name is repeated, up to this row of the last batch.
+fn check_names(batches: [Batch], last_row: Int) {
+  _ = numbers_for(batches.map(batch => batch.names)) catch repeat {
+    if repeat.batch < batches.size - 1 or repeat.row <= last_row { fail repeat }
+  }
 }
 
 // Gives the labels the numbers that they'd have had if the file had been read in one part.
@@ -88,10 +98,9 @@ pub data Catalog { stock: Stock, numbers: Dictionary, order: List<u32> }
 
 pub fn Catalog.without_numbers(take self) -> (Stock, List<u32>) { (@stock, @order) }
 
-// There has to be a batch, and none can have a mistake.
+// There has to be a batch. Fails with the first mistake or clash in any of them.
 pub fn join(take batches: List<Batch>) -> Catalog {
-  require agree_on_kinds(batches)
-
+  check(batches)
   var names = List<Names>()
   for edit batch in batches { names.push(replace(edit batch.names, Names())) }
   (numbers, (stock, order)) = parallel.both_complete(
@@ -110,22 +119,7 @@ pub fn read(text: Str, part_size: Size = usual_part_size) -> Catalog {
   sheet = sheet_of(text)
   specifications = specifications_in(sheet)
   parts = sheet.parts(part_size)
-  var batches = parallel.map(parts, part => read_part(sheet, part, specifications))
-
-  // Each part went by its own first cells. One that was misled is read again, to find its mistake.
-  if first_clash(batches) is some((at, earlier)) {
-    batches[at] = read_part(sheet, parts[at], specifications, earlier)
-  }
-
-  {
-    for last, batch in batches {
-      mistake = batch.mistake else continue
-      _ = numbers_for(batches[..last + 1].map(earlier => earlier.names))
-      fail mistake
-    }
-
-    join(batches)
-  } catch Repeat(repeat) {
-    fail sheet.mistake_in(parts[repeat.batch], repeat.row, "\"{repeat.name}\" is listed twice")
+  join(parallel.map(parts, part => read_part(sheet, part, specifications))) catch Clash(clash) {
+    fail sheet.mistake_in(parts[clash.batch], clash.row, clash.message)
   }
 }

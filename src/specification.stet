@@ -44,17 +44,14 @@ pub fn specifications_in(sheet: Sheet) -> List<Specification> {
 // What people write for a specification that they don't know.
 const placeholders: List<Text> = ["N/A", "#N/A", "unknown", "TBD", "?", "-"]
 
-fn is_missing(text: [u8]) -> Bool {
+pub fn is_missing(text: [u8]) -> Bool {
   text.is_empty() or placeholders.any(word => text.equals_no_case_ascii(word))
 }
 
-// What a + or - column holds. Its first cell that isn't missing decides.
-pub table Kind | words: Str {
-  numbers      | "numbers"
-  yes_and_no   | "yes and no"
-}
+// What a + or - column holds.
+pub type Kind = numbers | yes_and_no
 
-fn kind_of(cell: [u8]) -> Kind {
+pub fn kind_of(cell: [u8]) -> Kind {
   if cell.equals_no_case_ascii("yes") or cell.equals_no_case_ascii("no") {
     :yes_and_no
   } else {
@@ -124,18 +121,4 @@ pub fn score_in(row: Row, specification: Specification, edit labels: Dictionary)
       if is_missing(label) { none } else { Int(labels.add(label)) }
     }
   }
-}
-
-// `held` is the kind of the column's earlier cells, or none if they were all missing.
-pub fn check_kind(row: Row, specification: Specification, edit held: Kind?) {
-  cell = row.cell(specification.column)
-  if specification.direction is :must_match or is_missing(cell) { return }
-  if held is some(kind) and kind != kind_of(cell) {
-    fail row.refuse_cell(
-      specification.column,
-      "the column holds {kind.words}, and the two kinds can't be mixed",
-    )
-  }
-
-  held = kind_of(cell)
 }
