@@ -57,19 +57,22 @@ fn raised_price(deal: [u8]) -> Cents? {
   money.read(try after_word(try after_word(deal, "raised"), "to"))
 }
 
+// A deal's price, before it's checked against the regular one.
+type Deal = raised_to(Cents) | reduced_to(Int)
+
+// Returns none if the deal can't be read. Only a raised one starts with a word.
+inline fn read_deal(text: [u8], regular: Cents) -> Deal? {
+  if (try text.first()).is_letter() {
+    :raised_to(try raised_price(text))
+  } else {
+    :reduced_to(try price_after(text, regular))
+  }
+}
+
 // The rule for amounts would mislead someone who has written a percentage.
 fn unreadable_deal(row: Row, column: Size) -> Refusal {
   rule: Text = if row.cell(column).has('%') { "" } else { ". {money.rule}" }
   row.bad_cell(column, "like 15% off, 50.00 off or 799.00{rule}")
-}
-
-fn raised_price_in(row: Row, column: Size, regular: Cents) -> Cents {
-  price = raised_price(row.cell(column)) else fail unreadable_deal(row, column)
-  if price <= regular {
-    fail row.bad_cell(column, "for a price above the regular {money.show(regular)}")
-  }
-
-  price
 }
 
 inline fn price_in(row: Row, column: Size, regular: Cents) -> Cents {
@@ -78,12 +81,15 @@ inline fn price_in(row: Row, column: Size, regular: Cents) -> Cents {
     result <= regular or raised_price(row.cell(column)) == result
   }
 
-  price = price_after(row.cell(column), regular) else return raised_price_in(row, column, regular)
-  if not (0 <= price <= regular) {
-    fail row.bad_cell(column, "for a price from 0.00 to the regular {money.show(regular)}")
+  deal = read_deal(row.cell(column), regular) else fail unreadable_deal(row, column)
+  match deal {
+    :raised_to(price) if price > regular => price
+    :raised_to(_) =>
+      fail row.bad_cell(column, "for a price above the regular {money.show(regular)}")
+    :reduced_to(price) if 0 <= price <= regular => price
+    :reduced_to(_) =>
+      fail row.bad_cell(column, "for a price from 0.00 to the regular {money.show(regular)}")
   }
-
-  price
 }
 
 // Returns a deal that's read as just this price.
