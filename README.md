@@ -228,29 +228,4 @@ about 5% to its time, and 1 MB each to its report and its memory.
 | The same for twelve days, three at a time | 3 MB | 8 s | 1.9 GB |
 | The example | 1 KB | 1 ms | 3 MB |
 
-test/holiday_sale.awk writes the first of these. Just writing that many bytes takes 0.07 s, and only
-one core can do it, so the design is to have the others keep that one supplied.
-
-- **Reading.** Large files are read in slabs on all cores (src/slabs.stet). A pipe, a mistake, or a
-  quoted line break where two slabs meet, makes it read the file whole.
-- **Ranges.** Products that differ in a `=` column are never compared, so each range is checked by
-  itself, on any core (src/ranges.stet).
-- **Comparing.** Each grade of each specification has a bit for every product that reaches it, and
-  vector code ANDs those to compare one product with 512 at a time (src/sieves.stet and
-  src/sweep.stet). That's done afresh for each stretch, so the time grows with the square of a
-  range's size.
-- **Repairing.** One matching is kept up as the price falls (src/fit.stet). Its searches go first
-  where they've failed least often. That has kept them short in every shape that was tried, but no
-  bound is proved. A second pass over the stretch's offers finds those that a raise has to lift
-  (src/undercuts.stet).
-- **Rounding.** `--end-in-99` takes three more passes over each range: two to find the prices that
-  have to stay, and one to check (src/rounding.stet). That can double the first job's time, but
-  needs about the same memory.
-- **Printing.** One core copies ready-made texts into lines while the others check the next stretch
-  (src/report.stet). Memory grows with the products, the offers and the pairs of the two to six
-  stretches that are under way. Their pairs are kept as words of up to 32 each, but their chains are
-  kept whole, as text. So a stretch with conflicts needs somewhat more memory than they take to
-  print.
-- **Correcting.** The offers file is read whole and kept, as are the repairs of all the stretches
-  (src/fixes.stet). Only the ends of each chain are worked out. One core then writes the rows
-  (src/corrected.stet).
+test/holiday_sale.awk writes the first of these. DESIGN.md says how the program works.

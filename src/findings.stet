@@ -67,7 +67,7 @@ pub fn Findings.new(shelf: Shelf, take review: Review, context: Context) -> Find
   }
 
   lineup.stock.names.warm()
-  cache.warm(shelf.positions, 4)
+  cache.warm(shelf.positions, cache.u32_size)
   repairs = match proposal {
     some(own) => display.describe_changes(changes.proposed(lineup, terms, own), own.also_raised)
     none => display.describe_changes([], [])
@@ -148,15 +148,20 @@ fn Display.entries_for(self, heads: [u32]) -> List<Entry> {
 }
 
 // This is more than all of a repair's own words.
-const repair_words_size = 80
+const most_repair_words_size = 80
+
+// A usual repair's own words, and a byte for each of its two names, whose mean size is rounded
+// down. This only decides how much room is made at first.
+const usual_repair_words_size = "  Repair: lower  to 999.99, to cost no more than \n".size + 2
 
 simd fn Display.describe_changes(self, found: [Change], also_raised: [Offer]) -> Remarks {
   proved require undercuts.are_by_product_and_price(also_raised)
 
   names = @shelf.lineup.stock.names
-  var texts = Snippets(found.size, @usual_description() + names.mean_size() + 52)
+  var texts =
+    Snippets(found.size, @usual_description() + names.mean_size() + usual_repair_words_size)
   var cents_moved = i128(0)
-  most = @longest_description() + money.longest + names.longest + repair_words_size
+  most = @longest_description() + money.longest + names.longest + most_repair_words_size
   entries = found.map(change => {
     rise = change.price - @tags[change.product].price
     cents_moved += rise.abs()
@@ -218,6 +223,10 @@ inline fn Display.put_also(self, offer: Offer, price: Int, edit room: [u8], star
   put("\n", edit room, at)
 }
 
+// Entries are merged by price and then by position. Conflicts go by position alone, so they're all
+// given the same price.
+const conflicts_price = 0
+
 fn Display.describe_conflicts(self, terms: [Terms], found: [Conflict]) -> Remarks {
   var entries = List<Entry>(), texts = Snippets(0, 0)
   for chain in conflicts.chains(@shelf.lineup, terms, found) {
@@ -230,7 +239,7 @@ fn Display.describe_conflicts(self, terms: [Terms], found: [Conflict]) -> Remark
       put(reasons, edit room, at)
     })
 
-    entries.push(Entry { price: 0, position: @shelf.positions[top], subject })
+    entries.push(Entry { price: conflicts_price, position: @shelf.positions[top], subject })
   }
 
   Remarks { entries: Listing(entries, @band_starts), texts }

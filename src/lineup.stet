@@ -1,4 +1,4 @@
-// A range of products in order, which can say which of them are better than which.
+// A lineup is a shelf's products in order, and can say which of them are better than which.
 import ./compare { Comparer, GradeLimit, has_every_rank }
 import ./ordering { ascending, is_ascending }
 import ./pairs { Hit, Pairs, times_hit }

@@ -7,20 +7,29 @@ import ./money { Cents }
 // among all the products.
 pub data Entry { price: Int, position: u32, subject: u32 }
 
+const entry_size = cache.int_size + 2 * cache.u32_size
+
 // The subject of an entry, and whose it is.
 pub data Item { shelf: u32, subject: u32 }
+
+// The bands only share out the work, so they needn't be equal. This many samples for each make them
+// near enough, and are much quicker to sort than all the prices.
+const samples_per_band = 16
 
 // Cuts all prices into bands, whose entries can be merged separately. Returns the price at which
 // each band but the first starts, so that about `size` of the given prices are in each.
 pub fn band_starts(shelves: [[Cents]], size: Size) -> List<Int> {
-  step = max(size / 16, 1)
+  step = max(size / samples_per_band, 1)
   var samples = List<Int>()
   for prices in shelves {
     for at in step / 2..prices.size by step { samples.push(prices[at]) }
   }
 
   samples.sort()
-  List.filled_by(max(samples.size - 1, 0) / 16, band => samples[16 * (band + 1)])
+  List.filled_by(
+    max(samples.size - 1, 0) / samples_per_band,
+    band => samples[samples_per_band * (band + 1)],
+  )
 }
 
 // One shelf's entries in order. Those of band k are `entries[cuts[k]..cuts[k + 1]]`.
@@ -40,7 +49,7 @@ pub fn Listing.band(self, band: Size) -> [Entry] { @entries[@cuts[band]..@cuts[b
 
 // Returns the shelves' items by price, and then by position, from the lowest.
 pub fn merge(shelves: [[Entry]]) -> List<Item> {
-  for own in shelves { cache.warm(own, 16) }
+  for own in shelves { cache.warm(own, entry_size) }
   count = shelves.sum(own => Int(own.size))
   var entries = List<Entry>(), items = List<Item>()
   entries.reserve(count)

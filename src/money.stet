@@ -41,19 +41,31 @@ pub fn show(cents: i128) -> Text {
 // The size of the largest amount when it's shown.
 pub const longest = 20
 
+// 1/100 with 20 binary places, and 1/10 with 10, rounded up. Multiplying by one and dropping those
+// places divides exactly, for any number of four digits and of two digits respectively.
+const hundredth = u64((1 << 20) / 100 + 1)
+const tenth = u64((1 << 10) / 10 + 1)
+
+const zeros_and_point = "00000.00".bytes.load_le64(0)
+
 // Writes what `show` returns, as `writing.put` would.
 pub inline fn put(cents: Cents, edit room: [u8], at: Size) -> Size {
   if cents >= 10_000_000 { return put_large(cents, edit room, at) }
 
-  // Up to 99999.99, the text fits in one word. Each step splits the fields of the one before.
+  // Up to 99999.99, the text fits in one word, with its first digit in the lowest byte. The eight
+  // digits are split into two fields of four, then four of two, and then eight of one. One product
+  // divides all the fields at once, and the mask drops the fractions that are shifted in between.
   halves = u64(cents / 10_000) | (u64(cents % 10_000) << 32)
-  hundreds = ((halves * 10_486) >> 20) & 0x7f_0000_007f
+  hundreds = ((halves * hundredth) >> 20) & 0x7f_0000_007f
   quarters = hundreds | ((halves - 100 * hundreds) << 16)
-  tens = ((quarters * 103) >> 10) & 0x000f_000f_000f_000f
+  tens = ((quarters * tenth) >> 10) & 0x000f_000f_000f_000f
   digits = tens | ((quarters - 10 * tens) << 8)
+
+  // The first digit is always 0, so the dollars move over it and leave a byte for the point. Their
+  // last digit is shown even if it's 0.
   dollars = (digits >> 8) & 0xff_ffff_ffff
   leading_zeros = (dollars | (1 << 32)).trailing_zeros() / 8
-  text = dollars | (digits & (0xffff << 48)) | 0x3030_2e30_3030_3030
+  text = dollars | (digits & (0xffff << 48)) | zeros_and_point
   room.store_le64(at, text >> (8 * leading_zeros))
   at + 8 - leading_zeros
 }

@@ -34,8 +34,8 @@ pub fn Names.extend(edit self, more: Names) {
 pub fn Names.mean_size(self) -> Size { @starts[@size()] / max(@size(), 1) }
 
 pub fn Names.warm(self) {
-  cache.warm(@bytes, 1)
-  cache.warm(@starts, 8)
+  cache.warm(@bytes, cache.u8_size)
+  cache.warm(@starts, cache.int_size)
 }
 
 const usual_size = 32

@@ -29,10 +29,14 @@ pub data Chapter {
 // What another core has written is fetched this many steps before it's needed.
 const lookahead = 16
 
+// These are guesses, for how much room to make and how many lines to look up to fill a block.
+const usual_pairs_per_list = 8
+const short_line_size = 64
+
 // Looks up the pairs of these worse products, until it has `line_limit` or more.
 pub fn Passage.new(found: [Findings], order: [Item], line_limit: Size) -> Passage {
   var lines = List<Line>()
-  lines.reserve(min(8 * order.size, line_limit))
+  lines.reserve(min(usual_pairs_per_list * order.size, line_limit))
   done = look_up(found, order, line_limit, edit lines)
   lines.shrink_to_fit()
   Passage { lines, rest: copy order[done..] }
@@ -79,7 +83,12 @@ pub fn Printer.print(edit self, chapter: Chapter, add: fn([u8]) fails io.Error) 
     @print_lines(chapter.found, passage.lines, add)
     var done: Size = 0
     while done < passage.rest.size {
-      done += look_up(chapter.found, passage.rest[done..], @block_size.ceil_div(64), edit lines)
+      done += look_up(
+        chapter.found,
+        passage.rest[done..],
+        @block_size.ceil_div(short_line_size),
+        edit lines,
+      )
       @print_lines(chapter.found, lines, add)
     }
   }
@@ -115,11 +124,11 @@ fn Printer.print_lines(edit self, found: [Findings], lines: [Line], add: fn([u8]
       own = found[line.shelf].descriptions
       (better, worse) = (own.size_of(line.better), own.size_of(line.worse))
       if better <= window_size and worse <= window_size { break }
-      @pending.add(better + worse + 32, (edit room, start) => {
+      @pending.add(better + worse + line_words_size, (edit room, start) => {
         var at = put(before_better, edit room, start)
-        at = own.put<128>(line.better, edit room, at)
+        at = own.put<long_text_size>(line.better, edit room, at)
         at = put(before_worse, edit room, at)
-        at = own.put<128>(line.worse, edit room, at)
+        at = own.put<long_text_size>(line.worse, edit room, at)
         put("\n", edit room, at)
       })
 
@@ -132,7 +141,12 @@ fn Printer.print_lines(edit self, found: [Findings], lines: [Line], add: fn([u8]
 
 const before_better = "  Upside down: "
 const before_worse = " is better than "
-const line_window = 2 * window_size + 32
+const line_words_size = before_better.size + before_worse.size + "\n".size
+const line_window = 2 * window_size + line_words_size
+
+// Nearly every repair, or description that's too long for a window, fits in this many bytes. It's
+// quicker to copy them all than just the text, and a draft has room to spare for no more.
+const long_text_size = writing.overrun
 
 // Nearly all of a large report is written here, with no calls and few guards. It stops at a line
 // with a long description, or at the end of the room, and returns how many it wrote and where they
@@ -176,13 +190,13 @@ simd fn Printer.print_remarks(
 ) {
   for number, item in order {
     if order.get(number + lookahead) is some(near) {
-      found[near.shelf].texts(are_conflicts).prefetch<128>(near.subject)
+      found[near.shelf].texts(are_conflicts).prefetch<long_text_size>(near.subject)
     }
 
     texts = found[item.shelf].texts(are_conflicts)
     @pending.add(
       texts.size_of(item.subject),
-      (edit room, at) => texts.put<128>(item.subject, edit room, at),
+      (edit room, at) => texts.put<long_text_size>(item.subject, edit room, at),
     )
     if @pending.size >= @block_size { @pass_on_blocks(add) }
   }

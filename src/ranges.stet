@@ -1,5 +1,6 @@
-// Splits the products into ranges that have nothing to do with each other, and shelves each with
-// its offers. A range's work then fits in one core's cache, and the cores can each take their own.
+// Splits the products into ranges, which are those that match in every = column, and puts them on
+// shelves with their offers. A shelf has one large range or several small ones, and never part of
+// one. Its work then fits in one core's cache, and the cores can each take their own.
 import parallel
 import ./bits { tile_size }
 import ./lineup { Lineup }
@@ -10,17 +11,17 @@ import ./stock { Stock }
 
 // Numbers the products from 0, with one number for those that agree in every column that must
 // match. Only they can be better than each other.
-fn families_in(stock: Stock) -> List<u32> {
+fn ranges_in(stock: Stock) -> List<u32> {
   claim keeps_together(stock, result)
 
-  var families: List<u32>? = none
+  var ranges: List<u32>? = none
   for respect in stock.respects {
     if not respect.must_match { continue }
     labels = respect.ranks.list()
-    families = if families is some(earlier) { subdivided(earlier, labels) } else { labels }
+    ranges = if ranges is some(earlier) { subdivided(earlier, labels) } else { labels }
   }
 
-  families else List.filled(stock.size(), 0)
+  ranges else List.filled(stock.size(), 0)
 }
 
 // Two products have one number if either is better than the other.
@@ -32,33 +33,33 @@ spec fn keeps_together(stock: Stock, numbers: [u32]) -> Bool {
   }
 }
 
-fn subdivided(families: [u32], labels: [u32]) -> List<u32> {
-  require families.size == labels.size
-  claim result.size == families.size and every a in 0..result.size {
+fn subdivided(ranges: [u32], labels: [u32]) -> List<u32> {
+  require ranges.size == labels.size
+  claim result.size == ranges.size and every a in 0..result.size {
     every b in 0..result.size {
-      if families[a] == families[b] and labels[a] == labels[b] { result[a] == result[b] }
+      if ranges[a] == ranges[b] and labels[a] == labels[b] { result[a] == result[b] }
     }
   }
 
   var numbers = Map<(u32, u32), u32>(), found = List<u32>()
-  found.reserve_exact(families.size)
-  for p, family in families {
+  found.reserve_exact(ranges.size)
+  for p, range in ranges {
     invariant found.size == p
-      and every q in 0..p { numbers.get((families[q], labels[q])) == found[q] }
+      and every q in 0..p { numbers.get((ranges[q], labels[q])) == found[q] }
 
-    found.push(numbers.get_or_insert((family, labels[p]), u32(numbers.size)))
+    found.push(numbers.get_or_insert((range, labels[p]), u32(numbers.size)))
   }
 
   found
 }
 
-// Returns each product's shelf. Small families share one, as long as they fit in `shared_size`.
+// Returns each product's shelf. Small ranges share one, as long as they fit in `shared_size`.
 fn shelves_for(stock: Stock, shared_size: Size) -> List<u32> {
   claim keeps_together(stock, result)
 
-  families = families_in(stock)
-  var sizes = List.filled(Int(families.max() else 0) + 1, 0)
-  for family in families { sizes[family] += 1 }
+  ranges = ranges_in(stock)
+  var sizes = List.filled(Int(ranges.max() else 0) + 1, 0)
+  for range in ranges { sizes[range] += 1 }
   var shelf = u32(0), used = 0
   shelf_of = sizes.map(size => {
     if used > 0 and size > 0 and used + size > shared_size { (shelf, used) = (shelf + 1, 0) }
@@ -66,7 +67,7 @@ fn shelves_for(stock: Stock, shared_size: Size) -> List<u32> {
     shelf
   })
 
-  families.map(family => shelf_of[family])
+  ranges.map(range => shelf_of[range])
 }
 
 const bundle_size = 64

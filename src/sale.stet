@@ -11,6 +11,8 @@ pub data Promotion { name: Text, first: Int, last: Int, is_locked: Bool } where 
 
 pub data Offer { price: Cents, product: u32, promotion: u32 }
 
+const offer_size = cache.int_size + 2 * cache.u32_size
+
 // The offers are in the order of their file, in a list for each part of it.
 pub data Sale { promotions: List<Promotion>, offers: List<List<Offer>> }
 
@@ -123,7 +125,7 @@ pub fn tags_on(
   var tags = regular.map(price => Tag { price, source: 0, is_locked: false })
   for bundle in reverse bundles {
     if day < bundle.first or day > bundle.last { continue }
-    cache.warm(bundle.offers, 16)
+    cache.warm(bundle.offers, offer_size)
     for offer in reverse bundle.offers {
       edit tag = tags[offer.product]
       tag = choose(tag, offer.tag(promotions), promotions[offer.promotion].runs_on(day))

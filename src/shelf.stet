@@ -1,4 +1,5 @@
-// A range of products, with all that stays the same for it from one stretch to the next.
+// A shelf is what one core reviews at a time. It has the lineup of one large range or of several
+// small ones, their offers, and all else that stays the same from one stretch to the next.
 import ./conflicts { Conflict, tops_one }
 import ./lineup { Lineup }
 import ./money { Cents }

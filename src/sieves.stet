@@ -1,5 +1,8 @@
 // The rows of bits for up to eight respects.
 //
+// A product's grade is its rank, counted from the lowest on its shelf so that it fits in a byte. If
+// there are too many ranks for that, neighboring ones share a grade.
+//
 // For each grade of each respect, there's a row with a bit for each product that reaches it. The
 // products that are at least as good as one are the bits that all of its own rows have in common.
 import ./bits { Tile, empty_tile, holds, include, include_all, tile_size }

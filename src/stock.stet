@@ -45,8 +45,8 @@ fn Ranks.mark_missing(self, edit is_missing: [Bool]) {
   for p, edit own in is_missing { own = own | (@of(p) == 0) }
 }
 
-// One specification of all the products. `levels` has its different scores. A product's rank is 0
-// if its score is missing, and otherwise counts its level from 1.
+// What one specification's column holds for all the products. `levels` has its different scores. A
+// product's rank is 0 if its score is missing, and otherwise counts its level from 1.
 pub type Respect {
   pub readonly levels: Frozen<List<Int>>,
   pub readonly ranks: Ranks,

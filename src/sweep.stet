@@ -20,7 +20,7 @@ pub fn Comparer.better_before(self, order: [u32]) -> List<Hit> {
     }
   }
 
-  cache.warm(@sieves[0].rows, 16)
+  cache.warm(@sieves[0].rows, sieves.width * cache.u16_size)
   var hits = List<Hit>(), left = copy order
   for at in reverse 0..@page_count {
     invariant every a: Int {
@@ -86,7 +86,7 @@ simd fn Comparer.sweep_page(self, at: Size, edit order: [u32], edit hits: List<H
 
   (page, rows) = (@sieves[0].pages[at][..], @sieves[0].rows[..])
   start = u32(at * tile_size)
-  cache.warm(page, 64)
+  cache.warm(page, tile_size / 8)  // A tile has one bit for each product.
   var passed = empty_tile(), kept_count: Size = 0, caught = Catch {}, from: Size = 0
   while from < order.size {
     invariant from <= order.size and is_swept(old order, order, start, from, kept_count, passed)
