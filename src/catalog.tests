@@ -2,6 +2,7 @@ import random
 import unicode
 import ./plain_files { look_alikes }
 import ./products { Product }
+import ./runs { refusal }
 import ./samples
 import ./sheet { Mistake }
 
@@ -14,11 +15,6 @@ fn products_in(text: Str, part_size: Size = usual_part_size) -> List<Product> {
 fn first_is_better(column: Str, first: Str, second: Str) -> Bool {
   found = products_in("product,price,floor,{column}\na,1,0,{first}\nb,1,0,{second}\n")
   found[0].is_better_than(found[1])
-}
-
-fn refusal(text: Str, part_size: Size = usual_part_size) -> Text {
-  _ = read(text, part_size) catch e { return "{e.line}: {e.message}" }
-  "accepted"
 }
 
 test "reads a sheet as a spreadsheet exports it" {
@@ -249,7 +245,7 @@ test "a column is refused at its first cell of a second kind, wherever the file 
       if kinds.size == 2 and first_mixed is none { first_mixed = p + 2 }
     }
 
-    answer = refusal(text, part_size)
+    answer = refusal(text, part_size: part_size)
     if first_mixed is some(line) {
       expect answer.starts_with("{line}: {column} is") and answer.ends_with("can't be mixed")
     } else {

@@ -1,12 +1,9 @@
 import random
-import ./products { Product }
-import ./samples { lineup_of }
+import ./samples { amounts_below, any_terms, lineup_of, scoring }
 
 // Two products that can't be compared, with one below both and one above: 0 < 1, 2 < 3.
 fn diamond() -> Lineup {
-  lineup_of([(0, 0), (0, 1), (1, 0), (1, 1)].map(((a, b)) => {
-    Product { name: "p", regular: 0, floor: 0, scores: [a, b] }
-  }))
+  lineup_of([(0, 0), (0, 1), (1, 0), (1, 1)].map(((a, b)) => scoring([a, b])))
 }
 
 fn free(floor: Size) -> Terms { Terms { price: 50, floor, is_locked: false } }
@@ -40,11 +37,7 @@ test "supports match the plain comparison" (seed: u64, count: u8) {
   var rng = random.new(seed)
   lineup = lineup_of(samples.any_products(edit rng, count % 140))
   products = lineup.products()
-  var terms = List<Terms>()
-  for _ in products {
-    terms.push(Terms { price: rng.below(99), floor: rng.below(99), is_locked: rng.below(4) == 0 })
-  }
-
+  terms = any_terms(edit rng, products.size, amounts_below(99), lock_odds: 4, floor_odds: 1)
   found = supports(lineup, terms.map(own => own.lowest()))
   for at, product in products {
     expect found[at] == at or product.is_better_than(products[found[at]])

@@ -5,7 +5,7 @@ import ./plain
 import ./plain_files { Offer, dollars, trimmed }
 import ./policy { Policy }
 import ./runs { correct }
-import ./samples { Files }
+import ./samples { Files, offers_header }
 
 // Most of these have few products and many promotions, so that rows overlap and repeat.
 fn any_sale(seed: u64) -> Files {
@@ -199,19 +199,19 @@ test "ending in .99 moves only repaired prices, by 0.99 at most, and keeps the v
   }
 }
 
-const header = "promotion,product,from,to,deal,locked\n"
 const air_and_pro = "product,price,floor,ram+\nAir,900,0,8\nPro,1000,0,16\n"
 
 test "of two rows that are the same, a lowering changes the first, and a raise both" {
   lock = "Door,Pro,2027-12-01,2027-12-01,700,yes\nDoor,Air,2027-12-02,2027-12-02,900,yes\n"
   (air, pro) = ("Sale,Air,2027-12-01,2027-12-01", "Sale,Pro,2027-12-02,2027-12-02")
-  sale = "{header}{lock}{air},800,\n{air},800,\n{pro},800,\n{pro},800,\n"
+  sale = "{offers_header}{lock}{air},800,\n{air},800,\n{pro},800,\n{pro},800,\n"
   expect correct(Files { products: air_and_pro, offers: sale }, Policy {}).0
-    == "{header}{lock}{air},700.00,\n{air},800,\n{pro},900.00,\n{pro},900.00,\n"
+    == "{offers_header}{lock}{air},700.00,\n{air},800,\n{pro},900.00,\n{pro},900.00,\n"
 }
 
 test "a deeper offer that a lock shuts out stays as it was" {
-  sale = "{header}Door,Air,2027-12-01,2027-12-01,800,yes\nSale,Air,2027-12-01,2027-12-01,1,no\n"
+  sale =
+    "{offers_header}Door,Air,2027-12-01,2027-12-01,800,yes\nSale,Air,2027-12-01,2027-12-01,1,no\n"
   expect correct(
     Files { products: air_and_pro, offers: sale },
     Policy { excuses_conflicts: each(false, true) },
@@ -221,9 +221,9 @@ test "a deeper offer that a lock shuts out stays as it was" {
 test "a row can be split at either end of the calendar" {
   locks = "A,Air,0001-01-01,0001-01-01,900,yes\nZ,Air,9999-12-31,9999-12-31,900,yes\n"
     + "Sale,Air,0001-01-01,9999-12-31,1,\n"
-  sale = "{header}{locks}Sale,Pro,0001-01-01,9999-12-31,2,\n"
+  sale = "{offers_header}{locks}Sale,Pro,0001-01-01,9999-12-31,2,\n"
   expect correct(Files { products: air_and_pro, offers: sale }, Policy {}).0
-    == "{header}{locks}Sale,Pro,0001-01-01,0001-01-01,900.00,\n"
+    == "{offers_header}{locks}Sale,Pro,0001-01-01,0001-01-01,900.00,\n"
       + "Sale,Pro,0001-01-02,9999-12-30,2,\nSale,Pro,9999-12-31,9999-12-31,900.00,\n"
 }
 
@@ -233,8 +233,8 @@ test "any heading or note is trimmed, and quoted only if it has to be" (picks: L
   cell = `"` + note.replace(`"`, `""`) + `"`
   row = "Sale,Air,2027-12-01,2027-12-01,1,\n"
   tidy = line_of([trimmed(note)]).trim_suffix("\n")
-  expected = "{tidy},{header}{tidy},{row}"
-  for sale in ["{cell},{header}{cell},{row}", expected] {
+  expected = "{tidy},{offers_header}{tidy},{row}"
+  for sale in ["{cell},{offers_header}{cell},{row}", expected] {
     expect correct(Files { products: air_and_pro, offers: sale }, Policy {}).0 == expected
   }
 }
@@ -242,7 +242,7 @@ test "any heading or note is trimmed, and quoted only if it has to be" (picks: L
 test "a conflict holds back the repairs of a range that's on another shelf, unless it's excused" {
   var products = "product,price,floor,ram+,os=\nAir,900,800,1,a\n"
   for p in 0..600 { products.add("p{p},10,5,1,b\n") }
-  start = "{header}Door,Air,2027-12-01,2027-12-01,700,yes\nSale,p0,2027-12-01,2027-12-01"
+  start = "{offers_header}Door,Air,2027-12-01,2027-12-01,700,yes\nSale,p0,2027-12-01,2027-12-01"
   files = Files { products, offers: "{start},4,\n" }
   expect correct(files, Policy {}) == (files.offers, :conflict)
   expect correct(files, Policy { excuses_conflicts: true }) == ("{start},5.00,\n", :conflict)

@@ -1,13 +1,10 @@
 import random
 import ./excused { Excused }
 import ./plain { find_partner }
-import ./products { Product }
-import ./samples { lineup_of }
+import ./samples { ladder, lineup_of }
 
 fn fit_chain(targets: [Int]) -> List<Int> {
-  chain =
-    List.filled_by(targets.size, i => Product { name: "p", regular: 0, floor: 0, scores: [i] })
-  nearest_in_order(lineup_of(chain).upside_down(targets), targets).prices
+  nearest_in_order(ladder(targets.size).upside_down(targets), targets).prices
 }
 
 test "the fewest cents move, and a tie goes to the lower prices" {

@@ -1,6 +1,5 @@
 import ./conflicts { Conflict }
-import ./products { Product }
-import ./samples { lineup_of }
+import ./samples { ladder }
 
 // Each of the products is better than the one before.
 fn passes(
@@ -9,12 +8,13 @@ fn passes(
   couples: [(u32, u32)],
   excused: Excused = Excused.nothing(),
 ) -> Bool {
-  chain =
-    List.filled_by(targets.size, i => Product { name: "p", regular: 0, floor: 0, scores: [i] })
-  is_nearest(lineup_of(chain), excused, targets, prices, couples.map(((better, worse)) => Couple {
-    better,
-    worse,
-  }))
+  is_nearest(
+    ladder(targets.size),
+    excused,
+    targets,
+    prices,
+    couples.map(((better, worse)) => Couple { better, worse }),
+  )
 }
 
 test "the nearest prices pass, with their couples" {

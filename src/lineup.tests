@@ -1,6 +1,6 @@
 import random
 import ./bits { each_in }
-import ./samples { lineup_of }
+import ./samples { lineup_of, scoring }
 
 fn expect_plain_answers(lineup: Lineup) {
   products = lineup.products()
@@ -37,19 +37,12 @@ test "sizes at the edges of a word and of a tile" {
 }
 
 test "scores of any size" (rows: List<(Int?, Int?)>) {
-  expect_plain_answers(lineup_of(rows.map(((a, b)) => Product {
-    name: "p",
-    regular: 0,
-    floor: 0,
-    scores: [a, b],
-  })))
+  expect_plain_answers(lineup_of(rows.map(((a, b)) => scoring([a, b]))))
 }
 
 test "twins that fill whole words aren't better than each other" {
   count = each(128, 130)
-  expect_plain_answers(lineup_of(List.filled_by(count, i => {
-    Product { name: "p", regular: 0, floor: 0, scores: [i / 129] }
-  })))
+  expect_plain_answers(lineup_of(List.filled_by(count, i => scoring([i / 129]))))
 }
 
 test "each step of a climb is to the first product that the plain comparison puts between" (

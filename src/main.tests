@@ -4,9 +4,8 @@ import server/scenarios { CommandResult, run_command, start_command }
 import ./plain
 import ./plain_files { amount_rule }
 import ./runs { fast_report }
-import ./samples { Files, damaged, retyped }
+import ./samples { Files, damaged, offers_header, retyped }
 
-const offers_header = "promotion,product,from,to,deal,locked\n"
 const conflicts_line = "holiday-prices: conflicts remain. Run without --corrected to see them.\n"
 
 // Runs a scene on a machine whose files `products` and `offers` have these texts.

@@ -1,19 +1,13 @@
 import ./plain_files { amount_rule }
-import ./samples { placeholders, spaces }
+import ./runs { refusal }
+import ./samples { offers_header, placeholders, spaces }
 
-const header = "promotion,product,from,to,deal,locked\n"
+const laptops = "product,price,floor,ram+\nAir,999.99,0,1\nPro,999.99,0,1"
 
-fn read_rows(rows: Str) -> Sale {
-  read(header + rows, catalog.read("product,price,floor,ram+\nAir,999.99,0,1\nPro,999.99,0,1"))
-}
+fn read_rows(rows: Str) -> Sale { read(offers_header + rows, catalog.read(laptops)) }
 
 fn price_for(deal: Str) -> Int {
   read_rows("Sale,Air,2027-12-01,2027-12-01,{deal},").offers[0][0].price
-}
-
-fn refusal(rows: Str) -> Text {
-  _ = read_rows(rows) catch e { return "{e.line}: {e.message}" }
-  "accepted"
 }
 
 fn unreadable(deal: Str) -> Text {
@@ -66,11 +60,11 @@ test "a deal needs a space before off, and can have none elsewhere" {
 test "a deal that can't be read, or that isn't a discount, is refused" {
   start = "Sale,Air,2027-12-01,2027-12-01"
   percentage = each("15%", "-5% off", "101% off")
-  expect refusal("{start},{percentage},") == unreadable(percentage)
+  expect refusal(laptops, "{start},{percentage},") == unreadable(percentage)
   other = each("-5 off", "0.001 off", "half", "")
-  expect refusal("{start},{other},") == "{unreadable(other)}. {amount_rule}"
+  expect refusal(laptops, "{start},{other},") == "{unreadable(other)}. {amount_rule}"
   beyond = each("1000 off", "1000")
-  expect refusal("{start},{beyond},")
+  expect refusal(laptops, "{start},{beyond},")
     == "2: deal is \"{beyond}\", but has to be for a price from 0.00 to the regular 999.99"
 }
 
@@ -78,7 +72,7 @@ test "a raised deal has to be above the regular price" {
   expect price_for("{each("raised to", "RAISED To")} 1000") == 100_000
   expect price_for("raised to 92233720368547758.07") == Int.max_value()
   deal = "raised to {each("999.99", "999.98", "0")}"
-  expect refusal("Sale,Air,2027-12-01,2027-12-01,{deal},")
+  expect refusal(laptops, "Sale,Air,2027-12-01,2027-12-01,{deal},")
     == "2: deal is \"{deal}\", but has to be for a price above the regular 999.99"
 }
 
@@ -94,10 +88,11 @@ test "a raised deal needs both its words, their spaces and just an amount" {
   words = ["raisedto 1000", "raised to1000", "raised 1000", "to 1000", "raised", "raised to"]
   amounts = ["1000 off", "1000.001", "-1000", "1 000"]
   for deal in words.map(text => "{text}") + amounts.map(amount => "raised to {amount}") {
-    expect refusal("Sale,Air,2027-12-01,2027-12-01,{deal},") == "{unreadable(deal)}. {amount_rule}"
+    expect refusal(laptops, "Sale,Air,2027-12-01,2027-12-01,{deal},")
+      == "{unreadable(deal)}. {amount_rule}"
   }
 
-  expect refusal("Sale,Air,2027-12-01,2027-12-01,raised to 5% off,")
+  expect refusal(laptops, "Sale,Air,2027-12-01,2027-12-01,raised to 5% off,")
     == unreadable("raised to 5% off")
 }
 
@@ -115,7 +110,7 @@ fn cents_in(place: Place, text: Str) -> Int {
   }
 
   products = catalog.read("product,price,floor,ram+\nAir,{cells},1")
-  price = read("{header}Sale,Air,2027-12-01,2027-12-01,{deal},", products).offers[0][0].price
+  price = read("{offers_header}Sale,Air,2027-12-01,2027-12-01,{deal},", products).offers[0][0].price
   match place {
     :floor => products.stock.floors[0]
     :amount_off => dearest - price
@@ -154,18 +149,19 @@ test "wherever an amount goes, it's read as it's written or is refused with the 
 
 test "a placeholder isn't a deal or a lock" {
   for word in placeholders {
-    expect refusal("Sale,Air,2027-12-01,2027-12-01,{word},").starts_with("2: deal is")
-    expect refusal("Sale,Air,2027-12-01,2027-12-01,1,{word}").starts_with("2: locked is")
+    expect refusal(laptops, "Sale,Air,2027-12-01,2027-12-01,{word},").starts_with("2: deal is")
+    expect refusal(laptops, "Sale,Air,2027-12-01,2027-12-01,1,{word}").starts_with("2: locked is")
   }
 }
 
 test "other mistakes are refused with their line" {
-  expect refusal("Sale,Max,2027-12-01,2027-12-01,1,")
+  expect refusal(laptops, "Sale,Max,2027-12-01,2027-12-01,1,")
     == `2: product is "Max", but has to be one of those in the products file`
-  expect refusal("Sale,Air,2027-02-29,2027-12-01,1,")
+  expect refusal(laptops, "Sale,Air,2027-02-29,2027-12-01,1,")
     == `2: from is "2027-02-29", but has to be a date such as 2027-11-26`
-  expect refusal("Sale,Air,2027-12-02,2027-12-01,1,") == "2: the offer ends before it starts"
-  expect refusal("Sale,Air,2027-12-01,2027-12-01,1,true")
+  expect refusal(laptops, "Sale,Air,2027-12-02,2027-12-01,1,")
+    == "2: the offer ends before it starts"
+  expect refusal(laptops, "Sale,Air,2027-12-01,2027-12-01,1,true")
     == `2: locked is "true", but has to be yes, no or blank`
-  expect refusal("") == "1: there are no offers, so there's no sale to check"
+  expect refusal(laptops, "") == "1: there are no offers, so there's no sale to check"
 }

@@ -1,4 +1,4 @@
-fn scoring(scores: List<Int?>) -> Product { Product { name: "p", regular: 0, floor: 0, scores } }
+import ./samples { scoring }
 
 test "better means no worse in any respect, and better in one" {
   expect scoring([16, 512]).is_better_than(scoring([8, 512]))

@@ -1,7 +1,7 @@
 import random
 import ./changes
 import ./products { Product }
-import ./samples { lineup_of }
+import ./samples { amounts_below, any_terms, lineup_of }
 
 fn outcome(lineup: Lineup, terms: [Terms]) -> Outcome {
   prices = terms.map(own => Int(own.price))
@@ -47,12 +47,7 @@ test "the outcome is the one that trying all prices gives" (seed: u64, count: u8
   lineup = lineup_of(samples.any_products(edit rng, count % 7))
   products = lineup.products()
   spread = 2 + rng.below(4)
-  var terms = List<Terms>()
-  for _ in products {
-    floor = if rng.below(3) == 0 { rng.below(spread) } else { 0 }
-    terms.push(Terms { price: rng.below(spread), floor, is_locked: rng.below(5) == 0 })
-  }
-
+  terms = any_terms(edit rng, products.size, amounts_below(spread), lock_odds: 5)
   expected = by_brute_force(products, terms, spread)
   match outcome(lineup, terms) {
     :repaired(repair) => expect expected == repair.prices
@@ -65,12 +60,7 @@ test "so is the repair around the locks that conflict, and none of those caps a 
   lineup = lineup_of(samples.any_products(edit rng, 3 + rng.below(5)))
   products = lineup.products()
   spread = 2 + rng.below(3)
-  var terms = List<Terms>()
-  for _ in products {
-    floor = if rng.below(3) == 0 { rng.below(spread) } else { 0 }
-    terms.push(Terms { price: rng.below(spread), floor, is_locked: rng.below(2) == 0 })
-  }
-
+  terms = any_terms(edit rng, products.size, amounts_below(spread), lock_odds: 2)
   stuck = conflicts.find(lineup, terms)
   tops = conflicts.chains(lineup, terms, stuck).map(chain => chain[chain.size - 1])
   repair = solve_around(lineup, terms, stuck)

@@ -2,7 +2,7 @@
 import random
 import ./output
 import ./runs { Cuts, fast_report }
-import ./samples { Files }
+import ./samples { Files, offers_header }
 
 data Laptop { dollars: Int, floor: Int, ram: Int?, kg: Int? }
 data Deal { name: Text, laptop: Int, first: Int, last: Int, dollars_off: Int, is_locked: Bool }
@@ -41,7 +41,7 @@ fn cell(number: Int?) -> Text {
 }
 
 fn Shop.files(self) -> Files {
-  var products = "product,price,floor,ram+,kg-\n", sale = "promotion,product,from,to,deal,locked\n"
+  var products = "product,price,floor,ram+,kg-\n", sale: Text = offers_header
   for number, laptop in @laptops {
     products.add("{number},{laptop.dollars},{laptop.floor},{cell(laptop.ram)},{cell(laptop.kg)}\n")
   }

@@ -1,6 +1,6 @@
 import random
 import ./products { Product }
-import ./samples { lineup_of }
+import ./samples { any_terms, lineup_of }
 
 test onward {
   74_900, 72_900 => 72_899
@@ -32,20 +32,13 @@ fn keeps_the_rules(products: [Product], terms: [Terms], excused: Excused, prices
 }
 
 // Amounts are crowded into a few dollars, so that they're often in each other's way.
-fn any_amount(edit rng: random.Rng) -> Cents {
-  100 * rng.below(4) + [0, 1, 50, 98, 99][rng.below(5)]
-}
+const crowded_amounts = List<Cents>.filled_by(20, k => 100 * (k / 5) + [0, 1, 50, 98, 99][k % 5])
 
 test "a price is rounded if any choice of the others to round would allow it" (seed: u64) {
   var rng = random.new(seed)
   lineup = lineup_of(samples.any_products(edit rng, 2 + rng.below(8)))
   products = lineup.products()
-  var terms = List<Terms>()
-  for _ in products {
-    floor = if rng.below(3) == 0 { any_amount(edit rng) } else { 0 }
-    terms.push(Terms { price: any_amount(edit rng), floor, is_locked: rng.below(4) == 0 })
-  }
-
+  terms = any_terms(edit rng, products.size, crowded_amounts, lock_odds: 4)
   least = repair.solve_around(lineup, terms, conflicts.find(lineup, terms))
   var expected = copy least.prices
   for chosen in 0..(1 << terms.size) {

@@ -6,7 +6,7 @@ import ./offers
 import ./output { Form, Sizes }
 import ./policy { Policy }
 import ./report
-import ./samples { Files }
+import ./samples { Files, offers_header }
 import ./sheet { usual_part_size }
 import ./survey { Verdict }
 
@@ -54,4 +54,16 @@ pub fn fast_report(files: Files, policy: Policy = Policy {}, cuts: Cuts? = none)
 
 pub fn correct(files: Files, policy: Policy) -> (Text, Verdict) {
   printed(:corrected(files.offers), files, policy, small_cuts(files))
+}
+
+// Reads a products file and any rows of offers. Returns the first mistake, or else "accepted".
+pub fn refusal(products: Str, offer_rows: Str? = none, part_size: Size = usual_part_size) -> Text {
+  {
+    listed = catalog.read(products, part_size)
+    if offer_rows is some(rows) { _ = offers.read(offers_header + rows, listed, part_size) }
+  } catch e {
+    return "{e.line}: {e.message}"
+  }
+
+  "accepted"
 }

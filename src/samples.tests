@@ -1,11 +1,18 @@
-// Generated products for the tests of several modules.
+// Products, terms and files for the tests of several modules.
 import csv
 import random
 import ./compare { GradeLimit }
 import ./lineup { Lineup }
+import ./money { Cents }
 import ./names { Names }
 import ./products { Product }
 import ./stock { Respect, Stock }
+import ./terms { Terms }
+
+// Returns a product for a test in which only its scores matter.
+pub fn scoring(scores: List<Int?>) -> Product {
+  Product { name: "p", regular: 0, floor: 0, scores }
+}
 
 pub fn lineup_of(products: [Product], grade_limit: GradeLimit = compare.max_grades) -> Lineup {
   var names = Names()
@@ -28,6 +35,9 @@ pub fn lineup_of(products: [Product], grade_limit: GradeLimit = compare.max_grad
   Lineup(stock.select(stock.in_order()), grade_limit)
 }
 
+// Each of the products is better than the one before.
+pub fn ladder(count: Size) -> Lineup { lineup_of(List.filled_by(count, i => scoring([i]))) }
+
 // Scores come from few values, so that ties, twins and long chains are all common.
 pub fn any_products(edit rng: random.Rng, count: Size) -> List<Product> {
   width = 1 + rng.below(if rng.below(4) == 0 { 20 } else { 4 })
@@ -43,11 +53,33 @@ pub fn any_products(edit rng: random.Rng, count: Size) -> List<Product> {
       scores.push(if rng.below(max(20, 5 * width)) < missing_in_20 { none } else { score - 3 })
     }
 
-    found.push(Product { name: "p{number}", regular: 0, floor: 0, scores })
+    found.push(Product { ..scoring(scores), name: "p{number}" })
   }
 
   found
 }
+
+// One product in `lock_odds` is locked, and one in `floor_odds` has a floor.
+pub fn any_terms(
+  edit rng: random.Rng,
+  count: Size,
+  amounts: [Cents],
+  lock_odds: Int,
+  floor_odds: Int = 3,
+) -> List<Terms> {
+  var terms = List<Terms>()
+  for _ in 0..count {
+    floor = if rng.below(floor_odds) == 0 { amounts[rng.below(amounts.size)] } else { 0 }
+    price = amounts[rng.below(amounts.size)]
+    terms.push(Terms { price, floor, is_locked: rng.below(lock_odds) == 0 })
+  }
+
+  terms
+}
+
+pub fn amounts_below(limit: Size) -> List<Cents> { List<Cents>.filled_by(limit, cents => cents) }
+
+pub const offers_header = "promotion,product,from,to,deal,locked\n"
 
 // The text of a products file and of an offers file.
 pub data Files { products: Text, offers: Text }
@@ -184,7 +216,7 @@ pub fn damaged(text: Str, position: u16, new_byte: u8?) -> Text {
 // Returns a sale with more columns than a sieve holds, more levels than a byte does, and more
 // products than a page. Specifications and prices go together, so that there are long chains.
 pub fn wide_files(edit rng: random.Rng) -> Files {
-  var products = "product,price,floor,os=", offers = "promotion,product,from,to,deal,locked\n"
+  var products = "product,price,floor,os=", offers: Text = offers_header
   for k in 0..10 {
     products.add(if k % 3 == 0 { ",c{k}-" } else { ",c{k}+" })
   }
