@@ -132,7 +132,7 @@ test "two marks read the same just if they're listed together" {
   }
 }
 
-test "those marks still differ in names and in other columns" {
+test "curly quotes and dashes differ from plain ones in names and numbers" {
   start = "product,price,floor,ram+\n"
   expect products_in("{start}Men's,1,0,8\nMen\u{2019}s,1,0,8")[1].name == "Men\u{2019}s"
   expect refusal("{start}a,1,0,{each("\u{2014}", "\u{2212}1")}").starts_with("2: ram+ is")

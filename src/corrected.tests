@@ -158,7 +158,7 @@ fn price_on(day: Date, regular: Int, own: [Offer]) -> Int {
   running.min_by(offer => (not offer.is_locked, offer.price))?.price else regular
 }
 
-test "it has the proposed prices and the same locks, and needs no more correcting" (
+test "a corrected file has the proposed prices and the same locks, and needs no more correcting" (
   seed: u64,
   policy: Policy,
 ) {

@@ -11,7 +11,7 @@ test "the shortcut reads what the library does" (picks: List<u8>) {
   expect_plain_answer(picks.first_items(10).map(pick => alphabet[Int(pick) % alphabet.size]))
 }
 
-test "any byte in any place" {
+test "a number with any byte in any place is read as the library reads it" {
   var text = copy each("7", "12.5", "12345678", "12345.67", ".1234567", "1234567.").bytes
   for at in 0..text.size {
     kept = text[at]

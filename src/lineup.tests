@@ -29,14 +29,14 @@ test "every pair matches the plain comparison" (seed: u64, count: u8, few_grades
   expect_plain_answers(lineup)
 }
 
-test "sizes at the edges of a word and of a tile" {
+test "lineups that end at the edge of a word or a tile match the plain comparison" {
   var rng = random.new(each(1, 2, 3))
   expect_plain_answers(
     lineup_of(samples.any_products(edit rng, each(0, 1, 63, 64, 65, 128, 129, 511, 512, 513, 1100)))
   )
 }
 
-test "scores of any size" (rows: List<(Int?, Int?)>) {
+test "scores of any size match the plain comparison" (rows: List<(Int?, Int?)>) {
   expect_plain_answers(lineup_of(rows.map(((a, b)) => scoring([a, b]))))
 }
 
@@ -94,7 +94,7 @@ test "the upside-down pairs match the plain comparison" (seed: u64, count: u8) {
   expect_plain_pairs(edit rng, if count == 255 { 600 } else { count % 140 })
 }
 
-test "so do those of lineups with several pages" {
+test "the upside-down pairs of a lineup with several pages match the plain comparison" {
   var rng = random.new(each(1, 2, 3, 4))
   expect_plain_pairs(edit rng, each(512, 513, 1100))
 }

@@ -43,7 +43,7 @@ test "equal prices are in order, and a product with a blank isn't compared" with
   ]))
 }
 
-test "nor is a product with a placeholder" with scenarios {
+test "a product with a placeholder isn't compared" with scenarios {
   products = [
     "Air,900,0,8,1.3,N/A",
     "Pro,1000,0,16,1.3, n/a ",
@@ -268,7 +268,7 @@ test "a pasted deal may have a no-break space" with scenarios {
   ]))
 }
 
-test "the total can be more than any one price" with scenarios {
+test "the repairs' total can be more than any one price" with scenarios {
   most = "92233720368547758.07"
   products = ["A,0,{most},1,1", "B,0,0,2,1"]
   with_sale([products[0], products[1]], ["Free,A,2027-12-01,2027-12-01,0,"], () => {
@@ -498,8 +498,7 @@ test "a corrected file comes with a warning if a product wasn't compared" with s
   })
 }
 
-test "that warning counts each product once, and comes before the one for conflicts"
-    with scenarios {
+test "uncompared products are counted once each, ahead of the warning of conflicts" with scenarios {
   products = ["Air,800,0,8,1.3", "Pro,950,800,16,1.3", "Flex,500,0,?,", "Mini,400,0,4,TBD"]
   offer = "Doorbuster,Pro,2027-11-26,2027-11-26,750,yes"
   with_sale(products, [offer], () => {
@@ -815,7 +814,7 @@ test "a price with a point for thousands is refused" with scenarios {
   )
 }
 
-test "so is a deal with one, or with a sign" with scenarios {
+test "a deal with a sign, or with a point for thousands, is refused" with scenarios {
   (option, deal) = (each("", "--corrected"), each("+50", "1.000 off", "raised to +2000"))
   offers = [
     "Flash,Air,2027-11-26,2027-11-26,10 off,no",
@@ -923,7 +922,7 @@ test "a generated sale gets the plain version's report" (seed: u64, count: u8) {
   expect fast_report(files) == plain.report(files.products, files.offers)
 }
 
-test "so does one whose conflicts are excused" (seed: u64, count: u8) {
+test "a sale with excused conflicts gets the plain version's report" (seed: u64, count: u8) {
   var rng = random.new(seed)
   var files = samples.any_files(edit rng, 1 + count % 100)
   files.offers = samples.with_more_locks(edit rng, files.offers)
@@ -931,14 +930,18 @@ test "so does one whose conflicts are excused" (seed: u64, count: u8) {
   expect fast_report(files, policy) == plain.report(files.products, files.offers, policy)
 }
 
-test "so does one whose repairs end in .99" (seed: u64, count: u8, excuses_conflicts: Bool) {
+test "a sale with rounded repairs gets the plain version's report" (
+  seed: u64,
+  count: u8,
+  excuses_conflicts: Bool,
+) {
   var rng = random.new(seed)
   files = samples.any_files(edit rng, 1 + count % 60)
   policy = Policy { excuses_conflicts, ends_in_99: true }
   expect fast_report(files, policy) == plain.report(files.products, files.offers, policy)
 }
 
-test "so does a wide one whose conflicts are excused" {
+test "a wide sale with excused conflicts gets the plain version's report" {
   var rng = random.new(1)
   var files = samples.wide_files(edit rng)
   files.offers = files.offers.replace("3 off,", "3 off,yes")
@@ -948,7 +951,7 @@ test "so does a wide one whose conflicts are excused" {
   expect ["are excused", "Repair: lower", "Repair: raise"].all(line => report.contains(line))
 }
 
-test "so does a sale with many columns, levels and products" {
+test "a sale with many columns, levels and products gets the plain version's report" {
   var rng = random.new(each(1, 2))
   files = samples.wide_files(edit rng)
   report = fast_report(files)

@@ -30,7 +30,7 @@ test "an offer is filed under its product" {
   }
 }
 
-test "each kind of deal" {
+test "each kind of deal gives its price" {
   expect price_for("{each("15", "+15", "15.000", "1.5e1")}% off") == 84_999
   expect price_for("12.5% OFF") == 87_499
   expect price_for("100% off") == 0
@@ -154,7 +154,7 @@ test "a placeholder isn't a deal or a lock" {
   }
 }
 
-test "other mistakes are refused with their line" {
+test "a bad product, date or lock, or a file with no offers, is refused with its line" {
   expect refusal(laptops, "Sale,Max,2027-12-01,2027-12-01,1,")
     == `2: product is "Max", but has to be one of those in the products file`
   expect refusal(laptops, "Sale,Air,2027-02-29,2027-12-01,1,")

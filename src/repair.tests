@@ -55,7 +55,7 @@ test "the outcome is the one that trying all prices gives" (seed: u64, count: u8
   }
 }
 
-test "so is the repair around the locks that conflict, and none of those caps a price" (seed: u64) {
+test "excused locks cap no price, and get the repair that trying all prices gives" (seed: u64) {
   var rng = random.new(seed)
   lineup = lineup_of(samples.any_products(edit rng, 3 + rng.below(5)))
   products = lineup.products()
