@@ -2,12 +2,11 @@
 # Runs the built program on 50,000 products whose locks all conflict with one mistyped floor, in
 # each of four stretches. Whatever the range's shape, that takes about a second. The limit is on
 # processor time, so that a busy machine doesn't reach it.
-set -eu
+. "$(dirname "$0")/helpers.sh"
 ulimit -t 15
-failed=0
 
-awk 'BEGIN {
-  print "promotion,product,from,to,deal,locked"
+awk -v header="$offers_header" 'BEGIN {
+  print header
   for (day = 10; day < 14; day++) print "Daily,base,2027-12-" day ",2027-12-" day ",1 off,"
   for (i = 0; i < 50000; i++) print "Door,p" i ",2027-12-10,2027-12-13,800,yes"
 }' > offers
@@ -24,8 +23,9 @@ expect_conflicts() {
       print row
     }
   }' > products
-  count=$("$PROGRAM" products offers | grep -c '^    base has a floor of 6000.00$' || true)
-  [ "$count" = 200000 ] || { echo "$1: expected 200000 chains in time, but got $count"; failed=1; }
+  count=$(expect_exit 3 "$PROGRAM" products offers |
+    grep -c '^    base has a floor of 6000.00$' || true)
+  [ "$count" = 200000 ] || fail "$1: expected 200000 chains in time, but got $count"
 }
 
 expect_conflicts twins 1 0
@@ -34,4 +34,3 @@ expect_conflicts "none better than another" 2 "(k ? i : 50000 - i)"
 expect_conflicts "a late step between" 2 "(k ? 25000 - int(i / 2) + i % 2 : int(i / 2))"
 expect_conflicts "more columns than a sieve" 16 "int(i / 2 ^ k) % 2"
 expect_conflicts "only the last columns tell" 10 "(k < 8 ? 0 : k == 8 ? i : 50000 - i)"
-exit $failed

@@ -1,20 +1,18 @@
 #!/bin/sh
 # Runs the built program on large ranges whose answers are known.
-set -eu
+. "$(dirname "$0")/helpers.sh"
 
 expect_report() {
-  code=0
-  "$PROGRAM" products offers > out || code=$?
-  [ "$code" = "$1" ] || { echo "expected exit code $1, but got $code"; exit 1; }
+  expect_exit "$1" "$PROGRAM" products offers > out
   cmp expected out
 }
 
 # Each of 50,000 products is better than the last, which is far more ranks than there are grades.
 # A promotion puts every tenth one 50 cents under the one before it.
-awk 'BEGIN {
+awk -v header="$offers_header" 'BEGIN {
   n = 50000
   print "product,price,floor,speed+,weight-" > "products"
-  print "promotion,product,from,to,deal,locked" > "offers"
+  print header > "offers"
   print "2027-12-01 to 2027-12-24" > "expected"
   for (i = 1; i <= n; i++) {
     print "p" i "," i ",0," i "," int((n - i) / 7) > "products"
@@ -36,8 +34,8 @@ awk 'BEGIN {
   print "product,price,floor,speed+"
   for (i = 0; i <= 2000; i++) print "p" i "," (2000 - i) ",0," i
 }' > products
-printf 'promotion,product,from,to,deal,locked\nSale,p0,2027-12-01,2027-12-01,0 off,\n' > offers
-"$PROGRAM" products offers | awk '
+printf '%s\n' "$offers_header" 'Sale,p0,2027-12-01,2027-12-01,0 off,' > offers
+expect_exit 1 "$PROGRAM" products offers | awk '
   /Upside down/ { pairs++ }
   / to 1000\.00, / { repairs++ }
   { last = $0 }
@@ -49,8 +47,8 @@ awk 'BEGIN {
   print "product,price,floor,speed+"
   for (i = 0; i < 50000; i++) print "p" i ",1000,0," (i == 0)
 }' > products
-printf 'promotion,product,from,to,deal,locked\nDoor,p0,2027-12-01,2027-12-01,10,yes\n' > offers
-"$PROGRAM" products offers | grep -c ' to 10.00, to cost no more than p0$' > out
+printf '%s\n' "$offers_header" 'Door,p0,2027-12-01,2027-12-01,10,yes' > offers
+expect_exit 1 "$PROGRAM" products offers | grep -c ' to 10.00, to cost no more than p0$' > out
 echo 49999 | diff - out
 
 # One lock caps a chain of 49,999 products. A floor halfway up keeps all those above it from being
@@ -59,7 +57,7 @@ awk 'BEGIN {
   print "product,price,floor,speed-"
   for (i = 0; i < 50000; i++) print "p" i ",1000," (i == 25000 ? 10 : 0) "," i
 }' > products
-"$PROGRAM" --end-in-99 products offers | awk '
+expect_exit 1 "$PROGRAM" --end-in-99 products offers | awk '
   / to 10\.00, / { held++ }
   / to 9\.99, / { rounded++ }
   END { print held, rounded }' > out
@@ -67,9 +65,9 @@ echo "25000 24999" | diff - out
 
 # One product has 200,000 offers under its floor, two at each price, with the dearest first.
 printf 'product,price,floor,speed+\np,100000,100000,1\n' > products
-awk 'BEGIN {
+awk -v header="$offers_header" 'BEGIN {
   n = 100000
-  print "promotion,product,from,to,deal,locked" > "offers"
+  print header > "offers"
   print "2027-12-01\n  Repair: raise p at 0.00 (B) to " n ".00, its floor" > "expected"
   for (i = 0; i < 2 * n; i++) {
     print (i < n ? "B" : "A") ",p,2027-12-01,2027-12-01," (n - 1 - i % n) "," > "offers"
@@ -86,10 +84,10 @@ awk 'BEGIN {
   for (i = 1; i <= 200000; i++) print "p" i ",1,0," (i == 1 ? "1.3" : i < 200000 ? "N/A" : "no")
 }' > products
 : > expected
-expect_report 2 2> err
+expect_report 2
 grep -q 'products, line 200001: kg- is "no", .* be mixed$' err
 
 # A bad byte after that mistake is reported in its place.
 printf 'Caf\351,1,0,1\n' >> products
-expect_report 2 2> err
+expect_report 2
 grep -q "products, line 200002: it isn't UTF-8 text$" err

@@ -1,22 +1,6 @@
 #!/bin/sh
-# Tests the output and exit codes of the built program, $PROGRAM. It runs in an empty folder.
-set -eu
-
-# Runs a command, saves what it prints in the files out and err, and checks its exit code.
-expect_exit() {
-  expected_code=$1
-  shift
-  code=0
-  "$@" > out 2> err || code=$?
-  if [ "$code" != "$expected_code" ]; then
-    echo "$*: expected exit code $expected_code, but got $code: $(cat err)"
-    exit 1
-  fi
-}
-
-expect_text() {
-  grep -qF -- "$2" "$1" || { echo "expected '$2' in $1, but got: $(cat "$1")"; exit 1; }
-}
+# Tests the output and exit codes of the built program.
+. "$(dirname "$0")/helpers.sh"
 
 cat > products <<END
 product,price,floor,ram+
@@ -24,10 +8,10 @@ Air,800,0,8
 Pro,900,0,16
 END
 cat > offers <<END
-promotion,product,from,to,deal,locked
+$offers_header
 Flash,Pro,2027-12-01,2027-12-01,750,
 END
-expect_exit 1 "$PROGRAM" products offers
+expect_exit 1 "$PROGRAM" products offers > out
 expect_text out 'Pro at 750.00 (Flash) is better than Air at 800.00 (regular price)'
 expect_text out 'lower Air at 800.00 (regular price) to 750.00'
 
@@ -41,7 +25,7 @@ for arguments in "/dev/stdin offers" "products /dev/stdin" "--corrected products
   expect_text err "/dev/stdin, line 3: it isn't UTF-8 text"
 done
 
-expect_exit 0 "$PROGRAM" --help
+expect_exit 0 "$PROGRAM" --help > out
 expect_text out usage
 
 # A report that can't be written outranks its own verdict, which would be 1.
@@ -58,5 +42,5 @@ fi
 # A file that's lost comes with no count of the products that weren't compared.
 echo "Flex,500,0," >> products
 expect_exit 4 with_output_closed "$PROGRAM" --corrected products offers
-[ "$(wc -l < err)" -eq 1 ] || { echo "expected one line, but got: $(cat err)"; exit 1; }
+[ "$(wc -l < err)" -eq 1 ] || fail "expected one line, but got: $(cat err)"
 expect_text err 'holiday-prices: the corrected file is incomplete'

@@ -2,10 +2,9 @@
 # Corrects a day of 50,000 products in one range, whose prices don't follow their specifications.
 # That should take about as long as it does with prices in reverse order. The limit is on processor
 # time, so that a busy machine doesn't reach it.
-set -eu
-failed=0
+. "$(dirname "$0")/helpers.sh"
 
-printf 'promotion,product,from,to,deal,locked\nDaily,p10,2027-12-10,2027-12-10,10%% off,\n' > offers
+printf '%s\n' "$offers_header" 'Daily,p10,2027-12-10,2027-12-10,10% off,' > offers
 
 # Takes the columns, and awk expressions for product i's price, and then for its cells.
 write_products() {
@@ -19,15 +18,15 @@ write_products() {
 }
 
 write_products speed+ "50000 - i" i
-("$PROGRAM" --corrected products offers > out || [ $? = 1 ]; times > used)
+(expect_exit 1 "$PROGRAM" --corrected products offers > out; times > used)
 limit=$(awk -F '[ms ]+' 'NR == 2 { print int(2 + 3 * (60 * ($1 + $3) + $2 + $4)) }' used)
 
 # Takes a name, the checksum of the file that the program wrote when it was slow, and the rest
 # for write_products.
 expect_file() {
   write_products "$3" "$4" "$5"
-  sum=$( (ulimit -t "$limit"; "$PROGRAM" --corrected products offers) | cksum)
-  [ "$sum" = "$2" ] || { echo "$1: expected $2 within $limit s, but got $sum"; failed=1; }
+  sum=$( (ulimit -t "$limit"; expect_exit 1 "$PROGRAM" --corrected products offers) | cksum)
+  [ "$sum" = "$2" ] || fail "$1: expected $2 within $limit s, but got $sum"
 }
 
 any_price="300 + r(1700)"
@@ -43,4 +42,3 @@ expect_file "prices that rise a little" "2071623449 2873277" a+,b+ "$any_price" 
   "price + r(30000), r(1000)"
 expect_file "prices that fall a little" "4167830162 2886386" a-,b+ "$any_price" \
   "price + r(30000), r(1000)"
-exit $failed
