@@ -5,7 +5,7 @@ import ./kinds { Kinds }
 import ./money { Cents }
 import ./names { Dictionary, Names }
 import ./ranking { respect_of }
-import ./sheet { Sheet, usual_part_size }
+import ./sheet { Mistake, Sheet, usual_part_size }
 import ./specification { Specification, fixed_columns, specifications_in }
 import ./stock { Stock }
 
@@ -19,8 +19,9 @@ pub fn read_slab(text: Str) -> Batch {
   batch
 }
 
-// A row that's only wrong because of an earlier one, which has its name or the other kind of cell.
-pub data Clash { batch: Size, row: Size, message: Text }
+// What's wrong with a row of a batch. If it's only wrong because of an earlier row, which has its
+// name or the other kind of cell, then its line hasn't been looked up yet.
+data Fault { batch: Size, row: Size, message: Text, line: Size? = none }
 
 fn numbers_for(batches: [Names]) -> Dictionary {
   var all = Dictionary(batches)
@@ -29,7 +30,7 @@ fn numbers_for(batches: [Names]) -> Dictionary {
     for row in 0..names.size() {
       if row + 8 < names.size() { all.prefetch_slot(names.get(row + 8)) }
       if all.add(names.get(row)) != earlier + row {
-        fail Clash { batch, row, message: "\"{names.get(row).utf8_lossy()}\" is listed twice" }
+        fail Fault { batch, row, message: "\"{names.get(row).utf8_lossy()}\" is listed twice" }
       }
     }
   }
@@ -37,29 +38,30 @@ fn numbers_for(batches: [Names]) -> Dictionary {
   all
 }
 
-// If a batch has a mistake or a column of mixed kinds, this fails with the first thing that's
-// wrong. Otherwise, a repeated name is left to be found as the batches are joined.
-fn check(batches: [Batch]) {
+// This leaves out repeated names, which take much longer to find.
+fn first_fault(batches: [Batch]) -> Fault? {
   var kinds = Kinds(batches[0].specifications.size)
   for at, batch in batches {
     // A batch ends at its own mistake, so any of its cells comes before that.
     if kinds.add_part(batch.kinds) is some(cell) {
-      check_names(batches[..at + 1], last_row: cell.row)
-      fail Clash { batch: at, row: cell.row, message: cell.refusal.message }
+      return Fault { batch: at, row: cell.row, message: cell.refusal.message }
     }
 
-    if batch.mistake is some(mistake) {
-      check_names(batches[..at + 1], last_row: batch.names.size() - 1)
-      fail mistake
+    if batch.mistake is some(Mistake { line, message }) {
+      return Fault { batch: at, row: batch.names.size(), message, line }
     }
   }
+
+  none
 }
 
-// Fails if a name is repeated, up to this row of the last batch.
-fn check_names(batches: [Batch], last_row: Int) {
-  _ = numbers_for(batches.map(batch => batch.names)) catch repeat {
-    if repeat.batch < batches.size - 1 or repeat.row <= last_row { fail repeat }
+// A row's name is read before its other cells, so a repeat on the fault's own row comes first.
+fn or_earlier_repeat(fault: Fault, batches: [Batch]) -> Fault {
+  _ = numbers_for(batches[..fault.batch + 1].map(batch => batch.names)) catch repeat {
+    if (repeat.batch, repeat.row) <= (fault.batch, fault.row) { return repeat }
   }
+
+  fault
 }
 
 // Gives the labels the numbers that they'd have had if the file had been read in one part.
@@ -98,9 +100,14 @@ pub data Catalog { stock: Stock, numbers: Dictionary, order: List<u32> }
 
 pub fn Catalog.without_numbers(take self) -> (Stock, List<u32>) { (@stock, @order) }
 
-// There has to be a batch. Fails with the first mistake or clash in any of them.
-pub fn join(take batches: List<Batch>) -> Catalog {
-  check(batches)
+// Returns none if anything is wrong, and leaves it to `read` to say what. There has to be a batch.
+pub fn join(take batches: List<Batch>) -> Catalog? {
+  if first_fault(batches) is not none { return none }
+  catalog_of(batches) catch _ { none }
+}
+
+// Fails if a name is repeated. There can't be any other fault.
+fn catalog_of(take batches: List<Batch>) -> Catalog {
   var names = List<Names>()
   for edit batch in batches { names.push(replace(edit batch.names, Names())) }
   (numbers, (stock, order)) = parallel.both_complete(
@@ -119,7 +126,12 @@ pub fn read(text: Str, part_size: Size = usual_part_size) -> Catalog {
   sheet = sheet_of(text)
   specifications = specifications_in(sheet)
   parts = sheet.parts(part_size)
-  join(parallel.map(parts, part => read_part(sheet, part, specifications))) catch Clash(clash) {
-    fail sheet.mistake_in(parts[clash.batch], clash.row, clash.message)
+  batches = parallel.map(parts, part => read_part(sheet, part, specifications))
+  {
+    if first_fault(batches) is some(fault) { fail or_earlier_repeat(fault, batches) }
+    catalog_of(batches)
+  } catch fault {
+    if fault.line is some(line) { fail Mistake { line, message: fault.message } }
+    fail sheet.mistake_in(parts[fault.batch], fault.row, fault.message)
   }
 }

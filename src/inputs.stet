@@ -20,7 +20,7 @@ pub fn read_whole(path: Path) -> Text {
 
 pub fn read_products(path: Path, slab_size: Size = slabs.usual_size) -> Catalog {
   if slabs.map(path, slab_size, text => catalog.read_slab(text)) is some(batches) {
-    if (catalog.join(batches) catch _ { none }) is some(found) { return found }
+    if catalog.join(batches) is some(found) { return found }
   }
 
   catalog.read(read_whole(path))
