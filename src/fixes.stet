@@ -12,6 +12,9 @@ pub data Fix { first: Int, last: Int, was: Tag, price: Int, tag_row: RowSearch }
 
 pub fn Fix.is_of_regular_price(self) -> Bool { @was.promotion() is none }
 
+// With fewer than this, handing the fixes to another core costs more than gathering them.
+const products_at_once = 1024
+
 // Returns each product's fixes in date order, with the products in the order of their file, and
 // the report's verdict. `order` is the one that the shelves were made from.
 pub fn gather(
@@ -27,6 +30,7 @@ pub fn gather(
     shelves,
     promotions,
     policy,
+    products_at_once,
     digest: (shelf, take review) => new_prices(shelf, review),
     combine: (stretch, decision, take found) => {
       if not decision.has_repairs { found.clear() }

@@ -39,11 +39,13 @@ fn decide(has_conflicts: Bool, has_changes: Bool, policy: Policy) -> Decision {
 //
 // `digest` takes what's wanted from a review, while that's still in its core's cache. `combine`
 // puts one stretch's digests together, on any core. `use` gets those results in date order, on one
-// core, while the others review what comes next.
+// core, while the others review what comes next. A small sale's stretches are taken together, up to
+// `products_at_once` in all.
 pub fn walk<D: Owned, R: Owned, E>(
   shelves: [Shelf],
   promotions: [Promotion],
   policy: Policy,
+  products_at_once: Size = 0,
   digest: pure fn(Shelf, take Review) -> D,
   combine: pure fn(Stretch, Decision, take List<D>) -> R,
   use: nonblocking fn(R) fails E,
@@ -51,7 +53,7 @@ pub fn walk<D: Owned, R: Owned, E>(
   proved require every shelf in shelves { shelf.is_dated_by(promotions) }
 
   var ready = List<R>(), worst = Verdict.in_order
-  for stretches in sale.stretches(promotions).chunks(stretches_at_once(shelves)) {
+  for stretches in sale.stretches(promotions).chunks(stretches_at_once(shelves, products_at_once)) {
     (_, next) = parallel.both_complete(
       () => for one in ready { use(one) },
       () => parallel.map(stretches, stretch => {
@@ -98,7 +100,8 @@ fn review_all<D: Owned>(
 const reviewing_cores = 3
 
 // One stretch is enough to keep them busy, unless much of the work is on one shelf.
-fn stretches_at_once(shelves: [Shelf]) -> Size {
+fn stretches_at_once(shelves: [Shelf], products_at_once: Size) -> Size {
   sizes = shelves.map(shelf => Int(shelf.lineup.size()))
-  (reviewing_cores * (sizes.max() else 0)).ceil_div(sizes.sum())
+  enough = (reviewing_cores * (sizes.max() else 0)).ceil_div(sizes.sum())
+  max(enough, products_at_once / sizes.sum())
 }
