@@ -35,12 +35,12 @@ whose cells are 16, blank, 8 and 32.
 | respect | One specification's levels and ranks. A lineup ranks a `=` column both ways, as two. | the two rows above |
 | grade | A rank in one byte, counted from its shelf's lowest. Past 256, ranks share grades. | 1, unused, 0, 2 |
 
-A *promotion* is the name, the dates and the lock that many rows of the offers file share. An *offer*
-is one row's product, price and promotion. A *tag* is a product's price on one day and where that
+A *promotion* is the name, dates and lock that many rows of the offers file share. An *offer* is
+one row's product, price and promotion. A *tag* is a product's price on one day and where that
 came from, and its *terms* are that price, its lock and its floor.
 
 ## Why it's fast
-Just writing the bytes of a large report takes most of the run's time, and only one core can do it.
+Just writing the bytes of a large report takes much of the run's time, and only one core can do it.
 So the design is to have the others keep that one supplied.
 
 - **Reading.** Large files are read in slabs on all cores (src/slabs.stet). A pipe, a mistake, or a
@@ -66,3 +66,13 @@ So the design is to have the others keep that one supplied.
 - **Correcting.** The offers file is read whole and kept, as are the repairs of all the stretches
   (src/fixes.stet). Only the ends of each conflict are worked out. One core then writes the rows
   (src/corrected.stet).
+
+## Claims and tests
+`stet prove --list-claims -v` lists the claims, including smaller ones that README.md leaves out.
+
+The src/main*.tests files run the real main, and a module's other tests are beside it.
+src/samples.tests draws inputs for them, and src/runs.tests runs `output.write` on two texts. The
+scripts in test/ try the built program on large inputs, on pipes and on README.md's example.
+
+src/plain.tests and src/plain_files.tests are a plain, slow version of the whole program. Like the
+spec functions, they repeat the code on purpose, and mustn't be merged with it.
