@@ -61,6 +61,8 @@ pub data Tag { price: Cents, source: u32, is_locked: Bool }
 
 // Returns the promotion that sets the price, or none if it's the regular one.
 pub inline fn Tag.promotion(self) -> u32? {
+  claim every number: u32 { (result == number) == (@source == number + 1) }
+
   if @source == 0 { none } else { @source - 1 }
 }
 
