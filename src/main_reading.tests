@@ -193,3 +193,10 @@ test "a column's first known cell decides its kind, for all ranges" with scenari
     ),
   )
 }
+
+test "a repeated name is reported ahead of later mixed kinds and a bad deal" with scenarios {
+  products = ["Air,800,0,8", "Pro,900,0,16", "Air,700,0,8", "Max,1000,0,yes"]
+  with_columns("ram_gb+", products, ["Flash,Pro,2027-11-26,2027-11-26,half,no"], () => {
+    expect_refusal(`products, line 4: "Air" is listed twice`)
+  })
+}
